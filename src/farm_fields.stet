@@ -1,0 +1,56 @@
+// The farm's list of fields.
+import calls { Edit }
+import fields
+import unicode
+import server/backend { Staff, User }
+import ./state { Acres, Crop, Field, FieldId, Name, Note, State }
+
+pub data FieldDetails { name: Name, acres: Acres, crop: Crop = :corn, note: Note = "" }
+pub data ListedField { key id: FieldId, details: FieldDetails, is_retired: Bool }
+
+pub ListedField is fields.Fields
+
+pub fn FieldDetails.new(field: Field) -> FieldDetails {
+  FieldDetails { name: field.name, acres: field.acres, crop: field.crop, note: field.note }
+}
+
+pub fn find(db: State, id: FieldId) -> Field {
+  db.fields.get(id) else fail calls.not_found("There's no such field.")
+}
+
+export query list(_: User, db: State) -> List<ListedField> {
+  db.fields.all().to_list().map(((id, field)) => ListedField {
+    id,
+    details: FieldDetails(field),
+    is_retired: field.is_retired,
+  })
+}
+
+export mutation add(_: Staff, edit db: State, details: FieldDetails) -> FieldId {
+  id = db.fields.size() + 1
+  check_name_is_free(db, id, details.name)
+  FieldDetails { name, acres, crop, note } = details
+  db.fields.insert(id, Field { name, acres, crop, note })
+  id
+}
+
+export mutation update(
+  _: Staff,
+  edit db: State,
+  id: FieldId,
+  change: Edit<FieldDetails>,
+) -> FieldDetails {
+  saved = find(db, id)
+  details = change.over(FieldDetails(saved))
+  check_name_is_free(db, id, details.name)
+  FieldDetails { name, acres, crop, note } = details
+  db.fields.put(id, Field { ..saved, name, acres, crop, note })
+  details
+}
+
+fn check_name_is_free(db: State, id: FieldId, name: Str) {
+  (other_id, other) = db.fields.find(it => it.name, unicode.name_key(name)) else return
+  if other_id == id { return }
+  kind = if other.is_retired { "retired field" } else { "field" }
+  fail calls.invalid("There's already a {kind} called {other.name}.", field: "name")
+}

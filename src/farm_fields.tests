@@ -1,0 +1,62 @@
+import test_tabs { css }
+import server/scenarios { TestClient, anonymous }
+import ./main { play }
+import ./people { invited }
+
+with scenarios
+
+pub fn add_field(manager: TestClient, name: Name, acres: Acres = 80) -> FieldId {
+  manager.send(Server.farm_fields.add(FieldDetails { name, acres }))
+}
+
+test "a manager adds fields, is told of mistakes, and edits one" with test_tabs {
+  play(() => {
+    tab = invited("meg", :manager).0.open_tab("/")
+    expect tab.is_visible("No fields yet. A manager adds them here.")
+    tab.click("Add fields")
+    for (name, acres) in [("Sandhill", "1200"), ("Creek", "45"), (" creek", "0")] {
+      tab.type("Name", name)
+      tab.type("Acres", acres)
+      tab.click("Add field")
+    }
+
+    expect tab.is_visible("Enter whole acres, from 1 to 100,000.")
+    tab.type("Acres", "10")
+    tab.click("Add field")
+    expect tab.is_visible("There's already a field called Creek.")
+    tab.click("Done")
+
+    tab.click("Edit Creek")
+    tab.type(css("dialog select"), "soybeans")
+    tab.click("Save")
+    expect tab.texts(css("tbody tr")) == ["Creek Soybeans 45 Edit", "Sandhill Corn 1,200 Edit"]
+    expect tab.is_visible("2 fields, 1,245 acres")
+  })
+}
+
+test "an edit can't take another field's name, or undo a change that it hasn't seen" {
+  play(() => {
+    (meg, _) = invited("meg", :manager)
+    (id, _) = (add_field(meg, "Sandhill"), add_field(meg, "Creek"))
+    seen = FieldDetails { name: "Sandhill", acres: 80 }
+    renaming = Edit.of(seen, FieldDetails { ..seen, name: "CREEK" })
+    expect meg.send(Server.farm_fields.update(id, renaming)) fails e
+      and e.message == "There's already a field called Creek."
+
+    resizing = Edit.of(seen, FieldDetails { ..seen, acres: 90 })
+    _ = meg.send(Server.farm_fields.update(id, resizing))
+    late = Edit.of(seen, FieldDetails { ..seen, acres: 70 })
+    expect meg.send(Server.farm_fields.update(id, late)) fails e and e.code == "changed_elsewhere"
+  })
+}
+
+test "a scout sees the fields but can't change them, and a stranger sees none" with test_tabs {
+  play(() => {
+    ((meg, _), (sam, _)) = (invited("meg", :manager), invited("sam"))
+    _ = add_field(meg, "Sandhill")
+    tab = sam.open_tab("/")
+    expect tab.texts(css("tbody tr")) == ["Sandhill Corn 80"] and not tab.is_visible("Add fields")
+    expect add_field(sam, "Creek") fails e and e.kind is :forbidden
+    expect anonymous().send(Server.farm_fields.list()) fails e and e.kind is :signed_out
+  })
+}
