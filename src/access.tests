@@ -9,11 +9,7 @@ import ./people { invited }
 // each export by itself. Everyone works on the same farm, so its routes are listed as shared.
 test "each route keeps users apart" with scenarios {
   set_time_limit(5m)
-  access_test.run(play, set_up_users, [
-    :shared("/_calls/account/join"),
-    :shared("/_calls/reset/*"),
-    :shared("/_calls/farm_fields/*"),
-  ])
+  access_test.run(play, set_up_users, [:shared("/*")])
 }
 
 // The test above lets a `:shared` route send anything. This one plays a scene twice, changing only
@@ -33,6 +29,11 @@ test "only staff can tell what a member's email address is" with scenarios {
 }
 
 // List what a lower role may use after `except`, so that a route that's added later is refused too.
+const only_for_managers = """
+  /_calls/* except /_calls/account/* /_calls/reset/* /_calls/session /_calls/sign_out
+  /_calls/farm_fields/list /_calls/farm_zone/name
+  """
+
 const only_for_admins = """
   /_calls/people/* except /_calls/people/list /_calls/people/invite /_calls/people/withdraw
   /_calls/people/set_disabled
@@ -48,7 +49,7 @@ fn set_up_users(name: Str) -> Customer {
   Customer {
     people: [user],
     staff: [copy admin, copy clerk],  // They may see every user's data.
-    staff_only: ["/_calls/people/*", "/_calls/farm_fields/* except /_calls/farm_fields/list"],
+    staff_only: [only_for_managers],
     refused: [(signed_out, "/_calls/account/my_name"), (clerk, only_for_admins)],
     leavers: [(leaver, admin.new_call(Server.people.set_disabled(leaver_id, true)))],
   }

@@ -10,15 +10,21 @@ pub State is saved_state.Stored {
 
   fn rules(before: State, after: State, edit tx: saved_state.Tx) {
     // A new table won't compile until it's listed here.
-    State { names, fields } = after
+    State { names, fields, zone } = after
     is_manager = tx.role >= Role.manager.rank()
 
     only_own_name = names.all_changes(before.names, (user_id, _, _) => user_id == tx.user_id)
     tx.guard_rule("only a manager sets someone else's name", only_own_name or is_manager)
 
-    is_farm_unchanged = fields.all_changes(before.fields, (_, _, _) => false)
+    is_farm_unchanged =
+      fields.all_changes(before.fields, (_, _, _) => false) and zone == before.zone
     kept_managers =
       tx.keeps_rule("only a manager changes the farm", is_manager or is_farm_unchanged)
     proved require kept_managers
+  }
+
+  fn invariants(before: State, after: State, edit checks: saved_state.Checks) {
+    is_zone_real = after.zone == before.zone or tzdata.load(after.zone) is not none
+    checks.guard_rule("the farm's time zone exists", is_zone_real)
   }
 }

@@ -2,10 +2,12 @@
 // the reply is sent. rules.stet has what every change has to keep.
 part rules
 
+import tzdata
 import unicode
 import server/members
 import server/saved_state
 import server/store
+import ./farm_clock { FarmClock }
 import ./roles { Role }
 
 // A form shows the message that follows each `where`.
@@ -41,9 +43,12 @@ pub type State {
   // By user id. These are shown to others, and email addresses aren't.
   pub names: store.Table<Text, UserName> = store.Table(),
   pub fields: store.Table<FieldId, Field, store.InMemory, FieldIndexes> = store.Table(),
+  pub zone: Text = "America/Chicago",
 }
 
 pub State is store.Tables
+
+pub fn State.clock(self, now: Moment) -> FarmClock { FarmClock(@zone, now) }
 
 pub const database = saved_state.Database<State>.new()
 

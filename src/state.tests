@@ -31,4 +31,9 @@ test "only a manager sets someone else's name" {
 test "only a manager changes the farm" {
   expect is_only_for_managers(farm => farm.fields.put(2, Field { ..sandhill, name: "Creek" }))
   expect is_only_for_managers(farm => farm.fields.put(1, Field { ..sandhill, acres: 81 }))
+  expect is_only_for_managers(farm => { farm.zone = "America/Denver" })
+}
+
+test "the farm's time zone exists" {
+  expect not is_allowed("meg", :manager, farm => { farm.zone = "Mars/Olympus" })
 }

@@ -58,7 +58,10 @@ view AccountMenu(name: Str, may_manage: Bool) {
       view label() {
         <Avatar name={name}/><span class="wide-only">{name}</span>
       }
-      if may_manage { <menus.MenuLink href="/people">"People"</menus.MenuLink> }
+      if may_manage {
+        <menus.MenuLink href="/people">"People"</menus.MenuLink>
+        <menus.MenuLink href="/time-zone">"Time zone"</menus.MenuLink>
+      }
       <menus.MenuLink href="/account">"Your account"</menus.MenuLink>
       <menus.MenuItem on.click={Server.sign_out("/")}>"Sign out"</menus.MenuItem>
     </menus.Menu>

@@ -6,3 +6,5 @@ pub table crop_label(crop: Crop) -> Str {
   :soybeans => "Soybeans"
   :other    => "Other"
 }
+
+pub fn zone_label(zone: Str) -> Text { zone.replace("_", " ") }
