@@ -4,6 +4,8 @@
 
 :root { --font-heading: "Iowan Old Style", "Palatino Linotype", Georgia, serif }
 
+.tight { --gap: .375rem }
+
 /* Forms */
 .pair { display: grid; grid-template-columns: 1fr 1fr; gap: 1rem; align-items: start }
 .short-form { max-width: 28rem }

@@ -31,7 +31,7 @@ test "only staff can tell what a member's email address is" with scenarios {
 // List what a lower role may use after `except`, so that a route that's added later is refused too.
 const only_for_managers = """
   /_calls/* except /_calls/account/* /_calls/reset/* /_calls/session /_calls/sign_out
-  /_calls/farm_fields/list /_calls/farm_zone/name
+  /_calls/farm_fields/list /_calls/farm_zone/name /_calls/rains/list
   """
 
 const only_for_admins = """

@@ -6,6 +6,7 @@ import ./account_mail
 import ./farm_fields
 import ./farm_zone
 import ./people
+import ./rains
 import ./reset
 import ./state { database }
 
@@ -22,6 +23,7 @@ pub fn add(edit router: backend.Router) {
   farm_fields.add_routes(edit router)
   farm_zone.add_routes(edit router)
   people.add_routes(edit router)
+  rains.add_routes(edit router)
   reset.add_routes(edit router)
   backend.add_sign_out(edit router, database)
   router.background(() => account_mail.send_codes(database))

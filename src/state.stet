@@ -36,6 +36,20 @@ pub FieldIndexes is store.Indexes<FieldId, Field> {
   }
 }
 
+// ## Rains
+
+pub type Hours = Int where 1 <= it <= 240, "Enter whole hours, from 1 to 240."
+pub type Inches = Decimal(2) where 0.01 <= it <= 50.0, "Enter inches, from 0.01 to 50."
+
+// `hours` is how long it fell, if anyone knows.
+pub data Rain { ended_at: Moment, hours: Hours? = none, inches: Inches? = none }
+
+pub data RainIndexes { ended_at: store.Index<Moment> }
+
+pub RainIndexes is store.Indexes<Text, Rain> {
+  fn add_keys(edit self, _id: Text, rain: Rain) { @ended_at.add_unique(rain.ended_at) }
+}
+
 // ## The whole farm
 
 // Everyone who is signed in may see all of these rows.
@@ -43,12 +57,22 @@ pub type State {
   // By user id. These are shown to others, and email addresses aren't.
   pub names: store.Table<Text, UserName> = store.Table(),
   pub fields: store.Table<FieldId, Field, store.InMemory, FieldIndexes> = store.Table(),
+  pub rains: store.Table<Text, Rain, store.InMemory, RainIndexes> = store.Table(),
   pub zone: Text = "America/Chicago",
 }
 
 pub State is store.Tables
 
 pub fn State.clock(self, now: Moment) -> FarmClock { FarmClock(@zone, now) }
+
+// When the latest rain ended, whichever was entered last.
+pub fn State.latest_rain(self) -> Moment? { @rains.all().values().map(rain => rain.ended_at).max() }
+
+// The same, but only if that's later than the rain that someone's screen knew of.
+pub fn State.rain_later_than(self, known_rain: Moment?) -> Moment? {
+  latest = try @latest_rain()
+  if known_rain is some(known) and latest <= known { none } else { latest }
+}
 
 pub const database = saved_state.Database<State>.new()
 

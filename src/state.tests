@@ -7,6 +7,7 @@ const sandhill = Field { name: "Sandhill", acres: 80, crop: :corn, note: "" }
 fn small_farm() -> State {
   var farm = State {}
   farm.fields.insert(1, sandhill)
+  farm.rains.insert("last", Rain { ended_at: now - 48h })
   farm
 }
 
@@ -32,6 +33,13 @@ test "only a manager changes the farm" {
   expect is_only_for_managers(farm => farm.fields.put(2, Field { ..sandhill, name: "Creek" }))
   expect is_only_for_managers(farm => farm.fields.put(1, Field { ..sandhill, acres: 81 }))
   expect is_only_for_managers(farm => { farm.zone = "America/Denver" })
+  expect is_only_for_managers(farm => farm.rains.put("new", Rain { ended_at: now }))
+  expect is_only_for_managers(farm => farm.rains.remove("last"))
+}
+
+test "no rain is dated in the future" {
+  forecast = Rain { ended_at: now + 1s }
+  expect not is_allowed("meg", :manager, farm => farm.rains.put(each("new", "last"), forecast))
 }
 
 test "the farm's time zone exists" {

@@ -6,6 +6,7 @@ import ./layout { Layout }
 import ./account_screen
 import ./fields_screen
 import ./people_screen
+import ./rains_screen
 import ./reset_screens
 import ./sign_in { Welcome }
 import ./zone_screen

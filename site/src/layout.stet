@@ -35,6 +35,7 @@ pub view Shell(children: view()) in Layout {
       <a class="brand" href="/"><Icon name={icons.cloud_sun_rain}/>"Which Field Dries First"</a>
       <nav>
         <NavLink section=""><Icon name={icons.land_plot}/>"Fields"</NavLink>
+        <NavLink section="rains"><Icon name={icons.cloud_rain}/>"Rains"</NavLink>
       </nav>
       <AccountMenu name={@name} may_manage={@may_manage}/>
     </header>

@@ -8,3 +8,9 @@ pub table crop_label(crop: Crop) -> Str {
 }
 
 pub fn zone_label(zone: Str) -> Text { zone.replace("_", " ") }
+
+// For the server's words for a time, such as "today at 9:40 AM", which are ASCII.
+pub fn capitalized(text: Str) -> Text {
+  first = text.first_bytes(1)
+  "{first.upper_ascii()}{text.strip_prefix(first) else ""}"
+}

@@ -1,0 +1,63 @@
+// The dialogs in which a manager records a rain or corrects one.
+import editing { Draft }
+import icons { Icon }
+import widgets/dialog
+import widgets/toasts
+import ../../src/rains { ShownRain }
+import ./layout { FormButtons, Input }
+import ./when_input { TimeInput, WhenInput }
+
+pub view RecordRainButton(latest_rain: Moment?, ...button) {
+  var is_open = false
+
+  <button on.click={@is_open = true} ...><Icon name={icons.cloud_rain}/>"Record a rain"</button>
+  if @is_open {
+    <NewRainDialog latest_rain={latest_rain} on.close={@is_open = false}/>
+  }
+}
+
+view NewRainDialog(latest_rain: Moment?, on.close) {
+  var known_rain = latest_rain
+
+  <dialog.Dialog aria-label="New rain" on.close={on.close()}>
+    <h2>"New rain"</h2>
+    <p class="muted">"Checks made before it stopped will no longer count on the board."</p>
+    <form
+      on.submit={
+        await Server.rains.record(@known_rain, form)
+        toasts.show("The rain is recorded.", kind: :success)
+        on.close()
+      }
+    >
+      <WhenInput question="When did it stop?"/>
+      <div class="pair">
+        <Input label="Inches (optional)" name="inches" inputmode="decimal"/>
+        <Input label="Hours it fell (optional)" name="hours" inputmode="numeric"/>
+      </div>
+      <FormButtons save="Save rain" on.cancel={on.close()}/>
+    </form>
+  </dialog.Dialog>
+}
+
+pub view CorrectRainDialog(rain: ShownRain, on.close) {
+  var draft = Draft.of(rain.details)
+
+  <dialog.Dialog aria-label="Correct this rain" on.close={on.close()}>
+    <h2>"Correct this rain"</h2>
+    <form
+      edits={edit @draft}
+      key={rain.id}
+      on.submit={
+        await Server.rains.correct(rain.id, form)
+        on.close()
+      }
+    >
+      <TimeInput label="When it stopped" value={edit @draft.at}/>
+      <div class="pair">
+        <Input label="Inches (optional)" value={edit @draft.inches} inputmode="decimal"/>
+        <Input label="Hours it fell (optional)" value={edit @draft.hours} inputmode="numeric"/>
+      </div>
+      <FormButtons save="Save rain" on.cancel={on.close()}/>
+    </form>
+  </dialog.Dialog>
+}

@@ -1,0 +1,98 @@
+// The rains, which managers record. A report belongs to a rain only by its time, so recording,
+// correcting or deleting one moves the reports around it too.
+import calls { Edit, Seen }
+import fields
+import zone { LocalTime }
+import server/backend { Now, Staff, Tx, User }
+import ./farm_clock { FarmClock }
+import ./state { Hours, Inches, Rain, State }
+
+pub data RainDetails { at: LocalTime, hours: Hours?, inches: Inches? }
+pub data ShownRain { key id: Text, ended_at: Moment, when: Text, details: RainDetails }
+
+pub ShownRain is fields.Fields
+
+pub fn ShownRain.new(id: Str, rain: Rain, clock: FarmClock) -> ShownRain {
+  ShownRain {
+    id,
+    ended_at: rain.ended_at,
+    when: clock.describe(rain.ended_at),
+    details: details_of(rain, clock),
+  }
+}
+
+fn details_of(rain: Rain, clock: FarmClock) -> RainDetails {
+  RainDetails { at: clock.reading(rain.ended_at), hours: rain.hours, inches: rain.inches }
+}
+
+pub fn find(db: State, id: Str) -> Rain {
+  db.rains.get(id) else fail calls.not_found("That rain has been deleted.")
+}
+
+// Gives the latest first.
+export query list(_: User, db: State, now: Now) -> List<ShownRain> {
+  clock = db.clock(now)
+  newest_first = db.rains.all_by(it => it.ended_at).reversed().to_list()
+  newest_first.map(((id, rain)) => ShownRain(id, rain, clock))
+}
+
+// `known_rain` is when the latest rain had ended as the form was opened, which keeps two managers
+// from both recording the same one. With no `at`, the rain has just stopped.
+export mutation record(
+  _: Staff,
+  edit db: State,
+  edit tx: Tx,
+  known_rain: Moment?,
+  at: LocalTime?,
+  hours: Hours?,
+  inches: Inches?,
+) {
+  clock = db.clock(tx.now)
+  if db.rain_later_than(known_rain) is some(latest) {
+    when = clock.describe(latest)
+    fail calls.invalid(
+      "Someone has just recorded a rain that stopped {when}. If yours is another, cancel and start again."
+    )
+  }
+
+  ended_at = clock.past_moment(at, :take_later)
+  id = tx.new_id()
+  check_time_is_free(db, id, ended_at)
+  db.rains.insert(id, Rain { ended_at, hours, inches })
+}
+
+export mutation correct(
+  _: Staff,
+  edit db: State,
+  edit tx: Tx,
+  id: Text,
+  change: Edit<RainDetails>,
+) -> RainDetails {
+  (saved, clock) = (find(db, id), db.clock(tx.now))
+  before = details_of(saved, clock)
+  details = change.over(before)
+
+  // A form has no seconds, and dropping them could put the rain ahead of a check that came first.
+  ended_at = if details.at == before.at {
+    saved.ended_at
+  } else {
+    clock.past_moment(details.at, :take_later)
+  }
+
+  check_time_is_free(db, id, ended_at)
+  corrected = Rain { ended_at, hours: details.hours, inches: details.inches }
+  db.rains.put(id, corrected)
+  details_of(corrected, clock)
+}
+
+export mutation delete(_: Staff, edit db: State, edit tx: Tx, id: Text, seen: Seen<RainDetails>) {
+  saved = db.rains.get(id) else return
+  seen.check_unchanged(details_of(saved, db.clock(tx.now)))
+  db.rains.remove(id)
+}
+
+fn check_time_is_free(db: State, id: Str, ended_at: Moment) {
+  if db.rains.find(it => it.ended_at, ended_at) is some((other_id, _)) and other_id != id {
+    fail calls.invalid("A rain is already recorded at that time.")
+  }
+}
