@@ -6,9 +6,35 @@
 
 .tight { --gap: .375rem }
 
+/* Whatever has a status as its class gets that status's colors. */
+.fit { --tone: light-dark(#2c6a1f, #97d47f); --tint: light-dark(#e6f3dc, #1f3319) }
+.wet { --tone: light-dark(#1a5896, #8cc2f5); --tint: light-dark(#deecfa, #162b40) }
+
+.mark {
+  display: inline-block; padding: .125rem .625rem; border: 1.5px solid var(--tone); border-radius: 1rem;
+  background: var(--tone); color: var(--background);
+  font-size: .8125rem; font-weight: 600; text-align: center; white-space: nowrap;
+}
+
 /* Forms */
 .pair { display: grid; grid-template-columns: 1fr 1fr; gap: 1rem; align-items: start }
 .short-form { max-width: 28rem }
+
+.conditions { display: grid; grid-template-columns: 1fr 1fr; gap: .75rem }
+.conditions label {
+  position: relative; display: grid; grid-template-columns: 1fr; justify-items: center; gap: .5rem;
+  padding: 1.25rem .5rem; border: 2px solid var(--border); border-radius: var(--radius);
+  color: var(--tone); font-weight: 600; text-align: center; cursor: pointer;
+}
+.conditions label:has(:checked) { border-color: var(--tone); background: var(--tint) }
+.conditions input { position: absolute; inset: .625rem auto auto .625rem; margin: 0 }
+.conditions svg { width: 2rem; height: 2rem }
+.conditions .field-error { grid-column: 1 / -1 }
+
+/* Reports */
+.history h3 { color: var(--muted-foreground); font: 600 .8125rem var(--font-sans) }
+.history .mark { min-width: 4.5rem }
+.withdrawn .mark { opacity: .6; text-decoration: line-through }
 
 /* Signing in */
 .welcome {

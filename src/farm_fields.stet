@@ -14,16 +14,24 @@ pub fn FieldDetails.new(field: Field) -> FieldDetails {
   FieldDetails { name: field.name, acres: field.acres, crop: field.crop, note: field.note }
 }
 
+pub fn ListedField.new(id: FieldId, field: Field) -> ListedField {
+  ListedField { id, details: FieldDetails(field), is_retired: field.is_retired }
+}
+
 pub fn find(db: State, id: FieldId) -> Field {
   db.fields.get(id) else fail calls.not_found("There's no such field.")
 }
 
+pub fn find_farmed(db: State, id: FieldId) -> Field {
+  field = find(db, id)
+  if field.is_retired { fail calls.invalid("{field.name} has been retired.") }
+  field
+}
+
+export query get(_: User, db: State, id: FieldId) -> ListedField { ListedField(id, find(db, id)) }
+
 export query list(_: User, db: State) -> List<ListedField> {
-  db.fields.all().to_list().map(((id, field)) => ListedField {
-    id,
-    details: FieldDetails(field),
-    is_retired: field.is_retired,
-  })
+  db.fields.all().to_list().map(((id, field)) => ListedField(id, field))
 }
 
 export mutation add(_: Staff, edit db: State, details: FieldDetails) -> FieldId {

@@ -36,6 +36,11 @@ export query list(_: User, db: State, now: Now) -> List<ShownRain> {
   newest_first.map(((id, rain)) => ShownRain(id, rain, clock))
 }
 
+export query latest(_: User, db: State, now: Now) -> ShownRain? {
+  (id, rain) = try db.rains.find(it => it.ended_at, try db.latest_rain())
+  ShownRain(id, rain, db.clock(now))
+}
+
 // `known_rain` is when the latest rain had ended as the form was opened, which keeps two managers
 // from both recording the same one. With no `at`, the rain has just stopped.
 export mutation record(
@@ -48,8 +53,8 @@ export mutation record(
   inches: Inches?,
 ) {
   clock = db.clock(tx.now)
-  if db.rain_later_than(known_rain) is some(latest) {
-    when = clock.describe(latest)
+  if db.rain_later_than(known_rain) is some(recorded) {
+    when = clock.describe(recorded)
     fail calls.invalid(
       "Someone has just recorded a rain that stopped {when}. If yours is another, cancel and start again."
     )

@@ -7,6 +7,7 @@ import ./farm_fields
 import ./farm_zone
 import ./people
 import ./rains
+import ./reports
 import ./reset
 import ./state { database }
 
@@ -24,6 +25,7 @@ pub fn add(edit router: backend.Router) {
   farm_zone.add_routes(edit router)
   people.add_routes(edit router)
   rains.add_routes(edit router)
+  reports.add_routes(edit router)
   reset.add_routes(edit router)
   backend.add_sign_out(edit router, database)
   router.background(() => account_mail.send_codes(database))

@@ -10,7 +10,7 @@ pub State is saved_state.Stored {
 
   fn rules(before: State, after: State, edit tx: saved_state.Tx) {
     // A new table won't compile until it's listed here.
-    State { names, fields, rains, zone } = after
+    State { names, fields, rains, reports, zone } = after
     is_manager = tx.role >= Role.manager.rank()
 
     only_own_name = names.all_changes(before.names, (user_id, _, _) => user_id == tx.user_id)
@@ -26,10 +26,34 @@ pub State is saved_state.Stored {
     has_rained = rains.all_new_values(before.rains, rain => rain.ended_at, at => at <= tx.now)
     kept_has_rained = tx.keeps_rule("no rain is dated in the future", has_rained)
     proved require kept_has_rained
+
+    are_own = reports.all_new_values(before.reports, it => it.scout_id, id => id == tx.user_id)
+    kept_are_own = tx.keeps_rule("nobody reports in someone else's name", are_own)
+    proved require kept_are_own
+
+    are_made = reports.all_new_values(before.reports, it => it.checked_at, at => at <= tx.now)
+    kept_are_made = tx.keeps_rule("no check is dated in the future", are_made)
+    proved require kept_are_made
+
+    only_withdrawn = reports.all_changes(before.reports, (_, old_report, new_report) => {
+      saved = old_report else return true
+      saved.withdrawn_by is none and new_report == Report { ..saved, withdrawn_by: tx.user_id }
+    })
+
+    kept_history = tx.keeps_rule("a report is never reworded or erased", only_withdrawn)
+    proved require kept_history
+
+    were_own = reports.all_old_rows(before.reports, report => report.scout_id == tx.user_id)
+    tx.guard_rule("only its scout or a manager withdraws a report", were_own or is_manager)
   }
 
-  fn invariants(before: State, after: State, edit checks: saved_state.Checks) {
+  fn invariants(before: State, after: State, edit invariants: saved_state.Checks) {
     is_zone_real = after.zone == before.zone or tzdata.load(after.zone) is not none
-    checks.guard_rule("the farm's time zone exists", is_zone_real)
+    invariants.guard_rule("the farm's time zone exists", is_zone_real)
+
+    fields_stay = after.fields.all_changes(before.fields, (_, _, field) => field is not none)
+    have_fields =
+      after.reports.all_new_values(before.reports, it => it.field_id, id => after.fields.has(id))
+    invariants.guard_rule("a report's field exists", fields_stay and have_fields)
   }
 }

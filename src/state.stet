@@ -7,6 +7,7 @@ import unicode
 import server/members
 import server/saved_state
 import server/store
+import ./checks { Condition }
 import ./farm_clock { FarmClock }
 import ./roles { Role }
 
@@ -50,6 +51,25 @@ pub RainIndexes is store.Indexes<Text, Rain> {
   fn add_keys(edit self, _id: Text, rain: Rain) { @ended_at.add_unique(rain.ended_at) }
 }
 
+// ## Reports
+
+// The board goes by `checked_at` alone. `entered_at` is only kept to be shown.
+pub data Report {
+  field_id: FieldId,
+  condition: Condition,
+  checked_at: Moment,
+  entered_at: Moment,
+  scout_id: Text,
+  note: Note = "",
+  withdrawn_by: Text? = none,
+}
+
+pub data ReportIndexes { field: store.Index<FieldId> }
+
+pub ReportIndexes is store.Indexes<Text, Report> {
+  fn add_keys(edit self, _id: Text, report: Report) { @field.add(report.field_id) }
+}
+
 // ## The whole farm
 
 // Everyone who is signed in may see all of these rows.
@@ -58,6 +78,7 @@ pub type State {
   pub names: store.Table<Text, UserName> = store.Table(),
   pub fields: store.Table<FieldId, Field, store.InMemory, FieldIndexes> = store.Table(),
   pub rains: store.Table<Text, Rain, store.InMemory, RainIndexes> = store.Table(),
+  pub reports: store.Table<Text, Report, store.InMemory, ReportIndexes> = store.Table(),
   pub zone: Text = "America/Chicago",
 }
 

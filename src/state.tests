@@ -4,10 +4,19 @@
 const now = Moment.from_seconds(1_800_000_000)
 const sandhill = Field { name: "Sandhill", acres: 80, crop: :corn, note: "" }
 
+const sams_report = Report {
+  field_id: 1,
+  condition: :fit,
+  checked_at: now,
+  entered_at: now,
+  scout_id: "sam",
+}
+
 fn small_farm() -> State {
   var farm = State {}
   farm.fields.insert(1, sandhill)
   farm.rains.insert("last", Rain { ended_at: now - 48h })
+  farm.reports.insert("first", sams_report)
   farm
 }
 
@@ -44,4 +53,36 @@ test "no rain is dated in the future" {
 
 test "the farm's time zone exists" {
   expect not is_allowed("meg", :manager, farm => { farm.zone = "Mars/Olympus" })
+}
+
+test "nobody reports in someone else's name" {
+  expect is_allowed("sam", :scout, farm => farm.reports.put("new", sams_report))
+  expect not is_allowed("meg", :manager, farm => farm.reports.put("new", sams_report))
+}
+
+test "no check is dated in the future" {
+  guess = Report { ..sams_report, checked_at: now + 1s }
+  expect not is_allowed("sam", :scout, farm => farm.reports.put("new", guess))
+}
+
+test "a report's field exists" {
+  nowhere = Report { ..sams_report, field_id: 9 }
+  expect not is_allowed("sam", :scout, farm => farm.reports.put("new", nowhere))
+  expect not is_allowed("meg", :manager, farm => farm.fields.remove(1))
+}
+
+test "a report is never reworded or erased" {
+  reworded = Report { ..sams_report, condition: :wet, withdrawn_by: each(none, some("sam")) }
+  expect not is_allowed("sam", :admin, farm => farm.reports.put("first", reworded))
+  expect not is_allowed("sam", :admin, farm => farm.reports.remove("first"))
+}
+
+fn may_withdraw(user_id: Str, role: Role) -> Bool {
+  withdrawn = Report { ..sams_report, withdrawn_by: user_id }
+  is_allowed(user_id, role, farm => farm.reports.put("first", withdrawn))
+}
+
+test "only its scout or a manager withdraws a report" {
+  expect may_withdraw("sam", :scout) and may_withdraw("meg", :manager)
+  expect not may_withdraw("sue", :scout)
 }

@@ -42,6 +42,7 @@ view FieldsScreen() at "/" in Shell {
   <DataTable table={@table} label="Fields" empty="No fields yet. A manager adds them here.">
     view cell(field, column) {
       match column {
+        "details.name" => <a href="/fields/{field.id}">{field.details.name}</a>
         "details.crop" => "{words.crop_label(field.details.crop)}"
         "details.acres" => "{field.details.acres.with_commas()}"
         "actions" => if @may_manage {

@@ -1,5 +1,16 @@
 // How the screens word things.
+import ../../src/checks { Condition }
+import ../../src/farm_fields { FieldDetails }
 import ../../src/state { Crop }
+
+pub table condition_label(condition: Condition) -> Str {
+  :wet => "Too wet"
+  :fit => "Fit"
+}
+
+pub fn size_and_crop(field: FieldDetails) -> Text {
+  "{field.acres.with_commas()} ac · {crop_label(field.crop)}"
+}
 
 pub table crop_label(crop: Crop) -> Str {
   :corn     => "Corn"

@@ -1,0 +1,93 @@
+// Scouts' reports of what they found in a field.
+import calls
+import zone { LocalTime }
+import server/backend { Now, Tx, User }
+import ./access
+import ./account
+import ./checks { Condition }
+import ./farm_clock { FarmClock }
+import ./farm_fields
+import ./state { FieldId, Note, Report, State }
+
+pub data ShownReport {
+  key id: Text,
+  condition: Condition,
+  when: Text,
+  scout: Text,
+  note: Text,
+  entered: Text?,  // This is only given if it was well after the check.
+  is_before_rain: Bool,
+  withdrawn_by: Text?,
+  may_withdraw: Bool,
+}
+
+const history_size = 100
+
+// Gives a field's latest reports, in the order of their checks with the latest first.
+export query history(user: User, db: State, now: Now, field_id: FieldId) -> List<ShownReport> {
+  (clock, latest_rain) = (db.clock(now), db.latest_rain())
+  var rows = db.reports.all_with_key(it => it.field, field_id).to_list()
+  rows.sort_by(((_, report)) => report.checked_at)
+  rows.reverse()
+  rows.truncate(history_size)
+  rows.map(((id, report)) => ShownReport {
+    id,
+    condition: report.condition,
+    when: clock.describe(report.checked_at),
+    scout: account.name_of(db, report.scout_id),
+    note: report.note,
+    entered: late_entry(report, clock),
+    is_before_rain: not checks.is_since(latest_rain, report.checked_at),
+    withdrawn_by: report.withdrawn_by.map(user_id => account.name_of(db, user_id)),
+    may_withdraw: report.withdrawn_by is none and access.may_withdraw(user, report),
+  })
+}
+
+fn late_entry(report: Report, clock: FarmClock) -> Text? {
+  if report.entered_at - report.checked_at >= 1h { clock.describe(report.entered_at) } else { none }
+}
+
+pub type Filing = since_rain | before_rain
+
+// With no `at`, the check was made just now. But the form may have been open, or the call on its
+// way, since before a rain, so `known_rain` says which was the latest when the form was opened.
+export mutation add(
+  _: User,
+  edit db: State,
+  edit tx: Tx,
+  field_id: FieldId,
+  known_rain: Moment?,
+  condition: Condition,
+  at: LocalTime?,
+  note: Note = "",
+) -> Filing {
+  _ = farm_fields.find_farmed(db, field_id)
+  clock = db.clock(tx.now)
+  if at is none and db.rain_later_than(known_rain) is some(rain) {
+    when = clock.describe(rain)
+    fail calls.invalid(
+      "A rain that stopped {when} has just been recorded. Choose Earlier, and say when you checked."
+    )
+  }
+
+  checked_at = clock.past_moment(at, :take_earlier)
+  report = Report {
+    field_id,
+    condition,
+    checked_at,
+    entered_at: tx.now,
+    scout_id: tx.user_id,
+    note,
+  }
+
+  db.reports.insert(tx.new_id(), report)
+  if checks.is_since(db.latest_rain(), checked_at) { :since_rain } else { :before_rain }
+}
+
+// A report never changes in any other way, so its id is enough to say what the person saw.
+export mutation withdraw(user: User, edit db: State, edit tx: Tx, id: Text) {
+  report = access.report_to_withdraw(db, user, id)
+  if report.withdrawn_by is none {
+    db.reports.put(id, Report { ..report, withdrawn_by: tx.user_id })
+  }
+}

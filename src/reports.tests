@@ -1,0 +1,113 @@
+import test_tabs { css }
+import server/scenarios { TestClient, kill, start, wait }
+import ./farm_clock { local }
+import ./farm_fields { add_field }
+import ./main { play }
+import ./people { invited }
+import ./rains { record_rain }
+
+with scenarios
+
+pub fn report(scout: TestClient, field_id: FieldId, condition: Condition, at: Str? = none) {
+  known_rain = scout.send(Server.rains.latest())?.ended_at
+  _ = scout.send(Server.reports.add(field_id, known_rain, condition, at.map(text => local(text))))
+}
+
+// Returns a manager and a scout, on a farm whose only field is Sandhill, number 1.
+fn one_field_farm() -> (TestClient, TestClient) {
+  (meg, _) = invited("meg", :manager)
+  _ = add_field(meg, "Sandhill")
+  record_rain(meg, "2027-02-27T18:00")
+  (meg, invited("sam").0)
+}
+
+test "reports are listed by when the check was made, on its side of the rain" with test_tabs {
+  play(() => {
+    tab = one_field_farm().1.open_tab("/fields/1")
+    expect tab.is_visible("Nobody has reported this field yet.")
+    tab.click("Report a check")
+    tab.click("Too wet")
+    tab.type("Note (optional)", "Ruts")
+    tab.click("Save report")
+
+    for at in ["2027-02-27T18:00", "2027-02-27T18:01"] {
+      tab.click("Report a check")
+      tab.click("Fit for machinery")
+      tab.click("Earlier")
+      tab.type("Date and time", at)
+      tab.click("Save report")
+    }
+
+    expect tab.count(css(".toast"), showing: "That check was before the latest rain") == 1
+    expect tab.texts(css("[aria-label='Since the latest rain'] li")) == [
+      "Too wet Today at 3:00 AM, by sam “Ruts” Withdraw",
+      "Fit Feb 27 at 6:01 PM, by sam Entered today at 3:00 AM Withdraw",
+    ]
+
+    expect tab.texts(css("[aria-label='Before the latest rain'] li"))
+      == ["Fit Feb 27 at 6:00 PM, by sam Entered today at 3:00 AM Withdraw"]
+  })
+}
+
+test "a form that was open before a rain asks when the check was made" with test_tabs {
+  play(() => {
+    (meg, sam) = one_field_farm()
+    tab = sam.open_tab("/fields/1")
+    tab.click("Report a check")
+    tab.click("Fit for machinery")
+    wait(5m)
+    record_rain(meg)
+    wait(1m)
+    tab.click("Save report")
+    expect tab.has_text(
+      css("dialog"),
+      "A rain that stopped today at 3:05 AM has just been recorded.",
+    )
+    tab.click("Earlier")
+    tab.type("Date and time", "2027-03-01T03:00")
+    tab.click("Save report")
+    expect sam.send(Server.reports.history(1)).map(it => it.is_before_rain) == [true]
+  })
+}
+
+test "a report is saved once whatever the network does, and outlasts a restart" with test_tabs {
+  play(() => {
+    (_, sam) = one_field_farm()
+    tab = sam.open_tab("/fields/1")
+    tab.click("Report a check")
+    tab.click("Too wet")
+    tab.set_network(each(:lost_request(1), :lost_reply(1), :repeat(5s)))
+    tab.click("Save report")
+    wait(45s)
+    kill()
+    start([])
+    expect sam.send(Server.reports.history(1)).size == 1
+  })
+}
+
+test "a report needs a real field, and a time that has come" {
+  play(() => {
+    (_, sam) = one_field_farm()
+    expect report(sam, 2, :fit) fails e and e.message == "There's no such field."
+    expect report(sam, 1, :fit, "2027-03-01T03:05") fails e and e.message.contains("in the future")
+  })
+}
+
+test "a report is withdrawn by its scout or a manager, and stays in the history" with test_tabs {
+  play(() => {
+    ((meg, sam), (sue, _)) = (one_field_farm(), invited("sue"))
+    report(sam, 1, :fit)
+    seen = copy sue.send(Server.reports.history(1))[0]
+    expect not seen.may_withdraw
+    expect sue.send(Server.reports.withdraw(seen.id)) fails e
+      and e.message == "Only its scout or a manager can withdraw a report."
+
+    (name, person) = each(("sam", 0), ("meg", 1))
+    tab = [copy sam, copy meg][person].open_tab("/fields/1")
+    tab.click("Withdraw the report from today at 3:00 AM")
+    tab.click("Withdraw report")
+    sam.send(Server.reports.withdraw(seen.id))
+    tab.reload()
+    expect tab.texts(css(".history li")) == ["Fit Today at 3:00 AM, by sam Withdrawn by {name}"]
+  })
+}
