@@ -1,0 +1,75 @@
+// What's proved about the drying order. None of this is built into the server.
+part of drying
+
+// One field is said to dry before another exactly when it has done so after two different rains,
+// neither of them the latest, and the reverse has never been seen.
+pub proof fn twice_and_never_the_reverse(
+  days: [Day],
+  latest_rain: Moment?,
+  first: FieldId,
+  second: FieldId,
+) {
+  spec twice = any one: Moment, other: Moment {
+    one != other
+      and one != latest_rain
+      and other != latest_rain
+      and led_after(days, first, second, one)
+      and led_after(days, first, second, other)
+  }
+
+  spec reversed = any day in days { led_on(day.checks, second, first) }
+  claim learn(days, latest_rain).dries_before(first, second) == (twice and not reversed)
+
+  order = learn(days, latest_rain)
+  prove every rain: Moment {
+    has_lead(order.leads, (first, second), rain) == led_after(days, first, second, rain)
+  }
+
+  prove every rain: Moment {
+    has_lead(order.leads, (second, first), rain) == led_after(days, second, first, rain)
+  }
+
+  prove every day in days {
+    if led_on(day.checks, second, first) { led_after(days, second, first, day.rain) }
+  }
+}
+
+// No two fields are each said to dry first, and no field is said to dry before itself.
+pub proof fn never_both_ways(order: DryingOrder, first: FieldId, second: FieldId) {
+  claim not (order.dries_before(first, second) and order.dries_before(second, first))
+}
+
+spec fn has_lead(leads: Leads, pair: Pair, rain: Moment) -> Bool {
+  leads.get(pair) is some(rains) and rains.has(rain)
+}
+
+spec fn led_after(days: [Day], first: FieldId, second: FieldId, rain: Moment) -> Bool {
+  any day in days { day.rain == rain and led_on(day.checks, first, second) }
+}
+
+spec fn led_on(day: [Check], first: FieldId, second: FieldId) -> Bool {
+  any check in day { check.field == second and lags(day, check, first) }
+}
+
+// The field `first` ended the day fit. The one that `wet` is about ended it wet, or was still wet
+// once the first was fit.
+spec fn lags(day: [Check], wet: Check, first: FieldId) -> Bool {
+  wet.condition is :wet
+    and (any fit in day {
+      fit.field == first and stays_fit(day, fit) and (fit.at <= wet.at or stays_wet(day, wet))
+    })
+}
+
+spec fn stays_fit(day: [Check], check: Check) -> Bool {
+  check.condition is :fit
+    and not (any it in day {
+      it.field == check.field and it.condition is :wet and it.at >= check.at
+    })
+}
+
+spec fn stays_wet(day: [Check], check: Check) -> Bool {
+  check.condition is :wet
+    and not (any it in day {
+      it.field == check.field and it.condition is :fit and it.at > check.at
+    })
+}
