@@ -1,0 +1,74 @@
+// Works out each field's status from the checks since the latest rain and the drying order.
+part readiness_proofs
+
+import time
+import ./checks { Check }
+import ./drying { DryingOrder }
+import ./state { FieldId }
+
+pub type Status = fit | probably_fit | unknown | probably_wet | wet
+
+pub fn Status.is_workable(self) -> Bool { self is :fit | :probably_fit }
+
+pub type Readiness {
+  // Each field's last check since the latest rain.
+  reports: Map<FieldId, Check>,
+  pub readonly today: time.Date,
+  pub readonly order: DryingOrder,
+}
+
+pub fn Readiness.new(
+  all: [Check],
+  rain: Moment?,
+  today: time.Date,
+  take order: DryingOrder,
+) -> Readiness {
+  Readiness { reports: last_checks(all, rain), today, order }
+}
+
+fn last_checks(all: [Check], rain: Moment?) -> Map<FieldId, Check> {
+  claim are_last_checks(result, all, rain)
+
+  var last = Map<FieldId, Check>()
+  for done, check in all {
+    invariant are_last_checks(last, all[..done], rain)
+
+    if not checks.is_since(rain, check.at) { continue }
+    if last.get(check.field) is some(other) and other.replaces(check) { continue }
+    last[check.field] = check
+  }
+
+  last
+}
+
+pub fn Readiness.report(self, field: FieldId) -> Check? { @reports.get(field) }
+
+// A field with signs both ways is unknown, since one of them has to be wrong.
+pub fn Readiness.status(self, field: FieldId) -> Status {
+  if @reports.get(field) is some(report) {
+    return if report.condition is :fit { :fit } else { :wet }
+  }
+
+  seems_fit = @reports.any((_, check) => @suggests_fit(check, field))
+  seems_wet = @reports.any((_, check) => @suggests_wet(check, field))
+  match (seems_fit, seems_wet) {
+    (true, false) => :probably_fit
+    (false, true) => :probably_wet
+    else => :unknown
+  }
+}
+
+// Returns the other fields' checks that say something about this one.
+pub fn Readiness.signs(self, field: FieldId) -> List<Check> {
+  @reports.values().filter(check => @suggests_fit(check, field) or @suggests_wet(check, field))
+}
+
+// Ground only gets drier until it rains, so a fit check goes on counting.
+fn Readiness.suggests_fit(self, check: Check, field: FieldId) -> Bool {
+  check.condition is :fit and @order.dries_before(field, check.field)
+}
+
+// A field that was wet yesterday may have dried since.
+fn Readiness.suggests_wet(self, check: Check, field: FieldId) -> Bool {
+  check.condition is :wet and check.day == @today and @order.dries_before(check.field, field)
+}
