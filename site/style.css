@@ -7,14 +7,52 @@
 .tight { --gap: .375rem }
 
 /* Whatever has a status as its class gets that status's colors. */
-.fit { --tone: light-dark(#2c6a1f, #97d47f); --tint: light-dark(#e6f3dc, #1f3319) }
-.wet { --tone: light-dark(#1a5896, #8cc2f5); --tint: light-dark(#deecfa, #162b40) }
+.unknown { --tone: light-dark(#75603c, #d2bd94); --tint: light-dark(#f3eee3, #2b271e) }
+.fit, .probably_fit { --tone: light-dark(#2c6a1f, #97d47f); --tint: light-dark(#e6f3dc, #1f3319) }
+.wet, .probably_wet { --tone: light-dark(#1a5896, #8cc2f5); --tint: light-dark(#deecfa, #162b40) }
 
 .mark {
   display: inline-block; padding: .125rem .625rem; border: 1.5px solid var(--tone); border-radius: 1rem;
   background: var(--tone); color: var(--background);
   font-size: .8125rem; font-weight: 600; text-align: center; white-space: nowrap;
 }
+
+.mark:is(.probably_fit, .probably_wet) { border-style: dashed; background: var(--tint); color: var(--tone) }
+.mark.unknown { border-color: transparent; background: var(--tint); color: var(--tone) }
+
+/* The board */
+.acre-bar { display: grid; gap: .5rem; margin: 0 }
+.acre-bar strong { font: 700 1.5rem var(--font-heading) }
+.acre-bar div { display: flex; gap: 2px; height: 1rem; border-radius: .5rem; overflow: hidden }
+.acre-bar span { flex-basis: 0; background: var(--tone) }
+.acre-bar :is(.probably_fit, .probably_wet) {
+  background: repeating-linear-gradient(120deg, var(--tone) 0 3px, var(--tint) 3px 7px);
+}
+.acre-bar .unknown { background: color-mix(in srgb, var(--tone) 25%, var(--tint)) }
+
+.board-filters input { flex: 0 1 16rem }
+.lanes { display: grid; gap: .75rem }
+@media (min-width: 62rem) { .lanes { grid-template-columns: repeat(5, minmax(0, 1fr)) } }
+.lane { padding: .625rem; border-radius: var(--radius); background: var(--tint); color: var(--foreground) }
+.lane:is(.probably_fit, .probably_wet) { background: color-mix(in srgb, var(--tint) 55%, transparent) }
+.lane header { display: flex; flex-wrap: wrap; justify-content: space-between; align-items: baseline; gap: 0 .5rem; padding: .125rem .25rem; color: var(--tone) }
+.lane h2 { font-size: 1.125rem }
+.lane ul { display: grid; grid-template-columns: repeat(auto-fill, minmax(9.5rem, 1fr)); gap: .5rem; margin: 0; padding: 0; list-style: none }
+.lane ul:has(li) { margin-top: .5rem }
+
+.field-card {
+  display: flex; flex-direction: column; align-items: start; gap: .125rem; margin: 0; padding: .625rem .75rem;
+  border: 1.5px solid var(--tone); border-radius: var(--radius); background: var(--card); overflow-wrap: anywhere;
+}
+:is(.probably_fit, .probably_wet) .field-card { border-style: dashed }
+.unknown .field-card { border-color: var(--border) }
+.field-card > a { color: inherit; font-weight: 650; text-decoration: none }
+.field-card > a:hover { text-decoration: underline }
+.field-card :is(.reason, q) { font-size: .8125rem; line-height: 1.35 }
+.field-card .reason { color: var(--tone) }
+.field-card q { color: var(--muted-foreground); font-style: italic }
+.field-card .badge { max-width: 100%; margin-top: .25rem; white-space: normal }
+.field-card .row { margin-top: auto; padding-top: .375rem }
 
 /* Forms */
 .pair { display: grid; grid-template-columns: 1fr 1fr; gap: 1rem; align-items: start }

@@ -11,7 +11,7 @@ pub fn add_field(manager: TestClient, name: Name, acres: Acres = 80) -> FieldId 
 
 test "a manager adds fields, is told of mistakes, and edits one" with test_tabs {
   play(() => {
-    tab = invited("meg", :manager).0.open_tab("/")
+    tab = invited("meg", :manager).0.open_tab("/fields")
     expect tab.is_visible("No fields yet. A manager adds them here.")
     tab.click("Add fields")
     for (name, acres) in [("Sandhill", "1200"), ("Creek", "45"), (" creek", "0")] {
@@ -54,7 +54,7 @@ test "a scout sees the fields but can't change them, and a stranger sees none" w
   play(() => {
     ((meg, _), (sam, _)) = (invited("meg", :manager), invited("sam"))
     _ = add_field(meg, "Sandhill")
-    tab = sam.open_tab("/")
+    tab = sam.open_tab("/fields")
     expect tab.texts(css("tbody tr")) == ["Sandhill Corn 80"] and not tab.is_visible("Add fields")
     expect add_field(sam, "Creek") fails e and e.kind is :forbidden
     expect anonymous().send(Server.farm_fields.list()) fails e and e.kind is :signed_out

@@ -86,6 +86,14 @@ pub State is store.Tables
 
 pub fn State.clock(self, now: Moment) -> FarmClock { FarmClock(@zone, now) }
 
+pub fn State.farmed_fields(self) -> Map<FieldId, Field> {
+  @fields.all().to_map().filter((_, field) => not field.is_retired)
+}
+
+pub fn State.field_name(self, id: FieldId) -> Text {
+  @fields.get(id)?.name else panic("an invariant keeps each field that a row refers to")
+}
+
 // When the latest rain ended, whichever was entered last.
 pub fn State.latest_rain(self) -> Moment? { @rains.all().values().map(rain => rain.ended_at).max() }
 

@@ -7,7 +7,7 @@ import ./field_forms { EditFieldDialog, NewFieldDialog }
 import ./layout { Shell }
 import ./words
 
-view FieldsScreen() at "/" in Shell {
+view FieldsScreen() at "/fields" in Shell {
   live fields = await Server.farm_fields.list()
   live may_manage = await Server.account.may_manage()
   live farmed = @fields.filter(field => not field.is_retired)
@@ -29,8 +29,7 @@ view FieldsScreen() at "/" in Shell {
   <header>
     <hgroup>
       <h1>"Fields"</h1>
-      acres = @farmed.sum(field => Int(field.details.acres))
-      <p>"{@farmed.size.with_noun("field", "fields")}, {acres.with_commas()} acres"</p>
+      <p>{words.count_and_acres(@farmed.map(field => field.details))}</p>
     </hgroup>
     if @may_manage {
       <button class="primary" on.click={@is_adding = true}>

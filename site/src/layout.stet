@@ -34,7 +34,8 @@ pub view Shell(children: view()) in Layout {
     <header>
       <a class="brand" href="/"><Icon name={icons.cloud_sun_rain}/>"Which Field Dries First"</a>
       <nav>
-        <NavLink section=""><Icon name={icons.land_plot}/>"Fields"</NavLink>
+        <NavLink section=""><Icon name={icons.square_kanban}/>"Board"</NavLink>
+        <NavLink section="fields"><Icon name={icons.land_plot}/>"Fields"</NavLink>
         <NavLink section="rains"><Icon name={icons.cloud_rain}/>"Rains"</NavLink>
       </nav>
       <AccountMenu name={@name} may_manage={@may_manage}/>

@@ -1,7 +1,16 @@
 // How the screens word things.
 import ../../src/checks { Condition }
 import ../../src/farm_fields { FieldDetails }
+import ../../src/readiness { Status }
 import ../../src/state { Crop }
+
+pub table status_label(status: Status) -> Str {
+  :fit          => "Fit"
+  :probably_fit => "Probably fit"
+  :unknown      => "Unknown"
+  :probably_wet => "Probably wet"
+  :wet          => "Too wet"
+}
 
 pub table condition_label(condition: Condition) -> Str {
   :wet => "Too wet"
@@ -10,6 +19,11 @@ pub table condition_label(condition: Condition) -> Str {
 
 pub fn size_and_crop(field: FieldDetails) -> Text {
   "{field.acres.with_commas()} ac · {crop_label(field.crop)}"
+}
+
+pub fn count_and_acres(fields: [FieldDetails]) -> Text {
+  acres = fields.sum(field => Int(field.acres))
+  "{fields.size.with_noun("field", "fields")}, {acres.with_commas()} {if acres == 1 { "acre" } else { "acres" }}"
 }
 
 pub table crop_label(crop: Crop) -> Str {

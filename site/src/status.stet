@@ -1,0 +1,24 @@
+// How a field's status is shown. A report is drawn solid, and an inference dashed.
+import ../../src/cards { Card }
+import ../../src/readiness { Status }
+import ./words
+
+pub view StatusMark(status: Status) {
+  <span class="mark {status.name}">{words.status_label(status)}</span>
+}
+
+// Says why a field has its status. It's empty for one that nothing is known about.
+pub fn reason(card: Card) -> Text {
+  if card.report is some(report) { return "{words.capitalized(report.when)}, by {report.scout}" }
+  match (card.fit_sign, card.wet_sign) {
+    (some(fit), some(wet)) => "Mixed signs: {fit} is fit, but {wet} is too wet"
+    (some(fit), none) => "Dries before {fit}, which is fit"
+    (none, some(wet)) => "Dries after {wet}, which is too wet"
+    (none, none) => ""
+  }
+}
+
+// A wet report outranks any inference until someone goes back, however old it is.
+pub fn is_due_a_recheck(card: Card) -> Bool {
+  card.status is :wet and card.report?.is_today == false
+}

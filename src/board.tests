@@ -1,0 +1,158 @@
+import test_tabs { BrowserTab, css }
+import server/scenarios { TestClient, becomes_true, wait }
+import ./checks
+import ./farm_fields { FieldDetails, add_field }
+import ./main { play }
+import ./people { invited }
+import ./rains { record_rain }
+import ./reports { report }
+
+with scenarios, test_tabs
+
+pub const ridge = 1
+pub const home = 2
+pub const creek = 3
+pub const slough = 4
+pub const orchard = 5
+
+// Returns a manager and a scout. Ridge, Home, Creek and Slough dried in that order after two rains,
+// and Orchard has never been checked. A third rain stopped on Feb 27, and today is March 1.
+pub fn taught_farm() -> (TestClient, TestClient) {
+  ((meg, _), (sam, _)) = (invited("meg", :manager), invited("sam"))
+  for (name, acres) in [("Ridge", 100), ("Home", 200), ("Creek", 400), ("Slough", 800)] {
+    _ = add_field(meg, name, acres)
+  }
+
+  _ = meg.send(Server.farm_fields.add(FieldDetails { name: "Orchard", acres: 50, crop: :soybeans }))
+  for rain_day in [10, 20] {
+    record_rain(meg, "2027-02-{rain_day}T18:00")
+    for dry_count in 1..=3 {
+      for field in ridge..=slough {
+        condition = if field <= dry_count { checks.Condition.fit } else { :wet }
+        report(sam, field, condition, "2027-02-{rain_day + dry_count}T09:00")
+      }
+    }
+  }
+
+  record_rain(meg, "2027-02-27T18:00")
+  (meg, sam)
+}
+
+// Returns the names in each lane, from fit to too wet.
+pub fn lanes(tab: BrowserTab) -> List<Text> {
+  ["fit", "probably_fit", "unknown", "probably_wet", "wet"].map(lane => {
+    tab.texts(css(".lane.{lane} .field-card > a")).join(" ")
+  })
+}
+
+pub fn card_text(tab: BrowserTab, name: Str) -> Text {
+  tab.texts(css(".field-card", showing: name)).first_where(it => it.starts_with(name)) else ""
+}
+
+test "two checks mark two more fields, on everyone's board" {
+  play(() => {
+    (meg, sam) = taught_farm()
+    (office, truck) = (meg.open_tab("/"), sam.open_tab("/"))
+    expect lanes(truck) == ["", "", "Creek Home Orchard Ridge Slough", "", ""]
+    expect truck.is_visible("The latest rain stopped Feb 27 at 6:00 PM.")
+    expect not truck.is_visible("Record a rain")
+    for (name, condition) in [("Home", "Fit for machinery"), ("Creek", "Too wet")] {
+      truck.click("Report {name}")
+      truck.click(css("dialog label", text: condition))
+      truck.click("Save report")
+    }
+
+    expect becomes_true(5s, () => lanes(office) == ["Home", "Ridge", "Orchard", "Slough", "Creek"])
+    expect truck.texts(css(".reason")) == [
+      "Today at 3:00 AM, by sam",
+      "Dries before Home, which is fit",
+      "Dries after Creek, which is too wet",
+      "Today at 3:00 AM, by sam",
+    ]
+
+    expect truck.texts(css(".lane header small")) == [
+      "1 field, 200 acres", "1 field, 100 acres", "1 field, 50 acres", "1 field, 800 acres",
+      "1 field, 400 acres",
+    ]
+
+    expect truck.texts(css("figcaption")) == ["300 of 1,550 acres are fit or probably fit"]
+    expect truck.attribute(css(".acre-bar .probably_wet"), "style")?.contains("800") == true
+  })
+}
+
+test "a new rain clears the board, and a late report from before it marks nothing" {
+  play(() => {
+    (meg, sam) = taught_farm()
+    report(sam, slough, :fit)
+    tab = meg.open_tab("/")
+    expect lanes(tab) == ["Slough", "Creek Home Ridge", "Orchard", "", ""]
+    wait(10m)
+    tab.click("Record a rain")
+    tab.type("Inches (optional)", "0.8")
+    tab.click("Save rain")
+    wait(10m)
+    report(sam, creek, :fit, "2027-03-01T03:05")
+    tab.reload()
+    expect lanes(tab) == ["", "", "Creek Home Orchard Ridge Slough", "", ""]
+    expect tab.is_visible("The latest rain, 0.80 in, stopped today at 3:10 AM.")
+  })
+}
+
+test "a rain that's entered late sets aside only the checks that came before it" {
+  play(() => {
+    (meg, sam) = taught_farm()
+    report(sam, slough, :fit, "2027-02-28T08:00")
+    report(sam, ridge, :fit, "2027-02-28T17:00")
+    record_rain(meg, "2027-02-28T12:00")
+    record_rain(meg, "2027-01-05T12:00")
+    expect lanes(sam.open_tab("/")) == ["Ridge", "", "Creek Home Orchard Slough", "", ""]
+  })
+}
+
+test "at the farm's midnight, a wet check stops marking other fields" {
+  play(() => {
+    (_, sam) = taught_farm()
+    report(sam, home, :wet)
+    wait(20h + 58m)
+    tab = sam.open_tab("/")
+    expect lanes(tab) == ["", "", "Orchard Ridge", "Creek Slough", "Home"]
+    expect not tab.is_visible("Due a recheck")
+    wait(3m)
+    expect lanes(tab) == ["", "", "Creek Orchard Ridge Slough", "", "Home"]
+    expect card_text(tab, "Home")
+      == "Home 200 ac · Corn Yesterday at 3:00 AM, by sam Due a recheck Report"
+  })
+}
+
+test "mixed signs are explained, until the mistaken report is withdrawn" {
+  play(() => {
+    (_, sam) = taught_farm()
+    report(sam, ridge, :wet)
+    report(sam, creek, :fit)
+    tab = sam.open_tab("/")
+    expect card_text(tab, "Home").contains("Mixed signs: Creek is fit, but Ridge is too wet")
+    expect lanes(tab) == ["Creek", "", "Home Orchard", "Slough", "Ridge"]
+    sam.send(Server.reports.withdraw(sam.send(Server.reports.history(ridge))[0].id))
+    tab.reload()
+    expect lanes(tab) == ["Creek", "Home Ridge", "Orchard Slough", "", ""]
+  })
+}
+
+test "the board can be narrowed by name or crop" {
+  play(() => {
+    tab = taught_farm().1.open_tab("/")
+    tab.type("Find a field", "r")
+    expect lanes(tab)[2] == "Creek Orchard Ridge"
+    tab.click("Corn")
+    expect lanes(tab)[2] == "Creek Ridge" and tab.is_visible("Showing 2 of 5")
+  })
+}
+
+test "an empty farm tells each person what comes next" {
+  play(() => {
+    expect invited("meg", :manager).0.open_tab("/").is_visible("Add your fields")
+    expect invited("sam").0
+      .open_tab("/")
+      .is_visible("They'll be here once a manager has added them.")
+  })
+}

@@ -1,0 +1,49 @@
+// A field as the screens show it today, with the reason for its status.
+import ./account
+import ./checks { Check, Condition }
+import ./farm_clock { FarmClock }
+import ./farm_fields { FieldDetails }
+import ./readiness { Readiness, Status }
+import ./state { FieldId, State }
+
+pub data LastReport { when: Text, scout: Text, note: Text, is_today: Bool }
+
+// `fit_sign` names a field that dries after this one and is fit, and `wet_sign` one that dries
+// before it and is too wet today.
+pub data Card {
+  key id: FieldId,
+  details: FieldDetails,
+  status: Status,
+  is_workable: Bool,
+  report: LastReport?,
+  fit_sign: Text?,
+  wet_sign: Text?,
+}
+
+pub fn Card.new(db: State, readiness: Readiness, clock: FarmClock, id: FieldId) -> Card {
+  (status, signs) = (readiness.status(id), readiness.signs(id))
+  Card {
+    id,
+    details: FieldDetails(farm_fields.find(db, id)),
+    status,
+    is_workable: status.is_workable(),
+    report: readiness.report(id).map(check => last_report(db, clock, check)),
+    fit_sign: latest_sign(db, signs, :fit),
+    wet_sign: latest_sign(db, signs, :wet),
+  }
+}
+
+fn last_report(db: State, clock: FarmClock, check: Check) -> LastReport {
+  report = db.reports.get(check.report_id) else panic("each check comes from a report")
+  LastReport {
+    when: clock.describe(check.at),
+    scout: account.name_of(db, report.scout_id),
+    note: report.note,
+    is_today: check.day == clock.today(),
+  }
+}
+
+fn latest_sign(db: State, signs: [Check], condition: Condition) -> Text? {
+  sign = try signs.filter(it => it.condition == condition).max_by(it => it.at)
+  db.field_name(sign.field)
+}
