@@ -30,6 +30,14 @@
 }
 .acre-bar .unknown { background: color-mix(in srgb, var(--tone) 25%, var(--tint)) }
 
+.eyebrow { display: flex; align-items: center; gap: .375rem; color: var(--muted-foreground); font-size: .75rem; font-weight: 650; letter-spacing: .06em; text-transform: uppercase }
+.next-visit { --gap: .75rem; border-top: 4px solid var(--primary) }
+.next-visit h2 { font-size: 1.5rem }
+.outcomes { display: grid; grid-template-columns: repeat(auto-fit, minmax(13rem, 1fr)); gap: .5rem; margin: 0 }
+.outcomes div { padding: .5rem .75rem; border-radius: var(--radius); background: var(--tint) }
+.outcomes dt { color: var(--tone); font-weight: 650 }
+.outcomes dd { margin: 0 }
+
 .board-filters input { flex: 0 1 16rem }
 .lanes { display: grid; gap: .75rem }
 @media (min-width: 62rem) { .lanes { grid-template-columns: repeat(5, minmax(0, 1fr)) } }

@@ -1,16 +1,48 @@
 // The board, which has every field that's farmed.
 import server/backend { Now, User }
+import ./advice { Visit }
 import ./cards { Card }
 import ./rains { ShownRain }
-import ./state { State }
+import ./readiness { Readiness }
+import ./state { FieldId, State }
 import ./survey
 
-pub data Board { rain: ShownRain?, cards: List<Card> }
+// `fit_too` and `wet_too` name the other fields that the visit would settle.
+pub data Suggestion {
+  key field_id: FieldId,
+  name: Text,
+  sure_count: Int,
+  fit_too: List<Text>,
+  wet_too: List<Text>,
+}
+
+pub data Board { rain: ShownRain?, cards: List<Card>, suggestions: List<Suggestion> }
+
+const suggestion_count = 3
 
 export query today(user: User, db: State, now: Now) -> Board {
   (readiness, clock) = (survey.readiness(db, now), db.clock(now))
   Board {
     rain: rains.latest(user, db, now),
     cards: db.farmed_fields().keys().map(id => Card(db, readiness, clock, id)),
+    suggestions: suggestions(db, readiness),
+  }
+}
+
+fn suggestions(db: State, readiness: Readiness) -> List<Suggestion> {
+  farmed = db.farmed_fields()
+  largest_first = farmed.keys().sorted_by(id => -Int(farmed[id].acres))
+  var visits = advice.ranked_visits(readiness, largest_first)
+  visits.truncate(suggestion_count)
+  visits.map(visit => Suggestion(db, visit))
+}
+
+fn Suggestion.new(db: State, visit: Visit) -> Suggestion {
+  Suggestion {
+    field_id: visit.field,
+    name: db.field_name(visit.field),
+    sure_count: visit.settles_at_least(),
+    fit_too: visit.if_fit.filter(id => id != visit.field).map(id => db.field_name(id)),
+    wet_too: visit.if_wet.filter(id => id != visit.field).map(id => db.field_name(id)),
   }
 }

@@ -138,6 +138,33 @@ test "mixed signs are explained, until the mistaken report is withdrawn" {
   })
 }
 
+test "following the suggestions settles five fields in three visits" {
+  play(() => {
+    tab = taught_farm().1.open_tab("/")
+
+    // Home would settle as many as Creek, but is smaller.
+    expect tab.texts(css(".next-visit :is(h2, hgroup p, dd, .runners-up)")) == [
+      "Check Creek",
+      "It settles at least 2 fields, whatever you find.",
+      "Home and Ridge are probably fit too.",
+      "Slough is probably wet too.",
+      "Or try Home (2 fields) or Slough (1 field).",
+    ]
+
+    for (name, condition) in [
+      ("Creek", "Too wet"), ("Home", "Fit for machinery"), ("Orchard", "Too wet"),
+    ] {
+      expect tab.is_visible("Check {name}")
+      tab.click("Report what you found")
+      tab.click(css("dialog label", text: condition))
+      tab.click("Save report")
+    }
+
+    expect tab.is_visible("No trip needed")
+    expect lanes(tab) == ["Home", "Ridge", "", "Slough", "Creek Orchard"]
+  })
+}
+
 test "the board can be narrowed by name or crop" {
   play(() => {
     tab = taught_farm().1.open_tab("/")

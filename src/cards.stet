@@ -6,7 +6,7 @@ import ./farm_fields { FieldDetails }
 import ./readiness { Readiness, Status }
 import ./state { FieldId, State }
 
-pub data LastReport { when: Text, scout: Text, note: Text, is_today: Bool }
+pub data LastReport { when: Text, scout: Text, note: Text }
 
 // `fit_sign` names a field that dries after this one and is fit, and `wet_sign` one that dries
 // before it and is too wet today.
@@ -15,6 +15,7 @@ pub data Card {
   details: FieldDetails,
   status: Status,
   is_workable: Bool,
+  is_due_a_recheck: Bool,
   report: LastReport?,
   fit_sign: Text?,
   wet_sign: Text?,
@@ -27,6 +28,7 @@ pub fn Card.new(db: State, readiness: Readiness, clock: FarmClock, id: FieldId) 
     details: FieldDetails(farm_fields.find(db, id)),
     status,
     is_workable: status.is_workable(),
+    is_due_a_recheck: readiness.is_due_a_recheck(id),
     report: readiness.report(id).map(check => last_report(db, clock, check)),
     fit_sign: latest_sign(db, signs, :fit),
     wet_sign: latest_sign(db, signs, :wet),
@@ -39,7 +41,6 @@ fn last_report(db: State, clock: FarmClock, check: Check) -> LastReport {
     when: clock.describe(check.at),
     scout: account.name_of(db, report.scout_id),
     note: report.note,
-    is_today: check.day == clock.today(),
   }
 }
 

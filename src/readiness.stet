@@ -43,6 +43,11 @@ fn last_checks(all: [Check], rain: Moment?) -> Map<FieldId, Check> {
 
 pub fn Readiness.report(self, field: FieldId) -> Check? { @reports.get(field) }
 
+// A wet report outranks any inference until someone goes back, however old it is.
+pub fn Readiness.is_due_a_recheck(self, field: FieldId) -> Bool {
+  @reports.get(field) is some(report) and report.condition is :wet and report.day != @today
+}
+
 // A field with signs both ways is unknown, since one of them has to be wrong.
 pub fn Readiness.status(self, field: FieldId) -> Status {
   if @reports.get(field) is some(report) {

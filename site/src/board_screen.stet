@@ -8,6 +8,7 @@ import ../../src/readiness { Status }
 import ../../src/state { FieldId }
 import ./lanes { Lanes }
 import ./layout { Shell }
+import ./next_visit { NextVisit }
 import ./rain_forms { RecordRainButton }
 import ./report_form { ReportDialog }
 import ./words
@@ -32,6 +33,9 @@ view BoardScreen() at "/" in Shell {
     <EmptyFarm may_manage={@may_manage}/>
   } else {
     <AcreBar cards={@today.cards}/>
+    <div class="columns">
+      <NextVisit suggestions={@today.suggestions} on.report={@reported_id = value}/>
+    </div>
     <Lanes cards={@today.cards} on.report={@reported_id = value}/>
   }
   if @today.cards.first_where(card => card.id == @reported_id) is some(card) {

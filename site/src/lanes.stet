@@ -66,7 +66,7 @@ view FieldCard(card: Card, on.report) {
     <small class="muted">{words.size_and_crop(card.details)}</small>
     if not @reason.is_empty() { <p class="reason">{@reason}</p> }
     if card.report is some(report) and not report.note.is_blank() { <q>{report.note}</q> }
-    if status.is_due_a_recheck(card) { <span class="badge warning">"Due a recheck"</span> }
+    if card.is_due_a_recheck { <span class="badge warning">"Due a recheck"</span> }
     <div class="row tight">
       <button class="small" aria-label="Report {@name}" on.click={on.report()}>"Report"</button>
     </div>

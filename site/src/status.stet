@@ -17,8 +17,3 @@ pub fn reason(card: Card) -> Text {
     (none, none) => ""
   }
 }
-
-// A wet report outranks any inference until someone goes back, however old it is.
-pub fn is_due_a_recheck(card: Card) -> Bool {
-  card.status is :wet and card.report?.is_today == false
-}

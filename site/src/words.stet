@@ -1,4 +1,5 @@
 // How the screens word things.
+import locale
 import ../../src/checks { Condition }
 import ../../src/farm_fields { FieldDetails }
 import ../../src/readiness { Status }
@@ -38,4 +39,10 @@ pub fn zone_label(zone: Str) -> Text { zone.replace("_", " ") }
 pub fn capitalized(text: Str) -> Text {
   first = text.first_bytes(1)
   "{first.upper_ascii()}{text.strip_prefix(first) else ""}"
+}
+
+// Gives "Home and Ridge", or "Home, Ridge, Creek, and 9 more" if there are many.
+pub fn some_names(names: [Text]) -> Text {
+  if names.size <= 4 { return locale.list(names) }
+  locale.list(names[..3] + [Text("{names.size - 3} more")])
 }

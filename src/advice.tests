@@ -1,0 +1,73 @@
+import ./checks { Check, Condition }
+import ./drying
+import ./drying { check }
+import ./readiness { readiness_from, taught, today, yesterday }
+
+const six_fields = [1, 2, 3, 4, 5, 6]
+
+// Fields 1 to 5 dry in that order, and 6 is new.
+fn visits_after(new_checks: [Check]) -> List<Visit> {
+  ranked_visits(readiness_from(new_checks + taught([1, 2, 3, 4, 5])), six_fields)
+}
+
+test "the first visit is to the middle of the order" {
+  visits = visits_after([])
+  expect visits[0] == Visit { field: 3, if_fit: [3, 1, 2], if_wet: [3, 4, 5] }
+  expect visits.map(visit => visit.field) == [3, 2, 4, 1, 5, 6]
+}
+
+test "the next visit is to the middle of what's left" {
+  expect visits_after([check(2, :fit, today)])[0]
+    == Visit { field: 4, if_fit: [4, 3], if_wet: [4, 5] }
+}
+
+test "no visit is suggested once every field has an answer" {
+  expect visits_after([check(2, :fit, today), check(3, :wet, today), check(6, :wet, today)]) == []
+  expect ranked_visits(readiness_from([]), []) == []
+}
+
+test "yesterday's wet field is worth another visit, and so is one with mixed signs" {
+  expect visits_after([check(4, :wet, yesterday), check(3, :fit, yesterday)])[0]
+    == Visit { field: 4, if_fit: [4], if_wet: [4, 5] }
+  expect visits_after([check(1, :wet, today), check(3, :fit, today)]).map(it => it.field) == [2, 6]
+}
+
+// ## Against trying every visit
+
+type SomeField = Int where 1 <= it <= 6
+
+fn open_fields(all: [Check]) -> List<FieldId> {
+  readiness = readiness_from(all)
+  six_fields.filter(field => {
+    is_old = readiness.report(field) is some(report) and report.at < drying.hour(today)
+    readiness.status(field) is :unknown or (readiness.status(field) is :wet and is_old)
+  })
+}
+
+fn settled_by(all: [Check], field: FieldId, found: Condition) -> List<FieldId> {
+  still_open = open_fields(all + [check(field, found, today + 1)])
+  open_fields(all).filter(other => not still_open.has(other))
+}
+
+test "each visit settles what it says, and no other would settle more" (
+  lessons: [SomeField; 5],
+  drawn: List<(SomeField, Condition, Bool)>,
+) {
+  // Few checks leave more to settle, and any state of the board can be reached with six.
+  new_checks = drawn[..drawn.size % 7].map(((field, condition, is_old)) => {
+    check(field, condition, if is_old { yesterday } else { today })
+  })
+
+  all = taught(Set.of(lessons).keys()) + new_checks
+  visits = ranked_visits(readiness_from(all), six_fields)
+  for visit in visits {
+    expect visit.if_fit.sorted() == settled_by(all, visit.field, :fit)
+    expect visit.if_wet.sorted() == settled_by(all, visit.field, :wet)
+  }
+
+  sure_counts = six_fields.map(field => {
+    min(settled_by(all, field, :fit).size, settled_by(all, field, :wet).size)
+  })
+
+  expect (visits.first()?.settles_at_least() else 0) == (sure_counts.max() else 0)
+}
