@@ -4,6 +4,7 @@ import server/http
 import ./account
 import ./account_mail
 import ./board
+import ./crews
 import ./farm_fields
 import ./farm_zone
 import ./people
@@ -23,6 +24,7 @@ pub fn config() -> http.Config {
 pub fn add(edit router: backend.Router) {
   account.add_routes(edit router)
   board.add_routes(edit router)
+  crews.add_routes(edit router)
   farm_fields.add_routes(edit router)
   farm_zone.add_routes(edit router)
   people.add_routes(edit router)

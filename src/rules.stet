@@ -10,7 +10,7 @@ pub State is saved_state.Stored {
 
   fn rules(before: State, after: State, edit tx: saved_state.Tx) {
     // A new table won't compile until it's listed here.
-    State { names, fields, rains, reports, zone } = after
+    State { names, fields, rains, reports, crews, trips, zone } = after
     is_manager = tx.role >= Role.manager.rank()
 
     only_own_name = names.all_changes(before.names, (user_id, _, _) => user_id == tx.user_id)
@@ -18,6 +18,8 @@ pub State is saved_state.Stored {
 
     is_farm_unchanged = fields.all_changes(before.fields, (_, _, _) => false)
       and rains.all_changes(before.rains, (_, _, _) => false)
+      and crews.all_changes(before.crews, (_, _, _) => false)
+      and trips.all_changes(before.trips, (_, _, _) => false)
       and zone == before.zone
     kept_managers =
       tx.keeps_rule("only a manager changes the farm", is_manager or is_farm_unchanged)
@@ -45,6 +47,16 @@ pub State is saved_state.Stored {
 
     were_own = reports.all_old_rows(before.reports, report => report.scout_id == tx.user_id)
     tx.guard_rule("only its scout or a manager withdraws a report", were_own or is_manager)
+
+    are_workable = trips.all_new_values(
+      before.trips,
+      trip => trip.field_id,
+      id => { survey.readiness(before, tx.now).status(id).is_workable() },
+    )
+
+    kept_workable =
+      tx.keeps_rule("a crew is only sent to a field that's fit or probably fit", are_workable)
+    proved require kept_workable
   }
 
   fn invariants(before: State, after: State, edit invariants: saved_state.Checks) {

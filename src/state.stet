@@ -10,6 +10,7 @@ import server/store
 import ./checks { Condition }
 import ./farm_clock { FarmClock }
 import ./roles { Role }
+import ./survey
 
 // A form shows the message that follows each `where`.
 pub type UserName = Text
@@ -70,6 +71,34 @@ pub ReportIndexes is store.Indexes<Text, Report> {
   fn add_keys(edit self, _id: Text, report: Report) { @field.add(report.field_id) }
 }
 
+// ## Crews' trips
+
+pub type Job = plant | spray | fertilize | till | harvest | other
+pub type Outcome = finished | called_back
+
+pub data Ending { at: Moment, outcome: Outcome }
+
+// A trip has its crew's name, so that it still makes sense once the crew has been removed.
+pub data Trip {
+  crew_id: Text,
+  crew_name: Name,
+  field_id: FieldId,
+  job: Job,
+  sent_at: Moment,
+  manager_id: Text,
+  was_inferred: Bool,
+  ending: Ending? = none,
+}
+
+pub data TripIndexes { crew_out: store.Index<Text> }
+
+pub TripIndexes is store.Indexes<Text, Trip> {
+  // The store refuses a second row with this key, so a crew is never in two fields at once.
+  fn add_keys(edit self, _id: Text, trip: Trip) {
+    if trip.ending is none { @crew_out.add_unique(trip.crew_id) }
+  }
+}
+
 // ## The whole farm
 
 // Everyone who is signed in may see all of these rows.
@@ -79,6 +108,8 @@ pub type State {
   pub fields: store.Table<FieldId, Field, store.InMemory, FieldIndexes> = store.Table(),
   pub rains: store.Table<Text, Rain, store.InMemory, RainIndexes> = store.Table(),
   pub reports: store.Table<Text, Report, store.InMemory, ReportIndexes> = store.Table(),
+  pub crews: store.Table<Text, Name> = store.Table(),
+  pub trips: store.Table<Text, Trip, store.InMemory, TripIndexes> = store.Table(),
   pub zone: Text = "America/Chicago",
 }
 

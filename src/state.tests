@@ -12,11 +12,28 @@ const sams_report = Report {
   scout_id: "sam",
 }
 
+fn trip_to(field_id: FieldId) -> Trip {
+  Trip {
+    crew_id: "planter",
+    crew_name: "Planter",
+    field_id,
+    job: :plant,
+    sent_at: now,
+    manager_id: "meg",
+    was_inferred: false,
+  }
+}
+
+// Field 1 is fit, field 2 is too wet, and field 3 was last found fit before the rain.
 fn small_farm() -> State {
   var farm = State {}
   farm.fields.insert(1, sandhill)
+  farm.fields.insert(2, Field { ..sandhill, name: "Slough" })
+  farm.fields.insert(3, Field { ..sandhill, name: "Home" })
   farm.rains.insert("last", Rain { ended_at: now - 48h })
   farm.reports.insert("first", sams_report)
+  farm.reports.insert("second", Report { ..sams_report, field_id: 2, condition: :wet })
+  farm.reports.insert("third", Report { ..sams_report, field_id: 3, checked_at: now - 49h })
   farm
 }
 
@@ -39,11 +56,13 @@ test "only a manager sets someone else's name" {
 }
 
 test "only a manager changes the farm" {
-  expect is_only_for_managers(farm => farm.fields.put(2, Field { ..sandhill, name: "Creek" }))
+  expect is_only_for_managers(farm => farm.fields.put(4, Field { ..sandhill, name: "Creek" }))
   expect is_only_for_managers(farm => farm.fields.put(1, Field { ..sandhill, acres: 81 }))
   expect is_only_for_managers(farm => { farm.zone = "America/Denver" })
   expect is_only_for_managers(farm => farm.rains.put("new", Rain { ended_at: now }))
   expect is_only_for_managers(farm => farm.rains.remove("last"))
+  expect is_only_for_managers(farm => farm.crews.put("planter", "Planter"))
+  expect is_only_for_managers(farm => farm.trips.put("new", trip_to(1)))
 }
 
 test "no rain is dated in the future" {
@@ -85,4 +104,8 @@ fn may_withdraw(user_id: Str, role: Role) -> Bool {
 test "only its scout or a manager withdraws a report" {
   expect may_withdraw("sam", :scout) and may_withdraw("meg", :manager)
   expect not may_withdraw("sue", :scout)
+}
+
+test "a crew is only sent to a field that's fit or probably fit" {
+  expect not is_allowed("meg", :admin, farm => farm.trips.put("new", trip_to(each(2, 3))))
 }

@@ -1,0 +1,130 @@
+// The farm's crews, and their trips to fields.
+import calls { Seen }
+import fields
+import unicode
+import server/backend { Now, Staff, Tx, User }
+import ./account
+import ./farm_clock { FarmClock }
+import ./farm_fields
+import ./readiness { Readiness, Status }
+import ./state { Ending, FieldId, Job, Name, Outcome, State, Trip }
+import ./survey
+
+pub data ShownTrip {
+  key id: Text,
+  crew: Text,
+  field_id: FieldId,
+  field: Text,
+  job: Job,
+  sent_at: Moment,
+  sent: Text,
+  sent_by: Text,
+  status_when_sent: Status,
+  outcome: Outcome?,
+}
+
+pub ShownTrip is fields.Fields
+
+// A trip that's under way. It's at risk if its field is no longer fit or probably fit.
+pub data Posting { trip: ShownTrip, status: Status, is_at_risk: Bool }
+pub data ShownCrew { key id: Text, name: Text, posting: Posting? }
+
+// A field as the manager saw it when they chose to send a crew there.
+pub data Destination { field_id: FieldId, status: Status }
+
+fn ShownTrip.new(db: State, clock: FarmClock, id: Str, trip: Trip) -> ShownTrip {
+  ShownTrip {
+    id,
+    crew: trip.crew_name,
+    field_id: trip.field_id,
+    field: db.field_name(trip.field_id),
+    job: trip.job,
+    sent_at: trip.sent_at,
+    sent: clock.describe(trip.sent_at),
+    sent_by: account.name_of(db, trip.manager_id),
+    status_when_sent: if trip.was_inferred { :probably_fit } else { :fit },
+    outcome: trip.ending?.outcome,
+  }
+}
+
+pub fn shown_crews(db: State, readiness: Readiness, clock: FarmClock) -> List<ShownCrew> {
+  db.crews.all().to_list().map(((id, name)) => {
+    posting = db.trips.find(it => it.crew_out, id).map(((trip_id, trip)) => {
+      status = readiness.status(trip.field_id)
+      Posting {
+        trip: ShownTrip(db, clock, trip_id, trip),
+        status,
+        is_at_risk: not status.is_workable(),
+      }
+    })
+
+    ShownCrew { id, name, posting }
+  })
+}
+
+export query list(_: User, db: State, now: Now) -> List<ShownCrew> {
+  shown_crews(db, survey.readiness(db, now), db.clock(now))
+}
+
+export query recent_trips(_: User, db: State, now: Now) -> List<ShownTrip> {
+  clock = db.clock(now)
+  db.trips.all().reversed().limit(200).to_list().map(((id, trip)) => ShownTrip(db, clock, id, trip))
+}
+
+export mutation add(_: Staff, edit db: State, edit tx: Tx, name: Name) {
+  name_key = unicode.name_key(name)
+  if db.crews.all().values().first_where(it => unicode.name_key(it) == name_key) is some(other) {
+    fail calls.invalid("There's already a crew called {other}.", field: "name")
+  }
+
+  db.crews.insert(tx.new_id(), name)
+}
+
+export mutation remove(_: Staff, edit db: State, id: Text) {
+  check_is_free(db, id)
+  db.crews.remove(id)
+}
+
+export mutation send(
+  _: Staff,
+  edit db: State,
+  edit tx: Tx,
+  seen: Seen<Destination>,
+  crew_id: Text,
+  job: Job,
+) {
+  field_id = seen.value.field_id
+  field = farm_fields.find_farmed(db, field_id)
+  status = survey.readiness(db, tx.now).status(field_id)
+  if not status.is_workable() {
+    fail calls.invalid("No crew can go to {field.name}, since it isn't fit or probably fit now.")
+  }
+
+  seen.check_unchanged(Destination { field_id, status })
+  crew_name = db.crews.get(crew_id) else fail calls.invalid("That crew has been removed.")
+  check_is_free(db, crew_id)
+  trip = Trip {
+    crew_id,
+    crew_name,
+    field_id,
+    job,
+    sent_at: tx.now,
+    manager_id: tx.user_id,
+    was_inferred: status is :probably_fit,
+  }
+
+  db.trips.insert(tx.new_id(), trip)
+}
+
+// This takes the trip and not the crew, so a late press can't end the crew's next one.
+export mutation end_trip(_: Staff, edit db: State, edit tx: Tx, id: Text, outcome: Outcome) {
+  trip = db.trips.get(id) else fail calls.not_found("There's no such trip.")
+  if trip.ending is not none { fail calls.invalid("Someone has already ended that trip.") }
+  db.trips.put(id, Trip { ..trip, ending: Ending { at: tx.now, outcome } })
+}
+
+fn check_is_free(db: State, crew_id: Str) {
+  (_, trip) = db.trips.find(it => it.crew_out, crew_id) else return
+  field = db.field_name(trip.field_id)
+  fail calls.invalid("{trip.crew_name} is at {field}. End that trip first.")
+}
