@@ -38,6 +38,11 @@
 .outcomes dt { color: var(--tone); font-weight: 650 }
 .outcomes dd { margin: 0 }
 
+.crew-panel { --gap: .25rem; align-content: start }
+.crews > li { flex-wrap: wrap }
+.crew-warning { display: flex; align-items: center; gap: .75rem }
+.crew-warning p { flex: 1; font-weight: 600 }
+
 .board-filters input { flex: 0 1 16rem }
 .lanes { display: grid; gap: .75rem }
 @media (min-width: 62rem) { .lanes { grid-template-columns: repeat(5, minmax(0, 1fr)) } }

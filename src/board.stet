@@ -2,6 +2,7 @@
 import server/backend { Now, User }
 import ./advice { Visit }
 import ./cards { Card }
+import ./crews { ShownCrew }
 import ./rains { ShownRain }
 import ./readiness { Readiness }
 import ./state { FieldId, State }
@@ -16,7 +17,12 @@ pub data Suggestion {
   wet_too: List<Text>,
 }
 
-pub data Board { rain: ShownRain?, cards: List<Card>, suggestions: List<Suggestion> }
+pub data Board {
+  rain: ShownRain?,
+  cards: List<Card>,
+  suggestions: List<Suggestion>,
+  crews: List<ShownCrew>,
+}
 
 const suggestion_count = 3
 
@@ -26,6 +32,7 @@ export query today(user: User, db: State, now: Now) -> Board {
     rain: rains.latest(user, db, now),
     cards: db.farmed_fields().keys().map(id => Card(db, readiness, clock, id)),
     suggestions: suggestions(db, readiness),
+    crews: crews.shown_crews(db, readiness, clock),
   }
 }
 

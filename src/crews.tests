@@ -1,6 +1,7 @@
 import tasks
-import server/scenarios { TestClient, wait }
-import ./board { creek, home, orchard, ridge, slough, taught_farm }
+import test_tabs { BrowserTab, css }
+import server/scenarios { TestClient, becomes_true, wait }
+import ./board { card_text, creek, home, orchard, ridge, slough, taught_farm }
 import ./main { play }
 import ./rains { record_rain }
 import ./reports { report }
@@ -87,5 +88,71 @@ test "a crew's name is its own, and it can't be removed while it's out" {
     send_planter(meg, home, :fit)
     expect meg.send(Server.crews.remove(crew(meg, 0).id)) fails e
       and e.message == "Planter is at Home. End that trip first."
+  })
+}
+
+// ## Through the page
+
+fn choose_crew(tab: BrowserTab, field: Str, crew_name: Str) {
+  tab.click("Send a crew to {field}")
+  tab.type(css("select[name=crew_id]"), crew_name)
+  tab.type("Job", "Spraying")
+}
+
+test "a manager sends a crew from the board, and a scout sees where it is" with test_tabs {
+  play(() => {
+    (meg, sam) = farm_with_crews()
+    office = meg.open_tab("/")
+    expect office.count(css("button", text: "Send crew")) == 2
+    choose_crew(office, "Ridge", "Sprayer")
+    expect office.is_visible("Nobody has checked Ridge itself since the rain.")
+    office.click(css("dialog button.primary"))
+
+    truck = sam.open_tab("/")
+    expect truck.texts(css(".crews li"))
+      == ["Planter Free", "Sprayer Spraying at Ridge, sent today at 3:00 AM Probably fit"]
+    expect card_text(truck, "Ridge").ends_with("Sprayer Report")
+    expect not card_text(truck, "Home").contains("Sprayer")
+      and truck.count(css(".crew-warning")) == 0
+
+    office.click("Sprayer has finished")
+    office.visit("/crews")
+    office.click("Remove Sprayer")
+    office.click("Remove crew")
+    office.type("New crew", "Combine")
+    office.click("Add crew")
+    expect office.texts(css(".crews li")) == ["Planter Free Remove", "Combine Free Remove"]
+    expect office.texts(css("tbody tr"))
+      == ["Today at 3:00 AM Sprayer Ridge Spraying Probably fit meg Finished"]
+  })
+}
+
+test "a wet report stops a crew that's about to be sent" with test_tabs {
+  play(() => {
+    (meg, sam) = farm_with_crews()
+    office = meg.open_tab("/")
+    choose_crew(office, "Ridge", "Planter")
+    office.set_network(:late_request(2s))
+    office.click(css("dialog button.primary"))
+    report(sam, ridge, :wet)
+    wait(10s)
+    expect office.has_text(css("dialog"), "No crew can go to Ridge")
+    expect meg.send(Server.crews.recent_trips()).is_empty()
+  })
+}
+
+test "the board warns of a crew whose field is no longer fit" with test_tabs {
+  play(() => {
+    (meg, sam) = farm_with_crews()
+    send_planter(meg, home, :fit)
+    (office, has_rained) = (meg.open_tab("/"), each(true, false))
+    wait(1m)
+    if has_rained { record_rain(meg) } else { report(sam, home, :wet) }
+    trouble = if has_rained { "is no longer known to be fit" } else { "has been reported too wet" }
+    expect becomes_true(5s, () => office.is_visible("Planter is at Home, which {trouble}."))
+    wait(1s)
+    office.click(css(".crew-warning button"))
+    expect office.count(css(".crew-warning")) == 0
+    expect meg.send(Server.crews.recent_trips())[0].outcome is some(:called_back)
   })
 }

@@ -5,6 +5,7 @@ import site
 import ./layout { Layout }
 import ./account_screen
 import ./board_screen
+import ./crews_screen
 import ./field_screen
 import ./fields_screen
 import ./people_screen

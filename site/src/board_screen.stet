@@ -3,14 +3,17 @@ import icons { Icon }
 import ../../src/account
 import ../../src/board
 import ../../src/cards { Card }
+import ../../src/crews { ShownCrew }
 import ../../src/rains { ShownRain }
 import ../../src/readiness { Status }
 import ../../src/state { FieldId }
+import ./crew_list { CrewList, CrewWarnings }
 import ./lanes { Lanes }
 import ./layout { Shell }
 import ./next_visit { NextVisit }
 import ./rain_forms { RecordRainButton }
 import ./report_form { ReportDialog }
+import ./send_form { SendDialog }
 import ./words
 
 view BoardScreen() at "/" in Shell {
@@ -18,8 +21,9 @@ view BoardScreen() at "/" in Shell {
   live may_manage = await Server.account.may_manage()
   live latest_rain = @today.rain?.ended_at
 
-  // The dialog is drawn here, so that it stays open if its card moves to another lane.
+  // The dialogs are drawn here, so that one stays open if its card moves to another lane.
   var reported_id: FieldId? = none
+  var destination_id: FieldId? = none
 
   <title>"Field board"</title>
   <header>
@@ -32,11 +36,19 @@ view BoardScreen() at "/" in Shell {
   if @today.cards.is_empty() {
     <EmptyFarm may_manage={@may_manage}/>
   } else {
+    <CrewWarnings all_crews={@today.crews} may_manage={@may_manage}/>
     <AcreBar cards={@today.cards}/>
     <div class="columns">
       <NextVisit suggestions={@today.suggestions} on.report={@reported_id = value}/>
+      <CrewPanel all_crews={@today.crews} may_manage={@may_manage}/>
     </div>
-    <Lanes cards={@today.cards} on.report={@reported_id = value}/>
+    <Lanes
+      cards={@today.cards}
+      all_crews={@today.crews}
+      may_send={@may_manage}
+      on.report={@reported_id = value}
+      on.send={@destination_id = value}
+    />
   }
   if @today.cards.first_where(card => card.id == @reported_id) is some(card) {
     <ReportDialog
@@ -45,6 +57,9 @@ view BoardScreen() at "/" in Shell {
       latest_rain={@latest_rain}
       on.close={@reported_id = none}
     />
+  }
+  if @today.cards.first_where(card => card.id == @destination_id) is some(card) {
+    <SendDialog card={card} all_crews={@today.crews} on.close={@destination_id = none}/>
   }
 }
 
@@ -83,6 +98,19 @@ view AcreBar(cards: List<Card>) {
 }
 
 fn acres(cards: [Card]) -> Int { cards.sum(card => Int(card.details.acres)) }
+
+view CrewPanel(all_crews: List<ShownCrew>, may_manage: Bool) {
+  <div class="card stack crew-panel" role="region" aria-label="Crews today">
+    <p class="eyebrow"><Icon name={icons.tractor}/>"Crews"</p>
+    if all_crews.is_empty() {
+      <p class="muted">
+        "There are no crews yet. "
+        if may_manage { <a href="/crews">"Add one"</a> }
+      </p>
+    }
+    <CrewList all_crews={all_crews} may_manage={may_manage}/>
+  </div>
+}
 
 view EmptyFarm(may_manage: Bool) {
   <div class="empty">

@@ -1,13 +1,21 @@
 // The board's five lanes, from fit to too wet.
+import icons { Icon }
 import locale
 import text_search
 import ../../src/cards { Card }
+import ../../src/crews { ShownCrew }
 import ../../src/readiness { Status }
 import ../../src/state { Crop, FieldId }
 import ./status
 import ./words
 
-pub view Lanes(cards: List<Card>, on.report: FieldId) {
+pub view Lanes(
+  cards: List<Card>,
+  all_crews: List<ShownCrew>,
+  may_send: Bool,
+  on.report: FieldId,
+  on.send: FieldId,
+) {
   var search = ""
   var crop: Crop? = none
   live shown = by_name(cards.filter(card => {
@@ -31,11 +39,17 @@ pub view Lanes(cards: List<Card>, on.report: FieldId) {
   </div>
   <div class="lanes">
     for lane in Status.all {
-      <Lane
-        lane={lane}
-        cards={@shown.filter(card => card.status == lane)}
-        on.report={on.report(value)}
-      />
+      <Lane lane={lane} cards={@shown.filter(card => card.status == lane)}>
+        view item(card) {
+          <FieldCard
+            card={card}
+            crews_here={all_crews.filter(crew => crew.posting?.trip.field_id == card.id)}
+            may_send={may_send}
+            on.report={on.report(card.id)}
+            on.send={on.send(card.id)}
+          />
+        }
+      </Lane>
     }
   </div>
 }
@@ -45,19 +59,19 @@ fn by_name(take cards: List<Card>) -> List<Card> {
   cards
 }
 
-view Lane(lane: Status, cards: List<Card>, on.report: FieldId) {
+view Lane(lane: Status, cards: List<Card>, item: view(Card)) {
   <div class="lane {lane.name}" role="region" aria-label={words.status_label(lane)}>
     <header>
       <h2>{words.status_label(lane)}</h2>
       <small>{words.count_and_acres(cards.map(card => card.details))}</small>
     </header>
     <ul>
-      for card in cards { <FieldCard card={card} on.report={on.report(card.id)}/> }
+      for card in cards { item(card) }
     </ul>
   </div>
 }
 
-view FieldCard(card: Card, on.report) {
+view FieldCard(card: Card, crews_here: List<ShownCrew>, may_send: Bool, on.report, on.send) {
   live name = card.details.name
   live reason = status.reason(card)
 
@@ -67,8 +81,16 @@ view FieldCard(card: Card, on.report) {
     if not @reason.is_empty() { <p class="reason">{@reason}</p> }
     if card.report is some(report) and not report.note.is_blank() { <q>{report.note}</q> }
     if card.is_due_a_recheck { <span class="badge warning">"Due a recheck"</span> }
+    for crew in crews_here {
+      <span class="badge"><Icon name={icons.tractor}/>{crew.name}</span>
+    }
     <div class="row tight">
       <button class="small" aria-label="Report {@name}" on.click={on.report()}>"Report"</button>
+      if may_send and card.is_workable {
+        <button class="small" aria-label="Send a crew to {@name}" on.click={on.send()}>
+          "Send crew"
+        </button>
+      }
     </div>
   </li>
 }

@@ -37,6 +37,7 @@ pub view Shell(children: view()) in Layout {
         <NavLink section=""><Icon name={icons.square_kanban}/>"Board"</NavLink>
         <NavLink section="fields"><Icon name={icons.land_plot}/>"Fields"</NavLink>
         <NavLink section="rains"><Icon name={icons.cloud_rain}/>"Rains"</NavLink>
+        <NavLink section="crews"><Icon name={icons.tractor}/>"Crews"</NavLink>
       </nav>
       <AccountMenu name={@name} may_manage={@may_manage}/>
     </header>

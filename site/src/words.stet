@@ -3,7 +3,7 @@ import locale
 import ../../src/checks { Condition }
 import ../../src/farm_fields { FieldDetails }
 import ../../src/readiness { Status }
-import ../../src/state { Crop }
+import ../../src/state { Crop, Job, Outcome }
 
 pub table status_label(status: Status) -> Str {
   :fit          => "Fit"
@@ -31,6 +31,23 @@ pub table crop_label(crop: Crop) -> Str {
   :corn     => "Corn"
   :soybeans => "Soybeans"
   :other    => "Other"
+}
+
+pub table job_label(job: Job) -> Str {
+  :plant     => "Planting"
+  :spray     => "Spraying"
+  :fertilize => "Fertilizing"
+  :till      => "Tillage"
+  :harvest   => "Harvest"
+  :other     => "Other work"
+}
+
+pub fn outcome_label(outcome: Outcome?) -> Text {
+  match outcome {
+    none => "Still out"
+    some(:finished) => "Finished"
+    some(:called_back) => "Called back"
+  }
 }
 
 pub fn zone_label(zone: Str) -> Text { zone.replace("_", " ") }
