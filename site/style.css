@@ -20,6 +20,11 @@
 .mark:is(.probably_fit, .probably_wet) { border-style: dashed; background: var(--tint); color: var(--tone) }
 .mark.unknown { border-color: transparent; background: var(--tint); color: var(--tone) }
 
+.sample-notice {
+  display: flex; flex-wrap: wrap; gap: 0 .5rem; align-items: baseline; padding: .375rem .75rem;
+  border-radius: var(--radius); background: var(--muted); font-size: .8125rem;
+}
+
 /* The board */
 .acre-bar { display: grid; gap: .5rem; margin: 0 }
 .acre-bar strong { font: 700 1.5rem var(--font-heading) }

@@ -33,7 +33,7 @@ const only_for_managers = """
   /_calls/* except /_calls/account/* /_calls/reset/* /_calls/session /_calls/sign_out
   /_calls/farm_fields/list /_calls/farm_zone/name /_calls/rains/list
   /_calls/farm_fields/get /_calls/rains/latest /_calls/reports/* /_calls/board/today
-  /_calls/crews/list /_calls/crews/recent_trips
+  /_calls/crews/list /_calls/crews/recent_trips /_calls/sample/is_loaded
   """
 
 const only_for_admins = """

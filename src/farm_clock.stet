@@ -15,6 +15,8 @@ pub fn FarmClock.day_of(self, moment: Moment) -> time.Date { @zone.to_local(mome
 
 pub fn FarmClock.today(self) -> time.Date { @day_of(@now) }
 
+pub fn FarmClock.start_of_today(self) -> Moment { @zone.start_of_day(@today()) }
+
 // What the farm's clocks showed, to the minute, as a form has it.
 pub fn FarmClock.reading(self, moment: Moment) -> LocalTime {
   @zone.to_local(moment.round_down(1m))

@@ -10,7 +10,7 @@ pub State is saved_state.Stored {
 
   fn rules(before: State, after: State, edit tx: saved_state.Tx) {
     // A new table won't compile until it's listed here.
-    State { names, fields, rains, reports, crews, trips, zone } = after
+    State { names, fields, rains, reports, crews, trips, zone, is_sample } = after
     is_manager = tx.role >= Role.manager.rank()
 
     only_own_name = names.all_changes(before.names, (user_id, _, _) => user_id == tx.user_id)
@@ -21,6 +21,7 @@ pub State is saved_state.Stored {
       and crews.all_changes(before.crews, (_, _, _) => false)
       and trips.all_changes(before.trips, (_, _, _) => false)
       and zone == before.zone
+      and is_sample == before.is_sample
     kept_managers =
       tx.keeps_rule("only a manager changes the farm", is_manager or is_farm_unchanged)
     proved require kept_managers
@@ -42,8 +43,14 @@ pub State is saved_state.Stored {
       saved.withdrawn_by is none and new_report == Report { ..saved, withdrawn_by: tx.user_id }
     })
 
-    kept_history = tx.keeps_rule("a report is never reworded or erased", only_withdrawn)
+    clears_sample = before.is_sample and not is_sample
+    kept_history =
+      tx.keeps_rule("a real report is never reworded or erased", only_withdrawn or clears_sample)
     proved require kept_history
+
+    is_fair_sample = before.is_sample or not is_sample or before.is_blank()
+    kept_real_farm = tx.keeps_rule("a real farm never becomes a sample", is_fair_sample)
+    proved require kept_real_farm
 
     were_own = reports.all_old_rows(before.reports, report => report.scout_id == tx.user_id)
     tx.guard_rule("only its scout or a manager withdraws a report", were_own or is_manager)
@@ -64,6 +71,7 @@ pub State is saved_state.Stored {
     invariants.guard_rule("the farm's time zone exists", is_zone_real)
 
     fields_stay = after.fields.all_changes(before.fields, (_, _, field) => field is not none)
+      or (after.reports.size() == 0 and after.trips.size() == 0)
     have_fields =
       after.reports.all_new_values(before.reports, it => it.field_id, id => after.fields.has(id))
     invariants.guard_rule("a report's field exists", fields_stay and have_fields)

@@ -111,11 +111,16 @@ pub type State {
   pub crews: store.Table<Text, Name> = store.Table(),
   pub trips: store.Table<Text, Trip, store.InMemory, TripIndexes> = store.Table(),
   pub zone: Text = "America/Chicago",
+  pub is_sample: Bool = false,
 }
 
 pub State is store.Tables
 
 pub fn State.clock(self, now: Moment) -> FarmClock { FarmClock(@zone, now) }
+
+pub fn State.is_blank(self) -> Bool {
+  @fields.size() == 0 and @rains.size() == 0 and @reports.size() == 0 and @crews.size() == 0
+}
 
 pub fn State.farmed_fields(self) -> Map<FieldId, Field> {
   @fields.all().to_map().filter((_, field) => not field.is_retired)

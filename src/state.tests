@@ -90,7 +90,7 @@ test "a report's field exists" {
   expect not is_allowed("meg", :manager, farm => farm.fields.remove(1))
 }
 
-test "a report is never reworded or erased" {
+test "a real report is never reworded or erased" {
   reworded = Report { ..sams_report, condition: :wet, withdrawn_by: each(none, some("sam")) }
   expect not is_allowed("sam", :admin, farm => farm.reports.put("first", reworded))
   expect not is_allowed("sam", :admin, farm => farm.reports.remove("first"))
@@ -108,4 +108,8 @@ test "only its scout or a manager withdraws a report" {
 
 test "a crew is only sent to a field that's fit or probably fit" {
   expect not is_allowed("meg", :admin, farm => farm.trips.put("new", trip_to(each(2, 3))))
+}
+
+test "a real farm never becomes a sample" {
+  expect not is_allowed("meg", :admin, farm => { farm.is_sample = true })
 }

@@ -13,6 +13,7 @@ import ./layout { Shell }
 import ./next_visit { NextVisit }
 import ./rain_forms { RecordRainButton }
 import ./report_form { ReportDialog }
+import ./sample_notice { LoadSampleButton }
 import ./send_form { SendDialog }
 import ./words
 
@@ -120,6 +121,7 @@ view EmptyFarm(may_manage: Bool) {
       <p>"Add your fields, record each rain, and have scouts report what they find."</p>
       <div class="row">
         <a class="button primary" href="/fields">"Add your fields"</a>
+        <LoadSampleButton/>
       </div>
     } else {
       <p>"They'll be here once a manager has added them."</p>

@@ -6,6 +6,8 @@ import widgets/dialog
 import widgets/menus
 import widgets/toasts
 import ../../src/account
+import ../../src/sample
+import ./sample_notice { SampleNotice }
 import ./sign_in { SignInAgain }
 
 // Goes around every screen.
@@ -27,6 +29,7 @@ pub view Narrow(children: view()) in Layout { <main class="flow narrow">children
 pub view Shell(children: view()) in Layout {
   live name = await Server.account.my_name()
   live may_manage = await Server.account.may_manage()
+  live is_sample = await Server.sample.is_loaded()
 
   task live { await Server.follow_changes() }
 
@@ -41,7 +44,10 @@ pub view Shell(children: view()) in Layout {
       </nav>
       <AccountMenu name={@name} may_manage={@may_manage}/>
     </header>
-    <main class="flow">children()</main>
+    <main class="flow">
+      if @is_sample { <SampleNotice may_manage={@may_manage}/> }
+      children()
+    </main>
   </div>
   <dialog.ConfirmDialog/>
   <toasts.ToastList/>

@@ -1,0 +1,34 @@
+import test_tabs { css }
+import server/scenarios { wait }
+import ./board { lanes }
+import ./farm_fields { add_field }
+import ./main { play }
+import ./people { invited }
+
+with scenarios
+
+test "a manager tries the sample at any hour, and clears it away" with test_tabs {
+  play(() => {
+    wait(each(0h, 12h, 21h))
+    (meg, _) = invited("meg", :manager)
+    tab = meg.open_tab("/")
+    tab.click("Try a sample farm")
+    expect lanes(tab)[0] == "Windmill" and lanes(tab)[4] == "Pothole Slough"
+    expect lanes(tab)[1] == "Gravel Pit Sandhill" and lanes(tab)[3] == "River Bottom"
+
+    tab.click("Clear the sample")
+    tab.click("Erase it all")
+    expect tab.is_visible("No fields yet") and tab.count(css(".sample-notice")) == 0
+    expect meg.send(Server.sample.may_load())
+  })
+}
+
+test "a real farm can't be mixed with the sample, or cleared" {
+  play(() => {
+    (meg, _) = invited("meg", :manager)
+    _ = add_field(meg, "Ridge")
+    expect meg.send(Server.sample.load()) fails e and e.message.contains("into an empty farm")
+    expect meg.send(Server.sample.clear()) fails e and e.message.contains("already been cleared")
+    expect meg.send(Server.farm_fields.list()).size == 1
+  })
+}
