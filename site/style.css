@@ -23,10 +23,11 @@
 .sample-notice {
   display: flex; flex-wrap: wrap; gap: 0 .5rem; align-items: baseline; padding: .375rem .75rem;
   border-radius: var(--radius); background: var(--muted); font-size: .8125rem;
+  max-width: none;
 }
 
 /* The board */
-.acre-bar { display: grid; gap: .5rem; margin: 0 }
+.acre-bar { display: grid; gap: .5rem; margin-inline: 0 }
 .acre-bar strong { font: 700 1.5rem var(--font-heading) }
 .acre-bar div { display: flex; gap: 2px; height: 1rem; border-radius: .5rem; overflow: hidden }
 .acre-bar span { flex-basis: 0; background: var(--tone) }
@@ -36,7 +37,8 @@
 .acre-bar .unknown { background: color-mix(in srgb, var(--tone) 25%, var(--tint)) }
 
 .eyebrow { display: flex; align-items: center; gap: .375rem; color: var(--muted-foreground); font-size: .75rem; font-weight: 650; letter-spacing: .06em; text-transform: uppercase }
-.next-visit { --gap: .75rem; border-top: 4px solid var(--primary) }
+.next-visit { --gap: .75rem; align-content: start; border-color: var(--primary) }
+.next-visit hgroup { flex: 1 1 14rem }
 .next-visit h2 { font-size: 1.5rem }
 .outcomes { display: grid; grid-template-columns: repeat(auto-fit, minmax(13rem, 1fr)); gap: .5rem; margin: 0 }
 .outcomes div { padding: .5rem .75rem; border-radius: var(--radius); background: var(--tint) }
@@ -44,19 +46,30 @@
 .outcomes dd { margin: 0 }
 
 .crew-panel { --gap: .25rem; align-content: start }
-.crews > li { flex-wrap: wrap }
+.crews > li { flex-wrap: wrap; row-gap: .375rem }
+.crews > li > div { flex: 1 1 13rem }
+.crews small { white-space: normal }
 .crew-warning { display: flex; align-items: center; gap: .75rem }
 .crew-warning p { flex: 1; font-weight: 600 }
 
 .board-filters input { flex: 0 1 16rem }
-.lanes { display: grid; gap: .75rem }
-@media (min-width: 62rem) { .lanes { grid-template-columns: repeat(5, minmax(0, 1fr)) } }
-.lane { padding: .625rem; border-radius: var(--radius); background: var(--tint); color: var(--foreground) }
+.lanes { display: grid; gap: .5rem }
+.lane { display: grid; gap: 0 .75rem; padding: .625rem; border-radius: var(--radius); background: var(--tint) }
 .lane:is(.probably_fit, .probably_wet) { background: color-mix(in srgb, var(--tint) 55%, transparent) }
-.lane header { display: flex; flex-wrap: wrap; justify-content: space-between; align-items: baseline; gap: 0 .5rem; padding: .125rem .25rem; color: var(--tone) }
+.lane header {
+  display: flex; justify-content: space-between; align-items: baseline; padding: .125rem .25rem;
+  color: var(--tone);
+}
 .lane h2 { font-size: 1.125rem }
-.lane ul { display: grid; grid-template-columns: repeat(auto-fill, minmax(9.5rem, 1fr)); gap: .5rem; margin: 0; padding: 0; list-style: none }
-.lane ul:has(li) { margin-top: .5rem }
+.lane ul {
+  display: grid; grid-template-columns: repeat(auto-fill, minmax(min(11rem, 47%), 1fr)); gap: .5rem;
+  margin: 0; padding: 0; list-style: none;
+}
+@media (width < 48rem) { .lane ul:has(li) { margin-top: .5rem } }
+@media (width >= 48rem) {
+  .lane { grid-template-columns: 9.5rem 1fr }
+  .lane header { flex-direction: column; justify-content: start }
+}
 
 .field-card {
   display: flex; flex-direction: column; align-items: start; gap: .125rem; margin: 0; padding: .625rem .75rem;
@@ -66,7 +79,7 @@
 .unknown .field-card { border-color: var(--border) }
 .field-card > a { color: inherit; font-weight: 650; text-decoration: none }
 .field-card > a:hover { text-decoration: underline }
-.field-card :is(.reason, q) { font-size: .8125rem; line-height: 1.35 }
+.field-card :is(.reason, q) { margin: 0; font-size: .8125rem; line-height: 1.35 }
 .field-card .reason { color: var(--tone) }
 .field-card q { color: var(--muted-foreground); font-style: italic }
 .field-card .badge { max-width: 100%; margin-top: .25rem; white-space: normal }

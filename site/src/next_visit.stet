@@ -25,7 +25,7 @@ view BestVisit(visit: Suggestion, on.report) {
         "It settles at least {visit.sure_count.with_noun("field", "fields")}, whatever you find."
       </p>
     </hgroup>
-    <div class="row tight end">
+    <div class="row tight">
       <button class="primary" on.click={on.report()}>"Report what you found"</button>
     </div>
   </div>

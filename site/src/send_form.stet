@@ -23,7 +23,7 @@ pub view SendDialog(card: Card, all_crews: List<ShownCrew>, on.close) {
       key={card.id}
       on.submit={
         await Server.crews.send(@decision.seen, form)
-        toasts.show("The crew is down for {@name}.", kind: :success)
+        toasts.show("The board now shows that crew at {@name}.", kind: :success)
         on.close()
       }
     >
