@@ -100,8 +100,16 @@
 .conditions svg { width: 2rem; height: 2rem }
 .conditions .field-error { grid-column: 1 / -1 }
 
-/* Reports */
-.history h3 { color: var(--muted-foreground); font: 600 .8125rem var(--font-sans) }
+/* The drying order */
+.place-cell { width: 45% }
+.place { display: block; width: 100%; height: .875rem; border-radius: .25rem; background: var(--muted) }
+.place rect { fill: var(--tone) }
+.place:is(.probably_fit, .probably_wet, .unknown) rect { opacity: .5 }
+
+/* One field */
+.field-status .mark { font-size: 1rem }
+:is(.history, .comparisons) small { white-space: normal }
+:is(.history, .comparisons) h3 { color: var(--muted-foreground); font: 600 .8125rem var(--font-sans) }
 .history .mark { min-width: 4.5rem }
 .withdrawn .mark { opacity: .6; text-decoration: line-through }
 

@@ -7,6 +7,7 @@ import ./board
 import ./crews
 import ./farm_fields
 import ./farm_zone
+import ./order
 import ./people
 import ./rains
 import ./reports
@@ -28,6 +29,7 @@ pub fn add(edit router: backend.Router) {
   crews.add_routes(edit router)
   farm_fields.add_routes(edit router)
   farm_zone.add_routes(edit router)
+  order.add_routes(edit router)
   people.add_routes(edit router)
   rains.add_routes(edit router)
   reports.add_routes(edit router)

@@ -8,6 +8,7 @@ import ./board_screen
 import ./crews_screen
 import ./field_screen
 import ./fields_screen
+import ./order_screen
 import ./people_screen
 import ./rains_screen
 import ./reset_screens

@@ -38,6 +38,7 @@ pub view Shell(children: view()) in Layout {
       <a class="brand" href="/"><Icon name={icons.cloud_sun_rain}/>"Which Field Dries First"</a>
       <nav>
         <NavLink section=""><Icon name={icons.square_kanban}/>"Board"</NavLink>
+        <NavLink section="order"><Icon name={icons.chart_no_axes_gantt}/>"Order"</NavLink>
         <NavLink section="fields"><Icon name={icons.land_plot}/>"Fields"</NavLink>
         <NavLink section="rains"><Icon name={icons.cloud_rain}/>"Rains"</NavLink>
         <NavLink section="crews"><Icon name={icons.tractor}/>"Crews"</NavLink>

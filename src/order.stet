@@ -1,0 +1,76 @@
+// What has been learned about the order in which fields dry, and the evidence for it.
+import fields
+import server/backend { Now, User }
+import ./cards { Card }
+import ./drying { DryingOrder }
+import ./farm_clock { FarmClock }
+import ./readiness { Status }
+import ./state { FieldId, State }
+import ./survey
+
+// `sooner_count` fields are known to dry before this one, and `later_count` after it.
+pub data Standing {
+  key id: FieldId,
+  name: Text,
+  status: Status,
+  sooner_count: Int,
+  later_count: Int,
+}
+
+pub Standing is fields.Fields
+
+// Gives the quickest fields first, and last those that nothing has been learned about.
+export query standings(_: User, db: State, now: Now) -> List<Standing> {
+  (readiness, ids) = (survey.readiness(db, now), db.farmed_fields().keys())
+  all = ids.map(id => Standing {
+    id,
+    name: db.field_name(id),
+    status: readiness.status(id),
+    sooner_count: ids.count(other => readiness.order.dries_before(other, id)),
+    later_count: ids.count(other => readiness.order.dries_before(id, other)),
+  })
+
+  all.sorted_by(it => (it.sooner_count + it.later_count == 0, it.sooner_count - it.later_count))
+}
+
+// How another field dries, compared with the one that's being looked at.
+pub type Pace = sooner | later | unsettled
+
+// `sooner_after` has the dates of the rains after which the other field dried first, and
+// `later_after` those after which it dried second.
+pub data Comparison {
+  key id: FieldId,
+  name: Text,
+  status: Status,
+  pace: Pace,
+  sooner_after: List<Text>,
+  later_after: List<Text>,
+}
+
+pub data FieldToday { card: Card, comparisons: List<Comparison> }
+
+export query field_today(_: User, db: State, now: Now, id: FieldId) -> FieldToday {
+  (readiness, clock) = (survey.readiness(db, now), db.clock(now))
+  comparisons = db.farmed_fields().keys().map(other => Comparison {
+    id: other,
+    name: db.field_name(other),
+    status: readiness.status(other),
+    pace: pace_of(readiness.order, other, id),
+    sooner_after: dates(clock, readiness.order.rains_led(other, id)),
+    later_after: dates(clock, readiness.order.rains_led(id, other)),
+  })
+
+  FieldToday {
+    card: Card(db, readiness, clock, id),
+    comparisons: comparisons.filter(it => it.sooner_after.size + it.later_after.size > 0),
+  }
+}
+
+fn pace_of(order: DryingOrder, other: FieldId, id: FieldId) -> Pace {
+  if order.dries_before(other, id) { return :sooner }
+  if order.dries_before(id, other) { :later } else { :unsettled }
+}
+
+fn dates(clock: FarmClock, rains: [Moment]) -> List<Text> {
+  rains.map(rain => clock.date_text(rain))
+}

@@ -1,0 +1,75 @@
+import test_tabs { BrowserTab, css }
+import server/scenarios
+import ./board { creek, home, orchard, ridge, taught_farm }
+import ./farm_fields { add_field }
+import ./main { play }
+import ./people { invited }
+import ./reports { report }
+
+with scenarios, test_tabs
+
+fn group(tab: BrowserTab, label: Str) -> List<Text> { tab.texts(css("[aria-label='{label}'] li")) }
+
+test "the order has the quickest field first, with a bar for the places that each could have" {
+  play(() => {
+    (_, sam) = taught_farm()
+    report(sam, home, :fit)
+    tab = sam.open_tab("/order")
+    expect tab.texts(css("tbody tr")) == [
+      "Ridge 0 fields 3 fields Probably fit",
+      "Home 1 field 2 fields Fit",
+      "Creek 2 fields 1 field Unknown",
+      "Slough 3 fields 0 fields Unknown",
+      "Orchard 0 fields 0 fields Unknown",
+    ]
+
+    expect tab.attribute(css(".place.fit"), "aria-label") == "Between places 2 and 3 of 5"
+    expect tab.attribute(css(".place.fit rect"), "x") == "1"
+    expect tab.attribute(css(".place.fit rect"), "width") == "2"
+  })
+}
+
+test "a field's page gives the evidence, and a reversal today unsettles a pair" {
+  play(() => {
+    (_, sam) = taught_farm()
+    report(sam, creek, :fit)
+    report(sam, home, :wet)
+    report(sam, orchard, :fit)
+    tab = sam.open_tab("/fields/{home}")
+    expect tab.texts(css(".field-status")) == ["Too wet Today at 3:00 AM, by sam"]
+    expect group(tab, "Dries after")
+      == ["Ridge Ridge dried first after the rains of Feb 10 and Feb 20 Probably fit"]
+    expect group(tab, "Dries before")
+      == ["Slough Home dried first after the rains of Feb 10 and Feb 20 Probably wet"]
+    expect group(tab, "Not settled") == [
+      "Creek Home dried first after the rains of Feb 10 and Feb 20 Creek dried first after the rain of Feb 27 Fit",
+      "Orchard Orchard dried first after the rain of Feb 27 Fit",
+    ]
+  })
+}
+
+test "a reversal that's entered late takes an inference off the board" {
+  play(() => {
+    (_, sam) = taught_farm()
+    report(sam, home, :fit)
+    expect sam.send(Server.order.field_today(ridge)).card.status is :probably_fit
+    report(sam, home, :fit, "2027-02-25T07:00")
+    report(sam, ridge, :wet, "2027-02-25T23:30")
+    expect sam.send(Server.order.field_today(ridge)).card.status is :unknown
+  })
+}
+
+test "before anything is learned, the screens say what it takes" {
+  play(() => {
+    (meg, _) = invited("meg", :manager)
+    tab = meg.open_tab("/order")
+    expect tab.is_visible("There are no fields yet.")
+    _ = add_field(meg, "Ridge")
+    tab.reload()
+    expect tab.has_text(css("main"), "Nothing has been learned yet.")
+    tab.click("Ridge")
+    expect tab.has_text(css(".comparisons"), "Nothing is known yet.")
+    tab.visit("/fields/2")
+    expect tab.is_visible("There's no such field.")
+  })
+}
