@@ -56,6 +56,17 @@ export mutation update(
   details
 }
 
+// A retired field leaves the board, and keeps its history in case it's farmed again.
+export mutation set_retired(_: Staff, edit db: State, id: FieldId, is_retired: Bool) {
+  saved = find(db, id)
+  trips_out = db.trips.all_by(it => it.crew_out).values()
+  if is_retired and trips_out.first_where(trip => trip.field_id == id) is some(trip) {
+    fail calls.invalid("{trip.crew_name} is at {saved.name}. End that trip first.")
+  }
+
+  db.fields.put(id, Field { ..saved, is_retired })
+}
+
 fn check_name_is_free(db: State, id: FieldId, name: Str) {
   (other_id, other) = db.fields.find(it => it.name, unicode.name_key(name)) else return
   if other_id == id { return }

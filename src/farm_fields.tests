@@ -1,7 +1,10 @@
 import test_tabs { css }
 import server/scenarios { TestClient, anonymous }
+import ./board { home, lanes }
+import ./crews { farm_with_crews, send_planter }
 import ./main { play }
 import ./people { invited }
+import ./reports { report }
 
 with scenarios
 
@@ -58,5 +61,25 @@ test "a scout sees the fields but can't change them, and a stranger sees none" w
     expect tab.texts(css("tbody tr")) == ["Sandhill Corn 80"] and not tab.is_visible("Add fields")
     expect add_field(sam, "Creek") fails e and e.kind is :forbidden
     expect anonymous().send(Server.farm_fields.list()) fails e and e.kind is :signed_out
+  })
+}
+
+test "a retired field leaves the board and marks no other, until it's brought back" with test_tabs {
+  play(() => {
+    (meg, sam) = farm_with_crews()
+    tab = meg.open_tab("/fields/{home}")
+    tab.click("Retire")
+    tab.click("Retire field")
+    expect lanes(sam.open_tab("/")) == ["", "", "Orchard Ridge", "Slough", "Creek"]
+    expect report(sam, home, :fit) fails e and e.message == "Home has been retired."
+    expect send_planter(meg, home, :fit) fails e and e.message == "Home has been retired."
+    list = sam.open_tab("/fields")
+    expect list.is_visible("4 fields, 1,350 acres") and list.is_visible("Home Retired")
+
+    tab.click("Bring back")
+    expect lanes(sam.open_tab("/"))[..2] == ["Home", "Ridge"]
+    send_planter(meg, home, :fit)
+    expect meg.send(Server.farm_fields.set_retired(home, true)) fails e
+      and e.message == "Planter is at Home. End that trip first."
   })
 }

@@ -1,10 +1,13 @@
 // All that's known about one field.
 import icons { Icon }
-import ../../src/farm_fields
+import widgets/dialog
+import ../../src/account
+import ../../src/farm_fields { ListedField }
 import ../../src/order
 import ../../src/rains
 import ../../src/reports
 import ./comparisons { Comparisons }
+import ./field_forms { EditFieldDialog }
 import ./layout { Shell }
 import ./report_form { ReportDialog }
 import ./report_history { ReportHistory }
@@ -16,6 +19,7 @@ view FieldScreen(id: Int) at "/fields/{id}" in Shell {
   live today = await Server.order.field_today(id)
   live history = await Server.reports.history(id)
   live latest_rain = await Server.rains.latest()
+  live may_manage = await Server.account.may_manage()
   live details = @field.details
   var is_reporting = false
 
@@ -28,6 +32,7 @@ view FieldScreen(id: Int) at "/fields/{id}" in Shell {
         if not @details.note.is_blank() { " · {@details.note}" }
       </p>
     </hgroup>
+    if @may_manage { <ManageButtons field={@field}/> }
     if not @field.is_retired {
       <button class="primary" on.click={@is_reporting = true}>
         <Icon name={icons.clipboard_check}/>
@@ -35,12 +40,18 @@ view FieldScreen(id: Int) at "/fields/{id}" in Shell {
       </button>
     }
   </header>
-  <p class="row field-status">
-    <StatusMark status={@today.card.status}/>
-    <span>{status.reason(@today.card)}</span>
-  </p>
+  if @field.is_retired {
+    <p class="alert">"This field is retired, so it's off the board and its reports don't count."</p>
+  } else {
+    <p class="row field-status">
+      <StatusMark status={@today.card.status}/>
+      <span>{status.reason(@today.card)}</span>
+    </p>
+  }
   <div class="columns">
-    <Comparisons name={@details.name} all={@today.comparisons}/>
+    if not @field.is_retired {
+      <Comparisons name={@details.name} all={@today.comparisons}/>
+    }
     <ReportHistory history={@history}/>
   </div>
   if @is_reporting {
@@ -50,5 +61,31 @@ view FieldScreen(id: Int) at "/fields/{id}" in Shell {
       latest_rain={@latest_rain?.ended_at}
       on.close={@is_reporting = false}
     />
+  }
+}
+
+view ManageButtons(field: ListedField) {
+  var is_editing = false
+
+  action retire() {
+    skip if running
+
+    is_sure = await dialog.confirm(
+      "Retire {field.details.name}?",
+      detail: "It leaves the board. Its reports are kept, and you can bring it back.",
+      accept: "Retire field",
+    )
+
+    if is_sure { await Server.farm_fields.set_retired(field.id, true) }
+  }
+
+  <button class="ghost" on.click={@is_editing = true}>"Edit"</button>
+  if field.is_retired {
+    <button on.click={await Server.farm_fields.set_retired(field.id, false)}>"Bring back"</button>
+  } else {
+    <button class="ghost" on.click={retire()}>"Retire"</button>
+  }
+  if @is_editing {
+    <EditFieldDialog id={field.id} details={field.details} on.close={@is_editing = false}/>
   }
 }

@@ -41,7 +41,10 @@ view FieldsScreen() at "/fields" in Shell {
   <DataTable table={@table} label="Fields" empty="No fields yet. A manager adds them here.">
     view cell(field, column) {
       match column {
-        "details.name" => <a href="/fields/{field.id}">{field.details.name}</a>
+        "details.name" => {
+          <a href="/fields/{field.id}">{field.details.name}</a>
+          if field.is_retired { " " <span class="badge">"Retired"</span> }
+        }
         "details.crop" => "{words.crop_label(field.details.crop)}"
         "details.acres" => "{field.details.acres.with_commas()}"
         "actions" => if @may_manage {
