@@ -9,6 +9,7 @@ import ./farm_fields
 import ./farm_zone
 import ./order
 import ./people
+import ./rain_log
 import ./rains
 import ./reports
 import ./reset
@@ -31,6 +32,7 @@ pub fn add(edit router: backend.Router) {
   farm_zone.add_routes(edit router)
   order.add_routes(edit router)
   people.add_routes(edit router)
+  rain_log.add_routes(edit router)
   rains.add_routes(edit router)
   reports.add_routes(edit router)
   reset.add_routes(edit router)

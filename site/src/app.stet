@@ -10,6 +10,7 @@ import ./field_screen
 import ./fields_screen
 import ./order_screen
 import ./people_screen
+import ./rain_screen
 import ./rains_screen
 import ./reset_screens
 import ./sign_in { Welcome }

@@ -34,7 +34,7 @@ view RainsScreen() at "/rains" in Shell {
   <data_table.Table table={@table} label="Rains" empty="No rain has been recorded yet.">
     view cell(rain, column) {
       match column {
-        "ended_at" => "{words.capitalized(rain.when)}"
+        "ended_at" => <a href="/rains/{rain.id}">{words.capitalized(rain.when)}</a>
         "actions" => if @may_manage {
           <RainButtons rain={rain} on.correct={@corrected_id = rain.id}/>
         }
