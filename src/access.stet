@@ -3,7 +3,7 @@
 import calls
 import server/backend { User }
 import ./roles { Role }
-import ./state { Report, State }
+import ./state { Errand, Report, State }
 
 pub fn may_manage(user: User) -> Bool { user.role >= Role.manager.rank() }
 
@@ -19,3 +19,5 @@ pub fn report_to_withdraw(db: State, user: User, id: Str) -> Report {
 
   report
 }
+
+pub fn is_own(user: User, errand: Errand) -> Bool { errand.scout_id == user.id }

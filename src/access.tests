@@ -34,7 +34,7 @@ const only_for_managers = """
   /_calls/farm_fields/list /_calls/farm_zone/name /_calls/rains/list
   /_calls/farm_fields/get /_calls/rains/latest /_calls/reports/* /_calls/board/today
   /_calls/crews/list /_calls/crews/recent_trips /_calls/sample/is_loaded
-  /_calls/order/standings /_calls/order/field_today /_calls/rain_log/get
+  /_calls/order/standings /_calls/order/field_today /_calls/rain_log/get /_calls/errands/*
   """
 
 const only_for_admins = """

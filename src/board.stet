@@ -30,7 +30,7 @@ export query today(user: User, db: State, now: Now) -> Board {
   (readiness, clock) = (survey.readiness(db, now), db.clock(now))
   Board {
     rain: rains.latest(user, db, now),
-    cards: db.farmed_fields().keys().map(id => Card(db, readiness, clock, id)),
+    cards: db.farmed_fields().keys().map(id => Card(db, user, readiness, clock, id)),
     suggestions: suggestions(db, readiness),
     crews: crews.shown_crews(db, readiness, clock),
   }

@@ -1,6 +1,8 @@
 // A field as the screens show it today, with the reason for its status.
+import server/backend { User }
 import ./account
 import ./checks { Check, Condition }
+import ./errands { ShownErrand }
 import ./farm_clock { FarmClock }
 import ./farm_fields { FieldDetails }
 import ./readiness { Readiness, Status }
@@ -19,9 +21,16 @@ pub data Card {
   report: LastReport?,
   fit_sign: Text?,
   wet_sign: Text?,
+  errand: ShownErrand?,
 }
 
-pub fn Card.new(db: State, readiness: Readiness, clock: FarmClock, id: FieldId) -> Card {
+pub fn Card.new(
+  db: State,
+  user: User,
+  readiness: Readiness,
+  clock: FarmClock,
+  id: FieldId,
+) -> Card {
   (status, signs) = (readiness.status(id), readiness.signs(id))
   Card {
     id,
@@ -32,6 +41,7 @@ pub fn Card.new(db: State, readiness: Readiness, clock: FarmClock, id: FieldId) 
     report: readiness.report(id).map(check => last_report(db, clock, check)),
     fit_sign: latest_sign(db, signs, :fit),
     wet_sign: latest_sign(db, signs, :wet),
+    errand: errands.shown(db, user, clock.now, id),
   }
 }
 

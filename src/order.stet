@@ -49,7 +49,7 @@ pub data Comparison {
 
 pub data FieldToday { card: Card, comparisons: List<Comparison> }
 
-export query field_today(_: User, db: State, now: Now, id: FieldId) -> FieldToday {
+export query field_today(user: User, db: State, now: Now, id: FieldId) -> FieldToday {
   (readiness, clock) = (survey.readiness(db, now), db.clock(now))
   comparisons = db.farmed_fields().keys().map(other => Comparison {
     id: other,
@@ -61,7 +61,7 @@ export query field_today(_: User, db: State, now: Now, id: FieldId) -> FieldToda
   })
 
   FieldToday {
-    card: Card(db, readiness, clock, id),
+    card: Card(db, user, readiness, clock, id),
     comparisons: comparisons.filter(it => it.sooner_after.size + it.later_after.size > 0),
   }
 }

@@ -81,7 +81,9 @@ export mutation add(
   }
 
   db.reports.insert(tx.new_id(), report)
-  if checks.is_since(db.latest_rain(), checked_at) { :since_rain } else { :before_rain }
+  if not checks.is_since(db.latest_rain(), checked_at) { return :before_rain }
+  db.errands.remove(field_id)
+  :since_rain
 }
 
 // A report never changes in any other way, so its id is enough to say what the person saw.

@@ -5,6 +5,7 @@ import ./account
 import ./account_mail
 import ./board
 import ./crews
+import ./errands
 import ./farm_fields
 import ./farm_zone
 import ./order
@@ -28,6 +29,7 @@ pub fn add(edit router: backend.Router) {
   account.add_routes(edit router)
   board.add_routes(edit router)
   crews.add_routes(edit router)
+  errands.add_routes(edit router)
   farm_fields.add_routes(edit router)
   farm_zone.add_routes(edit router)
   order.add_routes(edit router)

@@ -10,7 +10,7 @@ pub State is saved_state.Stored {
 
   fn rules(before: State, after: State, edit tx: saved_state.Tx) {
     // A new table won't compile until it's listed here.
-    State { names, fields, rains, reports, crews, trips, zone, is_sample } = after
+    State { names, fields, rains, reports, errands, crews, trips, zone, is_sample } = after
     is_manager = tx.role >= Role.manager.rank()
 
     only_own_name = names.all_changes(before.names, (user_id, _, _) => user_id == tx.user_id)
@@ -54,6 +54,10 @@ pub State is saved_state.Stored {
 
     were_own = reports.all_old_rows(before.reports, report => report.scout_id == tx.user_id)
     tx.guard_rule("only its scout or a manager withdraws a report", were_own or is_manager)
+
+    are_own_offers =
+      errands.all_new_values(before.errands, it => it.scout_id, id => id == tx.user_id)
+    tx.guard_rule("nobody offers to go in someone else's name", are_own_offers)
 
     are_workable = trips.all_new_values(
       before.trips,

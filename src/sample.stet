@@ -104,6 +104,7 @@ export mutation clear(_: Staff, edit db: State) {
   db.fields.clear()
   db.rains.clear()
   db.reports.clear()
+  db.errands.clear()
   db.crews.clear()
   db.trips.clear()
 }

@@ -71,6 +71,9 @@ pub ReportIndexes is store.Indexes<Text, Report> {
   fn add_keys(edit self, _id: Text, report: Report) { @field.add(report.field_id) }
 }
 
+// A scout's offer to go and check a field.
+pub data Errand { scout_id: Text, began_at: Moment }
+
 // ## Crews' trips
 
 pub type Job = plant | spray | fertilize | till | harvest | other
@@ -108,6 +111,7 @@ pub type State {
   pub fields: store.Table<FieldId, Field, store.InMemory, FieldIndexes> = store.Table(),
   pub rains: store.Table<Text, Rain, store.InMemory, RainIndexes> = store.Table(),
   pub reports: store.Table<Text, Report, store.InMemory, ReportIndexes> = store.Table(),
+  pub errands: store.Table<FieldId, Errand> = store.Table(),
   pub crews: store.Table<Text, Name> = store.Table(),
   pub trips: store.Table<Text, Trip, store.InMemory, TripIndexes> = store.Table(),
   pub zone: Text = "America/Chicago",

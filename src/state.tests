@@ -113,3 +113,9 @@ test "a crew is only sent to a field that's fit or probably fit" {
 test "a real farm never becomes a sample" {
   expect not is_allowed("meg", :admin, farm => { farm.is_sample = true })
 }
+
+test "nobody offers to go in someone else's name" {
+  errand = Errand { scout_id: "sam", began_at: now }
+  expect is_allowed("sam", :scout, farm => farm.errands.put(1, errand))
+  expect not is_allowed("meg", :admin, farm => farm.errands.put(1, errand))
+}

@@ -40,7 +40,11 @@ view BoardScreen() at "/" in Shell {
     <CrewWarnings all_crews={@today.crews} may_manage={@may_manage}/>
     <AcreBar cards={@today.cards}/>
     <div class="columns">
-      <NextVisit suggestions={@today.suggestions} on.report={@reported_id = value}/>
+      <NextVisit
+        suggestions={@today.suggestions}
+        cards={@today.cards}
+        on.report={@reported_id = value}
+      />
       <CrewPanel all_crews={@today.crews} may_manage={@may_manage}/>
     </div>
     <Lanes

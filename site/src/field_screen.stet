@@ -7,6 +7,7 @@ import ../../src/order
 import ../../src/rains
 import ../../src/reports
 import ./comparisons { Comparisons }
+import ./errand { ErrandControls }
 import ./field_forms { EditFieldDialog }
 import ./layout { Shell }
 import ./report_form { ReportDialog }
@@ -34,6 +35,7 @@ view FieldScreen(id: Int) at "/fields/{id}" in Shell {
     </hgroup>
     if @may_manage { <ManageButtons field={@field}/> }
     if not @field.is_retired {
+      <ErrandControls field_id={id} errand={@today.card.errand}/>
       <button class="primary" on.click={@is_reporting = true}>
         <Icon name={icons.clipboard_check}/>
         "Report a check"

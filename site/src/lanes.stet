@@ -6,6 +6,7 @@ import ../../src/cards { Card }
 import ../../src/crews { ShownCrew }
 import ../../src/readiness { Status }
 import ../../src/state { Crop, FieldId }
+import ./errand { ErrandBadge }
 import ./status
 import ./words
 
@@ -81,6 +82,7 @@ view FieldCard(card: Card, crews_here: List<ShownCrew>, may_send: Bool, on.repor
     if not @reason.is_empty() { <p class="reason">{@reason}</p> }
     if card.report is some(report) and not report.note.is_blank() { <q>{report.note}</q> }
     if card.is_due_a_recheck { <span class="badge warning">"Due a recheck"</span> }
+    <ErrandBadge errand={card.errand}/>
     for crew in crews_here {
       <span class="badge"><Icon name={icons.tractor}/>{crew.name}</span>
     }

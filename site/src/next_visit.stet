@@ -1,14 +1,18 @@
 // The visit that would settle the most, and the runners-up.
 import icons { Icon }
 import ../../src/board { Suggestion }
+import ../../src/cards { Card }
+import ../../src/errands { ShownErrand }
 import ../../src/state { FieldId }
+import ./errand { ErrandControls }
 import ./words
 
-pub view NextVisit(suggestions: List<Suggestion>, on.report: FieldId) {
+pub view NextVisit(suggestions: List<Suggestion>, cards: List<Card>, on.report: FieldId) {
   <div class="card stack next-visit" role="region" aria-label="Next visit">
     <p class="eyebrow"><Icon name={icons.footprints}/>"Next visit"</p>
     if suggestions.first() is some(best) {
-      <BestVisit visit={best} on.report={on.report(best.field_id)}/>
+      offer = cards.first_where(card => card.id == best.field_id)?.errand
+      <BestVisit visit={best} offer={offer} on.report={on.report(best.field_id)}/>
       if suggestions.size > 1 { <RunnersUp visits={suggestions[1..]}/> }
     } else {
       <h2>"No trip needed"</h2>
@@ -17,7 +21,7 @@ pub view NextVisit(suggestions: List<Suggestion>, on.report: FieldId) {
   </div>
 }
 
-view BestVisit(visit: Suggestion, on.report) {
+view BestVisit(visit: Suggestion, offer: ShownErrand?, on.report) {
   <div class="row">
     <hgroup>
       <h2>"Check {visit.name}"</h2>
@@ -26,6 +30,7 @@ view BestVisit(visit: Suggestion, on.report) {
       </p>
     </hgroup>
     <div class="row tight">
+      <ErrandControls field_id={visit.field_id} errand={offer}/>
       <button class="primary" on.click={on.report()}>"Report what you found"</button>
     </div>
   </div>

@@ -1,0 +1,46 @@
+import tasks
+import test_tabs { css }
+import server/scenarios { becomes_true, wait }
+import ./board { card_text, creek, taught_farm }
+import ./main { play }
+import ./order
+import ./people { invited }
+import ./reports { report }
+
+with scenarios
+
+test "others see that a scout is on the way, until the scout reports or cancels" with test_tabs {
+  play(() => {
+    (meg, sam) = taught_farm()
+    (office, truck) = (meg.open_tab("/"), sam.open_tab("/"))
+    truck.click("I'll go")
+    expect truck.has_text(css(".next-visit"), "You're on the way")
+    expect becomes_true(5s, () => card_text(office, "Creek").contains("sam is on the way"))
+    expect not office.is_visible("I'll go") and not office.is_visible("I'm not going")
+    expect meg.send(Server.errands.cancel(creek)) fails e and e.kind is :forbidden
+
+    if each(true, false) { truck.click("I'm not going") } else { report(sam, creek, :wet) }
+    expect becomes_true(5s, () => office.count(css(".errand")) == 0)
+  })
+}
+
+test "of several scouts who offer at once, one goes and the rest are told" {
+  play(() => {
+    _ = taught_farm()
+    scouts = ["sue", "sid", "sal"].map(name => invited(name).0)
+    replies = tasks.map_index(scouts.size, i => scouts[i].post_call(Server.errands.begin(creek)))
+    expect replies.count(reply => reply.contains("is already on the way to Creek.")) == 2
+  })
+}
+
+test "a forgotten offer lapses after two hours" {
+  play(() => {
+    (meg, sam) = taught_farm()
+    sam.send(Server.errands.begin(creek))
+    wait(119m)
+    expect meg.send(Server.errands.begin(creek)) fails _
+    wait(2m)
+    expect meg.send(Server.order.field_today(creek)).card.errand is none
+    meg.send(Server.errands.begin(creek))
+  })
+}
