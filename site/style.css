@@ -23,11 +23,11 @@
 .sample-notice {
   display: flex; flex-wrap: wrap; gap: 0 .5rem; align-items: baseline; padding: .375rem .75rem;
   border-radius: var(--radius); background: var(--muted); font-size: .8125rem;
-  max-width: none;
+  max-width: none; margin-block: -.75rem 1.25rem;
 }
 
 /* The board */
-.acre-bar { display: grid; gap: .5rem; margin-inline: 0 }
+.acre-bar { display: grid; gap: .5rem; margin-inline: 0; padding-bottom: .5rem }
 .acre-bar strong { font: 700 1.5rem var(--font-heading) }
 .acre-bar div { display: flex; gap: 2px; height: 1rem; border-radius: .5rem; overflow: hidden }
 .acre-bar span { flex-basis: 0; background: var(--tone) }
@@ -52,7 +52,7 @@
 .crew-warning { display: flex; align-items: center; gap: .75rem }
 .crew-warning p { flex: 1; font-weight: 600 }
 
-.board-filters input { flex: 0 1 16rem }
+.board-filters input { flex: 1 1 8rem; width: auto; max-width: 18rem }
 .lanes { display: grid; gap: .5rem }
 .lane { display: grid; gap: 0 .75rem; padding: .625rem; border-radius: var(--radius); background: var(--tint) }
 .lane:is(.probably_fit, .probably_wet) { background: color-mix(in srgb, var(--tint) 55%, transparent) }
@@ -101,7 +101,6 @@
 .conditions .field-error { grid-column: 1 / -1 }
 
 /* The drying order */
-.place-cell { width: 45% }
 .place { display: block; width: 100%; height: .875rem; border-radius: .25rem; background: var(--muted) }
 .place rect { fill: var(--tone) }
 .place:is(.probably_fit, .probably_wet, .unknown) rect { opacity: .5 }
@@ -111,6 +110,7 @@
 :is(.history, .comparisons) small { white-space: normal }
 :is(.history, .comparisons) h3 { color: var(--muted-foreground); font: 600 .8125rem var(--font-sans) }
 .history .mark { min-width: 4.5rem }
+.before-rain .mark { border-color: transparent; background: var(--tint); color: var(--tone) }
 .withdrawn .mark { opacity: .6; text-decoration: line-through }
 
 /* Signing in */

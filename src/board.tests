@@ -146,8 +146,8 @@ test "following the suggestions settles five fields in three visits" {
     expect tab.texts(css(".next-visit :is(h2, hgroup p, dd, .runners-up)")) == [
       "Check Creek",
       "It settles at least 2 fields, whatever you find.",
-      "Home and Ridge are probably fit too.",
-      "Slough is probably wet too.",
+      "Home and Ridge are probably fit.",
+      "Slough is probably wet.",
       "Or try Home (2 fields) or Slough (1 field).",
     ]
 

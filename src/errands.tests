@@ -13,10 +13,10 @@ test "others see that a scout is on the way, until the scout reports or cancels"
   play(() => {
     (meg, sam) = taught_farm()
     (office, truck) = (meg.open_tab("/"), sam.open_tab("/"))
-    truck.click("I'll go")
+    truck.click("I'll go check")
     expect truck.has_text(css(".next-visit"), "You're on the way")
     expect becomes_true(5s, () => card_text(office, "Creek").contains("sam is on the way"))
-    expect not office.is_visible("I'll go") and not office.is_visible("I'm not going")
+    expect not office.is_visible("I'll go check") and not office.is_visible("I'm not going")
     expect meg.send(Server.errands.cancel(creek)) fails e and e.kind is :forbidden
 
     if each(true, false) { truck.click("I'm not going") } else { report(sam, creek, :wet) }

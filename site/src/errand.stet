@@ -15,7 +15,7 @@ pub view ErrandBadge(errand: ShownErrand?) {
 pub view ErrandControls(field_id: FieldId, errand: ShownErrand?) {
   <ErrandBadge errand={errand}/>
   if errand is none {
-    <button key={field_id} on.click={await Server.errands.begin(field_id)}>"I'll go"</button>
+    <button key={field_id} on.click={await Server.errands.begin(field_id)}>"I'll go check"</button>
   } else if errand?.is_own == true {
     <button key={field_id} class="ghost" on.click={await Server.errands.cancel(field_id)}>
       "I'm not going"

@@ -33,21 +33,30 @@ view FieldScreen(id: Int) at "/fields/{id}" in Shell {
         if not @details.note.is_blank() { " · {@details.note}" }
       </p>
     </hgroup>
-    if @may_manage { <ManageButtons field={@field}/> }
-    if not @field.is_retired {
-      <ErrandControls field_id={id} errand={@today.card.errand}/>
-      <button class="primary" on.click={@is_reporting = true}>
-        <Icon name={icons.clipboard_check}/>
-        "Report a check"
-      </button>
-    }
+    <div class="row tight">
+      if @may_manage { <ManageButtons field={@field}/> }
+      if not @field.is_retired {
+        <ErrandControls field_id={id} errand={@today.card.errand}/>
+        <button class="primary" on.click={@is_reporting = true}>
+          <Icon name={icons.clipboard_check}/>
+          "Report a check"
+        </button>
+      }
+    </div>
   </header>
   if @field.is_retired {
     <p class="alert">"This field is retired, so it's off the board and its reports don't count."</p>
   } else {
     <p class="row field-status">
       <StatusMark status={@today.card.status}/>
-      <span>{status.reason(@today.card)}</span>
+      reason = status.reason(@today.card)
+      <span>
+        if reason.is_empty() {
+          "No check since the latest rain says anything about it."
+        } else {
+          "{reason}"
+        }
+      </span>
     </p>
   }
   <div class="columns">

@@ -42,7 +42,7 @@ view BestVisit(visit: Suggestion, offer: ShownErrand?, on.report) {
 
 fn also(names: [Text], condition: Str) -> Text {
   if names.is_empty() { return "No other field is settled." }
-  "{words.some_names(names)} {if names.size == 1 { "is" } else { "are" }} probably {condition} too."
+  "{words.some_names(names)} {if names.size == 1 { "is" } else { "are" }} probably {condition}."
 }
 
 view RunnersUp(visits: [Suggestion]) {

@@ -8,12 +8,7 @@ view OrderScreen() at "/order" in Shell {
   live standings = await Server.order.standings()
   live columns = [
     data_table.column("name", "Field", cell_class: "card-top"),
-    data_table.column(
-      "place",
-      "Dries first → dries last",
-      cell_class: "place-cell",
-      has_data: false,
-    ),
+    data_table.column("place", "Dries first → dries last", width: 440, has_data: false),
     data_table.column("sooner_count", "Dries after"),
     data_table.column("later_count", "Dries before"),
     data_table.column("status", "Today", cell_class: "card-top"),

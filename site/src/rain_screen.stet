@@ -15,6 +15,7 @@ view RainScreen(id: Text) at "/rains/{id}" in Shell {
   <hgroup>
     <h1>"After the rain"</h1>
     <p>"It stopped {@log.rain.when}. The board compares the reports in each column."</p>
+    if @log.days.size > 2 { <p class="narrow-only">"Swipe the table for later days."</p> }
   </hgroup>
   <data_table.Table
     table={@table}

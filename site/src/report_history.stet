@@ -38,7 +38,7 @@ view ReportRow(report: ShownReport) {
     if is_sure { await Server.reports.withdraw(report.id) }
   }
 
-  <li class.withdrawn={report.withdrawn_by is not none}>
+  <li class.before-rain={report.is_before_rain} class.withdrawn={report.withdrawn_by is not none}>
     <span class="mark {report.condition.name}">{words.condition_label(report.condition)}</span>
     <div>
       "{words.capitalized(report.when)}, by {report.scout}"
