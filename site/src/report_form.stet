@@ -1,32 +1,38 @@
 // The dialog in which a scout reports a field.
+import calls
 import icons { Icon }
+import zone { LocalTime }
 import widgets/dialog
 import widgets/toasts
-import ../../src/reports
-import ../../src/state { FieldId }
+import ../../src/checks { Condition }
+import ../../src/reports { Filing }
+import ../../src/state { FieldId, Note }
 import ./layout { FormButtons, Input }
 import ./when_input { WhenInput }
 
 pub view ReportDialog(field_id: FieldId, name: Str, latest_rain: Moment?, on.close) {
   var known_rain = latest_rain
+  var opened_at = Clock.now()
+
+  action save(condition: Condition, at: LocalTime?, note: Note) {
+    skip if running
+
+    // A scout with no signal may only get through hours later, after a rain that isn't recorded
+    // yet.
+    if at is none and Clock.now() - @opened_at > 15m {
+      fail calls.invalid(
+        "This form has been open a while. Choose Earlier, and say when you checked."
+      )
+    }
+
+    announce(name, await Server.reports.add(field_id, @known_rain, condition, at, note))
+    await on.close()
+  }
 
   <dialog.Dialog aria-label="Report a check" on.close={on.close()}>
     <h2>"How is {name}?"</h2>
-    <form
-      key={field_id}
-      on.submit={
-        match await Server.reports.add(field_id, @known_rain, form) {
-          :since_rain => toasts.show("Your report on {name} is saved.", kind: :success)
-          :before_rain => toasts.show(
-            "Saved in {name}'s history. That check was before the latest rain, so it doesn't count on the board.",
-            kind: :warning,
-            duration: 10s,
-          )
-        }
-
-        on.close()
-      }
-    >
+    // An answer that was put back after a reload would pass for a fresh one.
+    <form key={field_id} data-never-store="" on.submit={save(form)}>
       <fieldset name="condition" class="conditions">
         <legend class="sr-only">"Condition"</legend>
         <label class="wet">
@@ -45,4 +51,15 @@ pub view ReportDialog(field_id: FieldId, name: Str, latest_rain: Moment?, on.clo
       <FormButtons save="Save report" on.cancel={on.close()}/>
     </form>
   </dialog.Dialog>
+}
+
+fn announce(name: Str, filing: Filing) {
+  match filing {
+    :since_rain => toasts.show("Your report on {name} is saved.", kind: :success)
+    :before_rain => toasts.show(
+      "Saved in {name}'s history. That check was before the latest rain, so it doesn't count on the board.",
+      kind: :warning,
+      duration: 10s,
+    )
+  }
 }

@@ -8,15 +8,13 @@ pub view WhenInput(question: Str) {
 
   <fieldset>
     <legend>{question}</legend>
-    <div class="row">
-      <label>
-        <input type="radio" checked={not @is_earlier} on.change={@is_earlier = false}/>
+    <div class="segmented">
+      <button type="button" aria-pressed={not @is_earlier} on.click={@is_earlier = false}>
         "Just now"
-      </label>
-      <label>
-        <input type="radio" checked={@is_earlier} on.change={@is_earlier = true}/>
+      </button>
+      <button type="button" aria-pressed={@is_earlier} on.click={@is_earlier = true}>
         "Earlier"
-      </label>
+      </button>
     </div>
     if @is_earlier { <TimeInput label="Date and time" name="at"/> }
   </fieldset>
