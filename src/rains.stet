@@ -42,7 +42,8 @@ export query latest(_: User, db: State, now: Now) -> ShownRain? {
 }
 
 // `known_rain` is when the latest rain had ended as the form was opened, which keeps two managers
-// from both recording the same one. With no `at`, the rain has just stopped.
+// from both recording the same one. With no `at`, the rain has just stopped. Returns
+// whether it's now the latest.
 export mutation record(
   _: Staff,
   edit db: State,
@@ -51,7 +52,7 @@ export mutation record(
   at: LocalTime?,
   hours: Hours?,
   inches: Inches?,
-) {
+) -> Bool {
   clock = db.clock(tx.now)
   if db.rain_later_than(known_rain) is some(recorded) {
     when = clock.describe(recorded)
@@ -64,6 +65,7 @@ export mutation record(
   id = tx.new_id()
   check_time_is_free(db, id, ended_at)
   db.rains.insert(id, Rain { ended_at, hours, inches })
+  db.latest_rain() == ended_at
 }
 
 export mutation correct(

@@ -10,7 +10,7 @@ with scenarios
 // A scene starts on 2027-03-01, just after 3:00 AM at the farm.
 pub fn record_rain(manager: TestClient, at: Str? = none, hours: Hours? = none) {
   known_rain = manager.send(Server.rains.list()).first()?.ended_at
-  manager.send(Server.rains.record(known_rain, at.map(text => local(text)), hours, none))
+  _ = manager.send(Server.rains.record(known_rain, at.map(text => local(text)), hours, none))
 }
 
 test "a manager records rains in any order, corrects one and deletes one" with test_tabs {
@@ -29,6 +29,7 @@ test "a manager records rains in any order, corrects one and deletes one" with t
     tab.type("Date and time", "2027-02-20T18:30")
     tab.type("Hours it fell (optional)", "6")
     tab.click("Save rain")
+    expect tab.count(css(".toast"), showing: "a later rain is already recorded") == 1
     expect tab.texts(css("tbody tr"))
       == ["Today at 3:00 AM 1.25 Correct Delete", "Feb 20 at 6:30 PM 6 Correct Delete"]
 

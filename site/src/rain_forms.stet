@@ -24,8 +24,7 @@ view NewRainDialog(latest_rain: Moment?, on.close) {
     <p class="muted">"Checks made before it stopped will no longer count on the board."</p>
     <form
       on.submit={
-        await Server.rains.record(@known_rain, form)
-        toasts.show("The rain is recorded.", kind: :success)
+        announce(await Server.rains.record(@known_rain, form))
         on.close()
       }
     >
@@ -37,6 +36,16 @@ view NewRainDialog(latest_rain: Moment?, on.close) {
       <FormButtons save="Save rain" on.cancel={on.close()}/>
     </form>
   </dialog.Dialog>
+}
+
+// A slip in the date would otherwise leave wet fields marked fit, with nothing to say so.
+fn announce(is_latest: Bool) {
+  if is_latest { return toasts.show("The rain is recorded.", kind: :success) }
+  toasts.show(
+    "Saved, but a later rain is already recorded, so the board hasn't started over.",
+    kind: :warning,
+    duration: 10s,
+  )
 }
 
 pub view CorrectRainDialog(rain: ShownRain, on.close) {
