@@ -9,60 +9,51 @@ pub State is saved_state.Stored {
   staff_role = Role.manager.rank()  // The lowest rank for an export that takes `Staff`.
 
   fn rules(before: State, after: State, edit tx: saved_state.Tx) {
-    // A new table won't compile until it's listed here.
-    State { names, fields, rains, reports, errands, crews, trips, zone, is_sample } = after
+    // A new table won't compile until it's listed here, as a reminder to give it a rule.
+    State { names, fields: _, rains, reports, errands, crews: _, trips, zone: _, is_sample } = after
     is_manager = tx.role >= Role.manager.rank()
 
-    only_own_name = names.all_changes(before.names, (user_id, _, _) => user_id == tx.user_id)
-    tx.guard_rule("only a manager sets someone else's name", only_own_name or is_manager)
-
-    is_farm_unchanged = fields.all_changes(before.fields, (_, _, _) => false)
-      and rains.all_changes(before.rains, (_, _, _) => false)
-      and crews.all_changes(before.crews, (_, _, _) => false)
-      and trips.all_changes(before.trips, (_, _, _) => false)
-      and zone == before.zone
-      and is_sample == before.is_sample
+    // Who may change what.
     kept_managers =
-      tx.keeps_rule("only a manager changes the farm", is_manager or is_farm_unchanged)
+      tx.keeps_rule("only a manager changes the farm", is_manager or is_same_farm(before, after))
     proved require kept_managers
-
-    has_rained = rains.all_new_values(before.rains, rain => rain.ended_at, at => at <= tx.now)
-    kept_has_rained = tx.keeps_rule("no rain is dated in the future", has_rained)
-    proved require kept_has_rained
 
     are_own = reports.all_new_values(before.reports, it => it.scout_id, id => id == tx.user_id)
     kept_are_own = tx.keeps_rule("nobody reports in someone else's name", are_own)
     proved require kept_are_own
 
+    were_own = reports.all_old_rows(before.reports, report => report.scout_id == tx.user_id)
+    tx.guard_rule("only its scout or a manager withdraws a report", were_own or is_manager)
+
+    own_offers = errands.all_new_values(before.errands, it => it.scout_id, id => id == tx.user_id)
+    tx.guard_rule("nobody offers to go in someone else's name", own_offers)
+
+    only_own_name = names.all_changes(before.names, (user_id, _, _) => user_id == tx.user_id)
+    tx.guard_rule("only a manager sets someone else's name", only_own_name or is_manager)
+
+    // The history can be trusted.
+    has_rained = rains.all_new_values(before.rains, rain => rain.ended_at, at => at <= tx.now)
+    kept_has_rained = tx.keeps_rule("no rain is dated in the future", has_rained)
+    proved require kept_has_rained
+
     are_made = reports.all_new_values(before.reports, it => it.checked_at, at => at <= tx.now)
     kept_are_made = tx.keeps_rule("no check is dated in the future", are_made)
     proved require kept_are_made
 
-    only_withdrawn = reports.all_changes(before.reports, (_, old_report, new_report) => {
-      saved = old_report else return true
-      saved.withdrawn_by is none and new_report == Report { ..saved, withdrawn_by: tx.user_id }
-    })
-
     clears_sample = before.is_sample and not is_sample
-    kept_history =
-      tx.keeps_rule("a real report is never reworded or erased", only_withdrawn or clears_sample)
-    proved require kept_history
+    reports_stay = clears_sample or are_reports_kept(before, after, tx.user_id)
+    kept_reports = tx.keeps_rule("a real report is never reworded or erased", reports_stay)
+    proved require kept_reports
 
     is_fair_sample = before.is_sample or not is_sample or before.is_blank()
     kept_real_farm = tx.keeps_rule("a real farm never becomes a sample", is_fair_sample)
     proved require kept_real_farm
 
-    were_own = reports.all_old_rows(before.reports, report => report.scout_id == tx.user_id)
-    tx.guard_rule("only its scout or a manager withdraws a report", were_own or is_manager)
-
-    are_own_offers =
-      errands.all_new_values(before.errands, it => it.scout_id, id => id == tx.user_id)
-    tx.guard_rule("nobody offers to go in someone else's name", are_own_offers)
-
+    // Machinery stays out of the mud.
     are_workable = trips.all_new_values(
       before.trips,
       trip => trip.field_id,
-      id => { survey.readiness(before, tx.now).status(id).is_workable() },
+      id => survey.readiness(before, tx.now).status(id).is_workable(),
     )
 
     kept_workable =
@@ -71,13 +62,31 @@ pub State is saved_state.Stored {
   }
 
   fn invariants(before: State, after: State, edit invariants: saved_state.Checks) {
-    is_zone_real = after.zone == before.zone or tzdata.load(after.zone) is not none
+    State { fields, reports, trips, zone, .. } = after
+    is_zone_real = zone == before.zone or tzdata.load(zone) is not none
     invariants.guard_rule("the farm's time zone exists", is_zone_real)
 
-    fields_stay = after.fields.all_changes(before.fields, (_, _, field) => field is not none)
-      or (after.reports.size() == 0 and after.trips.size() == 0)
-    have_fields =
-      after.reports.all_new_values(before.reports, it => it.field_id, id => after.fields.has(id))
-    invariants.guard_rule("a report's field exists", fields_stay and have_fields)
+    fields_stay = fields.all_changes(before.fields, (_, _, field) => field is not none)
+      or (reports.size() == 0 and trips.size() == 0)
+    have_fields = reports.all_new_values(before.reports, it => it.field_id, id => fields.has(id))
+      and trips.all_new_values(before.trips, it => it.field_id, id => fields.has(id))
+    invariants.guard_rule("a report's or a trip's field exists", fields_stay and have_fields)
   }
+}
+
+fn is_same_farm(before: State, after: State) -> Bool {
+  after.fields.all_changes(before.fields, (_, _, _) => false)
+    and after.rains.all_changes(before.rains, (_, _, _) => false)
+    and after.crews.all_changes(before.crews, (_, _, _) => false)
+    and after.trips.all_changes(before.trips, (_, _, _) => false)
+    and after.zone == before.zone
+    and after.is_sample == before.is_sample
+}
+
+// All that can happen to a saved report is that it's withdrawn, once, in the user's own name.
+fn are_reports_kept(before: State, after: State, user_id: Str) -> Bool {
+  after.reports.all_changes(before.reports, (_, old_report, new_report) => {
+    saved = old_report else return true
+    saved.withdrawn_by is none and new_report == Report { ..saved, withdrawn_by: Text(user_id) }
+  })
 }

@@ -84,7 +84,7 @@ test "no check is dated in the future" {
   expect not is_allowed("sam", :scout, farm => farm.reports.put("new", guess))
 }
 
-test "a report's field exists" {
+test "a report's or a trip's field exists" {
   nowhere = Report { ..sams_report, field_id: 9 }
   expect not is_allowed("sam", :scout, farm => farm.reports.put("new", nowhere))
   expect not is_allowed("meg", :manager, farm => farm.fields.remove(1))
