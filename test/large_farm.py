@@ -1,0 +1,104 @@
+#!/usr/bin/env python3
+"""Gives the built server five seasons of a 150-field farm, and checks its board and its speed."""
+import collections
+import concurrent.futures
+import datetime
+import http.client
+import json
+import os
+import random
+import subprocess
+import time
+
+FIELDS = range(1, 151)
+RAIN_COUNT = 100
+CHECKS_A_DAY = 40
+PORT = int(os.environ["PORT"])
+cookie = ""
+
+
+def call(export, **arguments):
+    global cookie
+    connection = http.client.HTTPConnection("127.0.0.1", PORT, timeout=60)
+    headers = {"content-type": "application/json", "origin": os.environ["URL"], "cookie": cookie}
+    connection.request("POST", f"/_calls/{export}", json.dumps(arguments), headers)
+    reply = connection.getresponse()
+    body = reply.read()
+    assert reply.status == 200, (export, reply.status, body)
+    cookie = reply.getheader("set-cookie", cookie).split(";")[0]
+    connection.close()
+    return json.loads(body)
+
+
+def sign_in():
+    for _ in range(300):
+        try:
+            return call("account/sign_in", email="admin@example.com", password="a-password")
+        except ConnectionRefusedError:
+            time.sleep(0.1)
+    raise SystemExit("the server didn't start")
+
+
+def enter_history():
+    """Returns the rains after which the first of each pair of fields dried before the second."""
+    rng, leads, reports = random.Random(1), collections.defaultdict(set), []
+    for rain in reversed(range(RAIN_COUNT)):
+        rain_day = datetime.date(2020, 1, 1) + datetime.timedelta(days=10 * rain)
+        call("rains/record", known_rain="2030-01-01T00:00:00Z", at=f"{rain_day}T18:00")
+        days_to_dry = {field: 1 + field / 30 + rng.uniform(-0.6, 0.6) for field in FIELDS}
+        for day in range(1, 6):
+            at = f"{rain_day + datetime.timedelta(days=day)}T09:00"
+            checked = rng.sample(FIELDS, CHECKS_A_DAY)
+            fit = [field for field in checked if day >= days_to_dry[field]]
+            wet = [field for field in checked if field not in fit]
+            reports += [(field, "fit", at) for field in fit] + [(field, "wet", at) for field in wet]
+            for pair in ((first, second) for first in fit for second in wet):
+                leads[pair].add(rain)
+
+    def add(report):
+        call("reports/add", field_id=report[0], condition=report[1], at=report[2])
+
+    with concurrent.futures.ThreadPoolExecutor(8) as pool:
+        list(pool.map(add, reports))
+    return dict(leads)
+
+
+def expected_status(leads, field, fit, wet):
+    def dries_before(first, second):
+        return len(leads.get((first, second), ())) >= 2 and (second, first) not in leads
+
+    if field in (fit, wet):
+        return "fit" if field == fit else "wet"
+    signs = (dries_before(field, fit), dries_before(wet, field))
+    return {(True, False): "probably_fit", (False, True): "probably_wet"}.get(signs, "unknown")
+
+
+def check_board(leads):
+    call("rains/record", known_rain="2030-01-01T00:00:00Z", at="2024-01-01T18:00")
+    for field, condition in ((60, "fit"), (100, "wet")):
+        call("reports/add", field_id=field, condition=condition, known_rain="2030-01-01T00:00:00Z")
+
+    seconds = []
+    for _ in range(5):
+        began = time.monotonic()
+        board = call("board/today")
+        seconds.append(time.monotonic() - began)
+
+    statuses = [card["status"] for card in board["cards"]]
+    assert statuses == [expected_status(leads, field, 60, 100) for field in FIELDS], statuses
+    assert len(set(statuses)) == 5, "the farm should have a field in each lane"
+    print(f"The board took {min(seconds) * 1000:.0f} ms.")
+    assert min(seconds) < 1, "an open board is worked out again every two seconds"
+
+
+settings = {"ADMIN_EMAIL": "admin@example.com", "ADMIN_PASSWORD": "a-password"}
+with open("server.log", "w") as log:
+    server = subprocess.Popen([os.environ["PROGRAM"]], env=os.environ | settings, stderr=log)
+try:
+    sign_in()
+    for number in FIELDS:
+        call("farm_fields/add", details={"name": f"Field {number}", "acres": 80})
+    check_board(enter_history())
+finally:
+    server.terminate()
+    server.wait()
