@@ -1,9 +1,14 @@
+import calls { Edit, Seen }
 import server/access_test { Customer }
-import server/scenarios { anonymous }
+import server/scenarios { TestClient, anonymous }
 import server/two_worlds
 import ./account { joined, signed_in }
+import ./crews { Destination }
+import ./farm_clock { local }
 import ./main { play }
 import ./people { invited }
+import ./rains { RainDetails }
+import ./sample
 
 // This fails if a user can see or change what's another's, or use what's only for staff. It finds
 // each export by itself. Everyone works on the same farm, so its routes are listed as shared.
@@ -13,9 +18,8 @@ test "each route keeps users apart" with scenarios {
 }
 
 // The test above lets a `:shared` route send anything. This one plays a scene twice, changing only
-// a secret, and fails if any route then sends an outsider something different. Copy it for each
-// thing that your app hides, such as a private title or a bid.
-test "only staff can tell what a member's email address is" with scenarios {
+// a secret, and fails if any route then sends an outsider something different.
+test "only managers can tell what a scout's email address is" with scenarios {
   set_time_limit(5m)
   two_worlds.run(play, worlds => {
     (admin, (bo, _)) = (signed_in("admin"), invited("bo"))
@@ -25,16 +29,34 @@ test "only staff can tell what a member's email address is" with scenarios {
       () => admin.post_call(Server.people.invite("Ann", "ann@example.com", :scout)),
       () => admin.post_call(Server.people.invite("Ann", "amy@example.com", :scout)),
     )
+
+    for outsider in [bo, anonymous()] { try_managing(outsider) }
   })
+}
+
+// two_worlds can't make up these calls by itself.
+fn try_managing(outsider: TestClient) {
+  rain = RainDetails { at: local("2027-02-10T18:00"), hours: none, inches: none }
+  field = Seen.of(Destination { field_id: 1, status: :fit })
+  expect outsider.send(Server.rains.correct("1", Edit.of(rain, rain))) fails _
+  expect outsider.send(Server.crews.send(field, "1", :plant)) fails _
+  expect outsider.send(Server.sample.load()) fails _
+  expect outsider.send(Server.sample.clear()) fails _
 }
 
 // List what a lower role may use after `except`, so that a route that's added later is refused too.
 const only_for_managers = """
   /_calls/* except /_calls/account/* /_calls/reset/* /_calls/session /_calls/sign_out
-  /_calls/farm_fields/list /_calls/farm_zone/name /_calls/rains/list
-  /_calls/farm_fields/get /_calls/rains/latest /_calls/reports/* /_calls/board/today
+  /_calls/reports/* /_calls/errands/*
+  /_calls/board/today /_calls/order/standings /_calls/order/field_today
+  /_calls/farm_fields/list /_calls/farm_fields/get /_calls/farm_zone/name
+  /_calls/rains/list /_calls/rains/latest /_calls/rain_log/get
   /_calls/crews/list /_calls/crews/recent_trips /_calls/sample/is_loaded
-  /_calls/order/standings /_calls/order/field_today /_calls/rain_log/get /_calls/errands/*
+  """
+
+const only_when_signed_in = """
+  /_calls/* except /_calls/account/join /_calls/account/sign_in /_calls/reset/* /_calls/session
+  /_calls/sign_out
   """
 
 const only_for_admins = """
@@ -49,11 +71,17 @@ fn set_up_users(name: Str) -> Customer {
   expect signed_out.post("/_calls/sign_out", "").status() == 204
   ((clerk, _), (leaver, leaver_id)) =
     (invited("clerk-{name}", :manager), invited("left-{name}", :manager))
+  admin.send(Server.people.set_disabled(leaver_id, true))
+  stopped = local("2027-02-{if name == access_test.names[0] { 10 } else { 20 }}T18:00")
+  _ = admin.send(Server.rains.record(Clock.now(), stopped, none, none))
   Customer {
     people: [user],
     staff: [copy admin, copy clerk],  // They may see every user's data.
     staff_only: [only_for_managers],
-    refused: [(signed_out, "/_calls/account/my_name"), (clerk, only_for_admins)],
-    leavers: [(leaver, admin.new_call(Server.people.set_disabled(leaver_id, true)))],
+    refused: [
+      (signed_out, only_when_signed_in),
+      (leaver, only_when_signed_in),
+      (clerk, only_for_admins),
+    ],
   }
 }

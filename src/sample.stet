@@ -83,6 +83,7 @@ fn scout_after_rain(edit db: State, edit tx: Tx, rain_day: Moment, rain_number: 
   }
 }
 
+// No sample time is in the future, and `min` lets the prover see that.
 fn add_rain(edit db: State, edit tx: Tx, at: Moment, inches: Inches) {
   db.rains.put(tx.new_id(), Rain { ended_at: min(at, tx.now), inches })
 }

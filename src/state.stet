@@ -131,7 +131,7 @@ pub fn State.farmed_fields(self) -> Map<FieldId, Field> {
 }
 
 pub fn State.field_name(self, id: FieldId) -> Text {
-  @fields.get(id)?.name else panic("an invariant keeps each field that a row refers to")
+  @fields.get(id)?.name else panic("an invariant keeps the fields that rows refer to")
 }
 
 // When the latest rain ended, whichever was entered last.
