@@ -57,3 +57,9 @@ test "an admin can disable another, even the first, but not themselves" with sce
     expect ann.send(Server.people.set_disabled(ann_id, true)) fails e and e.kind is :forbidden
   })
 }
+
+test "the first admin has the name that the settings give" with scenarios {
+  play(() => {
+    expect signed_in("admin").send(Server.account.my_name()) == "Pat"
+  })
+}
