@@ -16,6 +16,11 @@ test "the first visit is to the middle of the order" {
   expect visits.map(visit => visit.field) == [3, 2, 4, 1, 5, 6]
 }
 
+test "of visits that are sure to settle as many, one that could settle more comes first" {
+  visits = ranked_visits(readiness_from(taught([1, 2, 3, 4, 5])), six_fields.reversed())
+  expect visits.map(visit => visit.field) == [3, 4, 2, 5, 1, 6]
+}
+
 test "the next visit is to the middle of what's left" {
   expect visits_after([check(2, :fit, today)])[0]
     == Visit { field: 4, if_fit: [4, 3], if_wet: [4, 5] }

@@ -132,3 +132,13 @@ test "a report is withdrawn by its scout or a manager, and stays in the history"
     expect tab.texts(css(".history li")) == ["Fit Today at 3:00 AM, by sam Withdrawn by {name}"]
   })
 }
+
+test "on the night that the clocks go back, a check that may have preceded the rain does" {
+  play(() => {
+    (meg, _) = invited("meg", :manager)
+    field_id = add_field(meg, "Sandhill")
+    record_rain(meg, "2026-11-01T01:15")
+    expect meg.send(Server.reports.add(field_id, none, :fit, local("2026-11-01T01:45")))
+      is :before_rain
+  })
+}

@@ -23,6 +23,19 @@ test "a manager tries the sample at any hour, and clears it away" with test_tabs
   })
 }
 
+test "a long list of fields or of rains is summed up" with test_tabs {
+  play(() => {
+    (meg, _) = invited("meg", :manager)
+    meg.send(Server.sample.load())
+    tab = meg.open_tab("/")
+
+    // The other two are Timber Edge and Creek Forty.
+    expect tab.is_visible("Long Rows, County Line, Miller Place, and 2 more are probably wet.")
+    tab.click("Windmill")
+    expect tab.is_visible("Windmill dried first after 4 rains, most lately Feb 16")
+  })
+}
+
 test "a real farm can't be mixed with the sample, or cleared" {
   play(() => {
     (meg, _) = invited("meg", :manager)
