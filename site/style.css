@@ -38,7 +38,7 @@
 
 .eyebrow { display: flex; align-items: center; gap: .375rem; color: var(--muted-foreground); font-size: .75rem; font-weight: 650; letter-spacing: .06em; text-transform: uppercase }
 .next-visit { --gap: .75rem; align-content: start; border-color: var(--primary) }
-.next-visit hgroup { flex: 1 1 14rem }
+.next-visit hgroup { flex: 1 1 20rem }
 .next-visit h2 { font-size: 1.5rem }
 .outcomes { display: grid; grid-template-columns: repeat(auto-fit, minmax(13rem, 1fr)); gap: .5rem; margin: 0 }
 .outcomes div { padding: .5rem .75rem; border-radius: var(--radius); background: var(--tint) }
@@ -50,7 +50,7 @@
 .crews > li > div { flex: 1 1 13rem }
 .crews small { white-space: normal }
 .crew-warning { display: flex; align-items: center; gap: .75rem }
-.crew-warning p { flex: 1; font-weight: 600 }
+.crew-warning p { flex: 1; max-width: none; font-weight: 600 }
 
 .board-filters input { flex: 1 1 8rem; width: auto; max-width: 18rem }
 .lanes { display: grid; gap: .5rem }

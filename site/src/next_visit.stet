@@ -34,10 +34,14 @@ view BestVisit(visit: Suggestion, offer: ShownErrand?, on.report) {
       <button class="primary" on.click={on.report()}>"Report what you found"</button>
     </div>
   </div>
-  <dl class="outcomes">
-    <div class="fit"><dt>"If it's fit"</dt><dd>{also(visit.fit_too, "fit")}</dd></div>
-    <div class="wet"><dt>"If it's too wet"</dt><dd>{also(visit.wet_too, "wet")}</dd></div>
-  </dl>
+  if visit.fit_too.is_empty() and visit.wet_too.is_empty() {
+    <p class="muted">"From what's been learned so far, it won't settle any other field."</p>
+  } else {
+    <dl class="outcomes">
+      <div class="fit"><dt>"If it's fit"</dt><dd>{also(visit.fit_too, "fit")}</dd></div>
+      <div class="wet"><dt>"If it's too wet"</dt><dd>{also(visit.wet_too, "wet")}</dd></div>
+    </dl>
+  }
 }
 
 fn also(names: [Text], condition: Str) -> Text {

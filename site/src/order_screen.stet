@@ -7,11 +7,11 @@ import ./status { StatusMark }
 view OrderScreen() at "/order" in Shell {
   live standings = await Server.order.standings()
   live columns = [
-    data_table.column("name", "Field", cell_class: "card-top"),
-    data_table.column("place", "Dries first → dries last", width: 440, has_data: false),
-    data_table.column("sooner_count", "Dries after"),
-    data_table.column("later_count", "Dries before"),
-    data_table.column("status", "Today", cell_class: "card-top"),
+    data_table.column("name", "Field", cell_class: "wrap"),
+    data_table.column("place", "Dries first → dries last", width: 400, has_data: false),
+    data_table.column("sooner_count", "Dries after", width: 120),
+    data_table.column("later_count", "Dries before", width: 120),
+    data_table.column("status", "Today", width: 140, cell_class: "card-top"),
   ]
 
   live table = data_table.table(@standings, standing => "{standing.id}", @columns, is_paged: false)

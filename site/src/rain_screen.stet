@@ -8,7 +8,8 @@ import ./words
 
 view RainScreen(id: Text) at "/rains/{id}" in Shell {
   live log = await Server.rain_log.get(id)
-  live columns = [data_table.column("name", "Field")] + @log.days.map(day_column)
+  live columns =
+    [data_table.column("name", "Field", cell_class: "wrap")] + @log.days.map(day_column)
   live table = data_table.table(@log.rows, row => "{row.id}", @columns, is_paged: false)
 
   <title>"After the rain"</title>
