@@ -17,7 +17,7 @@ Each has the answer that the app goes by today.
 ### Who may do what
 - Nobody sees anything of the farm until they've been invited and have signed in.
 - A **scout** sees the whole farm, reports fields, and withdraws their own reports.
-- A **manager** also records rains, sends crews, keeps the lists of fields and crews, withdraws anyone's report and invites scouts.
+- A **manager** also records rains, sends crews, keeps the lists of fields and crews, sets the time zone, withdraws anyone's report and invites scouts.
 - An **admin** also gives out roles.
 - Only managers and admins see people's email addresses.
 
@@ -30,6 +30,24 @@ Each has the answer that the app goes by today.
 ### What's saved
 - Nobody reports in someone else's name.
 - No check or rain is dated in the future.
-- A report is never reworded or erased. A mistaken one is withdrawn, and stays in the field's history.
+- A report is never reworded or erased, unless it's in the sample farm. A mistaken one is withdrawn, and stays in the field's history.
 - A crew is only sent to a field that's fit or probably fit at that moment.
 - A crew is never in two fields at once.
+
+## Other rules that a user would notice
+- Every time is shown and entered in the farm's time zone, whose midnight ends a day.
+- A rain's time is when it stopped. A check at that very moment counts as before it.
+- If a rain's hours are given, checks made while it fell teach nothing. Nor do checks from before the first rain, though they count on the board until one is recorded.
+- Recording, correcting or deleting a rain moves the checks around it, by their times.
+- A field's last check stands, whichever was entered last. Of two at the same moment, the wet one does.
+- If a field is reported both ways in a day, it leads others only if it ended the day fit. It then lags only behind those that were fit while it was still wet.
+- In the hour that the clocks change, a check is read as the earlier time and a rain as the later.
+- "Just now" is refused for a check if its form has been open over 15 minutes, or a later rain has been recorded meanwhile. The scout is asked for the time.
+- A manager's new rain is refused if someone recorded a later one than they knew of while their form was open.
+- A visit settles a field that's unknown, or one that was too wet on an earlier day.
+- One scout at a time can be on the way to a field. That ends when the field is reported, when they cancel, or after two hours.
+- A crew stays out until a manager ends its trip. The board warns while its field isn't fit or probably fit.
+- Fields' names are unique, as are crews'. A field is retired and not deleted, and its reports count for nothing until it's brought back.
+- A field can't be retired while a crew is in it, and a crew can't be removed while it's out.
+- A field's page lists its latest 100 reports, and Crews lists the latest 200 trips. The board learns from all reports.
+- The sample loads only into an empty farm. Clearing it erases everything but accounts and the time zone.
