@@ -50,11 +50,11 @@ pub State is saved_state.Stored {
     proved require kept_real_farm
 
     // Machinery stays out of the mud.
-    are_workable = trips.all_new_values(
-      before.trips,
-      trip => trip.field_id,
-      id => survey.readiness(before, tx.now).status(id).is_workable(),
-    )
+    are_workable = trips.all_changes(before.trips, (_, old_trip, new_trip) => {
+      field = sent_to(old_trip, new_trip) else return true
+      is_open(before, tx.now, field)
+        and (is_same_evidence(before, after) or is_open(after, tx.now, field))
+    })
 
     kept_workable =
       tx.keeps_rule("a crew is only sent to a field that's fit or probably fit", are_workable)
@@ -89,4 +89,26 @@ fn are_reports_kept(before: State, after: State, user_id: Str) -> Bool {
     saved = old_report else return true
     saved.withdrawn_by is none and new_report == Report { ..saved, withdrawn_by: Text(user_id) }
   })
+}
+
+// Returns the field that this edit sends a crew to, if it does. Besides a new trip, that's one that
+// starts again after it has ended, or is given another field or another crew.
+fn sent_to(old_trip: Trip?, new_trip: Trip?) -> FieldId? {
+  trip = try new_trip
+  saved = old_trip else return trip.field_id
+  is_restarted = saved.ending is not none and trip.ending is none
+  is_redirected = trip.field_id != saved.field_id or trip.crew_id != saved.crew_id
+  if is_restarted or is_redirected { trip.field_id } else { none }
+}
+
+fn is_open(db: State, now: Moment, field: FieldId) -> Bool {
+  survey.readiness(db, now).status(field) is :fit | :probably_fit
+}
+
+// Whether a change left alone all that the board goes by, which saves working it out twice.
+fn is_same_evidence(before: State, after: State) -> Bool {
+  after.reports.all_changes(before.reports, (_, _, _) => false)
+    and after.rains.all_changes(before.rains, (_, _, _) => false)
+    and after.fields.all_changes(before.fields, (_, _, _) => false)
+    and after.zone == before.zone
 }

@@ -24,7 +24,12 @@ fn trip_to(field_id: FieldId) -> Trip {
   }
 }
 
-// Field 1 is fit, field 2 is too wet, and field 3 was last found fit before the rain.
+const finished = Ending { at: now - 60h, outcome: :finished }
+const ended_trip = Trip { ..trip_to(2), sent_at: now - 70h, ending: finished }
+const stranded_trip = Trip { ..trip_to(2), crew_id: "sprayer", sent_at: now - 70h }
+
+// Field 1 is fit, field 2 is too wet, and field 3 was last found fit before the rain. Two crews
+// went to field 2 before that rain, and the sprayer is still there.
 fn small_farm() -> State {
   var farm = State {}
   farm.fields.insert(1, sandhill)
@@ -34,6 +39,9 @@ fn small_farm() -> State {
   farm.reports.insert("first", sams_report)
   farm.reports.insert("second", Report { ..sams_report, field_id: 2, condition: :wet })
   farm.reports.insert("third", Report { ..sams_report, field_id: 3, checked_at: now - 49h })
+  for name in ["planter", "sprayer", "combine"] { farm.crews.insert(name, name) }
+  farm.trips.insert("ended", ended_trip)
+  farm.trips.insert("stranded", stranded_trip)
   farm
 }
 
@@ -108,6 +116,34 @@ test "only its scout or a manager withdraws a report" {
 
 test "a crew is only sent to a field that's fit or probably fit" {
   expect not is_allowed("meg", :admin, farm => farm.trips.put("new", trip_to(each(2, 3))))
+}
+
+test "an ended trip only starts again, with any crew, if its field is fit or probably fit" {
+  restarted = Trip { ..ended_trip, crew_id: each("planter", "combine"), ending: none }
+  expect not is_allowed("meg", :admin, farm => farm.trips.put("ended", restarted))
+  moved = Trip { ..restarted, field_id: 1 }
+  expect is_allowed("meg", :manager, farm => farm.trips.put("ended", moved))
+}
+
+test "a trip to a field that's now too wet can end, but can't be handed to another crew" {
+  called_back = Trip { ..stranded_trip, ending: Ending { at: now, outcome: :called_back } }
+  expect is_allowed("meg", :manager, farm => farm.trips.put("stranded", called_back))
+  handed_over = Trip { ..stranded_trip, crew_id: "combine" }
+  expect not is_allowed("meg", :admin, farm => farm.trips.put("stranded", handed_over))
+}
+
+test "a change can't send a crew on the strength of checks that it sets aside" {
+  withdrawn = Report { ..sams_report, withdrawn_by: "meg" }
+  by_rain = each(true, false)
+  expect not is_allowed("meg", :admin, farm => {
+    if by_rain {
+      farm.rains.put("new", Rain { ended_at: now })
+    } else {
+      farm.reports.put("first", withdrawn)
+    }
+
+    farm.trips.put("new", trip_to(1))
+  })
 }
 
 test "a real farm never becomes a sample" {
