@@ -7,6 +7,7 @@ import unicode
 import server/members
 import server/saved_state
 import server/store
+import ./board_spec
 import ./checks { Condition }
 import ./farm_clock { FarmClock }
 import ./roles { Role }
@@ -127,6 +128,8 @@ pub fn State.is_blank(self) -> Bool {
 }
 
 pub fn State.farmed_fields(self) -> Map<FieldId, Field> {
+  claim every id: FieldId { result.has(id) == board_spec.is_farmed(self, id) }
+
   @fields.all().to_map().filter((_, field) => not field.is_retired)
 }
 
@@ -135,7 +138,11 @@ pub fn State.field_name(self, id: FieldId) -> Text {
 }
 
 // When the latest rain ended, whichever was entered last.
-pub fn State.latest_rain(self) -> Moment? { @rains.all().values().map(rain => rain.ended_at).max() }
+pub fn State.latest_rain(self) -> Moment? {
+  claim board_spec.is_latest_rain(self, result)
+
+  @rains.all().values().map(rain => rain.ended_at).max()
+}
 
 // The same, but only if that's later than the rain that someone's screen knew of.
 pub fn State.rain_later_than(self, known_rain: Moment?) -> Moment? {
