@@ -46,3 +46,67 @@ pub spec fn follows(db: State, moment: Moment, rain: Moment) -> Bool {
       other.ended_at <= rain or moment < other.ended_at - 1h * (other.hours else 0)
     })
 }
+
+// ## The drying order
+
+// Whether this report is one of those that are compared on this date, after this rain.
+pub spec fn is_compared(db: State, report: Report, rain: Moment, date: time.Date) -> Bool {
+  counts(db, report) and follows(db, report.checked_at, rain) and is_on(db, report.checked_at, date)
+}
+
+// It found its field fit, and nobody found that field wet at the same time or later that day.
+pub spec fn stays_fit(db: State, report: Report, rain: Moment, date: time.Date) -> Bool {
+  report.condition is :fit
+    and not (any _, it in db.reports.contents() {
+      is_compared(db, it, rain, date)
+        and it.field_id == report.field_id
+        and it.condition is :wet
+        and it.checked_at >= report.checked_at
+    })
+}
+
+pub spec fn stays_wet(db: State, report: Report, rain: Moment, date: time.Date) -> Bool {
+  report.condition is :wet
+    and not (any _, it in db.reports.contents() {
+      is_compared(db, it, rain, date)
+        and it.field_id == report.field_id
+        and it.condition is :fit
+        and it.checked_at > report.checked_at
+    })
+}
+
+// `first` ended the day fit. `second` ended it wet, or was still wet once the first was fit.
+pub spec fn led_on(
+  db: State,
+  first: FieldId,
+  second: FieldId,
+  rain: Moment,
+  date: time.Date,
+) -> Bool {
+  any _, wet in db.reports.contents() {
+    is_compared(db, wet, rain, date)
+      and wet.field_id == second
+      and wet.condition is :wet
+      and (any _, fit in db.reports.contents() {
+        is_compared(db, fit, rain, date)
+          and fit.field_id == first
+          and stays_fit(db, fit, rain, date)
+          and (fit.checked_at <= wet.checked_at or stays_wet(db, wet, rain, date))
+      })
+  }
+}
+
+pub spec fn led_after(db: State, first: FieldId, second: FieldId, rain: Moment) -> Bool {
+  any date: time.Date { led_on(db, first, second, rain, date) }
+}
+
+// Twice, after two different rains that aren't the latest, and never the reverse.
+pub spec fn dries_before(db: State, first: FieldId, second: FieldId) -> Bool {
+  (any one: Moment, other: Moment {
+    one != other
+      and not is_latest_rain(db, one)
+      and not is_latest_rain(db, other)
+      and led_after(db, first, second, one)
+      and led_after(db, first, second, other)
+  }) and not (any rain: Moment { led_after(db, second, first, rain) })
+}

@@ -43,31 +43,31 @@ spec fn has_lead(leads: Leads, pair: Pair, rain: Moment) -> Bool {
   leads.get(pair) is some(rains) and rains.has(rain)
 }
 
-spec fn led_after(days: [Day], first: FieldId, second: FieldId, rain: Moment) -> Bool {
+pub spec fn led_after(days: [Day], first: FieldId, second: FieldId, rain: Moment) -> Bool {
   any day in days { day.rain == rain and led_on(day.checks, first, second) }
 }
 
-spec fn led_on(day: [Check], first: FieldId, second: FieldId) -> Bool {
+pub spec fn led_on(day: [Check], first: FieldId, second: FieldId) -> Bool {
   any check in day { check.field == second and lags(day, check, first) }
 }
 
 // The field `first` ended the day fit. The one that `wet` is about ended it wet, or was still wet
 // once the first was fit.
-spec fn lags(day: [Check], wet: Check, first: FieldId) -> Bool {
+pub spec fn lags(day: [Check], wet: Check, first: FieldId) -> Bool {
   wet.condition is :wet
     and (any fit in day {
       fit.field == first and stays_fit(day, fit) and (fit.at <= wet.at or stays_wet(day, wet))
     })
 }
 
-spec fn stays_fit(day: [Check], check: Check) -> Bool {
+pub spec fn stays_fit(day: [Check], check: Check) -> Bool {
   check.condition is :fit
     and not (any it in day {
       it.field == check.field and it.condition is :wet and it.at >= check.at
     })
 }
 
-spec fn stays_wet(day: [Check], check: Check) -> Bool {
+pub spec fn stays_wet(day: [Check], check: Check) -> Bool {
   check.condition is :wet
     and not (any it in day {
       it.field == check.field and it.condition is :fit and it.at > check.at

@@ -4,15 +4,43 @@ part survey_proofs
 
 import ./board_spec
 import ./checks { Check }
-import ./drying
-import ./drying_days
+import ./drying { DryingOrder }
+import ./drying_days { Day }
 import ./readiness { Readiness }
-import ./state { FieldId, Report, State }
+import ./state { FieldId, Rain, Report, State }
 
 pub fn readiness(db: State, now: Moment) -> Readiness {
+  claim every first: FieldId, second: FieldId {
+    result.order.dries_before(first, second) == board_spec.dries_before(db, first, second)
+  }
+
   (all, latest_rain) = (checks(db, now), db.latest_rain())
-  order = drying.learn(drying_days.group(all, db.rains.all().values()), latest_rain)
-  Readiness(all, latest_rain, db.clock(now).today(), order)
+  Readiness(all, latest_rain, db.clock(now).today(), order_of(db, all, latest_rain))
+}
+
+fn order_of(db: State, all: [Check], latest_rain: Moment?) -> DryingOrder {
+  proved require are_checks_of(db, all) and board_spec.is_latest_rain(db, latest_rain)
+  claim every first: FieldId, second: FieldId {
+    result.dries_before(first, second) == board_spec.dries_before(db, first, second)
+  }
+
+  rains = db.rains.all().values()
+  days = drying_days.group(all, rains)
+  order = drying.learn(days, latest_rain)
+  prove are_rains_of(db, rains)
+  prove every first: FieldId, second: FieldId, rain: Moment {
+    drying.led_after(days, first, second, rain) == board_spec.led_after(db, first, second, rain)
+  } by {
+    leads_agree(db, all, rains, days, first, second, rain)
+  }
+
+  prove every first: FieldId, second: FieldId {
+    order.dries_before(first, second) == board_spec.dries_before(db, first, second)
+  } by {
+    drying.twice_and_never_the_reverse(days, latest_rain, first, second)
+  }
+
+  order
 }
 
 // Leaves out withdrawn reports, and those of retired fields.
