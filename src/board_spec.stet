@@ -3,7 +3,9 @@
 // server.
 import time
 import tzdata
-import ./state { FieldId, Rain, Report, State }
+import ./checks { Condition }
+import ./readiness { Status }
+import ./state { FieldId, Report, State }
 
 // ## Which reports count
 
@@ -17,6 +19,10 @@ pub spec fn counts(db: State, report: Report) -> Bool {
 
 pub spec fn is_on(db: State, moment: Moment, date: time.Date) -> Bool {
   tzdata.load(db.zone) is some(zone) and zone.to_local(moment).date == date
+}
+
+pub spec fn is_same_day(db: State, one: Moment, other: Moment) -> Bool {
+  tzdata.load(db.zone) is some(zone) and zone.to_local(one).date == zone.to_local(other).date
 }
 
 // ## Rains
@@ -97,16 +103,73 @@ pub spec fn led_on(
 }
 
 pub spec fn led_after(db: State, first: FieldId, second: FieldId, rain: Moment) -> Bool {
+  opaque
+
   any date: time.Date { led_on(db, first, second, rain, date) }
 }
 
-// Twice, after two different rains that aren't the latest, and never the reverse.
-pub spec fn dries_before(db: State, first: FieldId, second: FieldId) -> Bool {
-  (any one: Moment, other: Moment {
+// It takes two different rains, neither of them the latest.
+pub spec fn led_twice(db: State, first: FieldId, second: FieldId) -> Bool {
+  any one: Moment, other: Moment {
     one != other
       and not is_latest_rain(db, one)
       and not is_latest_rain(db, other)
       and led_after(db, first, second, one)
       and led_after(db, first, second, other)
-  }) and not (any rain: Moment { led_after(db, second, first, rain) })
+  }
+}
+
+pub spec fn dries_before(db: State, first: FieldId, second: FieldId) -> Bool {
+  opaque
+
+  led_twice(db, first, second) and not (any rain: Moment { led_after(db, second, first, rain) })
+}
+
+// ## A field's status
+
+pub spec fn is_current(db: State, report: Report) -> Bool {
+  counts(db, report) and is_since_every_rain(db, report.checked_at)
+}
+
+// It's its field's last check since the rain. Of two at the same moment, the wet one stands.
+pub spec fn stands(db: State, report: Report) -> Bool {
+  is_current(db, report)
+    and (every _, other in db.reports.contents() {
+      if counts(db, other) and other.field_id == report.field_id {
+        other.checked_at < report.checked_at
+          or (other.checked_at == report.checked_at
+            and (report.condition is :wet or other.condition is :fit))
+      }
+    })
+}
+
+pub spec fn is_reported(db: State, field: FieldId, condition: Condition) -> Bool {
+  any _, report in db.reports.contents() {
+    stands(db, report) and report.field_id == field and report.condition == condition
+  }
+}
+
+pub spec fn has_fit_sign(db: State, field: FieldId) -> Bool {
+  any _, report in db.reports.contents() {
+    stands(db, report) and report.condition is :fit and dries_before(db, field, report.field_id)
+  }
+}
+
+pub spec fn has_wet_sign(db: State, now: Moment, field: FieldId) -> Bool {
+  any _, report in db.reports.contents() {
+    stands(db, report)
+      and report.condition is :wet
+      and is_same_day(db, report.checked_at, now)
+      and dries_before(db, report.field_id, field)
+  }
+}
+
+pub spec fn status(db: State, now: Moment, field: FieldId) -> Status {
+  if is_reported(db, field, :wet) { return :wet }
+  if is_reported(db, field, :fit) { return :fit }
+  match (has_fit_sign(db, field), has_wet_sign(db, now, field)) {
+    (true, false) => :probably_fit
+    (false, true) => :probably_wet
+    else => :unknown
+  }
 }

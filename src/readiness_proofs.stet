@@ -13,6 +13,10 @@ pub proof fn report_outranks_inference(
 ) {
   spec status = Readiness(all, rain, today, order).status(field)
   claim (status is :fit | :wet) == is_checked(all, rain, field)
+  claim if status is :fit | :wet {
+    any check in all { check.field == field and stands(all, rain, check) }
+  }
+
   claim every check in all {
     if check.field == field and stands(all, rain, check) {
       status == (if check.condition is :fit { Status.fit } else { Status.wet })
@@ -77,24 +81,24 @@ pub proof fn no_crew_without_a_fit_check_since_the_rain(
   }
 }
 
-spec fn is_after(rain: Moment?, check: Check) -> Bool {
+pub spec fn is_after(rain: Moment?, check: Check) -> Bool {
   if rain is some(ended_at) { check.at > ended_at }
 }
 
-spec fn is_checked(all: [Check], rain: Moment?, field: FieldId) -> Bool {
+pub spec fn is_checked(all: [Check], rain: Moment?, field: FieldId) -> Bool {
   any check in all { check.field == field and is_after(rain, check) }
 }
 
 // A check stands if it's since the rain, and no other of its field is later, or is as late and wet
 // where it's fit.
-spec fn stands(all: [Check], rain: Moment?, check: Check) -> Bool {
+pub spec fn stands(all: [Check], rain: Moment?, check: Check) -> Bool {
   is_after(rain, check)
     and (every other in all {
       if other.field == check.field { is_as_final(check, other) }
     })
 }
 
-spec fn is_as_final(check: Check, other: Check) -> Bool {
+pub spec fn is_as_final(check: Check, other: Check) -> Bool {
   check.at > other.at
     or (check.at == other.at and (check.condition is :wet or other.condition is :fit))
 }

@@ -2,20 +2,28 @@
 // report, a withdrawn one or a corrected rain can't leave anything out of date.
 part survey_proofs
 
+import time
 import ./board_spec
-import ./checks { Check }
+import ./checks { Check, Condition }
 import ./drying { DryingOrder }
 import ./drying_days { Day }
 import ./readiness { Readiness }
 import ./state { FieldId, Rain, Report, State }
 
 pub fn readiness(db: State, now: Moment) -> Readiness {
+  claim every field: FieldId { result.status(field) == board_spec.status(db, now, field) }
   claim every first: FieldId, second: FieldId {
     result.order.dries_before(first, second) == board_spec.dries_before(db, first, second)
   }
 
   (all, latest_rain) = (checks(db, now), db.latest_rain())
-  Readiness(all, latest_rain, db.clock(now).today(), order_of(db, all, latest_rain))
+  (today, order) = (db.clock(now).today(), order_of(db, all, latest_rain))
+  board = Readiness(all, latest_rain, today, order)
+  prove every field: FieldId { board.status(field) == board_spec.status(db, now, field) } by {
+    status_agrees(db, now, all, latest_rain, today, board.order, field)
+  }
+
+  board
 }
 
 fn order_of(db: State, all: [Check], latest_rain: Moment?) -> DryingOrder {
@@ -27,17 +35,10 @@ fn order_of(db: State, all: [Check], latest_rain: Moment?) -> DryingOrder {
   rains = db.rains.all().values()
   days = drying_days.group(all, rains)
   order = drying.learn(days, latest_rain)
-  prove are_rains_of(db, rains)
-  prove every first: FieldId, second: FieldId, rain: Moment {
-    drying.led_after(days, first, second, rain) == board_spec.led_after(db, first, second, rain)
-  } by {
-    leads_agree(db, all, rains, days, first, second, rain)
-  }
-
   prove every first: FieldId, second: FieldId {
     order.dries_before(first, second) == board_spec.dries_before(db, first, second)
   } by {
-    drying.twice_and_never_the_reverse(days, latest_rain, first, second)
+    order_agrees(db, all, rains, days, latest_rain, first, second)
   }
 
   order

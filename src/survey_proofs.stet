@@ -22,6 +22,8 @@ pub spec fn is_check_of(db: State, check: Check, report: Report) -> Bool {
     and board_spec.is_on(db, report.checked_at, check.day)
 }
 
+// ## The drying order
+
 spec fn are_rains_of(db: State, rains: [Rain]) -> Bool {
   every moment: Moment, rain: Moment {
     drying_days.follows(rains, moment, rain) == board_spec.follows(db, moment, rain)
@@ -81,5 +83,137 @@ proof fn leads_agree(
   } by {
     whole_day(db, all, rains, day)
     day_agrees(db, day, first, second)
+  }
+
+  prove every day in days {
+    if drying.led_on(day.checks, first, second) {
+      board_spec.led_after(db, first, second, day.rain)
+    }
+  }
+
+  prove every date: time.Date {
+    if board_spec.led_on(db, first, second, rain, date) {
+      any day in days { day.rain == rain and day.date == date }
+    }
+  }
+}
+
+proof fn order_agrees(
+  db: State,
+  all: [Check],
+  rains: [Rain],
+  days: [Day],
+  latest_rain: Moment?,
+  first: FieldId,
+  second: FieldId,
+) {
+  require are_checks_of(db, all)
+    and are_rains_of(db, rains)
+    and drying_days.are_days_of(days, all, rains)
+  require board_spec.is_latest_rain(db, latest_rain)
+  claim drying.learn(days, latest_rain).dries_before(first, second)
+    == board_spec.dries_before(db, first, second)
+
+  prove every rain: Moment {
+    drying.led_after(days, first, second, rain) == board_spec.led_after(db, first, second, rain)
+  } by {
+    leads_agree(db, all, rains, days, first, second, rain)
+  }
+
+  prove every rain: Moment {
+    drying.led_after(days, second, first, rain) == board_spec.led_after(db, second, first, rain)
+  } by {
+    leads_agree(db, all, rains, days, second, first, rain)
+  }
+
+  prove every rain: Moment { board_spec.is_latest_rain(db, rain) == (rain == latest_rain) }
+
+  prove board_spec.led_twice(db, first, second) == (any one: Moment, other: Moment {
+    one != other
+      and one != latest_rain
+      and other != latest_rain
+      and drying.led_after(days, first, second, one)
+      and drying.led_after(days, first, second, other)
+  })
+
+  prove (any rain: Moment { board_spec.led_after(db, second, first, rain) })
+    == (any day in days { drying.led_on(day.checks, second, first) })
+
+  drying.twice_and_never_the_reverse(days, latest_rain, first, second)
+}
+
+// ## Statuses
+
+spec fn is_order_of(db: State, order: DryingOrder) -> Bool {
+  every first: FieldId, second: FieldId {
+    order.dries_before(first, second) == board_spec.dries_before(db, first, second)
+  }
+}
+
+proof fn stands_agrees(db: State, all: [Check], rain: Moment?) {
+  require are_checks_of(db, all) and board_spec.is_latest_rain(db, rain)
+  claim every check in all {
+    every _, report in db.reports.contents() {
+      if is_check_of(db, check, report) {
+        readiness.stands(all, rain, check) == board_spec.stands(db, report)
+      }
+    }
+  }
+}
+
+proof fn wet_sign_agrees(
+  db: State,
+  now: Moment,
+  all: [Check],
+  rain: Moment?,
+  today: time.Date,
+  order: DryingOrder,
+  field: FieldId,
+) {
+  require are_checks_of(db, all) and board_spec.is_latest_rain(db, rain)
+  require board_spec.is_on(db, now, today) and is_order_of(db, order)
+  claim board_spec.has_wet_sign(db, now, field) == (any check in all {
+    readiness.stands(all, rain, check)
+      and check.condition is :wet
+      and check.day == today
+      and order.dries_before(check.field, field)
+  })
+
+  stands_agrees(db, all, rain)
+  prove every check in all {
+    (check.day == today) == board_spec.is_same_day(db, check.at, now)
+  }
+}
+
+proof fn status_agrees(
+  db: State,
+  now: Moment,
+  all: [Check],
+  rain: Moment?,
+  today: time.Date,
+  order: DryingOrder,
+  field: FieldId,
+) {
+  require are_checks_of(db, all) and board_spec.is_latest_rain(db, rain)
+  require board_spec.is_on(db, now, today) and is_order_of(db, order)
+  claim Readiness(all, rain, today, order).status(field) == board_spec.status(db, now, field)
+
+  stands_agrees(db, all, rain)
+  prove every condition: Condition {
+    board_spec.is_reported(db, field, condition) == (any check in all {
+      check.field == field and check.condition == condition and readiness.stands(all, rain, check)
+    })
+  }
+
+  prove board_spec.has_fit_sign(db, field) == (any check in all {
+    readiness.stands(all, rain, check)
+      and check.condition is :fit
+      and order.dries_before(field, check.field)
+  })
+
+  wet_sign_agrees(db, now, all, rain, today, order, field)
+  readiness.report_outranks_inference(all, rain, today, order, field)
+  if not readiness.is_checked(all, rain, field) {
+    readiness.inference_follows_the_order(all, rain, today, order, field)
   }
 }
