@@ -1,6 +1,7 @@
 // The board, which has every field that's farmed.
 import server/backend { Now, User }
 import ./advice { Visit }
+import ./board_spec
 import ./cards { Card }
 import ./crews { ShownCrew }
 import ./rains { ShownRain }
@@ -27,6 +28,18 @@ pub data Board {
 const suggestion_count = 3
 
 export query today(user: User, db: State, now: Now) -> Board {
+  claim if succeeds { board_spec.is_latest_rain(db, result.rain?.ended_at) }
+  claim if succeeds {
+    every card in result.cards { card.is_right(db, now) }
+  }
+
+  claim if succeeds { crews.are_right(result.crews, db, now) }
+  claim if succeeds {
+    every field: FieldId {
+      board_spec.is_farmed(db, field) == (any card in result.cards { card.id == field })
+    }
+  }
+
   (readiness, clock) = (survey.readiness(db, now), db.clock(now))
   Board {
     rain: rains.latest(user, db, now),

@@ -165,6 +165,8 @@ pub spec fn has_wet_sign(db: State, now: Moment, field: FieldId) -> Bool {
 }
 
 pub spec fn status(db: State, now: Moment, field: FieldId) -> Status {
+  opaque
+
   if is_reported(db, field, :wet) { return :wet }
   if is_reported(db, field, :fit) { return :fit }
   match (has_fit_sign(db, field), has_wet_sign(db, now, field)) {
@@ -172,4 +174,8 @@ pub spec fn status(db: State, now: Moment, field: FieldId) -> Status {
     (false, true) => :probably_wet
     else => :unknown
   }
+}
+
+pub spec fn may_send_crew(db: State, now: Moment, field: FieldId) -> Bool {
+  status(db, now, field) is :fit | :probably_fit
 }

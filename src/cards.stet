@@ -1,12 +1,14 @@
 // A field as the screens show it today, with the reason for its status.
 import server/backend { User }
 import ./account
+import ./board_spec
 import ./checks { Check, Condition }
 import ./errands { ShownErrand }
 import ./farm_clock { FarmClock }
 import ./farm_fields { FieldDetails }
 import ./readiness { Readiness, Status }
 import ./state { FieldId, State }
+import ./survey
 
 pub data LastReport { when: Text, scout: Text, note: Text }
 
@@ -24,6 +26,11 @@ pub data Card {
   errand: ShownErrand?,
 }
 
+pub spec fn Card.is_right(self, db: State, now: Moment) -> Bool {
+  @status == board_spec.status(db, now, @id)
+    and @is_workable == board_spec.may_send_crew(db, now, @id)
+}
+
 pub fn Card.new(
   db: State,
   user: User,
@@ -31,6 +38,9 @@ pub fn Card.new(
   clock: FarmClock,
   id: FieldId,
 ) -> Card {
+  proved require survey.is_true_to(readiness, db, clock.now)
+  claim if succeeds { result.id == id and result.is_right(db, clock.now) }
+
   (status, signs) = (readiness.status(id), readiness.signs(id))
   Card {
     id,

@@ -4,6 +4,7 @@ import fields
 import unicode
 import server/backend { Now, Staff, Tx, User }
 import ./account
+import ./board_spec
 import ./farm_clock { FarmClock }
 import ./farm_fields
 import ./readiness { Readiness, Status }
@@ -47,22 +48,50 @@ fn ShownTrip.new(db: State, clock: FarmClock, id: Str, trip: Trip) -> ShownTrip 
   }
 }
 
-pub fn shown_crews(db: State, readiness: Readiness, clock: FarmClock) -> List<ShownCrew> {
-  db.crews.all().to_list().map(((id, name)) => {
-    posting = db.trips.find(it => it.crew_out, id).map(((trip_id, trip)) => {
-      status = readiness.status(trip.field_id)
-      Posting {
-        trip: ShownTrip(db, clock, trip_id, trip),
-        status,
-        is_at_risk: not status.is_workable(),
+// Each crew that's out is shown with its field's status, and is at risk just when no crew could be
+// sent there.
+pub spec fn are_right(shown: [ShownCrew], db: State, now: Moment) -> Bool {
+  (every crew in shown {
+    if crew.posting is some(posting) {
+      posting.status == board_spec.status(db, now, posting.trip.field_id)
+        and posting.is_at_risk != board_spec.may_send_crew(db, now, posting.trip.field_id)
+    }
+  })
+    and (every _, trip in db.trips.contents() {
+      if trip.ending is none and db.crews.row(trip.crew_id) is not none {
+        any crew in shown {
+          crew.id == trip.crew_id and crew.posting?.trip.field_id == trip.field_id
+        }
       }
     })
+}
 
-    ShownCrew { id, name, posting }
+pub fn shown_crews(db: State, readiness: Readiness, clock: FarmClock) -> List<ShownCrew> {
+  proved require survey.is_true_to(readiness, db, clock.now)
+  claim are_right(result, db, clock.now)
+
+  db.crews.all().to_list().map(((id, name)) => {
+    ShownCrew { id, name, posting: posting_of(db, readiness, clock, id) }
   })
 }
 
+fn posting_of(db: State, readiness: Readiness, clock: FarmClock, crew_id: Str) -> Posting? {
+  claim every _, trip in db.trips.contents() {
+    if trip.ending is none and trip.crew_id == crew_id { result?.trip.field_id == trip.field_id }
+  }
+
+  (trip_id, trip) = try db.trips.find(it => it.crew_out, crew_id)
+  status = readiness.status(trip.field_id)
+  Posting {
+    trip: ShownTrip(db, clock, trip_id, trip),
+    status,
+    is_at_risk: not status.is_workable(),
+  }
+}
+
 export query list(_: User, db: State, now: Now) -> List<ShownCrew> {
+  claim succeeds and are_right(result, db, now)
+
   shown_crews(db, survey.readiness(db, now), db.clock(now))
 }
 

@@ -1,6 +1,7 @@
 // What has been learned about the order in which fields dry, and the evidence for it.
 import fields
 import server/backend { Now, User }
+import ./board_spec
 import ./cards { Card }
 import ./drying { DryingOrder }
 import ./farm_clock { FarmClock }
@@ -21,6 +22,9 @@ pub Standing is fields.Fields
 
 // Gives the quickest fields first, and last those that nothing has been learned about.
 export query standings(_: User, db: State, now: Now) -> List<Standing> {
+  claim succeeds
+    and (every standing in result { standing.status == board_spec.status(db, now, standing.id) })
+
   (readiness, ids) = (survey.readiness(db, now), db.farmed_fields().keys())
   all = ids.map(id => Standing {
     id,
@@ -50,6 +54,15 @@ pub data Comparison {
 pub data FieldToday { card: Card, comparisons: List<Comparison> }
 
 export query field_today(user: User, db: State, now: Now, id: FieldId) -> FieldToday {
+  claim if succeeds { result.card.id == id and result.card.is_right(db, now) }
+  claim if succeeds {
+    every other in result.comparisons {
+      other.status == board_spec.status(db, now, other.id)
+        and (other.pace is :sooner) == board_spec.dries_before(db, other.id, id)
+        and (other.pace is :later) == board_spec.dries_before(db, id, other.id)
+    }
+  }
+
   (readiness, clock) = (survey.readiness(db, now), db.clock(now))
   comparisons = db.farmed_fields().keys().map(other => Comparison {
     id: other,

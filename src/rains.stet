@@ -4,6 +4,7 @@ import calls { Edit, Seen }
 import fields
 import zone { LocalTime }
 import server/backend { Now, Staff, Tx, User }
+import ./board_spec
 import ./farm_clock { FarmClock }
 import ./state { Hours, Inches, Rain, State }
 
@@ -37,6 +38,8 @@ export query list(_: User, db: State, now: Now) -> List<ShownRain> {
 }
 
 export query latest(_: User, db: State, now: Now) -> ShownRain? {
+  claim succeeds and board_spec.is_latest_rain(db, result?.ended_at)
+
   (id, rain) = try db.rains.find(it => it.ended_at, try db.latest_rain())
   ShownRain(id, rain, db.clock(now))
 }

@@ -11,7 +11,7 @@ import ./readiness { Readiness }
 import ./state { FieldId, Rain, Report, State }
 
 pub fn readiness(db: State, now: Moment) -> Readiness {
-  claim every field: FieldId { result.status(field) == board_spec.status(db, now, field) }
+  claim is_true_to(result, db, now)
   claim every first: FieldId, second: FieldId {
     result.order.dries_before(first, second) == board_spec.dries_before(db, first, second)
   }
@@ -24,6 +24,10 @@ pub fn readiness(db: State, now: Moment) -> Readiness {
   }
 
   board
+}
+
+pub spec fn is_true_to(board: Readiness, db: State, now: Moment) -> Bool {
+  every field: FieldId { board.status(field) == board_spec.status(db, now, field) }
 }
 
 fn order_of(db: State, all: [Check], latest_rain: Moment?) -> DryingOrder {

@@ -63,6 +63,17 @@ proof fn day_agrees(db: State, day: Day, first: FieldId, second: FieldId) {
     == board_spec.led_on(db, first, second, day.rain, day.date)
 }
 
+proof fn one_day_is_enough(
+  db: State,
+  first: FieldId,
+  second: FieldId,
+  rain: Moment,
+  date: time.Date,
+) {
+  require board_spec.led_on(db, first, second, rain, date)
+  claim board_spec.led_after(db, first, second, rain)
+}
+
 proof fn leads_agree(
   db: State,
   all: [Check],
@@ -89,6 +100,8 @@ proof fn leads_agree(
     if drying.led_on(day.checks, first, second) {
       board_spec.led_after(db, first, second, day.rain)
     }
+  } by {
+    one_day_is_enough(db, first, second, day.rain, day.date)
   }
 
   prove every date: time.Date {
