@@ -3,7 +3,6 @@
 // server.
 import time
 import tzdata
-import ./checks { Condition }
 import ./readiness { Status }
 import ./state { FieldId, Report, State }
 
@@ -143,9 +142,13 @@ pub spec fn stands(db: State, report: Report) -> Bool {
     })
 }
 
-pub spec fn is_reported(db: State, field: FieldId, condition: Condition) -> Bool {
+pub spec fn is_checked(db: State, field: FieldId) -> Bool {
+  any _, report in db.reports.contents() { is_current(db, report) and report.field_id == field }
+}
+
+pub spec fn is_found_fit(db: State, field: FieldId) -> Bool {
   any _, report in db.reports.contents() {
-    stands(db, report) and report.field_id == field and report.condition == condition
+    stands(db, report) and report.field_id == field and report.condition is :fit
   }
 }
 
@@ -167,8 +170,10 @@ pub spec fn has_wet_sign(db: State, now: Moment, field: FieldId) -> Bool {
 pub spec fn status(db: State, now: Moment, field: FieldId) -> Status {
   opaque
 
-  if is_reported(db, field, :wet) { return :wet }
-  if is_reported(db, field, :fit) { return :fit }
+  if is_checked(db, field) {
+    return if is_found_fit(db, field) { :fit } else { :wet }
+  }
+
   match (has_fit_sign(db, field), has_wet_sign(db, now, field)) {
     (true, false) => :probably_fit
     (false, true) => :probably_wet
@@ -178,4 +183,36 @@ pub spec fn status(db: State, now: Moment, field: FieldId) -> Status {
 
 pub spec fn may_send_crew(db: State, now: Moment, field: FieldId) -> Bool {
   status(db, now, field) is :fit | :probably_fit
+}
+
+// ## Harms
+// These are worded without the definitions above, in case one of those has a slip.
+
+// No crew can be sent to a field unless someone has found it, or one that dries after it, fit since
+// every rain. Nor can one go to a retired field, or to one that nobody has found fit since it was
+// last found wet.
+pub proof fn no_crew_in_the_mud(db: State, now: Moment, field: FieldId) {
+  require may_send_crew(db, now, field)
+
+  claim db.fields.row(field)?.is_retired == false
+  claim any _, fit in db.reports.contents() {
+    fit.condition is :fit
+      and fit.withdrawn_by is none
+      and (every _, rain in db.rains.contents() { fit.checked_at > rain.ended_at })
+      and (fit.field_id == field or dries_before(db, field, fit.field_id))
+  }
+
+  claim every _, wet in db.reports.contents() {
+    if wet.field_id == field
+        and wet.condition is :wet
+        and wet.withdrawn_by is none
+        and (every _, rain in db.rains.contents() { wet.checked_at > rain.ended_at }) {
+      any _, fit in db.reports.contents() {
+        fit.field_id == field
+          and fit.condition is :fit
+          and fit.withdrawn_by is none
+          and fit.checked_at > wet.checked_at
+      }
+    }
+  }
 }

@@ -122,6 +122,23 @@ export mutation send(
   crew_id: Text,
   job: Job,
 ) {
+  spec is_as_seen = seen.value.status == board_spec.status(old db, old tx.now, seen.value.field_id)
+  spec is_free = (old db).crews.row(crew_id) is not none
+    and (every _, it in (old db).trips.contents() {
+      it.crew_id != crew_id or it.ending is not none
+    })
+
+  // This says when it's accepted too, since refusing every crew would also keep the rules.
+  claim succeeds
+    == (board_spec.may_send_crew(old db, old tx.now, seen.value.field_id)
+      and is_as_seen
+      and is_free)
+  claim if succeeds {
+    any _, it in db.trips.contents() {
+      it.crew_id == crew_id and it.field_id == seen.value.field_id and it.ending is none
+    }
+  }
+
   field_id = seen.value.field_id
   field = farm_fields.find_farmed(db, field_id)
   status = survey.readiness(db, tx.now).status(field_id)

@@ -49,7 +49,8 @@ pub State is saved_state.Stored {
     kept_real_farm = tx.keeps_rule("a real farm never becomes a sample", is_fair_sample)
     proved require kept_real_farm
 
-    // Machinery stays out of the mud.
+    // Machinery stays out of the mud. The field has to be open after the change too, since that
+    // might also record a rain.
     are_workable = trips.all_changes(before.trips, (_, old_trip, new_trip) => {
       field = sent_to(old_trip, new_trip) else return true
       is_open(before, tx.now, field)
@@ -94,6 +95,13 @@ fn are_reports_kept(before: State, after: State, user_id: Str) -> Bool {
 // Returns the field that this edit sends a crew to, if it does. Besides a new trip, that's one that
 // starts again after it has ended, or is given another field or another crew.
 fn sent_to(old_trip: Trip?, new_trip: Trip?) -> FieldId? {
+  // A trip that's under way afterward is tested, unless it already had that crew in that field.
+  claim if new_trip is some(out) and out.ending is none and result != out.field_id {
+    old_trip is some(was)
+      and was.ending is none
+      and (was.crew_id, was.field_id) == (out.crew_id, out.field_id)
+  }
+
   trip = try new_trip
   saved = old_trip else return trip.field_id
   is_restarted = saved.ending is not none and trip.ending is none
@@ -101,7 +109,10 @@ fn sent_to(old_trip: Trip?, new_trip: Trip?) -> FieldId? {
   if is_restarted or is_redirected { trip.field_id } else { none }
 }
 
+// The route asks the same code, so only a claim would notice a slip in it.
 fn is_open(db: State, now: Moment, field: FieldId) -> Bool {
+  claim result == board_spec.may_send_crew(db, now, field)
+
   survey.readiness(db, now).status(field) is :fit | :probably_fit
 }
 

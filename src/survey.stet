@@ -4,7 +4,7 @@ part survey_proofs
 
 import time
 import ./board_spec
-import ./checks { Check, Condition }
+import ./checks { Check }
 import ./drying { DryingOrder }
 import ./drying_days { Day }
 import ./readiness { Readiness }

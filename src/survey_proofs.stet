@@ -212,11 +212,10 @@ proof fn status_agrees(
   claim Readiness(all, rain, today, order).status(field) == board_spec.status(db, now, field)
 
   stands_agrees(db, all, rain)
-  prove every condition: Condition {
-    board_spec.is_reported(db, field, condition) == (any check in all {
-      check.field == field and check.condition == condition and readiness.stands(all, rain, check)
-    })
-  }
+  prove board_spec.is_checked(db, field) == readiness.is_checked(all, rain, field)
+  prove board_spec.is_found_fit(db, field) == (any check in all {
+    check.field == field and check.condition is :fit and readiness.stands(all, rain, check)
+  })
 
   prove board_spec.has_fit_sign(db, field) == (any check in all {
     readiness.stands(all, rain, check)
