@@ -3,6 +3,7 @@
 // server.
 import time
 import tzdata
+import zone { LocalTime }
 import ./readiness { Status }
 import ./state { FieldId, Report, State }
 
@@ -16,12 +17,40 @@ pub spec fn counts(db: State, report: Report) -> Bool {
   report.withdrawn_by is none and is_farmed(db, report.field_id)
 }
 
+// ## The farm's clocks
+
 pub spec fn is_on(db: State, moment: Moment, date: time.Date) -> Bool {
-  tzdata.load(db.zone) is some(zone) and zone.to_local(moment).date == date
+  tzdata.load(db.zone) is some(clocks) and clocks.to_local(moment).date == date
 }
 
 pub spec fn is_same_day(db: State, one: Moment, other: Moment) -> Bool {
-  tzdata.load(db.zone) is some(zone) and zone.to_local(one).date == zone.to_local(other).date
+  tzdata.load(db.zone) is some(clocks) and clocks.to_local(one).date == clocks.to_local(other).date
+}
+
+// Whether the farm's clocks showed what someone typed. On the night that they change, they show
+// some readings twice and others never. The zone library promises nothing of the years 0 and 9999.
+pub spec fn showed(db: State, moment: Moment, typed: LocalTime) -> Bool {
+  0 < typed.date.year < 9999
+    and tzdata.load(db.zone) is some(clocks)
+    and clocks.shows(moment, typed)
+}
+
+// A check is dated when the clocks first showed the typed time, or now if none was typed.
+pub spec fn is_time_of_check(db: State, now: Moment, typed: LocalTime?, at: Moment) -> Bool {
+  reading = typed else return at == now
+  every moment: Moment {
+    if showed(db, moment, reading) { showed(db, at, reading) and at <= moment }
+  }
+}
+
+// A rain is dated when they last showed it, or now if they have yet to.
+pub spec fn is_time_of_rain(db: State, now: Moment, typed: LocalTime?, at: Moment) -> Bool {
+  reading = typed else return at == now
+  every moment: Moment {
+    if showed(db, moment, reading) {
+      (at == now or showed(db, at, reading)) and min(moment, now) <= at
+    }
+  }
 }
 
 // ## Rains
@@ -215,4 +244,29 @@ pub proof fn no_crew_in_the_mud(db: State, now: Moment, field: FieldId) {
       }
     }
   }
+}
+
+// Checks from before a rain, however many are entered or withdrawn and however late, make no
+// difference to which fields are fit.
+pub proof fn old_checks_mark_nothing_fit(
+  before: State,
+  after: State,
+  now: Moment,
+  rain: Moment,
+  field: FieldId,
+) {
+  require identical(after.fields, before.fields) and identical(after.rains, before.rains)
+  require any _, it in before.rains.contents() { it.ended_at == rain }
+  require every id: Text {
+    after.reports.row(id) == before.reports.row(id)
+      or ((if before.reports.row(id) is some(was) { was.checked_at <= rain })
+        and (if after.reports.row(id) is some(saved) { saved.checked_at <= rain }))
+  }
+
+  claim (status(after, now, field) is :fit) == (status(before, now, field) is :fit)
+
+  prove every report: Report { is_current(after, report) == is_current(before, report) }
+  prove every report: Report { stands(after, report) == stands(before, report) }
+  prove is_checked(after, field) == is_checked(before, field)
+  prove is_found_fit(after, field) == is_found_fit(before, field)
 }

@@ -56,6 +56,15 @@ export mutation record(
   hours: Hours?,
   inches: Inches?,
 ) -> Bool {
+  claim if succeeds {
+    any id, saved in db.rains.contents() {
+      (old db).rains.row(id) is none
+        and board_spec.is_time_of_rain(old db, old tx.now, at, saved.ended_at)
+        and saved.hours == hours
+        and result == board_spec.is_latest_rain(db, saved.ended_at)
+    }
+  }
+
   clock = db.clock(tx.now)
   if db.rain_later_than(known_rain) is some(recorded) {
     when = clock.describe(recorded)
@@ -78,6 +87,18 @@ export mutation correct(
   id: Text,
   change: Edit<RainDetails>,
 ) -> RainDetails {
+  claim if succeeds {
+    (old db).rains.row(id) is some(was)
+      and db.rains.row(id) is some(rain)
+      and change.over(details_of(was, (old db).clock(old tx.now))) returns typed
+      and rain.hours == typed.hours
+      and (if typed.at == (old db).clock(old tx.now).reading(was.ended_at) {
+        rain.ended_at == was.ended_at
+      } else {
+        board_spec.is_time_of_rain(old db, old tx.now, typed.at, rain.ended_at)
+      })
+  }
+
   (saved, clock) = (find(db, id), db.clock(tx.now))
   before = details_of(saved, clock)
   details = change.over(before)

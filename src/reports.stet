@@ -4,6 +4,7 @@ import zone { LocalTime }
 import server/backend { Now, Tx, User }
 import ./access
 import ./account
+import ./board_spec
 import ./checks { Condition }
 import ./farm_clock { FarmClock }
 import ./farm_fields
@@ -61,6 +62,23 @@ export mutation add(
   at: LocalTime?,
   note: Note = "",
 ) -> Filing {
+  claim if succeeds {
+    any id, saved in db.reports.contents() {
+      (old db).reports.row(id) is none
+        and (saved.field_id, saved.condition) == (field_id, condition)
+        and saved.withdrawn_by is none
+        and board_spec.is_time_of_check(old db, old tx.now, at, saved.checked_at)
+        and (result is :since_rain) == board_spec.is_since_every_rain(old db, saved.checked_at)
+    }
+  }
+
+  claim if board_spec.is_farmed(old db, field_id)
+      and is_timely(old db, old tx.now, known_rain, at) {
+    succeeds
+  }
+
+  claim if succeeds and at is none { is_timely(old db, old tx.now, known_rain, at) }
+
   _ = farm_fields.find_farmed(db, field_id)
   clock = db.clock(tx.now)
   if at is none and db.rain_later_than(known_rain) is some(rain) {
@@ -84,6 +102,16 @@ export mutation add(
   if not checks.is_since(db.latest_rain(), checked_at) { return :before_rain }
   db.errands.remove(field_id)
   :since_rain
+}
+
+// A typed time has to have come, and "just now" needs a form that knew of every rain.
+spec fn is_timely(db: State, now: Moment, known_rain: Moment?, at: LocalTime?) -> Bool {
+  match at {
+    some(typed) => any moment: Moment { board_spec.showed(db, moment, typed) and moment <= now }
+    none => every _, rain in db.rains.contents() {
+      known_rain is some(known) and rain.ended_at <= known
+    }
+  }
 }
 
 // A report never changes in any other way, so its id is enough to say what the person saw.
