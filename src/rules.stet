@@ -23,10 +23,13 @@ pub State is saved_state.Stored {
     proved require kept_are_own
 
     were_own = reports.all_old_rows(before.reports, report => report.scout_id == tx.user_id)
-    tx.guard_rule("only its scout or a manager withdraws a report", were_own or is_manager)
+    kept_were_own =
+      tx.keeps_rule("only its scout or a manager withdraws a report", were_own or is_manager)
+    proved require kept_were_own
 
     own_offers = errands.all_new_values(before.errands, it => it.scout_id, id => id == tx.user_id)
-    tx.guard_rule("nobody offers to go in someone else's name", own_offers)
+    kept_own_offers = tx.keeps_rule("nobody offers to go in someone else's name", own_offers)
+    proved require kept_own_offers
 
     only_own_name = names.all_changes(before.names, (user_id, _, _) => user_id == tx.user_id)
     tx.guard_rule("only a manager sets someone else's name", only_own_name or is_manager)
@@ -60,6 +63,19 @@ pub State is saved_state.Stored {
     kept_workable =
       tx.keeps_rule("a crew is only sent to a field that's fit or probably fit", are_workable)
     proved require kept_workable
+
+    // The crews are where the board says.
+    in_one_field = trips.all_changes(before.trips, (_, _, new_trip) => {
+      trip = new_trip else return true
+      trips.count_by(it => it.crew_out, trip.crew_id) <= 1 or trip.ending is not none
+    })
+
+    kept_one_field = tx.keeps_rule("a crew is never in two fields at once", in_one_field)
+    proved require kept_one_field
+
+    stay_out = clears_sample or are_crews_tracked(before, after)
+    kept_stay_out = tx.keeps_rule("a crew that's out is shown until its trip ends", stay_out)
+    proved require kept_stay_out
   }
 
   fn invariants(before: State, after: State, edit invariants: saved_state.Checks) {
@@ -87,9 +103,23 @@ fn is_same_farm(before: State, after: State) -> Bool {
 // All that can happen to a saved report is that it's withdrawn, once, in the user's own name.
 fn are_reports_kept(before: State, after: State, user_id: Str) -> Bool {
   after.reports.all_changes(before.reports, (_, old_report, new_report) => {
-    saved = old_report else return true
+    saved = old_report else return new_report?.withdrawn_by is none
     saved.withdrawn_by is none and new_report == Report { ..saved, withdrawn_by: Text(user_id) }
   })
+}
+
+// The board finds a trip that's under way by its crew, so neither may go missing.
+fn are_crews_tracked(before: State, after: State) -> Bool {
+  trips_stay = after.trips.all_changes(before.trips, (_, old_trip, new_trip) => {
+    trip = new_trip else return old_trip?.ending is not none
+    sent_to(old_trip, trip) is none or after.crews.has(trip.crew_id)
+  })
+
+  crews_stay = after.crews.all_changes(before.crews, (id, _, crew) => {
+    crew is not none or after.trips.count_by(it => it.crew_out, id) == 0
+  })
+
+  trips_stay and crews_stay
 }
 
 // Returns the field that this edit sends a crew to, if it does. Besides a new trip, that's one that

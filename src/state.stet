@@ -123,7 +123,14 @@ pub State is store.Tables
 
 pub fn State.clock(self, now: Moment) -> FarmClock { FarmClock(@zone, now) }
 
+// The sample's route and its rule both ask this, and a farm that became the sample could be erased.
 pub fn State.is_blank(self) -> Bool {
+  claim result
+    == (@fields.entries().is_empty()
+      and @rains.entries().is_empty()
+      and @reports.entries().is_empty()
+      and @crews.entries().is_empty())
+
   @fields.size() == 0 and @rains.size() == 0 and @reports.size() == 0 and @crews.size() == 0
 }
 

@@ -12,6 +12,8 @@ const sams_report = Report {
   scout_id: "sam",
 }
 
+const mistake = Report { ..sams_report, field_id: 3, withdrawn_by: "meg" }
+
 fn trip_to(field_id: FieldId) -> Trip {
   Trip {
     crew_id: "planter",
@@ -28,8 +30,8 @@ const finished = Ending { at: now - 60h, outcome: :finished }
 const ended_trip = Trip { ..trip_to(2), sent_at: now - 70h, ending: finished }
 const stranded_trip = Trip { ..trip_to(2), crew_id: "sprayer", sent_at: now - 70h }
 
-// Field 1 is fit, field 2 is too wet, and field 3 was last found fit before the rain. Two crews
-// went to field 2 before that rain, and the sprayer is still there.
+// Field 1 is fit, field 2 is too wet, and field 3's only report since the rain was withdrawn. Two
+// crews went to field 2 before that rain, and the sprayer is still there.
 fn small_farm() -> State {
   var farm = State {}
   farm.fields.insert(1, sandhill)
@@ -39,6 +41,7 @@ fn small_farm() -> State {
   farm.reports.insert("first", sams_report)
   farm.reports.insert("second", Report { ..sams_report, field_id: 2, condition: :wet })
   farm.reports.insert("third", Report { ..sams_report, field_id: 3, checked_at: now - 49h })
+  farm.reports.insert("mistake", mistake)
   for name in ["planter", "sprayer", "combine"] { farm.crews.insert(name, name) }
   farm.trips.insert("ended", ended_trip)
   farm.trips.insert("stranded", stranded_trip)
@@ -109,6 +112,13 @@ fn may_withdraw(user_id: Str, role: Role) -> Bool {
   is_allowed(user_id, role, farm => farm.reports.put("first", withdrawn))
 }
 
+test "a report is only withdrawn in the user's own name, and for good" {
+  framed = Report { ..sams_report, withdrawn_by: "meg" }
+  expect not is_allowed("sam", :admin, farm => farm.reports.put(each("first", "new"), framed))
+  again = Report { ..mistake, withdrawn_by: each(none, some("sam")) }
+  expect not is_allowed("sam", :admin, farm => farm.reports.put("mistake", again))
+}
+
 test "only its scout or a manager withdraws a report" {
   expect may_withdraw("sam", :scout) and may_withdraw("meg", :manager)
   expect not may_withdraw("sue", :scout)
@@ -144,6 +154,23 @@ test "a change can't send a crew on the strength of checks that it sets aside" {
 
     farm.trips.put("new", trip_to(1))
   })
+}
+
+test "a crew is never in two fields at once" {
+  second = Trip { ..trip_to(1), crew_id: "sprayer" }
+  expect not is_allowed("meg", :admin, farm => farm.trips.put("new", second))
+  expect is_allowed("meg", :manager, farm => {
+    farm.trips.put("stranded", Trip { ..stranded_trip, ending: finished })
+    farm.trips.put("new", second)
+  })
+}
+
+test "a crew that's out is shown until its trip ends" {
+  stranger = Trip { ..trip_to(1), crew_id: "baler" }
+  expect not is_allowed("meg", :admin, farm => farm.trips.put("new", stranger))
+  expect not is_allowed("meg", :admin, farm => farm.trips.remove("stranded"))
+  expect not is_allowed("meg", :admin, farm => farm.crews.remove("sprayer"))
+  expect is_allowed("meg", :manager, farm => farm.crews.remove("planter"))
 }
 
 test "a real farm never becomes a sample" {
