@@ -1,0 +1,287 @@
+// Runs generated actions on the server and on plain lists, and compares their boards after each.
+// This covers what the proofs stop at: the calls' JSON, real time zones and a restart.
+import calls { Edit, Seen }
+import zone { LocalTime }
+import server/scenarios { TestClient, kill, start, wait }
+import ./checks { Condition }
+import ./crews { Destination }
+import ./farm_clock { utc }
+import ./farm_fields { add_field }
+import ./main { play }
+import ./people { invited }
+import ./rains { RainDetails }
+import ./readiness { Status }
+import ./state { Hours }
+import ./reports
+import ./farm_zone
+import ./board
+
+with scenarios
+
+type FewFields = Int where 1 <= it <= 4
+
+// Quarter days from Feb 24. A scene starts between slots 21 and 22.
+type Slot = Int where 0 <= it <= 22
+
+// Which of the model's rains or reports, counting back from the one that was entered last.
+type Nth = Int where 0 <= it <= 7
+
+const four_fields = [1, 2, 3, 4]
+
+fn moment_of(slot: Slot) -> Moment { utc("2027-02-24T00:00") + 6h * slot }
+
+// ## The model
+
+data ModelRain { id: Text, at: Moment, hours: Hours? }
+data ModelReport { id: Text, field: FieldId, condition: Condition, at: Moment }
+
+// Neither zone changes its clocks before March 14, which no scene reaches.
+table ModelZone | id: Str           | offset: Int {
+  chicago       | "America/Chicago" | -6
+  tokyo         | "Asia/Tokyo"      | 9
+}
+
+data Model {
+  rains: List<ModelRain> = [],
+  reports: List<ModelReport> = [],
+  retired: List<FieldId> = [],
+  zone: ModelZone = :chicago,
+}
+
+fn Model.reading(self, moment: Moment) -> LocalTime {
+  shifted = moment + 1h * @zone.offset
+  LocalTime { date: time.date(shifted), time: time.time_of_day(shifted) }
+}
+
+fn Model.day(self, moment: Moment) -> time.Date { @reading(moment).date }
+
+fn Model.reports_of(self, field: FieldId) -> List<ModelReport> {
+  @reports.filter(it => it.field == field and not @retired.has(field))
+}
+
+fn last_of(reports: [ModelReport]) -> ModelReport? {
+  reports.max_by(it => (it.at, it.condition is :wet))
+}
+
+fn Model.last_report(self, field: FieldId) -> ModelReport? {
+  last_of(@reports_of(field).filter(it => @rains.all(rain => rain.at < it.at)))
+}
+
+fn Model.has_led(self, first: FieldId, second: FieldId, rain: Moment) -> Bool {
+  until = @rains.filter(it => it.at > rain).map(it => it.at - 1h * (it.hours else 0)).min()
+  spell =
+    (@reports_of(first) + @reports_of(second)).filter(it => rain < it.at < (until else it.at + 1s))
+  spell.any(one => {
+    day = spell.filter(it => @day(it.at) == @day(one.at))
+    (firsts, seconds) = (day.filter(it => it.field == first), day.filter(it => it.field == second))
+    fit_from = firsts
+        .filter(it => firsts.all(other => other.condition is :fit or other.at < it.at))
+        .map(it => it.at)
+        .min()
+      else return false
+    wet_until = seconds.filter(it => it.condition is :wet).map(it => it.at).max() else return false
+    last_of(seconds)?.condition is some(:wet) or fit_from <= wet_until
+  })
+}
+
+fn Model.dries_before(self, first: FieldId, second: FieldId) -> Bool {
+  earlier_rains = @rains.filter(rain => @rains.any(it => it.at > rain.at))
+  earlier_rains.count(rain => @has_led(first, second, rain.at)) >= 2
+    and not @rains.any(rain => @has_led(second, first, rain.at))
+}
+
+fn Model.status(self, field: FieldId, now: Moment) -> Status {
+  if @last_report(field) is some(own) {
+    return if own.condition is :fit { :fit } else { :wet }
+  }
+
+  others = four_fields.filter_map(other => @last_report(other))
+  seems_fit = others.any(it => it.condition is :fit and @dries_before(field, it.field))
+  seems_wet = others.any(it => {
+    it.condition is :wet and @day(it.at) == @day(now) and @dries_before(it.field, field)
+  })
+
+  if seems_fit == seems_wet { :unknown } else if seems_fit { :probably_fit } else { :probably_wet }
+}
+
+fn Model.farmed(self) -> List<FieldId> { four_fields.filter(field => not @retired.has(field)) }
+
+fn Model.open_fields(self, now: Moment) -> List<FieldId> {
+  @farmed().filter(field => match @last_report(field) {
+    some(last) => last.condition is :wet and @day(last.at) != @day(now)
+    none => @status(field, now) is :unknown
+  })
+}
+
+// How many fields a visit settles, whatever it finds.
+fn Model.sure_count(self, field: FieldId, now: Moment) -> Int {
+  counts = [Condition.fit, :wet].map(condition => {
+    visit = ModelReport { id: "", field, condition, at: now }
+    still_open = Model { ..self, reports: @reports + [visit] }.open_fields(now)
+    @open_fields(now).count(other => not still_open.has(other))
+  })
+
+  min(counts[0], counts[1])
+}
+
+// ## The actions
+// With no slot, it happened just now.
+
+type Action =
+  | report(FewFields, Condition, Slot?)
+  | withdraw(Nth)
+  | rain(Slot?, is_long: Bool)
+  | move_rain(Nth, Slot)
+  | delete_rain(Nth)
+  | retire_or_bring_back(FewFields)
+  | set_zone(ModelZone)
+  | send_crew(FewFields)
+  | half_a_day
+  | restart
+
+type Actions = List<Action> where it.size <= 16
+
+fn Model.report(edit self, scout: TestClient, field: FieldId, condition: Condition, slot: Slot?) {
+  at = slot.map(moment_of) else Clock.now()
+  known_rain = scout.send(Server.rains.latest())?.ended_at
+  call = Server.reports.add(field, known_rain, condition, slot.map(_ => @reading(at)))
+  if at > Clock.now() or @retired.has(field) {
+    expect scout.send(call) fails e and e.kind is :invalid
+    return
+  }
+
+  expect (scout.send(call) is :since_rain) == @rains.all(rain => rain.at < at)
+  id = scout.send(Server.reports.history(field)).map(it => it.id).max() else panic("none saved")
+  @reports.push(ModelReport { id, field, condition, at })
+}
+
+fn Model.is_fair_time(self, at: Moment, rain_id: Str = "") -> Bool {
+  at <= Clock.now() and not @rains.any(rain => rain.at == at and rain.id != rain_id)
+}
+
+fn Model.rain(edit self, manager: TestClient, slot: Slot?, hours: Hours? = none) {
+  at = slot.map(moment_of) else Clock.now()
+  call = Server.rains.record(Clock.now(), slot.map(_ => @reading(at)), hours, none)
+  if not @is_fair_time(at) {
+    expect manager.send(call) fails e and e.kind is :invalid
+    return
+  }
+
+  expect manager.send(call) == @rains.all(rain => rain.at < at)
+  id = manager.send(Server.rains.list()).map(it => it.id).max() else panic("none saved")
+  @rains.push(ModelRain { id, at, hours })
+}
+
+fn details_of(manager: TestClient, rain: ModelRain) -> RainDetails {
+  listed = manager.send(Server.rains.list())
+  copy (listed.first_where(it => it.id == rain.id) else panic("not listed")).details
+}
+
+fn Model.move_rain(edit self, manager: TestClient, position: Int, at: Moment) {
+  (id, seen) = (copy @rains[position].id, details_of(manager, @rains[position]))
+  call = Server.rains.correct(id, Edit.of(seen, RainDetails { ..seen, at: @reading(at) }))
+  if not @is_fair_time(at, id) {
+    expect manager.send(call) fails e and e.kind is :invalid
+    return
+  }
+
+  _ = manager.send(call)
+  @rains[position].at = at
+}
+
+fn Model.send_crew(self, manager: TestClient, field_id: FieldId) {
+  (status, crews) = (@status(field_id, Clock.now()), manager.send(Server.crews.list()))
+  call = Server.crews.send(Seen.of(Destination { field_id, status }), crews[0].id, :plant)
+  if status is not :fit | :probably_fit {
+    expect manager.send(call) fails e and e.kind is :invalid
+    return
+  }
+
+  manager.send(call)
+  manager.send(Server.crews.end_trip(manager.send(Server.crews.recent_trips())[0].id, :finished))
+}
+
+fn Model.act(edit self, manager: TestClient, action: Action) {
+  match action {
+    :report(field, condition, slot) => @report(manager, field, condition, slot)
+    :withdraw(nth) => if nth < @reports.size {
+      manager.send(Server.reports.withdraw(@reports.remove(@reports.size - 1 - nth).id))
+    }
+    :rain(slot, is_long) => @rain(manager, slot, if is_long { 12 } else { none })
+    :move_rain(nth, slot) => if nth < @rains.size {
+      @move_rain(manager, @rains.size - 1 - nth, moment_of(slot))
+    }
+    :delete_rain(nth) => if nth < @rains.size {
+      rain = @rains.remove(@rains.size - 1 - nth)
+      manager.send(Server.rains.delete(rain.id, Seen.of(details_of(manager, rain))))
+    }
+    :retire_or_bring_back(field) => {
+      manager.send(Server.farm_fields.set_retired(field, not @retired.has(field)))
+      if @retired.find(field) is some(at) { _ = @retired.remove(at) } else { @retired.push(field) }
+    }
+    :set_zone(new_zone) => {
+      manager.send(Server.farm_zone.set(Seen.of(Text(@zone.id)), new_zone.id))
+      @zone = new_zone
+    }
+    :send_crew(field) => @send_crew(manager, field)
+    :half_a_day => wait(12h)
+    :restart => {
+      kill()
+      start([])
+    }
+  }
+}
+
+// ## The tests
+
+// The fields dried in the order of their numbers after two rains, and a third has stopped since.
+fn taught_model(manager: TestClient) -> Model {
+  var model = Model {}
+  for field in four_fields { _ = add_field(manager, "Field {field}") }
+  manager.send(Server.crews.add("Planter"))
+  for rain in [0, 8, 16] { model.rain(manager, rain) }
+  for rain in [0, 8] {
+    for field in four_fields {
+      if field > 1 { model.report(manager, field, :wet, rain + field - 1) }
+      if field < 4 { model.report(manager, field, :fit, rain + field) }
+    }
+  }
+
+  model
+}
+
+fn expect_same_boards(actions: [Action]) {
+  play(() => {
+    (meg, _) = invited("meg", :manager)
+    var model = taught_model(meg)
+    for action in actions {
+      model.act(meg, action)
+      wait(1s)
+      (board, now) = (meg.send(Server.board.today()), Clock.now())
+      expect board.cards.map(card => (card.id, card.status))
+        == model.farmed().map(field => (field, model.status(field, now)))
+
+      best = model.farmed().map(field => model.sure_count(field, now)).max() else 0
+      expect (board.suggestions.first()?.sure_count else 0) == best
+      expect board.suggestions.all(it => it.sure_count == model.sure_count(it.field_id, now))
+    }
+  })
+}
+
+// Starting with a check since the rain gives the other actions some inferences to disturb.
+test "the board agrees with plain lists of reports and rains" (
+  field: FewFields,
+  condition: Condition,
+  actions: Actions,
+) {
+  set_time_limit(5m)
+  expect_same_boards([Action.report(field, condition, 21)] + actions)
+}
+
+test "it agrees at a rain's very moment, and as the latest rain is moved or deleted" {
+  expect_same_boards([
+    :report(4, :fit, 16), :send_crew(4), :report(3, :fit, 17), :send_crew(1), :move_rain(0, 17),
+    :send_crew(1), :report(2, :wet, 21), :set_zone(:tokyo), :half_a_day, :delete_rain(0),
+    :rain(none, true), :report(4, :fit, 22), :restart, :report(4, :fit, none), :withdraw(0),
+  ])
+}
