@@ -1,14 +1,20 @@
 import calls { Edit, Seen }
 import server/access_test { Customer }
-import server/scenarios { TestClient, anonymous }
+import server/scenarios { Reply, TestClient, anonymous, checkpoint }
 import server/two_worlds
-import ./account { joined, signed_in }
-import ./crews { Destination }
+import ./account { joined, mailed_code, signed_in }
+import ./crews { Destination, send_planter }
 import ./farm_clock { local }
+import ./farm_fields { add_field }
 import ./main { play }
 import ./people { invited }
-import ./rains { RainDetails }
+import ./rains { RainDetails, record_rain }
+import ./reports { report }
 import ./sample
+import ./board
+import ./errands
+import ./reset
+import ./farm_zone
 
 // This fails if a user can see or change what's another's, or use what's only for staff. It finds
 // each export by itself. Everyone works on the same farm, so its routes are listed as shared.
@@ -34,12 +40,68 @@ test "only managers can tell what a scout's email address is" with scenarios {
   })
 }
 
+// An address is likeliest to leak where its owner's name is shown, so here she does all that shows
+// it.
+test "nothing that a manager has done tells a scout her email address" with scenarios {
+  set_time_limit(5m)
+  two_worlds.run(play, worlds => {
+    (admin, (bo, _)) = (signed_in("admin"), invited("bo"))
+    _ = worlds.secretly_either(
+      owner: admin,
+      outsiders: [bo, anonymous()],
+      () => work_as_ann(admin, "ann"),
+      () => work_as_ann(admin, "amy"),
+    )
+
+    expect bo.send(Server.board.today()).cards[0].errand?.scout == "Ann"
+    expect bo.post_call(Server.errands.begin(1)).contains("Ann is already on the way")
+    expect anonymous().send(Server.account.sign_in("ann@example.com", "a-wrong-guess")) fails _
+    for outsider in [bo, anonymous()] { try_managing(outsider) }
+  }, except: with_her_password)
+}
+
+// Outsiders try every word in the scene, and that includes her password. So the scene itself has
+// one of them guess her address without it.
+const with_her_password: [Str] = ["POST /_calls/account/sign_in"]
+
+fn work_as_ann(admin: TestClient, mailbox: Str) -> Reply {
+  since = checkpoint()
+  admin.send(Server.people.invite("Ann", "{mailbox}@example.com", :manager))
+  anonymous().send(Server.reset.set_password(mailed_code(mailbox, since), "a-password"))
+  ann = signed_in(mailbox)
+  field_id = add_field(ann, "Ridge")
+  record_rain(ann, "2027-02-10T18:00")
+  report(ann, field_id, :wet)
+  ann.send(Server.reports.withdraw(ann.send(Server.reports.history(field_id))[0].id))
+  report(ann, field_id, :fit)
+  ann.send(Server.crews.add("Planter"))
+  send_planter(ann, field_id, :fit)
+  ann.post_call(Server.errands.begin(field_id))
+}
+
+test "a stranger, or someone who has left, can't tell whether there's a farm" with scenarios {
+  set_time_limit(5m)
+  two_worlds.run(play, worlds => {
+    (admin, (leaver, leaver_id)) = (signed_in("admin"), invited("lee", :manager))
+    admin.send(Server.people.set_disabled(leaver_id, true))
+    _ = worlds.secretly(owner: admin, outsiders: [leaver, anonymous()], () => {
+      _ = add_field(admin, "Ridge")
+      record_rain(admin, "2027-02-10T18:00")
+      report(admin, 1, :fit)
+      admin.post_call(Server.crews.add("Planter"))
+    })
+
+    for outsider in [leaver, anonymous()] { try_managing(outsider) }
+  })
+}
+
 // two_worlds can't make up these calls by itself.
 fn try_managing(outsider: TestClient) {
   rain = RainDetails { at: local("2027-02-10T18:00"), hours: none, inches: none }
   field = Seen.of(Destination { field_id: 1, status: :fit })
   expect outsider.send(Server.rains.correct("1", Edit.of(rain, rain))) fails _
   expect outsider.send(Server.crews.send(field, "1", :plant)) fails _
+  expect outsider.send(Server.farm_zone.set(Seen.of("America/Chicago"), "Asia/Tokyo")) fails _
   expect outsider.send(Server.sample.load()) fails _
   expect outsider.send(Server.sample.clear()) fails _
 }

@@ -10,10 +10,14 @@ import server/compression
 import server/config
 import server/earlier_pages
 import server/http
+import server/members
 import server/saved_state
 import ./people
 import ./routes
 import ./state { database }
+
+// Email addresses are kept with the accounts, and only the managers' screen of people lists those.
+claim never uses members.Members.list except [people.list]
 
 fn main() {
   system.private_file_modes()  // so that this machine's other users can't read what it saves
