@@ -98,6 +98,18 @@ test "a new rain clears the board, and a late report from before it marks nothin
   })
 }
 
+test "old checks that are entered late teach the order, but it takes a new one to mark a field" {
+  play(() => {
+    (_, sam) = taught_farm()
+    for day in [11, 21] { report(sam, orchard, :fit, "2027-02-{day}T09:00") }
+    tab = sam.open_tab("/")
+    expect lanes(tab) == ["", "", "Creek Home Orchard Ridge Slough", "", ""]
+    report(sam, home, :fit)
+    tab.reload()
+    expect lanes(tab) == ["Home", "Orchard Ridge", "Creek Slough", "", ""]
+  })
+}
+
 test "a rain that's entered late sets aside only the checks that came before it" {
   play(() => {
     (meg, sam) = taught_farm()

@@ -144,12 +144,12 @@ test "a trip to a field that's now too wet can end, but can't be handed to anoth
 
 test "a change can't send a crew on the strength of checks that it sets aside" {
   withdrawn = Report { ..sams_report, withdrawn_by: "meg" }
-  by_rain = each(true, false)
+  setback = each(0..3)
   expect not is_allowed("meg", :admin, farm => {
-    if by_rain {
-      farm.rains.put("new", Rain { ended_at: now })
-    } else {
-      farm.reports.put("first", withdrawn)
+    match setback {
+      0 => farm.rains.put("new", Rain { ended_at: now })
+      1 => farm.reports.put("first", withdrawn)
+      else => farm.fields.put(1, Field { ..sandhill, is_retired: true })
     }
 
     farm.trips.put("new", trip_to(1))
