@@ -3,18 +3,18 @@ import server/access_test { Customer }
 import server/scenarios { Reply, TestClient, anonymous, checkpoint }
 import server/two_worlds
 import ./account { joined, mailed_code, signed_in }
+import ./board
 import ./crews { Destination, send_planter }
+import ./errands
 import ./farm_clock { local }
 import ./farm_fields { add_field }
+import ./farm_zone
 import ./main { play }
 import ./people { invited }
 import ./rains { RainDetails, record_rain }
 import ./reports { report }
-import ./sample
-import ./board
-import ./errands
 import ./reset
-import ./farm_zone
+import ./sample
 
 // This fails if a user can see or change what's another's, or use what's only for staff. It finds
 // each export by itself. Everyone works on the same farm, so its routes are listed as shared.

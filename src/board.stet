@@ -28,6 +28,7 @@ pub data Board {
 const suggestion_count = 3
 
 export query today(user: User, db: State, now: Now) -> Board {
+  claim succeeds
   claim if succeeds { board_spec.is_latest_rain(db, result.rain?.ended_at) }
   claim if succeeds {
     every card in result.cards { card.is_right(db, now) }
@@ -41,9 +42,16 @@ export query today(user: User, db: State, now: Now) -> Board {
   }
 
   (readiness, clock) = (survey.readiness(db, now), db.clock(now))
+  farmed = db.farmed_fields().keys()
+  shown = farmed.map(id => Card(db, user, readiness, clock, id))
+  prove every i in 0..farmed.size { shown[i].id == farmed[i] }
+  prove every field: FieldId {
+    farmed.has(field) == (any card in shown { card.id == field })
+  }
+
   Board {
     rain: rains.latest(user, db, now),
-    cards: db.farmed_fields().keys().map(id => Card(db, user, readiness, clock, id)),
+    cards: shown,
     suggestions: suggestions(db, readiness),
     crews: crews.shown_crews(db, readiness, clock),
   }

@@ -43,13 +43,12 @@ pub spec fn is_time_of_check(db: State, now: Moment, typed: LocalTime?, at: Mome
   }
 }
 
-// A rain is dated when they last showed it, or now if they have yet to.
+// A rain is dated when they last showed it, or now if they're about to show it again.
 pub spec fn is_time_of_rain(db: State, now: Moment, typed: LocalTime?, at: Moment) -> Bool {
   reading = typed else return at == now
+  if any later: Moment { showed(db, later, reading) and later > now } { return at == now }
   every moment: Moment {
-    if showed(db, moment, reading) {
-      (at == now or showed(db, at, reading)) and min(moment, now) <= at
-    }
+    if showed(db, moment, reading) { showed(db, at, reading) and moment <= at }
   }
 }
 
@@ -215,7 +214,7 @@ pub spec fn may_send_crew(db: State, now: Moment, field: FieldId) -> Bool {
 }
 
 // ## Harms
-// These are worded without the definitions above, in case one of those has a slip.
+// These are said of the rows again, in case the definition of a status has a slip.
 
 // No crew can be sent to a field unless someone has found it, or one that dries after it, fit since
 // every rain. Nor can one go to a retired field, or to one that nobody has found fit since it was

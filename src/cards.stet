@@ -39,6 +39,7 @@ pub fn Card.new(
   id: FieldId,
 ) -> Card {
   proved require survey.is_true_to(readiness, db, clock.now)
+  claim succeeds == (db.fields.row(id) is not none)
   claim if succeeds { result.id == id and result.is_right(db, clock.now) }
 
   (status, signs) = (readiness.status(id), readiness.signs(id))

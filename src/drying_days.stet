@@ -52,6 +52,7 @@ pub fn group(all: [Check], rains: [Rain]) -> List<Day> {
   days.values()
 }
 
+// This is board_spec.follows for a plain list of rains.
 pub spec fn follows(rains: [Rain], moment: Moment, rain: Moment) -> Bool {
   (any it in rains { it.ended_at == rain })
     and rain < moment

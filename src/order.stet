@@ -24,6 +24,10 @@ pub Standing is fields.Fields
 export query standings(_: User, db: State, now: Now) -> List<Standing> {
   claim succeeds
     and (every standing in result { standing.status == board_spec.status(db, now, standing.id) })
+  claim succeeds
+    and (every field: FieldId {
+      board_spec.is_farmed(db, field) == (any standing in result { standing.id == field })
+    })
 
   (readiness, ids) = (survey.readiness(db, now), db.farmed_fields().keys())
   all = ids.map(id => Standing {
