@@ -11,6 +11,7 @@ Each has the answer that the app goes by today.
 6. **Is it a reversal if B is fit on Monday and A is wet on Tuesday?** No. Only same-day reports are compared.
 7. **What does a visit settle, before anyone knows what it will find?** The fields that it settles either way. Ties go to the visit that could settle more, and then to the larger field.
 8. **May a manager send a crew to a field that isn't fit or probably fit?** No. One who knows better reports the field first.
+9. **Can a check from before the latest rain, entered late, still teach the order?** Yes, since earlier rains are what the board learns from. So it can change which fields are probably fit, but only where a check since the rain found a slower field fit. It never makes a field fit.
 
 ## Rules that must always hold
 
@@ -24,15 +25,15 @@ Each has the answer that the app goes by today.
 ### The board
 - One field is said to dry before another only after doing so after two earlier rains, and never the reverse.
 - A scout's report since the latest rain always outranks an inference.
-- A check made before the latest rain marks no field fit or probably fit, however late the check or the rain is entered.
+- A check made before the latest rain marks no field fit or probably fit, however late the check or the rain is entered. It only teaches the order.
 - A field with signs both ways is never called probably fit.
 
 ### What's saved
 - Nobody reports in someone else's name.
 - No check or rain is dated in the future.
 - A report is never reworded or erased, unless it's in the sample farm. A mistaken one is withdrawn, and stays in the field's history.
-- A crew is only sent to a field that's fit or probably fit at that moment.
-- A crew is never in two fields at once.
+- A crew is only sent to a field that's fit or probably fit at that moment. Restarting a trip, or giving it another crew or field, counts as sending.
+- A crew is never in two fields at once, and one that's out is shown until its trip ends.
 
 ## Other rules that a user would notice
 - Every time is shown and entered in the farm's time zone, whose midnight ends a day.

@@ -9,23 +9,44 @@ Open http://127.0.0.1:8081 and sign in. **Try a sample farm** shows the board wi
 NOTES.md has the rules, and the questions that the spec left open.
 
 ## What's proved
-`stet prove` shows these for any checks, in any order:
-- One field is said to dry before another exactly when it did so after two different rains, neither of them the latest, and never the reverse. Sorting checks into days and rains is only tested.
-- A field that has been checked since the latest rain shows what its last check found. Any other is probably fit or probably wet exactly when its signs all point that way.
-- No field is fit or probably fit unless it, or one that dries after it, was found fit after the latest rain. Nor is one whose last check since then found it wet.
+`stet prove` shows all of this for any saved fields, rains and reports. src/board_spec.stet has the exact terms.
 
-Finding the latest rain, reading a typed time, and turning saved reports into those checks are only tested.
+**What the server sends**
+- The board has every field that isn't retired, and names the rain that ended last, whichever was entered last.
+- A report counts by when its check was made, and never by when it was entered. It counts for nothing if it's withdrawn or its field is retired.
+- One field is said to dry before another exactly when same-day reports show that after two different rains, neither of them the latest, and never the reverse.
+- A field that has been checked since the latest rain shows what its last check found. Any other is probably fit or probably wet exactly when its signs all point that way. The board, the drying order, a field's page and Crews all get that status.
+- Checks from before a rain make no difference to which fields are fit, however late they're entered. No field is probably fit unless one that dries after it was found fit since the latest rain.
+- A crew that's out is flagged exactly when its field isn't fit or probably fit.
 
-It shows these for every mutation:
-- A crew is only sent to a field that the board has as fit or probably fit at that moment.
+**What a request does**
+- A check, a rain or a corrected rain is saved at the time that was typed, in the farm's zone. If the clocks showed that time twice, a check gets the first. A rain gets the second, or now if that's still to come.
+- A report of a field that isn't retired is accepted if its time has come. For "Just now", it's accepted exactly when its form knew of the latest rain.
+- A manager's order to send a crew is accepted exactly when the crew is free, the field is fit or probably fit, and its status is the one that the manager saw.
+
+**What every mutation keeps.** These are also checked on every save.
+- A crew is only sent to a field that's fit or probably fit at that moment. Restarting a trip, or giving it another crew or field, counts as sending.
+- A crew is never sent to a second field while it's out. Nor is it removed then, or its trip erased, except by clearing the sample farm.
 - Only a manager or an admin changes the fields, rains, crews, trips or time zone.
-- Nobody reports in someone else's name, and no check or rain is dated in the future.
-- A report is never reworded or erased, except by clearing the sample farm. A farm that has any field, rain, report or crew can't become the sample.
+- Nobody reports or offers to go in someone else's name, and no check or rain is dated in the future.
+- A report is never reworded or erased, except by clearing the sample farm, and only its scout or a manager withdraws it. A farm that has any field, rain, report or crew can't become the sample.
+
+**Where the proofs stop**
+- They end at the value that an export returns, and say nothing of a call that panics. They trust Stet's store, accounts and time zone data.
+- They leave out a typed time that the clocks skipped, or that's in the year 0 or 9999.
+- The rules for mutations are about changes, so they don't judge rows that were saved earlier.
+- The rule about sending asks the same code as the route. That code is proved against src/board_spec.stet, which calls none of it.
+
+## What's checked on every save
+These are tested, and not proved: the time zone exists, so does each report's and trip's field, only a manager sets someone else's name, and no two fields share a name or two rains an end.
 
 ## What's only tested
-- The suggested visit settles the most. A test compares it with trying every visit, on generated farms.
-- A crew is never in two fields at once, and only its scout or a manager withdraws a report. These are also checked on every save.
-- Strangers and people who have left see nothing, and scouts see no email addresses.
+- The whole server agrees with plain lists of reports and rains, through generated reports, corrections, time zones and restarts (src/survey.tests).
+- The suggested visit settles the most. Two tests compare it with trying every visit, on generated farms.
+- The reason on each card, the drying order's counts and sorting, which fields a field's page compares it with, and the reports' history and rain logs.
+- Strangers and people who have left can't tell that there's a farm, and only admins give out roles.
+- Scouts can't tell anyone's email address from any reply. The compiler also checks that only the managers' screen of people lists the accounts.
+- When a rain is accepted or refused, who is on the way to a field, and that a field isn't retired with a crew in it.
 - All that the page shows, with stale screens, races, lost replies and a restart.
 - test/large_farm.py gives the built server 150 fields, 100 rains and 20,000 reports. The board took about 25 ms.
 
@@ -36,6 +57,7 @@ It takes a scout's word for when a check was made, and knows of no rain until a 
 
 ## The code
 - src/drying.stet learns the order, src/readiness.stet gives each field its status, and src/advice.stet ranks the visits. They're plain functions, which src/survey.stet feeds from the store.
+- src/board_spec.stet says what the board has to show, and src/survey_proofs.stet proves that it does.
 - src/state.stet has what's saved, and src/rules.stet what every change has to keep. After changing a saved type, run `stet accept`. No table is private, since everyone on the farm may see every row.
 - The other files in src/ export what the screens in site/src/ call.
 
