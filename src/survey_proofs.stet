@@ -174,6 +174,26 @@ proof fn stands_agrees(db: State, all: [Check], rain: Moment?) {
   }
 }
 
+proof fn fit_sign_agrees(
+  db: State,
+  all: [Check],
+  rain: Moment?,
+  order: DryingOrder,
+  field: FieldId,
+) {
+  require are_checks_of(db, all) and board_spec.is_latest_rain(db, rain) and is_order_of(db, order)
+  claim board_spec.has_fit_sign(db, field) == (any check in all {
+    readiness.stands(all, rain, check)
+      and check.condition is :fit
+      and order.dries_before(field, check.field)
+  })
+
+  stands_agrees(db, all, rain)
+  prove every check in all {
+    order.dries_before(field, check.field) == board_spec.dries_before(db, field, check.field)
+  }
+}
+
 proof fn wet_sign_agrees(
   db: State,
   now: Moment,
@@ -217,12 +237,7 @@ proof fn status_agrees(
     check.field == field and check.condition is :fit and readiness.stands(all, rain, check)
   })
 
-  prove board_spec.has_fit_sign(db, field) == (any check in all {
-    readiness.stands(all, rain, check)
-      and check.condition is :fit
-      and order.dries_before(field, check.field)
-  })
-
+  fit_sign_agrees(db, all, rain, order, field)
   wet_sign_agrees(db, now, all, rain, today, order, field)
   readiness.report_outranks_inference(all, rain, today, order, field)
   if not readiness.is_checked(all, rain, field) {
