@@ -195,3 +195,12 @@ test "an empty farm tells each person what comes next" {
       .is_visible("They'll be here once a manager has added them.")
   })
 }
+
+test "the Board tab leads back to the board" {
+  play(() => {
+    tab = invited("sam").0.open_tab("/fields")
+    tab.click("Board")
+    expect tab.is_visible("Field board")
+    expect tab.texts(css("nav [aria-current=page]")) == ["Board"]
+  })
+}
