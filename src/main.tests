@@ -38,9 +38,9 @@ test "every link on every screen has an address, and each tab leads to its own s
     }
 
     tab.visit("/account")
-    for label in tab.texts(css("nav a")) {
-      tab.click(css("nav a", text: label))
-      expect tab.texts(css("nav [aria-current=page]")) == [label]
+    for label in tab.texts(css("header nav a")) {
+      tab.click(css("header nav a", text: label))
+      expect tab.texts(css("header nav [aria-current=page]")) == [label]
     }
   })
 }
