@@ -43,7 +43,8 @@ Each has the answer that the app goes by today.
 - A field's last check stands, whichever was entered last. Of two at the same moment, the wet one does.
 - If a field is reported both ways in a day, it leads others only if it ended the day fit. It then lags only behind those that were fit while it was still wet.
 - In the hour that the clocks change, a check is read as the earlier time and a rain as the later.
-- "Just now" is refused for a check if its form has been open over 15 minutes, or a later rain has been recorded meanwhile. The scout is asked for the time.
+- "Just now" is when the scout chose an answer, or when the manager first pressed Save, however late that reaches the server. It goes by the server's clock.
+- "Just now" is refused for a check if its form has been open over 15 minutes, or a later rain has been recorded meanwhile. It's refused for a rain 15 minutes after the first try at saving it. The form then asks for the time.
 - A manager's new rain is refused if someone recorded a later one than they knew of while their form was open.
 - A visit settles a field that's unknown, or one that was too wet on an earlier day.
 - One scout at a time can be on the way to a field. That ends when the field is reported, when they cancel, or after two hours.

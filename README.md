@@ -20,7 +20,7 @@ NOTES.md has the rules, and the questions that the spec left open.
 - A crew that's out is flagged exactly when its field isn't fit or probably fit.
 
 **What a request does**
-- A check, a rain or a corrected rain is saved at the time that was typed, in the farm's zone. If the clocks showed that time twice, a check gets the first. A rain gets the second, or now if that's still to come.
+- A check, a rain or a corrected rain is saved at the time that was typed, in the farm's zone. If the clocks showed that time twice, a check gets the first. A rain gets the second, or now if that's still to come. "Just now" is saved at the moment that the page gives, however late it arrives.
 - A report of a field that isn't retired is accepted if its time has come. For "Just now", it's accepted exactly when its form knew of the latest rain.
 - A manager's order to send a crew is accepted exactly when the crew is free, the field is fit or probably fit, and its status is the one that the manager saw.
 
@@ -47,6 +47,7 @@ These are tested, and not proved: the time zone exists, so does each report's an
 - Strangers and people who have left can't tell that there's a farm, and only admins give out roles.
 - Scouts can't tell anyone's email address from any reply. The compiler also checks that only the managers' screen of people lists the accounts.
 - When a rain is accepted or refused, who is on the way to a field, and that a field isn't retired with a crew in it.
+- The page dates "Just now" when it was said, through lost signal, slow requests and a server that's down. Allowing for a device's wrong clock is only tested as arithmetic.
 - All that the page shows, with stale screens, races, lost replies and a restart.
 - test/large_farm.py gives the built server 150 fields, 100 rains and 20,000 reports. The board took about 25 ms.
 

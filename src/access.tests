@@ -111,7 +111,7 @@ const only_for_managers = """
   /_calls/* except /_calls/account/* /_calls/reset/* /_calls/session /_calls/sign_out
   /_calls/reports/* /_calls/errands/*
   /_calls/board/today /_calls/order/standings /_calls/order/field_today
-  /_calls/farm_fields/list /_calls/farm_fields/get /_calls/farm_zone/name
+  /_calls/farm_fields/list /_calls/farm_fields/get /_calls/farm_zone/name /_calls/farm_zone/time
   /_calls/rains/list /_calls/rains/latest /_calls/rain_log/get
   /_calls/crews/list /_calls/crews/recent_trips /_calls/sample/is_loaded
   """
@@ -135,7 +135,7 @@ fn set_up_users(name: Str) -> Customer {
     (invited("clerk-{name}", :manager), invited("left-{name}", :manager))
   admin.send(Server.people.set_disabled(leaver_id, true))
   stopped = local("2027-02-{if name == access_test.names[0] { 10 } else { 20 }}T18:00")
-  _ = admin.send(Server.rains.record(Clock.now(), stopped, none, none))
+  _ = admin.send(Server.rains.record(Clock.now(), :earlier(stopped), none, none))
   Customer {
     people: [user],
     staff: [copy admin, copy clerk],  // They may see every user's data.

@@ -4,6 +4,7 @@
 import time
 import tzdata
 import zone { LocalTime }
+import ./farm_clock { When }
 import ./readiness { Status }
 import ./state { FieldId, Report, State }
 
@@ -35,17 +36,25 @@ pub spec fn showed(db: State, moment: Moment, typed: LocalTime) -> Bool {
     and clocks.shows(moment, typed)
 }
 
-// A check is dated when the clocks first showed the typed time, or now if none was typed.
-pub spec fn is_time_of_check(db: State, now: Moment, typed: LocalTime?, at: Moment) -> Bool {
-  reading = typed else return at == now
+// A check is dated when "Just now" was said, or when the clocks first showed the typed time.
+pub spec fn is_time_of_check(db: State, now: Moment, when: When, at: Moment) -> Bool {
+  reading = match when {
+    :just_now(said_at) => return at == min(said_at, now)
+    :earlier(typed) => typed
+  }
+
   every moment: Moment {
     if showed(db, moment, reading) { showed(db, at, reading) and at <= moment }
   }
 }
 
-// A rain is dated when they last showed it, or now if they're about to show it again.
-pub spec fn is_time_of_rain(db: State, now: Moment, typed: LocalTime?, at: Moment) -> Bool {
-  reading = typed else return at == now
+// A rain's typed time is when they last showed it, or now if they're about to show it again.
+pub spec fn is_time_of_rain(db: State, now: Moment, when: When, at: Moment) -> Bool {
+  reading = match when {
+    :just_now(said_at) => return at == min(said_at, now)
+    :earlier(typed) => typed
+  }
+
   if any later: Moment { showed(db, later, reading) and later > now } { return at == now }
   every moment: Moment {
     if showed(db, moment, reading) { showed(db, at, reading) and moment <= at }

@@ -25,11 +25,19 @@ pub fn FarmClock.reading(self, moment: Moment) -> LocalTime {
 // On the night that the clocks change, a reading can mean either of two moments.
 pub type Doubt = take_earlier | take_later
 
-// Returns the moment that someone typed, or now if they typed none. It refuses one in the future.
-pub fn FarmClock.past_moment(self, typed: LocalTime?, doubt: Doubt) -> Moment {
+// When someone says that a thing happened. A call can be held up for any length of time, so "Just
+// now" comes with the moment at which they said it.
+pub type When = just_now(Moment) | earlier(LocalTime)
+
+// Returns the moment that they meant. It refuses a typed one that's in the future.
+pub fn FarmClock.past_moment(self, when: When, doubt: Doubt) -> Moment {
   claim if succeeds { result <= @now }
 
-  reading = typed else return @now
+  reading = match when {
+    :just_now(said_at) => return min(said_at, @now)  // A page's clock may be a little ahead.
+    :earlier(typed) => typed
+  }
+
   (earlier, later) = match @zone.to_moment(reading) {
     :unique(moment) => (moment, moment)
     :ambiguous(first, second) | :skipped(first, second) => (first, second)

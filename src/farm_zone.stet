@@ -1,13 +1,14 @@
-// The farm's time zone.
+// The farm's time zone, and the time by the server's clock.
 import calls { Seen }
 import text_search
 import tzdata
-import server/backend { Staff, User }
+import server/backend { Now, Staff, User }
 import ./state { State }
 
 const usual_zones: List<Text> = ["America/New_York", "America/Chicago", "America/Denver"]
 
 export query name(_: User, db: State) -> Text { db.zone }
+export query time(_: User, now: Now) -> Moment { now }
 
 export query search(_: Staff, words: Text) -> List<Text> {
   if words.is_blank() { return usual_zones }

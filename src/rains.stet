@@ -5,7 +5,7 @@ import fields
 import zone { LocalTime }
 import server/backend { Now, Staff, Tx, User }
 import ./board_spec
-import ./farm_clock { FarmClock }
+import ./farm_clock { FarmClock, When }
 import ./state { Hours, Inches, Rain, State }
 
 pub data RainDetails { at: LocalTime, hours: Hours?, inches: Inches? }
@@ -45,14 +45,13 @@ export query latest(_: User, db: State, now: Now) -> ShownRain? {
 }
 
 // `known_rain` is when the latest rain had ended as the form was opened, which keeps two managers
-// from both recording the same one. With no `at`, the rain has just stopped. Returns
-// whether it's now the latest.
+// from both recording the same one. Returns whether it's now the latest.
 export mutation record(
   _: Staff,
   edit db: State,
   edit tx: Tx,
   known_rain: Moment?,
-  at: LocalTime?,
+  at: When,
   hours: Hours?,
   inches: Inches?,
 ) -> Bool {
@@ -95,7 +94,7 @@ export mutation correct(
       and (if typed.at == (old db).clock(old tx.now).reading(was.ended_at) {
         rain.ended_at == was.ended_at
       } else {
-        board_spec.is_time_of_rain(old db, old tx.now, typed.at, rain.ended_at)
+        board_spec.is_time_of_rain(old db, old tx.now, :earlier(typed.at), rain.ended_at)
       })
   }
 
@@ -107,7 +106,7 @@ export mutation correct(
   ended_at = if details.at == before.at {
     saved.ended_at
   } else {
-    clock.past_moment(details.at, :take_later)
+    clock.past_moment(:earlier(details.at), :take_later)
   }
 
   check_time_is_free(db, id, ended_at)

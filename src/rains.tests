@@ -1,7 +1,7 @@
 import tasks
 import test_tabs { css }
 import server/scenarios { TestClient, wait }
-import ./farm_clock { local }
+import ./farm_clock { when }
 import ./main { play }
 import ./people { invited }
 
@@ -10,7 +10,7 @@ with scenarios
 // A scene starts on 2027-03-01, just after 3:00 AM at the farm.
 pub fn record_rain(manager: TestClient, at: Str? = none, hours: Hours? = none) {
   known_rain = manager.send(Server.rains.list()).first()?.ended_at
-  _ = manager.send(Server.rains.record(known_rain, at.map(text => local(text)), hours, none))
+  _ = manager.send(Server.rains.record(known_rain, when(at), hours, none))
 }
 
 test "a manager records rains in any order, corrects one and deletes one" with test_tabs {
@@ -45,7 +45,7 @@ test "a manager records rains in any order, corrects one and deletes one" with t
 test "of several managers who record the same rain at once, only one does" {
   play(() => {
     managers = ["meg", "max", "mo"].map(name => invited(name, :manager).0)
-    recording = Server.rains.record(none, none, none, none)
+    recording = Server.rains.record(none, when(), none, none)
     replies = tasks.map_index(managers.size, i => managers[i].post_call(recording))
     expect replies.count(reply => reply.contains("Someone has just recorded a rain")) == 2
     expect managers[0].send(Server.rains.list()).size == 1

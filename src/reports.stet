@@ -1,12 +1,11 @@
 // Scouts' reports of what they found in a field.
 import calls
-import zone { LocalTime }
 import server/backend { Now, Tx, User }
 import ./access
 import ./account
 import ./board_spec
 import ./checks { Condition }
-import ./farm_clock { FarmClock }
+import ./farm_clock { FarmClock, When }
 import ./farm_fields
 import ./state { FieldId, Note, Report, State }
 
@@ -50,8 +49,8 @@ fn late_entry(report: Report, clock: FarmClock) -> Text? {
 
 pub type Filing = since_rain | before_rain
 
-// With no `at`, the check was made just now. But the form may have been open, or the call on its
-// way, since before a rain, so `known_rain` says which was the latest when the form was opened.
+// A scout who says "Just now" may have had the form open since before a rain, so `known_rain` says
+// which was the latest when it was opened.
 export mutation add(
   _: User,
   edit db: State,
@@ -59,7 +58,7 @@ export mutation add(
   field_id: FieldId,
   known_rain: Moment?,
   condition: Condition,
-  at: LocalTime?,
+  at: When,
   note: Note = "",
 ) -> Filing {
   claim if succeeds {
@@ -77,11 +76,11 @@ export mutation add(
     succeeds
   }
 
-  claim if succeeds and at is none { is_timely(old db, old tx.now, known_rain, at) }
+  claim if succeeds and at is :just_now(_) { is_timely(old db, old tx.now, known_rain, at) }
 
   _ = farm_fields.find_farmed(db, field_id)
   clock = db.clock(tx.now)
-  if at is none and db.rain_later_than(known_rain) is some(rain) {
+  if at is :just_now(_) and db.rain_later_than(known_rain) is some(rain) {
     when = clock.describe(rain)
     fail calls.invalid(
       "A rain that stopped {when} has just been recorded. Choose Earlier, and say when you checked."
@@ -105,10 +104,10 @@ export mutation add(
 }
 
 // A typed time has to have come, and "just now" needs a form that knew of every rain.
-spec fn is_timely(db: State, now: Moment, known_rain: Moment?, at: LocalTime?) -> Bool {
+spec fn is_timely(db: State, now: Moment, known_rain: Moment?, at: When) -> Bool {
   match at {
-    some(typed) => any moment: Moment { board_spec.showed(db, moment, typed) and moment <= now }
-    none => every _, rain in db.rains.contents() {
+    :earlier(typed) => any moment: Moment { board_spec.showed(db, moment, typed) and moment <= now }
+    :just_now(_) => every _, rain in db.rains.contents() {
       known_rain is some(known) and rain.ended_at <= known
     }
   }

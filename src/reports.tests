@@ -1,6 +1,6 @@
 import test_tabs { css }
 import server/scenarios { TestClient, kill, start, wait }
-import ./farm_clock { local }
+import ./farm_clock { when }
 import ./farm_fields { add_field }
 import ./main { play }
 import ./people { invited }
@@ -10,7 +10,7 @@ with scenarios
 
 pub fn report(scout: TestClient, field_id: FieldId, condition: Condition, at: Str? = none) {
   known_rain = scout.send(Server.rains.latest())?.ended_at
-  _ = scout.send(Server.reports.add(field_id, known_rain, condition, at.map(text => local(text))))
+  _ = scout.send(Server.reports.add(field_id, known_rain, condition, when(at)))
 }
 
 // Returns a manager and a scout, on a farm whose only field is Sandhill, number 1.
@@ -138,7 +138,7 @@ test "on the night that the clocks go back, a check that may have preceded the r
     (meg, _) = invited("meg", :manager)
     field_id = add_field(meg, "Sandhill")
     record_rain(meg, "2026-11-01T01:15")
-    expect meg.send(Server.reports.add(field_id, none, :fit, local("2026-11-01T01:45")))
+    expect meg.send(Server.reports.add(field_id, none, :fit, when("2026-11-01T01:45")))
       is :before_rain
   })
 }

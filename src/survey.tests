@@ -5,7 +5,7 @@ import zone { LocalTime }
 import server/scenarios { TestClient, kill, start, wait }
 import ./checks { Condition }
 import ./crews { Destination }
-import ./farm_clock { utc }
+import ./farm_clock { When, utc }
 import ./farm_fields { add_field }
 import ./main { play }
 import ./people { invited }
@@ -141,10 +141,14 @@ type Action =
 
 type Actions = List<Action> where it.size <= 16
 
+fn Model.when(self, slot: Slot?) -> When {
+  if slot is some(it) { :earlier(@reading(moment_of(it))) } else { :just_now(Clock.now()) }
+}
+
 fn Model.report(edit self, scout: TestClient, field: FieldId, condition: Condition, slot: Slot?) {
   at = slot.map(moment_of) else Clock.now()
   known_rain = scout.send(Server.rains.latest())?.ended_at
-  call = Server.reports.add(field, known_rain, condition, slot.map(_ => @reading(at)))
+  call = Server.reports.add(field, known_rain, condition, @when(slot))
   if at > Clock.now() or @retired.has(field) {
     expect scout.send(call) fails e and e.kind is :invalid
     return
@@ -161,7 +165,7 @@ fn Model.is_fair_time(self, at: Moment, rain_id: Str = "") -> Bool {
 
 fn Model.rain(edit self, manager: TestClient, slot: Slot?, hours: Hours? = none) {
   at = slot.map(moment_of) else Clock.now()
-  call = Server.rains.record(Clock.now(), slot.map(_ => @reading(at)), hours, none)
+  call = Server.rains.record(Clock.now(), @when(slot), hours, none)
   if not @is_fair_time(at) {
     expect manager.send(call) fails e and e.kind is :invalid
     return

@@ -44,7 +44,7 @@ def enter_history():
     rng, leads, reports = random.Random(1), collections.defaultdict(set), []
     for rain in reversed(range(RAIN_COUNT)):
         rain_day = datetime.date(2020, 1, 1) + datetime.timedelta(days=10 * rain)
-        call("rains/record", known_rain="2030-01-01T00:00:00Z", at=f"{rain_day}T18:00")
+        call("rains/record", known_rain="2030-01-01T00:00:00Z", at={"earlier": f"{rain_day}T18:00"})
         days_to_dry = {field: 1 + field / 30 + rng.uniform(-0.6, 0.6) for field in FIELDS}
         for day in range(1, 6):
             at = f"{rain_day + datetime.timedelta(days=day)}T09:00"
@@ -56,7 +56,7 @@ def enter_history():
                 leads[pair].add(rain)
 
     def add(report):
-        call("reports/add", field_id=report[0], condition=report[1], at=report[2])
+        call("reports/add", field_id=report[0], condition=report[1], at={"earlier": report[2]})
 
     with concurrent.futures.ThreadPoolExecutor(8) as pool:
         list(pool.map(add, reports))
@@ -74,9 +74,10 @@ def expected_status(leads, field, fit, wet):
 
 
 def check_board(leads):
-    call("rains/record", known_rain="2030-01-01T00:00:00Z", at="2024-01-01T18:00")
+    call("rains/record", known_rain="2030-01-01T00:00:00Z", at={"earlier": "2024-01-01T18:00"})
+    just_now = {"at": {"just_now": call("farm_zone/time")}, "known_rain": "2030-01-01T00:00:00Z"}
     for field, condition in ((60, "fit"), (100, "wet")):
-        call("reports/add", field_id=field, condition=condition, known_rain="2030-01-01T00:00:00Z")
+        call("reports/add", field_id=field, condition=condition, **just_now)
 
     seconds = []
     for _ in range(5):

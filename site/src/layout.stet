@@ -2,12 +2,14 @@
 import avatar { Avatar }
 import icons { Icon }
 import router
+import tab
 import widgets/dialog
 import widgets/menus
 import widgets/toasts
 import ../../src/account
 import ../../src/sample
 import ./sample_notice { SampleNotice }
+import ./server_clock
 import ./sign_in { SignInAgain }
 
 // Goes around every screen.
@@ -32,6 +34,11 @@ pub view Shell(children: view()) in Layout {
   live is_sample = await Server.sample.is_loaded()
 
   task live { await Server.follow_changes() }
+  task set_clock {
+    run while tab.visible
+
+    await server_clock.keep_set()
+  }
 
   <div class="shell">
     <header>

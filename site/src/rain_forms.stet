@@ -1,10 +1,14 @@
 // The dialogs in which a manager records a rain or corrects one.
 import editing { Draft }
 import icons { Icon }
+import zone { LocalTime }
 import widgets/dialog
 import widgets/toasts
+import ../../src/farm_clock { When }
 import ../../src/rains { ShownRain }
+import ../../src/state { Hours, Inches }
 import ./layout { FormButtons, Input }
+import ./server_clock
 import ./when_input { TimeInput, WhenInput }
 
 pub view RecordRainButton(latest_rain: Moment?, ...button) {
@@ -18,16 +22,28 @@ pub view RecordRainButton(latest_rain: Moment?, ...button) {
 
 view NewRainDialog(latest_rain: Moment?, on.close) {
   var known_rain = latest_rain
+  var first_pressed_at: Moment? = none
+
+  // The form may be opened while it's still raining, so this goes by the first try at saving it.
+  fn just_now() -> When {
+    said_at = @first_pressed_at else server_clock.now()
+    @first_pressed_at = said_at
+    when_input.check_is_fresh(said_at, "when it stopped")
+    :just_now(said_at)
+  }
+
+  action save(at: LocalTime?, hours: Hours?, inches: Inches?) {
+    skip if running
+
+    when: When = if at is some(typed) { :earlier(typed) } else { just_now() }
+    announce(await Server.rains.record(@known_rain, when, hours, inches))
+    await on.close()
+  }
 
   <dialog.Dialog aria-label="New rain" on.close={on.close()}>
     <h2>"New rain"</h2>
     <p class="muted">"Checks made before it stopped will no longer count on the board."</p>
-    <form
-      on.submit={
-        announce(await Server.rains.record(@known_rain, form))
-        on.close()
-      }
-    >
+    <form on.submit={save(form)}>
       <WhenInput question="When did it stop?"/>
       <div class="pair">
         <Input label="Inches (optional)" name="inches" inputmode="decimal"/>

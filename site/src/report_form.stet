@@ -1,31 +1,29 @@
 // The dialog in which a scout reports a field.
-import calls
 import icons { Icon }
 import zone { LocalTime }
 import widgets/dialog
 import widgets/toasts
 import ../../src/checks { Condition }
+import ../../src/farm_clock { When }
 import ../../src/reports { Filing }
 import ../../src/state { FieldId, Note }
 import ./layout { FormButtons, Input }
+import ./server_clock
 import ./when_input { WhenInput }
 
 pub view ReportDialog(field_id: FieldId, name: Str, latest_rain: Moment?, on.close) {
   var known_rain = latest_rain
-  var opened_at = Clock.now()
+  var opened_at = server_clock.now()
+
+  // The check had been made by the time that its answer was chosen, however late that's saved.
+  var answered_at = server_clock.now()
 
   action save(condition: Condition, at: LocalTime?, note: Note) {
     skip if running
 
-    // A scout with no signal may only get through hours later, after a rain that isn't recorded
-    // yet.
-    if at is none and Clock.now() - @opened_at > 15m {
-      fail calls.invalid(
-        "This form has been open a while. Choose Earlier, and say when you checked."
-      )
-    }
-
-    announce(name, await Server.reports.add(field_id, @known_rain, condition, at, note))
+    if at is none { when_input.check_is_fresh(@opened_at, "when you checked") }
+    when: When = if at is some(typed) { :earlier(typed) } else { :just_now(@answered_at) }
+    announce(name, await Server.reports.add(field_id, @known_rain, condition, when, note))
     await on.close()
   }
 
@@ -33,7 +31,7 @@ pub view ReportDialog(field_id: FieldId, name: Str, latest_rain: Moment?, on.clo
     <h2>"How is {name}?"</h2>
     // An answer that was put back after a reload would pass for a fresh one.
     <form key={field_id} data-never-store="" on.submit={save(form)}>
-      <fieldset name="condition" class="conditions">
+      <fieldset name="condition" class="conditions" on.change={@answered_at = server_clock.now()}>
         <legend class="sr-only">"Condition"</legend>
         <label class="wet">
           <input type="radio" name="condition" value="wet" required/>

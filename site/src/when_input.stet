@@ -1,8 +1,17 @@
 // Asks when something happened, in the farm's time.
+import calls
 import ../../src/farm_zone
+import ./server_clock
 import ./words
 
-// The form's `at` is none for "Just now", and the server then goes by its own clock.
+// Refuses a "Just now" that has waited so long that it could mean either then or now.
+pub fn check_is_fresh(since: Moment, question: Str) {
+  if server_clock.now() - since > 15m {
+    fail calls.invalid("This form has been open a while. Choose Earlier, and say {question}.")
+  }
+}
+
+// The form's `at` is none for "Just now".
 pub view WhenInput(question: Str) {
   var is_earlier = false
 
