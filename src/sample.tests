@@ -45,3 +45,20 @@ test "a real farm can't be mixed with the sample, or cleared" {
     expect meg.send(Server.farm_fields.list()).size == 1
   })
 }
+
+test "a report of a sample field that arrives late can't mark a real one fit" with test_tabs {
+  play(() => {
+    ((meg, _), (sam, _)) = (invited("meg", :manager), invited("sam"))
+    meg.send(Server.sample.load())
+    tab = sam.open_tab("/")
+    tab.click("Report Sandhill")
+    tab.click(css("dialog label", text: "Fit for machinery"))
+    tab.set_network(:offline)
+    meg.send(Server.sample.clear())
+    _ = add_field(meg, "Swamp")
+    tab.click("Save report")
+    tab.set_network(:ok)
+    wait(40s)
+    expect lanes(meg.open_tab("/")) == ["", "", "Swamp", "", ""]
+  })
+}
