@@ -62,3 +62,29 @@ test "a report of a sample field that arrives late can't mark a real one fit" wi
     expect lanes(meg.open_tab("/")) == ["", "", "Swamp", "", ""]
   })
 }
+
+type Step = add_field | load | clear
+type Steps = List<Step> where it.size <= 12
+
+// A screen, a link or a call that's out of date names a field by its number alone.
+test "a field's number never comes to mean another field" (steps: Steps) {
+  set_time_limit(2m)
+  play(() => {
+    (meg, _) = invited("meg", :manager)
+    var listed = List<Int>(), erased = List<Int>()
+    for i, step in [Step.load] + steps {
+      is_sample = meg.send(Server.sample.is_loaded())
+      match step {
+        :add_field => _ = add_field(meg, Name.of("Field {i}") else panic("that's short enough"))
+        :load => if listed.is_empty() { meg.send(Server.sample.load()) }
+        :clear => if is_sample {
+          meg.send(Server.sample.clear())
+          erased.extend(listed)
+        }
+      }
+
+      listed = meg.send(Server.farm_fields.list()).map(field => field.id)
+      expect listed.filter(id => erased.has(id)) == []
+    }
+  })
+}
