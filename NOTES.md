@@ -32,6 +32,7 @@ Each has the answer that the app goes by today.
 - Nobody reports in someone else's name.
 - No check or rain is dated in the future.
 - A report is never reworded or erased, unless it's in the sample farm. A mistaken one is withdrawn, and stays in the field's history.
+- A field's number is never used twice, even after the sample is cleared.
 - A crew is only sent to a field that's fit or probably fit at that moment. Restarting a trip, or giving it another crew or field, counts as sending.
 - A crew is never in two fields at once, and one that's out is shown until its trip ends.
 

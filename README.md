@@ -38,7 +38,7 @@ NOTES.md has the rules, and the questions that the spec left open.
 - The rule about sending asks the same code as the route. That code is proved against src/board_spec.stet, which calls none of it.
 
 ## What's checked on every save
-These are tested, and not proved: the time zone exists, so does each report's and trip's field, only a manager sets someone else's name, and no two fields share a name or two rains an end.
+These are tested, and not proved: the time zone exists, so does each report's and trip's field, only a manager sets someone else's name, no field's number is used twice, and no two fields share a name or two rains an end.
 
 ## What's only tested
 - The whole server agrees with plain lists of reports and rains, through generated reports, corrections, time zones and restarts (src/survey.tests).

@@ -35,7 +35,7 @@ export query list(_: User, db: State) -> List<ListedField> {
 }
 
 export mutation add(_: Staff, edit db: State, details: FieldDetails) -> FieldId {
-  id = db.fields.size() + 1
+  id = db.next_field_id()
   check_name_is_free(db, id, details.name)
   FieldDetails { name, acres, crop, note } = details
   db.fields.insert(id, Field { name, acres, crop, note })

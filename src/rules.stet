@@ -10,7 +10,19 @@ pub State is saved_state.Stored {
 
   fn rules(before: State, after: State, edit tx: saved_state.Tx) {
     // A new table won't compile until it's listed here, as a reminder to give it a rule.
-    State { names, fields: _, rains, reports, errands, crews: _, trips, zone: _, is_sample } = after
+    State {
+      names,
+      fields,
+      rains,
+      reports,
+      errands,
+      crews: _,
+      trips,
+      zone: _,
+      is_sample,
+      erased_field_count: _,
+    } = after
+
     is_manager = tx.role >= Role.manager.rank()
 
     // Who may change what.
@@ -51,6 +63,13 @@ pub State is saved_state.Stored {
     is_fair_sample = before.is_sample or not is_sample or before.is_blank()
     kept_real_farm = tx.keeps_rule("a real farm never becomes a sample", is_fair_sample)
     proved require kept_real_farm
+
+    (first_free, next_free) = (before.next_field_id(), after.next_field_id())
+    are_fresh = fields.all_changes(before.fields, (id, old_field, _) => {
+      old_field is not none or first_free <= id < next_free
+    })
+
+    tx.guard_rule("a field's number is never used twice", first_free <= next_free and are_fresh)
 
     // Machinery stays out of the mud. The field has to be open after the change too, since that
     // might also record a rain.
@@ -98,6 +117,7 @@ fn is_same_farm(before: State, after: State) -> Bool {
     and after.trips.all_changes(before.trips, (_, _, _) => false)
     and after.zone == before.zone
     and after.is_sample == before.is_sample
+    and after.erased_field_count == before.erased_field_count
 }
 
 // All that can happen to a saved report is that it's withdrawn, once, in the user's own name.

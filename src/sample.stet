@@ -39,7 +39,7 @@ export mutation load(_: Staff, edit db: State, edit tx: Tx) {
 
   db.is_sample = true
   for it in SampleField.all {
-    db.fields.put(id_of(it), Field {
+    db.fields.put(id_of(db, it), Field {
       name: it.title,
       acres: it.acres,
       crop: it.crop,
@@ -48,7 +48,7 @@ export mutation load(_: Staff, edit db: State, edit tx: Tx) {
   }
 
   rented = Field { name: "New Lease", acres: 110, crop: :soybeans, note: "First season" }
-  db.fields.put(SampleField.all.size + 1, rented)
+  db.fields.put(db.next_field_id(), rented)
   for name in ["Planter 1", "Planter 2", "Sprayer"] {
     db.crews.put(tx.new_id(), Name.of(name) else panic("that's short enough"))
   }
@@ -66,18 +66,19 @@ export mutation load(_: Staff, edit db: State, edit tx: Tx) {
   add_report(edit db, edit tx, :pothole, :wet, max(midnight, tx.now - 40m))
 }
 
-fn id_of(field: SampleField) -> FieldId { Int(field) + 1 }
+fn id_of(db: State, field: SampleField) -> FieldId { db.erased_field_count + Int(field) + 1 }
 
 // Scouts check the fields that are close to drying, and miss some, as real ones would.
 fn scout_after_rain(edit db: State, edit tx: Tx, rain_day: Moment, rain_number: Int) {
   for day in 1..=6 {
     for field in SampleField.all {
-      is_missed = (id_of(field) + day + rain_number * 3) % 7 == 0
+      number = Int(field) + 1
+      is_missed = (number + day + rain_number * 3) % 7 == 0
       if is_missed or (field.days - day).abs() > 3 or day > field.days + 2 { continue }
 
       // One field was slow after one rain, so that the sample has a reversal in it.
       days = if field is :home and rain_number == 2 { 4 } else { field.days }
-      at = rain_day + 24h * day + 8h + 12m * id_of(field)
+      at = rain_day + 24h * day + 8h + 12m * number
       add_report(edit db, edit tx, field, if day >= days { :fit } else { :wet }, at)
     }
   }
@@ -91,7 +92,7 @@ fn add_rain(edit db: State, edit tx: Tx, at: Moment, inches: Inches) {
 fn add_report(edit db: State, edit tx: Tx, field: SampleField, condition: Condition, at: Moment) {
   checked_at = min(at, tx.now)
   db.reports.insert(tx.new_id(), Report {
-    field_id: id_of(field),
+    field_id: id_of(db, field),
     condition,
     checked_at,
     entered_at: checked_at,
@@ -102,6 +103,7 @@ fn add_report(edit db: State, edit tx: Tx, field: SampleField, condition: Condit
 export mutation clear(_: Staff, edit db: State) {
   if not db.is_sample { fail calls.invalid("The sample has already been cleared.") }
   db.is_sample = false
+  db.erased_field_count += db.fields.size()
   db.fields.clear()
   db.rains.clear()
   db.reports.clear()

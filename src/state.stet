@@ -24,7 +24,7 @@ pub type Note = Text where it.char_count() <= 300, "Keep the note to 300 charact
 
 // ## Fields
 
-// Fields are numbered from 1. None is removed by itself, so a number is never used twice.
+// Fields are numbered from 1. A number is never used twice, since an old screen may still send it.
 pub type FieldId = Int
 pub type Acres = Int where 1 <= it <= 100_000, "Enter whole acres, from 1 to 100,000."
 pub type Crop = corn | soybeans | other
@@ -117,6 +117,7 @@ pub type State {
   pub trips: store.Table<Text, Trip, store.InMemory, TripIndexes> = store.Table(),
   pub zone: Text = "America/Chicago",
   pub is_sample: Bool = false,
+  pub erased_field_count: Int = 0,  // by clearing the sample
 }
 
 pub State is store.Tables
@@ -133,6 +134,8 @@ pub fn State.is_blank(self) -> Bool {
 
   @fields.size() == 0 and @rains.size() == 0 and @reports.size() == 0 and @crews.size() == 0
 }
+
+pub fn State.next_field_id(self) -> FieldId { @erased_field_count + @fields.size() + 1 }
 
 pub fn State.farmed_fields(self) -> Map<FieldId, Field> {
   claim every id: FieldId { result.has(id) == board_spec.is_farmed(self, id) }

@@ -177,6 +177,12 @@ test "a real farm never becomes a sample" {
   expect not is_allowed("meg", :admin, farm => { farm.is_sample = true })
 }
 
+test "a field's number is never used twice" {
+  creek = Field { ..sandhill, name: "Creek" }
+  expect not is_allowed("meg", :admin, farm => farm.fields.put(each(0, 5), creek))
+  expect not is_allowed("meg", :admin, farm => { farm.erased_field_count -= 1 })
+}
+
 test "nobody offers to go in someone else's name" {
   errand = Errand { scout_id: "sam", began_at: now }
   expect is_allowed("sam", :scout, farm => farm.errands.put(1, errand))
