@@ -73,3 +73,17 @@ test "before anything is learned, the screens say what it takes" {
     expect tab.is_visible("There's no such field.")
   })
 }
+
+test "a mistaken reversal can be withdrawn, however many later reports its field has" {
+  set_time_limit(2m)
+  play(() => {
+    (_, sam) = taught_farm()
+    report(sam, creek, :fit, "2027-02-11T10:00")
+    for _ in 0..100 { report(sam, creek, :fit) }
+    expect sam.send(Server.order.field_today(home)).card.status is :unknown
+    tab = sam.open_tab("/fields/{creek}")
+    tab.click("Withdraw the report from Feb 11 at 10:00 AM")
+    tab.click("Withdraw report")
+    expect sam.send(Server.order.field_today(home)).card.status is :probably_fit
+  })
+}
