@@ -25,6 +25,16 @@ const history_size = 100
 
 // Gives a field's latest reports, in the order of their checks with the latest first.
 export query history(user: User, db: State, now: Now, field_id: FieldId) -> List<ShownReport> {
+  // Any report can teach the order, and this is the only place to withdraw one.
+  claim succeeds
+    and (every id, saved in db.reports.contents() {
+      if saved.field_id == field_id and saved.withdrawn_by is none {
+        any shown in result {
+          shown.id == id and (shown.may_withdraw or saved.scout_id != user.id)
+        }
+      }
+    })
+
   (clock, latest_rain) = (db.clock(now), db.latest_rain())
   var rows = db.reports.all_with_key(it => it.field, field_id).to_list()
   rows.sort_by(((_, report)) => report.checked_at)
