@@ -52,5 +52,5 @@ Each has the answer that the app goes by today.
 - A crew stays out until a manager ends its trip. The board warns while its field isn't fit or probably fit.
 - Fields' names are unique, as are crews'. A field is retired and not deleted, and its reports count for nothing until it's brought back.
 - A field can't be retired while a crew is in it, and a crew can't be removed while it's out.
-- A field's page lists its latest 100 reports, and Crews lists the latest 200 trips. The board learns from all reports.
+- A field's page lists all its reports, since the board learns from them all. Crews lists the latest 200 trips.
 - The sample loads only into an empty farm. Clearing it erases everything but accounts and the time zone.

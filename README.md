@@ -17,6 +17,7 @@ NOTES.md has the rules, and the questions that the spec left open.
 - One field is said to dry before another exactly when same-day reports show that after two different rains, neither of them the latest, and never the reverse.
 - A field that has been checked since the latest rain shows what its last check found. Any other is probably fit or probably wet exactly when its signs all point that way. The board, the drying order, a field's page and Crews all get that status.
 - Checks from before a rain make no difference to which fields are fit, however late they're entered. No field is probably fit unless one that dries after it was found fit since the latest rain.
+- A field's history has every report that hasn't been withdrawn, and offers its scout to withdraw it.
 - A crew that's out is flagged exactly when its field isn't fit or probably fit.
 
 **What a request does**

@@ -21,9 +21,7 @@ pub data ShownReport {
   may_withdraw: Bool,
 }
 
-const history_size = 100
-
-// Gives a field's latest reports, in the order of their checks with the latest first.
+// Gives all of a field's reports, in the order of their checks with the latest first.
 export query history(user: User, db: State, now: Now, field_id: FieldId) -> List<ShownReport> {
   // Any report can teach the order, and this is the only place to withdraw one.
   claim succeeds
@@ -37,9 +35,20 @@ export query history(user: User, db: State, now: Now, field_id: FieldId) -> List
 
   (clock, latest_rain) = (db.clock(now), db.latest_rain())
   var rows = db.reports.all_with_key(it => it.field, field_id).to_list()
+  prove every id, saved in db.reports.contents() {
+    if saved.field_id == field_id { rows.has((id, saved)) }
+  }
+
   rows.sort_by(((_, report)) => report.checked_at)
+  prove every id, saved in db.reports.contents() {
+    if saved.field_id == field_id { rows.has((id, saved)) }
+  }
+
   rows.reverse()
-  rows.truncate(history_size)
+  prove every id, saved in db.reports.contents() {
+    if saved.field_id == field_id { rows.has((id, saved)) }
+  }
+
   rows.map(((id, report)) => ShownReport {
     id,
     condition: report.condition,
