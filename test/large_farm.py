@@ -92,6 +92,23 @@ def check_board(leads):
     assert min(seconds) < 1, "an open board is worked out again every two seconds"
 
 
+def check_flooded_board():
+    """A scout's broken or hostile client reports two fields over and over, on one day."""
+
+    def add(number):
+        field, condition = ((1, "fit"), (150, "wet"))[number % 2]
+        call("reports/add", field_id=field, condition=condition, at={"earlier": "2023-06-01T09:00"})
+
+    with concurrent.futures.ThreadPoolExecutor(8) as pool:
+        list(pool.map(add, range(12_000)))
+
+    began = time.monotonic()
+    assert len(call("board/today")["cards"]) == len(FIELDS)
+    seconds = time.monotonic() - began
+    print(f"After the flood, it took {seconds * 1000:.0f} ms.")
+    assert seconds < 2, "an open board is worked out again every two seconds"
+
+
 settings = {"ADMIN_EMAIL": "admin@example.com", "ADMIN_PASSWORD": "a-password"}
 with open("server.log", "w") as log:
     server = subprocess.Popen([os.environ["PROGRAM"]], env=os.environ | settings, stderr=log)
@@ -100,6 +117,7 @@ try:
     for number in FIELDS:
         call("farm_fields/add", details={"name": f"Field {number}", "acres": 80})
     check_board(enter_history())
+    check_flooded_board()
 finally:
     server.terminate()
     server.wait()
