@@ -6,6 +6,7 @@ import ./drying_days { Day }
 import ./state { FieldId }
 
 type Pair = (FieldId, FieldId)
+type Times = Map<FieldId, Moment>
 
 // For each pair of fields, the rains after which the first was seen to dry before the second.
 type Leads = Map<Pair, Set<Moment>>
@@ -52,38 +53,72 @@ fn leads_on(day: [Check]) -> List<Pair> {
     result.has((first, second)) == led_on(day, first, second)
   }
 
-  fit_checks = day.filter(check => check.condition is :fit and not is_overturned(day, check))
-  var pairs = List<Pair>()
-  for done, wet in day {
-    invariant every first: FieldId, second: FieldId {
-      pairs.has((first, second))
-        == (any it in day[..done] { it.field == second and lags(day, it, first) })
-    }
-
-    if wet.condition is :wet { pairs.append(leads_over(day, fit_checks, wet)) }
+  // Each field is summed up first, so that the work doesn't grow with the square of the reports.
+  wet_until = last_wet_times(day)
+  fit_from = dried_times(day, wet_until)
+  pairs = pairs_of(fit_from, wet_until)
+  prove every first: FieldId, second: FieldId {
+    pairs.has((first, second)) == led_on(day, first, second)
+  } by {
+    times_agree(day, fit_from, wet_until, first, second)
   }
 
   pairs
 }
 
 // A field that dried later that day is only behind those that were fit while it was wet.
-fn leads_over(day: [Check], fit_checks: [Check], wet: Check) -> List<Pair> {
+fn pairs_of(fit_from: Times, wet_until: Times) -> List<Pair> {
   claim every first: FieldId, second: FieldId {
-    result.has((first, second))
-      == (second == wet.field
-        and (any fit in fit_checks {
-          fit.field == first and (fit.at <= wet.at or not is_overturned(day, wet))
-        }))
+    result.has((first, second)) == is_ahead(fit_from, wet_until, first, second)
   }
 
-  has_dried = is_overturned(day, wet)
-  fit_checks.filter(fit => not has_dried or fit.at <= wet.at).map(fit => (fit.field, wet.field))
+  var pairs = List<Pair>()
+  for wet_field, wet_at in wet_until {
+    invariant every first: FieldId, second: FieldId {
+      pairs.has((first, second))
+        == (not _rest.has(second) and is_ahead(fit_from, wet_until, first, second))
+    }
+
+    has_dried = fit_from.has(wet_field)
+    ahead = fit_from.keys().filter(field => not has_dried or fit_from[field] <= wet_at)
+    pairs.append(ahead.map(field => (field, wet_field)))
+  }
+
+  pairs
 }
 
-fn is_overturned(day: [Check], check: Check) -> Bool {
-  claim result == not (stays_fit(day, check) or stays_wet(day, check))
+// When each field was last found too wet.
+fn last_wet_times(day: [Check]) -> Times {
+  claim are_last_wet_times(result, day)
 
-  day.any(other => other.replaces(check) and other.condition != check.condition)
+  var times: Times = Map()
+  for done, check in day {
+    invariant are_last_wet_times(times, day[..done])
+
+    if check.condition is :wet {
+      times[check.field] = max(times.get(check.field) else check.at, check.at)
+    }
+  }
+
+  times
+}
+
+// For each field that ended the day fit, when it was first found so after its last wet check.
+fn dried_times(day: [Check], wet_until: Times) -> Times {
+  proved require are_last_wet_times(wet_until, day)
+  claim are_dried_times(result, day, day)
+
+  var times: Times = Map()
+  for done, check in day {
+    invariant are_dried_times(times, day[..done], day)
+
+    is_overturned = wet_until.get(check.field) is some(wet_at) and wet_at >= check.at
+    if check.condition is :fit and not is_overturned {
+      times[check.field] = min(times.get(check.field) else check.at, check.at)
+    }
+  }
+
+  times
 }
 
 // The latest rain can't be one of the two that it takes, but it can be the reverse.

@@ -73,3 +73,47 @@ pub spec fn stays_wet(day: [Check], check: Check) -> Bool {
       it.field == check.field and it.condition is :fit and it.at > check.at
     })
 }
+
+spec fn are_last_wet_times(times: Times, day: [Check]) -> Bool {
+  (every field, at in times {
+    any it in day { it.field == field and it.condition is :wet and it.at == at }
+  })
+    and (every it in day {
+      if it.condition is :wet { times.get(it.field) is some(at) and it.at <= at }
+    })
+}
+
+// `seen` is the part of the day's checks that the times cover.
+spec fn are_dried_times(times: Times, seen: [Check], day: [Check]) -> Bool {
+  (every field, at in times {
+    any it in seen { it.field == field and stays_fit(day, it) and it.at == at }
+  })
+    and (every it in seen {
+      if stays_fit(day, it) { times.get(it.field) is some(at) and at <= it.at }
+    })
+}
+
+spec fn is_ahead(fit_from: Times, wet_until: Times, first: FieldId, second: FieldId) -> Bool {
+  fit_from.get(first) is some(fit_at)
+    and wet_until.get(second) is some(wet_at)
+    and (fit_at <= wet_at or not fit_from.has(second))
+}
+
+// Two times for each field say all that the day's checks do about which one led.
+proof fn times_agree(
+  day: [Check],
+  fit_from: Times,
+  wet_until: Times,
+  first: FieldId,
+  second: FieldId,
+) {
+  require are_last_wet_times(wet_until, day) and are_dried_times(fit_from, day, day)
+
+  claim is_ahead(fit_from, wet_until, first, second) == led_on(day, first, second)
+
+  prove every wet in day {
+    if wet.field == second and wet.condition is :wet and wet_until.get(second) == wet.at {
+      stays_wet(day, wet) == not fit_from.has(second)
+    }
+  }
+}
