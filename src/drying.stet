@@ -21,6 +21,7 @@ pub fn learn(days: [Day], latest_rain: Moment?) -> DryingOrder {
 
   var leads: Leads = Map()
   for done, day in days {
+    // The leads are just those of the days so far.
     invariant every first: FieldId, second: FieldId, rain: Moment {
       has_lead(leads, (first, second), rain) == led_after(days[..done], first, second, rain)
     }
@@ -55,15 +56,7 @@ fn leads_on(day: [Check]) -> List<Pair> {
 
   // Each field is summed up first, so that the work doesn't grow with the square of the reports.
   wet_until = last_wet_times(day)
-  fit_from = dried_times(day, wet_until)
-  pairs = pairs_of(fit_from, wet_until)
-  prove every first: FieldId, second: FieldId {
-    pairs.has((first, second)) == led_on(day, first, second)
-  } by {
-    times_agree(day, fit_from, wet_until, first, second)
-  }
-
-  pairs
+  pairs_of(dried_times(day, wet_until), wet_until)
 }
 
 // A field that dried later that day is only behind those that were fit while it was wet.
@@ -92,9 +85,7 @@ fn last_wet_times(day: [Check]) -> Times {
   claim are_last_wet_times(result, day)
 
   var times: Times = Map()
-  for done, check in day {
-    invariant are_last_wet_times(times, day[..done])
-
+  for check in day {
     if check.condition is :wet {
       times[check.field] = max(times.get(check.field) else check.at, check.at)
     }

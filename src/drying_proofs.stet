@@ -20,15 +20,6 @@ pub proof fn twice_and_never_the_reverse(
   spec reversed = any day in days { led_on(day.checks, second, first) }
   claim learn(days, latest_rain).dries_before(first, second) == (twice and not reversed)
 
-  order = learn(days, latest_rain)
-  prove every rain: Moment {
-    has_lead(order.leads, (first, second), rain) == led_after(days, first, second, rain)
-  }
-
-  prove every rain: Moment {
-    has_lead(order.leads, (second, first), rain) == led_after(days, second, first, rain)
-  }
-
   prove every day in days {
     if led_on(day.checks, second, first) { led_after(days, second, first, day.rain) }
   }
@@ -97,23 +88,4 @@ spec fn is_ahead(fit_from: Times, wet_until: Times, first: FieldId, second: Fiel
   fit_from.get(first) is some(fit_at)
     and wet_until.get(second) is some(wet_at)
     and (fit_at <= wet_at or not fit_from.has(second))
-}
-
-// Two times for each field say all that the day's checks do about which one led.
-proof fn times_agree(
-  day: [Check],
-  fit_from: Times,
-  wet_until: Times,
-  first: FieldId,
-  second: FieldId,
-) {
-  require are_last_wet_times(wet_until, day) and are_dried_times(fit_from, day, day)
-
-  claim is_ahead(fit_from, wet_until, first, second) == led_on(day, first, second)
-
-  prove every wet in day {
-    if wet.field == second and wet.condition is :wet and wet_until.get(second) == wet.at {
-      stays_wet(day, wet) == not fit_from.has(second)
-    }
-  }
 }

@@ -30,9 +30,7 @@ fn last_checks(all: [Check], rain: Moment?) -> Map<FieldId, Check> {
   claim are_last_checks(result, all, rain)
 
   var last = Map<FieldId, Check>()
-  for done, check in all {
-    invariant are_last_checks(last, all[..done], rain)
-
+  for check in all {
     if not checks.is_since(rain, check.at) { continue }
     if last.get(check.field) is some(other) and other.replaces(check) { continue }
     last[check.field] = check

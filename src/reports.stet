@@ -40,15 +40,7 @@ export query history(user: User, db: State, now: Now, field_id: FieldId) -> List
   }
 
   rows.sort_by(((_, report)) => report.checked_at)
-  prove every id, saved in db.reports.contents() {
-    if saved.field_id == field_id { rows.has((id, saved)) }
-  }
-
   rows.reverse()
-  prove every id, saved in db.reports.contents() {
-    if saved.field_id == field_id { rows.has((id, saved)) }
-  }
-
   rows.map(((id, report)) => ShownReport {
     id,
     condition: report.condition,

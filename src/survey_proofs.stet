@@ -141,14 +141,6 @@ proof fn order_agrees(
 
   prove every rain: Moment { board_spec.is_latest_rain(db, rain) == (rain == latest_rain) }
 
-  prove board_spec.led_twice(db, first, second) == (any one: Moment, other: Moment {
-    one != other
-      and one != latest_rain
-      and other != latest_rain
-      and drying.led_after(days, first, second, one)
-      and drying.led_after(days, first, second, other)
-  })
-
   prove (any rain: Moment { board_spec.led_after(db, second, first, rain) })
     == (any day in days { drying.led_on(day.checks, second, first) })
 
