@@ -12,6 +12,9 @@ Each has the answer that the app goes by today.
 7. **What does a visit settle, before anyone knows what it will find?** The fields that it settles either way. Ties go to the visit that could settle more, and then to the larger field.
 8. **May a manager send a crew to a field that isn't fit or probably fit?** No. One who knows better reports the field first.
 9. **Can a check from before the latest rain, entered late, still teach the order?** Yes, since earlier rains are what the board learns from. So it can change which fields are probably fit, but only where a check since the rain found a slower field fit. It never makes a field fit.
+10. **Should a field with mixed signs become probably fit with no new check?** It does once its wet sign goes: at midnight, or when the wet field is retired.
+11. **Should correcting a rain warn if that makes fields fit again?** It doesn't, though deleting one does.
+12. **Within one minute, which comes first?** A typed time means the start of its minute, and "Just now" keeps its seconds. So a "Just now" fit check outranks a wet check or a rain that's typed with the same minute.
 
 ## Rules that must always hold
 
@@ -25,7 +28,7 @@ Each has the answer that the app goes by today.
 ### The board
 - One field is said to dry before another only after doing so after two earlier rains, and never the reverse.
 - A scout's report since the latest rain always outranks an inference.
-- A check made before the latest rain marks no field fit or probably fit, however late the check or the rain is entered. It only teaches the order.
+- A check made before the latest rain never makes a field fit or counts as a sign, however late the check or the rain is entered. It only teaches the order.
 - A field with signs both ways is never called probably fit.
 
 ### What's saved

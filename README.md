@@ -6,7 +6,7 @@ A farm's field readiness board. After a rain, scouts report fields as too wet or
 
 Open http://127.0.0.1:8081 and sign in. **Try a sample farm** shows the board with four rains behind it. For your own farm, set the time zone in the account menu (it starts as Chicago's), add your fields and crews, and invite people. Nobody can join uninvited, and `stet run` prints the mail that it would send. It needs Node 22.15 or later.
 
-NOTES.md has the rules, and the questions that the spec left open.
+NOTES.md has the rules, and the questions that the spec left open. REVIEWS.md says what a review tried and found.
 
 ## What's proved
 `stet prove` shows all of this for any saved fields, rains and reports. src/board_spec.stet has the exact terms.
@@ -16,12 +16,13 @@ NOTES.md has the rules, and the questions that the spec left open.
 - A report counts by when its check was made, and never by when it was entered. It counts for nothing if it's withdrawn or its field is retired.
 - One field is said to dry before another exactly when same-day reports show that after two different rains, neither of them the latest, and never the reverse.
 - A field that has been checked since the latest rain shows what its last check found. Any other is probably fit or probably wet exactly when its signs all point that way. The board, the drying order, a field's page and Crews all get that status.
-- Checks from before a rain make no difference to which fields are fit, however late they're entered. No field is probably fit unless one that dries after it was found fit since the latest rain.
+- Checks from before a rain make no difference to which fields are fit, however late they're entered. They do teach the order, so they can change which are probably fit. But no field is probably fit unless one that dries after it was found fit since the latest rain.
 - A field's history has every report that hasn't been withdrawn, and offers its scout to withdraw it.
 - A crew that's out is flagged exactly when its field isn't fit or probably fit.
 
 **What a request does**
-- A check, a rain or a corrected rain is saved at the time that was typed, in the farm's zone. If the clocks showed that time twice, a check gets the first. A rain gets the second, or now if that's still to come. "Just now" is saved at the moment that the page gives, however late it arrives.
+- A check, a rain or a corrected rain is saved at the time that was typed, in the farm's zone. If the clocks showed that time twice, a check gets the first. A rain gets the second, or now if that's still to come.
+- "Just now" is saved at the moment that the page gives, however late it arrives, or now if that's in the future. That the page gives the right moment is only tested.
 - A report of a field that isn't retired is accepted if its time has come. For "Just now", it's accepted exactly when its form knew of the latest rain.
 - A manager's order to send a crew is accepted exactly when the crew is free, the field is fit or probably fit, and its status is the one that the manager saw.
 
@@ -42,20 +43,20 @@ NOTES.md has the rules, and the questions that the spec left open.
 These are tested, and not proved: the time zone exists, so does each report's and trip's field, only a manager sets someone else's name, no field's number is used twice, and no two fields share a name or two rains an end.
 
 ## What's only tested
-- The whole server agrees with plain lists of reports and rains, through generated reports, corrections, time zones and restarts (src/survey.tests).
+- The whole server agrees with plain lists of reports and rains, through generated reports, withdrawals, corrected and deleted rains, retired fields, time zones and restarts (src/survey.tests).
 - The suggested visit settles the most. Two tests compare it with trying every visit, on generated farms.
-- The reason on each card, the drying order's counts and sorting, which fields a field's page compares it with, and the reports' history and rain logs.
+- The reason on each card, the drying order's counts and sorting, which fields a field's page compares it with, the order and wording of a field's history, and the rain logs.
 - Strangers and people who have left can't tell that there's a farm, and only admins give out roles.
 - Scouts can't tell anyone's email address from any reply. The compiler also checks that only the managers' screen of people lists the accounts.
 - When a rain is accepted or refused, who is on the way to a field, and that a field isn't retired with a crew in it.
 - The page dates "Just now" when it was said, through lost signal, slow requests and a server that's down. Allowing for a device's wrong clock is only tested as arithmetic.
-- All that the page shows, with stale screens, races, lost replies and a restart.
-- test/large_farm.py gives the built server 150 fields, 100 rains and 20,000 reports. The board took about 25 ms.
+- The page's screens and links, with stale screens, races, lost replies and a restart.
+- test/large_farm.py gives the built server 150 fields, 100 rains and 20,000 reports. The board took about 25 ms. It then adds 12,000 reports of two fields on one day, and the board still has to answer within two seconds.
 
 Run them all with `stet test --scripts`.
 
 ## What it doesn't do
-It takes a scout's word for when a check was made, and knows of no rain until a manager records it. It doesn't message a crew, and needs a signal to save a report. A rain covers the whole farm.
+It takes a scout's word for when a check was made, and knows of no rain until a manager records it. It doesn't message a crew, and needs a signal to save a report. A rain covers the whole farm. Nothing limits how many reports a scout can send.
 
 ## The code
 - src/drying.stet learns the order, src/readiness.stet gives each field its status, and src/advice.stet ranks the visits. They're plain functions, which src/survey.stet feeds from the store.
