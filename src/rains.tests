@@ -1,9 +1,14 @@
 import tasks
-import test_tabs { css }
+import test_tabs { BrowserTab, css }
 import server/scenarios { TestClient, wait }
+import ./board
 import ./farm_clock { when }
+import ./farm_fields { add_field }
 import ./main { play }
 import ./people { invited }
+import ./readiness { Status }
+import ./reports { report }
+import ./state { Name }
 
 with scenarios
 
@@ -83,5 +88,70 @@ test "a scout sees the rains, but can't record one" with test_tabs {
     expect tab.texts(css("tbody tr")) == ["Feb 20 at 6:30 PM"]
       and not tab.is_visible("Record a rain")
     expect record_rain(sam) fails e and e.kind is :forbidden
+  })
+}
+
+// ## Corrections that would open fields to crews
+
+const ridge = 1
+const slough = 2
+const home = 3
+
+// Returns a manager and a scout. Ridge dried before Slough after two rains in May 2026, and Home
+// has never been checked.
+fn farm_in_may() -> (TestClient, TestClient) {
+  ((meg, _), (sam, _)) = (invited("meg", :manager), invited("sam"))
+  names: List<Name> = ["Ridge", "Slough", "Home"]
+  for name in names { _ = add_field(meg, name) }
+  for (rain_day, check_day) in [("01", "03"), ("10", "12")] {
+    record_rain(meg, "2026-05-{rain_day}T18:00")
+    report(sam, ridge, :fit, "2026-05-{check_day}T09:00")
+    report(sam, slough, :wet, "2026-05-{check_day}T09:30")
+  }
+
+  (meg, sam)
+}
+
+// Slough was fit after a third rain, but there has been a fourth since.
+fn rained_on_farm() -> (TestClient, TestClient) {
+  (meg, sam) = farm_in_may()
+  record_rain(meg, "2026-05-20T16:00")
+  report(sam, slough, :fit, "2026-05-24T09:00")
+  record_rain(meg, "2026-05-26T18:00")
+  (meg, sam)
+}
+
+// Of Ridge, Slough and Home.
+fn statuses(person: TestClient) -> List<Status> {
+  person.send(Server.board.today()).cards.map(card => card.status)
+}
+
+fn mistype_the_year(manager: TestClient) -> BrowserTab {
+  tab = manager.open_tab("/rains")
+  tab.click("Correct May 26, 2026 at 6:00 PM")
+  tab.type("When it stopped", "2025-05-26T18:00")
+  tab.click("Save rain")
+  tab
+}
+
+fn question(tab: BrowserTab) -> List<Text> { tab.texts(css("[role=alertdialog] p")) }
+
+test "a correction that would open fields names them, and waits to be confirmed" with test_tabs {
+  play(() => {
+    (meg, sam) = rained_on_farm()
+    rains_before = meg.send(Server.rains.list())
+    tab = mistype_the_year(meg)
+    expect statuses(sam) == [:unknown, :unknown, :unknown]
+    expect question(tab) == ["Slough would become fit. Ridge would become probably fit."]
+
+    tab.click(css("[role=alertdialog] button", text: "Cancel"))
+    expect question(tab) == [] and tab.value("When it stopped") == "2025-05-26T18:00"
+    expect meg.send(Server.rains.list()) == rains_before
+    expect statuses(sam) == [:unknown, :unknown, :unknown]
+
+    tab.click("Save rain")
+    tab.click("Save anyway")
+    expect statuses(sam) == [:probably_fit, :fit, :unknown]
+    expect tab.is_visible("May 26, 2025 at 6:00 PM") and not tab.is_visible("Correct this rain")
   })
 }
