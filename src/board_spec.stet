@@ -222,6 +222,11 @@ pub spec fn may_send_crew(db: State, now: Moment, field: FieldId) -> Bool {
   status(db, now, field) is :fit | :probably_fit
 }
 
+// Whether a change lets a crew be sent to a field that it couldn't go to before.
+pub spec fn opens(before: State, after: State, now: Moment, field: FieldId) -> Bool {
+  may_send_crew(after, now, field) and not may_send_crew(before, now, field)
+}
+
 // ## Harms
 // These are said of the rows again, in case the definition of a status has a slip.
 

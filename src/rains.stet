@@ -6,7 +6,7 @@ import zone { LocalTime }
 import server/backend { Now, Staff, Tx, User }
 import ./board_spec
 import ./farm_clock { FarmClock, When }
-import ./state { Hours, Inches, Rain, State }
+import ./state { FieldId, Hours, Inches, Rain, State }
 
 pub data RainDetails { at: LocalTime, hours: Hours?, inches: Inches? }
 pub data ShownRain { key id: Text, ended_at: Moment, when: Text, details: RainDetails }
@@ -79,13 +79,21 @@ export mutation record(
   db.latest_rain() == ended_at
 }
 
+// `agreed` has the fields that the manager was told this would open to crews.
 export mutation correct(
   _: Staff,
   edit db: State,
   edit tx: Tx,
   id: Text,
   change: Edit<RainDetails>,
+  agreed: List<FieldId> = [],
 ) -> RainDetails {
+  claim if succeeds {
+    every field: FieldId {
+      if board_spec.opens(old db, db, old tx.now, field) { agreed.has(field) }
+    }
+  }
+
   claim if succeeds {
     (old db).rains.row(id) is some(was)
       and db.rains.row(id) is some(rain)

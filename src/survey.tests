@@ -26,6 +26,8 @@ type Slot = Int where 0 <= it <= 22
 // Which of the model's rains or reports, counting back from the one that was entered last.
 type Nth = Int where 0 <= it <= 7
 
+type FewHours = Int where 1 <= it <= 24
+
 const four_fields = [1, 2, 3, 4]
 
 fn moment_of(slot: Slot) -> Moment { utc("2027-02-24T00:00") + 6h * slot }
@@ -106,6 +108,10 @@ fn Model.status(self, field: FieldId, now: Moment) -> Status {
 
 fn Model.farmed(self) -> List<FieldId> { four_fields.filter(field => not @retired.has(field)) }
 
+fn Model.is_workable(self, field: FieldId) -> Bool {
+  not @retired.has(field) and @status(field, Clock.now()) is :fit | :probably_fit
+}
+
 fn Model.open_fields(self, now: Moment) -> List<FieldId> {
   @farmed().filter(field => match @last_report(field) {
     some(last) => last.condition is :wet and @day(last.at) != @day(now)
@@ -132,6 +138,7 @@ type Action =
   | withdraw(Nth)
   | rain(Slot?, is_long: Bool)
   | move_rain(Nth, Slot)
+  | set_hours(Nth, FewHours?)
   | delete_rain(Nth)
   | retire_or_bring_back(FewFields)
   | set_zone(ModelZone)
@@ -181,16 +188,26 @@ fn details_of(manager: TestClient, rain: ModelRain) -> RainDetails {
   copy (listed.first_where(it => it.id == rain.id) else panic("not listed")).details
 }
 
-fn Model.move_rain(edit self, manager: TestClient, position: Int, at: Moment) {
+fn Model.correct_rain(edit self, manager: TestClient, position: Int, at: Moment, hours: Hours?) {
   (id, seen) = (copy @rains[position].id, details_of(manager, @rains[position]))
-  call = Server.rains.correct(id, Edit.of(seen, RainDetails { ..seen, at: @reading(at) }))
+  typed_at = @reading(at.round_down(1m))
+  change = Edit.of(seen, RainDetails { ..seen, at: typed_at, hours })
   if not @is_fair_time(at, id) {
-    expect manager.send(call) fails e and e.kind is :invalid
+    expect manager.send(Server.rains.correct(id, change, four_fields)) fails e
+      and e.kind is :invalid
     return
   }
 
-  _ = manager.send(call)
-  @rains[position].at = at
+  closed = four_fields.filter(field => not @is_workable(field))
+  @rains[position] = ModelRain { id, at, hours }
+  opened = closed.filter(field => @is_workable(field))
+  for unnamed in opened {
+    others = four_fields.filter(field => field != unnamed)
+    expect manager.send(Server.rains.correct(id, change, others)) fails e
+      and e.code == "opens_fields"
+  }
+
+  _ = manager.send(Server.rains.correct(id, change, opened))
 }
 
 fn Model.send_crew(self, manager: TestClient, field_id: FieldId) {
@@ -213,7 +230,12 @@ fn Model.act(edit self, manager: TestClient, action: Action) {
     }
     :rain(slot, is_long) => @rain(manager, slot, if is_long { 12 } else { none })
     :move_rain(nth, slot) => if nth < @rains.size {
-      @move_rain(manager, @rains.size - 1 - nth, moment_of(slot))
+      position = @rains.size - 1 - nth
+      @correct_rain(manager, position, moment_of(slot), copy @rains[position].hours)
+    }
+    :set_hours(nth, hours) => if nth < @rains.size {
+      position = @rains.size - 1 - nth
+      @correct_rain(manager, position, copy @rains[position].at, hours.map(it => Hours(it)))
     }
     :delete_rain(nth) => if nth < @rains.size {
       rain = @rains.remove(@rains.size - 1 - nth)
@@ -289,3 +311,21 @@ test "it agrees at a rain's very moment, and as the latest rain is moved or dele
     :rain(none, true), :report(4, :fit, 22), :restart, :report(4, :fit, none), :withdraw(0),
   ])
 }
+
+// The test above seldom draws a correction that opens a field. Here a fit check and a reversal are
+// just before the latest rain, whose time and hours then change.
+test "it agrees on which corrections open fields, and only saves those once they're agreed to" (
+  field: FewFields,
+  others: FewChecks,
+  corrections: FewCorrections,
+) {
+  set_time_limit(5m)
+  expect_same_boards(
+    [Action.report(field, :fit, 15), :report(1, :wet, 14)]
+      + others.map(((other, condition, slot)) => Action.report(other, condition, slot))
+      + corrections.flat_map(((slot, hours)) => [Action.move_rain(0, slot), :set_hours(0, hours)])
+  )
+}
+
+type FewChecks = List<(FewFields, Condition, Slot)> where it.size <= 4
+type FewCorrections = List<(Slot, FewHours?)> where 1 <= it.size <= 4
