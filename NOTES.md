@@ -13,7 +13,7 @@ Each has the answer that the app goes by today.
 8. **May a manager send a crew to a field that isn't fit or probably fit?** No. One who knows better reports the field first.
 9. **Can a check from before the latest rain, entered late, still teach the order?** Yes, since earlier rains are what the board learns from. So it can change which fields are probably fit, but only where a check since the rain found a slower field fit. It never makes a field fit.
 10. **Should a field with mixed signs become probably fit with no new check?** It does once its wet sign goes: at midnight, or when the wet field is retired.
-11. **Should correcting a rain warn if that makes fields fit again?** It doesn't, though deleting one does.
+11. **Should correcting a rain warn if that makes fields fit again?** Yes. It names them, and asks first.
 12. **Within one minute, which comes first?** A typed time means the start of its minute, and "Just now" keeps its seconds. So a "Just now" fit check outranks a wet check or a rain that's typed with the same minute.
 
 ## Rules that must always hold
@@ -30,6 +30,7 @@ Each has the answer that the app goes by today.
 - A scout's report since the latest rain always outranks an inference.
 - A check made before the latest rain never makes a field fit or counts as a sign, however late the check or the rain is entered. It only teaches the order.
 - A field with signs both ways is never called probably fit.
+- Correcting a rain never opens a field to crews unless the manager was shown that field's name and agreed.
 
 ### What's saved
 - Nobody reports in someone else's name.
@@ -44,6 +45,8 @@ Each has the answer that the app goes by today.
 - A rain's time is when it stopped. A check at that very moment counts as before it.
 - If a rain's hours are given, checks made while it fell teach nothing. Nor do checks from before the first rain, though they count on the board until one is recorded.
 - Recording, correcting or deleting a rain moves the checks around it, by their times.
+- A correction of any rain's time or hours asks first if it would make a field fit or probably fit that's neither at that moment. The question says what each would become, and cancelling leaves the form as it was typed. Any other correction saves at once.
+- Confirming saves nothing if by then it would open a field that the question didn't name, and it asks again. A field that was named still counts if its status or its name has changed meanwhile.
 - A field's last check stands, whichever was entered last. Of two at the same moment, the wet one does.
 - If a field is reported both ways in a day, it leads others only if it ended the day fit. It then lags only behind those that were fit while it was still wet.
 - In the hour that the clocks change, a check is read as the earlier time and a rain as the later.

@@ -22,6 +22,7 @@ NOTES.md has the rules, and the questions that the spec left open. REVIEWS.md sa
 
 **What a request does**
 - A check, a rain or a corrected rain is saved at the time that was typed, in the farm's zone. If the clocks showed that time twice, a check gets the first. A rain gets the second, or now if that's still to come.
+- A correction that makes a field fit or probably fit, which was neither, is only saved if the call lists that field as agreed to. That the page lists only the fields that it named to the manager, and that any other correction saves at once, are only tested.
 - "Just now" is saved at the moment that the page gives, however late it arrives, or now if that's in the future. That the page gives the right moment is only tested.
 - A report of a field that isn't retired is accepted if its time has come. For "Just now", it's accepted exactly when its form knew of the latest rain.
 - A manager's order to send a crew is accepted exactly when the crew is free, the field is fit or probably fit, and its status is the one that the manager saw.
@@ -48,6 +49,7 @@ These are tested, and not proved: the time zone exists, so does each report's an
 - The reason on each card, the drying order's counts and sorting, which fields a field's page compares it with, the order and wording of a field's history, and the rain logs.
 - Strangers and people who have left can't tell that there's a farm, and only admins give out roles.
 - Scouts can't tell anyone's email address from any reply. The compiler also checks that only the managers' screen of people lists the accounts.
+- The question before a correction names just the fields that it would open, with what each would become, and is asked again if there are more by then.
 - When a rain is accepted or refused, who is on the way to a field, and that a field isn't retired with a crew in it.
 - The page dates "Just now" when it was said, through lost signal, slow requests and a server that's down. Allowing for a device's wrong clock is only tested as arithmetic.
 - The page's screens and links, with stale screens, races, lost replies and a restart.

@@ -100,6 +100,7 @@ fn try_managing(outsider: TestClient) {
   rain = RainDetails { at: local("2027-02-10T18:00"), hours: none, inches: none }
   field = Seen.of(Destination { field_id: 1, status: :fit })
   expect outsider.send(Server.rains.correct("1", Edit.of(rain, rain))) fails _
+  expect outsider.send(Server.rains.opened_by("1", Edit.of(rain, rain))) fails _
   expect outsider.send(Server.crews.send(field, "1", :plant)) fails _
   expect outsider.send(Server.farm_zone.set(Seen.of("America/Chicago"), "Asia/Tokyo")) fails _
   expect outsider.send(Server.sample.load()) fails _

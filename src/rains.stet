@@ -4,14 +4,20 @@ import calls { Edit, Seen }
 import fields
 import zone { LocalTime }
 import server/backend { Now, Staff, Tx, User }
+import ../share/rainfall { opens_fields_code }
 import ./board_spec
 import ./farm_clock { FarmClock, When }
+import ./readiness { Status }
 import ./state { FieldId, Hours, Inches, Rain, State }
+import ./survey
 
 pub data RainDetails { at: LocalTime, hours: Hours?, inches: Inches? }
 pub data ShownRain { key id: Text, ended_at: Moment, when: Text, details: RainDetails }
 
 pub ShownRain is fields.Fields
+
+// A field that a correction would open to crews, and the status that it would have.
+pub data Opening { field_id: FieldId, name: Text, status: Status }
 
 pub fn ShownRain.new(id: Str, rain: Rain, clock: FarmClock) -> ShownRain {
   ShownRain {
@@ -106,7 +112,33 @@ export mutation correct(
       })
   }
 
-  (saved, clock) = (find(db, id), db.clock(tx.now))
+  (before, rain) = (copy db, corrected(db, tx.now, id, change))
+  db.rains.put(id, rain)
+  if openings(before, db, tx.now).any(it => not agreed.has(it.field_id)) {
+    fail calls.invalid("Nothing was saved, since that correction would open fields to crews.")
+      .with_code(opens_fields_code)
+  }
+
+  details_of(rain, db.clock(tx.now))
+}
+
+// Gives what to tell the manager before they agree to a correction.
+export query opened_by(
+  _: Staff,
+  db: State,
+  now: Now,
+  id: Text,
+  change: Edit<RainDetails>,
+) -> List<Opening> {
+  var after = copy db
+
+  // allow(lost-edit): this only tries the correction out.
+  after.rains.put(id, corrected(db, now, id, change))
+  openings(db, after, now)
+}
+
+fn corrected(db: State, now: Moment, id: Str, change: Edit<RainDetails>) -> Rain {
+  (saved, clock) = (find(db, id), db.clock(now))
   before = details_of(saved, clock)
   details = change.over(before)
 
@@ -118,9 +150,32 @@ export mutation correct(
   }
 
   check_time_is_free(db, id, ended_at)
-  corrected = Rain { ended_at, hours: details.hours, inches: details.inches }
-  db.rains.put(id, corrected)
-  details_of(corrected, clock)
+  Rain { ended_at, hours: details.hours, inches: details.inches }
+}
+
+fn openings(before: State, after: State, now: Moment) -> List<Opening> {
+  claim every field: FieldId {
+    board_spec.opens(before, after, now, field) == (any it in result { it.field_id == field })
+  }
+
+  claim every it in result {
+    after.fields.row(it.field_id)?.name == it.name
+      and it.status == board_spec.status(after, now, it.field_id)
+  }
+
+  (was, would_be) = (survey.readiness(before, now), survey.readiness(after, now))
+  prove every field: FieldId {
+    if board_spec.may_send_crew(after, now, field) { board_spec.is_farmed(after, field) }
+  } by {
+    if board_spec.may_send_crew(after, now, field) {
+      board_spec.no_crew_in_the_mud(after, now, field)
+    }
+  }
+
+  after.farmed_fields()
+    .keys()
+    .filter(id => would_be.status(id).is_workable() and not was.status(id).is_workable())
+    .map(id => Opening { field_id: id, name: after.field_name(id), status: would_be.status(id) })
 }
 
 export mutation delete(_: Staff, edit db: State, edit tx: Tx, id: Text, seen: Seen<RainDetails>) {

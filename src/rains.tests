@@ -2,11 +2,11 @@ import tasks
 import test_tabs { BrowserTab, css }
 import server/scenarios { TestClient, wait }
 import ./board
+import ./checks { Condition }
 import ./farm_clock { when }
 import ./farm_fields { add_field }
 import ./main { play }
 import ./people { invited }
-import ./readiness { Status }
 import ./reports { report }
 import ./state { Name }
 
@@ -153,5 +153,92 @@ test "a correction that would open fields names them, and waits to be confirmed"
     tab.click("Save anyway")
     expect statuses(sam) == [:probably_fit, :fit, :unknown]
     expect tab.is_visible("May 26, 2025 at 6:00 PM") and not tab.is_visible("Correct this rain")
+  })
+}
+
+test "a correction that opens no field saves at once" with test_tabs {
+  play(() => {
+    (meg, sam) = rained_on_farm()
+    tab = meg.open_tab("/rains")
+    tab.click("Correct May 26, 2026 at 6:00 PM")
+    tab.type("When it stopped", "2026-05-26T17:00")
+    tab.type("Inches (optional)", "0.5")
+    tab.click("Save rain")
+    expect question(tab) == [] and not tab.is_visible("Correct this rain")
+    expect tab.texts(css("tbody tr"))[0] == "May 26, 2026 at 5:00 PM 0.50 Correct Delete"
+    expect statuses(sam) == [:unknown, :unknown, :unknown]
+  })
+}
+
+test "it asks again if a late report adds a field that the question didn't name" with test_tabs {
+  play(() => {
+    (meg, sam) = rained_on_farm()
+    tab = mistype_the_year(meg)
+    report(sam, home, :fit, "2026-05-25T09:00")
+    wait(5s)
+    expect question(tab) == ["Slough would become fit. Ridge would become probably fit."]
+
+    // A second click mustn't answer a question that nobody has read.
+    if each(false, true) { tab.double_click("Save anyway") } else { tab.click("Save anyway") }
+    expect statuses(sam) == [:unknown, :unknown, :unknown]
+    expect question(tab) == ["Slough and Home would become fit. Ridge would become probably fit."]
+    wait(5s)
+    tab.click("Save anyway")
+    expect statuses(sam) == [:probably_fit, :fit, :fit]
+  })
+}
+
+test "it doesn't ask again if the named fields are fewer by then, or fitter" with test_tabs {
+  play(() => {
+    (meg, sam) = rained_on_farm()
+    tab = mistype_the_year(meg)
+    (condition, ridge_status) = each((Condition.wet, Status.wet), (Condition.fit, Status.fit))
+    report(sam, ridge, condition, "2026-05-25T09:00")
+    tab.click("Save anyway")
+    expect question(tab) == [] and statuses(sam) == [ridge_status, :fit, :unknown]
+  })
+}
+
+test "confirming doesn't undo what another manager has done to that rain" with test_tabs {
+  play(() => {
+    (meg, sam) = rained_on_farm()
+    (tab, (max_client, _)) = (mistype_the_year(meg), invited("max", :manager))
+    rain = copy max_client.send(Server.rains.list())[0]
+    measured = RainDetails { ..rain.details, inches: some(0.5) }
+    _ = max_client.send(Server.rains.correct(rain.id, Edit.of(rain.details, measured)))
+    wait(5s)
+    tab.click("Save anyway")
+    expect meg.send(Server.rains.list())[0].details == measured
+    expect statuses(sam) == [:unknown, :unknown, :unknown]
+
+    // The form stops the next press, to show the other manager's change.
+    wait(5s)
+    tab.click("Save rain")
+    expect tab.is_visible("This changed while you were editing.")
+    tab.click("Save rain")
+    expect question(tab) == ["Slough would become fit. Ridge would become probably fit."]
+  })
+}
+
+test "a correction is asked about once, and saved once, whatever the network does" with test_tabs {
+  play(() => {
+    (meg, sam) = rained_on_farm()
+    tab = mistype_the_year(meg)
+    tab.set_network(each(:lost_request(1), :lost_reply(1), :repeat(5s)))
+    tab.click("Save anyway")
+    wait(45s)
+    expect question(tab) == [] and not tab.is_visible("Correct this rain")
+    expect statuses(sam) == [:probably_fit, :fit, :unknown]
+  })
+}
+
+test "a correction that's refused says why at its field" with test_tabs {
+  play(() => {
+    tab = rained_on_farm().0.open_tab("/rains")
+    tab.click("Correct May 26, 2026 at 6:00 PM")
+    tab.type("When it stopped", "2028-05-26T18:00")
+    tab.click("Save rain")
+    expect tab.texts(css("dialog .field-error"))
+      == ["That's in the future. At the farm it's today at 3:00 AM."]
   })
 }

@@ -201,6 +201,9 @@ fn Model.correct_rain(edit self, manager: TestClient, position: Int, at: Moment,
   closed = four_fields.filter(field => not @is_workable(field))
   @rains[position] = ModelRain { id, at, hours }
   opened = closed.filter(field => @is_workable(field))
+  expect manager.send(Server.rains.opened_by(id, change))
+      .map(it => (it.field_id, it.name, it.status))
+    == opened.map(field => (field, Text("Field {field}"), @status(field, Clock.now())))
   for unnamed in opened {
     others = four_fields.filter(field => field != unnamed)
     expect manager.send(Server.rains.correct(id, change, others)) fails e

@@ -1,15 +1,20 @@
 // The dialogs in which a manager records a rain or corrects one.
+import calls { Edit }
 import editing { Draft }
 import icons { Icon }
+import locale
 import zone { LocalTime }
 import widgets/dialog
 import widgets/toasts
+import ../../share/rainfall { opens_fields_code }
 import ../../src/farm_clock { When }
-import ../../src/rains { ShownRain }
-import ../../src/state { Hours, Inches }
+import ../../src/rains { Opening, RainDetails, ShownRain }
+import ../../src/readiness { Status }
+import ../../src/state { FieldId, Hours, Inches }
 import ./layout { FormButtons, Input }
 import ./server_clock
 import ./when_input { TimeInput, WhenInput }
+import ./words
 
 pub view RecordRainButton(latest_rain: Moment?, ...button) {
   var is_open = false
@@ -67,16 +72,23 @@ fn announce(is_latest: Bool) {
 pub view CorrectRainDialog(rain: ShownRain, on.close) {
   var draft = Draft.of(rain.details)
 
+  // A report can come in while the question is open, so it may have to be asked again.
+  action save(id: Text, change: Edit<RainDetails>) {
+    skip if running
+
+    var agreed = List<FieldId>()
+    while not await try_correcting(id, change, agreed) {
+      opened = await Server.rains.opened_by(id, change)
+      if not opened.is_empty() and not await ask_to_open(opened) { return }
+      agreed = opened.map(it => it.field_id)
+    }
+
+    on.close()
+  }
+
   <dialog.Dialog aria-label="Correct this rain" on.close={on.close()}>
     <h2>"Correct this rain"</h2>
-    <form
-      edits={edit @draft}
-      key={rain.id}
-      on.submit={
-        await Server.rains.correct(rain.id, form)
-        on.close()
-      }
-    >
+    <form edits={edit @draft} key={rain.id} on.submit={save(rain.id, form)}>
       <TimeInput label="When it stopped" value={edit @draft.at}/>
       <div class="pair">
         <Input label="Inches (optional)" value={edit @draft.inches} inputmode="decimal"/>
@@ -85,4 +97,30 @@ pub view CorrectRainDialog(rain: ShownRain, on.close) {
       <FormButtons save="Save rain" on.cancel={on.close()}/>
     </form>
   </dialog.Dialog>
+}
+
+// Returns false, having saved nothing, if it would open a field that isn't in `agreed`.
+fn try_correcting(id: Text, change: Edit<RainDetails>, agreed: List<FieldId>) -> Bool {
+  await Server.rains.correct(id, change, agreed) catch e {
+    if e.code == opens_fields_code { return false }
+    fail e
+  }
+
+  true
+}
+
+// This names every field, however many there are.
+fn ask_to_open(opened: [Opening]) -> Bool {
+  sentences = [Status.fit, :probably_fit].filter_map(status => {
+    names = opened.filter(it => it.status == status).map(it => it.name)
+    if names.is_empty() { return none }
+    Text("{locale.list(names)} would become {words.status_label(status).lower_ascii()}.")
+  })
+
+  await dialog.confirm(
+    "Open {opened.size.with_noun("field", "fields")} to crews?",
+    detail: sentences.join(" "),
+    accept: "Save anyway",
+    is_destructive: true,
+  )
 }
