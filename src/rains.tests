@@ -1,7 +1,7 @@
 import tasks
 import test_tabs { BrowserTab, css }
 import server/scenarios { TestClient, wait }
-import ./board
+import ./board { card_text }
 import ./checks { Condition }
 import ./farm_clock { when }
 import ./farm_fields { add_field }
@@ -240,5 +240,47 @@ test "a correction that's refused says why at its field" with test_tabs {
     tab.click("Save rain")
     expect tab.texts(css("dialog .field-error"))
       == ["That's in the future. At the farm it's today at 3:00 AM."]
+  })
+}
+
+// ## How long a rain fell
+
+// On May 20, Slough is fit and Ridge is later too wet, before a rain stops at 4:00 PM. Slough is
+// fit again four days after it.
+fn farm_with_wet_ridge(fit_at: Str, wet_at: Str, hours: Hours? = none) -> TestClient {
+  (meg, sam) = farm_in_may()
+  report(sam, slough, :fit, "2026-05-20T{fit_at}")
+  report(sam, ridge, :wet, "2026-05-20T{wet_at}")
+  record_rain(meg, "2026-05-20T16:00", hours)
+  report(sam, slough, :fit, "2026-05-24T09:00")
+  meg
+}
+
+test "a field that's wet during a rain with no hours keeps its place in the order" with test_tabs {
+  play(() => {
+    meg = farm_with_wet_ridge("08:00", "15:00")
+    expect statuses(meg) == [:probably_fit, :fit, :unknown]
+    expect card_text(meg.open_tab("/"), "Ridge").contains("Dries before Slough, which is fit")
+  })
+}
+
+test "a rain with no hours began exactly 12 hours before it stopped" {
+  play(() => {
+    (wet_at, ridge_status) = each(("03:59", Status.unknown), ("04:00", Status.probably_fit))
+    expect statuses(farm_with_wet_ridge("03:00", wet_at)) == [ridge_status, :fit, :unknown]
+  })
+}
+
+test "hours that are given stand, and correcting them asks if it opens a field" with test_tabs {
+  play(() => {
+    meg = farm_with_wet_ridge("08:00", "13:00", 2)
+    tab = meg.open_tab("/rains")
+    tab.click("Correct May 20, 2026 at 4:00 PM")
+    tab.type("Hours it fell (optional)", "3")
+    tab.click("Save rain")
+    expect question(tab) == ["Ridge would become probably fit."]
+    expect statuses(meg) == [:unknown, :fit, :unknown]
+    tab.click("Save anyway")
+    expect statuses(meg) == [:probably_fit, :fit, :unknown]
   })
 }
