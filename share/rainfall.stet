@@ -1,4 +1,5 @@
 // What the server and the page both have to know about rains.
 
-// A correction is refused with this code if it would open a field that the manager hasn't agreed to.
+// A correction is refused with this code if it would open a field that the manager hasn't agreed
+// to.
 pub const opens_fields_code = "opens_fields"

@@ -1,6 +1,8 @@
 // What the board has to say, given the saved rows. This follows SPEC.md and NOTES.md, and calls
 // none of the code that it judges, so that one slip can't change both. It isn't built into the
 // server.
+part board_spec_proofs
+
 import time
 import tzdata
 import zone { LocalTime }
@@ -80,12 +82,12 @@ pub spec fn is_latest_rain(db: State, rain: Moment?) -> Bool {
     })
 }
 
-// At `moment`, this rain had ended and the next hadn't begun.
+// At `moment`, this rain had ended and the next hadn't begun. One with no hours fell for 12.
 pub spec fn follows(db: State, moment: Moment, rain: Moment) -> Bool {
   is_rain(db, rain)
     and rain < moment
     and (every _, other in db.rains.contents() {
-      other.ended_at <= rain or moment < other.ended_at - 1h * (other.hours else 0)
+      other.ended_at <= rain or moment < other.ended_at - 1h * (other.hours else 12)
     })
 }
 
@@ -282,4 +284,37 @@ pub proof fn old_checks_mark_nothing_fit(
   prove every report: Report { stands(after, report) == stands(before, report) }
   prove is_checked(after, field) == is_checked(before, field)
   prove is_found_fit(after, field) == is_found_fit(before, field)
+}
+
+// Checks that were made while a rain fell, by its own hours or else by 12, never teach the order or
+// undo it, however many are entered or withdrawn.
+pub proof fn checks_in_the_rain_teach_nothing(
+  before: State,
+  after: State,
+  first: FieldId,
+  second: FieldId,
+) {
+  require identical(after.fields, before.fields) and identical(after.rains, before.rains)
+  require after.zone == before.zone
+  require every id: Text {
+    after.reports.row(id) == before.reports.row(id)
+      or ((if before.reports.row(id) is some(was) { was_raining(before, was.checked_at) })
+        and (if after.reports.row(id) is some(saved) { was_raining(before, saved.checked_at) }))
+  }
+
+  claim dries_before(after, first, second) == dries_before(before, first, second)
+
+  prove compare_the_same(before, after) and compare_the_same(after, before)
+  prove every one: FieldId, other: FieldId, rain: Moment {
+    led_after(after, one, other, rain) == led_after(before, one, other, rain)
+  } by {
+    lead_stays(before, after, one, other, rain)
+    lead_stays(after, before, one, other, rain)
+  }
+}
+
+spec fn was_raining(db: State, moment: Moment) -> Bool {
+  any _, rain in db.rains.contents() {
+    0s <= rain.ended_at - moment <= (if rain.hours is some(hours) { 1h * hours } else { 12h })
+  }
 }

@@ -1,7 +1,7 @@
 import time
 import ./checks { Condition }
 import ./drying_days
-import ./state { Rain }
+import ./state { Hours, Rain }
 
 // These tests count time in hours from a midnight, and keep the farm in UTC.
 pub fn hour(count: Int) -> Moment { Moment.epoch() + 1h * count }
@@ -10,8 +10,8 @@ pub fn check(field: FieldId, condition: Condition, at: Int) -> Check {
   Check { report_id: "", field, condition, at: hour(at), day: time.date(hour(at)) }
 }
 
-pub fn order_from(all: [Check], rain_hours: [Int]) -> DryingOrder {
-  rains = rain_hours.map(at => Rain { ended_at: hour(at) })
+pub fn order_from(all: [Check], rain_hours: [Int], hours: Hours? = none) -> DryingOrder {
+  rains = rain_hours.map(at => Rain { ended_at: hour(at), hours })
   learn(drying_days.group(all, rains), rain_hours.map(hour).max())
 }
 
@@ -50,7 +50,7 @@ test "a check that's made while rain is falling teaches nothing" {
   all = led_twice() + [check(2, :fit, 224), check(1, :wet, 226)]
   hours = each(none, some(3), some(4))
   rains = [0, 168].map(at => Rain { ended_at: hour(at) }) + [Rain { ended_at: hour(230), hours }]
-  expect learn(drying_days.group(all, rains), hour(230)).dries_before(1, 2) == (hours == 4)
+  expect learn(drying_days.group(all, rains), hour(230)).dries_before(1, 2) == (hours != 3)
 }
 
 test "two fields that both dry during a day aren't a reversal, unless one is seen to lag" {
@@ -75,6 +75,7 @@ test "drying before a field doesn't mean drying before those that it does" {
 // Three fields over four days, with a rain on each, so that ties and reversals are common.
 
 pub type FewFields = Int where 1 <= it <= 3
+pub type FewHours = Int where 1 <= it <= 24
 pub type QuarterDay = Int where 0 <= it < 16
 
 const daily_rains = [0, 24, 54, 84]
@@ -98,12 +99,19 @@ fn slowly_led(all: [Check], first: FieldId, second: FieldId, from: Int, to: Int)
   })
 }
 
-test "it learns what a slow model does" (drawn: List<(FewFields, Condition, QuarterDay)>) {
+test "it learns what a slow model does" (
+  drawn: List<(FewFields, Condition, QuarterDay)>,
+  drawn_hours: FewHours,
+) {
+  // Rains of one hour hide only the checks at their very ends.
+  hours: Hours? = each(some(1), none, some(drawn_hours))
+
   // Starting from one lead makes it likely that the drawn checks decide the answer.
   all = [check(1, :fit, 6), check(2, :wet, 6)]
     + drawn.map(((field, condition, quarter)) => check(field, condition, quarter * 6))
-  order = order_from(all, daily_rains.reversed())
-  spells = [(0, 24), (24, 54), (54, 84), (84, 999)]
+  order = order_from(all, daily_rains.reversed(), hours)
+  fell = hours else 12
+  spells = [(0, 24 - fell), (24, 54 - fell), (54, 84 - fell), (84, 999)]
   for (first, second) in [(1, 2), (2, 1), (1, 3), (3, 2), (1, 1)] {
     lead_count = spells[..3].count(((from, to)) => slowly_led(all, first, second, from, to))
     is_reversed = spells.any(((from, to)) => slowly_led(all, second, first, from, to))

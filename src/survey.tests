@@ -5,6 +5,7 @@ import zone { LocalTime }
 import server/scenarios { TestClient, kill, start, wait }
 import ./checks { Condition }
 import ./crews { Destination }
+import ./drying { FewHours }
 import ./farm_clock { When, utc }
 import ./farm_fields { add_field }
 import ./main { play }
@@ -25,8 +26,6 @@ type Slot = Int where 0 <= it <= 22
 
 // Which of the model's rains or reports, counting back from the one that was entered last.
 type Nth = Int where 0 <= it <= 7
-
-type FewHours = Int where 1 <= it <= 24
 
 const four_fields = [1, 2, 3, 4]
 
@@ -70,7 +69,7 @@ fn Model.last_report(self, field: FieldId) -> ModelReport? {
 }
 
 fn Model.has_led(self, first: FieldId, second: FieldId, rain: Moment) -> Bool {
-  until = @rains.filter(it => it.at > rain).map(it => it.at - 1h * (it.hours else 0)).min()
+  until = @rains.filter(it => it.at > rain).map(it => it.at - 1h * (it.hours else 12)).min()
   spell =
     (@reports_of(first) + @reports_of(second)).filter(it => rain < it.at < (until else it.at + 1s))
   spell.any(one => {
@@ -136,7 +135,7 @@ fn Model.sure_count(self, field: FieldId, now: Moment) -> Int {
 type Action =
   | report(FewFields, Condition, Slot?)
   | withdraw(Nth)
-  | rain(Slot?, is_long: Bool)
+  | rain(Slot?, FewHours?)
   | move_rain(Nth, Slot)
   | set_hours(Nth, FewHours?)
   | delete_rain(Nth)
@@ -231,7 +230,7 @@ fn Model.act(edit self, manager: TestClient, action: Action) {
     :withdraw(nth) => if nth < @reports.size {
       manager.send(Server.reports.withdraw(@reports.remove(@reports.size - 1 - nth).id))
     }
-    :rain(slot, is_long) => @rain(manager, slot, if is_long { 12 } else { none })
+    :rain(slot, hours) => @rain(manager, slot, hours.map(it => Hours(it)))
     :move_rain(nth, slot) => if nth < @rains.size {
       position = @rains.size - 1 - nth
       @correct_rain(manager, position, moment_of(slot), copy @rains[position].hours)
@@ -311,7 +310,7 @@ test "it agrees at a rain's very moment, and as the latest rain is moved or dele
   expect_same_boards([
     :report(4, :fit, 16), :send_crew(4), :report(3, :fit, 17), :send_crew(1), :move_rain(0, 17),
     :send_crew(1), :report(2, :wet, 21), :set_zone(:tokyo), :half_a_day, :delete_rain(0),
-    :rain(none, true), :report(4, :fit, 22), :restart, :report(4, :fit, none), :withdraw(0),
+    :rain(none, 12), :report(4, :fit, 22), :restart, :report(4, :fit, none), :withdraw(0),
   ])
 }
 
