@@ -29,6 +29,7 @@ Each has the answer that the app goes by today.
 - One field is said to dry before another only after doing so after two earlier rains, and never the reverse.
 - A scout's report since the latest rain always outranks an inference.
 - A check made before the latest rain never makes a field fit or counts as a sign, however late the check or the rain is entered. It only teaches the order.
+- A check made while a rain fell, by its own hours or else by 12, never teaches or undoes the drying order.
 - A field with signs both ways is never called probably fit.
 - Correcting a rain never opens a field to crews unless the manager was shown that field's name and agreed.
 
@@ -43,7 +44,9 @@ Each has the answer that the app goes by today.
 ## Other rules that a user would notice
 - Every time is shown and entered in the farm's time zone, whose midnight ends a day.
 - A rain's time is when it stopped. A check at that very moment counts as before it.
-- If a rain's hours are given, checks made while it fell teach nothing. Nor do checks from before the first rain, though they count on the board until one is recorded.
+- A rain with no hours counts as having fallen for 12, whenever it was saved. Both rain forms say so, and its hours still show as blank.
+- A check at the very moment that a rain began was made while it fell. Such checks are in their fields' histories, but not in any rain's log.
+- Checks from before the first rain teach nothing, though they count on the board until one is recorded.
 - Recording, correcting or deleting a rain moves the checks around it, by their times.
 - A correction of any rain's time or hours asks first if it would make a field fit or probably fit that's neither at that moment. The question says what each would become, and cancelling leaves the form as it was typed. Any other correction saves at once.
 - Confirming saves nothing if by then it would open a field that the question didn't name, and it asks again. A field that was named still counts if its status or its name has changed meanwhile.

@@ -15,6 +15,7 @@ NOTES.md has the rules, and the questions that the spec left open. REVIEWS.md sa
 - The board has every field that isn't retired, and names the rain that ended last, whichever was entered last.
 - A report counts by when its check was made, and never by when it was entered. It counts for nothing if it's withdrawn or its field is retired.
 - One field is said to dry before another exactly when same-day reports show that after two different rains, neither of them the latest, and never the reverse.
+- Checks made while a rain fell, by its own hours or else by 12, make no difference to that order.
 - A field that has been checked since the latest rain shows what its last check found. Any other is probably fit or probably wet exactly when its signs all point that way. The board, the drying order, a field's page and Crews all get that status.
 - Checks from before a rain make no difference to which fields are fit, however late they're entered. They do teach the order, so they can change which are probably fit. But no field is probably fit unless one that dries after it was found fit since the latest rain.
 - A field's history has every report that hasn't been withdrawn, and offers its scout to withdraw it.
@@ -58,7 +59,7 @@ These are tested, and not proved: the time zone exists, so does each report's an
 Run them all with `stet test --scripts`.
 
 ## What it doesn't do
-It takes a scout's word for when a check was made, and knows of no rain until a manager records it. It doesn't message a crew, and needs a signal to save a report. A rain covers the whole farm. Nothing limits how many reports a scout can send.
+It takes a scout's word for when a check was made, and knows of no rain until a manager records it. It doesn't message a crew, and needs a signal to save a report. A rain covers the whole farm. One with no hours counts as 12, so a longer rain needs its hours, or a check made early in it can still undo the order. Nothing limits how many reports a scout can send.
 
 ## The code
 - src/drying.stet learns the order, src/readiness.stet gives each field its status, and src/advice.stet ranks the visits. They're plain functions, which src/survey.stet feeds from the store.

@@ -16,12 +16,12 @@ pub fn rain_before(rains: [Rain], checked_at: Moment) -> Moment? {
     invariant if latest is some(ended_at) {
       follows(rains[..done], checked_at, ended_at)
     } else {
-      every it in rains[..done] { checked_at < it.ended_at - 1h * (it.hours else 0) }
+      every it in rains[..done] { checked_at < it.began_at() }
     }
 
     if rain.ended_at < checked_at {
       latest = max(latest else rain.ended_at, rain.ended_at)
-    } else if rain.ended_at - 1h * (rain.hours else 0) <= checked_at {
+    } else if rain.began_at() <= checked_at {
       return none
     }
   }
@@ -57,7 +57,7 @@ pub spec fn follows(rains: [Rain], moment: Moment, rain: Moment) -> Bool {
   (any it in rains { it.ended_at == rain })
     and rain < moment
     and (every other in rains {
-      other.ended_at <= rain or moment < other.ended_at - 1h * (other.hours else 0)
+      other.ended_at <= rain or moment < other.ended_at - 1h * (other.hours else 12)
     })
 }
 

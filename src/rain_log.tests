@@ -9,7 +9,8 @@ test "a rain's page has each day's findings, and none from another rain" with sc
     (_, sam) = taught_farm()
     report(sam, creek, :fit, "2027-02-22T19:00")
     report(sam, creek, :wet, "2027-02-22T07:00")
-    report(sam, orchard, :wet, "2027-02-27T17:00")
+    report(sam, orchard, :wet, "2027-02-27T05:59")
+    report(sam, creek, :wet, "2027-02-27T17:00")  // while the next rain fell
     tab = sam.open_tab("/rains")
     tab.click("Feb 20 at 6:00 PM")
     expect tab.texts(css("thead tr")) == ["Field Feb 21 Feb 22 Feb 23 Feb 27"]

@@ -284,3 +284,16 @@ test "hours that are given stand, and correcting them asks if it opens a field" 
     expect statuses(meg) == [:probably_fit, :fit, :unknown]
   })
 }
+
+test "both forms say that blank hours count as 12, and they stay blank" with test_tabs {
+  play(() => {
+    tab = invited("meg", :manager).0.open_tab("/rains")
+    for button in ["Record a rain", "Correct today at 3:00 AM"] {
+      tab.click(button)
+      expect tab.is_visible("Blank counts as 12 hours.")
+      expect tab.value("Hours it fell (optional)") == ""
+      tab.click("Save rain")
+      expect tab.texts(css("tbody tr")) == ["Today at 3:00 AM Correct Delete"]
+    }
+  })
+}

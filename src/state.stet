@@ -7,6 +7,7 @@ import unicode
 import server/members
 import server/saved_state
 import server/store
+import ../share/rainfall { assumed_hours }
 import ./board_spec
 import ./checks { Condition }
 import ./farm_clock { FarmClock }
@@ -46,6 +47,8 @@ pub type Inches = Decimal(2) where 0.01 <= it <= 50.0, "Enter inches, from 0.01 
 
 // `hours` is how long it fell, if anyone knows.
 pub data Rain { ended_at: Moment, hours: Hours? = none, inches: Inches? = none }
+
+pub fn Rain.began_at(self) -> Moment { @ended_at - 1h * (@hours else assumed_hours) }
 
 pub data RainIndexes { ended_at: store.Index<Moment> }
 

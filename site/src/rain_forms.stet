@@ -6,7 +6,7 @@ import locale
 import zone { LocalTime }
 import widgets/dialog
 import widgets/toasts
-import ../../share/rainfall { opens_fields_code }
+import ../../share/rainfall { assumed_hours, opens_fields_code }
 import ../../src/farm_clock { When }
 import ../../src/rains { Opening, RainDetails, ShownRain }
 import ../../src/readiness { Status }
@@ -52,11 +52,18 @@ view NewRainDialog(latest_rain: Moment?, on.close) {
       <WhenInput question="When did it stop?"/>
       <div class="pair">
         <Input label="Inches (optional)" name="inches" inputmode="decimal"/>
-        <Input label="Hours it fell (optional)" name="hours" inputmode="numeric"/>
+        <HoursInput name="hours"/>
       </div>
       <FormButtons save="Save rain" on.cancel={on.close()}/>
     </form>
   </dialog.Dialog>
+}
+
+view HoursInput(...input) {
+  <div>
+    <label>"Hours it fell (optional)" <input inputmode="numeric" .../></label>
+    <small class="muted">"Blank counts as {assumed_hours} hours."</small>
+  </div>
 }
 
 // A slip in the date would otherwise leave wet fields marked fit, with nothing to say so.
@@ -92,7 +99,7 @@ pub view CorrectRainDialog(rain: ShownRain, on.close) {
       <TimeInput label="When it stopped" value={edit @draft.at}/>
       <div class="pair">
         <Input label="Inches (optional)" value={edit @draft.inches} inputmode="decimal"/>
-        <Input label="Hours it fell (optional)" value={edit @draft.hours} inputmode="numeric"/>
+        <HoursInput value={edit @draft.hours}/>
       </div>
       <FormButtons save="Save rain" on.cancel={on.close()}/>
     </form>
