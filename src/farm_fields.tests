@@ -83,3 +83,27 @@ test "a retired field leaves the board and marks no other, until it's brought ba
       and e.message == "Planter is at Home. End that trip first."
   })
 }
+
+// ## Names that look the same
+
+test "a name that differs from another only in its white space is refused" {
+  play(() => {
+    (meg, _) = invited("meg", :manager)
+    (_, creek_id) = (add_field(meg, "North 40"), add_field(meg, "Creek"))
+    meg.send(Server.crews.add("North 40"))
+    creek = FieldDetails { name: "Creek", acres: 80 }
+    twins: List<Name> = ["north  40", "north\t40", "north\u{a0}40"]
+    for name in twins {
+      expect add_field(meg, name) fails e
+        and e.message == "There's already a field called North 40."
+      renaming = Edit.of(creek, FieldDetails { ..creek, name })
+      expect meg.send(Server.farm_fields.update(creek_id, renaming)) fails e
+        and e.message == "There's already a field called North 40."
+      expect meg.send(Server.crews.add(name)) fails e
+        and e.message == "There's already a crew called North 40."
+    }
+
+    _ = add_field(meg, "North40")
+    meg.send(Server.crews.add("North40"))
+  })
+}
