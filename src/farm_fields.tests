@@ -107,3 +107,65 @@ test "a name that differs from another only in its white space is refused" {
     meg.send(Server.crews.add("North40"))
   })
 }
+
+// A drawn name is a few letters, each with some white space or none after it.
+table Space   | text: Str {
+  plain       | " "
+  tab         | "\t"
+  new_line    | "\n"
+  no_break    | "\u{a0}"
+  narrow      | "\u{202f}"
+  em          | "\u{2003}"
+  ideographic | "\u{3000}"
+}
+
+type Gap = List<Space> where it.size <= 3
+data Spelling { is_capital: Bool, gaps: [Gap; 4] }
+type Use = add_field | rename_first_field | add_crew
+type Uses = List<(Use, Spelling)> where it.size <= 12
+
+fn Spelling.name(self) -> Name {
+  gaps = @gaps.map(gap => gap.map(space => Text(space.text)).join(""))
+  letter = if @is_capital { "A" } else { "a" }
+  Name.of("{gaps[0]}{letter}{gaps[1]}b{gaps[2]}c{gaps[3]}") else panic("too long")
+}
+
+// All that a reader can tell of it is whether each letter touches the next.
+fn Spelling.look(self) -> (Bool, Bool) { (@gaps[1].is_empty(), @gaps[2].is_empty()) }
+
+test "a field's or a crew's name is refused just when it looks like another's" (
+  first: Spelling,
+  uses: Uses,
+) {
+  set_time_limit(2m)
+  play(() => {
+    (meg, _) = invited("meg", :manager)
+    first_id = add_field(meg, first.name())
+    var field_looks: List<(Bool, Bool)> = [first.look()], crew_looks = List<(Bool, Bool)>()
+    for (use, spelling) in uses {
+      (name, look) = (spelling.name(), spelling.look())
+      seen = meg.send(Server.farm_fields.get(first_id)).details
+      details = FieldDetails { ..seen, name }
+      (is_taken, reply) = match use {
+        :add_field => (field_looks.has(look), meg.post_call(Server.farm_fields.add(details)))
+        :rename_first_field => (
+          field_looks[1..].has(look),
+          meg.post_call(Server.farm_fields.update(first_id, Edit.of(seen, details))),
+        )
+        :add_crew => (crew_looks.has(look), meg.post_call(Server.crews.add(name)))
+      }
+
+      if is_taken {
+        expect reply.status() == 400 and reply.contains("There's already a")
+        continue
+      }
+
+      expect reply.status() == 200
+      match use {
+        :add_field => field_looks.push(look)
+        :rename_first_field => field_looks[0] = look
+        :add_crew => crew_looks.push(look)
+      }
+    }
+  })
+}
