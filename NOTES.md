@@ -34,6 +34,7 @@ Each has the answer that the app goes by today.
 - Correcting a rain never opens a field to crews unless the manager was shown that field's name and agreed.
 
 ### What's saved
+- Every farm that an earlier release saved still opens, with all of its fields, crews and reports.
 - Nobody reports in someone else's name.
 - No check or rain is dated in the future.
 - A report is never reworded or erased, unless it's in the sample farm. A mistaken one is withdrawn, and stays in the field's history.
@@ -59,7 +60,9 @@ Each has the answer that the app goes by today.
 - A visit settles a field that's unknown, or one that was too wet on an earlier day.
 - One scout at a time can be on the way to a field. That ends when the field is reported, when they cancel, or after two hours.
 - A crew stays out until a manager ends its trip. The board warns while its field isn't fit or probably fit.
-- Fields' names are unique, as are crews'. A field is retired and not deleted, and its reports count for nothing until it's brought back.
+- A field's name is refused if it matches another field's, and a crew's if it matches another crew's. Case and white space at the ends are ignored, and any run of white space counts as one space.
+- Names that already match stay as they are. Either field can be edited, but any change to its name has to leave it matching no other.
+- A field is retired and not deleted, and its reports count for nothing until it's brought back.
 - A field can't be retired while a crew is in it, and a crew can't be removed while it's out.
 - A field's page lists all its reports, since the board learns from them all. Crews lists the latest 200 trips.
 - The sample loads only into an empty farm. Clearing it erases everything but accounts and the time zone.

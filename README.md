@@ -42,7 +42,7 @@ NOTES.md has the rules, and the questions that the spec left open. REVIEWS.md sa
 - The rule about sending asks the same code as the route. That code is proved against src/board_spec.stet, which calls none of it.
 
 ## What's checked on every save
-These are tested, and not proved: the time zone exists, so does each report's and trip's field, only a manager sets someone else's name, no field's number is used twice, and no two fields share a name or two rains an end.
+These are tested, and not proved: the time zone exists, so does each report's and trip's field, only a manager sets someone else's name, no field's number is used twice, no field or crew is given a name that matches another's, and no two rains share an end.
 
 ## What's only tested
 - The whole server agrees with plain lists of reports and rains, through generated reports, withdrawals, corrected and deleted rains, retired fields, time zones and restarts (src/survey.tests).
@@ -52,6 +52,7 @@ These are tested, and not proved: the time zone exists, so does each report's an
 - Scouts can't tell anyone's email address from any reply. The compiler also checks that only the managers' screen of people lists the accounts.
 - The question before a correction names just the fields that it would open, with what each would become, and is asked again if there are more by then.
 - When a rain is accepted or refused, who is on the way to a field, and that a field isn't retired with a crew in it.
+- A farm that was saved with two matching names still opens, and each of the pair can be reported, edited and renamed.
 - The page dates "Just now" when it was said, through lost signal, slow requests and a server that's down. Allowing for a device's wrong clock is only tested as arithmetic.
 - The page's screens and links, with stale screens, races, lost replies and a restart.
 - test/large_farm.py gives the built server 150 fields, 100 rains and 20,000 reports. The board took about 25 ms. It then adds 12,000 reports of two fields on one day, and the board still has to answer within two seconds.
@@ -60,6 +61,8 @@ Run them all with `stet test --scripts`.
 
 ## What it doesn't do
 It takes a scout's word for when a check was made, and knows of no rain until a manager records it. It doesn't message a crew, and needs a signal to save a report. A rain covers the whole farm. One with no hours counts as 12, so a longer rain needs its hours, or a check made early in it can still undo the order. Nothing limits how many reports a scout can send.
+
+Names match if they differ only in case, in how an accent was typed, or in the kind and amount of their white space. Other look-alikes are left alone, such as the letter O for a zero, a letter from another alphabet or a zero-width space.
 
 ## The code
 - src/drying.stet learns the order, src/readiness.stet gives each field its status, and src/advice.stet ranks the visits. They're plain functions, which src/survey.stet feeds from the store.

@@ -1,14 +1,13 @@
 // The farm's crews, and their trips to fields.
 import calls { Seen }
 import fields
-import unicode
 import server/backend { Now, Staff, Tx, User }
 import ./account
 import ./board_spec
 import ./farm_clock { FarmClock }
 import ./farm_fields
 import ./readiness { Readiness, Status }
-import ./state { Ending, FieldId, Job, Name, Outcome, State, Trip }
+import ./state { Ending, FieldId, Job, Name, Outcome, State, Trip, name_key }
 import ./survey
 
 pub data ShownTrip {
@@ -101,8 +100,8 @@ export query recent_trips(_: User, db: State, now: Now) -> List<ShownTrip> {
 }
 
 export mutation add(_: Staff, edit db: State, edit tx: Tx, name: Name) {
-  name_key = unicode.name_key(name)
-  if db.crews.all().values().first_where(it => unicode.name_key(it) == name_key) is some(other) {
+  key = name_key(name)
+  if db.crews.all().values().first_where(it => name_key(it) == key) is some(other) {
     fail calls.invalid("There's already a crew called {other}.", field: "name")
   }
 

@@ -1,9 +1,8 @@
 // The farm's list of fields.
 import calls { Edit }
 import fields
-import unicode
 import server/backend { Staff, User }
-import ./state { Acres, Crop, Field, FieldId, Name, Note, State }
+import ./state { Acres, Crop, Field, FieldId, Name, Note, State, name_key }
 
 pub data FieldDetails { name: Name, acres: Acres, crop: Crop = :corn, note: Note = "" }
 pub data ListedField { key id: FieldId, details: FieldDetails, is_retired: Bool }
@@ -50,7 +49,9 @@ export mutation update(
 ) -> FieldDetails {
   saved = find(db, id)
   details = change.over(FieldDetails(saved))
-  check_name_is_free(db, id, details.name)
+
+  // A farm may already have two names that match, and each field can keep its own.
+  if details.name != saved.name { check_name_is_free(db, id, details.name) }
   FieldDetails { name, acres, crop, note } = details
   db.fields.put(id, Field { ..saved, name, acres, crop, note })
   details
@@ -68,8 +69,8 @@ export mutation set_retired(_: Staff, edit db: State, id: FieldId, is_retired: B
 }
 
 fn check_name_is_free(db: State, id: FieldId, name: Str) {
-  (other_id, other) = db.fields.find(it => it.name, unicode.name_key(name)) else return
-  if other_id == id { return }
+  matching = db.fields.all_with_key(it => it.name, name_key(name)).to_list()
+  (_, other) = matching.first_where(((other_id, _)) => other_id != id) else return
   kind = if other.is_retired { "retired field" } else { "field" }
   fail calls.invalid("There's already a {kind} called {other.name}.", field: "name")
 }

@@ -6,8 +6,12 @@ import ./board { home }
 import ./crews { farm_with_crews, send_planter }
 import ./rains
 
-// Starts the server and runs a scene. Put any settings that the server needs here, as in "LIMIT=5".
-pub fn play(scene: fn()) {
+// Starts the server and runs a scene.
+pub fn play(scene: fn()) { play_on(main, scene) }
+
+// The same, for a server that does something around `main`. Put any settings that it needs here, as
+// in "LIMIT=5".
+pub fn play_on(server: concurrent fn() -> u8, scene: fn()) {
   settings: [Str] = [
     "ADMIN_NAME=Pat",
     "ADMIN_EMAIL=admin@example.com",
@@ -17,7 +21,7 @@ pub fn play(scene: fn()) {
     "SITE_URL=https://app.example",
   ]
 
-  scenarios.run(main, settings: settings, scene)
+  scenarios.run(server, settings: settings, scene)
 }
 
 // A link whose address can't be built is drawn without one, and only fails when it's pressed.

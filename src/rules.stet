@@ -16,7 +16,7 @@ pub State is saved_state.Stored {
       rains,
       reports,
       errands,
-      crews: _,
+      crews,
       trips,
       zone: _,
       is_sample,
@@ -70,6 +70,25 @@ pub State is saved_state.Stored {
     })
 
     tx.guard_rule("a field's number is never used twice", first_free <= next_free and are_fresh)
+
+    // Only new names are tested, since a farm may already have a pair that match.
+    are_fields_distinct = fields.all_new_values(
+      before.fields,
+      it => it.name,
+      name => { fields.count_by(it => it.name, name_key(name)) == 1 },
+    )
+
+    tx.guard_rule("no field is given a name that matches another's", are_fields_distinct)
+
+    are_crews_distinct = crews.all_new_values(
+      before.crews,
+      name => name_key(name),
+      key => {
+        crews.all().values().count(other => name_key(other) == key) == 1
+      },
+    )
+
+    tx.guard_rule("no crew is given a name that matches another's", are_crews_distinct)
 
     // Machinery stays out of the mud. The field has to be open after the change too, since that
     // might also record a rain.

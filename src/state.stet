@@ -21,6 +21,10 @@ pub type UserName = Text
 pub type Name = Text
   where not it.is_blank() and it.char_count() <= 40, "Enter a name of up to 40 characters."
 
+// Two fields' names match if they have the same key, as do two crews'. Any run of white space
+// counts as one space, since that's how a page shows it.
+pub fn name_key(name: Str) -> Text { unicode.words(unicode.name_key(name)).join(" ") }
+
 pub type Note = Text where it.char_count() <= 300, "Keep the note to 300 characters."
 
 // ## Fields
@@ -35,9 +39,8 @@ pub data Field { name: Name, acres: Acres, crop: Crop, note: Note, is_retired: B
 pub data FieldIndexes { name: store.Index<Text> }
 
 pub FieldIndexes is store.Indexes<FieldId, Field> {
-  fn add_keys(edit self, _id: FieldId, field: Field) {
-    @name.add_unique(unicode.name_key(field.name))
-  }
+  // This isn't unique, or a farm that was saved with two matching names wouldn't open.
+  fn add_keys(edit self, _id: FieldId, field: Field) { @name.add(name_key(field.name)) }
 }
 
 // ## Rains

@@ -188,3 +188,22 @@ test "nobody offers to go in someone else's name" {
   expect is_allowed("sam", :scout, farm => farm.errands.put(1, errand))
   expect not is_allowed("meg", :admin, farm => farm.errands.put(1, errand))
 }
+
+test "no field or crew is given a name that matches another's" {
+  gap = each(" ", "  ", "\t", "\u{a0}")
+  twin = Name.of("NORTH{gap}40") else panic("too long")
+  names: List<Name> = ["North 40", "North40"]
+  for first in names {
+    are_fields_allowed = is_allowed("meg", :manager, farm => {
+      farm.fields.put(1, Field { ..sandhill, name: first })
+      farm.fields.put(each(2, 4), Field { ..sandhill, name: twin })
+    })
+
+    are_crews_allowed = is_allowed("meg", :manager, farm => {
+      farm.crews.put("planter", first)
+      farm.crews.put("baler", twin)
+    })
+
+    expect are_fields_allowed == (first == "North40") and are_crews_allowed == (first == "North40")
+  }
+}
