@@ -53,7 +53,7 @@ These are tested, and not proved: the time zone exists, so does each report's an
 - The question before a correction names just the fields that it would open, with what each would become, and is asked again if there are more by then.
 - When a rain is accepted or refused, who is on the way to a field, and that a field isn't retired with a crew in it.
 - A farm that was saved with two matching names still opens, and each of the pair can be reported, edited and renamed.
-- The page dates "Just now" when it was said, through lost signal, slow requests and a server that's down. Allowing for a device's wrong clock is only tested as arithmetic.
+- The page dates "Just now" when it was said, by the server's clock, through lost signal, slow requests, a server that's down and a device whose clock is fast or slow. A page that has never heard the server's time goes by the device's.
 - The page's screens and links, with stale screens, races, lost replies and a restart.
 - test/large_farm.py gives the built server 150 fields, 100 rains and 20,000 reports. The board took about 25 ms. It then adds 12,000 reports of two fields on one day, and the board still has to answer within two seconds.
 

@@ -1,9 +1,10 @@
 import test_tabs { BrowserTab, css }
-import server/scenarios { kill, start, wait }
+import server/scenarios { kill, move_clock, start, wait }
+import ./board { lanes }
 import ./farm_fields { add_field }
-import ./main { play }
+import ./main { play, play_on }
 import ./people { invited }
-import ./rains
+import ./rains { record_rain }
 import ./reports
 
 pub fn utc(text: Str) -> Moment { time.parse("{text}:00Z") else panic("not a time") }
@@ -96,5 +97,69 @@ test "however a form is held up, \"Just now\" is when it was said, or the form a
     } else {
       expect times == ["today at 3:01 AM"]
     }
+  })
+}
+
+// ## "Just now", on a device whose clock is wrong
+
+shared type ShiftedClock { shift: Duration }
+
+ShiftedClock is Clock {
+  fn now(self) -> Moment { Clock.now() + @shift }
+  fn monotonic(self) -> MonotonicTime { Clock.monotonic() }
+  fn monotonic_micros(self) -> Int { Clock.monotonic_micros() }
+}
+
+// Plays a scene from 2:55 PM by the server, with every device's clock this far ahead of that. A tab
+// always has the scene's own clock, so it's the server that's given another.
+fn play_with_devices_ahead(error: Duration, scene: fn()) {
+  play_on(
+    () => {
+      with Clock = ShiftedClock { shift: -error } { main.main() }
+    },
+    () => {
+      move_clock(utc("2026-05-20T19:55") + error - Clock.now())
+      scene()
+    },
+  )
+}
+
+test "a check from a phone that's ten minutes fast stays before the rain that followed it"
+    with scenarios, test_tabs {
+  set_time_limit(2m)
+  play_with_devices_ahead(10m, () => {
+    ((meg, _), (sam, _)) = (invited("meg", :manager), invited("sam"))
+    home = add_field(meg, "Home")
+    phone = sam.open_tab("/")
+    wait(5m)
+    phone.set_network(:offline)
+    phone.click("Report Home")
+    phone.click("Fit for machinery")
+    wait(8m)
+    phone.set_network(:ok)
+    phone.click("Save report")
+    record_rain(meg, "2026-05-20T15:05")
+    expect meg.send(Server.reports.history(home)).map(it => it.when) == ["today at 3:00 PM"]
+    expect lanes(meg.open_tab("/")) == ["", "", "Home", "", ""]
+  })
+}
+
+test "both forms date \"Just now\" by the server's clock, whatever the device's says"
+    with scenarios, test_tabs {
+  set_time_limit(5m)
+  (form, error) = (each(Form.check, Form.rain), each(3m, -3m, 30h, -30h))
+  play_with_devices_ahead(error, () => {
+    (meg, _) = invited("meg", :manager)
+    field_id = add_field(meg, "Sandhill")
+    tab = meg.open_tab("/")
+    tab.click(if form is :check { "Report Sandhill" } else { "Record a rain" })
+    wait(1m)
+    if form is :check { tab.click("Fit for machinery") }
+
+    // Saving at once would hide a fast clock, since the server takes a time in the future for now.
+    save_late(tab, if form is :check { "Save report" } else { "Save rain" }, :no_signal, 2m)
+    times = meg.send(Server.reports.history(field_id)).map(it => it.when)
+      + meg.send(Server.rains.list()).map(it => it.when)
+    expect times == ["today at 2:56 PM"]
   })
 }

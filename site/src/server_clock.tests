@@ -1,4 +1,4 @@
-// A scene's browser and server share one clock, so this tests the arithmetic by itself.
+// src/farm_clock.tests has scenes with a wrong clock, and this tests the arithmetic by itself.
 test "a wrong clock is set to within the call's length, and a right one is left alone" (
   true_lead_ms: i32,
   there_ms: u16,
