@@ -55,7 +55,7 @@ These are tested, and not proved: the time zone exists, so does each report's an
 - A farm that was saved with two matching names still opens, and each of the pair can be reported, edited and renamed.
 - The page dates "Just now" when it was said, by the server's clock, through lost signal, slow requests, a server that's down and a device whose clock is fast or slow. A page that has never heard the server's time goes by the device's.
 - The page's screens and links, with stale screens, races, lost replies and a restart.
-- test/large_farm.py gives the built server 150 fields, 100 rains and 20,000 reports. The board took about 25 ms. It then adds 12,000 reports of two fields on one day, and the board still has to answer within two seconds.
+- test/large_farm.py gives the built server 150 fields, 100 rains and 20,000 reports. The board took about 25 ms. It then adds 12,000 reports of two fields on one day, and the board still has to answer within two seconds. Last, it corrects two rains, and checks which fields that opens.
 
 Run them all with `stet test --scripts`.
 

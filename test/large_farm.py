@@ -109,6 +109,27 @@ def check_flooded_board():
     assert seconds < 2, "an open board is worked out again every two seconds"
 
 
+def check_mistyped_rain():
+    """Moving the latest rain back ten years makes the checks from before it count again."""
+
+    def open_fields():
+        cards = call("board/today")["cards"]
+        return {card["id"]: card["status"] for card in cards if card["is_workable"]}
+
+    call("rains/record", known_rain="2030-01-01T00:00:00Z", at={"just_now": call("farm_zone/time")})
+    assert open_fields() == {}
+    for rain in call("rains/list")[:2]:
+        typed = {"at": f"{int(rain['details']['at'][:4]) - 10}-01-01T18:00"}
+        correction = {"id": rain["id"], "change": {"was": rain["details"], "now": typed}}
+        before, began = open_fields(), time.monotonic()
+        opened = {it["field_id"]: it["status"] for it in call("rains/opened_by", **correction)}
+        call("rains/correct", agreed=list(opened), **correction)
+        seconds = time.monotonic() - began
+        assert opened and opened == {id: it for id, it in open_fields().items() if id not in before}
+        print(f"Asking about {len(opened)} fields and saving took {seconds * 1000:.0f} ms.")
+        assert seconds < 4, "that works out four boards"
+
+
 settings = {"ADMIN_EMAIL": "admin@example.com", "ADMIN_PASSWORD": "a-password"}
 with open("server.log", "w") as log:
     server = subprocess.Popen([os.environ["PROGRAM"]], env=os.environ | settings, stderr=log)
@@ -118,6 +139,7 @@ try:
         call("farm_fields/add", details={"name": f"Field {number}", "acres": 80})
     check_board(enter_history())
     check_flooded_board()
+    check_mistyped_rain()
 finally:
     server.terminate()
     server.wait()
