@@ -1,20 +1,10 @@
 # Notes
 
 ## Open questions about the spec
-Each has the answer that the app goes by today.
+Each has the answer that the app goes by today. Questions 1 to 12 have been decided, and are at the end.
 
-1. **Does "twice" mean two days or two rains?** Two rains. One slow week isn't a pattern.
-2. **Does the latest rain teach anything?** It can't be one of the two, since the spec says "earlier rains". But a reversal counts at once, since it also says "never".
-3. **If A dries before B, and B before C, does A dry before C?** Only once A has itself done so twice.
-4. **Do only today's checks mark other fields?** A wet check does so only on its own day, since the ground keeps drying. A fit one does so until the next rain.
-5. **Does an old wet report outrank a fresh inference?** Yes, since the spec says "always". The board shows its age, and asks for another look.
-6. **Is it a reversal if B is fit on Monday and A is wet on Tuesday?** No. Only same-day reports are compared.
-7. **What does a visit settle, before anyone knows what it will find?** The fields that it settles either way. Ties go to the visit that could settle more, and then to the larger field.
-8. **May a manager send a crew to a field that isn't fit or probably fit?** No. One who knows better reports the field first.
-9. **Can a check from before the latest rain, entered late, still teach the order?** Yes, since earlier rains are what the board learns from. So it can change which fields are probably fit, but only where a check since the rain found a slower field fit. It never makes a field fit.
-10. **Should a field with mixed signs become probably fit with no new check?** It does once its wet sign goes: at midnight, or when the wet field is retired.
-11. **Should correcting a rain warn if that makes fields fit again?** Yes. It names them, and asks first.
-12. **Within one minute, which comes first?** A typed time means the start of its minute, and "Just now" keeps its seconds. So a "Just now" fit check outranks a wet check or a rain that's typed with the same minute.
+13. **Should other changes that open fields name them first?** Only correcting a rain does. Deleting one warns without naming any. Recording an earlier rain can make a field probably fit, by setting a reversal aside, and doesn't ask.
+14. **Should a correction ask about a field that it would only open later?** It doesn't. If it leaves a field with mixed signs, that field becomes probably fit at midnight (10), unnamed.
 
 ## Rules that must always hold
 
@@ -66,3 +56,17 @@ Each has the answer that the app goes by today.
 - A field can't be retired while a crew is in it, and a crew can't be removed while it's out.
 - A field's page lists all its reports, since the board learns from them all. Crews lists the latest 200 trips.
 - The sample loads only into an empty farm. Clearing it erases everything but accounts and the time zone.
+
+### Questions that the owner has decided
+1. **Does "twice" mean two days or two rains?** Two rains. One slow week isn't a pattern.
+2. **Does the latest rain teach anything?** It can't be one of the two, since the spec says "earlier rains". But a reversal counts at once, since it also says "never".
+3. **If A dries before B, and B before C, does A dry before C?** Only once A has itself done so twice.
+4. **Do only today's checks mark other fields?** A wet check does so only on its own day, since the ground keeps drying. A fit one does so until the next rain.
+5. **Does an old wet report outrank a fresh inference?** Yes, since the spec says "always". The board shows its age, and asks for another look.
+6. **Is it a reversal if B is fit on Monday and A is wet on Tuesday?** No. Only same-day reports are compared.
+7. **What does a visit settle, before anyone knows what it will find?** The fields that it settles either way. Ties go to the visit that could settle more, and then to the larger field.
+8. **May a manager send a crew to a field that isn't fit or probably fit?** No. One who knows better reports the field first.
+9. **Can a check from before the latest rain, entered late, still teach the order?** Yes, since earlier rains are what the board learns from. So it can change which fields are probably fit, but only where a check since the rain found a slower field fit. It never makes a field fit.
+10. **Should a field with mixed signs become probably fit with no new check?** It does once its wet sign goes: at midnight, or when the wet field is retired.
+11. **Should correcting a rain warn if that makes fields fit again?** Yes. It names them, and asks first.
+12. **Within one minute, which comes first?** A typed time means the start of its minute, and "Just now" keeps its seconds. So a "Just now" fit check outranks a wet check or a rain that's typed with the same minute.

@@ -6,7 +6,7 @@ A farm's field readiness board. After a rain, scouts report fields as too wet or
 
 Open http://127.0.0.1:8081 and sign in. **Try a sample farm** shows the board with four rains behind it. For your own farm, set the time zone in the account menu (it starts as Chicago's), add your fields and crews, and invite people. Nobody can join uninvited, and `stet run` prints the mail that it would send. It needs Node 22.15 or later.
 
-NOTES.md has the rules, and the questions that the spec left open. REVIEWS.md says what a review tried and found.
+NOTES.md has the rules, and the questions that the spec left open, most of which the owner has decided. REVIEWS.md says what a review tried and found.
 
 ## What's proved
 `stet prove` shows all of this for any saved fields, rains and reports. src/board_spec.stet has the exact terms.

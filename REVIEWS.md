@@ -11,7 +11,7 @@ I read the spec, the claims and the code, and then tried the built server and th
 5. **A mistaken report couldn't be withdrawn once its field had 100 later ones,** though it still taught the order.
 
 ### For the owner to decide
-I saw each of these, and left it as it is. The numbers are NOTES.md's questions.
+I saw each of these, and left it as it is. The numbers are NOTES.md's questions. The owner has since decided them all, and NOTES.md has today's rules.
 - **Old checks that are entered late can make a field probably fit (9).** With Home fit today, two late reports of Orchard from earlier rains moved Orchard from unknown to probably fit, so a crew could be sent. If the spec's "can't mark a field fit" covers that, late reports would have to wait for the next rain before they teach.
 - **Mixed signs can turn into probably fit with no new check (10).** Ridge was wet and Creek fit, so Home was unknown. At midnight, or on retiring Ridge, Home became probably fit. It could stay unknown until someone looks.
 - **A slip in correcting a rain gives no warning (11).** Moving the latest rain to the wrong year made four fields fit, from checks that came before it. The form could ask first.
