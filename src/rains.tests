@@ -144,7 +144,8 @@ test "a correction that would open fields names them, and waits to be confirmed"
     expect statuses(sam) == [:unknown, :unknown, :unknown]
     expect question(tab) == ["Slough would become fit. Ridge would become probably fit."]
 
-    tab.click(css("[role=alertdialog] button", text: "Cancel"))
+    cancel = css("[role=alertdialog] button", text: "Cancel")
+    if each(true, false) { tab.click(cancel) } else { tab.press("escape") }
     expect question(tab) == [] and tab.value("When it stopped") == "2025-05-26T18:00"
     expect meg.send(Server.rains.list()) == rains_before
     expect statuses(sam) == [:unknown, :unknown, :unknown]
