@@ -1,10 +1,10 @@
 # Notes
 
 ## Open questions about the spec
-Each has the answer that the app goes by today. Questions 1 to 12 have been decided, and are at the end.
+Each has the answer that the app goes by today. Questions 1 to 14 have been decided, and are at the end.
 
-13. **Should other changes that open fields name them first?** Only correcting a rain does. Deleting one warns without naming any. Recording an earlier rain can make a field probably fit, by setting a reversal aside, and doesn't ask.
-14. **Should a correction ask about a field that it would only open later?** It doesn't. If it leaves a field with mixed signs, that field becomes probably fit at midnight (10), unnamed.
+15. **Does correcting a rain to "Whole farm" reach a retired field that it had missed?** Yes, since that's the safer reading. Only a correction under "Some fields" leaves the fields that it didn't show as they were.
+16. **Can a rain be corrected once every field that it fell on is retired?** Its time, hours and inches can, though nothing is ticked. Any change to its ticks has to leave a farmed field ticked.
 
 ## Rules that must always hold
 
@@ -17,14 +17,17 @@ Each has the answer that the app goes by today. Questions 1 to 12 have been deci
 
 ### The board
 - One field is said to dry before another only after doing so after two earlier rains, and never the reverse.
-- A scout's report since the latest rain always outranks an inference.
-- A check made before the latest rain never makes a field fit or counts as a sign, however late the check or the rain is entered. It only teaches the order.
-- A check made while a rain fell, by its own hours or else by 12, never teaches or undoes the drying order.
+- A scout's report since its field's latest rain always outranks an inference.
+- A check made before its field's latest rain never makes a field fit or counts as a sign, however late the check or the rain is entered. It only teaches the order.
+- No field is fit or probably fit on the strength of a check made before that field's latest rain, or made in a field which that rain missed.
+- Checks that follow different rains never teach or undo the drying order.
+- A check made while a rain fell on its field, by its own hours or else by 12, never teaches or undoes the drying order.
 - A field with signs both ways is never called probably fit.
-- Correcting a rain never opens a field to crews unless the manager was shown that field's name and agreed.
+- Recording, correcting or deleting a rain never opens a field to crews unless the manager was shown that field's name and agreed.
 
 ### What's saved
-- Every farm that an earlier release saved still opens, with all of its fields, crews and reports.
+- Every farm that an earlier release saved still opens, with all of its fields, crews and reports. Its rains fell everywhere, unless they say otherwise.
+- A rain misses only the fields that a manager was shown and left unticked. It fell on all others, including those retired then or added later.
 - Nobody reports in someone else's name.
 - No check or rain is dated in the future.
 - A report is never reworded or erased, unless it's in the sample farm. A mistaken one is withdrawn, and stays in the field's history.
@@ -37,16 +40,24 @@ Each has the answer that the app goes by today. Questions 1 to 12 have been deci
 - A rain's time is when it stopped. A check at that very moment counts as before it.
 - A rain with no hours counts as having fallen for 12, whenever it was saved. Both rain forms say so, and its hours still show as blank.
 - A check at the very moment that a rain began was made while it fell. Such checks are in their fields' histories, but not in any rain's log.
-- Checks from before the first rain teach nothing, though they count on the board until one is recorded.
+- A field's latest rain is the last to end of those that fell on it. That decides which of its checks count, and how its history is split.
+- Checks from before a field's first rain teach nothing, though they count on the board until one falls on it.
+- A sign, fit or wet, passes between two fields only if the faster field's latest rain also fell on the slower.
+- For a pair of fields, a rain is an earlier one once a later rain has fallen on either.
+- A field may have an area, and areas' names match as fields' names do. The rain forms spell an area as its oldest farmed field does. Changing a field's area changes no rain.
+- "Some fields" starts with nothing ticked, and saving it so is refused. A field that's added while it's open comes in ticked. Searching the list changes no tick.
+- "It fell on 12 of 60 fields" counts the fields that are farmed today. A rain's page names all that it missed, even retired ones, and its log has only checks that follow it on their own field.
+- A field that the farm's latest rain missed says so on its card and its page, with when its own latest stopped.
+- Recording a rain that isn't the farm's latest gives a warning, which says whether any field has started over.
 - Recording, correcting or deleting a rain moves the checks around it, by their times.
-- A correction of any rain's time or hours asks first if it would make a field fit or probably fit that's neither at that moment. The question says what each would become, and cancelling leaves the form as it was typed. Any other correction saves at once.
+- Recording, correcting or deleting any rain asks first if it would make a field fit or probably fit that's neither at that moment. The question says what each would become, and cancelling leaves the form as it was typed. Deleting always asks, and anything else saves at once.
 - Confirming saves nothing if by then it would open a field that the question didn't name, and it asks again. A field that was named still counts if its status or its name has changed meanwhile.
 - A field's last check stands, whichever was entered last. Of two at the same moment, the wet one does.
 - If a field is reported both ways in a day, it leads others only if it ended the day fit. It then lags only behind those that were fit while it was still wet.
 - In the hour that the clocks change, a check is read as the earlier time and a rain as the later.
 - "Just now" is when the scout chose an answer, or when the manager first pressed Save, however late that reaches the server. It goes by the server's clock.
-- "Just now" is refused for a check if its form has been open over 15 minutes, or a later rain has been recorded meanwhile. It's refused for a rain 15 minutes after the first try at saving it. The form then asks for the time.
-- A manager's new rain is refused if someone recorded a later one than they knew of while their form was open.
+- "Just now" is refused for a check if its form has been open over 15 minutes, or its field's latest rain is later than when the form was opened. It's refused for a rain 15 minutes after the first try at saving it, even if that time was spent at the question. The form then asks for the time.
+- A manager's new rain is refused if someone recorded a later one than they knew of while their form was open, wherever either fell.
 - A visit settles a field that's unknown, or one that was too wet on an earlier day.
 - One scout at a time can be on the way to a field. That ends when the field is reported, when they cancel, or after two hours.
 - A crew stays out until a manager ends its trip. The board warns while its field isn't fit or probably fit.
@@ -70,3 +81,5 @@ Each has the answer that the app goes by today. Questions 1 to 12 have been deci
 10. **Should a field with mixed signs become probably fit with no new check?** It does once its wet sign goes: at midnight, or when the wet field is retired.
 11. **Should correcting a rain warn if that makes fields fit again?** Yes. It names them, and asks first.
 12. **Within one minute, which comes first?** A typed time means the start of its minute, and "Just now" keeps its seconds. So a "Just now" fit check outranks a wet check or a rain that's typed with the same minute.
+13. **Should other changes that open fields name them first?** Yes. Recording and deleting a rain ask as correcting one does.
+14. **Should the question name a field that the change would only open later?** No. If it leaves a field with mixed signs, that field becomes probably fit at midnight (10), unnamed.
