@@ -4,13 +4,26 @@ import fields
 import server/backend { Staff, User }
 import ./state { Acres, Crop, Field, FieldId, Name, Note, State, name_key }
 
-pub data FieldDetails { name: Name, acres: Acres, crop: Crop = :corn, note: Note = "" }
+pub data FieldDetails {
+  name: Name,
+  acres: Acres,
+  crop: Crop = :corn,
+  note: Note = "",
+  area: Name? = none,
+}
+
 pub data ListedField { key id: FieldId, details: FieldDetails, is_retired: Bool }
 
 pub ListedField is fields.Fields
 
 pub fn FieldDetails.new(field: Field) -> FieldDetails {
-  FieldDetails { name: field.name, acres: field.acres, crop: field.crop, note: field.note }
+  FieldDetails {
+    name: field.name,
+    acres: field.acres,
+    crop: field.crop,
+    note: field.note,
+    area: field.area,
+  }
 }
 
 pub fn ListedField.new(id: FieldId, field: Field) -> ListedField {
@@ -36,8 +49,8 @@ export query list(_: User, db: State) -> List<ListedField> {
 export mutation add(_: Staff, edit db: State, details: FieldDetails) -> FieldId {
   id = db.next_field_id()
   check_name_is_free(db, id, details.name)
-  FieldDetails { name, acres, crop, note } = details
-  db.fields.insert(id, Field { name, acres, crop, note })
+  FieldDetails { name, acres, crop, note, area } = details
+  db.fields.insert(id, Field { name, acres, crop, note, area })
   id
 }
 
@@ -52,8 +65,8 @@ export mutation update(
 
   // A farm may already have two names that match, and each field can keep its own.
   if details.name != saved.name { check_name_is_free(db, id, details.name) }
-  FieldDetails { name, acres, crop, note } = details
-  db.fields.put(id, Field { ..saved, name, acres, crop, note })
+  FieldDetails { name, acres, crop, note, area } = details
+  db.fields.put(id, Field { ..saved, name, acres, crop, note, area })
   details
 }
 

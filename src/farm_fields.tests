@@ -41,6 +41,30 @@ test "a manager adds fields, is told of mistakes, and edits one" with test_tabs 
   })
 }
 
+test "a field may have an area, which can be changed or taken away" with test_tabs {
+  play(() => {
+    (meg, _) = invited("meg", :manager)
+    tab = meg.open_tab("/fields")
+    tab.click("Add fields")
+    tab.type("Name", "Creek")
+    tab.type("Acres", "45")
+    tab.type("Area (optional)", "Hills")
+    tab.click("Add field")
+    tab.click("Done")
+    expect tab.texts(css("tbody tr")) == ["Creek Hills Corn 45 Edit"]
+
+    tab.click("Creek")
+    for (typed, shown) in [("River", "45 ac · Corn · River"), (" ", "45 ac · Corn")] {
+      tab.click("Edit")
+      tab.type("Area (optional)", typed)
+      tab.click("Save")
+      expect tab.texts(css("hgroup p")) == [shown]
+    }
+
+    expect meg.send(Server.farm_fields.get(1)).details.area is none
+  })
+}
+
 test "an edit can't take another field's name, or undo a change that it hasn't seen" {
   play(() => {
     (meg, _) = invited("meg", :manager)

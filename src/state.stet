@@ -21,8 +21,8 @@ pub type UserName = Text
 pub type Name = Text
   where not it.is_blank() and it.char_count() <= 40, "Enter a name of up to 40 characters."
 
-// Two fields' names match if they have the same key, as do two crews'. Any run of white space
-// counts as one space, since that's how a page shows it.
+// Two fields' names match if they have the same key, as do two crews' or two areas'. Any run of
+// white space counts as one space, since that's how a page shows it.
 pub fn name_key(name: Str) -> Text { unicode.words(unicode.name_key(name)).join(" ") }
 
 pub type Note = Text where it.char_count() <= 300, "Keep the note to 300 characters."
@@ -34,7 +34,15 @@ pub type FieldId = Int
 pub type Acres = Int where 1 <= it <= 100_000, "Enter whole acres, from 1 to 100,000."
 pub type Crop = corn | soybeans | other
 
-pub data Field { name: Name, acres: Acres, crop: Crop, note: Note, is_retired: Bool = false }
+// An area is only a quick way to tick several fields. Nothing on the board goes by it.
+pub data Field {
+  name: Name,
+  acres: Acres,
+  crop: Crop,
+  note: Note,
+  is_retired: Bool = false,
+  area: Name? = none,
+}
 
 pub data FieldIndexes { name: store.Index<Text> }
 

@@ -30,6 +30,7 @@ view FieldScreen(id: Int) at "/fields/{id}" in Shell {
       <h1>{@details.name}</h1>
       <p>
         {words.size_and_crop(@details)}
+        if @details.area is some(area) { " · {area}" }
         if not @details.note.is_blank() { " · {@details.note}" }
       </p>
     </hgroup>

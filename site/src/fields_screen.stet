@@ -13,6 +13,7 @@ view FieldsScreen() at "/fields" in Shell {
   live farmed = @fields.filter(field => not field.is_retired)
   live columns = [
     data_table.column("details.name", "Field"),
+    data_table.column("details.area", "Area"),
     data_table.column("details.crop", "Crop", filter: true),
     data_table.column("details.acres", "Acres"),
     data_table.column("details.note", "Notes", sortable: false, cell_class: "wrap"),
