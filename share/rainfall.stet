@@ -3,6 +3,6 @@
 // How long a rain counts as having fallen if its hours are left blank.
 pub const assumed_hours = 12
 
-// A correction is refused with this code if it would open a field that the manager hasn't agreed
-// to.
+// A change to the rains is refused with this code if it would open a field that the manager hasn't
+// agreed to.
 pub const opens_fields_code = "opens_fields"

@@ -137,6 +137,8 @@ fn set_up_users(name: Str) -> Customer {
   admin.send(Server.people.set_disabled(leaver_id, true))
   stopped = local("2027-02-{if name == access_test.names[0] { 10 } else { 20 }}T18:00")
   _ = admin.send(Server.rains.record(Clock.now(), :earlier(stopped), none, none))
+  rain = copy admin.send(Server.rains.list())[0]
+  _ = admin.send(Server.rains.opened_by(rain.id, Edit.of(rain.details, rain.details)))
   Customer {
     people: [user],
     staff: [copy admin, copy clerk],  // They may see every user's data.

@@ -229,6 +229,12 @@ pub spec fn opens(before: State, after: State, now: Moment, field: FieldId) -> B
   may_send_crew(after, now, field) and not may_send_crew(before, now, field)
 }
 
+pub spec fn opens_only(before: State, after: State, now: Moment, agreed: [FieldId]) -> Bool {
+  every field: FieldId {
+    if opens(before, after, now, field) { agreed.has(field) }
+  }
+}
+
 // ## Harms
 // These are said of the rows again, in case the definition of a status has a slip.
 

@@ -1,5 +1,6 @@
 // The rains, which managers record. A report belongs to a rain only by its time, so recording,
-// correcting or deleting one moves the reports around it too.
+// correcting or deleting one moves the reports around it too. Any of those can open fields to
+// crews, so each takes `agreed`, the fields that the manager was told it would open.
 import calls { Edit, Seen }
 import fields
 import zone { LocalTime }
@@ -16,7 +17,7 @@ pub data ShownRain { key id: Text, ended_at: Moment, when: Text, details: RainDe
 
 pub ShownRain is fields.Fields
 
-// A field that a correction would open to crews, and the status that it would have.
+// A field that a change to the rains would open to crews, and the status that it would have.
 pub data Opening { field_id: FieldId, name: Text, status: Status }
 
 pub fn ShownRain.new(id: Str, rain: Rain, clock: FarmClock) -> ShownRain {
@@ -60,7 +61,9 @@ export mutation record(
   at: When,
   hours: Hours?,
   inches: Inches?,
+  agreed: List<FieldId> = [],
 ) -> Bool {
+  claim if succeeds { board_spec.opens_only(old db, db, old tx.now, agreed) }
   claim if succeeds {
     any id, saved in db.rains.contents() {
       (old db).rains.row(id) is none
@@ -70,22 +73,49 @@ export mutation record(
     }
   }
 
-  clock = db.clock(tx.now)
-  if db.rain_later_than(known_rain) is some(recorded) {
-    when = clock.describe(recorded)
+  (before, rain) = (copy db, recorded(db, tx.now, known_rain, at, hours, inches))
+  db.rains.insert(tx.new_id(), rain)
+  check_is_agreed(before, db, tx.now, agreed)
+  db.latest_rain() == rain.ended_at
+}
+
+// Gives what to tell the manager before they agree to a new rain.
+export query opened_by_recording(
+  _: Staff,
+  db: State,
+  now: Now,
+  known_rain: Moment?,
+  at: When,
+  hours: Hours?,
+) -> List<Opening> {
+  var after = copy db
+
+  // allow(lost-edit): this only tries the rain out.
+  after.rains.insert("new", recorded(db, now, known_rain, at, hours, none))
+  openings(db, after, now)
+}
+
+fn recorded(
+  db: State,
+  now: Moment,
+  known_rain: Moment?,
+  at: When,
+  hours: Hours?,
+  inches: Inches?,
+) -> Rain {
+  clock = db.clock(now)
+  if db.rain_later_than(known_rain) is some(later) {
+    when = clock.describe(later)
     fail calls.invalid(
       "Someone has just recorded a rain that stopped {when}. If yours is another, cancel and start again."
     )
   }
 
   ended_at = clock.past_moment(at, :take_later)
-  id = tx.new_id()
-  check_time_is_free(db, id, ended_at)
-  db.rains.insert(id, Rain { ended_at, hours, inches })
-  db.latest_rain() == ended_at
+  check_time_is_free(db, none, ended_at)
+  Rain { ended_at, hours, inches }
 }
 
-// `agreed` has the fields that the manager was told this would open to crews.
 export mutation correct(
   _: Staff,
   edit db: State,
@@ -94,12 +124,7 @@ export mutation correct(
   change: Edit<RainDetails>,
   agreed: List<FieldId> = [],
 ) -> RainDetails {
-  claim if succeeds {
-    every field: FieldId {
-      if board_spec.opens(old db, db, old tx.now, field) { agreed.has(field) }
-    }
-  }
-
+  claim if succeeds { board_spec.opens_only(old db, db, old tx.now, agreed) }
   claim if succeeds {
     (old db).rains.row(id) is some(was)
       and db.rains.row(id) is some(rain)
@@ -114,11 +139,7 @@ export mutation correct(
 
   (before, rain) = (copy db, corrected(db, tx.now, id, change))
   db.rains.put(id, rain)
-  if openings(before, db, tx.now).any(it => not agreed.has(it.field_id)) {
-    fail calls.invalid("Nothing was saved, since that correction would open fields to crews.")
-      .with_code(opens_fields_code)
-  }
-
+  check_is_agreed(before, db, tx.now, agreed)
   details_of(rain, db.clock(tx.now))
 }
 
@@ -153,6 +174,41 @@ fn corrected(db: State, now: Moment, id: Str, change: Edit<RainDetails>) -> Rain
   Rain { ended_at, hours: details.hours, inches: details.inches }
 }
 
+export mutation delete(
+  _: Staff,
+  edit db: State,
+  edit tx: Tx,
+  id: Text,
+  seen: Seen<RainDetails>,
+  agreed: List<FieldId> = [],
+) {
+  claim if succeeds { board_spec.opens_only(old db, db, old tx.now, agreed) }
+
+  saved = db.rains.get(id) else return
+  seen.check_unchanged(details_of(saved, db.clock(tx.now)))
+  before = copy db
+  db.rains.remove(id)
+  check_is_agreed(before, db, tx.now, agreed)
+}
+
+// Gives what to tell the manager before they agree to delete a rain.
+export query opened_by_deleting(_: Staff, db: State, now: Now, id: Text) -> List<Opening> {
+  var after = copy db
+
+  // allow(lost-edit): this only tries the deletion out.
+  after.rains.remove(id)
+  openings(db, after, now)
+}
+
+fn check_is_agreed(before: State, after: State, now: Moment, agreed: [FieldId]) {
+  claim succeeds == board_spec.opens_only(before, after, now, agreed)
+
+  if openings(before, after, now).any(it => not agreed.has(it.field_id)) {
+    fail calls.invalid("Nothing was saved, since that would open fields to crews.")
+      .with_code(opens_fields_code)
+  }
+}
+
 fn openings(before: State, after: State, now: Moment) -> List<Opening> {
   claim every field: FieldId {
     board_spec.opens(before, after, now, field) == (any it in result { it.field_id == field })
@@ -178,13 +234,7 @@ fn openings(before: State, after: State, now: Moment) -> List<Opening> {
     .map(id => Opening { field_id: id, name: after.field_name(id), status: would_be.status(id) })
 }
 
-export mutation delete(_: Staff, edit db: State, edit tx: Tx, id: Text, seen: Seen<RainDetails>) {
-  saved = db.rains.get(id) else return
-  seen.check_unchanged(details_of(saved, db.clock(tx.now)))
-  db.rains.remove(id)
-}
-
-fn check_time_is_free(db: State, id: Str, ended_at: Moment) {
+fn check_time_is_free(db: State, id: Str?, ended_at: Moment) {
   if db.rains.find(it => it.ended_at, ended_at) is some((other_id, _)) and other_id != id {
     fail calls.invalid("A rain is already recorded at that time.")
   }

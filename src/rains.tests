@@ -244,6 +244,86 @@ test "a correction that's refused says why at its field" with test_tabs {
   })
 }
 
+// ## Recording and deleting ask too
+
+test "deleting a rain names the fields that it opens, and asks again if there are more"
+    with test_tabs {
+  play(() => {
+    (meg, sam) = rained_on_farm()
+    tab = meg.open_tab("/rains")
+    tab.click("Delete May 26, 2026 at 6:00 PM")
+    report(sam, home, :fit, "2026-05-25T09:00")
+    wait(5s)
+    expect question(tab) == [
+      "Do this only if it never fell. Slough would become fit. Ridge would become probably fit.",
+    ]
+    tab.click("Delete rain")
+    expect statuses(sam) == [:unknown, :unknown, :unknown]
+    expect question(tab)[0]
+      .ends_with("Slough and Home would become fit. Ridge would become probably fit.")
+    wait(5s)
+    tab.click("Delete rain")
+    expect question(tab) == [] and statuses(sam) == [:probably_fit, :fit, :fit]
+  })
+}
+
+test "deleting asks even if it opens no field, and cancelling keeps the rain" with test_tabs {
+  play(() => {
+    (meg, _) = rained_on_farm()
+    tab = meg.open_tab("/rains")
+    tab.click("Delete May 20, 2026 at 4:00 PM")
+    expect question(tab) == ["Do this only if it never fell. No field would open to crews now."]
+    tab.press("escape")
+    expect question(tab) == [] and meg.send(Server.rains.list()).size == 4
+  })
+}
+
+// Slough is fit, but a reversal keeps that from marking Ridge. The manager now tries to record a
+// forgotten rain, in which the reversal was seen.
+fn record_forgotten_rain() -> (BrowserTab, TestClient) {
+  (meg, sam) = rained_on_farm()
+  report(sam, ridge, :wet, "2026-05-24T10:00")
+  report(sam, slough, :fit)
+  tab = meg.open_tab("/")
+  tab.click("Record a rain")
+  tab.click("Earlier")
+  tab.type("Date and time", "2026-05-24T12:00")
+  tab.click("Save rain")
+  (tab, sam)
+}
+
+test "recording a rain that would open a field asks first, and saves it once" with test_tabs {
+  play(() => {
+    (tab, sam) = record_forgotten_rain()
+    expect question(tab) == ["Ridge would become probably fit."]
+    tab.press("escape")
+    expect tab.value("Date and time") == "2026-05-24T12:00"
+    expect statuses(sam) == [:unknown, :fit, :unknown] and sam.send(Server.rains.list()).size == 4
+
+    tab.click("Save rain")
+    tab.set_network(each(:ok, :lost_request(1), :lost_reply(1), :repeat(5s)))
+    tab.click("Save anyway")
+    wait(45s)
+    expect question(tab) == [] and not tab.is_visible("New rain")
+    expect statuses(sam) == [:probably_fit, :fit, :unknown]
+      and sam.send(Server.rains.list()).size == 5
+  })
+}
+
+test "recording asks again if there are more fields by then" with test_tabs {
+  play(() => {
+    (tab, sam) = record_forgotten_rain()
+    report(sam, home, :wet, "2026-05-24T10:00")
+    for day in ["03", "12"] { report(sam, home, :fit, "2026-05-{day}T09:00") }
+    tab.click("Save anyway")
+    expect statuses(sam) == [:unknown, :fit, :unknown]
+    expect question(tab) == ["Ridge and Home would become probably fit."]
+    wait(5s)
+    tab.click("Save anyway")
+    expect statuses(sam) == [:probably_fit, :fit, :probably_fit]
+  })
+}
+
 // ## How long a rain fell
 
 // On May 20, Slough is fit and Ridge is later too wet, before a rain stops at 4:00 PM. Slough is

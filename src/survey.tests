@@ -1,6 +1,6 @@
 // Runs generated actions on the server and on plain lists, and compares their boards after each.
 // This covers what the proofs stop at: the calls' JSON, real time zones and a restart.
-import calls { Edit, Seen }
+import calls { CallError, Edit, Seen }
 import zone { LocalTime }
 import server/scenarios { TestClient, kill, start, wait }
 import ./checks { Condition }
@@ -10,7 +10,7 @@ import ./farm_clock { When, utc }
 import ./farm_fields { add_field }
 import ./main { play }
 import ./people { invited }
-import ./rains { RainDetails }
+import ./rains { Opening, RainDetails }
 import ./readiness { Status }
 import ./state { Hours }
 import ./reports
@@ -169,17 +169,46 @@ fn Model.is_fair_time(self, at: Moment, rain_id: Str = "") -> Bool {
   at <= Clock.now() and not @rains.any(rain => rain.at == at and rain.id != rain_id)
 }
 
+fn Model.closed_fields(self) -> List<FieldId> {
+  four_fields.filter(field => not @is_workable(field))
+}
+
+// The model has made a change, before which these fields were `closed`. The server has to name just
+// those that it opens, and to refuse it until they're all agreed to.
+fn Model.expect_asks_first(
+  self,
+  closed: [FieldId],
+  named: [Opening],
+  save: fn(List<FieldId>) fails CallError,
+) {
+  opened = closed.filter(field => @is_workable(field))
+  expect named.map(it => (it.field_id, it.name, it.status))
+    == opened.map(field => (field, Text("Field {field}"), @status(field, Clock.now())))
+  for unnamed in opened {
+    expect save(four_fields.filter(field => field != unnamed)) fails e and e.code == "opens_fields"
+  }
+
+  save(opened)
+}
+
 fn Model.rain(edit self, manager: TestClient, slot: Slot?, hours: Hours? = none) {
-  at = slot.map(moment_of) else Clock.now()
-  call = Server.rains.record(Clock.now(), @when(slot), hours, none)
+  (at, when) = (slot.map(moment_of) else Clock.now(), @when(slot))
   if not @is_fair_time(at) {
-    expect manager.send(call) fails e and e.kind is :invalid
+    expect manager.send(Server.rains.record(Clock.now(), when, hours, none, four_fields)) fails e
+      and e.kind is :invalid
     return
   }
 
-  expect manager.send(call) == @rains.all(rain => rain.at < at)
-  id = manager.send(Server.rains.list()).map(it => it.id).max() else panic("none saved")
-  @rains.push(ModelRain { id, at, hours })
+  (closed, is_latest) = (@closed_fields(), @rains.all(rain => rain.at < at))
+  @rains.push(ModelRain { id: "", at, hours })
+  named = manager.send(Server.rains.opened_by_recording(Clock.now(), when, hours))
+  @expect_asks_first(closed, named, agreed => {
+    answer = manager.send(Server.rains.record(Clock.now(), when, hours, none, agreed))
+    expect answer == is_latest
+  })
+
+  @rains[@rains.size - 1].id =
+    manager.send(Server.rains.list()).map(it => it.id).max() else panic("none saved")
 }
 
 fn details_of(manager: TestClient, rain: ModelRain) -> RainDetails {
@@ -197,19 +226,19 @@ fn Model.correct_rain(edit self, manager: TestClient, position: Int, at: Moment,
     return
   }
 
-  closed = four_fields.filter(field => not @is_workable(field))
+  closed = @closed_fields()
   @rains[position] = ModelRain { id, at, hours }
-  opened = closed.filter(field => @is_workable(field))
-  expect manager.send(Server.rains.opened_by(id, change))
-      .map(it => (it.field_id, it.name, it.status))
-    == opened.map(field => (field, Text("Field {field}"), @status(field, Clock.now())))
-  for unnamed in opened {
-    others = four_fields.filter(field => field != unnamed)
-    expect manager.send(Server.rains.correct(id, change, others)) fails e
-      and e.code == "opens_fields"
-  }
+  @expect_asks_first(closed, manager.send(Server.rains.opened_by(id, change)), agreed => {
+    _ = manager.send(Server.rains.correct(id, change, agreed))
+  })
+}
 
-  _ = manager.send(Server.rains.correct(id, change, opened))
+fn Model.delete_rain(edit self, manager: TestClient, position: Int) {
+  closed = @closed_fields()
+  rain = @rains.remove(position)
+  @expect_asks_first(closed, manager.send(Server.rains.opened_by_deleting(rain.id)), agreed => {
+    manager.send(Server.rains.delete(rain.id, Seen.of(details_of(manager, rain)), agreed))
+  })
 }
 
 fn Model.send_crew(self, manager: TestClient, field_id: FieldId) {
@@ -239,10 +268,7 @@ fn Model.act(edit self, manager: TestClient, action: Action) {
       position = @rains.size - 1 - nth
       @correct_rain(manager, position, copy @rains[position].at, hours.map(it => Hours(it)))
     }
-    :delete_rain(nth) => if nth < @rains.size {
-      rain = @rains.remove(@rains.size - 1 - nth)
-      manager.send(Server.rains.delete(rain.id, Seen.of(details_of(manager, rain))))
-    }
+    :delete_rain(nth) => if nth < @rains.size { @delete_rain(manager, @rains.size - 1 - nth) }
     :retire_or_bring_back(field) => {
       manager.send(Server.farm_fields.set_retired(field, not @retired.has(field)))
       if @retired.find(field) is some(at) { _ = @retired.remove(at) } else { @retired.push(field) }

@@ -65,6 +65,10 @@ view FieldInputs(edit field: Draft<FieldDetails>) {
       </select>
     </label>
   </div>
-  <Input label="Area (optional)" value={edit @field.area} placeholder="A part of the farm, such as River"/>
+  <Input
+    label="Area (optional)"
+    value={edit @field.area}
+    placeholder="A part of the farm, such as River"
+  />
   <Input label="Notes" value={edit @field.note} placeholder="Soil, tile, where to check"/>
 }

@@ -2,19 +2,17 @@
 import calls { Edit }
 import editing { Draft }
 import icons { Icon }
-import locale
 import zone { LocalTime }
 import widgets/dialog
 import widgets/toasts
-import ../../share/rainfall { assumed_hours, opens_fields_code }
+import ../../share/rainfall { assumed_hours }
 import ../../src/farm_clock { When }
-import ../../src/rains { Opening, RainDetails, ShownRain }
-import ../../src/readiness { Status }
-import ../../src/state { FieldId, Hours, Inches }
+import ../../src/rains { RainDetails, ShownRain }
+import ../../src/state { Hours, Inches }
 import ./layout { FormButtons, Input }
+import ./openings
 import ./server_clock
 import ./when_input { TimeInput, WhenInput }
-import ./words
 
 pub view RecordRainButton(latest_rain: Moment?, ...button) {
   var is_open = false
@@ -29,8 +27,10 @@ view NewRainDialog(latest_rain: Moment?, on.close) {
   var known_rain = latest_rain
   var first_pressed_at: Moment? = none
 
-  // The form may be opened while it's still raining, so this goes by the first try at saving it.
-  fn just_now() -> When {
+  fn when(at: LocalTime?) -> When {
+    if at is some(typed) { return :earlier(typed) }
+
+    // The form may be opened while it's still raining, so this goes by the first try at saving it.
     said_at = @first_pressed_at else server_clock.now()
     @first_pressed_at = said_at
     when_input.check_is_fresh(said_at, "when it stopped")
@@ -40,9 +40,12 @@ view NewRainDialog(latest_rain: Moment?, on.close) {
   action save(at: LocalTime?, hours: Hours?, inches: Inches?) {
     skip if running
 
-    when: When = if at is some(typed) { :earlier(typed) } else { just_now() }
-    announce(await Server.rains.record(@known_rain, when, hours, inches))
-    await on.close()
+    is_saved = await openings.save_once_agreed(
+      agreed => announce(await Server.rains.record(@known_rain, when(at), hours, inches, agreed)),
+      () => await Server.rains.opened_by_recording(@known_rain, when(at), hours),
+    )
+
+    if is_saved { await on.close() }
   }
 
   <dialog.Dialog aria-label="New rain" on.close={on.close()}>
@@ -79,18 +82,15 @@ fn announce(is_latest: Bool) {
 pub view CorrectRainDialog(rain: ShownRain, on.close) {
   var draft = Draft.of(rain.details)
 
-  // A report can come in while the question is open, so it may have to be asked again.
   action save(id: Text, change: Edit<RainDetails>) {
     skip if running
 
-    var agreed = List<FieldId>()
-    while not await try_correcting(id, change, agreed) {
-      opened = await Server.rains.opened_by(id, change)
-      if not opened.is_empty() and not await ask_to_open(opened) { return }
-      agreed = opened.map(it => it.field_id)
-    }
+    is_saved = await openings.save_once_agreed(
+      agreed => await Server.rains.correct(id, change, agreed),
+      () => await Server.rains.opened_by(id, change),
+    )
 
-    on.close()
+    if is_saved { await on.close() }
   }
 
   <dialog.Dialog aria-label="Correct this rain" on.close={on.close()}>
@@ -104,30 +104,4 @@ pub view CorrectRainDialog(rain: ShownRain, on.close) {
       <FormButtons save="Save rain" on.cancel={on.close()}/>
     </form>
   </dialog.Dialog>
-}
-
-// Returns false, having saved nothing, if it would open a field that isn't in `agreed`.
-fn try_correcting(id: Text, change: Edit<RainDetails>, agreed: List<FieldId>) -> Bool {
-  await Server.rains.correct(id, change, agreed) catch e {
-    if e.code == opens_fields_code { return false }
-    fail e
-  }
-
-  true
-}
-
-// This names every field, however many there are.
-fn ask_to_open(opened: [Opening]) -> Bool {
-  sentences = [Status.fit, :probably_fit].filter_map(status => {
-    names = opened.filter(it => it.status == status).map(it => it.name)
-    if names.is_empty() { return none }
-    Text("{locale.list(names)} would become {words.status_label(status).lower_ascii()}.")
-  })
-
-  await dialog.confirm(
-    "Open {opened.size.with_noun("field", "fields")} to crews?",
-    detail: sentences.join(" "),
-    accept: "Save anyway",
-    is_destructive: true,
-  )
 }

@@ -5,6 +5,7 @@ import widgets/dialog
 import ../../src/account
 import ../../src/rains { ShownRain }
 import ./layout { Shell }
+import ./openings
 import ./rain_forms { CorrectRainDialog, RecordRainButton }
 import ./words
 
@@ -51,17 +52,26 @@ view RainsScreen() at "/rains" in Shell {
 view RainButtons(rain: ShownRain, on.correct) {
   live decision = calls.deciding_on(rain.details)
 
+  // A report can come in while the question is open, so it may have to be asked again.
   action delete() {
     skip if running
 
-    is_sure = await dialog.confirm(
-      "Delete the rain that stopped {rain.when}?",
-      detail: "Do this only if it never fell. Checks made before it may mark fields fit again.",
-      accept: "Delete rain",
-      is_destructive: true,
-    )
+    loop {
+      opened = await Server.rains.opened_by_deleting(rain.id)
+      is_sure = await dialog.confirm(
+        "Delete the rain that stopped {rain.when}?",
+        detail: "Do this only if it never fell. {openings.describe(opened)}",
+        accept: "Delete rain",
+        is_destructive: true,
+      )
 
-    if is_sure { await Server.rains.delete(rain.id, @decision.seen) }
+      if not is_sure { return }
+      is_deleted = await openings.try_saving(
+        opened,
+        agreed => await Server.rains.delete(rain.id, @decision.seen, agreed),
+      )
+      if is_deleted { return }
+    }
   }
 
   <div class="row tight">
