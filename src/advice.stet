@@ -28,7 +28,7 @@ fn visit_to(readiness: Readiness, field: FieldId, blank: [FieldId]) -> Visit {
   own: List<FieldId> = if has_answer { [] } else { [field] }
   Visit {
     field,
-    if_fit: own + blank.filter(other => readiness.order.dries_before(other, field)),
-    if_wet: own + blank.filter(other => readiness.order.dries_before(field, other)),
+    if_fit: own + blank.filter(other => readiness.order.passes_signs(other, field)),
+    if_wet: own + blank.filter(other => readiness.order.passes_signs(field, other)),
   }
 }

@@ -41,37 +41,41 @@ test "yesterday's wet field is worth another visit, and so is one with mixed sig
 
 type SomeField = Int where 1 <= it <= 6
 
-fn open_fields(all: [Check]) -> List<FieldId> {
-  readiness = readiness_from(all)
+fn open_fields(all: [Check], missed: [FieldId]) -> List<FieldId> {
+  readiness = readiness_from(all, missed)
   six_fields.filter(field => {
     is_old = readiness.report(field) is some(report) and report.at < drying.hour(today)
     readiness.status(field) is :unknown or (readiness.status(field) is :wet and is_old)
   })
 }
 
-fn settled_by(all: [Check], field: FieldId, found: Condition) -> List<FieldId> {
-  still_open = open_fields(all + [check(field, found, today + 1)])
-  open_fields(all).filter(other => not still_open.has(other))
+fn settled_by(all: [Check], missed: [FieldId], field: FieldId, found: Condition) -> List<FieldId> {
+  still_open = open_fields(all + [check(field, found, today + 1)], missed)
+  open_fields(all, missed).filter(other => not still_open.has(other))
 }
 
 test "each visit settles what it says, and no other would settle more" (
   lessons: [SomeField; 5],
   drawn: List<(SomeField, Condition, Bool)>,
+  is_missed: [Bool; 6],
 ) {
+  is_partial = each(false, true)
+  missed = six_fields.filter(field => is_partial and is_missed[field - 1])
+
   // Few checks leave more to settle, and any state of the board can be reached with six.
   new_checks = drawn[..drawn.size % 7].map(((field, condition, is_old)) => {
     check(field, condition, if is_old { yesterday } else { today })
   })
 
   all = taught(Set.of(lessons).keys()) + new_checks
-  visits = ranked_visits(readiness_from(all), six_fields)
+  visits = ranked_visits(readiness_from(all, missed), six_fields)
   for visit in visits {
-    expect visit.if_fit.sorted() == settled_by(all, visit.field, :fit)
-    expect visit.if_wet.sorted() == settled_by(all, visit.field, :wet)
+    expect visit.if_fit.sorted() == settled_by(all, missed, visit.field, :fit)
+    expect visit.if_wet.sorted() == settled_by(all, missed, visit.field, :wet)
   }
 
   sure_counts = six_fields.map(field => {
-    min(settled_by(all, field, :fit).size, settled_by(all, field, :wet).size)
+    min(settled_by(all, missed, field, :fit).size, settled_by(all, missed, field, :wet).size)
   })
 
   expect (visits.first()?.settles_at_least() else 0) == (sure_counts.max() else 0)

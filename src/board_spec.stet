@@ -8,7 +8,7 @@ import tzdata
 import zone { LocalTime }
 import ./farm_clock { When }
 import ./readiness { Status }
-import ./state { FieldId, Report, State }
+import ./state { FieldId, Rain, Report, State }
 
 // ## Which reports count
 
@@ -70,8 +70,12 @@ pub spec fn is_rain(db: State, ended_at: Moment) -> Bool {
   any _, rain in db.rains.contents() { rain.ended_at == ended_at }
 }
 
-pub spec fn is_since_every_rain(db: State, moment: Moment) -> Bool {
-  every _, rain in db.rains.contents() { rain.ended_at < moment }
+pub spec fn fell_on(rain: Rain, field: FieldId) -> Bool { not rain.missed.has(field) }
+
+pub spec fn is_since_every_rain(db: State, field: FieldId, moment: Moment) -> Bool {
+  every _, rain in db.rains.contents() {
+    if fell_on(rain, field) { rain.ended_at < moment }
+  }
 }
 
 // `rain` is none if no rain has been recorded.
@@ -82,12 +86,23 @@ pub spec fn is_latest_rain(db: State, rain: Moment?) -> Bool {
     })
 }
 
-// At `moment`, this rain had ended and the next hadn't begun. One with no hours fell for 12.
-pub spec fn follows(db: State, moment: Moment, rain: Moment) -> Bool {
-  is_rain(db, rain)
+// It's the last to end of those that fell on this field.
+pub spec fn is_latest_on(db: State, field: FieldId, rain: Rain) -> Bool {
+  fell_on(rain, field)
+    and (every _, other in db.rains.contents() {
+      if fell_on(other, field) { other.ended_at <= rain.ended_at }
+    })
+}
+
+// At `moment`, this rain had ended on this field, and the next to fall there hadn't begun. One with
+// no hours fell for 12.
+pub spec fn follows(db: State, field: FieldId, moment: Moment, rain: Moment) -> Bool {
+  (any _, it in db.rains.contents() { it.ended_at == rain and fell_on(it, field) })
     and rain < moment
     and (every _, other in db.rains.contents() {
-      other.ended_at <= rain or moment < other.ended_at - 1h * (other.hours else 12)
+      if fell_on(other, field) {
+        other.ended_at <= rain or moment < other.ended_at - 1h * (other.hours else 12)
+      }
     })
 }
 
@@ -95,7 +110,9 @@ pub spec fn follows(db: State, moment: Moment, rain: Moment) -> Bool {
 
 // Whether this report is one of those that are compared on this date, after this rain.
 pub spec fn is_compared(db: State, report: Report, rain: Moment, date: time.Date) -> Bool {
-  counts(db, report) and follows(db, report.checked_at, rain) and is_on(db, report.checked_at, date)
+  counts(db, report)
+    and follows(db, report.field_id, report.checked_at, rain)
+    and is_on(db, report.checked_at, date)
 }
 
 // It found its field fit, and nobody found that field wet at the same time or later that day.
@@ -146,12 +163,19 @@ pub spec fn led_after(db: State, first: FieldId, second: FieldId, rain: Moment) 
   any date: time.Date { led_on(db, first, second, rain, date) }
 }
 
-// It takes two different rains, neither of them the latest.
+// A later rain has fallen on either field.
+pub spec fn is_earlier_rain(db: State, first: FieldId, second: FieldId, rain: Moment) -> Bool {
+  any _, later in db.rains.contents() {
+    later.ended_at > rain and (fell_on(later, first) or fell_on(later, second))
+  }
+}
+
+// It takes two different rains, both of them earlier ones.
 pub spec fn led_twice(db: State, first: FieldId, second: FieldId) -> Bool {
   any one: Moment, other: Moment {
     one != other
-      and not is_latest_rain(db, one)
-      and not is_latest_rain(db, other)
+      and is_earlier_rain(db, first, second, one)
+      and is_earlier_rain(db, first, second, other)
       and led_after(db, first, second, one)
       and led_after(db, first, second, other)
   }
@@ -166,10 +190,10 @@ pub spec fn dries_before(db: State, first: FieldId, second: FieldId) -> Bool {
 // ## A field's status
 
 pub spec fn is_current(db: State, report: Report) -> Bool {
-  counts(db, report) and is_since_every_rain(db, report.checked_at)
+  counts(db, report) and is_since_every_rain(db, report.field_id, report.checked_at)
 }
 
-// It's its field's last check since the rain. Of two at the same moment, the wet one stands.
+// It's its field's last check since its rain. Of two at the same moment, the wet one stands.
 pub spec fn stands(db: State, report: Report) -> Bool {
   is_current(db, report)
     and (every _, other in db.reports.contents() {
@@ -191,9 +215,17 @@ pub spec fn is_found_fit(db: State, field: FieldId) -> Bool {
   }
 }
 
+// The faster field's latest rain has to have fallen on the slower.
+pub spec fn passes_signs(db: State, faster: FieldId, slower: FieldId) -> Bool {
+  dries_before(db, faster, slower)
+    and (any _, rain in db.rains.contents() {
+      is_latest_on(db, faster, rain) and fell_on(rain, slower)
+    })
+}
+
 pub spec fn has_fit_sign(db: State, field: FieldId) -> Bool {
   any _, report in db.reports.contents() {
-    stands(db, report) and report.condition is :fit and dries_before(db, field, report.field_id)
+    stands(db, report) and report.condition is :fit and passes_signs(db, field, report.field_id)
   }
 }
 
@@ -202,7 +234,7 @@ pub spec fn has_wet_sign(db: State, now: Moment, field: FieldId) -> Bool {
     stands(db, report)
       and report.condition is :wet
       and is_same_day(db, report.checked_at, now)
-      and dries_before(db, report.field_id, field)
+      and passes_signs(db, report.field_id, field)
   }
 }
 
@@ -239,8 +271,8 @@ pub spec fn opens_only(before: State, after: State, now: Moment, agreed: [FieldI
 // These are said of the rows again, in case the definition of a status has a slip.
 
 // No crew can be sent to a field unless someone has found it, or one that dries after it, fit since
-// every rain. Nor can one go to a retired field, or to one that nobody has found fit since it was
-// last found wet.
+// every rain that fell on it, and its latest didn't miss the field that was checked. Nor can one go
+// to a retired field, or to one that nobody has found fit since it was last found wet.
 pub proof fn no_crew_in_the_mud(db: State, now: Moment, field: FieldId) {
   require may_send_crew(db, now, field)
 
@@ -248,7 +280,12 @@ pub proof fn no_crew_in_the_mud(db: State, now: Moment, field: FieldId) {
   claim any _, fit in db.reports.contents() {
     fit.condition is :fit
       and fit.withdrawn_by is none
-      and (every _, rain in db.rains.contents() { fit.checked_at > rain.ended_at })
+      and (every _, rain in db.rains.contents() {
+        rain.missed.has(field) or fit.checked_at > rain.ended_at
+      })
+      and (every _, rain in db.rains.contents() {
+        if is_latest_on(db, field, rain) { not rain.missed.has(fit.field_id) }
+      })
       and (fit.field_id == field or dries_before(db, field, fit.field_id))
   }
 
@@ -256,7 +293,9 @@ pub proof fn no_crew_in_the_mud(db: State, now: Moment, field: FieldId) {
     if wet.field_id == field
         and wet.condition is :wet
         and wet.withdrawn_by is none
-        and (every _, rain in db.rains.contents() { wet.checked_at > rain.ended_at }) {
+        and (every _, rain in db.rains.contents() {
+          rain.missed.has(field) or wet.checked_at > rain.ended_at
+        }) {
       any _, fit in db.reports.contents() {
         fit.field_id == field
           and fit.condition is :fit
@@ -267,21 +306,14 @@ pub proof fn no_crew_in_the_mud(db: State, now: Moment, field: FieldId) {
   }
 }
 
-// Checks from before a rain, however many are entered or withdrawn and however late, make no
-// difference to which fields are fit.
-pub proof fn old_checks_mark_nothing_fit(
-  before: State,
-  after: State,
-  now: Moment,
-  rain: Moment,
-  field: FieldId,
-) {
+// Checks from before a rain on their own field, however many are entered or withdrawn and however
+// late, make no difference to which fields are fit.
+pub proof fn old_checks_mark_nothing_fit(before: State, after: State, now: Moment, field: FieldId) {
   require identical(after.fields, before.fields) and identical(after.rains, before.rains)
-  require any _, it in before.rains.contents() { it.ended_at == rain }
   require every id: Text {
     after.reports.row(id) == before.reports.row(id)
-      or ((if before.reports.row(id) is some(was) { was.checked_at <= rain })
-        and (if after.reports.row(id) is some(saved) { saved.checked_at <= rain }))
+      or ((if before.reports.row(id) is some(was) { has_rained_since(before, was) })
+        and (if after.reports.row(id) is some(saved) { has_rained_since(before, saved) }))
   }
 
   claim (status(after, now, field) is :fit) == (status(before, now, field) is :fit)
@@ -292,8 +324,14 @@ pub proof fn old_checks_mark_nothing_fit(
   prove is_found_fit(after, field) == is_found_fit(before, field)
 }
 
-// Checks that were made while a rain fell, by its own hours or else by 12, never teach the order or
-// undo it, however many are entered or withdrawn.
+spec fn has_rained_since(db: State, report: Report) -> Bool {
+  any _, rain in db.rains.contents() {
+    not rain.missed.has(report.field_id) and report.checked_at <= rain.ended_at
+  }
+}
+
+// Checks that were made while a rain fell on their field, by its own hours or else by 12, never
+// teach the order or undo it, however many are entered or withdrawn.
 pub proof fn checks_in_the_rain_teach_nothing(
   before: State,
   after: State,
@@ -304,8 +342,8 @@ pub proof fn checks_in_the_rain_teach_nothing(
   require after.zone == before.zone
   require every id: Text {
     after.reports.row(id) == before.reports.row(id)
-      or ((if before.reports.row(id) is some(was) { was_raining(before, was.checked_at) })
-        and (if after.reports.row(id) is some(saved) { was_raining(before, saved.checked_at) }))
+      or ((if before.reports.row(id) is some(was) { was_raining(before, was) })
+        and (if after.reports.row(id) is some(saved) { was_raining(before, saved) }))
   }
 
   claim dries_before(after, first, second) == dries_before(before, first, second)
@@ -319,8 +357,11 @@ pub proof fn checks_in_the_rain_teach_nothing(
   }
 }
 
-spec fn was_raining(db: State, moment: Moment) -> Bool {
+spec fn was_raining(db: State, report: Report) -> Bool {
   any _, rain in db.rains.contents() {
-    0s <= rain.ended_at - moment <= (if rain.hours is some(hours) { 1h * hours } else { 12h })
+    not rain.missed.has(report.field_id)
+      and 0s
+        <= rain.ended_at - report.checked_at
+        <= (if rain.hours is some(hours) { 1h * hours } else { 12h })
   }
 }

@@ -3,6 +3,7 @@ part drying_proofs
 
 import ./checks { Check }
 import ./drying_days { Day }
+import ./rain_history { RainHistory }
 import ./state { FieldId }
 
 type Pair = (FieldId, FieldId)
@@ -11,10 +12,10 @@ type Times = Map<FieldId, Moment>
 // For each pair of fields, the rains after which the first was seen to dry before the second.
 type Leads = Map<Pair, Set<Moment>>
 
-pub type DryingOrder { leads: Leads, latest_rain: Moment? }
+pub type DryingOrder { leads: Leads, pub readonly rains: RainHistory }
 
-pub fn learn(days: [Day], latest_rain: Moment?) -> DryingOrder {
-  claim result.latest_rain == latest_rain
+pub fn learn(days: [Day], take rains: RainHistory) -> DryingOrder {
+  claim identical(result.rains, rains)
   claim every first: FieldId, second: FieldId, rain: Moment {
     has_lead(result.leads, (first, second), rain) == led_after(days, first, second, rain)
   }
@@ -29,7 +30,7 @@ pub fn learn(days: [Day], latest_rain: Moment?) -> DryingOrder {
     add_leads(edit leads, leads_on(day.checks), day.rain)
   }
 
-  DryingOrder { leads, latest_rain }
+  DryingOrder { leads, rains }
 }
 
 fn add_leads(edit leads: Leads, pairs: [Pair], rain: Moment) {
@@ -112,12 +113,12 @@ fn dried_times(day: [Check], wet_until: Times) -> Times {
   times
 }
 
-// The latest rain can't be one of the two that it takes, but it can be the reverse.
+// The latest rain on either field can't be one of the two that it takes, but it can be the reverse.
 pub fn DryingOrder.dries_before(self, first: FieldId, second: FieldId) -> Bool {
   spec twice = any one: Moment, other: Moment {
     one != other
-      and one != @latest_rain
-      and other != @latest_rain
+      and one != @rains.latest_on_either(first, second)
+      and other != @rains.latest_on_either(first, second)
       and has_lead(@leads, (first, second), one)
       and has_lead(@leads, (first, second), other)
   }
@@ -125,10 +126,15 @@ pub fn DryingOrder.dries_before(self, first: FieldId, second: FieldId) -> Bool {
   claim result == (twice and not (any rain: Moment { has_lead(@leads, (second, first), rain) }))
 
   if @leads.get((second, first)) is some(reversals) and not reversals.is_empty() { return false }
-  rains = @leads.get((first, second)) else return false
-  rains.any(
-    one => one != @latest_rain and rains.any(other => other != one and other != @latest_rain)
-  )
+  led = @leads.get((first, second)) else return false
+  latest = @rains.latest_on_either(first, second)
+  led.any(one => one != latest and led.any(other => other != one and other != latest))
+}
+
+// Whether a check of either field can be a sign of the other. Drying first says nothing if only the
+// faster one had the rain.
+pub fn DryingOrder.passes_signs(self, faster: FieldId, slower: FieldId) -> Bool {
+  @dries_before(faster, slower) and @rains.shares_latest(faster, slower)
 }
 
 // Returns the rains after which `first` was seen to dry before `second`, with the oldest first.

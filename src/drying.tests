@@ -11,8 +11,15 @@ pub fn check(field: FieldId, condition: Condition, at: Int) -> Check {
 }
 
 pub fn order_from(all: [Check], rain_hours: [Int], hours: Hours? = none) -> DryingOrder {
-  rains = rain_hours.map(at => Rain { ended_at: hour(at), hours })
-  learn(drying_days.group(all, rains), rain_hours.map(hour).max())
+  order_after(all, rain_hours.map(at => Rain { ended_at: hour(at), hours }))
+}
+
+pub fn order_after(all: [Check], rains: [Rain]) -> DryingOrder {
+  learn(drying_days.group(all, rains), RainHistory(rains))
+}
+
+pub fn rain_at(at: Int, missed: [FieldId] = []) -> Rain {
+  Rain { ended_at: hour(at), missed: Set.of(missed) }
 }
 
 const weekly_rains = [0, 168, 336, 504]
@@ -50,7 +57,7 @@ test "a check that's made while rain is falling teaches nothing" {
   all = led_twice() + [check(2, :fit, 224), check(1, :wet, 226)]
   hours = each(none, some(3), some(4))
   rains = [0, 168].map(at => Rain { ended_at: hour(at) }) + [Rain { ended_at: hour(230), hours }]
-  expect learn(drying_days.group(all, rains), hour(230)).dries_before(1, 2) == (hours != 3)
+  expect order_after(all, rains).dries_before(1, 2) == (hours != 3)
 }
 
 test "two fields that both dry during a day aren't a reversal, unless one is seen to lag" {
@@ -69,6 +76,26 @@ test "drying before a field doesn't mean drying before those that it does" {
   ]
   order = order_from(led_twice() + two_then_three, weekly_rains)
   expect order.dries_before(1, 2) and order.dries_before(2, 3) and not order.dries_before(1, 3)
+}
+
+test "checks that follow different rains make neither a lead nor a reversal" {
+  rains = weekly_rains.map(at => rain_at(at)) + [rain_at(360, missed: [each(1, 2)])]
+  expect order_after(led_twice() + [check(2, :fit, 368), check(1, :wet, 369)], rains)
+    .dries_before(1, 2)
+  expect not order_after(led_twice()[..2] + [check(1, :fit, 368), check(2, :wet, 369)], rains)
+    .dries_before(1, 2)
+}
+
+test "a rain that missed both fields doesn't part their checks, or set them aside" {
+  rains = weekly_rains.map(at => rain_at(at)) + [rain_at(each(360, 368, 372), missed: [1, 2])]
+  expect not order_after(led_twice() + [check(2, :fit, 368), check(1, :wet, 369)], rains)
+    .dries_before(1, 2)
+}
+
+test "a rain is an earlier one for a pair once another has fallen on either" {
+  (one, other) = each((1, 3), (2, 3), (1, 2))
+  rains = [rain_at(0), rain_at(168), rain_at(336, missed: [one, other])]
+  expect order_after(led_twice(), rains).dries_before(1, 2) == (other == 3)
 }
 
 // ## Against a slow model

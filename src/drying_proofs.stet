@@ -2,13 +2,14 @@
 part of drying
 
 // One field is said to dry before another exactly when it has done so after two different rains,
-// neither of them the latest, and the reverse has never been seen.
+// neither of them the latest on either field, and the reverse has never been seen.
 pub proof fn twice_and_never_the_reverse(
   days: [Day],
-  latest_rain: Moment?,
+  rains: RainHistory,
   first: FieldId,
   second: FieldId,
 ) {
+  spec latest_rain = rains.latest_on_either(first, second)
   spec twice = any one: Moment, other: Moment {
     one != other
       and one != latest_rain
@@ -18,7 +19,7 @@ pub proof fn twice_and_never_the_reverse(
   }
 
   spec reversed = any day in days { led_on(day.checks, second, first) }
-  claim learn(days, latest_rain).dries_before(first, second) == (twice and not reversed)
+  claim learn(days, rains).dries_before(first, second) == (twice and not reversed)
 
   prove every day in days {
     if led_on(day.checks, second, first) { led_after(days, second, first, day.rain) }

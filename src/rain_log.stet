@@ -22,7 +22,7 @@ pub data RainLog { rain: ShownRain, days: List<time.Date>, rows: List<LogRow> }
 export query get(_: User, db: State, now: Now, id: Text) -> RainLog {
   (rain, all_rains) = (rains.find(db, id), db.rains.all().values())
   var after = survey.checks(db, now)
-    .filter(check => drying_days.rain_before(all_rains, check.at) == rain.ended_at)
+    .filter(check => drying_days.rain_before(all_rains, check.field, check.at) == rain.ended_at)
   after.sort_by(check => (check.at, check.condition is :wet))
 
   days = Set.of(after.map(check => check.day)).keys()

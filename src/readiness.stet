@@ -1,9 +1,10 @@
-// Works out each field's status from the checks since the latest rain and the drying order.
+// Works out each field's status from the checks since each field's latest rain, and the order.
 part readiness_proofs
 
 import time
 import ./checks { Check }
 import ./drying { DryingOrder }
+import ./rain_history { RainHistory }
 import ./state { FieldId }
 
 pub type Status = fit | probably_fit | unknown | probably_wet | wet
@@ -11,27 +12,22 @@ pub type Status = fit | probably_fit | unknown | probably_wet | wet
 pub fn Status.is_workable(self) -> Bool { self is :fit | :probably_fit }
 
 pub type Readiness {
-  // Each field's last check since the latest rain.
+  // Each field's last check since its latest rain.
   reports: Map<FieldId, Check>,
   pub readonly today: time.Date,
   pub readonly order: DryingOrder,
 }
 
-pub fn Readiness.new(
-  all: [Check],
-  rain: Moment?,
-  today: time.Date,
-  take order: DryingOrder,
-) -> Readiness {
-  Readiness { reports: last_checks(all, rain), today, order }
+pub fn Readiness.new(all: [Check], today: time.Date, take order: DryingOrder) -> Readiness {
+  Readiness { reports: last_checks(all, order.rains), today, order }
 }
 
-fn last_checks(all: [Check], rain: Moment?) -> Map<FieldId, Check> {
-  claim are_last_checks(result, all, rain)
+fn last_checks(all: [Check], rains: RainHistory) -> Map<FieldId, Check> {
+  claim are_last_checks(result, all, rains)
 
   var last = Map<FieldId, Check>()
   for check in all {
-    if not checks.is_since(rain, check.at) { continue }
+    if not checks.is_since(rains.latest_on(check.field), check.at) { continue }
     if last.get(check.field) is some(other) and other.replaces(check) { continue }
     last[check.field] = check
   }
@@ -68,10 +64,10 @@ pub fn Readiness.signs(self, field: FieldId) -> List<Check> {
 
 // Ground only gets drier until it rains, so a fit check goes on counting.
 fn Readiness.suggests_fit(self, check: Check, field: FieldId) -> Bool {
-  check.condition is :fit and @order.dries_before(field, check.field)
+  check.condition is :fit and @order.passes_signs(field, check.field)
 }
 
 // A field that was wet yesterday may have dried since.
 fn Readiness.suggests_wet(self, check: Check, field: FieldId) -> Bool {
-  check.condition is :wet and check.day == @today and @order.dries_before(check.field, field)
+  check.condition is :wet and check.day == @today and @order.passes_signs(check.field, field)
 }

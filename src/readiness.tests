@@ -1,4 +1,4 @@
-import ./drying { check, hour, order_from }
+import ./drying { check, hour, order_after, rain_at }
 
 // The latest rain ends at hour 504, which is a midnight. Today is the second day after it.
 pub const yesterday = 512
@@ -18,13 +18,14 @@ pub fn taught(fields: [FieldId]) -> List<Check> {
   lessons
 }
 
-pub fn readiness_from(all: [Check]) -> Readiness {
-  Readiness(all, hour(504), time.date(hour(today)), order_from(all, [0, 168, 504]))
+pub fn readiness_from(all: [Check], missed: [FieldId] = []) -> Readiness {
+  rains = [rain_at(0), rain_at(168), rain_at(336), rain_at(504, missed)]
+  Readiness(all, time.date(hour(today)), order_after(all, rains))
 }
 
 // Returns the statuses of fields 1 to 4, which dry in that order, and of 5, which is new.
-fn statuses(new_checks: [Check]) -> List<Status> {
-  readiness = readiness_from(new_checks + taught([1, 2, 3, 4]))
+fn statuses(new_checks: [Check], missed: [FieldId] = []) -> List<Status> {
+  readiness = readiness_from(new_checks + taught([1, 2, 3, 4]), missed)
   [1, 2, 3, 4, 5].map(field => readiness.status(field))
 }
 
@@ -60,4 +61,16 @@ test "a field's last check stands, whichever is entered last, and a tie is wet" 
 test "a field with signs both ways is unknown" {
   expect statuses([check(1, :wet, today), check(3, :fit, today)])
     == [:wet, :unknown, :fit, :probably_wet, :unknown]
+}
+
+test "a field that the rain missed keeps its check, which marks none that it fell on" {
+  expect statuses([check(3, :fit, 400)], missed: [2, 3])
+    == [:unknown, :probably_fit, :fit, :unknown, :unknown]
+}
+
+test "a sign passes only if the faster field's latest rain fell on the slower" {
+  expect statuses([check(3, :fit, today)], missed: [2, 3])[..2] == [:unknown, :probably_fit]
+  expect statuses([check(3, :fit, today)], missed: [2])[..2] == [:probably_fit, :probably_fit]
+  expect statuses([check(2, :wet, today)], missed: [3])[2..4] == [:unknown, :probably_wet]
+  expect statuses([check(2, :wet, today)], missed: [2, 3])[2..4] == [:probably_wet, :probably_wet]
 }

@@ -6,19 +6,18 @@ part of readiness
 // suggest.
 pub proof fn report_outranks_inference(
   all: [Check],
-  rain: Moment?,
   today: time.Date,
   order: DryingOrder,
   field: FieldId,
 ) {
-  spec status = Readiness(all, rain, today, order).status(field)
-  claim (status is :fit | :wet) == is_checked(all, rain, field)
+  spec status = Readiness(all, today, order).status(field)
+  claim (status is :fit | :wet) == is_checked(all, order.rains, field)
   claim if status is :fit | :wet {
-    any check in all { check.field == field and stands(all, rain, check) }
+    any check in all { check.field == field and stands(all, order.rains, check) }
   }
 
   claim every check in all {
-    if check.field == field and stands(all, rain, check) {
+    if check.field == field and stands(all, order.rains, check) {
       status == (if check.condition is :fit { Status.fit } else { Status.wet })
     }
   }
@@ -27,12 +26,11 @@ pub proof fn report_outranks_inference(
 // Any other field is marked exactly when its signs all point one way.
 pub proof fn inference_follows_the_order(
   all: [Check],
-  rain: Moment?,
   today: time.Date,
   order: DryingOrder,
   field: FieldId,
 ) {
-  require not is_checked(all, rain, field)
+  require not is_checked(all, order.rains, field)
   require every one in all {
     every other in all {
       if one.at == other.at { one.day == other.day }
@@ -40,40 +38,44 @@ pub proof fn inference_follows_the_order(
   }
 
   spec slower_is_fit = any check in all {
-    stands(all, rain, check) and check.condition is :fit and order.dries_before(field, check.field)
+    stands(all, order.rains, check)
+      and check.condition is :fit
+      and order.passes_signs(field, check.field)
   }
 
   spec faster_is_wet_today = any check in all {
-    stands(all, rain, check)
+    stands(all, order.rains, check)
       and check.condition is :wet
       and check.day == today
-      and order.dries_before(check.field, field)
+      and order.passes_signs(check.field, field)
   }
 
-  spec status = Readiness(all, rain, today, order).status(field)
+  spec status = Readiness(all, today, order).status(field)
   claim (status is :probably_fit) == (slower_is_fit and not faster_is_wet_today)
   claim (status is :probably_wet) == (faster_is_wet_today and not slower_is_fit)
 }
 
 // The harm to rule out is machinery in the mud. No field is open to a crew unless someone has found
-// it, or one that dries after it, fit since the rain. Nor is one whose last check found it wet.
+// it fit since its rain, or one that had that rain and dries after it. Nor is one whose last check
+// found it wet.
 pub proof fn no_crew_without_a_fit_check_since_the_rain(
   all: [Check],
-  rain: Moment,
   today: time.Date,
   order: DryingOrder,
   field: FieldId,
 ) {
-  require Readiness(all, rain, today, order).status(field).is_workable()
+  require Readiness(all, today, order).status(field).is_workable()
 
   claim any check in all {
     check.condition is :fit
-      and check.at > rain
-      and (check.field == field or order.dries_before(field, check.field))
+      and (if order.rains.latest_on(field) is some(rain) { check.at > rain })
+      and (check.field == field
+        or (order.dries_before(field, check.field)
+          and order.rains.shares_latest(field, check.field)))
   }
 
   claim every wet in all {
-    if wet.field == field and wet.condition is :wet and wet.at > rain {
+    if wet.field == field and wet.condition is :wet and is_after(order.rains, wet) {
       any fit in all {
         fit.field == field and fit.condition is :fit and fit.at > wet.at
       }
@@ -81,18 +83,18 @@ pub proof fn no_crew_without_a_fit_check_since_the_rain(
   }
 }
 
-pub spec fn is_after(rain: Moment?, check: Check) -> Bool {
-  if rain is some(ended_at) { check.at > ended_at }
+pub spec fn is_after(rains: RainHistory, check: Check) -> Bool {
+  if rains.latest_on(check.field) is some(ended_at) { check.at > ended_at }
 }
 
-pub spec fn is_checked(all: [Check], rain: Moment?, field: FieldId) -> Bool {
-  any check in all { check.field == field and is_after(rain, check) }
+pub spec fn is_checked(all: [Check], rains: RainHistory, field: FieldId) -> Bool {
+  any check in all { check.field == field and is_after(rains, check) }
 }
 
 // A check stands if it's since the rain, and no other of its field is later, or is as late and wet
 // where it's fit.
-pub spec fn stands(all: [Check], rain: Moment?, check: Check) -> Bool {
-  is_after(rain, check)
+pub spec fn stands(all: [Check], rains: RainHistory, check: Check) -> Bool {
+  is_after(rains, check)
     and (every other in all {
       if other.field == check.field { is_as_final(check, other) }
     })
@@ -103,12 +105,12 @@ pub spec fn is_as_final(check: Check, other: Check) -> Bool {
     or (check.at == other.at and (check.condition is :wet or other.condition is :fit))
 }
 
-spec fn are_last_checks(last: Map<FieldId, Check>, all: [Check], rain: Moment?) -> Bool {
+spec fn are_last_checks(last: Map<FieldId, Check>, all: [Check], rains: RainHistory) -> Bool {
   (every field, check in last {
-    check.field == field and all.has(check) and is_after(rain, check)
+    check.field == field and all.has(check) and is_after(rains, check)
   })
     and (every check in all {
-      if is_after(rain, check) {
+      if is_after(rains, check) {
         last.get(check.field) is some(kept) and is_as_final(kept, check)
       }
     })

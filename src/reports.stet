@@ -33,7 +33,7 @@ export query history(user: User, db: State, now: Now, field_id: FieldId) -> List
       }
     })
 
-  (clock, latest_rain) = (db.clock(now), db.latest_rain())
+  (clock, latest_rain) = (db.clock(now), db.rain_history().latest_on(field_id))
   var rows = db.reports.all_with_key(it => it.field, field_id).to_list()
   prove every id, saved in db.reports.contents() {
     if saved.field_id == field_id { rows.has((id, saved)) }
@@ -78,7 +78,8 @@ export mutation add(
         and (saved.field_id, saved.condition) == (field_id, condition)
         and saved.withdrawn_by is none
         and board_spec.is_time_of_check(old db, old tx.now, at, saved.checked_at)
-        and (result is :since_rain) == board_spec.is_since_every_rain(old db, saved.checked_at)
+        and (result is :since_rain)
+          == board_spec.is_since_every_rain(old db, field_id, saved.checked_at)
     }
   }
 
@@ -109,7 +110,7 @@ export mutation add(
   }
 
   db.reports.insert(tx.new_id(), report)
-  if not checks.is_since(db.latest_rain(), checked_at) { return :before_rain }
+  if not checks.is_since(db.rain_history().latest_on(field_id), checked_at) { return :before_rain }
   db.errands.remove(field_id)
   :since_rain
 }

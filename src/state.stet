@@ -11,6 +11,7 @@ import ../share/rainfall { assumed_hours }
 import ./board_spec
 import ./checks { Condition }
 import ./farm_clock { FarmClock }
+import ./rain_history { RainHistory }
 import ./roles { Role }
 import ./survey
 
@@ -56,8 +57,16 @@ pub FieldIndexes is store.Indexes<FieldId, Field> {
 pub type Hours = Int where 1 <= it <= 240, "Enter whole hours, from 1 to 240."
 pub type Inches = Decimal(2) where 0.01 <= it <= 50.0, "Enter inches, from 0.01 to 50."
 
-// `hours` is how long it fell, if anyone knows.
-pub data Rain { ended_at: Moment, hours: Hours? = none, inches: Inches? = none }
+// `hours` is how long it fell, if anyone knows. It lists the fields that it missed, so that it
+// counts as having fallen on any that nobody was asked about.
+pub data Rain {
+  ended_at: Moment,
+  hours: Hours? = none,
+  inches: Inches? = none,
+  missed: Set<FieldId> = Set(),
+}
+
+pub fn Rain.fell_on(self, field: FieldId) -> Bool { not @missed.has(field) }
 
 pub fn Rain.began_at(self) -> Moment { @ended_at - 1h * (@hours else assumed_hours) }
 
@@ -161,7 +170,13 @@ pub fn State.field_name(self, id: FieldId) -> Text {
   @fields.get(id)?.name else panic("an invariant keeps the fields that rows refer to")
 }
 
-// When the latest rain ended, whichever was entered last.
+pub fn State.rain_history(self) -> RainHistory {
+  claim survey.is_history_of(self, result)
+
+  RainHistory(@rains.all().values())
+}
+
+// When the farm's latest rain ended, wherever it fell and whichever was entered last.
 pub fn State.latest_rain(self) -> Moment? {
   claim board_spec.is_latest_rain(self, result)
 

@@ -7,6 +7,7 @@ import ./board_spec
 import ./checks { Check }
 import ./drying { DryingOrder }
 import ./drying_days { Day }
+import ./rain_history { RainHistory }
 import ./readiness { Readiness }
 import ./state { FieldId, Rain, Report, State }
 
@@ -16,11 +17,10 @@ pub fn readiness(db: State, now: Moment) -> Readiness {
     result.order.dries_before(first, second) == board_spec.dries_before(db, first, second)
   }
 
-  (all, latest_rain) = (checks(db, now), db.latest_rain())
-  (today, order) = (db.clock(now).today(), order_of(db, all, latest_rain))
-  board = Readiness(all, latest_rain, today, order)
+  (all, today) = (checks(db, now), db.clock(now).today())
+  board = Readiness(all, today, order_of(db, all))
   prove every field: FieldId { board.status(field) == board_spec.status(db, now, field) } by {
-    status_agrees(db, now, all, latest_rain, today, board.order, field)
+    status_agrees(db, now, all, today, board.order, field)
   }
 
   board
@@ -30,19 +30,20 @@ pub spec fn is_true_to(board: Readiness, db: State, now: Moment) -> Bool {
   every field: FieldId { board.status(field) == board_spec.status(db, now, field) }
 }
 
-fn order_of(db: State, all: [Check], latest_rain: Moment?) -> DryingOrder {
-  proved require are_checks_of(db, all) and board_spec.is_latest_rain(db, latest_rain)
+fn order_of(db: State, all: [Check]) -> DryingOrder {
+  proved require are_checks_of(db, all)
+  claim is_history_of(db, result.rains)
   claim every first: FieldId, second: FieldId {
     result.dries_before(first, second) == board_spec.dries_before(db, first, second)
   }
 
-  rains = db.rains.all().values()
-  days = drying_days.group(all, rains)
-  order = drying.learn(days, latest_rain)
+  rains = db.rain_history()
+  days = drying_days.group(all, rains.newest_first)
+  order = drying.learn(days, rains)
   prove every first: FieldId, second: FieldId {
     order.dries_before(first, second) == board_spec.dries_before(db, first, second)
   } by {
-    order_agrees(db, all, rains, days, latest_rain, first, second)
+    order_agrees(db, all, order.rains, days, first, second)
   }
 
   order

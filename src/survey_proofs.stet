@@ -22,13 +22,25 @@ pub spec fn is_check_of(db: State, check: Check, report: Report) -> Bool {
     and board_spec.is_on(db, report.checked_at, check.day)
 }
 
-// ## The drying order
+// ## The rains
 
 spec fn are_rains_of(db: State, rains: [Rain]) -> Bool {
-  every moment: Moment, rain: Moment {
-    drying_days.follows(rains, moment, rain) == board_spec.follows(db, moment, rain)
+  every field: FieldId, moment: Moment, rain: Moment {
+    drying_days.follows(rains, field, moment, rain) == board_spec.follows(db, field, moment, rain)
   }
 }
+
+// It has each saved rain, and no other.
+pub spec fn is_history_of(db: State, rains: RainHistory) -> Bool {
+  (every _, saved in db.rains.contents() {
+    any rain in rains.newest_first { identical(rain, saved) }
+  })
+    and (every rain in rains.newest_first {
+      any _, saved in db.rains.contents() { identical(rain, saved) }
+    })
+}
+
+// ## The drying order
 
 // A day has a check for each report that's compared on it, and no others.
 spec fn is_day_of(db: State, day: Day) -> Bool {
@@ -114,19 +126,19 @@ proof fn leads_agree(
 proof fn order_agrees(
   db: State,
   all: [Check],
-  rains: [Rain],
+  history: RainHistory,
   days: [Day],
-  latest_rain: Moment?,
   first: FieldId,
   second: FieldId,
 ) {
   require are_checks_of(db, all)
-    and are_rains_of(db, rains)
-    and drying_days.are_days_of(days, all, rains)
-  require board_spec.is_latest_rain(db, latest_rain)
-  claim drying.learn(days, latest_rain).dries_before(first, second)
+    and is_history_of(db, history)
+    and drying_days.are_days_of(days, all, history.newest_first)
+  claim drying.learn(days, history).dries_before(first, second)
     == board_spec.dries_before(db, first, second)
 
+  rains = history.newest_first
+  prove are_rains_of(db, rains)
   prove every rain: Moment {
     drying.led_after(days, first, second, rain) == board_spec.led_after(db, first, second, rain)
   } by {
@@ -139,12 +151,17 @@ proof fn order_agrees(
     leads_agree(db, all, rains, days, second, first, rain)
   }
 
-  prove every rain: Moment { board_spec.is_latest_rain(db, rain) == (rain == latest_rain) }
+  prove every rain: Moment {
+    if board_spec.led_after(db, first, second, rain) {
+      board_spec.is_earlier_rain(db, first, second, rain)
+        == (rain != history.latest_on_either(first, second))
+    }
+  }
 
   prove (any rain: Moment { board_spec.led_after(db, second, first, rain) })
     == (any day in days { drying.led_on(day.checks, second, first) })
 
-  drying.twice_and_never_the_reverse(days, latest_rain, first, second)
+  drying.twice_and_never_the_reverse(days, history, first, second)
 }
 
 // ## Statuses
@@ -155,34 +172,28 @@ spec fn is_order_of(db: State, order: DryingOrder) -> Bool {
   }
 }
 
-proof fn stands_agrees(db: State, all: [Check], rain: Moment?) {
-  require are_checks_of(db, all) and board_spec.is_latest_rain(db, rain)
+proof fn stands_agrees(db: State, all: [Check], rains: RainHistory) {
+  require are_checks_of(db, all) and is_history_of(db, rains)
   claim every check in all {
     every _, report in db.reports.contents() {
       if is_check_of(db, check, report) {
-        readiness.stands(all, rain, check) == board_spec.stands(db, report)
+        readiness.stands(all, rains, check) == board_spec.stands(db, report)
       }
     }
   }
 }
 
-proof fn fit_sign_agrees(
-  db: State,
-  all: [Check],
-  rain: Moment?,
-  order: DryingOrder,
-  field: FieldId,
-) {
-  require are_checks_of(db, all) and board_spec.is_latest_rain(db, rain) and is_order_of(db, order)
+proof fn fit_sign_agrees(db: State, all: [Check], order: DryingOrder, field: FieldId) {
+  require are_checks_of(db, all) and is_history_of(db, order.rains) and is_order_of(db, order)
   claim board_spec.has_fit_sign(db, field) == (any check in all {
-    readiness.stands(all, rain, check)
+    readiness.stands(all, order.rains, check)
       and check.condition is :fit
-      and order.dries_before(field, check.field)
+      and order.passes_signs(field, check.field)
   })
 
-  stands_agrees(db, all, rain)
+  stands_agrees(db, all, order.rains)
   prove every check in all {
-    order.dries_before(field, check.field) == board_spec.dries_before(db, field, check.field)
+    order.passes_signs(field, check.field) == board_spec.passes_signs(db, field, check.field)
   }
 }
 
@@ -190,21 +201,20 @@ proof fn wet_sign_agrees(
   db: State,
   now: Moment,
   all: [Check],
-  rain: Moment?,
   today: time.Date,
   order: DryingOrder,
   field: FieldId,
 ) {
-  require are_checks_of(db, all) and board_spec.is_latest_rain(db, rain)
+  require are_checks_of(db, all) and is_history_of(db, order.rains)
   require board_spec.is_on(db, now, today) and is_order_of(db, order)
   claim board_spec.has_wet_sign(db, now, field) == (any check in all {
-    readiness.stands(all, rain, check)
+    readiness.stands(all, order.rains, check)
       and check.condition is :wet
       and check.day == today
-      and order.dries_before(check.field, field)
+      and order.passes_signs(check.field, field)
   })
 
-  stands_agrees(db, all, rain)
+  stands_agrees(db, all, order.rains)
   prove every check in all {
     (check.day == today) == board_spec.is_same_day(db, check.at, now)
   }
@@ -214,25 +224,24 @@ proof fn status_agrees(
   db: State,
   now: Moment,
   all: [Check],
-  rain: Moment?,
   today: time.Date,
   order: DryingOrder,
   field: FieldId,
 ) {
-  require are_checks_of(db, all) and board_spec.is_latest_rain(db, rain)
+  require are_checks_of(db, all) and is_history_of(db, order.rains)
   require board_spec.is_on(db, now, today) and is_order_of(db, order)
-  claim Readiness(all, rain, today, order).status(field) == board_spec.status(db, now, field)
+  claim Readiness(all, today, order).status(field) == board_spec.status(db, now, field)
 
-  stands_agrees(db, all, rain)
-  prove board_spec.is_checked(db, field) == readiness.is_checked(all, rain, field)
+  stands_agrees(db, all, order.rains)
+  prove board_spec.is_checked(db, field) == readiness.is_checked(all, order.rains, field)
   prove board_spec.is_found_fit(db, field) == (any check in all {
-    check.field == field and check.condition is :fit and readiness.stands(all, rain, check)
+    check.field == field and check.condition is :fit and readiness.stands(all, order.rains, check)
   })
 
-  fit_sign_agrees(db, all, rain, order, field)
-  wet_sign_agrees(db, now, all, rain, today, order, field)
-  readiness.report_outranks_inference(all, rain, today, order, field)
-  if not readiness.is_checked(all, rain, field) {
-    readiness.inference_follows_the_order(all, rain, today, order, field)
+  fit_sign_agrees(db, all, order, field)
+  wet_sign_agrees(db, now, all, today, order, field)
+  readiness.report_outranks_inference(all, today, order, field)
+  if not readiness.is_checked(all, order.rains, field) {
+    readiness.inference_follows_the_order(all, today, order, field)
   }
 }
