@@ -6,3 +6,5 @@ pub const assumed_hours = 12
 // A change to the rains is refused with this code if it would open a field that the manager hasn't
 // agreed to.
 pub const opens_fields_code = "opens_fields"
+
+pub const none_ticked_message = "Tick at least one field that it fell on."

@@ -13,13 +13,14 @@ import ./survey
 pub data LastReport { when: Text, scout: Text, note: Text }
 
 // `fit_sign` names a field that dries after this one and is fit, and `wet_sign` one that dries
-// before it and is too wet today.
+// before it and is too wet today. `latest_rain` is when the field's own latest ended.
 pub data Card {
   key id: FieldId,
   details: FieldDetails,
   status: Status,
   is_workable: Bool,
   is_due_a_recheck: Bool,
+  latest_rain: Moment?,
   report: LastReport?,
   fit_sign: Text?,
   wet_sign: Text?,
@@ -49,6 +50,7 @@ pub fn Card.new(
     status,
     is_workable: status.is_workable(),
     is_due_a_recheck: readiness.is_due_a_recheck(id),
+    latest_rain: readiness.order.rains.latest_on(id),
     report: readiness.report(id).map(check => last_report(db, clock, check)),
     fit_sign: latest_sign(db, signs, :fit),
     wet_sign: latest_sign(db, signs, :wet),

@@ -5,14 +5,17 @@ import calls { Edit, Seen }
 import fields
 import zone { LocalTime }
 import server/backend { Now, Staff, Tx, User }
-import ../share/rainfall { opens_fields_code }
+import ../share/rainfall { none_ticked_message, opens_fields_code }
 import ./board_spec
 import ./farm_clock { FarmClock, When }
+import ./farm_fields
 import ./readiness { Status }
-import ./state { FieldId, Hours, Inches, Rain, State }
+import ./state { FieldId, Hours, Inches, Rain, State, unseen_rain }
 import ./survey
 
-pub data RainDetails { at: LocalTime, hours: Hours?, inches: Inches? }
+// `missed` has retired fields too, which a form carries along without showing.
+pub data RainDetails { at: LocalTime, hours: Hours?, inches: Inches?, missed: List<FieldId> = [] }
+
 pub data ShownRain { key id: Text, ended_at: Moment, when: Text, details: RainDetails }
 
 pub ShownRain is fields.Fields
@@ -30,7 +33,12 @@ pub fn ShownRain.new(id: Str, rain: Rain, clock: FarmClock) -> ShownRain {
 }
 
 fn details_of(rain: Rain, clock: FarmClock) -> RainDetails {
-  RainDetails { at: clock.reading(rain.ended_at), hours: rain.hours, inches: rain.inches }
+  RainDetails {
+    at: clock.reading(rain.ended_at),
+    hours: rain.hours,
+    inches: rain.inches,
+    missed: rain.missed.keys().sorted(),
+  }
 }
 
 pub fn find(db: State, id: Str) -> Rain {
@@ -51,8 +59,11 @@ export query latest(_: User, db: State, now: Now) -> ShownRain? {
   ShownRain(id, rain, db.clock(now))
 }
 
+// Whether a new rain is the farm's latest, the latest only on some farmed fields, or neither.
+pub type Recency = latest | latest_on_some | earlier
+
 // `known_rain` is when the latest rain had ended as the form was opened, which keeps two managers
-// from both recording the same one. Returns whether it's now the latest.
+// from both recording the same one.
 export mutation record(
   _: Staff,
   edit db: State,
@@ -61,22 +72,31 @@ export mutation record(
   at: When,
   hours: Hours?,
   inches: Inches?,
+  missed: List<FieldId> = [],
   agreed: List<FieldId> = [],
-) -> Bool {
+) -> Recency {
   claim if succeeds { board_spec.opens_only(old db, db, old tx.now, agreed) }
   claim if succeeds {
     any id, saved in db.rains.contents() {
       (old db).rains.row(id) is none
         and board_spec.is_time_of_rain(old db, old tx.now, at, saved.ended_at)
         and saved.hours == hours
-        and result == board_spec.is_latest_rain(db, saved.ended_at)
+        and misses_just(saved, missed)
+        and (result is :latest) == board_spec.is_latest_rain(db, saved.ended_at)
     }
   }
 
-  (before, rain) = (copy db, recorded(db, tx.now, known_rain, at, hours, inches))
+  (before, rain) = (copy db, recorded(db, tx.now, known_rain, at, hours, inches, missed))
   db.rains.insert(tx.new_id(), rain)
   check_is_agreed(before, db, tx.now, agreed)
-  db.latest_rain() == rain.ended_at
+  if db.latest_rain() == rain.ended_at { return :latest }
+  history = db.rain_history()
+  is_any_latest = db.farmed_fields().any((id, _) => history.latest_on(id) == rain.ended_at)
+  if is_any_latest { :latest_on_some } else { :earlier }
+}
+
+spec fn misses_just(rain: Rain, missed: [FieldId]) -> Bool {
+  every field: FieldId { board_spec.fell_on(rain, field) != missed.has(field) }
 }
 
 // Gives what to tell the manager before they agree to a new rain.
@@ -87,11 +107,12 @@ export query opened_by_recording(
   known_rain: Moment?,
   at: When,
   hours: Hours?,
+  missed: List<FieldId>,
 ) -> List<Opening> {
   var after = copy db
 
   // allow(lost-edit): this only tries the rain out.
-  after.rains.insert("new", recorded(db, now, known_rain, at, hours, none))
+  after.rains.insert("new", recorded(db, now, known_rain, at, hours, none, missed))
   openings(db, after, now)
 }
 
@@ -102,9 +123,10 @@ fn recorded(
   at: When,
   hours: Hours?,
   inches: Inches?,
+  missed: [FieldId],
 ) -> Rain {
   clock = db.clock(now)
-  if db.rain_later_than(known_rain) is some(later) {
+  if unseen_rain(db.latest_rain(), known_rain) is some(later) {
     when = clock.describe(later)
     fail calls.invalid(
       "Someone has just recorded a rain that stopped {when}. If yours is another, cancel and start again."
@@ -113,7 +135,8 @@ fn recorded(
 
   ended_at = clock.past_moment(at, :take_later)
   check_time_is_free(db, none, ended_at)
-  Rain { ended_at, hours, inches }
+  check_ticks(db, Set.of(missed), Set())
+  Rain { ended_at, hours, inches, missed: Set.of(missed) }
 }
 
 export mutation correct(
@@ -130,6 +153,7 @@ export mutation correct(
       and db.rains.row(id) is some(rain)
       and change.over(details_of(was, (old db).clock(old tx.now))) returns typed
       and rain.hours == typed.hours
+      and misses_just(rain, typed.missed)
       and (if typed.at == (old db).clock(old tx.now).reading(was.ended_at) {
         rain.ended_at == was.ended_at
       } else {
@@ -171,7 +195,9 @@ fn corrected(db: State, now: Moment, id: Str, change: Edit<RainDetails>) -> Rain
   }
 
   check_time_is_free(db, id, ended_at)
-  Rain { ended_at, hours: details.hours, inches: details.inches }
+  missed = Set.of(details.missed)
+  check_ticks(db, missed, saved.missed)
+  Rain { ended_at, hours: details.hours, inches: details.inches, missed }
 }
 
 export mutation delete(
@@ -238,4 +264,11 @@ fn check_time_is_free(db: State, id: Str?, ended_at: Moment) {
   if db.rains.find(it => it.ended_at, ended_at) is some((other_id, _)) and other_id != id {
     fail calls.invalid("A rain is already recorded at that time.")
   }
+}
+
+// Ticks that haven't changed always pass, since every field that a rain fell on may be retired.
+fn check_ticks(db: State, missed: Set<FieldId>, missed_before: Set<FieldId>) {
+  if missed.is_empty() or missed == missed_before { return }
+  for id in missed { _ = farm_fields.find(db, id) }
+  if db.farmed_fields().all((id, _) => missed.has(id)) { fail calls.invalid(none_ticked_message) }
 }

@@ -13,9 +13,14 @@ import ./state { Name }
 with scenarios
 
 // A scene starts on 2027-03-01, just after 3:00 AM at the farm.
-pub fn record_rain(manager: TestClient, at: Str? = none, hours: Hours? = none) {
+pub fn record_rain(
+  manager: TestClient,
+  at: Str? = none,
+  hours: Hours? = none,
+  missed: [FieldId] = [],
+) {
   known_rain = manager.send(Server.rains.list()).first()?.ended_at
-  _ = manager.send(Server.rains.record(known_rain, when(at), hours, none))
+  _ = manager.send(Server.rains.record(known_rain, when(at), hours, none, missed))
 }
 
 test "a manager records rains in any order, corrects one and deletes one" with test_tabs {

@@ -7,7 +7,7 @@ import ./board_spec
 import ./checks { Condition }
 import ./farm_clock { FarmClock, When }
 import ./farm_fields
-import ./state { FieldId, Note, Report, State }
+import ./state { FieldId, Note, Report, State, unseen_rain }
 
 pub data ShownReport {
   key id: Text,
@@ -61,7 +61,7 @@ fn late_entry(report: Report, clock: FarmClock) -> Text? {
 pub type Filing = since_rain | before_rain
 
 // A scout who says "Just now" may have had the form open since before a rain, so `known_rain` says
-// which was the latest when it was opened.
+// which was this field's latest when it was opened.
 export mutation add(
   _: User,
   edit db: State,
@@ -84,15 +84,17 @@ export mutation add(
   }
 
   claim if board_spec.is_farmed(old db, field_id)
-      and is_timely(old db, old tx.now, known_rain, at) {
+      and is_timely(old db, old tx.now, field_id, known_rain, at) {
     succeeds
   }
 
-  claim if succeeds and at is :just_now(_) { is_timely(old db, old tx.now, known_rain, at) }
+  claim if succeeds and at is :just_now(_) {
+    is_timely(old db, old tx.now, field_id, known_rain, at)
+  }
 
   _ = farm_fields.find_farmed(db, field_id)
-  clock = db.clock(tx.now)
-  if at is :just_now(_) and db.rain_later_than(known_rain) is some(rain) {
+  (clock, latest_rain) = (db.clock(tx.now), db.rain_history().latest_on(field_id))
+  if at is :just_now(_) and unseen_rain(latest_rain, known_rain) is some(rain) {
     when = clock.describe(rain)
     fail calls.invalid(
       "A rain that stopped {when} has just been recorded. Choose Earlier, and say when you checked."
@@ -110,17 +112,17 @@ export mutation add(
   }
 
   db.reports.insert(tx.new_id(), report)
-  if not checks.is_since(db.rain_history().latest_on(field_id), checked_at) { return :before_rain }
+  if not checks.is_since(latest_rain, checked_at) { return :before_rain }
   db.errands.remove(field_id)
   :since_rain
 }
 
-// A typed time has to have come, and "just now" needs a form that knew of every rain.
-spec fn is_timely(db: State, now: Moment, known_rain: Moment?, at: When) -> Bool {
+// A typed time has to have come, and "just now" needs a form that knew of every rain on its field.
+spec fn is_timely(db: State, now: Moment, field: FieldId, known_rain: Moment?, at: When) -> Bool {
   match at {
     :earlier(typed) => any moment: Moment { board_spec.showed(db, moment, typed) and moment <= now }
     :just_now(_) => every _, rain in db.rains.contents() {
-      known_rain is some(known) and rain.ended_at <= known
+      if board_spec.fell_on(rain, field) { known_rain is some(known) and rain.ended_at <= known }
     }
   }
 }

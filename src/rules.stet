@@ -117,7 +117,7 @@ pub State is saved_state.Stored {
   }
 
   fn invariants(before: State, after: State, edit invariants: saved_state.Checks) {
-    State { fields, reports, trips, zone, .. } = after
+    State { fields, rains, reports, trips, zone, .. } = after
     is_zone_real = zone == before.zone or tzdata.load(zone) is not none
     invariants.guard_rule("the farm's time zone exists", is_zone_real)
 
@@ -126,6 +126,14 @@ pub State is saved_state.Stored {
     have_fields = reports.all_new_values(before.reports, it => it.field_id, id => fields.has(id))
       and trips.all_new_values(before.trips, it => it.field_id, id => fields.has(id))
     invariants.guard_rule("a report's or a trip's field exists", fields_stay and have_fields)
+
+    // Otherwise it could miss a field that's added later.
+    were_there = rains.all_changes(before.rains, (_, _, new_rain) => {
+      rain = new_rain else return true
+      rain.missed.all(id => fields.has(id))
+    })
+
+    invariants.guard_rule("a rain only misses fields that exist", were_there)
   }
 }
 

@@ -183,10 +183,10 @@ pub fn State.latest_rain(self) -> Moment? {
   @rains.all().values().map(rain => rain.ended_at).max()
 }
 
-// The same, but only if that's later than the rain that someone's screen knew of.
-pub fn State.rain_later_than(self, known_rain: Moment?) -> Moment? {
-  latest = try @latest_rain()
-  if known_rain is some(known) and latest <= known { none } else { latest }
+// Gives `latest` only if it's later than the rain that someone's screen knew of.
+pub fn unseen_rain(latest: Moment?, known_rain: Moment?) -> Moment? {
+  ended_at = try latest
+  if known_rain is some(known) and ended_at <= known { none } else { ended_at }
 }
 
 pub const database = saved_state.Database<State>.new()

@@ -81,6 +81,13 @@ test "no rain is dated in the future" {
   expect not is_allowed("meg", :manager, farm => farm.rains.put(each("new", "last"), forecast))
 }
 
+test "a rain only misses fields that exist" {
+  field = each(3, 4)
+  shower = Rain { ended_at: now, missed: Set.of([1, field]) }
+  expect is_allowed("meg", :manager, farm => farm.rains.put(each("new", "last"), shower))
+    == (field == 3)
+}
+
 test "the farm's time zone exists" {
   expect not is_allowed("meg", :manager, farm => { farm.zone = "Mars/Olympus" })
 }

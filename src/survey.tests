@@ -10,12 +10,13 @@ import ./farm_clock { When, utc }
 import ./farm_fields { add_field }
 import ./main { play }
 import ./people { invited }
-import ./rains { Opening, RainDetails }
+import ./rains { Opening, RainDetails, Recency }
 import ./readiness { Status }
 import ./state { Hours }
 import ./reports
 import ./farm_zone
 import ./board
+import ./order
 
 with scenarios
 
@@ -33,7 +34,7 @@ fn moment_of(slot: Slot) -> Moment { utc("2027-02-24T00:00") + 6h * slot }
 
 // ## The model
 
-data ModelRain { id: Text, at: Moment, hours: Hours? }
+data ModelRain { id: Text, at: Moment, hours: Hours?, missed: List<FieldId> }
 data ModelReport { id: Text, field: FieldId, condition: Condition, at: Moment }
 
 // Neither zone changes its clocks before March 14, which no scene reaches.
@@ -60,18 +61,28 @@ fn Model.reports_of(self, field: FieldId) -> List<ModelReport> {
   @reports.filter(it => it.field == field and not @retired.has(field))
 }
 
+fn Model.rains_on(self, field: FieldId) -> List<ModelRain> {
+  @rains.filter(rain => not rain.missed.has(field))
+}
+
 fn last_of(reports: [ModelReport]) -> ModelReport? {
   reports.max_by(it => (it.at, it.condition is :wet))
 }
 
 fn Model.last_report(self, field: FieldId) -> ModelReport? {
-  last_of(@reports_of(field).filter(it => @rains.all(rain => rain.at < it.at)))
+  last_of(@reports_of(field).filter(it => @rains_on(field).all(rain => rain.at < it.at)))
+}
+
+// A field's reports from the end of this rain until the next began to fall on it.
+fn Model.spell_of(self, field: FieldId, rain: Moment) -> List<ModelReport> {
+  own = @rains_on(field)
+  if not own.any(it => it.at == rain) { return [] }
+  until = own.filter(it => it.at > rain).map(it => it.at - 1h * (it.hours else 12)).min()
+  @reports_of(field).filter(it => rain < it.at < (until else it.at + 1s))
 }
 
 fn Model.has_led(self, first: FieldId, second: FieldId, rain: Moment) -> Bool {
-  until = @rains.filter(it => it.at > rain).map(it => it.at - 1h * (it.hours else 12)).min()
-  spell =
-    (@reports_of(first) + @reports_of(second)).filter(it => rain < it.at < (until else it.at + 1s))
+  spell = @spell_of(first, rain) + @spell_of(second, rain)
   spell.any(one => {
     day = spell.filter(it => @day(it.at) == @day(one.at))
     (firsts, seconds) = (day.filter(it => it.field == first), day.filter(it => it.field == second))
@@ -86,9 +97,15 @@ fn Model.has_led(self, first: FieldId, second: FieldId, rain: Moment) -> Bool {
 }
 
 fn Model.dries_before(self, first: FieldId, second: FieldId) -> Bool {
-  earlier_rains = @rains.filter(rain => @rains.any(it => it.at > rain.at))
+  earlier_rains =
+    @rains.filter(rain => (@rains_on(first) + @rains_on(second)).any(it => it.at > rain.at))
   earlier_rains.count(rain => @has_led(first, second, rain.at)) >= 2
     and not @rains.any(rain => @has_led(second, first, rain.at))
+}
+
+fn Model.passes_signs(self, faster: FieldId, slower: FieldId) -> Bool {
+  latest = @rains_on(faster).max_by(rain => rain.at) else return false
+  @rains_on(slower).has(latest) and @dries_before(faster, slower)
 }
 
 fn Model.status(self, field: FieldId, now: Moment) -> Status {
@@ -97,9 +114,9 @@ fn Model.status(self, field: FieldId, now: Moment) -> Status {
   }
 
   others = four_fields.filter_map(other => @last_report(other))
-  seems_fit = others.any(it => it.condition is :fit and @dries_before(field, it.field))
+  seems_fit = others.any(it => it.condition is :fit and @passes_signs(field, it.field))
   seems_wet = others.any(it => {
-    it.condition is :wet and @day(it.at) == @day(now) and @dries_before(it.field, field)
+    it.condition is :wet and @day(it.at) == @day(now) and @passes_signs(it.field, field)
   })
 
   if seems_fit == seems_wet { :unknown } else if seems_fit { :probably_fit } else { :probably_wet }
@@ -136,6 +153,8 @@ type Action =
   | report(FewFields, Condition, Slot?)
   | withdraw(Nth)
   | rain(Slot?, FewHours?)
+  | shower(Slot?, FewHours?, Missed)
+  | set_missed(Nth, Missed)
   | move_rain(Nth, Slot)
   | set_hours(Nth, FewHours?)
   | delete_rain(Nth)
@@ -145,6 +164,7 @@ type Action =
   | half_a_day
   | restart
 
+type Missed = List<FewFields> where it.size <= 4
 type Actions = List<Action> where it.size <= 16
 
 fn Model.when(self, slot: Slot?) -> When {
@@ -160,13 +180,21 @@ fn Model.report(edit self, scout: TestClient, field: FieldId, condition: Conditi
     return
   }
 
-  expect (scout.send(call) is :since_rain) == @rains.all(rain => rain.at < at)
+  expect (scout.send(call) is :since_rain) == @rains_on(field).all(rain => rain.at < at)
   id = scout.send(Server.reports.history(field)).map(it => it.id).max() else panic("none saved")
   @reports.push(ModelReport { id, field, condition, at })
 }
 
 fn Model.is_fair_time(self, at: Moment, rain_id: Str = "") -> Bool {
   at <= Clock.now() and not @rains.any(rain => rain.at == at and rain.id != rain_id)
+}
+
+fn Model.is_none_ticked(self, missed: [FieldId]) -> Bool {
+  not missed.is_empty() and @farmed().all(field => missed.has(field))
+}
+
+fn in_order(missed: Missed) -> List<FieldId> {
+  four_fields.filter(field => missed.any(it => it == field))
 }
 
 fn Model.closed_fields(self) -> List<FieldId> {
@@ -191,20 +219,37 @@ fn Model.expect_asks_first(
   save(opened)
 }
 
-fn Model.rain(edit self, manager: TestClient, slot: Slot?, hours: Hours? = none) {
+fn Model.rain(
+  edit self,
+  manager: TestClient,
+  slot: Slot?,
+  hours: Hours? = none,
+  missed: [FieldId] = [],
+) {
   (at, when) = (slot.map(moment_of) else Clock.now(), @when(slot))
-  if not @is_fair_time(at) {
-    expect manager.send(Server.rains.record(Clock.now(), when, hours, none, four_fields)) fails e
-      and e.kind is :invalid
+  if not @is_fair_time(at) or @is_none_ticked(missed) {
+    expect manager.send(
+      Server.rains.record(Clock.now(), when, hours, none, missed, four_fields)
+    ) fails e and e.kind is :invalid
     return
   }
 
-  (closed, is_latest) = (@closed_fields(), @rains.all(rain => rain.at < at))
-  @rains.push(ModelRain { id: "", at, hours })
-  named = manager.send(Server.rains.opened_by_recording(Clock.now(), when, hours))
+  restarted =
+    @farmed().filter(field => not missed.has(field) and @rains_on(field).all(rain => rain.at < at))
+  recency = if @rains.all(rain => rain.at < at) {
+    Recency.latest
+  } else if restarted.is_empty() {
+    :earlier
+  } else {
+    :latest_on_some
+  }
+
+  closed = @closed_fields()
+  @rains.push(ModelRain { id: "", at, hours, missed })
+  named = manager.send(Server.rains.opened_by_recording(Clock.now(), when, hours, missed))
   @expect_asks_first(closed, named, agreed => {
-    answer = manager.send(Server.rains.record(Clock.now(), when, hours, none, agreed))
-    expect answer == is_latest
+    answer = manager.send(Server.rains.record(Clock.now(), when, hours, none, missed, agreed))
+    expect answer == recency
   })
 
   @rains[@rains.size - 1].id =
@@ -216,18 +261,26 @@ fn details_of(manager: TestClient, rain: ModelRain) -> RainDetails {
   copy (listed.first_where(it => it.id == rain.id) else panic("not listed")).details
 }
 
-fn Model.correct_rain(edit self, manager: TestClient, position: Int, at: Moment, hours: Hours?) {
-  (id, seen) = (copy @rains[position].id, details_of(manager, @rains[position]))
+fn Model.correct_rain(
+  edit self,
+  manager: TestClient,
+  nth: Nth,
+  correct: fn(ModelRain) -> ModelRain,
+) {
+  if nth >= @rains.size { return }
+  position = @rains.size - 1 - nth
+  seen = details_of(manager, @rains[position])
+  ModelRain { id, at, hours, missed } = correct(@rains[position])
   typed_at = @reading(at.round_down(1m))
-  change = Edit.of(seen, RainDetails { ..seen, at: typed_at, hours })
-  if not @is_fair_time(at, id) {
+  change = Edit.of(seen, RainDetails { ..seen, at: typed_at, hours, missed })
+  if not @is_fair_time(at, id) or (missed != @rains[position].missed and @is_none_ticked(missed)) {
     expect manager.send(Server.rains.correct(id, change, four_fields)) fails e
       and e.kind is :invalid
     return
   }
 
   closed = @closed_fields()
-  @rains[position] = ModelRain { id, at, hours }
+  @rains[position] = ModelRain { id, at, hours, missed }
   @expect_asks_first(closed, manager.send(Server.rains.opened_by(id, change)), agreed => {
     _ = manager.send(Server.rains.correct(id, change, agreed))
   })
@@ -260,14 +313,14 @@ fn Model.act(edit self, manager: TestClient, action: Action) {
       manager.send(Server.reports.withdraw(@reports.remove(@reports.size - 1 - nth).id))
     }
     :rain(slot, hours) => @rain(manager, slot, hours.map(it => Hours(it)))
-    :move_rain(nth, slot) => if nth < @rains.size {
-      position = @rains.size - 1 - nth
-      @correct_rain(manager, position, moment_of(slot), copy @rains[position].hours)
-    }
-    :set_hours(nth, hours) => if nth < @rains.size {
-      position = @rains.size - 1 - nth
-      @correct_rain(manager, position, copy @rains[position].at, hours.map(it => Hours(it)))
-    }
+    :shower(slot, hours, missed) =>
+      @rain(manager, slot, hours.map(it => Hours(it)), in_order(missed))
+    :set_missed(nth, missed) =>
+      @correct_rain(manager, nth, rain => ModelRain { ..rain, missed: in_order(missed) })
+    :move_rain(nth, slot) =>
+      @correct_rain(manager, nth, rain => ModelRain { ..rain, at: moment_of(slot) })
+    :set_hours(nth, hours) =>
+      @correct_rain(manager, nth, rain => ModelRain { ..rain, hours: hours.map(it => Hours(it)) })
     :delete_rain(nth) => if nth < @rains.size { @delete_rain(manager, @rains.size - 1 - nth) }
     :retire_or_bring_back(field) => {
       manager.send(Server.farm_fields.set_retired(field, not @retired.has(field)))
@@ -315,6 +368,10 @@ fn expect_same_boards(actions: [Action]) {
       expect board.cards.map(card => (card.id, card.status))
         == model.farmed().map(field => (field, model.status(field, now)))
 
+      for it in meg.send(Server.order.standings()) {
+        expect it.later_count == model.farmed().count(other => model.dries_before(it.id, other))
+      }
+
       best = model.farmed().map(field => model.sure_count(field, now)).max() else 0
       expect (board.suggestions.first()?.sure_count else 0) == best
       expect board.suggestions.all(it => it.sure_count == model.sure_count(it.field_id, now))
@@ -357,3 +414,26 @@ test "it agrees on which corrections open fields, and only saves those once they
 
 type FewChecks = List<(FewFields, Condition, Slot)> where it.size <= 4
 type FewCorrections = List<(Slot, FewHours?)> where 1 <= it.size <= 4
+
+// Here every run has a shower among its checks, which is then given other fields and deleted.
+test "it agrees as a rain that misses some fields is recorded, corrected and deleted" (
+  checks: FewChecks,
+  slot: Slot,
+  missed: [Missed; 3],
+  nth: FewFields,
+) {
+  set_time_limit(5m)
+  expect_same_boards(
+    [Action.report(4, :fit, 17), :report(1, :wet, 21)]
+      + checks.map(((field, condition, at)) => Action.report(field, condition, at))
+      + [
+        Action.shower(slot, 1, missed[0]),
+        :set_missed(nth - 1, missed[1]),
+        :shower(none, 1, missed[2]),
+        :report(3, :fit, none),
+        :set_missed(0, missed[0]),
+        :delete_rain(0),
+        :delete_rain(0),
+      ]
+  )
+}

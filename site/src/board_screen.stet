@@ -20,7 +20,6 @@ import ./words
 view BoardScreen() at "/" in Shell {
   live today = await Server.board.today()
   live may_manage = await Server.account.may_manage()
-  live latest_rain = @today.rain?.ended_at
 
   // The dialogs are drawn here, so that one stays open if its card moves to another lane.
   var reported_id: FieldId? = none
@@ -32,7 +31,7 @@ view BoardScreen() at "/" in Shell {
       <h1>"Field board"</h1>
       <p>{rain_summary(@today.rain)}</p>
     </hgroup>
-    if @may_manage { <RecordRainButton latest_rain={@latest_rain}/> }
+    if @may_manage { <RecordRainButton latest_rain={@today.rain?.ended_at}/> }
   </header>
   if @today.cards.is_empty() {
     <EmptyFarm may_manage={@may_manage}/>
@@ -59,7 +58,7 @@ view BoardScreen() at "/" in Shell {
     <ReportDialog
       field_id={card.id}
       name={card.details.name}
-      latest_rain={@latest_rain}
+      latest_rain={card.latest_rain}
       on.close={@reported_id = none}
     />
   }

@@ -4,7 +4,6 @@ import widgets/dialog
 import ../../src/account
 import ../../src/farm_fields { ListedField }
 import ../../src/order
-import ../../src/rains
 import ../../src/reports
 import ./comparisons { Comparisons }
 import ./errand { ErrandControls }
@@ -19,7 +18,6 @@ view FieldScreen(id: Int) at "/fields/{id}" in Shell {
   live field = await Server.farm_fields.get(id)
   live today = await Server.order.field_today(id)
   live history = await Server.reports.history(id)
-  live latest_rain = await Server.rains.latest()
   live may_manage = await Server.account.may_manage()
   live details = @field.details
   var is_reporting = false
@@ -70,7 +68,7 @@ view FieldScreen(id: Int) at "/fields/{id}" in Shell {
     <ReportDialog
       field_id={id}
       name={@details.name}
-      latest_rain={@latest_rain?.ended_at}
+      latest_rain={@today.card.latest_rain}
       on.close={@is_reporting = false}
     />
   }

@@ -7,7 +7,7 @@ import widgets/dialog
 import widgets/toasts
 import ../../share/rainfall { assumed_hours }
 import ../../src/farm_clock { When }
-import ../../src/rains { RainDetails, ShownRain }
+import ../../src/rains { RainDetails, Recency, ShownRain }
 import ../../src/state { Hours, Inches }
 import ./layout { FormButtons, Input }
 import ./openings
@@ -41,8 +41,10 @@ view NewRainDialog(latest_rain: Moment?, on.close) {
     skip if running
 
     is_saved = await openings.save_once_agreed(
-      agreed => announce(await Server.rains.record(@known_rain, when(at), hours, inches, agreed)),
-      () => await Server.rains.opened_by_recording(@known_rain, when(at), hours),
+      agreed => announce(
+        await Server.rains.record(@known_rain, when(at), hours, inches, [], agreed)
+      ),
+      () => await Server.rains.opened_by_recording(@known_rain, when(at), hours, []),
     )
 
     if is_saved { await on.close() }
@@ -70,10 +72,15 @@ view HoursInput(...input) {
 }
 
 // A slip in the date would otherwise leave wet fields marked fit, with nothing to say so.
-fn announce(is_latest: Bool) {
-  if is_latest { return toasts.show("The rain is recorded.", kind: :success) }
+fn announce(recency: Recency) {
+  outcome = match recency {
+    :latest => return toasts.show("The rain is recorded.", kind: :success)
+    :latest_on_some => "only fields that have had no rain since have started over"
+    :earlier => "the board hasn't started over"
+  }
+
   toasts.show(
-    "Saved, but a later rain is already recorded, so the board hasn't started over.",
+    "Saved, but a later rain is already recorded, so {outcome}.",
     kind: :warning,
     duration: 10s,
   )
