@@ -45,7 +45,7 @@ Each has the answer that the app goes by today. Questions 1 to 14 have been deci
 - A sign, fit or wet, passes between two fields only if the faster field's latest rain also fell on the slower.
 - For a pair of fields, a rain is an earlier one once a later rain has fallen on either.
 - A field may have an area, and areas' names match as fields' names do. The rain forms spell an area as its oldest farmed field does. Changing a field's area changes no rain.
-- "Some fields" starts with nothing ticked, and saving it so is refused. A field that's added while it's open comes in ticked. Searching the list changes no tick.
+- "Some fields" starts with nothing ticked, and saving it so is refused. A field that's added while it's open comes in ticked. Searching the list changes no tick, and "Tick all" and "Untick all" then cover only what was found.
 - "It fell on 12 of 60 fields" counts the fields that are farmed today. A rain's page names all that it missed, even retired ones, and its log has only checks that follow it on their own field.
 - A field that the farm's latest rain missed says so on its card and its page, with when its own latest stopped.
 - Recording a rain that isn't the farm's latest gives a warning, which says whether any field has started over.

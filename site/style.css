@@ -100,6 +100,22 @@
 .conditions svg { width: 2rem; height: 2rem }
 .conditions .field-error { grid-column: 1 / -1 }
 
+.where { min-width: 0 }
+.where input[type=search] { flex: 1 1 6rem; width: auto; min-width: 0 }
+.where label { margin: 0; padding-block: .625rem; overflow-wrap: anywhere }
+.area-ticks { display: grid; grid-template-columns: 1fr 1fr; gap: .375rem }
+.area-ticks:not(:has(label)) { display: none }
+.area-ticks label { padding-inline: .625rem; border: 1px solid var(--border); border-radius: var(--radius) }
+.field-ticks {
+  display: grid; grid-template-columns: 1fr 1fr; column-gap: .5rem; max-height: min(16rem, 30dvh); overflow: auto;
+  padding: 0 .625rem; border: 1px solid var(--border); border-radius: var(--radius);
+}
+.area-ticks small { white-space: nowrap }
+.field-ticks p { grid-column: 1 / -1; margin: .5rem 0 .125rem }
+form:has(.field-ticks) footer {
+  position: sticky; bottom: -1.5rem; margin-bottom: -.75rem; padding-block: .75rem; background: var(--popover);
+}
+
 /* The drying order */
 .place { display: block; width: 100%; height: .875rem; border-radius: .25rem; background: var(--muted) }
 .place rect { fill: var(--tone) }

@@ -6,7 +6,7 @@ import ./account { joined, mailed_code, signed_in }
 import ./board
 import ./crews { Destination, send_planter }
 import ./errands
-import ./farm_clock { local }
+import ./farm_clock { When, local }
 import ./farm_fields { add_field }
 import ./farm_zone
 import ./main { play }
@@ -15,6 +15,7 @@ import ./rains { RainDetails, record_rain }
 import ./reports { report }
 import ./reset
 import ./sample
+import ./state { Name }
 
 // This fails if a user can see or change what's another's, or use what's only for staff. It finds
 // each export by itself. Everyone works on the same farm, so its routes are listed as shared.
@@ -101,6 +102,7 @@ fn try_managing(outsider: TestClient) {
   field = Seen.of(Destination { field_id: 1, status: :fit })
   expect outsider.send(Server.rains.correct("1", Edit.of(rain, rain))) fails _
   expect outsider.send(Server.rains.opened_by("1", Edit.of(rain, rain))) fails _
+  expect outsider.send(Server.rains.opened_by_recording(none, :earlier(rain.at), none, [1])) fails _
   expect outsider.send(Server.crews.send(field, "1", :plant)) fails _
   expect outsider.send(Server.farm_zone.set(Seen.of("America/Chicago"), "Asia/Tokyo")) fails _
   expect outsider.send(Server.sample.load()) fails _
@@ -136,7 +138,13 @@ fn set_up_users(name: Str) -> Customer {
     (invited("clerk-{name}", :manager), invited("left-{name}", :manager))
   admin.send(Server.people.set_disabled(leaver_id, true))
   stopped = local("2027-02-{if name == access_test.names[0] { 10 } else { 20 }}T18:00")
-  _ = admin.send(Server.rains.record(Clock.now(), :earlier(stopped), none, none))
+  names: List<Name> = ["Ridge", "Home", "Slough"]
+  ids = names.map(it => add_field(admin, Name.of("{name}'s {it}") else panic("too long")))
+  for at in [When.earlier(stopped), :just_now(Clock.now() + 24h)] {
+    _ = admin.send(Server.rains.opened_by_recording(Clock.now() + 24h, at, 1, ids[1..]))
+    _ = admin.send(Server.rains.record(Clock.now() + 24h, at, 1, some(0.5), ids[1..], ids[1..]))
+  }
+
   rain = copy admin.send(Server.rains.list())[0]
   _ = admin.send(Server.rains.opened_by(rain.id, Edit.of(rain.details, rain.details)))
   Customer {

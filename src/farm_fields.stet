@@ -46,6 +46,24 @@ export query list(_: User, db: State) -> List<ListedField> {
   db.fields.all().to_list().map(((id, field)) => ListedField(id, field))
 }
 
+pub data AreaField { key id: FieldId, name: Text }
+
+// The fields that have no area are listed together, with no name.
+pub data Area { key name_key: Text, name: Text?, fields: List<AreaField> }
+
+// Gives the farmed fields, for a manager to tick. An area is spelled as its oldest field has it.
+export query by_area(_: Staff, db: State) -> List<Area> {
+  var areas = Map<Text, Area>()
+  for id, field in db.farmed_fields() {
+    key = name_key(field.area else "")
+    name: Text? = if key.is_empty() { none } else { field.area.map(it => Text(it)) }
+    areas.get_or_insert(key, Area { name_key: key, name, fields: [] }).fields
+      .push(AreaField { id, name: field.name })
+  }
+
+  areas.values()
+}
+
 export mutation add(_: Staff, edit db: State, details: FieldDetails) -> FieldId {
   id = db.next_field_id()
   check_name_is_free(db, id, details.name)

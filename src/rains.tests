@@ -126,8 +126,8 @@ fn rained_on_farm() -> (TestClient, TestClient) {
   (meg, sam)
 }
 
-// Of Ridge, Slough and Home.
-fn statuses(person: TestClient) -> List<Status> {
+// In the order of the fields' numbers.
+pub fn statuses(person: TestClient) -> List<Status> {
   person.send(Server.board.today()).cards.map(card => card.status)
 }
 
@@ -139,7 +139,7 @@ fn mistype_the_year(manager: TestClient) -> BrowserTab {
   tab
 }
 
-fn question(tab: BrowserTab) -> List<Text> { tab.texts(css("[role=alertdialog] p")) }
+pub fn question(tab: BrowserTab) -> List<Text> { tab.texts(css("[role=alertdialog] p")) }
 
 test "a correction that would open fields names them, and waits to be confirmed" with test_tabs {
   play(() => {

@@ -8,11 +8,13 @@ import widgets/toasts
 import ../../share/rainfall { assumed_hours }
 import ../../src/farm_clock { When }
 import ../../src/rains { RainDetails, Recency, ShownRain }
-import ../../src/state { Hours, Inches }
+import ../../src/state { FieldId, Hours, Inches }
 import ./layout { FormButtons, Input }
 import ./openings
 import ./server_clock
 import ./when_input { TimeInput, WhenInput }
+import ./where_input { WhereInput }
+import ../../src/farm_fields
 
 pub view RecordRainButton(latest_rain: Moment?, ...button) {
   var is_open = false
@@ -24,8 +26,10 @@ pub view RecordRainButton(latest_rain: Moment?, ...button) {
 }
 
 view NewRainDialog(latest_rain: Moment?, on.close) {
+  live areas = Server.farm_fields.by_area()
   var known_rain = latest_rain
   var first_pressed_at: Moment? = none
+  var missed = List<FieldId>()
 
   fn when(at: LocalTime?) -> When {
     if at is some(typed) { return :earlier(typed) }
@@ -40,11 +44,12 @@ view NewRainDialog(latest_rain: Moment?, on.close) {
   action save(at: LocalTime?, hours: Hours?, inches: Inches?) {
     skip if running
 
+    where_input.check_is_any_ticked(@areas else [], @missed)
     is_saved = await openings.save_once_agreed(
       agreed => announce(
-        await Server.rains.record(@known_rain, when(at), hours, inches, [], agreed)
+        await Server.rains.record(@known_rain, when(at), hours, inches, @missed, agreed)
       ),
-      () => await Server.rains.opened_by_recording(@known_rain, when(at), hours, []),
+      () => await Server.rains.opened_by_recording(@known_rain, when(at), hours, @missed),
     )
 
     if is_saved { await on.close() }
@@ -52,13 +57,16 @@ view NewRainDialog(latest_rain: Moment?, on.close) {
 
   <dialog.Dialog aria-label="New rain" on.close={on.close()}>
     <h2>"New rain"</h2>
-    <p class="muted">"Checks made before it stopped will no longer count on the board."</p>
+    <p class="muted">
+      "Where it fell, checks made before it stopped will no longer count on the board."
+    </p>
     <form on.submit={save(form)}>
       <WhenInput question="When did it stop?"/>
       <div class="pair">
         <Input label="Inches (optional)" name="inches" inputmode="decimal"/>
         <HoursInput name="hours"/>
       </div>
+      <WhereInput areas={@areas else []} missed={@missed} on.change={@missed = value}/>
       <FormButtons save="Save rain" on.cancel={on.close()}/>
     </form>
   </dialog.Dialog>
@@ -87,11 +95,14 @@ fn announce(recency: Recency) {
 }
 
 pub view CorrectRainDialog(rain: ShownRain, on.close) {
+  live areas = Server.farm_fields.by_area()
   var draft = Draft.of(rain.details)
+  live missed = @draft.missed.value() else panic("ticks always fit")
 
   action save(id: Text, change: Edit<RainDetails>) {
     skip if running
 
+    if @missed != rain.details.missed { where_input.check_is_any_ticked(@areas else [], @missed) }
     is_saved = await openings.save_once_agreed(
       agreed => await Server.rains.correct(id, change, agreed),
       () => await Server.rains.opened_by(id, change),
@@ -108,6 +119,12 @@ pub view CorrectRainDialog(rain: ShownRain, on.close) {
         <Input label="Inches (optional)" value={edit @draft.inches} inputmode="decimal"/>
         <HoursInput value={edit @draft.hours}/>
       </div>
+      <WhereInput
+        areas={@areas else []}
+        missed={@missed}
+        on.change={@draft.missed.set(value)}
+        form-part={edit @draft.missed}
+      />
       <FormButtons save="Save rain" on.cancel={on.close()}/>
     </form>
   </dialog.Dialog>

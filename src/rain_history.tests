@@ -1,0 +1,310 @@
+// Scenes of a rain that misses some fields. They're played at noon on May 26, 2026.
+import calls { Edit }
+import test_tabs { BrowserTab, css }
+import server/scenarios { TestClient, move_clock, wait }
+import ./farm_clock { utc }
+import ./farm_fields { FieldDetails }
+import ./main { play }
+import ./people { invited }
+import ./rains { RainDetails, question, record_rain, statuses }
+import ./reports { report }
+import ./state { Name }
+
+with scenarios, test_tabs
+
+const ridge = 1
+const home = 2
+const slough = 3
+
+fn play_in_may(scene: fn()) {
+  play(() => {
+    move_clock(utc("2026-05-26T17:00") - Clock.now())
+    scene()
+  })
+}
+
+fn may(day: Int, at: Str = "09:00") -> Text { "2026-05-{day.zero_pad(2)}T{at}" }
+
+fn add_in(manager: TestClient, name: Name, area: Name?) -> FieldId {
+  manager.send(Server.farm_fields.add(FieldDetails { name, acres: 80, area }))
+}
+
+// Returns a manager and a scout. Ridge, Home and Slough dried in that order after two rains.
+fn taught_farm(rain_days: [Int] = [1, 10, 20]) -> (TestClient, TestClient) {
+  ((meg, _), (sam, _)) = (invited("meg", :manager), invited("sam"))
+  _ = (add_in(meg, "Ridge", "Hills"), add_in(meg, "Home", "River"), add_in(meg, "Slough", "river"))
+  for day in rain_days { record_rain(meg, may(day, "18:00")) }
+  for day in [3, 12] {
+    report(sam, ridge, :fit, may(day))
+    report(sam, home, :wet, may(day))
+    report(sam, slough, :wet, may(day))
+    report(sam, home, :fit, may(day + 1))
+    report(sam, slough, :wet, may(day + 1))
+  }
+
+  (meg, sam)
+}
+
+fn rain_yesterday(manager: TestClient, missed: [FieldId] = []) {
+  record_rain(manager, may(25, "18:00"), missed: missed)
+}
+
+fn missed_by_latest(person: TestClient) -> List<FieldId> {
+  copy person.send(Server.rains.list())[0].details.missed
+}
+
+fn open_new_rain(manager: TestClient, at: Str) -> BrowserTab {
+  tab = manager.open_tab("/rains")
+  tab.click("Record a rain")
+  tab.click("Earlier")
+  tab.type("Date and time", at)
+  expect chosen(tab) == ["Whole farm"]
+  tab.click("Some fields")
+  tab
+}
+
+fn open_correction(manager: TestClient) -> BrowserTab {
+  tab = manager.open_tab("/rains")
+  tab.click("Correct yesterday at 6:00 PM")
+  tab
+}
+
+fn chosen(tab: BrowserTab) -> List<Text> { tab.texts(css(".where [aria-pressed=true]")) }
+
+fn listed(tab: BrowserTab) -> List<Text> { tab.texts(css(".field-ticks label")) }
+
+fn ticked(tab: BrowserTab) -> List<Text> { listed(tab).filter(name => tab.is_checked(name)) }
+
+// ## Saying where it fell
+
+test "ticking an area ticks its fields, and a rain misses only those left unticked" {
+  play_in_may(() => {
+    (meg, sam) = taught_farm()
+    tab = open_new_rain(meg, may(25, "18:00"))
+    tab.click("Save rain")
+    expect tab.is_visible("Tick at least one field that it fell on.")
+    expect meg.send(Server.rains.list()).size == 3
+    tab.click("River area")
+    expect ticked(tab) == ["Home", "Slough"]
+    expect tab.texts(css(".area-ticks label")) == ["Hills 0 of 1", "River 2 of 2"]
+    tab.click("Save rain")
+
+    in_hills = meg.send(Server.farm_fields.get(ridge)).details
+    _ = meg.send(Server.farm_fields.update(ridge, Edit.of(in_hills, FieldDetails {
+      ..in_hills,
+      area: "River",
+    })))
+
+    report(sam, ridge, :fit, may(24))
+    report(sam, add_in(meg, "Knob", "Hills"), :fit, may(24))
+    expect statuses(sam) == [:fit, :unknown, :unknown, :unknown]
+
+    meg.send(Server.farm_fields.set_retired(ridge, true))
+    correction = open_correction(meg)
+    expect listed(correction) == ["Knob", "Home", "Slough"]
+      and ticked(correction) == listed(correction)
+    correction.click("Home")
+    correction.click("Save rain")
+    meg.send(Server.farm_fields.set_retired(ridge, false))
+    expect missed_by_latest(sam) == [ridge, home]
+    expect statuses(sam) == [:fit, :unknown, :unknown, :unknown]
+  })
+}
+
+test "searching, or a slip onto the whole farm, loses no ticks" {
+  play_in_may(() => {
+    (meg, _) = taught_farm()
+    _ = add_in(meg, "Knob", none)
+    tab = open_new_rain(meg, may(25, "18:00"))
+    expect tab.texts(css(".field-ticks p")) == ["Hills", "River", "No area"]
+    tab.click("Tick all")
+    tab.click("River area")
+    expect ticked(tab) == ["Ridge", "Knob"]
+    tab.click("Untick all")
+    tab.click("Knob")
+    tab.type("Find a field to tick", "slo")
+    tab.press_in("Find a field to tick", "enter")
+    expect listed(tab) == ["Slough"]
+    tab.click(each("Slough", "Tick all"))
+    expect tab.is_visible("2 of 4 fields ticked") and not tab.is_checked("River area")
+    tab.click("Whole farm")
+    tab.click("Some fields")
+    tab.click("Save rain")
+    expect missed_by_latest(meg) == [ridge, home]
+  })
+}
+
+test "a rain falls on a field that's added or brought back while its form is open" {
+  play_in_may(() => {
+    (meg, _) = taught_farm()
+    meg.send(Server.farm_fields.set_retired(home, true))
+    tab = open_new_rain(meg, may(25, "18:00"))
+    tab.click("Ridge")
+    _ = add_in(meg, "Knob", "River")
+    meg.send(Server.farm_fields.set_retired(home, false))
+    if each(false, true) {
+      wait(5s)
+      expect ticked(tab) == ["Ridge", "Home", "Knob"]
+    }
+
+    tab.click("Save rain")
+    expect missed_by_latest(meg) == [slough]
+  })
+}
+
+test "a retired field stays missed through a correction, unless it's to the whole farm" {
+  play_in_may(() => {
+    (meg, _) = taught_farm()
+    rain_yesterday(meg, missed: [ridge])
+    meg.send(Server.farm_fields.set_retired(ridge, true))
+    (tab, is_whole) = (open_correction(meg), each(false, true))
+    expect chosen(tab) == ["Some fields"]
+    tab.click("Whole farm")
+    if not is_whole { tab.click("Some fields") }
+    tab.click("Save rain")
+    expect not tab.is_visible("Correct this rain") and missed_by_latest(meg).has(ridge) != is_whole
+  })
+}
+
+test "a correction can't untick every field, but needs no tick if those it fell on are retired" {
+  play_in_may(() => {
+    (meg, _) = taught_farm()
+    rain_yesterday(meg, missed: [home, slough])
+    tab = open_correction(meg)
+    tab.click("Ridge")
+    tab.click("Save rain")
+    expect tab.is_visible("Tick at least one field that it fell on.")
+    tab.click("Cancel")
+
+    meg.send(Server.farm_fields.set_retired(ridge, true))
+    tab.click("Correct yesterday at 6:00 PM")
+    tab.type("Hours it fell (optional)", "2")
+    tab.click("Save rain")
+    expect meg.send(Server.rains.list())[0].details.hours == 2
+      and missed_by_latest(meg) == [home, slough]
+  })
+}
+
+test "ticking none is refused, even if a field has been added that the form hasn't heard of" {
+  play_in_may(() => {
+    (meg, _) = taught_farm()
+    rain_yesterday(meg)
+    tab = if each(true, false) { open_new_rain(meg, may(26)) } else { open_correction(meg) }
+    tab.click("Some fields")
+    tab.set_network(:offline)
+    _ = add_in(meg, "Knob", none)
+    tab.click("Save rain")
+    tab.set_network(:ok)
+    wait(40s)
+    expect tab.is_visible("Tick at least one field that it fell on.")
+      and missed_by_latest(meg) == []
+    tab.click("Ridge")
+    tab.click("Save rain")
+    expect missed_by_latest(meg) == [home, slough]
+  })
+}
+
+test "the server refuses a rain that misses every field, or one that isn't there yet" {
+  play_in_may(() => {
+    (meg, _) = taught_farm()
+    expect rain_yesterday(meg, missed: [ridge, home, slough]) fails e
+      and e.message.starts_with("Tick at least one")
+    expect rain_yesterday(meg, missed: [4]) fails e and e.message == "There's no such field."
+  })
+}
+
+test "one manager's ticks don't silently undo another's" {
+  play_in_may(() => {
+    (meg, _) = taught_farm()
+    rain_yesterday(meg, missed: [home, slough])
+    (tab, (max_client, _)) = (open_correction(meg), invited("max", :manager))
+    tab.click("Home")
+    rain = copy max_client.send(Server.rains.list())[0]
+    _ = max_client.send(Server.rains.correct(rain.id, Edit.of(rain.details, RainDetails {
+      ..rain.details,
+      missed: [home],
+    })))
+
+    wait(5s)
+    tab.click("Save rain")
+    expect tab.has_text(css("dialog"), "This changed while you were editing.")
+      and missed_by_latest(meg) == [home]
+    tab.click("Use theirs")
+    expect ticked(tab) == ["Ridge", "Slough"]
+  })
+}
+
+// ## Asking first
+
+test "correcting where a rain fell names the fields that it opens, as deleting it does" {
+  play_in_may(() => {
+    (meg, sam) = taught_farm()
+    report(sam, slough, :fit, may(24))
+    rain_yesterday(meg)
+    tab = open_correction(meg)
+    tab.click("Some fields")
+    tab.click("Ridge")
+    tab.click("Save rain")
+    expect question(tab) == ["Slough would become fit. Home would become probably fit."]
+    tab.click(css("[role=alertdialog] button", text: "Cancel"))
+    expect ticked(tab) == ["Ridge"] and missed_by_latest(meg) == []
+    expect statuses(sam) == [:unknown, :unknown, :unknown]
+
+    if each(true, false) {
+      tab.click("Save rain")
+      tab.click("Save anyway")
+      expect statuses(sam) == [:unknown, :probably_fit, :fit]
+    } else {
+      tab.click("Cancel")
+      tab.click("Delete yesterday at 6:00 PM")
+      expect question(tab)[0]
+        .ends_with("Slough would become fit. Ridge and Home would become probably fit.")
+    }
+  })
+}
+
+test "a shower that opens a field asks first, and only stops a \"Just now\" where it fell" {
+  play_in_may(() => {
+    (meg, sam) = taught_farm()
+    report(sam, slough, :fit, may(24))
+    report(sam, ridge, :wet, may(26, "08:00"))
+    expect statuses(sam) == [:wet, :unknown, :fit]
+    (at_ridge, at_slough) = (sam.open_tab("/"), sam.open_tab("/"))
+    at_ridge.click("Report Ridge")
+    at_slough.click("Report Slough")
+
+    office = open_new_rain(meg, may(26, "11:00"))
+    office.type("Hours it fell (optional)", "1")
+    office.click("Ridge")
+    office.click("Save rain")
+    expect question(office) == ["Home would become probably fit."]
+    office.click("Save anyway")
+    expect statuses(sam) == [:unknown, :probably_fit, :fit]
+
+    wait(5s)
+    for phone in [at_ridge, at_slough] {
+      phone.click("Fit for machinery")
+      phone.click("Save report")
+    }
+
+    expect at_ridge.has_text(css("dialog"), "A rain that stopped today at 11:00 AM has just been")
+    expect at_slough.is_visible("Your report on Slough is saved.")
+  })
+}
+
+test "\"Just now\" is refused for a field's new rain, even if it isn't the farm's latest" {
+  play_in_may(() => {
+    (meg, sam) = taught_farm()
+    record_rain(meg, may(26, "11:59"), missed: [home, slough])
+    (address, button) = each(("/", "Report Slough"), ("/fields/3", "Report a check"))
+    phone = sam.open_tab(address)
+    phone.click(button)
+    office = open_new_rain(meg, may(26, "11:58"))
+    office.click("Slough")
+    office.click("Save rain")
+    expect office.count(css(".toast"), showing: "only fields that have had no rain since") == 1
+    phone.click("Fit for machinery")
+    phone.click("Save report")
+    expect phone.has_text(css("dialog"), "A rain that stopped today at 11:58 AM has just been")
+  })
+}
