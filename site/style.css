@@ -79,7 +79,7 @@
 .unknown .field-card { border-color: var(--border) }
 .field-card > a { color: inherit; font-weight: 650; text-decoration: none }
 .field-card > a:hover { text-decoration: underline }
-.field-card :is(.reason, q) { margin: 0; font-size: .8125rem; line-height: 1.35 }
+.field-card :is(.reason, .missed, q) { margin: 0; font-size: .8125rem; line-height: 1.35 }
 .field-card .reason { color: var(--tone) }
 .field-card q { color: var(--muted-foreground); font-style: italic }
 .field-card .badge { max-width: 100%; margin-top: .25rem; white-space: normal }
@@ -120,6 +120,9 @@ form:has(.field-ticks) footer {
 .place { display: block; width: 100%; height: .875rem; border-radius: .25rem; background: var(--muted) }
 .place rect { fill: var(--tone) }
 .place:is(.probably_fit, .probably_wet, .unknown) rect { opacity: .5 }
+
+/* Rains */
+.coverage { display: inline-block; font-weight: 400 }
 
 /* One field */
 .field-status .mark { font-size: 1rem }

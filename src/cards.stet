@@ -6,11 +6,15 @@ import ./checks { Check, Condition }
 import ./errands { ShownErrand }
 import ./farm_clock { FarmClock }
 import ./farm_fields { FieldDetails }
+import ./rain_history { RainHistory }
 import ./readiness { Readiness, Status }
 import ./state { FieldId, State }
 import ./survey
 
 pub data LastReport { when: Text, scout: Text, note: Text }
+
+// The farm's latest rain missed this field. `own_rain` says when its own stopped, if it has had one.
+pub data Missed { own_rain: Text? }
 
 // `fit_sign` names a field that dries after this one and is fit, and `wet_sign` one that dries
 // before it and is too wet today. `latest_rain` is when the field's own latest ended.
@@ -21,6 +25,7 @@ pub data Card {
   is_workable: Bool,
   is_due_a_recheck: Bool,
   latest_rain: Moment?,
+  missed: Missed?,
   report: LastReport?,
   fit_sign: Text?,
   wet_sign: Text?,
@@ -51,11 +56,18 @@ pub fn Card.new(
     is_workable: status.is_workable(),
     is_due_a_recheck: readiness.is_due_a_recheck(id),
     latest_rain: readiness.order.rains.latest_on(id),
+    missed: missed(readiness.order.rains, clock, id),
     report: readiness.report(id).map(check => last_report(db, clock, check)),
     fit_sign: latest_sign(db, signs, :fit),
     wet_sign: latest_sign(db, signs, :wet),
     errand: errands.shown(db, user, clock.now, id),
   }
+}
+
+fn missed(rains: RainHistory, clock: FarmClock, id: FieldId) -> Missed? {
+  latest = try rains.newest_first.first()
+  if latest.fell_on(id) { return none }
+  Missed { own_rain: rains.latest_on(id).map(ended_at => clock.describe(ended_at)) }
 }
 
 fn last_report(db: State, clock: FarmClock, check: Check) -> LastReport {

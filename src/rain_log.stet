@@ -16,7 +16,7 @@ pub data LogRow { key id: FieldId, name: Text, cells: List<LogCell> }
 
 pub LogRow is fields.Fields
 
-pub data RainLog { rain: ShownRain, days: List<time.Date>, rows: List<LogRow> }
+pub data RainLog { rain: ShownRain, missed: List<Text>, days: List<time.Date>, rows: List<LogRow> }
 
 // The fields are in the order in which they were first found fit.
 export query get(_: User, db: State, now: Now, id: Text) -> RainLog {
@@ -33,7 +33,9 @@ export query get(_: User, db: State, now: Now, id: Text) -> RainLog {
     LogRow { id: field, name: db.field_name(field), cells }
   })
 
-  RainLog { rain: ShownRain(id, rain, db.clock(now)), days, rows }
+  farmed = db.farmed_fields().keys()
+  missed = rain.missed.keys().map(field => Text("{db.field_name(field)}{if farmed.has(field) { "" } else { " (retired)" }}"))
+  RainLog { rain: ShownRain(id, rain, db.clock(now), farmed), missed, days, rows }
 }
 
 fn LogCell.new(in_order: [Check]) -> LogCell {

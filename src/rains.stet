@@ -16,19 +16,23 @@ import ./survey
 // `missed` has retired fields too, which a form carries along without showing.
 pub data RainDetails { at: LocalTime, hours: Hours?, inches: Inches?, missed: List<FieldId> = [] }
 
-pub data ShownRain { key id: Text, ended_at: Moment, when: Text, details: RainDetails }
+
+// The counts are of the fields that are farmed today.
+pub data ShownRain { key id: Text, ended_at: Moment, when: Text, details: RainDetails, field_count: Int, missed_count: Int }
 
 pub ShownRain is fields.Fields
 
 // A field that a change to the rains would open to crews, and the status that it would have.
 pub data Opening { field_id: FieldId, name: Text, status: Status }
 
-pub fn ShownRain.new(id: Str, rain: Rain, clock: FarmClock) -> ShownRain {
+pub fn ShownRain.new(id: Str, rain: Rain, clock: FarmClock, farmed: [FieldId]) -> ShownRain {
   ShownRain {
     id,
     ended_at: rain.ended_at,
     when: clock.describe(rain.ended_at),
     details: details_of(rain, clock),
+    field_count: farmed.size,
+    missed_count: farmed.count(field => not rain.fell_on(field)),
   }
 }
 
@@ -47,16 +51,16 @@ pub fn find(db: State, id: Str) -> Rain {
 
 // Gives the latest first.
 export query list(_: User, db: State, now: Now) -> List<ShownRain> {
-  clock = db.clock(now)
+  (clock, farmed) = (db.clock(now), db.farmed_fields().keys())
   newest_first = db.rains.all_by(it => it.ended_at).reversed().to_list()
-  newest_first.map(((id, rain)) => ShownRain(id, rain, clock))
+  newest_first.map(((id, rain)) => ShownRain(id, rain, clock, farmed))
 }
 
 export query latest(_: User, db: State, now: Now) -> ShownRain? {
   claim succeeds and board_spec.is_latest_rain(db, result?.ended_at)
 
   (id, rain) = try db.rains.find(it => it.ended_at, try db.latest_rain())
-  ShownRain(id, rain, db.clock(now))
+  ShownRain(id, rain, db.clock(now), db.farmed_fields().keys())
 }
 
 // Whether a new rain is the farm's latest, the latest only on some farmed fields, or neither.

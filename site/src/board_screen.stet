@@ -71,7 +71,8 @@ fn rain_summary(latest: ShownRain?) -> Text {
   rain =
     latest else return "No rain has been recorded yet. The board starts learning after the first."
   amount = if rain.details.inches is some(inches) { ", {inches} in," } else { "" }
-  "The latest rain{amount} stopped {rain.when}."
+  stopped = "The latest rain{amount} stopped {rain.when}."
+  if words.coverage(rain) is some(coverage) { "{stopped} {coverage}" } else { stopped }
 }
 
 // The whole farm's acres, shared out by status.

@@ -11,7 +11,7 @@ import ./field_forms { EditFieldDialog }
 import ./layout { Shell }
 import ./report_form { ReportDialog }
 import ./report_history { ReportHistory }
-import ./status { StatusMark }
+import ./status { MissedNote, StatusMark }
 import ./words
 
 view FieldScreen(id: Int) at "/fields/{id}" in Shell {
@@ -57,12 +57,13 @@ view FieldScreen(id: Int) at "/fields/{id}" in Shell {
         }
       </span>
     </p>
+    <MissedNote card={@today.card}/>
   }
   <div class="columns">
     if not @field.is_retired {
       <Comparisons name={@details.name} all={@today.comparisons}/>
     }
-    <ReportHistory history={@history}/>
+    <ReportHistory history={@history} was_missed={@today.card.missed is not none}/>
   </div>
   if @is_reporting {
     <ReportDialog

@@ -7,7 +7,7 @@ import ../../src/crews { ShownCrew }
 import ../../src/readiness { Status }
 import ../../src/state { Crop, FieldId }
 import ./errand { ErrandBadge }
-import ./status
+import ./status { MissedNote }
 import ./words
 
 pub view Lanes(
@@ -81,6 +81,7 @@ view FieldCard(card: Card, crews_here: List<ShownCrew>, may_send: Bool, on.repor
     <small class="muted">{words.size_and_crop(card.details)}</small>
     if not @reason.is_empty() { <p class="reason">{@reason}</p> }
     if card.report is some(report) and not report.note.is_blank() { <q>{report.note}</q> }
+    <MissedNote card={card}/>
     if card.is_due_a_recheck { <span class="badge warning">"Due a recheck"</span> }
     <ErrandBadge errand={card.errand}/>
     for crew in crews_here {

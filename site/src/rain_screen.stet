@@ -16,6 +16,12 @@ view RainScreen(id: Text) at "/rains/{id}" in Shell {
   <hgroup>
     <h1>"After the rain"</h1>
     <p>"It stopped {@log.rain.when}. The board compares the reports in each column."</p>
+    if not @log.missed.is_empty() {
+      <p class="missed">
+        if words.coverage(@log.rain) is some(coverage) { "{coverage} " }
+        "It missed {by_name(@log.missed)}."
+      </p>
+    }
     if @log.days.size > 2 { <p class="narrow-only">"Swipe the table for later days."</p> }
   </hgroup>
   <data_table.Table
@@ -33,6 +39,11 @@ view RainScreen(id: Text) at "/rains/{id}" in Shell {
       }
     }
   </data_table.Table>
+}
+
+fn by_name(take names: List<Text>) -> Text {
+  locale.sort_by(edit names, name => name)
+  locale.list(names)
 }
 
 fn day_column(day: time.Date) -> data_table.Column {

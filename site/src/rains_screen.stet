@@ -13,7 +13,7 @@ view RainsScreen() at "/rains" in Shell {
   live rains = await Server.rains.list()
   live may_manage = await Server.account.may_manage()
   live columns = [
-    data_table.column("ended_at", "Stopped"),
+    data_table.column("ended_at", "Stopped", cell_class: "wrap"),
     data_table.column("details.inches", "Inches"),
     data_table.column("details.hours", "Hours"),
     data_table.actions_column("Actions", width: 176),
@@ -26,7 +26,7 @@ view RainsScreen() at "/rains" in Shell {
   <header>
     <hgroup>
       <h1>"Rains"</h1>
-      <p>"Each rain starts the board over, and what was reported before it becomes history."</p>
+      <p>"Each rain starts the board over where it fell, and what was reported there before it becomes history."</p>
     </hgroup>
     if @may_manage {
       <RecordRainButton class="primary" latest_rain={@rains.first()?.ended_at}/>
@@ -35,7 +35,10 @@ view RainsScreen() at "/rains" in Shell {
   <data_table.Table table={@table} label="Rains" empty="No rain has been recorded yet.">
     view cell(rain, column) {
       match column {
-        "ended_at" => <a href="/rains/{rain.id}">{words.capitalized(rain.when)}</a>
+        "ended_at" => {
+          <a href="/rains/{rain.id}">{words.capitalized(rain.when)}</a>
+          if words.coverage(rain) is some(coverage) { " " <small class="muted coverage">{coverage}</small> }
+        }
         "actions" => if @may_manage {
           <RainButtons rain={rain} on.correct={@corrected_id = rain.id}/>
         }

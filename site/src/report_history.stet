@@ -3,15 +3,18 @@ import widgets/dialog
 import ../../src/reports { ShownReport }
 import ./words
 
-pub view ReportHistory(history: List<ShownReport>) {
+// `was_missed` says that the field's latest rain isn't the farm's.
+pub view ReportHistory(history: List<ShownReport>, was_missed: Bool) {
+  live rain = if was_missed { "its own latest rain" } else { "the latest rain" }
+
   <section class="history">
     <h2>"Reports"</h2>
     if history.is_empty() { <p class="empty">"Nobody has reported this field yet."</p> }
     <ReportList
-      label="Since the latest rain"
+      label="Since {@rain}"
       reports={history.filter(it => not it.is_before_rain)}
     />
-    <ReportList label="Before the latest rain" reports={history.filter(it => it.is_before_rain)}/>
+    <ReportList label="Before {@rain}" reports={history.filter(it => it.is_before_rain)}/>
   </section>
 }
 

@@ -17,3 +17,12 @@ pub fn reason(card: Card) -> Text {
     (none, none) => ""
   }
 }
+
+pub view MissedNote(card: Card) {
+  if card.missed is some(missed) {
+    <p class="muted missed">
+      "The latest rain missed it. "
+      if missed.own_rain is some(when) { "Its own latest stopped {when}." } else { "None has been recorded on it." }
+    </p>
+  }
+}

@@ -2,6 +2,7 @@
 import locale
 import ../../src/checks { Condition }
 import ../../src/farm_fields { FieldDetails }
+import ../../src/rains { ShownRain }
 import ../../src/readiness { Status }
 import ../../src/state { Crop, Job, Outcome }
 
@@ -25,6 +26,12 @@ pub fn size_and_crop(field: FieldDetails) -> Text {
 pub fn count_and_acres(fields: [FieldDetails]) -> Text {
   acres = fields.sum(field => Int(field.acres))
   "{fields.size.with_noun("field", "fields")}, {acres.with_commas()} {if acres == 1 { "acre" } else { "acres" }}"
+}
+
+// It's none unless the rain missed a farmed field.
+pub fn coverage(rain: ShownRain) -> Text? {
+  if rain.missed_count == 0 { return none }
+  "It fell on {rain.field_count - rain.missed_count} of {rain.field_count.with_noun("field", "fields")}."
 }
 
 pub table crop_label(crop: Crop) -> Str {
