@@ -13,7 +13,8 @@ import ./survey
 
 pub data LastReport { when: Text, scout: Text, note: Text }
 
-// The farm's latest rain missed this field. `own_rain` says when its own stopped, if it has had one.
+// The farm's latest rain missed this field. `own_rain` says when its own stopped, if it has had
+// one.
 pub data Missed { own_rain: Text? }
 
 // `fit_sign` names a field that dries after this one and is fit, and `wet_sign` one that dries

@@ -11,7 +11,6 @@ import ./main { play }
 import ./order
 import ./people { invited }
 import ./rains { RainDetails, question, record_rain, statuses }
-import ./readiness { Status }
 import ./reports { report }
 import ./state { Name }
 

@@ -34,7 +34,8 @@ export query get(_: User, db: State, now: Now, id: Text) -> RainLog {
   })
 
   farmed = db.farmed_fields().keys()
-  missed = rain.missed.keys().map(field => Text("{db.field_name(field)}{if farmed.has(field) { "" } else { " (retired)" }}"))
+  missed = rain.missed.keys()
+    .map(field => Text("{db.field_name(field)}{if farmed.has(field) { "" } else { " (retired)" }}"))
   RainLog { rain: ShownRain(id, rain, db.clock(now), farmed), missed, days, rows }
 }
 

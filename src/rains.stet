@@ -16,9 +16,15 @@ import ./survey
 // `missed` has retired fields too, which a form carries along without showing.
 pub data RainDetails { at: LocalTime, hours: Hours?, inches: Inches?, missed: List<FieldId> = [] }
 
-
 // The counts are of the fields that are farmed today.
-pub data ShownRain { key id: Text, ended_at: Moment, when: Text, details: RainDetails, field_count: Int, missed_count: Int }
+pub data ShownRain {
+  key id: Text,
+  ended_at: Moment,
+  when: Text,
+  details: RainDetails,
+  field_count: Int,
+  missed_count: Int,
+}
 
 pub ShownRain is fields.Fields
 

@@ -6,24 +6,24 @@ import ./checks { Condition }
 import ./state { Acres, Crop, Field, FieldId, Inches, Name, Note, Rain, Report, State }
 
 // `days` is how long the field takes to dry after a light rain.
-table SampleField | title: Name     | acres: Acres | crop: Crop | days: Int | note: Note {
-  sandhill        | "Sandhill"      | 120          | :corn      | 1         | "Sandy loam on the ridge"
-  gravel_pit      | "Gravel Pit"    | 78           | :soybeans  | 1         | ""
-  windmill        | "Windmill"      | 155          | :corn      | 2         | "Pattern tiled"
-  home            | "Home Quarter"  | 160          | :corn      | 2         | ""
-  church          | "Church Corner" | 80           | :soybeans  | 2         | ""
-  elevator        | "Elevator East" | 240          | :soybeans  | 2         | "Check at the north gate"
-  schoolhouse     | "Schoolhouse"   | 152          | :corn      | 3         | ""
-  nelson          | "Nelson North"  | 310          | :soybeans  | 3         | ""
-  railroad        | "Railroad"      | 136          | :corn      | 3         | ""
-  long_rows       | "Long Rows"     | 320          | :corn      | 4         | "Silty clay loam"
-  timber          | "Timber Edge"   | 64           | :soybeans  | 4         | "Shaded until noon"
-  county_line     | "County Line"   | 228          | :corn      | 4         | ""
-  miller          | "Miller Place"  | 195          | :soybeans  | 4         | ""
-  creek           | "Creek Forty"   | 40           | :soybeans  | 5         | ""
-  pothole         | "Pothole"       | 148          | :corn      | 5         | "Old clay tile"
-  river           | "River Bottom"  | 275          | :corn      | 6         | ""
-  slough          | "Slough"        | 92           | :soybeans  | 6         | "No tile"
+table SampleField | title: Name     | area: Name | acres: Acres | crop: Crop | days: Int | note: Note {
+  sandhill        | "Sandhill"      | "Hills"    | 120          | :corn      | 1         | "Sandy loam on the ridge"
+  gravel_pit      | "Gravel Pit"    | "Town"     | 78           | :soybeans  | 1         | ""
+  windmill        | "Windmill"      | "Hills"    | 155          | :corn      | 2         | "Pattern tiled"
+  home            | "Home Quarter"  | "Hills"    | 160          | :corn      | 2         | ""
+  church          | "Church Corner" | "Hills"    | 80           | :soybeans  | 2         | ""
+  elevator        | "Elevator East" | "Hills"    | 240          | :soybeans  | 2         | "Check at the north gate"
+  schoolhouse     | "Schoolhouse"   | "Flats"    | 152          | :corn      | 3         | ""
+  nelson          | "Nelson North"  | "Flats"    | 310          | :soybeans  | 3         | ""
+  railroad        | "Railroad"      | "Town"     | 136          | :corn      | 3         | ""
+  long_rows       | "Long Rows"     | "Flats"    | 320          | :corn      | 4         | "Silty clay loam"
+  timber          | "Timber Edge"   | "River"    | 64           | :soybeans  | 4         | "Shaded until noon"
+  county_line     | "County Line"   | "Flats"    | 228          | :corn      | 4         | ""
+  miller          | "Miller Place"  | "Flats"    | 195          | :soybeans  | 4         | ""
+  creek           | "Creek Forty"   | "River"    | 40           | :soybeans  | 5         | ""
+  pothole         | "Pothole"       | "River"    | 148          | :corn      | 5         | "Old clay tile"
+  river           | "River Bottom"  | "River"    | 275          | :corn      | 6         | ""
+  slough          | "Slough"        | "River"    | 92           | :soybeans  | 6         | "No tile"
 }
 
 // days ago
@@ -44,6 +44,7 @@ export mutation load(_: Staff, edit db: State, edit tx: Tx) {
       acres: it.acres,
       crop: it.crop,
       note: it.note,
+      area: it.area,
     })
   }
 
@@ -60,7 +61,8 @@ export mutation load(_: Staff, edit db: State, edit tx: Tx) {
     scout_after_rain(edit db, edit tx, rain_day, number)
   }
 
-  add_rain(edit db, edit tx, midnight - 53h, 1.35)
+  in_town = SampleField.all.filter(it => it.area == "Town").map(it => id_of(db, it))
+  add_rain(edit db, edit tx, midnight - 53h, 1.35, missed: in_town)
   add_report(edit db, edit tx, :windmill, :fit, midnight - 8h)
   add_report(edit db, edit tx, :slough, :wet, midnight - 7h)
   add_report(edit db, edit tx, :pothole, :wet, max(midnight, tx.now - 40m))
@@ -85,8 +87,8 @@ fn scout_after_rain(edit db: State, edit tx: Tx, rain_day: Moment, rain_number: 
 }
 
 // No sample time is in the future, and `min` lets the prover see that.
-fn add_rain(edit db: State, edit tx: Tx, at: Moment, inches: Inches) {
-  db.rains.put(tx.new_id(), Rain { ended_at: min(at, tx.now), inches })
+fn add_rain(edit db: State, edit tx: Tx, at: Moment, inches: Inches, missed: [FieldId] = []) {
+  db.rains.put(tx.new_id(), Rain { ended_at: min(at, tx.now), inches, missed: Set.of(missed) })
 }
 
 fn add_report(edit db: State, edit tx: Tx, field: SampleField, condition: Condition, at: Moment) {

@@ -13,13 +13,25 @@ test "a manager tries the sample at any hour, and clears it away" with test_tabs
     (meg, _) = invited("meg", :manager)
     tab = meg.open_tab("/")
     tab.click("Try a sample farm")
-    expect lanes(tab)[0] == "Windmill" and lanes(tab)[4] == "Pothole Slough"
-    expect lanes(tab)[1] == "Gravel Pit Sandhill" and lanes(tab)[3] == "River Bottom"
+    expect tab.has_text(css("hgroup", showing: "Field board"), "It fell on 16 of 18 fields.")
+    expect lanes(tab)[0] == "Gravel Pit Railroad Windmill"
+    expect tab.count(css(".fit .missed")) == 2 and lanes(tab)[4] == "Pothole Slough"
+    expect lanes(tab)[1] == "Sandhill" and lanes(tab)[3] == "River Bottom"
 
     tab.click("Clear the sample")
     tab.click("Erase it all")
     expect tab.is_visible("No fields yet") and tab.count(css(".sample-notice")) == 0
     expect meg.send(Server.sample.may_load())
+  })
+}
+
+test "the sample's fields have areas, apart from the new lease" {
+  play(() => {
+    (meg, _) = invited("meg", :manager)
+    meg.send(Server.sample.load())
+    expect meg.send(Server.farm_fields.by_area())
+        .map(it => Text("{it.name else "None"} {it.fields.size}"))
+      == ["Hills 5", "Town 2", "Flats 5", "River 5", "None 1"]
   })
 }
 

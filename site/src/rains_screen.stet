@@ -26,7 +26,9 @@ view RainsScreen() at "/rains" in Shell {
   <header>
     <hgroup>
       <h1>"Rains"</h1>
-      <p>"Each rain starts the board over where it fell, and what was reported there before it becomes history."</p>
+      <p>
+        "Each rain starts the board over where it fell, and what was reported there before it becomes history."
+      </p>
     </hgroup>
     if @may_manage {
       <RecordRainButton class="primary" latest_rain={@rains.first()?.ended_at}/>
@@ -37,7 +39,9 @@ view RainsScreen() at "/rains" in Shell {
       match column {
         "ended_at" => {
           <a href="/rains/{rain.id}">{words.capitalized(rain.when)}</a>
-          if words.coverage(rain) is some(coverage) { " " <small class="muted coverage">{coverage}</small> }
+          if words.coverage(rain) is some(coverage) {
+            " " <small class="muted coverage">{coverage}</small>
+          }
         }
         "actions" => if @may_manage {
           <RainButtons rain={rain} on.correct={@corrected_id = rain.id}/>

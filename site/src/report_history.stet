@@ -10,10 +10,7 @@ pub view ReportHistory(history: List<ShownReport>, was_missed: Bool) {
   <section class="history">
     <h2>"Reports"</h2>
     if history.is_empty() { <p class="empty">"Nobody has reported this field yet."</p> }
-    <ReportList
-      label="Since {@rain}"
-      reports={history.filter(it => not it.is_before_rain)}
-    />
+    <ReportList label="Since {@rain}" reports={history.filter(it => not it.is_before_rain)}/>
     <ReportList label="Before {@rain}" reports={history.filter(it => it.is_before_rain)}/>
   </section>
 }

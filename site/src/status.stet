@@ -22,7 +22,11 @@ pub view MissedNote(card: Card) {
   if card.missed is some(missed) {
     <p class="muted missed">
       "The latest rain missed it. "
-      if missed.own_rain is some(when) { "Its own latest stopped {when}." } else { "None has been recorded on it." }
+      if missed.own_rain is some(when) {
+        "Its own latest stopped {when}."
+      } else {
+        "None has been recorded on it."
+      }
     </p>
   }
 }

@@ -111,7 +111,9 @@ view Ticks(areas: List<Area>, missed: List<FieldId>, on.change: List<FieldId>) {
       value={edit @search}
       on.keydown.enter.prevent={}
     />
-    <button type="button" class="ghost small" on.click={set_ticked(ids_in(@found), true)}>"Tick all"</button>
+    <button type="button" class="ghost small" on.click={set_ticked(ids_in(@found), true)}>
+      "Tick all"
+    </button>
     <button type="button" class="ghost small" on.click={set_ticked(ids_in(@found), false)}>
       "Untick all"
     </button>
