@@ -94,6 +94,15 @@ pub spec fn is_latest_on(db: State, field: FieldId, rain: Rain) -> Bool {
     })
 }
 
+// The latest rain on `field` fell on `other` too.
+pub spec fn shares_latest(db: State, field: FieldId, other: FieldId) -> Bool {
+  opaque
+
+  every _, rain in db.rains.contents() {
+    if is_latest_on(db, field, rain) { fell_on(rain, other) }
+  }
+}
+
 // At `moment`, this rain had ended on this field, and the next to fall there hadn't begun. One with
 // no hours fell for 12.
 pub spec fn follows(db: State, field: FieldId, moment: Moment, rain: Moment) -> Bool {
@@ -215,12 +224,8 @@ pub spec fn is_found_fit(db: State, field: FieldId) -> Bool {
   }
 }
 
-// The faster field's latest rain has to have fallen on the slower.
 pub spec fn passes_signs(db: State, faster: FieldId, slower: FieldId) -> Bool {
-  dries_before(db, faster, slower)
-    and (any _, rain in db.rains.contents() {
-      is_latest_on(db, faster, rain) and fell_on(rain, slower)
-    })
+  dries_before(db, faster, slower) and shares_latest(db, faster, slower)
 }
 
 pub spec fn has_fit_sign(db: State, field: FieldId) -> Bool {
@@ -304,6 +309,18 @@ pub proof fn no_crew_in_the_mud(db: State, now: Moment, field: FieldId) {
       }
     }
   }
+
+  prove is_found_fit(db, field) or has_fit_sign(db, field)
+  prove every _, sign in db.reports.contents() {
+    if is_current(db, sign) and shares_latest(db, field, sign.field_id) {
+      is_since_every_rain(db, field, sign.checked_at)
+        and (every _, rain in db.rains.contents() {
+          if is_latest_on(db, field, rain) { not rain.missed.has(sign.field_id) }
+        })
+    }
+  } by {
+    sign_is_since_the_rain(db, field, sign)
+  }
 }
 
 // Checks from before a rain on their own field, however many are entered or withdrawn and however
@@ -319,6 +336,14 @@ pub proof fn old_checks_mark_nothing_fit(before: State, after: State, now: Momen
   claim (status(after, now, field) is :fit) == (status(before, now, field) is :fit)
 
   prove every report: Report { is_current(after, report) == is_current(before, report) }
+  prove every id, report in after.reports.contents() {
+    if is_current(after, report) { before.reports.row(id) == report }
+  }
+
+  prove every id, report in before.reports.contents() {
+    if is_current(before, report) { after.reports.row(id) == report }
+  }
+
   prove every report: Report { stands(after, report) == stands(before, report) }
   prove is_checked(after, field) == is_checked(before, field)
   prove is_found_fit(after, field) == is_found_fit(before, field)
@@ -355,6 +380,40 @@ pub proof fn checks_in_the_rain_teach_nothing(
     lead_stays(before, after, one, other, rain)
     lead_stays(after, before, one, other, rain)
   }
+}
+
+// Checks that follow different rains neither teach the order nor undo it. Both take a lead, and
+// every lead rests on a fit check and a wet one that had the same rain, with none on either since.
+pub proof fn leads_share_a_rain(db: State, first: FieldId, second: FieldId, ended_at: Moment) {
+  require led_after(db, first, second, ended_at)
+
+  claim any _, fit in db.reports.contents() {
+    fit.field_id == first
+      and fit.condition is :fit
+      and was_last_before(db, ended_at, fit)
+      and (any _, wet in db.reports.contents() {
+        wet.field_id == second
+          and wet.condition is :wet
+          and was_last_before(db, ended_at, wet)
+          and is_same_day(db, fit.checked_at, wet.checked_at)
+      })
+  }
+
+  prove every report: Report {
+    if follows(db, report.field_id, report.checked_at, ended_at) {
+      was_last_before(db, ended_at, report)
+    }
+  }
+}
+
+spec fn was_last_before(db: State, ended_at: Moment, report: Report) -> Bool {
+  (any _, rain in db.rains.contents() {
+    rain.ended_at == ended_at and not rain.missed.has(report.field_id)
+  })
+    and ended_at < report.checked_at
+    and (every _, other in db.rains.contents() {
+      if ended_at < other.ended_at <= report.checked_at { other.missed.has(report.field_id) }
+    })
 }
 
 spec fn was_raining(db: State, report: Report) -> Bool {

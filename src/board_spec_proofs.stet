@@ -1,6 +1,42 @@
 // Steps for the harms in board_spec.stet. None of this is built into the server.
 part of board_spec
 
+proof fn sign_is_since_the_rain(db: State, field: FieldId, sign: Report) {
+  claim if is_current(db, sign) and shares_latest(db, field, sign.field_id) {
+    is_since_every_rain(db, field, sign.checked_at)
+      and (every _, rain in db.rains.contents() {
+        if is_latest_on(db, field, rain) { not rain.missed.has(sign.field_id) }
+      })
+  }
+
+  rows = db.rains.entries()
+  prove every id, rain in db.rains.contents() {
+    any row in rows { row.0 == id and identical(row.1, rain) }
+  }
+
+  prove every row in rows { db.rains.row(row.0) is some(rain) and identical(row.1, rain) }
+  one_is_latest(rows, field)
+  prove every _, rain in db.rains.contents() {
+    if fell_on(rain, field) {
+      any _, latest in db.rains.contents() { is_latest_on(db, field, latest) }
+    }
+  }
+}
+
+// If any of these rains fell on the field, one of them was the last to.
+proof fn one_is_latest(rows: [(Text, Rain)], field: FieldId) {
+  claim if any row in rows { fell_on(row.1, field) } {
+    any latest in rows {
+      fell_on(latest.1, field)
+        and (every row in rows {
+          not fell_on(row.1, field) or row.1.ended_at <= latest.1.ended_at
+        })
+    }
+  }
+
+  if rows.size > 0 { one_is_latest(rows[..rows.size - 1], field) }
+}
+
 // Each report that's compared on one farm is compared on the other.
 spec fn compare_the_same(one: State, other: State) -> Bool {
   every id, report in one.reports.contents() {

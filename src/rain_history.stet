@@ -19,9 +19,10 @@ pub fn RainHistory.latest_on(self, field: FieldId) -> Moment? {
   @newest_first.first_where(rain => rain.fell_on(field))?.ended_at
 }
 
-// Whether the latest rain on `field` fell on `other` too.
+// It's false if the latest rain on `field` missed `other`.
 pub fn RainHistory.shares_latest(self, field: FieldId, other: FieldId) -> Bool {
-  @newest_first.first_where(rain => rain.fell_on(field)) is some(latest) and latest.fell_on(other)
+  latest = @latest_on(field)
+  not @newest_first.any(it => it.ended_at == latest and it.fell_on(field) and not it.fell_on(other))
 }
 
 // When the last rain to fall on either field ended. Any other is an earlier rain for that pair.

@@ -99,9 +99,15 @@ export mutation record(
   (before, rain) = (copy db, recorded(db, tx.now, known_rain, at, hours, inches, missed))
   db.rains.insert(tx.new_id(), rain)
   check_is_agreed(before, db, tx.now, agreed)
-  if db.latest_rain() == rain.ended_at { return :latest }
+  recency(db, rain.ended_at)
+}
+
+fn recency(db: State, ended_at: Moment) -> Recency {
+  claim (result is :latest) == board_spec.is_latest_rain(db, ended_at)
+
+  if db.latest_rain() == ended_at { return :latest }
   history = db.rain_history()
-  is_any_latest = db.farmed_fields().any((id, _) => history.latest_on(id) == rain.ended_at)
+  is_any_latest = db.farmed_fields().any((id, _) => history.latest_on(id) == ended_at)
   if is_any_latest { :latest_on_some } else { :earlier }
 }
 
@@ -135,6 +141,13 @@ fn recorded(
   inches: Inches?,
   missed: [FieldId],
 ) -> Rain {
+  claim if succeeds {
+    board_spec.is_time_of_rain(db, now, at, result.ended_at)
+      and result.ended_at <= now
+      and result.hours == hours
+      and misses_just(result, missed)
+  }
+
   clock = db.clock(now)
   if unseen_rain(db.latest_rain(), known_rain) is some(later) {
     when = clock.describe(later)

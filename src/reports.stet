@@ -33,7 +33,7 @@ export query history(user: User, db: State, now: Now, field_id: FieldId) -> List
       }
     })
 
-  (clock, latest_rain) = (db.clock(now), db.rain_history().latest_on(field_id))
+  (clock, latest_rain) = (db.clock(now), db.latest_rain_on(field_id))
   var rows = db.reports.all_with_key(it => it.field, field_id).to_list()
   prove every id, saved in db.reports.contents() {
     if saved.field_id == field_id { rows.has((id, saved)) }
@@ -93,7 +93,7 @@ export mutation add(
   }
 
   _ = farm_fields.find_farmed(db, field_id)
-  (clock, latest_rain) = (db.clock(tx.now), db.rain_history().latest_on(field_id))
+  (clock, latest_rain) = (db.clock(tx.now), db.latest_rain_on(field_id))
   if at is :just_now(_) and unseen_rain(latest_rain, known_rain) is some(rain) {
     when = clock.describe(rain)
     fail calls.invalid(

@@ -183,6 +183,20 @@ pub fn State.latest_rain(self) -> Moment? {
   @rains.all().values().map(rain => rain.ended_at).max()
 }
 
+pub fn State.latest_rain_on(self, field: FieldId) -> Moment? {
+  claim if result is some(ended_at) {
+    any _, rain in @rains.contents() {
+      rain.ended_at == ended_at and board_spec.fell_on(rain, field)
+    }
+  }
+
+  claim every _, rain in @rains.contents() {
+    if board_spec.fell_on(rain, field) { result is some(ended_at) and rain.ended_at <= ended_at }
+  }
+
+  @rain_history().latest_on(field)
+}
+
 // Gives `latest` only if it's later than the rain that someone's screen knew of.
 pub fn unseen_rain(latest: Moment?, known_rain: Moment?) -> Moment? {
   ended_at = try latest

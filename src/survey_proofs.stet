@@ -40,6 +40,35 @@ pub spec fn is_history_of(db: State, rains: RainHistory) -> Bool {
     })
 }
 
+proof fn earlier_agrees(
+  db: State,
+  rains: RainHistory,
+  first: FieldId,
+  second: FieldId,
+  rain: Moment,
+) {
+  require is_history_of(db, rains)
+  claim if board_spec.led_after(db, first, second, rain) {
+    board_spec.is_earlier_rain(db, first, second, rain)
+      == (rain != rains.latest_on_either(first, second))
+  }
+
+  if board_spec.led_after(db, first, second, rain) {
+    prove any _, it in db.rains.contents() { it.ended_at == rain and board_spec.fell_on(it, first) }
+    prove rains.latest_on_either(first, second) is some(latest) and rain <= latest
+  }
+}
+
+proof fn sharing_agrees(db: State, rains: RainHistory, field: FieldId, other: FieldId) {
+  require is_history_of(db, rains)
+  claim rains.shares_latest(field, other) == board_spec.shares_latest(db, field, other)
+
+  prove every _, rain in db.rains.contents() {
+    board_spec.is_latest_on(db, field, rain)
+      == (rain.fell_on(field) and rain.ended_at == rains.latest_on(field))
+  }
+}
+
 // ## The drying order
 
 // A day has a check for each report that's compared on it, and no others.
@@ -156,10 +185,9 @@ proof fn order_agrees(
       board_spec.is_earlier_rain(db, first, second, rain)
         == (rain != history.latest_on_either(first, second))
     }
+  } by {
+    earlier_agrees(db, history, first, second, rain)
   }
-
-  prove (any rain: Moment { board_spec.led_after(db, second, first, rain) })
-    == (any day in days { drying.led_on(day.checks, second, first) })
 
   drying.twice_and_never_the_reverse(days, history, first, second)
 }
@@ -194,6 +222,8 @@ proof fn fit_sign_agrees(db: State, all: [Check], order: DryingOrder, field: Fie
   stands_agrees(db, all, order.rains)
   prove every check in all {
     order.passes_signs(field, check.field) == board_spec.passes_signs(db, field, check.field)
+  } by {
+    sharing_agrees(db, order.rains, field, check.field)
   }
 }
 
@@ -217,6 +247,12 @@ proof fn wet_sign_agrees(
   stands_agrees(db, all, order.rains)
   prove every check in all {
     (check.day == today) == board_spec.is_same_day(db, check.at, now)
+  }
+
+  prove every check in all {
+    order.passes_signs(check.field, field) == board_spec.passes_signs(db, check.field, field)
+  } by {
+    sharing_agrees(db, order.rains, check.field, field)
   }
 }
 
