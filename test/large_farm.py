@@ -15,6 +15,7 @@ RAIN_COUNT = 100
 CHECKS_A_DAY = 40
 PORT = int(os.environ["PORT"])
 cookie = ""
+findings = {}  # By day and field. No field is reported both ways in a day.
 
 
 def call(export, **arguments):
@@ -55,6 +56,8 @@ def enter_history():
             for pair in ((first, second) for first in fit for second in wet):
                 leads[pair].add(rain)
 
+    findings.update({(at, field): condition for field, condition, at in reports})
+
     def add(report):
         call("reports/add", field_id=report[0], condition=report[1], at={"earlier": report[2]})
 
@@ -78,6 +81,7 @@ def check_board(leads):
     just_now = {"at": {"just_now": call("farm_zone/time")}, "known_rain": "2030-01-01T00:00:00Z"}
     for field, condition in ((60, "fit"), (100, "wet")):
         call("reports/add", field_id=field, condition=condition, **just_now)
+        findings["today", field] = condition
 
     seconds = []
     for _ in range(5):
@@ -98,6 +102,7 @@ def check_flooded_board():
     def add(number):
         field, condition = ((1, "fit"), (150, "wet"))[number % 2]
         call("reports/add", field_id=field, condition=condition, at={"earlier": "2023-06-01T09:00"})
+        findings["2023-06-01T09:00", field] = condition
 
     with concurrent.futures.ThreadPoolExecutor(8) as pool:
         list(pool.map(add, range(12_000)))
@@ -130,16 +135,77 @@ def check_mistyped_rain():
         assert seconds < 4, "that works out four boards"
 
 
+def statuses_after(rains):
+    """`rains` has the fields that each missed, by when it stopped. "today" sorts after any date."""
+    own = {field: sorted(at for at in rains if field not in rains[at]) for field in FIELDS}
+    days, leads, last = collections.defaultdict(list), collections.defaultdict(set), {}
+    for (at, field), condition in sorted(findings.items()):
+        days[max(rain for rain in own[field] if rain < at), at, condition].append(field)
+        if at > own[field][-1]:
+            last[field] = (condition, at)
+    for (rain, at, condition), fit in days.items():
+        for pair in ((first, second) for first in fit for second in days.get((rain, at, "wet"), ())):
+            if condition == "fit":
+                leads[pair].add(rain)
+
+    def passes(faster, slower):
+        earlier = leads.get((faster, slower), set()) - {max(own[faster][-1], own[slower][-1])}
+        return len(earlier) >= 2 and (slower, faster) not in leads and own[faster][-1] in own[slower]
+
+    def status(field):
+        if field in last:
+            return last[field][0]
+        fit = any(found[0] == "fit" and passes(field, other) for other, found in last.items())
+        wet = any(found == ("wet", "today") and passes(other, field) for other, found in last.items())
+        return "unknown" if fit == wet else "probably_fit" if fit else "probably_wet"
+
+    return [status(field) for field in FIELDS]
+
+
+def check_showers():
+    """Each rain of the five seasons is corrected to miss some areas, and one more comes and goes."""
+    rng = random.Random(2)
+    areas = [[field["id"] for field in area["fields"]] for area in call("farm_fields/by_area")]
+
+    def agree_and_save(question, export, asked, **others):
+        began = time.monotonic()
+        call(export, agreed=[it["field_id"] for it in call(question, **asked)], **asked, **others)
+        seconds = time.monotonic() - began
+        assert seconds < 4, "that works out four boards"
+        return seconds
+
+    def compare(what, seconds):
+        rains = {it["details"]["at"]: set(it["details"]["missed"]) for it in call("rains/list")}
+        began = time.monotonic()
+        statuses = [card["status"] for card in call("board/today")["cards"]]
+        print(f"{what} took {seconds * 1000:.0f} ms, and the board {(time.monotonic() - began) * 1000:.0f}.")
+        assert statuses == statuses_after(rains), statuses
+        assert "probably_fit" in statuses
+
+    for rain in call("rains/list")[:RAIN_COUNT]:
+        typed = rain["details"] | {"missed": sum(rng.sample(areas, rng.randint(1, 5)), [])}
+        correction = {"id": rain["id"], "change": {"was": rain["details"], "now": typed}}
+        call("rains/correct", agreed=list(FIELDS), **correction)
+
+    shower = {"known_rain": "2030-01-01T00:00:00Z", "at": {"earlier": "2025-01-01T18:00"}, "missed": areas[0] + areas[1]}
+    compare("Recording a shower", agree_and_save("rains/opened_by_recording", "rains/record", shower))
+    rain = call("rains/latest")
+    assert len(call("rain_log/get", id=rain["id"])["missed"]) == 50
+    seconds = agree_and_save("rains/opened_by_deleting", "rains/delete", {"id": rain["id"]}, seen=rain["details"])
+    compare("Deleting it", seconds)
+
+
 settings = {"ADMIN_EMAIL": "admin@example.com", "ADMIN_PASSWORD": "a-password"}
 with open("server.log", "w") as log:
     server = subprocess.Popen([os.environ["PROGRAM"]], env=os.environ | settings, stderr=log)
 try:
     sign_in()
     for number in FIELDS:
-        call("farm_fields/add", details={"name": f"Field {number}", "acres": 80})
+        call("farm_fields/add", details={"name": f"Field {number}", "acres": 80, "area": f"Area {number % 6}"})
     check_board(enter_history())
     check_flooded_board()
     check_mistyped_rain()
+    check_showers()
 finally:
     server.terminate()
     server.wait()
