@@ -450,6 +450,23 @@ test "a shower that opens a field asks first, and only stops a \"Just now\" wher
   })
 }
 
+test "a rain that stopped \"Just now\" keeps its time through the question, for 15 minutes" {
+  set_time_limit(2m)
+  play_in_may(() => {
+    (meg, sam) = taught_farm()
+    report(sam, slough, :fit, may(24))
+    report(sam, ridge, :wet, may(26, "08:00"))
+    tab = meg.open_tab("/rains")
+    for button in ["Record a rain", "Some fields", "Ridge", "Save rain"] { tab.click(button) }
+    is_late = each(false, true)
+    wait(if is_late { 16m } else { 2m })
+    tab.click("Save anyway")
+    expect tab.has_text(css("body"), "This form has been open a while.") == is_late
+    expect sam.send(Server.rains.list())[0].when
+      == (if is_late { "May 20 at 6:00 PM" } else { "today at 12:00 PM" })
+  })
+}
+
 test "\"Just now\" is refused for a field's new rain, even if it isn't the farm's latest" {
   play_in_may(() => {
     (meg, sam) = taught_farm()
