@@ -1,10 +1,10 @@
 # Which Field Dries First
 
-A farm's field readiness board. After a rain, scouts report fields as too wet or fit for machinery. The board learns from earlier rains which fields dry before which, marks the unchecked ones as probably fit or probably wet, and suggests the visit that would settle the most. Managers record rains and send crews from it.
+A farm's field readiness board. After a rain, scouts report fields as too wet or fit for machinery. The board learns from earlier rains which fields dry before which, marks the unchecked ones as probably fit or probably wet, and suggests the visit that would settle the most. Managers record rains, on the whole farm or just some fields, and send crews from it.
 
     ADMIN_NAME=Pat ADMIN_EMAIL=you@example.com ADMIN_PASSWORD=a-long-password stet run --watch
 
-Open http://127.0.0.1:8081 and sign in. **Try a sample farm** shows the board with four rains behind it. For your own farm, set the time zone in the account menu (it starts as Chicago's), add your fields and crews, and invite people. Nobody can join uninvited, and `stet run` prints the mail that it would send. It needs Node 22.15 or later.
+Open http://127.0.0.1:8081 and sign in. **Try a sample farm** shows the board after a rain that missed two fields, with four more behind it. For your own farm, set the time zone in the account menu (it starts as Chicago's), add your fields and crews, and invite people. Nobody can join uninvited, and `stet run` prints the mail that it would send. It needs Node 22.15 or later.
 
 NOTES.md has the rules, and the questions that the spec left open, most of which the owner has decided. REVIEWS.md says what a review tried and found.
 
@@ -14,18 +14,20 @@ NOTES.md has the rules, and the questions that the spec left open, most of which
 **What the server sends**
 - The board has every field that isn't retired, and names the rain that ended last, whichever was entered last.
 - A report counts by when its check was made, and never by when it was entered. It counts for nothing if it's withdrawn or its field is retired.
-- One field is said to dry before another exactly when same-day reports show that after two different rains, neither of them the latest, and never the reverse.
-- Checks made while a rain fell, by its own hours or else by 12, make no difference to that order.
-- A field that has been checked since the latest rain shows what its last check found. Any other is probably fit or probably wet exactly when its signs all point that way. The board, the drying order, a field's page and Crews all get that status.
-- Checks from before a rain make no difference to which fields are fit, however late they're entered. They do teach the order, so they can change which are probably fit. But no field is probably fit unless one that dries after it was found fit since the latest rain.
+- One field is said to dry before another exactly when same-day reports show that after two different rains, each followed by another on either field, and never the reverse.
+- Two checks only teach or undo that order if they follow the same rain, each going by its own field's rains.
+- Checks made while a rain fell on their field, by its own hours or else by 12, make no difference to that order.
+- A field that has been checked since its own latest rain shows what its last check found. Any other is probably fit or probably wet exactly when its signs all point that way, and a sign only passes if the faster field's latest rain also fell on the slower. The board, the drying order, a field's page and Crews all get that status.
+- Checks from before a rain on their field make no difference to which fields are fit, however late they're entered. They do teach the order, so they can change which are probably fit. But no field is probably fit unless its latest rain also fell on one that dries after it, which has been found fit since.
 - A field's history has every report that hasn't been withdrawn, and offers its scout to withdraw it.
 - A crew that's out is flagged exactly when its field isn't fit or probably fit.
 
 **What a request does**
 - A check, a rain or a corrected rain is saved at the time that was typed, in the farm's zone. If the clocks showed that time twice, a check gets the first. A rain gets the second, or now if that's still to come.
-- A correction that makes a field fit or probably fit, which was neither, is only saved if the call lists that field as agreed to. That the page lists only the fields that it named to the manager, and that any other correction saves at once, are only tested.
+- A new or corrected rain misses exactly the fields that the call lists. That the page lists just those left unticked, and keeps those that it didn't show, is only tested.
+- If recording, correcting or deleting a rain makes a field fit or probably fit, which was neither, it's only saved if the call lists that field as agreed to. That the page lists only the fields that it named to the manager, and that any other new rain or correction saves at once, are only tested.
 - "Just now" is saved at the moment that the page gives, however late it arrives, or now if that's in the future. That the page gives the right moment is only tested.
-- A report of a field that isn't retired is accepted if its time has come. For "Just now", it's accepted exactly when its form knew of the latest rain.
+- A report of a field that isn't retired is accepted if its time has come. For "Just now", it's accepted exactly when no rain on that field is later than the one that its form knew of. That the form gives the field's own is only tested.
 - A manager's order to send a crew is accepted exactly when the crew is free, the field is fit or probably fit, and its status is the one that the manager saw.
 
 **What every mutation keeps.** These are also checked on every save.
@@ -42,38 +44,42 @@ NOTES.md has the rules, and the questions that the spec left open, most of which
 - The rule about sending asks the same code as the route. That code is proved against src/board_spec.stet, which calls none of it.
 
 ## What's checked on every save
-These are tested, and not proved: the time zone exists, so does each report's and trip's field, only a manager sets someone else's name, no field's number is used twice, no field or crew is given a name that matches another's, and no two rains share an end.
+These are tested, and not proved: the time zone exists, so does each report's and trip's field and each that a rain misses, only a manager sets someone else's name, no field's number is used twice, no field or crew is given a name that matches another's, and no two rains share an end.
 
 ## What's only tested
-- The whole server agrees with plain lists of reports and rains, through generated reports, withdrawals, corrected and deleted rains, retired fields, time zones and restarts (src/survey.tests).
+- The whole server agrees with plain lists of reports and rains, through generated reports, withdrawals, rains that miss some fields, corrected and deleted rains, retired fields, time zones and restarts (src/survey.tests).
 - The suggested visit settles the most. Two tests compare it with trying every visit, on generated farms.
 - The reason on each card, the drying order's counts and sorting, which fields a field's page compares it with, the order and wording of a field's history, and the rain logs.
+- Areas, ticking them, and what the screens say of the fields that a rain missed (src/rain_history.tests).
 - Strangers and people who have left can't tell that there's a farm, and only admins give out roles.
 - Scouts can't tell anyone's email address from any reply. The compiler also checks that only the managers' screen of people lists the accounts.
-- The question before a correction names just the fields that it would open, with what each would become, and is asked again if there are more by then.
+- The question before a rain is recorded, corrected or deleted names just the fields that it would open, with what each would become, and is asked again if there are more by then.
 - When a rain is accepted or refused, who is on the way to a field, and that a field isn't retired with a crew in it.
 - A farm that was saved with two matching names still opens, and each of the pair can be reported, edited and renamed.
+- A farm that was saved before rains could miss a field opens with the same statuses and order.
 - The page dates "Just now" when it was said, by the server's clock, through lost signal, slow requests, a server that's down and a device whose clock is fast or slow. A page that has never heard the server's time goes by the device's.
 - The page's screens and links, with stale screens, races, lost replies and a restart.
-- test/large_farm.py gives the built server 150 fields, 100 rains and 20,000 reports. The board took about 25 ms. It then adds 12,000 reports of two fields on one day, and the board still has to answer within two seconds. Last, it corrects two rains, and checks which fields that opens.
+- test/large_farm.py gives the built server 150 fields, 100 rains and 20,000 reports. The board took about 30 ms. It then adds 12,000 reports of two fields on one day, and the board still has to answer within two seconds. Next it corrects two rains, and checks which fields that opens. Last, it has 100 rains each miss some areas, records and deletes one more, and compares the board with its own model.
 
 Run them all with `stet test --scripts`.
 
 ## What it doesn't do
-It takes a scout's word for when a check was made, and knows of no rain until a manager records it. It doesn't message a crew, and needs a signal to save a report. A rain covers the whole farm. One with no hours counts as 12, so a longer rain needs its hours, or a check made early in it can still undo the order. Nothing limits how many reports a scout can send.
+It takes a scout's word for when a check was made, and knows of no rain until a manager records it. It doesn't message a crew, and needs a signal to save a report. A rain with no hours counts as 12, so a longer rain needs its hours, or a check made early in it can still undo the order. Nothing limits how many reports a scout can send.
+
+A rain either fell on a field or missed it, and has one time for all of them. The board doesn't weigh how much fell, or an earlier shower that only one field had. So a field that's still soaked from its own shower can seem slow after the next rain that they share, or be called probably fit too soon.
 
 Names match if they differ only in case, in how an accent was typed, or in the kind and amount of their white space. Other look-alikes are left alone, such as the letter O for a zero, a letter from another alphabet or a zero-width space.
 
 ## The code
-- src/drying.stet learns the order, src/readiness.stet gives each field its status, and src/advice.stet ranks the visits. They're plain functions, which src/survey.stet feeds from the store.
+- src/rain_history.stet finds each field's latest rain, src/drying.stet learns the order, src/readiness.stet gives each field its status, and src/advice.stet ranks the visits. They're plain functions, which src/survey.stet feeds from the store.
 - src/board_spec.stet says what the board has to show, and src/survey_proofs.stet proves that it does.
 - src/state.stet has what's saved, and src/rules.stet what every change has to keep. After changing a saved type, run `stet accept`. No table is private, since everyone on the farm may see every row.
 - The other files in src/ export what the screens in site/src/ call.
 
-The page uses Stet's look, data tables, dialogs, toasts, menus, combobox and icons. It leaves out extra/sortable, since a field's lane is worked out and mustn't be dragged, and widgets/relative_time, since what matters about a check is its day at the farm.
+The page uses Stet's look, data tables, dialogs, toasts, menus, combobox and icons. It leaves out extra/sortable, since a field's lane is worked out and mustn't be dragged, and widgets/relative_time, since what matters about a check is its day at the farm. A rain's fields are plain checkboxes. The combobox's MultiSelect would fill a phone with chips and hide the unticked fields, which are the ones that count as missed, and extra/tree_view selects only one row.
 
 ## Putting it online
-Stet's pages are experimental.
+Stet's pages are experimental. Back up before upgrading, since a release from before fields had areas refuses the data that this one saves.
 
 For a hosting service, run `stet release --verify --target x86_64-linux-gnu` and then `stet deploy docker`, which adds a Dockerfile and out/backup. Ship everything in out/, and give it these settings. `stet doc DEPLOY BACKUPS` has the rest.
 - HOST=0.0.0.0 serves other machines, and PORT is 8080 by default. HOSTS lists the names that people call it by, separated by commas, such as notes.example.com or a router's nas.lan or nas.fritz.box. The server refuses any other, apart from an address or a local name such as localhost.
