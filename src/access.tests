@@ -147,6 +147,11 @@ fn set_up_users(name: Str) -> Customer {
 
   rain = copy admin.send(Server.rains.list())[0]
   _ = admin.send(Server.rains.opened_by(rain.id, Edit.of(rain.details, rain.details)))
+
+  // The test repeats these calls, and no two rains can stop at the same time.
+  typed = admin.send(Server.rains.list()).first_where(it => it.details.at == stopped)
+    else panic("it was saved")
+  admin.send(Server.rains.delete(typed.id, Seen.of(typed.details)))
   Customer {
     people: [user],
     staff: [copy admin, copy clerk],  // They may see every user's data.
