@@ -1,10 +1,9 @@
 # Notes
 
 ## Open questions about the spec
-Each has the answer that the app goes by today. Questions 1 to 14 have been decided, and are at the end.
+Each has the answer that the app goes by today. Questions 1 to 16 have been decided, and are at the end.
 
-15. **Does correcting a rain to "Whole farm" reach a retired field that it had missed?** Yes, since that's the safer reading. Only a correction under "Some fields" leaves the fields that it didn't show as they were.
-16. **Can a rain be corrected once every field that it fell on is retired?** Its time, hours and inches can, though nothing is ticked. Any change to its ticks has to leave a farmed field ticked.
+17. **Should Finished count as a fit check if the field has been rained on, or found too wet, since the crew was sent?** It does, since the ticket dates the check by the press. So a manager who only presses it the morning after a rain marks that field fit, and others probably fit. Call back, or withdrawing the check, avoids that.
 
 ## Rules that must always hold
 
@@ -34,6 +33,8 @@ Each has the answer that the app goes by today. Questions 1 to 14 have been deci
 - A field's number is never used twice, even after the sample is cleared.
 - A crew is only sent to a field that's fit or probably fit at that moment. Restarting a trip, or giving it another crew or field, counts as sending.
 - A crew is never in two fields at once, and one that's out is shown until its trip ends.
+- A trip gives one check at most, however often Finished is pressed, and by whom.
+- A trip that was called back, or is still under way, gives none.
 
 ## Other rules that a user would notice
 - Every time is shown and entered in the farm's time zone, whose midnight ends a day.
@@ -46,6 +47,7 @@ Each has the answer that the app goes by today. Questions 1 to 14 have been deci
 - For a pair of fields, a rain is an earlier one once a later rain has fallen on either.
 - A field may have an area, and areas' names match as fields' names do. The rain forms spell an area as its oldest farmed field does. Changing a field's area changes no rain.
 - "Some fields" starts with nothing ticked, and saving it so is refused. A field that's added while it's open comes in ticked. Searching the list changes no tick, and "Tick all" and "Untick all" then cover only what was found.
+- If some farmed fields have an area and others don't, the last of the areas' boxes is "No area", which ticks those that have none.
 - "It fell on 12 of 60 fields" counts the fields that are farmed today. A rain's page names all that it missed, even retired ones, and its log has only checks that follow it on their own field.
 - A field that the farm's latest rain missed says so on its card and its page, with when its own latest stopped.
 - Recording a rain that isn't the farm's latest gives a warning, which says whether any field has started over.
@@ -61,6 +63,9 @@ Each has the answer that the app goes by today. Questions 1 to 14 have been deci
 - A visit settles a field that's unknown, or one that was too wet on an earlier day.
 - One scout at a time can be on the way to a field. That ends when the field is reported, when they cancel, or after two hours.
 - A crew stays out until a manager ends its trip. The board warns while its field isn't fit or probably fit.
+- Finished adds a fit check of the trip's field, in the name of the manager who pressed it. It's a report like any other, and also ends a scout's errand there. The field's card and history say which crew finished, and when, even once that crew is removed.
+- That check is dated when Finished was pressed, by the server's clock, however late that reaches the server. If it has to be pressed again on the same screen, the first press counts. It's never dated before the crew was sent.
+- Withdrawing that check leaves the trip finished and the crew free. A trip that was finished before trips gave checks has none.
 - A field's name is refused if it matches another field's, and a crew's if it matches another crew's. Case and white space at the ends are ignored, and any run of white space counts as one space.
 - Names that already match stay as they are. Either field can be edited, but any change to its name has to leave it matching no other.
 - A field is retired and not deleted, and its reports count for nothing until it's brought back.
@@ -83,3 +88,5 @@ Each has the answer that the app goes by today. Questions 1 to 14 have been deci
 12. **Within one minute, which comes first?** A typed time means the start of its minute, and "Just now" keeps its seconds. So a "Just now" fit check outranks a wet check or a rain that's typed with the same minute.
 13. **Should other changes that open fields name them first?** Yes. Recording and deleting a rain ask as correcting one does.
 14. **Should the question name a field that the change would only open later?** No. If it leaves a field with mixed signs, that field becomes probably fit at midnight (10), unnamed.
+15. **Does correcting a rain to "Whole farm" reach a retired field that it had missed?** Yes, since that's the safer reading. Only a correction under "Some fields" leaves the fields that it didn't show as they were.
+16. **Can a rain be corrected once every field that it fell on is retired?** Its time, hours and inches can, though nothing is ticked. Any change to its ticks has to leave a farmed field ticked.
