@@ -78,6 +78,8 @@ fn open_correction(manager: TestClient) -> BrowserTab {
 
 fn chosen(tab: BrowserTab) -> List<Text> { tab.texts(css(".where [aria-pressed=true]")) }
 
+fn area_boxes(tab: BrowserTab) -> List<Text> { tab.texts(css(".area-ticks label")) }
+
 fn listed(tab: BrowserTab) -> List<Text> { tab.texts(css(".field-ticks label")) }
 
 fn ticked(tab: BrowserTab) -> List<Text> { listed(tab).filter(name => tab.is_checked(name)) }
@@ -93,7 +95,7 @@ test "ticking an area ticks its fields, and a rain misses only those left untick
     expect meg.send(Server.rains.list()).size == 3
     tab.click("River area")
     expect ticked(tab) == ["Home", "Slough"]
-    expect tab.texts(css(".area-ticks label")) == ["Hills 0 of 1", "River 2 of 2"]
+    expect area_boxes(tab) == ["Hills 0 of 1", "River 2 of 2"]
     tab.click("Save rain")
 
     in_hills = meg.send(Server.farm_fields.get(ridge)).details
@@ -115,6 +117,41 @@ test "ticking an area ticks its fields, and a rain misses only those left untick
     meg.send(Server.farm_fields.set_retired(ridge, false))
     expect missed_by_latest(sam) == [ridge, home]
     expect statuses(sam) == [:fit, :unknown, :unknown, :unknown]
+  })
+}
+
+test "the last box in both forms ticks the fields that have no area" {
+  play_in_may(() => {
+    (meg, _) = invited("meg", :manager)
+    _ = (add_in(meg, "Ridge", "Hills"), add_in(meg, "Home", none), add_in(meg, "Slough", none))
+    tab = open_new_rain(meg, may(25, "18:00"))
+    expect area_boxes(tab) == ["Hills 0 of 1", "No area 0 of 2"]
+    tab.click("No area")
+    expect ticked(tab) == ["Home", "Slough"] and tab.is_checked("No area")
+    expect area_boxes(tab) == ["Hills 0 of 1", "No area 2 of 2"]
+    tab.click("Save rain")
+    expect missed_by_latest(meg) == [ridge]
+
+    _ = add_in(meg, "Knob", "West")
+    correction = open_correction(meg)
+    expect area_boxes(correction) == ["Hills 0 of 1", "West 1 of 1", "No area 2 of 2"]
+    correction.click("No area")
+    expect ticked(correction) == ["Knob"]
+    correction.click("Home")
+    expect area_boxes(correction)[2] == "No area 1 of 2" and not correction.is_checked("No area")
+    correction.click("Save rain")
+    expect missed_by_latest(meg) == [ridge, slough]
+  })
+}
+
+test "there's no box for \"No area\" if every farmed field has one, or none has" {
+  play_in_may(() => {
+    (meg, _) = invited("meg", :manager)
+    _ = (add_in(meg, "Ridge", "Hills"), add_in(meg, "Home", none))
+    retired = each(ridge, home)
+    meg.send(Server.farm_fields.set_retired(retired, true))
+    boxes = area_boxes(open_new_rain(meg, may(25, "18:00")))
+    expect if retired == home { boxes == ["Hills 0 of 1"] } else { boxes.is_empty() }
   })
 }
 

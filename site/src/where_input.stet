@@ -73,6 +73,7 @@ fn by_name(take areas: List<Area>) -> List<Area> {
 view Ticks(areas: List<Area>, missed: List<FieldId>, on.change: List<FieldId>) {
   var search = ""
   live all = ids_in(areas)
+  live has_areas = areas.any(area => area.name is not none)
   live ticked_count = @all.count(id => not missed.has(id))
   live found = areas
     .map(area => Area {
@@ -87,18 +88,17 @@ view Ticks(areas: List<Area>, missed: List<FieldId>, on.change: List<FieldId>) {
   }
 
   <div class="area-ticks" role="group" aria-label="Whole areas">
-    for area in areas {
-      name = area.name else continue
+    for area in areas if @has_areas {
       ids = area.fields.map(field => field.id)
       count = ids.count(id => not missed.has(id))
       <label>
         <input
           type="checkbox"
-          aria-label="{name} area"
+          aria-label="{area.name else "No"} area"
           checked={count == ids.size}
           on.change={set_ticked(ids, checked)}
         />
-        <span>"{name} " <small class="muted">"{count} of {ids.size}"</small></span>
+        <span>"{area.name else "No area"} " <small class="muted">"{count} of {ids.size}"</small></span>
       </label>
     }
   </div>
@@ -120,7 +120,7 @@ view Ticks(areas: List<Area>, missed: List<FieldId>, on.change: List<FieldId>) {
   </div>
   <div class="field-ticks" role="group" aria-label="Single fields">
     for area in @found {
-      if areas.any(it => it.name is not none) { <p class="eyebrow">{area.name else "No area"}</p> }
+      if @has_areas { <p class="eyebrow">{area.name else "No area"}</p> }
       for field in area.fields {
         <label>
           <input
