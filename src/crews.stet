@@ -7,7 +7,8 @@ import ./board_spec
 import ./farm_clock { FarmClock }
 import ./farm_fields
 import ./readiness { Readiness, Status }
-import ./state { Ending, FieldId, Job, Name, Outcome, State, Trip, name_key }
+import ./reports
+import ./state { Ending, FieldId, Job, Name, Outcome, Report, State, Trip, name_key }
 import ./survey
 
 pub data ShownTrip {
@@ -166,6 +167,17 @@ export mutation end_trip(_: Staff, edit db: State, edit tx: Tx, id: Text, outcom
   trip = db.trips.get(id) else fail calls.not_found("There's no such trip.")
   if trip.ending is not none { fail calls.invalid("Someone has already ended that trip.") }
   db.trips.put(id, Trip { ..trip, ending: Ending { at: tx.now, outcome } })
+  if outcome is :called_back { return }
+
+  // A crew that has worked a field has tested its ground.
+  _ = reports.file(edit db, edit tx, Report {
+    field_id: trip.field_id,
+    condition: :fit,
+    checked_at: tx.now,
+    entered_at: tx.now,
+    scout_id: tx.user_id,
+    trip_id: id,
+  })
 }
 
 fn check_is_free(db: State, crew_id: Str) {

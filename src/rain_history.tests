@@ -6,6 +6,7 @@ import server/saved_state
 import server/scenarios { TestClient, move_clock, wait }
 import server/store
 import ./board { card_text, lanes }
+import ./checks { Condition }
 import ./crews { Destination }
 import ./errands
 import ./farm_clock { utc }
@@ -15,13 +16,13 @@ import ./order
 import ./people { invited }
 import ./rains { RainDetails, question, record_rain, statuses }
 import ./reports { report }
-import ./state { Acres, Crop, Hours, Inches, Name, Note, Report }
+import ./state { Acres, Crop, Hours, Inches, Name, Note, Trip }
 
 with scenarios, test_tabs
 
-const ridge = 1
-const home = 2
-const slough = 3
+pub const ridge = 1
+pub const home = 2
+pub const slough = 3
 
 fn play_in_may(scene: fn()) {
   play(() => {
@@ -30,14 +31,14 @@ fn play_in_may(scene: fn()) {
   })
 }
 
-fn may(day: Int, at: Str = "09:00") -> Text { "2026-05-{day.zero_pad(2)}T{at}" }
+pub fn may(day: Int, at: Str = "09:00") -> Text { "2026-05-{day.zero_pad(2)}T{at}" }
 
 fn add_in(manager: TestClient, name: Name, area: Name?) -> FieldId {
   manager.send(Server.farm_fields.add(FieldDetails { name, acres: 80, area }))
 }
 
 // Returns a manager and a scout. Ridge, Home and Slough dried in that order after two rains.
-fn taught_farm(rain_days: [Int] = [1, 10, 20]) -> (TestClient, TestClient) {
+pub fn taught_farm(rain_days: [Int] = [1, 10, 20]) -> (TestClient, TestClient) {
   ((meg, _), (sam, _)) = (invited("meg", :manager), invited("sam"))
   _ = (add_in(meg, "Ridge", "Hills"), add_in(meg, "Home", "River"), add_in(meg, "Slough", "river"))
   for day in rain_days { record_rain(meg, may(day, "18:00")) }
@@ -280,9 +281,9 @@ test "one manager's ticks don't silently undo another's" {
 
 // ## The board and the order
 
-const all_pairs = [(ridge, home), (ridge, slough), (home, slough)]
+pub const all_pairs = [(ridge, home), (ridge, slough), (home, slough)]
 
-fn pairs(person: TestClient) -> List<(FieldId, FieldId)> {
+pub fn pairs(person: TestClient) -> List<(FieldId, FieldId)> {
   [ridge, home, slough].flat_map(first => {
     person.send(Server.order.field_today(first)).comparisons
       .filter(it => it.pace is :later)
@@ -526,10 +527,22 @@ test "\"Just now\" is refused for a field's new rain, even if it isn't the farm'
 data EarlierField { name: Name, acres: Acres, crop: Crop, note: Note, is_retired: Bool = false }
 data EarlierRain { ended_at: Moment, hours: Hours? = none, inches: Inches? = none }
 
+data EarlierReport {
+  field_id: FieldId,
+  condition: Condition,
+  checked_at: Moment,
+  entered_at: Moment,
+  scout_id: Text,
+  note: Note = "",
+  withdrawn_by: Text? = none,
+}
+
 type EarlierFarm {
   fields: store.Table<FieldId, EarlierField> = store.Table(),
   rains: store.Table<Text, EarlierRain> = store.Table(),
-  reports: store.Table<Text, Report> = store.Table(),
+  reports: store.Table<Text, EarlierReport> = store.Table(),
+  crews: store.Table<Text, Name> = store.Table(),
+  trips: store.Table<Text, Trip> = store.Table(),
 }
 
 EarlierFarm is store.Tables
@@ -538,7 +551,8 @@ EarlierFarm is saved_state.Stored {
   fn rules(_before: EarlierFarm, _after: EarlierFarm, edit _tx: saved_state.Tx) {}
 }
 
-fn save_earlier_farm() {
+// This is the taught farm, with one field found fit on May 24.
+pub fn save_earlier_farm(fit_field: FieldId, trip: Trip? = none) {
   database = saved_state.Database<EarlierFarm>.new()
   with saved_state.Store = database.open_in("data") {
     names: List<Name> = ["Ridge", "Home", "Slough"]
@@ -557,7 +571,11 @@ fn save_earlier_farm() {
         }
       }
 
-      farm.report(home, 24, true)
+      farm.report(fit_field, 24, true)
+      if trip is some(it) {
+        farm.crews.insert(it.crew_id, it.crew_name)
+        farm.trips.insert("trip", it)
+      }
     })
 
     database.close()
@@ -566,7 +584,7 @@ fn save_earlier_farm() {
 
 fn EarlierFarm.report(edit self, field_id: FieldId, day: Int, is_fit: Bool) {
   at = utc(may(day, "14:00"))
-  @reports.insert("{day} {field_id}", Report {
+  @reports.insert("{day} {field_id}", EarlierReport {
     field_id,
     condition: if is_fit { :fit } else { :wet },
     checked_at: at,
@@ -576,7 +594,7 @@ fn EarlierFarm.report(edit self, field_id: FieldId, day: Int, is_fit: Bool) {
 }
 
 fn main_on_earlier_farm() -> u8 {
-  save_earlier_farm() catch e { panic("{e}") }
+  save_earlier_farm(home) catch e { panic("{e}") }
   main.main()
 }
 

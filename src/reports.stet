@@ -1,4 +1,4 @@
-// Scouts' reports of what they found in a field.
+// Reports of what a scout, or a crew that has finished, found in a field.
 import calls
 import server/backend { Now, Tx, User }
 import ./access
@@ -93,8 +93,8 @@ export mutation add(
   }
 
   _ = farm_fields.find_farmed(db, field_id)
-  (clock, latest_rain) = (db.clock(tx.now), db.latest_rain_on(field_id))
-  if at is :just_now(_) and unseen_rain(latest_rain, known_rain) is some(rain) {
+  clock = db.clock(tx.now)
+  if at is :just_now(_) and unseen_rain(db.latest_rain_on(field_id), known_rain) is some(rain) {
     when = clock.describe(rain)
     fail calls.invalid(
       "A rain that stopped {when} has just been recorded. Choose Earlier, and say when you checked."
@@ -111,9 +111,15 @@ export mutation add(
     note,
   }
 
+  file(edit db, edit tx, report)
+}
+
+// Saves a new report. If it counts on the board, nobody needs to be on the way there any more.
+pub fn file(edit db: State, edit tx: Tx, report: Report) -> Filing {
+  latest_rain = db.latest_rain_on(report.field_id)
   db.reports.insert(tx.new_id(), report)
-  if not checks.is_since(latest_rain, checked_at) { return :before_rain }
-  db.errands.remove(field_id)
+  if not checks.is_since(latest_rain, report.checked_at) { return :before_rain }
+  db.errands.remove(report.field_id)
   :since_rain
 }
 

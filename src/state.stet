@@ -78,7 +78,8 @@ pub RainIndexes is store.Indexes<Text, Rain> {
 
 // ## Reports
 
-// The board goes by `checked_at` alone. `entered_at` is only kept to be shown.
+// The board goes by `checked_at` alone. `entered_at` is only kept to be shown. A report with a
+// `trip_id` stands for a crew's work, and its scout is the manager who pressed Finished.
 pub data Report {
   field_id: FieldId,
   condition: Condition,
@@ -87,6 +88,7 @@ pub data Report {
   scout_id: Text,
   note: Note = "",
   withdrawn_by: Text? = none,
+  trip_id: Text? = none,
 }
 
 pub data ReportIndexes { field: store.Index<FieldId> }

@@ -12,7 +12,7 @@ import ./main { play }
 import ./people { invited }
 import ./rains { Opening, RainDetails, Recency }
 import ./readiness { Status }
-import ./state { Hours }
+import ./state { Hours, Outcome }
 import ./reports
 import ./farm_zone
 import ./board
@@ -36,6 +36,7 @@ fn moment_of(slot: Slot) -> Moment { utc("2027-02-24T00:00") + 6h * slot }
 
 data ModelRain { id: Text, at: Moment, hours: Hours?, missed: List<FieldId> }
 data ModelReport { id: Text, field: FieldId, condition: Condition, at: Moment }
+data ModelTrip { id: Text, field: FieldId, is_out: Bool = true }
 
 // Neither zone changes its clocks before March 14, which no scene reaches.
 table ModelZone | id: Str           | offset: Int {
@@ -48,6 +49,7 @@ data Model {
   reports: List<ModelReport> = [],
   retired: List<FieldId> = [],
   zone: ModelZone = :chicago,
+  trip: ModelTrip? = none,  // the one crew's latest
 }
 
 fn Model.reading(self, moment: Moment) -> LocalTime {
@@ -161,6 +163,7 @@ type Action =
   | retire_or_bring_back(FewFields)
   | set_zone(ModelZone)
   | send_crew(FewFields)
+  | end_trip(Outcome)
   | half_a_day
   | restart
 
@@ -181,8 +184,11 @@ fn Model.report(edit self, scout: TestClient, field: FieldId, condition: Conditi
   }
 
   expect (scout.send(call) is :since_rain) == @rains_on(field).all(rain => rain.at < at)
-  id = scout.send(Server.reports.history(field)).map(it => it.id).max() else panic("none saved")
-  @reports.push(ModelReport { id, field, condition, at })
+  @reports.push(ModelReport { id: newest_report(scout, field), field, condition, at })
+}
+
+fn newest_report(person: TestClient, field: FieldId) -> Text {
+  person.send(Server.reports.history(field)).map(it => it.id).max() else panic("none saved")
 }
 
 fn Model.is_fair_time(self, at: Moment, rain_id: Str = "") -> Bool {
@@ -294,7 +300,23 @@ fn Model.delete_rain(edit self, manager: TestClient, position: Int) {
   })
 }
 
-fn Model.send_crew(self, manager: TestClient, field_id: FieldId) {
+fn Model.end_trip(edit self, manager: TestClient, outcome: Outcome) {
+  ModelTrip { id, field, is_out } = copy @trip else return
+  (call, at) = (Server.crews.end_trip(id, outcome), Clock.now())
+  if not is_out {
+    expect manager.send(call) fails e and e.kind is :invalid
+    return
+  }
+
+  manager.send(call)
+  @trip = ModelTrip { id, field, is_out: false }
+  if outcome is :finished {
+    @reports.push(ModelReport { id: newest_report(manager, field), field, condition: :fit, at })
+  }
+}
+
+fn Model.send_crew(edit self, manager: TestClient, field_id: FieldId) {
+  @end_trip(manager, :called_back)
   (status, crews) = (@status(field_id, Clock.now()), manager.send(Server.crews.list()))
   call = Server.crews.send(Seen.of(Destination { field_id, status }), crews[0].id, :plant)
   if status is not :fit | :probably_fit {
@@ -303,7 +325,7 @@ fn Model.send_crew(self, manager: TestClient, field_id: FieldId) {
   }
 
   manager.send(call)
-  manager.send(Server.crews.end_trip(manager.send(Server.crews.recent_trips())[0].id, :finished))
+  @trip = ModelTrip { id: manager.send(Server.crews.recent_trips())[0].id, field: field_id }
 }
 
 fn Model.act(edit self, manager: TestClient, action: Action) {
@@ -323,6 +345,7 @@ fn Model.act(edit self, manager: TestClient, action: Action) {
       @correct_rain(manager, nth, rain => ModelRain { ..rain, hours: hours.map(it => Hours(it)) })
     :delete_rain(nth) => if nth < @rains.size { @delete_rain(manager, @rains.size - 1 - nth) }
     :retire_or_bring_back(field) => {
+      if @trip?.field == field { @end_trip(manager, :called_back) }
       manager.send(Server.farm_fields.set_retired(field, not @retired.has(field)))
       if @retired.find(field) is some(at) { _ = @retired.remove(at) } else { @retired.push(field) }
     }
@@ -331,6 +354,7 @@ fn Model.act(edit self, manager: TestClient, action: Action) {
       @zone = new_zone
     }
     :send_crew(field) => @send_crew(manager, field)
+    :end_trip(outcome) => @end_trip(manager, outcome)
     :half_a_day => wait(12h)
     :restart => {
       kill()
@@ -412,6 +436,23 @@ test "it agrees on which corrections open fields, and only saves those once they
   )
 }
 
+// Here every run has a crew out in a field that's probably fit, which ends its trip amid the rest.
+test "it agrees as a trip is finished or called back, and then ended again" (
+  field: FewFields,
+  meanwhile: FewActions,
+  outcomes: [Outcome; 2],
+  afterward: FewActions,
+) {
+  set_time_limit(5m)
+  expect_same_boards(
+    [Action.report(4, :fit, 17), :send_crew(field)]
+      + meanwhile
+      + outcomes.map(outcome => Action.end_trip(outcome))
+      + afterward
+  )
+}
+
+type FewActions = List<Action> where it.size <= 4
 type FewChecks = List<(FewFields, Condition, Slot)> where it.size <= 4
 type FewCorrections = List<(Slot, FewHours?)> where 1 <= it.size <= 4
 

@@ -1,0 +1,224 @@
+// Scenes of a finished trip's check. A crew is sent at 9:00 AM on May 26, 2026.
+import tasks
+import test_tabs { css }
+import server/scenarios { TestClient, kill, move_clock, start, wait }
+import ./board { card_text }
+import ./crews { send_planter }
+import ./errands
+import ./farm_clock { utc }
+import ./main { play, play_on }
+import ./order
+import ./people { invited }
+import ./rain_history { all_pairs, home, may, pairs, ridge, save_earlier_farm, slough, taught_farm }
+import ./rains { statuses }
+import ./reports { ShownReport, report }
+import ./state { Ending, Outcome, Trip }
+
+with scenarios, test_tabs
+
+// Moves on to this time of day in Chicago.
+fn move_to(time_of_day: Str) { move_clock(utc(may(26, time_of_day)) + 5h - Clock.now()) }
+
+// The scene is given a manager and a scout, at 11:00 AM. Slough is fit, so Ridge and Home are
+// probably fit, and Planter 1 is at Home.
+fn play_with_crew_out(scene: fn(TestClient, TestClient)) {
+  play(() => {
+    move_to("09:00")
+    (meg, sam) = taught_farm()
+    report(sam, slough, :fit, may(24))
+    meg.send(Server.crews.add("Planter 1"))
+    send_planter(meg, home, :probably_fit)
+    move_to("11:00")
+    scene(meg, sam)
+  })
+}
+
+fn trip_id(person: TestClient) -> Text { copy person.send(Server.crews.recent_trips())[0].id }
+
+fn end_trip(manager: TestClient, outcome: Outcome) {
+  manager.send(Server.crews.end_trip(trip_id(manager), outcome))
+}
+
+// What Home's history has gained, besides the four reports that taught the order.
+fn new_reports(person: TestClient) -> List<ShownReport> {
+  history = person.send(Server.reports.history(home))
+  history[..history.size - 4].map(it => copy it)
+}
+
+fn new_entries(person: TestClient) -> List<Text> {
+  new_reports(person).map(it => Text("{it.condition.name} {it.when} by {it.scout}"))
+}
+
+fn expect_trip_is_finished(person: TestClient) {
+  tab = person.open_tab("/crews")
+  expect tab.texts(css(".crews li > div")) == ["Planter 1 Free"]
+  expect tab.texts(css("tbody tr"))
+    == ["Today at 9:00 AM Planter 1 Home Planting Probably fit meg Finished"]
+}
+
+test "Finished makes the field fit, in the name of the manager who pressed it" {
+  play_with_crew_out((meg, sam) => {
+    expect new_entries(sam) == []
+    (name, manager) = if each(true, false) {
+      ("meg", copy meg)
+    } else {
+      ("max", invited("max", :manager).0)
+    }
+
+    manager.open_tab(each("/", "/crews")).click("Planter 1 has finished")
+    move_to("12:00")
+    expect statuses(sam) == [:probably_fit, :fit, :fit]
+    expect new_entries(sam) == ["fit today at 11:00 AM by {name}"]
+    expect_trip_is_finished(sam)
+  })
+}
+
+test "a crew's check is a sign for other fields" {
+  play_with_crew_out((meg, sam) => {
+    end_trip(meg, :finished)
+    move_to("12:00")
+    sam.send(Server.reports.withdraw(sam.send(Server.reports.history(slough))[0].id))
+    expect statuses(sam) == [:probably_fit, :fit, :unknown]
+    expect card_text(sam.open_tab("/"), "Ridge").contains("Dries before Home, which is fit")
+  })
+}
+
+test "Call back adds no check, and nor does Finished after it" {
+  play_with_crew_out((meg, sam) => {
+    meg.open_tab("/").click("Call back Planter 1")
+    move_to("12:00")
+    expect end_trip(meg, :finished) fails e and e.message == "Someone has already ended that trip."
+    expect statuses(sam) == [:probably_fit, :probably_fit, :fit] and new_entries(sam) == []
+  })
+}
+
+test "a later check replaces a crew's" {
+  play_with_crew_out((meg, sam) => {
+    end_trip(meg, :finished)
+    move_to("12:00")
+    report(sam, home, :wet, may(26, "11:30"))
+    expect statuses(sam) == [:probably_fit, :wet, :fit]
+    expect new_entries(sam) == ["wet today at 11:30 AM by sam", "fit today at 11:00 AM by meg"]
+  })
+}
+
+test "a crew's check counts in the order and the rain's log, until a manager withdraws it" {
+  play_with_crew_out((meg, sam) => {
+    end_trip(meg, :finished)
+    move_to("12:00")
+    report(sam, ridge, :wet, may(26, "11:30"))
+    expect pairs(sam) == [(ridge, slough), (home, slough)]
+    log = sam.open_tab("/rains")
+    log.click("May 20 at 6:00 PM")
+    expect log.texts(css("tr"))
+      == ["Field May 24 May 26", "Slough Fit", "Home Fit", "Ridge Too wet"]
+    expect log.texts(css("tbody tr > :nth-child(3)")) == ["", "Fit", "Too wet"]
+
+    check = copy new_reports(sam)[0]
+    expect not check.may_withdraw
+    expect sam.send(Server.reports.withdraw(check.id)) fails e and e.kind is :forbidden
+    tab = meg.open_tab("/fields/{home}")
+    tab.click("Withdraw the report from today at 11:00 AM")
+    tab.click("Withdraw report")
+    expect pairs(sam) == all_pairs and statuses(sam) == [:wet, :unknown, :fit]
+
+    expect end_trip(meg, :finished) fails e and e.kind is :invalid
+    expect new_reports(sam).map(it => it.withdrawn_by) == [some("meg")]
+    expect_trip_is_finished(sam)
+  })
+}
+
+test "a crew's check ends a scout's errand to its field, and calling it back doesn't" {
+  play_with_crew_out((meg, sam) => {
+    sam.send(Server.errands.begin(home))
+    outcome = each(Outcome.finished, Outcome.called_back)
+    end_trip(meg, outcome)
+    expect (sam.send(Server.order.field_today(home)).card.errand is none) == (outcome is :finished)
+  })
+}
+
+test "a trip gives one check, through a lost reply, another manager's press and a restart" {
+  set_time_limit(2m)
+  play_with_crew_out((meg, sam) => {
+    (office, stale) = (meg.open_tab("/"), invited("max", :manager).0.open_tab("/crews"))
+    stale.set_network(:offline)
+    office.set_network(:lost_reply(1))
+    office.click("Planter 1 has finished")
+    office.set_network(:offline)  // or else the page would soon hear that the crew is free
+    expect new_entries(sam) == ["fit today at 11:00 AM by meg"]
+    wait(2m)
+    office.click("Planter 1 has finished")
+    office.set_network(:ok)
+    stale.click("Planter 1 has finished")
+    stale.set_network(:ok)
+    wait(20s)
+    expect new_entries(sam) == ["fit today at 11:00 AM by meg"]
+    expect stale.has_text(css("body"), "Someone has already ended that trip.")
+
+    kill()
+    start([])
+    expect end_trip(meg, :finished) fails e and e.kind is :invalid
+    expect new_entries(sam) == ["fit today at 11:00 AM by meg"]
+  })
+}
+
+test "of several managers who end a trip at once, one does, and it has a check if they finished it" {
+  play_with_crew_out((_, sam) => {
+    names = ["max", "mia", "moe"]
+    (managers, id) = (names.map(name => invited(name, :manager).0), trip_id(sam))
+    recaller = each(0..=3)
+    replies = tasks.map_index(names.size, i => {
+      outcome: Outcome = if i == recaller { :called_back } else { :finished }
+      managers[i].post_call(Server.crews.end_trip(id, outcome))
+    })
+
+    expect replies.count(reply => reply.contains("already ended")) == 2
+    first = replies.find_where(reply => not reply.contains("already ended")) else panic("counted")
+    expect new_reports(sam).map(it => it.scout).join("")
+      == (if first == recaller { "" } else { names[first] })
+  })
+}
+
+// ## A farm that was saved before trips gave checks
+
+fn main_on_earlier_farm(ending: Ending?) -> u8 {
+  trip = Trip {
+    crew_id: "planter",
+    crew_name: "Planter 1",
+    field_id: home,
+    job: :plant,
+    sent_at: utc(may(26, "14:00")),
+    manager_id: "",
+    was_inferred: true,
+    ending,
+  }
+
+  save_earlier_farm(slough, trip) catch e { panic("{e}") }
+  main.main()
+}
+
+test "a trip that was finished earlier gives no check, even if Finished is pressed again" {
+  play_on(
+    () => main_on_earlier_farm(Ending { at: utc(may(26, "16:00")), outcome: :finished }),
+    () => {
+      move_to("12:00")
+      (meg, _) = invited("meg", :manager)
+      expect end_trip(meg, :finished) fails e
+        and e.message == "Someone has already ended that trip."
+      expect statuses(meg) == [:probably_fit, :probably_fit, :fit] and new_entries(meg) == []
+    },
+  )
+}
+
+test "a trip that was still under way then gives one when it's finished" {
+  play_on(
+    () => main_on_earlier_farm(none),
+    () => {
+      move_to("11:00")
+      (meg, _) = invited("meg", :manager)
+      expect new_entries(meg) == []
+      end_trip(meg, :finished)
+      expect new_entries(meg) == ["fit today at 11:00 AM by meg"]
+    },
+  )
+}
