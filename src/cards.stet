@@ -8,10 +8,11 @@ import ./farm_clock { FarmClock }
 import ./farm_fields { FieldDetails }
 import ./rain_history { RainHistory }
 import ./readiness { Readiness, Status }
+import ./reports
 import ./state { FieldId, State }
 import ./survey
 
-pub data LastReport { when: Text, scout: Text, note: Text }
+pub data LastReport { when: Text, scout: Text, crew: Text?, note: Text }
 
 // The farm's latest rain missed this field. `own_rain` says when its own stopped, if it has had
 // one.
@@ -76,6 +77,7 @@ fn last_report(db: State, clock: FarmClock, check: Check) -> LastReport {
   LastReport {
     when: clock.describe(check.at),
     scout: account.name_of(db, report.scout_id),
+    crew: reports.crew_of(db, report),
     note: report.note,
   }
 }

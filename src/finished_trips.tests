@@ -73,6 +73,22 @@ test "Finished makes the field fit, in the name of the manager who pressed it" {
   })
 }
 
+test "the field's card and history say which crew finished and when, even once it's removed" {
+  play_with_crew_out((meg, sam) => {
+    end_trip(meg, :finished)
+    move_to("12:00")
+    if each(false, true) {
+      meg.send(Server.crews.remove(meg.send(Server.crews.list())[0].id))
+    }
+
+    (tab, said) = (sam.open_tab("/"), "Planter 1 finished here today at 11:00 AM, reported by meg")
+    expect tab.texts(css(".lane.fit .reason")) == [said, "May 24 at 9:00 AM, by sam"]
+    tab.visit("/fields/{home}")
+    expect tab.texts(css(".field-status")) == ["Fit {said}"]
+    expect tab.texts(css("[aria-label='Since the latest rain'] li")) == ["Fit {said}"]
+  })
+}
+
 test "a crew's check is a sign for other fields" {
   play_with_crew_out((meg, sam) => {
     end_trip(meg, :finished)
@@ -99,6 +115,8 @@ test "a later check replaces a crew's" {
     report(sam, home, :wet, may(26, "11:30"))
     expect statuses(sam) == [:probably_fit, :wet, :fit]
     expect new_entries(sam) == ["wet today at 11:30 AM by sam", "fit today at 11:00 AM by meg"]
+    expect card_text(sam.open_tab("/"), "Home")
+      == "Home 80 ac · Corn Today at 11:30 AM, by sam Report"
   })
 }
 
@@ -120,6 +138,8 @@ test "a crew's check counts in the order and the rain's log, until a manager wit
     tab = meg.open_tab("/fields/{home}")
     tab.click("Withdraw the report from today at 11:00 AM")
     tab.click("Withdraw report")
+    expect tab.texts(css(".history .withdrawn"))
+      == ["Fit Planter 1 finished here today at 11:00 AM, reported by meg Withdrawn by meg"]
     expect pairs(sam) == all_pairs and statuses(sam) == [:wet, :unknown, :fit]
 
     expect end_trip(meg, :finished) fails e and e.kind is :invalid

@@ -14,6 +14,7 @@ pub data ShownReport {
   condition: Condition,
   when: Text,
   scout: Text,
+  crew: Text?,  // the one whose finished trip this is
   note: Text,
   entered: Text?,  // This is only given if it was well after the check.
   is_before_rain: Bool,
@@ -46,12 +47,18 @@ export query history(user: User, db: State, now: Now, field_id: FieldId) -> List
     condition: report.condition,
     when: clock.describe(report.checked_at),
     scout: account.name_of(db, report.scout_id),
+    crew: crew_of(db, report),
     note: report.note,
     entered: late_entry(report, clock),
     is_before_rain: not checks.is_since(latest_rain, report.checked_at),
     withdrawn_by: report.withdrawn_by.map(user_id => account.name_of(db, user_id)),
     may_withdraw: report.withdrawn_by is none and access.may_withdraw(user, report),
   })
+}
+
+pub fn crew_of(db: State, report: Report) -> Text? {
+  trip = db.trips.get(try report.trip_id) else panic("a trip that has a check is kept")
+  trip.crew_name
 }
 
 fn late_entry(report: Report, clock: FarmClock) -> Text? {

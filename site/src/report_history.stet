@@ -41,7 +41,7 @@ view ReportRow(report: ShownReport) {
   <li class.before-rain={report.is_before_rain} class.withdrawn={report.withdrawn_by is not none}>
     <span class="mark {report.condition.name}">{words.condition_label(report.condition)}</span>
     <div>
-      "{words.capitalized(report.when)}, by {report.scout}"
+      {words.byline(report.when, report.scout, report.crew)}
       if not report.note.is_blank() { <small>"“{report.note}”"</small> }
       if report.entered is some(entered) { <small>"Entered {entered}"</small> }
       if report.withdrawn_by is some(name) { <small>"Withdrawn by {name}"</small> }

@@ -9,7 +9,7 @@ pub view StatusMark(status: Status) {
 
 // Says why a field has its status. It's empty for one that nothing is known about.
 pub fn reason(card: Card) -> Text {
-  if card.report is some(report) { return "{words.capitalized(report.when)}, by {report.scout}" }
+  if card.report is some(report) { return words.byline(report.when, report.scout, report.crew) }
   match (card.fit_sign, card.wet_sign) {
     (some(fit), some(wet)) => "Mixed signs: {fit} is fit, but {wet} is too wet"
     (some(fit), none) => "Dries before {fit}, which is fit"

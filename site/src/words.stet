@@ -19,6 +19,12 @@ pub table condition_label(condition: Condition) -> Str {
   :fit => "Fit"
 }
 
+// Says when a report's check was made, and by whom.
+pub fn byline(when: Str, scout: Str, crew: Str?) -> Text {
+  name = crew else return "{capitalized(when)}, by {scout}"
+  "{name} finished here {when}, reported by {scout}"
+}
+
 pub fn size_and_crop(field: FieldDetails) -> Text {
   "{field.acres.with_commas()} ac · {crop_label(field.crop)}"
 }
