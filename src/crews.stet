@@ -162,18 +162,28 @@ export mutation send(
   db.trips.insert(tx.new_id(), trip)
 }
 
-// This takes the trip and not the crew, so a late press can't end the crew's next one.
-export mutation end_trip(_: Staff, edit db: State, edit tx: Tx, id: Text, outcome: Outcome) {
+// This takes the trip and not the crew, so a late press can't end the crew's next one. It goes by
+// `pressed_at`, since a call that's held up would otherwise put the crew's check after a rain or a
+// wet report that came meanwhile.
+export mutation end_trip(
+  _: Staff,
+  edit db: State,
+  edit tx: Tx,
+  id: Text,
+  outcome: Outcome,
+  pressed_at: Moment,
+) {
   trip = db.trips.get(id) else fail calls.not_found("There's no such trip.")
   if trip.ending is not none { fail calls.invalid("Someone has already ended that trip.") }
-  db.trips.put(id, Trip { ..trip, ending: Ending { at: tx.now, outcome } })
+  at = min(max(pressed_at, trip.sent_at), tx.now)  // A page's clock may be a little off.
+  db.trips.put(id, Trip { ..trip, ending: Ending { at, outcome } })
   if outcome is :called_back { return }
 
   // A crew that has worked a field has tested its ground.
   _ = reports.file(edit db, edit tx, Report {
     field_id: trip.field_id,
     condition: :fit,
-    checked_at: tx.now,
+    checked_at: at,
     entered_at: tx.now,
     scout_id: tx.user_id,
     trip_id: id,

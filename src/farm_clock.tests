@@ -54,11 +54,11 @@ test "an hour that comes twice or is skipped is read on the side that's asked fo
 // ## "Just now", on a bad connection
 
 type Form = check | rain
-type Holdup = no_signal | slow_request | server_down
+pub type Holdup = no_signal | slow_request | server_down
 type Minutes = Int where 1 <= it <= 20
 
 // Presses the form's button, in such a way that no request gets through for this long.
-fn save_late(tab: BrowserTab, button: Str, holdup: Holdup, delay: Duration) {
+pub fn save_late(tab: BrowserTab, button: Str, holdup: Holdup, delay: Duration) {
   match holdup {
     :no_signal => tab.set_network(:offline)
     :slow_request => tab.set_network(:late_request(delay))
@@ -112,7 +112,7 @@ ShiftedClock is Clock {
 
 // Plays a scene from 2:55 PM by the server, with every device's clock this far ahead of that. A tab
 // always has the scene's own clock, so it's the server that's given another.
-fn play_with_devices_ahead(error: Duration, scene: fn()) {
+pub fn play_with_devices_ahead(error: Duration, scene: fn()) {
   play_on(
     () => {
       with Clock = ShiftedClock { shift: -error } { main.main() }

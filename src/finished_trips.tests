@@ -5,12 +5,12 @@ import server/scenarios { TestClient, kill, move_clock, start, wait }
 import ./board { card_text }
 import ./crews { send_planter }
 import ./errands
-import ./farm_clock { utc }
+import ./farm_clock { Holdup, play_with_devices_ahead, save_late, utc }
 import ./main { play, play_on }
 import ./order
 import ./people { invited }
 import ./rain_history { all_pairs, home, may, pairs, ridge, save_earlier_farm, slough, taught_farm }
-import ./rains { statuses }
+import ./rains { record_rain, statuses }
 import ./reports { ShownReport, report }
 import ./state { Ending, Outcome, Trip }
 
@@ -36,7 +36,7 @@ fn play_with_crew_out(scene: fn(TestClient, TestClient)) {
 fn trip_id(person: TestClient) -> Text { copy person.send(Server.crews.recent_trips())[0].id }
 
 fn end_trip(manager: TestClient, outcome: Outcome) {
-  manager.send(Server.crews.end_trip(trip_id(manager), outcome))
+  manager.send(Server.crews.end_trip(trip_id(manager), outcome, Clock.now()))
 }
 
 // What Home's history has gained, besides the four reports that taught the order.
@@ -189,13 +189,93 @@ test "of several managers who end a trip at once, one does, and it has a check i
     recaller = each(0..=3)
     replies = tasks.map_index(names.size, i => {
       outcome: Outcome = if i == recaller { :called_back } else { :finished }
-      managers[i].post_call(Server.crews.end_trip(id, outcome))
+      managers[i].post_call(Server.crews.end_trip(id, outcome, Clock.now()))
     })
 
     expect replies.count(reply => reply.contains("already ended")) == 2
     first = replies.find_where(reply => not reply.contains("already ended")) else panic("counted")
     expect new_reports(sam).map(it => it.scout).join("")
       == (if first == recaller { "" } else { names[first] })
+  })
+}
+
+// ## When the crew finished
+
+test "a press that's held up doesn't outrank a rain or a wet report that came meanwhile" {
+  set_time_limit(2m)
+  play_with_crew_out((meg, sam) => {
+    save_late(meg.open_tab("/"), "Planter 1 has finished", each(Holdup.all), 20m)
+    expect new_entries(sam) == ["fit today at 11:00 AM by meg"]
+    if each(true, false) {
+      record_rain(meg, may(26, "11:05"))
+      expect statuses(sam) == [:unknown, :unknown, :unknown]
+    } else {
+      report(sam, home, :wet, may(26, "11:05"))
+      expect statuses(sam) == [:probably_fit, :wet, :fit]
+    }
+  })
+}
+
+test "a press that arrives after a later rain was recorded marks nothing, and ends no errand" {
+  play_with_crew_out((meg, sam) => {
+    tab = meg.open_tab("/")
+    tab.set_network(:late_request(10m))
+    tab.click("Planter 1 has finished")
+    tab.close()
+    wait(5m)
+    record_rain(meg)
+    sam.send(Server.errands.begin(home))
+    expect new_entries(sam) == []
+    wait(6m)
+    expect new_reports(sam).map(it => it.is_before_rain) == [true]
+    expect statuses(sam) == [:unknown, :unknown, :unknown]
+    expect sam.send(Server.order.field_today(home)).card.errand is not none
+    expect_trip_is_finished(sam)
+  })
+}
+
+test "a crew that finishes after a rain or a wet report makes its field fit again" {
+  play_with_crew_out((meg, sam) => {
+    if each(true, false) {
+      record_rain(meg, may(26, "10:00"))
+    } else {
+      report(sam, home, :wet, may(26, "10:00"))
+    }
+
+    end_trip(meg, :finished)
+    expect statuses(sam)[..2] == [:probably_fit, :fit]
+  })
+}
+
+test "a crew's next trip is dated by its own press" {
+  play_with_crew_out((meg, sam) => {
+    tab = meg.open_tab("/")
+    tab.click("Planter 1 has finished")
+    send_planter(meg, home, :fit)
+    wait(2m)
+    tab.click("Planter 1 has finished")
+    expect new_entries(sam) == ["fit today at 11:02 AM by meg", "fit today at 11:00 AM by meg"]
+  })
+}
+
+test "a press is dated by the server's clock, whatever the device's says" {
+  set_time_limit(2m)
+  play_with_devices_ahead(each(3m, -3m, 30h, -30h), () => {
+    (meg, sam) = taught_farm(rain_days: [1, 10])
+    meg.send(Server.crews.add("Planter 1"))
+    send_planter(meg, home, :fit)
+    tab = meg.open_tab("/")
+    wait(1m)
+    save_late(tab, "Planter 1 has finished", :no_signal, 2m)
+    expect new_entries(sam) == ["fit today at 2:56 PM by meg"]
+  })
+}
+
+test "a crew's check is never dated before it was sent, or in the future" {
+  play_with_crew_out((meg, sam) => {
+    (error, at) = each((-48h, "9:00"), (48h, "11:00"))
+    meg.send(Server.crews.end_trip(trip_id(meg), :finished, Clock.now() + error))
+    expect new_entries(sam) == ["fit today at {at} AM by meg"]
   })
 }
 

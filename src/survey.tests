@@ -302,7 +302,7 @@ fn Model.delete_rain(edit self, manager: TestClient, position: Int) {
 
 fn Model.end_trip(edit self, manager: TestClient, outcome: Outcome) {
   ModelTrip { id, field, is_out } = copy @trip else return
-  (call, at) = (Server.crews.end_trip(id, outcome), Clock.now())
+  (call, at) = (Server.crews.end_trip(id, outcome, Clock.now()), Clock.now())
   if not is_out {
     expect manager.send(call) fails e and e.kind is :invalid
     return

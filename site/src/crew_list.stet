@@ -1,6 +1,7 @@
 // Where each crew is.
 import icons { Icon }
 import ../../src/crews { Posting, ShownCrew, ShownTrip }
+import ./server_clock
 import ./status { StatusMark }
 import ./words
 
@@ -34,22 +35,29 @@ view CrewOut(posting: Posting, may_manage: Bool) {
   <StatusMark status={posting.status}/>
   if may_manage {
     <span class="row tight" key={@trip.id}>
-      <button
-        class="small"
-        aria-label="{@trip.crew} has finished"
-        on.click={await Server.crews.end_trip(@trip.id, :finished)}
-      >
-        "Finished"
-      </button>
+      <FinishedButton trip={@trip}/>
       <CallBackButton trip={@trip} class="ghost small"/>
     </span>
   }
 }
 
+view FinishedButton(trip: ShownTrip) {
+  // If a press doesn't get through, the crew had still finished by then.
+  var first_pressed_at: Moment? = none
+
+  fn finish() {
+    pressed_at = @first_pressed_at else server_clock.now()
+    @first_pressed_at = pressed_at
+    await Server.crews.end_trip(trip.id, :finished, pressed_at)
+  }
+
+  <button class="small" aria-label="{trip.crew} has finished" on.click={await finish()}>"Finished"</button>
+}
+
 view CallBackButton(trip: ShownTrip, ...button) {
   <button
     aria-label="Call back {trip.crew}"
-    on.click={await Server.crews.end_trip(trip.id, :called_back)}
+    on.click={await Server.crews.end_trip(trip.id, :called_back, server_clock.now())}
     ...
   >
     "Call back"
