@@ -77,7 +77,9 @@ fn work_as_ann(admin: TestClient, mailbox: Str) -> Reply {
   report(ann, field_id, :fit)
   ann.send(Server.crews.add("Planter"))
   send_planter(ann, field_id, :fit)
-  ann.send(Server.crews.end_trip(ann.send(Server.crews.recent_trips())[0].id, :finished, Clock.now()))
+  ann.send(
+    Server.crews.end_trip(ann.send(Server.crews.recent_trips())[0].id, :finished, Clock.now())
+  )
   send_planter(ann, field_id, :fit)
   ann.post_call(Server.errands.begin(field_id))
 }

@@ -173,6 +173,30 @@ export mutation end_trip(
   outcome: Outcome,
   pressed_at: Moment,
 ) {
+  spec was = (old db).trips.row(id)
+  claim succeeds == (was is some(out) and out.ending is none)
+  claim if succeeds { db.trips.row(id)?.ending?.outcome == outcome }
+  claim if fails or outcome is :called_back { identical(db.reports, (old db).reports) }
+  claim if succeeds and outcome is :finished and was is some(out) {
+    any report_id, saved in db.reports.contents() {
+      (old db).reports.row(report_id) is none
+        and db.reports.differs_only_at((old db).reports, report_id)
+        and saved.trip_id == id
+        and saved.field_id == out.field_id
+        and saved.condition is :fit
+        and saved.scout_id == old tx.user_id
+        and saved.withdrawn_by is none
+        and (if out.sent_at <= pressed_at <= old tx.now { saved.checked_at == pressed_at })
+    }
+  }
+
+  // However late the call arrives, it adds no check from after a rain that followed the press.
+  claim every report_id, saved in db.reports.contents() {
+    if (old db).reports.row(report_id) is none and was is some(out) {
+      saved.checked_at <= pressed_at or saved.checked_at <= out.sent_at
+    }
+  }
+
   trip = db.trips.get(id) else fail calls.not_found("There's no such trip.")
   if trip.ending is not none { fail calls.invalid("Someone has already ended that trip.") }
   at = min(max(pressed_at, trip.sent_at), tx.now)  // A page's clock may be a little off.

@@ -114,6 +114,11 @@ pub State is saved_state.Stored {
     stay_out = clears_sample or are_crews_tracked(before, after)
     kept_stay_out = tx.keeps_rule("a crew that's out is shown until its trip ends", stay_out)
     proved require kept_stay_out
+
+    // `invariants` would refuse a change that broke this, and no mutation even tries to.
+    if not tx.skips_proof {
+      proved require if before.are_trip_checks_sound() { after.are_trip_checks_sound() }
+    }
   }
 
   fn invariants(before: State, after: State, edit invariants: saved_state.Checks) {
@@ -134,7 +139,47 @@ pub State is saved_state.Stored {
     })
 
     invariants.guard_rule("a rain only misses fields that exist", were_there)
+
+    one_each = reports.all_changes(before.reports, (_, _, report) => {
+      id = report?.trip_id else return true
+      reports.count_by(it => it.trip, id) == 1
+    })
+
+    invariants.guard_rule("a trip gives one check at most", one_each)
+
+    have_finished = reports.all_changes(before.reports, (_, _, report) => {
+      id = report?.trip_id else return true
+      is_finished(trips.get(id))
+    })
+
+    stay_finished = trips.all_changes(before.trips, (id, _, trip) => {
+      is_finished(trip) or reports.count_by(it => it.trip, id) == 0
+    })
+
+    invariants.guard_rule("only a finished trip has a check", have_finished and stay_finished)
   }
+}
+
+fn is_finished(trip: Trip?) -> Bool { trip?.ending?.outcome is some(:finished) }
+
+// A trip has one check at most, even counting withdrawn ones, and none unless it has finished.
+spec fn State.are_trip_checks_sound(self) -> Bool {
+  every id, report in @reports.contents() {
+    if report.trip_id is some(trip_id) {
+      (@trips.row(trip_id) is some(trip)
+          and trip.ending is some(ending)
+          and ending.outcome is :finished)
+        and (every other_id, other in @reports.contents() {
+          other.trip_id != trip_id or other_id == id
+        })
+    }
+  }
+}
+
+// That's true to begin with, of a new farm and of one that was saved before trips gave checks.
+pub proof fn trip_checks_start_sound(db: State) {
+  require every _, report in db.reports.contents() { report.trip_id is none }
+  claim db.are_trip_checks_sound()
 }
 
 fn is_same_farm(before: State, after: State) -> Bool {

@@ -91,10 +91,13 @@ pub data Report {
   trip_id: Text? = none,
 }
 
-pub data ReportIndexes { field: store.Index<FieldId> }
+pub data ReportIndexes { field: store.Index<FieldId>, trip: store.Index<Text> }
 
 pub ReportIndexes is store.Indexes<Text, Report> {
-  fn add_keys(edit self, _id: Text, report: Report) { @field.add(report.field_id) }
+  fn add_keys(edit self, _id: Text, report: Report) {
+    @field.add(report.field_id)
+    if report.trip_id is some(id) { @trip.add(id) }
+  }
 }
 
 // A scout's offer to go and check a field.

@@ -29,9 +29,19 @@ fn trip_to(field_id: FieldId) -> Trip {
 const finished = Ending { at: now - 60h, outcome: :finished }
 const ended_trip = Trip { ..trip_to(2), sent_at: now - 70h, ending: finished }
 const stranded_trip = Trip { ..trip_to(2), crew_id: "sprayer", sent_at: now - 70h }
+const checked_trip = Trip { ..ended_trip, field_id: 3 }
+
+const planters_check = Report {
+  ..sams_report,
+  field_id: 3,
+  checked_at: now - 60h,
+  scout_id: "meg",
+  trip_id: "checked",
+}
 
 // Field 1 is fit, field 2 is too wet, and field 3's only report since the rain was withdrawn. Two
-// crews went to field 2 before that rain, and the sprayer is still there.
+// crews went to field 2 before that rain, and the sprayer is still there. The planter also
+// finished field 3 then, and that trip has a check.
 fn small_farm() -> State {
   var farm = State {}
   farm.fields.insert(1, sandhill)
@@ -45,6 +55,8 @@ fn small_farm() -> State {
   for name in ["planter", "sprayer", "combine"] { farm.crews.insert(name, name) }
   farm.trips.insert("ended", ended_trip)
   farm.trips.insert("stranded", stranded_trip)
+  farm.trips.insert("checked", checked_trip)
+  farm.reports.insert("planted", planters_check)
   farm
 }
 
@@ -178,6 +190,41 @@ test "a crew that's out is shown until its trip ends" {
   expect not is_allowed("meg", :admin, farm => farm.trips.remove("stranded"))
   expect not is_allowed("meg", :admin, farm => farm.crews.remove("sprayer"))
   expect is_allowed("meg", :manager, farm => farm.crews.remove("planter"))
+}
+
+test "a trip gives one check at most, even if that one is withdrawn" {
+  expect not is_allowed("meg", :admin, farm => {
+    if each(false, true) {
+      farm.reports.put("planted", Report { ..planters_check, withdrawn_by: "meg" })
+    }
+
+    farm.reports.put("new", planters_check)
+  })
+}
+
+test "a trip that was called back, or is still under way, gives no check" {
+  ending = each(none, some(Ending { at: now, outcome: :called_back }), some(finished))
+  is_given = is_allowed("meg", :manager, farm => {
+    farm.trips.put("stranded", Trip { ..stranded_trip, ending })
+    farm.reports.put("new", Report { ..planters_check, field_id: 2, trip_id: "stranded" })
+  })
+
+  expect is_given == (ending == finished)
+  expect not is_allowed("meg", :admin, farm => farm.reports.put("new", Report {
+    ..planters_check,
+    trip_id: "nowhere",
+  }))
+}
+
+test "a trip that has a check stays finished" {
+  called_back = Trip { ..checked_trip, ending: Ending { at: now, outcome: :called_back } }
+  restarted = Trip { ..checked_trip, field_id: 1, ending: none }
+  expect not is_allowed(
+    "meg",
+    :admin,
+    farm => farm.trips.put("checked", each(called_back, restarted)),
+  )
+  expect not is_allowed("meg", :admin, farm => farm.trips.remove("checked"))
 }
 
 test "a real farm never becomes a sample" {

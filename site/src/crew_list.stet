@@ -51,7 +51,9 @@ view FinishedButton(trip: ShownTrip) {
     await Server.crews.end_trip(trip.id, :finished, pressed_at)
   }
 
-  <button class="small" aria-label="{trip.crew} has finished" on.click={await finish()}>"Finished"</button>
+  <button class="small" aria-label="{trip.crew} has finished" on.click={await finish()}>
+    "Finished"
+  </button>
 }
 
 view CallBackButton(trip: ShownTrip, ...button) {

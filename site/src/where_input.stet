@@ -98,7 +98,9 @@ view Ticks(areas: List<Area>, missed: List<FieldId>, on.change: List<FieldId>) {
           checked={count == ids.size}
           on.change={set_ticked(ids, checked)}
         />
-        <span>"{area.name else "No area"} " <small class="muted">"{count} of {ids.size}"</small></span>
+        <span>
+          "{area.name else "No area"} " <small class="muted">"{count} of {ids.size}"</small>
+        </span>
       </label>
     }
   </div>
