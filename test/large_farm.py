@@ -195,6 +195,33 @@ def check_showers():
     compare("Deleting it", seconds)
 
 
+def check_finished_trips():
+    """A crew goes to each field that's probably fit. Every fourth is called back, and the rest finish."""
+    likely = [card["id"] for card in call("board/today")["cards"] if card["status"] == "probably_fit"]
+    for field in likely:
+        call("crews/add", name=f"Crew {field}")
+    for field, crew in zip(likely, call("crews/list")):
+        call("crews/send", seen={"field_id": field, "status": "probably_fit"}, crew_id=crew["id"], job="plant")
+
+    slowest = 0
+    for number, trip in enumerate(call("crews/recent_trips"), start=1):
+        outcome, pressed_at = "finished" if number % 4 else "called_back", call("farm_zone/time")
+        began = time.monotonic()
+        call("crews/end_trip", id=trip["id"], outcome=outcome, pressed_at=pressed_at)
+        slowest = max(slowest, time.monotonic() - began)
+        crews = [it["crew"] for it in call("reports/history", field_id=trip["field_id"]) if it.get("crew")]
+        assert crews == ([trip["crew"]] if outcome == "finished" else []), crews
+        if outcome == "finished":
+            findings["today", trip["field_id"]] = "fit"
+
+    rains = {it["details"]["at"]: set(it["details"]["missed"]) for it in call("rains/list")}
+    began = time.monotonic()
+    statuses = [card["status"] for card in call("board/today")["cards"]]
+    print(f"Ending {len(likely)} trips took up to {slowest * 1000:.0f} ms each, and the board {(time.monotonic() - began) * 1000:.0f}.")
+    assert len(likely) >= 4 and statuses == statuses_after(rains), statuses
+    assert slowest < 1, "that works out no board"
+
+
 settings = {"ADMIN_EMAIL": "admin@example.com", "ADMIN_PASSWORD": "a-password"}
 with open("server.log", "w") as log:
     server = subprocess.Popen([os.environ["PROGRAM"]], env=os.environ | settings, stderr=log)
@@ -206,6 +233,7 @@ try:
     check_flooded_board()
     check_mistyped_rain()
     check_showers()
+    check_finished_trips()
 finally:
     server.terminate()
     server.wait()
