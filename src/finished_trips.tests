@@ -258,6 +258,22 @@ test "a crew's next trip is dated by its own press" {
   })
 }
 
+test "a press that never got through doesn't date the crew's next trip" {
+  set_time_limit(2m)
+  play_with_crew_out((meg, sam) => {
+    tab = meg.open_tab("/")
+    tab.set_network(:offline)
+    tab.click("Planter 1 has finished")
+    wait(2m)
+    end_trip(meg, :called_back)
+    send_planter(meg, home, :probably_fit)
+    tab.set_network(:ok)
+    wait(2m)
+    tab.click("Planter 1 has finished")
+    expect new_entries(sam) == ["fit today at 11:04 AM by meg"]
+  })
+}
+
 test "a press is dated by the server's clock, whatever the device's says" {
   set_time_limit(2m)
   play_with_devices_ahead(each(3m, -3m, 30h, -30h), () => {
