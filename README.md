@@ -1,6 +1,6 @@
 # Which Field Dries First
 
-A farm's field readiness board. After a rain, scouts report fields as too wet or fit for machinery. The board learns from earlier rains which fields dry before which, marks the unchecked ones as probably fit or probably wet, and suggests the visit that would settle the most. Managers record rains, on the whole farm or just some fields, and send crews from it.
+A farm's field readiness board. After a rain, scouts report fields as too wet or fit for machinery. The board learns from earlier rains which fields dry before which, marks the unchecked ones as probably fit or probably wet, and suggests the visit that would settle the most. Managers record rains, on the whole farm or just some fields, and send crews from it. When a crew finishes, that counts as a fit check of its field.
 
     ADMIN_NAME=Pat ADMIN_EMAIL=you@example.com ADMIN_PASSWORD=a-long-password stet run --watch
 
@@ -29,10 +29,13 @@ NOTES.md has the rules, and the questions that the spec left open, most of which
 - "Just now" is saved at the moment that the page gives, however late it arrives, or now if that's in the future. That the page gives the right moment is only tested.
 - A report of a field that isn't retired is accepted if its time has come. For "Just now", it's accepted exactly when no rain on that field is later than the one that its form knew of. That the form gives the field's own is only tested.
 - A manager's order to send a crew is accepted exactly when the crew is free, the field is fit or probably fit, and its status is the one that the manager saw.
+- A trip can be ended exactly when it's under way. Finished then adds one fit report of its field, in the caller's name, and changes no other. Call back, or a press for a trip that has already ended, changes no report.
+- That report is dated at the moment that the page gives, if that's between the crew's sending and now. It's never later than that moment or the sending, whichever came last. That the page gives the moment of the first press is only tested.
 
 **What every mutation keeps.** These are also checked on every save.
 - A crew is only sent to a field that's fit or probably fit at that moment. Restarting a trip, or giving it another crew or field, counts as sending.
 - A crew is never sent to a second field while it's out. Nor is it removed then, or its trip erased, except by clearing the sample farm.
+- A trip has one check at most, even counting withdrawn ones, and has none if it was called back or is still under way.
 - Only a manager or an admin changes the fields, rains, crews, trips or time zone.
 - Nobody reports or offers to go in someone else's name, and no check or rain is dated in the future.
 - A report is never reworded or erased, except by clearing the sample farm, and only its scout or a manager withdraws it. A farm that has any field, rain, report or crew can't become the sample.
@@ -47,24 +50,25 @@ NOTES.md has the rules, and the questions that the spec left open, most of which
 These are tested, and not proved: the time zone exists, so does each report's and trip's field and each that a rain misses, only a manager sets someone else's name, no field's number is used twice, no field or crew is given a name that matches another's, and no two rains share an end.
 
 ## What's only tested
-- The whole server agrees with plain lists of reports and rains, through generated reports, withdrawals, rains that miss some fields, corrected and deleted rains, retired fields, time zones and restarts (src/survey.tests).
+- The whole server agrees with plain lists of reports and rains, through generated reports, withdrawals, rains that miss some fields, corrected and deleted rains, trips that are finished or called back, retired fields, time zones and restarts (src/survey.tests).
 - The suggested visit settles the most. Two tests compare it with trying every visit, on generated farms.
 - The reason on each card, the drying order's counts and sorting, which fields a field's page compares it with, the order and wording of a field's history, and the rain logs.
-- Areas, ticking them, and what the screens say of the fields that a rain missed (src/rain_history.tests).
+- Which crew a field's card and history name, and that withdrawing its check leaves the trip finished and the crew free (src/finished_trips.tests).
+- Areas, ticking them or "No area", and what the screens say of the fields that a rain missed (src/rain_history.tests).
 - Strangers and people who have left can't tell that there's a farm, and only admins give out roles.
 - Scouts can't tell anyone's email address from any reply. The compiler also checks that only the managers' screen of people lists the accounts.
 - The question before a rain is recorded, corrected or deleted names just the fields that it would open, with what each would become, and is asked again if there are more by then.
 - When a rain is accepted or refused, who is on the way to a field, and that a field isn't retired with a crew in it.
 - A farm that was saved with two matching names still opens, and each of the pair can be reported, edited and renamed.
-- A farm that was saved before rains could miss a field opens with the same statuses and order.
-- The page dates "Just now" when it was said, by the server's clock, through lost signal, slow requests, a server that's down and a device whose clock is fast or slow. A page that has never heard the server's time goes by the device's.
+- A farm that was saved before rains could miss a field opens with the same statuses and order. Trips that had already finished on a saved farm give no check.
+- The page dates "Just now" when it was said, and Finished when it was pressed, by the server's clock, through lost signal, slow requests, a server that's down and a device whose clock is fast or slow. A page that has never heard the server's time goes by the device's.
 - The page's screens and links, with stale screens, races, lost replies and a restart.
-- test/large_farm.py gives the built server 150 fields, 100 rains and 20,000 reports. The board took about 30 ms. It then adds 12,000 reports of two fields on one day, and the board still has to answer within two seconds. Next it corrects two rains, and checks which fields that opens. Last, it has 100 rains each miss some areas, records and deletes one more, and compares the board with its own model.
+- test/large_farm.py gives the built server 150 fields, 100 rains and 20,000 reports. The board took about 30 ms. It then adds 12,000 reports of two fields on one day, and the board still has to answer within two seconds. Next it corrects two rains, and checks which fields that opens. Last, it has 100 rains each miss some areas, records and deletes one more, sends crews and ends their trips, and compares the board with its own model.
 
 Run them all with `stet test --scripts`.
 
 ## What it doesn't do
-It takes a scout's word for when a check was made, and knows of no rain until a manager records it. It doesn't message a crew, and needs a signal to save a report. A rain with no hours counts as 12, so a longer rain needs its hours, or a check made early in it can still undo the order. Nothing limits how many reports a scout can send.
+It takes a scout's word for when a check was made, and knows of no rain until a manager records it. It takes a crew to have finished when Finished is pressed, so pressing that only after a later rain marks the field fit. It doesn't message a crew, and needs a signal to save a report. A rain with no hours counts as 12, so a longer rain needs its hours, or a check made early in it can still undo the order. Nothing limits how many reports a scout can send.
 
 A rain either fell on a field or missed it, and has one time for all of them. The board doesn't weigh how much fell, or an earlier shower that only one field had. So a field that's still soaked from its own shower can seem slow after the next rain that they share, or be called probably fit too soon.
 
@@ -79,7 +83,7 @@ Names match if they differ only in case, in how an accent was typed, or in the k
 The page uses Stet's look, data tables, dialogs, toasts, menus, combobox and icons. It leaves out extra/sortable, since a field's lane is worked out and mustn't be dragged, and widgets/relative_time, since what matters about a check is its day at the farm. A rain's fields are plain checkboxes. The combobox's MultiSelect would fill a phone with chips and hide the unticked fields, which are the ones that count as missed, and extra/tree_view selects only one row.
 
 ## Putting it online
-Stet's pages are experimental. Back up before upgrading, since a release from before fields had areas refuses the data that this one saves.
+Stet's pages are experimental. Back up before upgrading, since a release from before trips gave checks refuses the data that this one saves.
 
 For a hosting service, run `stet release --verify --target x86_64-linux-gnu` and then `stet deploy docker`, which adds a Dockerfile and out/backup. Ship everything in out/, and give it these settings. `stet doc DEPLOY BACKUPS` has the rest.
 - HOST=0.0.0.0 serves other machines, and PORT is 8080 by default. HOSTS lists the names that people call it by, separated by commas, such as notes.example.com or a router's nas.lan or nas.fritz.box. The server refuses any other, apart from an address or a local name such as localhost.
