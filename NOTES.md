@@ -60,7 +60,7 @@ Each has the answer that the app goes by today. Questions 1 to 16 have been deci
 - "Just now" is when the scout chose an answer, or when the manager first pressed Save, however late that reaches the server. It goes by the server's clock.
 - "Just now" is refused for a check if its form has been open over 15 minutes, or its field's latest rain is later than when the form was opened. It's refused for a rain 15 minutes after the first try at saving it, even if that time was spent at the question. The form then asks for the time.
 - A manager's new rain is refused if someone recorded a later one than they knew of while their form was open, wherever either fell.
-- A visit settles a field that's unknown, or one that was too wet on an earlier day.
+- A visit settles a field that's unknown, or one that was too wet on an earlier day. It isn't said to settle a slower field if what it found would undo their order.
 - One scout at a time can be on the way to a field. That ends when the field is reported, when they cancel, or after two hours.
 - A crew stays out until a manager ends its trip. The board warns while its field isn't fit or probably fit.
 - Finished adds a fit check of the trip's field, in the name of the manager who pressed it. It's a report like any other, and also ends a scout's errand there. The field's card and history say which crew finished, and when, even once that crew is removed.

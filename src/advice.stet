@@ -1,4 +1,6 @@
 // Works out which visit would settle the most.
+import ./drying
+import ./drying_days
 import ./readiness { Readiness }
 import ./state { FieldId }
 
@@ -15,20 +17,34 @@ pub fn ranked_visits(readiness: Readiness, fields: [FieldId]) -> List<Visit> {
     fields.filter(field => readiness.report(field) is none and readiness.signs(field).is_empty())
   candidates =
     fields.filter(field => readiness.report(field) is none or readiness.is_due_a_recheck(field))
-  var visits = candidates.map(field => visit_to(readiness, field, blank))
+  days = drying_days.group(readiness.todays_checks, readiness.order.rains.newest_first)
+  fit_today = Map.of(days, day => (day.rain, drying.ended_fit(day.checks)))
+  var visits = candidates.map(field => visit_to(readiness, field, blank, fit_today))
   visits.retain(visit => visit.settles_at_least() > 0)
   visits.sort_by(visit => (-visit.settles_at_least(), -max(visit.if_fit.size, visit.if_wet.size)))
   visits
 }
 
 // Besides its own field, a visit can only settle the `blank` ones, which have no report and no sign
-// yet. One more sign can't overrule a report, or undo mixed signs.
-fn visit_to(readiness: Readiness, field: FieldId, blank: [FieldId]) -> Visit {
+// yet. One more sign can't overrule a report, or undo mixed signs. `fit_today` has the fields that
+// were left fit today, by the rain that their checks followed.
+fn visit_to(
+  readiness: Readiness,
+  field: FieldId,
+  blank: [FieldId],
+  fit_today: Map<Moment, List<FieldId>>,
+) -> Visit {
   has_answer = readiness.status(field) is :probably_fit | :probably_wet
   own: List<FieldId> = if has_answer { [] } else { [field] }
+
+  // A slower field may be blank because it had a shower since it was found fit today. Finding this
+  // one wet would then undo their order, and say nothing of that field.
+  rain = readiness.order.rains.latest_on(field)
+  ahead: List<FieldId> = if rain is some(ended_at) { fit_today.get(ended_at) else [] } else { [] }
   Visit {
     field,
     if_fit: own + blank.filter(other => readiness.order.passes_signs(other, field)),
-    if_wet: own + blank.filter(other => readiness.order.passes_signs(field, other)),
+    if_wet: own
+      + blank.filter(other => readiness.order.passes_signs(field, other) and not ahead.has(other)),
   }
 }

@@ -1,7 +1,9 @@
+import time
 import ./checks { Check, Condition }
 import ./drying
-import ./drying { check }
+import ./drying { check, order_after, rain_at }
 import ./readiness { readiness_from, taught, today, yesterday }
+import ./state { Rain }
 
 const six_fields = [1, 2, 3, 4, 5, 6]
 
@@ -35,6 +37,17 @@ test "yesterday's wet field is worth another visit, and so is one with mixed sig
   expect visits_after([check(4, :wet, yesterday), check(3, :fit, yesterday)])[0]
     == Visit { field: 4, if_fit: [4], if_wet: [4, 5] }
   expect visits_after([check(1, :wet, today), check(3, :fit, today)]).map(it => it.field) == [2, 6]
+}
+
+test "a visit doesn't count a slower field if finding this one wet would undo their order" {
+  // Field 3 was fit, and has since had a shower that missed 1 and 2.
+  (fit_at, was_wet_later) = each((yesterday, false), (today - 6, false), (today - 6, true))
+  var all = taught([1, 2, 3, 4]) + [check(3, :fit, fit_at)]
+  if was_wet_later { all.push(check(3, :wet, fit_at + 1)) }
+  rains = [rain_at(0), rain_at(168), rain_at(504), Rain { ..rain_at(today, [1, 2]), hours: 1 }]
+  readiness = Readiness(all, time.date(drying.hour(today)), order_after(all, rains))
+  if_wet = ranked_visits(readiness, six_fields).first_where(it => it.field == 2)?.if_wet
+  expect if_wet == (if fit_at == yesterday or was_wet_later { [2, 3, 4] } else { [2, 4] })
 }
 
 // ## Against trying every visit

@@ -81,6 +81,9 @@ fn pairs_of(fit_from: Times, wet_until: Times) -> List<Pair> {
   pairs
 }
 
+// Returns the fields that would lead one that's found too wet after all of this day's checks.
+pub fn ended_fit(day: [Check]) -> List<FieldId> { dried_times(day, last_wet_times(day)).keys() }
+
 // When each field was last found too wet.
 fn last_wet_times(day: [Check]) -> Times {
   claim are_last_wet_times(result, day)

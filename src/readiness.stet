@@ -15,11 +15,13 @@ pub type Readiness {
   // Each field's last check since its latest rain.
   reports: Map<FieldId, Check>,
   pub readonly today: time.Date,
+  pub readonly todays_checks: List<Check>,  // including those from before a rain
   pub readonly order: DryingOrder,
 }
 
 pub fn Readiness.new(all: [Check], today: time.Date, take order: DryingOrder) -> Readiness {
-  Readiness { reports: last_checks(all, order.rains), today, order }
+  todays_checks = all.filter(check => check.day == today)
+  Readiness { reports: last_checks(all, order.rains), today, todays_checks, order }
 }
 
 fn last_checks(all: [Check], rains: RainHistory) -> Map<FieldId, Check> {

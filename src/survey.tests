@@ -421,7 +421,17 @@ test "it agrees at a rain's very moment, and as the latest rain is moved or dele
   ])
 }
 
-// The test above seldom draws a correction that opens a field. Here a fit check and a reversal are
+test "it agrees on the best visit when a field that was fit today has since had a shower" {
+  expect_same_boards([
+    :report(3, :fit, 21),
+    :half_a_day,
+    :rain(3, 1),
+    :shower(none, none, []),
+    :set_missed(0, [2, 1]),
+  ])
+}
+
+// The first test seldom draws a correction that opens a field. Here a fit check and a reversal are
 // just before the latest rain, whose time and hours then change.
 test "it agrees on which corrections open fields, and only saves those once they're agreed to" (
   field: FewFields,
