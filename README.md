@@ -6,33 +6,45 @@ A farm's field readiness board. After a rain, scouts report fields as too wet or
 
 Open http://127.0.0.1:8081 and sign in. **Try a sample farm** shows the board after a rain that missed two fields, with four more behind it. For your own farm, set the time zone in the account menu (it starts as Chicago's), add your fields and crews, and invite people. Nobody can join uninvited, and `stet run` prints the mail that it would send. It needs Node 22.15 or later.
 
-NOTES.md has the rules, and the questions that the spec left open, most of which the owner has decided. REVIEWS.md says what a review tried and found.
+NOTES.md has the rules, and the questions that the spec left open, most of which the owner has decided. REVIEWS.md says what the reviews tried and found.
 
 ## What's proved
-`stet prove` shows all of this for any saved fields, rains and reports. src/board_spec.stet has the exact terms.
+`stet prove` shows all of this for any saved fields, rains and reports. It's all about the server, and the page is only tested. src/board_spec.stet has the exact terms.
 
-**What the server sends**
-- The board has every field that isn't retired, and names the rain that ended last, whichever was entered last.
+A rain can miss some fields, so each field has its own latest rain.
+
+**Which reports count**
 - A report counts by when its check was made, and never by when it was entered. It counts for nothing if it's withdrawn or its field is retired.
-- One field is said to dry before another exactly when same-day reports show that after two different rains, each followed by another on either field, and never the reverse.
-- Two checks only teach or undo that order if they follow the same rain, each going by its own field's rains.
-- Checks made while a rain fell on their field, by its own hours or else by 12, make no difference to that order.
-- A field that has been checked since its own latest rain shows what its last check found. Any other is probably fit or probably wet exactly when its signs all point that way, and a sign only passes if the faster field's latest rain also fell on the slower. The board, the drying order, a field's page and Crews all get that status.
-- Checks from before a rain on their field make no difference to which fields are fit, however late they're entered. They do teach the order, so they can change which are probably fit. But no field is probably fit unless its latest rain also fell on one that dries after it, which has been found fit since.
-- A field's history has every report that hasn't been withdrawn, and offers its scout to withdraw it.
-- A crew that's out is flagged exactly when its field isn't fit or probably fit.
+- A field's history has every report that hasn't been withdrawn, and offers to withdraw any that you made.
 
-**What a request does**
-- A check, a rain or a corrected rain is saved at the time that was typed, in the farm's zone. If the clocks showed that time twice, a check gets the first. A rain gets the second, or now if that's still to come.
-- A new or corrected rain misses exactly the fields that the call lists. That the page lists just those left unticked, and keeps those that it didn't show, is only tested.
-- If recording, correcting or deleting a rain makes a field fit or probably fit, which was neither, it's only saved if the call lists that field as agreed to. That the page lists only the fields that it named to the manager, and that any other new rain or correction saves at once, are only tested.
-- "Just now" is saved at the moment that the page gives, however late it arrives, or now if that's in the future. That the page gives the right moment is only tested.
-- A report of a field that isn't retired is accepted if its time has come. For "Just now", it's accepted exactly when no rain on that field is later than the one that its form knew of. That the form gives the field's own is only tested.
+**The drying order**
+- One field is said to dry before another exactly when same-day reports show that after two earlier rains, and never the reverse. A rain is an earlier one once another has fallen on either field.
+- Two checks only teach or undo that order if they follow the same rain, each going by the rains on its own field.
+- A check that was made while rain fell on its field neither teaches nor undoes it. A rain with no hours counts as having fallen for 12.
+
+**A field's status**
+- The board has every field that isn't retired, and names the rain that ended last, whichever was entered last.
+- A field that has been checked since its latest rain shows what its last check found.
+- Any other goes by signs. It has a fit sign if a field that dries after it is fit, and a wet sign if one that dries before it was found too wet today. A sign only counts if the faster field's latest rain also fell on the slower.
+- It's probably fit if it has only fit signs, and probably wet if it has only wet ones. Otherwise it's unknown.
+- A check from before its field's latest rain never makes a field fit or counts as a sign, however late it's entered. It can still teach the order, and so change which fields are probably fit.
+- No field is probably fit unless its latest rain also fell on one that dries after it, which has been found fit since.
+- The board, the drying order, a field's page and Crews are all sent that same status.
+
+**Reporting a check or recording a rain**
+- A typed time is read in the farm's zone. If the clocks showed it twice, a check gets the first. A rain gets the second, or now if that's still to come. A correction that doesn't change a rain's time leaves it as it was.
+- "Just now" is saved at the moment that the page gives, however late it arrives, or now if that's in the future.
+- A report with a typed time is accepted if that time has come and its field isn't retired. For "Just now", its form also has to have known of the field's latest rain, or it's refused.
+- A new or corrected rain misses exactly the fields that the page lists as missed.
+- Recording, correcting or deleting a rain never makes a field fit or probably fit that was neither, unless the page says that the manager agreed to that field.
+
+**Crews**
 - A manager's order to send a crew is accepted exactly when the crew is free, the field is fit or probably fit, and its status is the one that the manager saw.
-- A trip can be ended exactly when it's under way. Finished then adds one fit report of its field, in the caller's name, and changes no other. Call back, or a press for a trip that has already ended, changes no report.
-- That report is dated at the moment that the page gives, if that's between the crew's sending and now. It's never later than that moment or the sending, whichever came last. That the page gives the moment of the first press is only tested.
+- A crew that's out is flagged exactly when its field isn't fit or probably fit.
+- A manager can end a trip exactly when it's under way. Finished then adds one fit report of its field, in that manager's name, and changes no other. Call back, or a press for a trip that has already ended, changes no report.
+- That report is dated when the page says that Finished was pressed, however late that arrives, if that time is between the crew's sending and now. It's never dated later, unless that time is before the crew was sent.
 
-**What every mutation keeps.** These are also checked on every save.
+**What no change can break.** These are also checked on every save.
 - A crew is only sent to a field that's fit or probably fit at that moment. Restarting a trip, or giving it another crew or field, counts as sending.
 - A crew is never sent to a second field while it's out. Nor is it removed then, or its trip erased, except by clearing the sample farm.
 - A trip has one check at most, even counting withdrawn ones, and has none if it was called back or is still under way.
@@ -41,10 +53,12 @@ NOTES.md has the rules, and the questions that the spec left open, most of which
 - A report is never reworded or erased, except by clearing the sample farm, and only its scout or a manager withdraws it. A farm that has any field, rain, report or crew can't become the sample.
 
 **Where the proofs stop**
-- They end at the value that an export returns, and say nothing of a call that panics. They trust Stet's store, accounts and time zone data.
+- They take the page's word. That it gives the right time, field, latest rain, missed fields and agreed fields is only tested, as is showing what it's sent. REVIEWS.md has a case in which it dates Finished too late, and so marks a field fit after a rain.
+- They don't show that a valid rain or correction is accepted, or that withdrawing a report, deleting a rain or retiring a field takes effect. Those are only tested. Nor do they show that the form for correcting a rain starts with the right time.
+- They say nothing of a call that panics or runs out of memory. REVIEWS.md has farms of 300 and 600 fields with so many reports that no rain can be recorded.
 - They leave out a typed time that the clocks skipped, or that's in the year 0 or 9999.
-- The rules for mutations are about changes, so they don't judge rows that were saved earlier.
-- The rule about sending asks the same code as the route. That code is proved against src/board_spec.stet, which calls none of it.
+- The rules for changes don't judge what was saved before those rules were made.
+- They trust Stet's store, accounts and time zone data.
 
 ## What's checked on every save
 These are tested, and not proved: the time zone exists, so does each report's and trip's field and each that a rain misses, only a manager sets someone else's name, no field's number is used twice, no field or crew is given a name that matches another's, and no two rains share an end.
