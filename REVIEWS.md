@@ -64,3 +64,41 @@ I saw each of these. The first four are gaps that README.md or NOTES.md already 
 - They say nothing of a call's memory (bug 1), or of the page (bugs 2 to 4). No claim says that a rain is ever accepted.
 - A correction that leaves a rain's time alone is judged by the code that shows that time, so a slip there would meet the claim.
 - None says that withdrawing a report, deleting a rain or retiring a field takes effect, as the first review found.
+
+## 2027-01-09: third independent review
+I read the spec and the code, and looked where the second review didn't. I didn't try its four bugs again, and the code hasn't changed since.
+- **Running it:** README.md's first command on a fresh checkout, farms saved by three earlier releases, a page left open through each upgrade, a data file cut short or damaged, two servers on one folder, and changing ADMIN_EMAIL. I didn't try a backup or a full disk.
+- **Accounts:** invitations that are repeated, promoted or disabled, and signing in again behind an open form.
+- **The page:** forms opened with no signal, a page that has never heard the server's time, two managers correcting one rain, a rain that's recorded behind an open question, browsers in other time zones, mistyped years and amounts, and long text and 300-row tables on a phone.
+- **Size:** the drying order of patchily scouted farms, 40 boards polling a farm of 300 fields and 40,000 reports, over 200 trips, and a flood of reports.
+
+Below, "the taught farm" has Ridge, Home and Slough. Ridge dries before Home, and both before Slough.
+
+### Bugs, worst first, none fixed yet
+1. **A rain whose form is opened with no signal is dated too late, so a field that's too wet can get a crew.**
+   - Input: on the taught farm, Meg has the board open and loses her signal. At 11:00 she presses "Record a rain", leaves it at "Just now" and presses Save. She's told "This form hasn't finished loading. Please try again." Sam finds Ridge too wet at 11:08. At 11:12 she has a signal, and presses Save on the same form. Sam finds Home fit at 11:15.
+   - Right: the rain stopped at 11:00, since NOTES.md says that "Just now" is when the manager first pressed Save. So Ridge is too wet, and no crew can go there. That's what happens if the signal is lost after the form has opened.
+   - Seen: the rain is dated 11:12, with no warning, and Sam's wet check stops counting. Ridge is probably fit, and a crew was sent there. It's the same if the server is down when the form is opened.
+2. **The drying order can list a field above one that it says dries first.**
+   - Input: Ridge, Home, Creek, Pothole and Slough. After each of two rains, Ridge is fit and Home too wet on one day. The next day, Home is fit and the last three are too wet. Nobody checks Ridge again, since it's already fit. Then a third rain falls.
+   - Right: Ridge is listed above Home. Ridge's own page says that it dries before Home, and nothing says that Home is the quicker.
+   - Seen: Order lists Home first and Ridge second, though Home's own bar puts it in place 2.
+   - It's common when scouts only check fields that are close to drying. On a generated farm of 60 such fields, after four rains, 40 of the 490 learned pairs were listed the wrong way round. One field was 51st, and dried before the 28th. The sample farm had none, nor did farms whose checks were picked at random. The board's statuses don't go by this list.
+3. **With README.md's first command, an invitation's link opens a blank page.**
+   - Input: on a fresh checkout, start it with `stet run --watch` as README.md says, sign in, invite a scout, and open the link in the mail that's printed.
+   - Right: it opens "Choose a password". That's the only way for anyone but the admin to join.
+   - Seen: the link is to port 8080, where the page stays blank, with no message. It works if the port is changed by hand to 8081, and under `stet run` without `--watch`.
+4. **A link in a note makes a field's page wider than a phone.**
+   - Input: put a 94-character map link in a field's notes and in a report's note, and open that field's page 390 pixels wide.
+   - Right: the link wraps, as it does on the field's card.
+   - Seen: the page is 277 pixels too wide, and scrolls sideways.
+
+### For the owner to decide
+I saw each of these. The first three are gaps that README.md already names.
+- **One scout can still take the board down for everyone.** A script that was signed in as a scout sent 800,000 reports of one field in four minutes. The board, Order, Crews and the fields' pages then said only "Something went wrong", even after a restart, and no rain could be recorded. Withdraw and Retire are on a field's page, so no screen can undo it. That field's history had already failed at 400,000. A limit on each scout's reports would stop it.
+- **One storm that's recorded area by area hides a reversal.** On the taught farm, it was recorded as stopping at 5:00 PM on Ridge, and at 5:30 on the other two. The next morning Slough was fit, which said nothing of Ridge. Ridge was too wet, and their order still stood. After the next rain, Slough was fit and Ridge probably fit. Nothing warns of this, and two rains can't share a time. The form could suggest adding the fields to the first rain.
+- **A page that has never heard the server's time can leave a field fit.** It had loaded in a hidden tab, and was first looked at with no signal. On a phone ten minutes fast, a fit check at 3:00 was dated 3:08, after a rain that stopped at 3:05. On one ten minutes slow, a wet check at 3:00 was dated 2:50, behind a fit one at 2:55. The form could ask for the time until it has heard the server's.
+- **A disabled admin's invitations still work.** Ann invited a second address as an admin, and was then disabled. That link still made an admin. People lists the invitation, but not who sent it.
+- **A manager can let back in a scout whom an admin has disabled.** NOTES.md says only that managers invite scouts.
+- **Two people can have the same name, and no screen changes one once they've joined.** A manager invited a scout as "Pat", whose reports then read just as the admin's do.
+- **Searching Fields for "Retired" finds nothing,** though rows show that word. It's like the second review's bug 4, and there's no other way to list retired fields alone.
