@@ -17,7 +17,37 @@ pub spec fn is_farmed(db: State, field: FieldId) -> Bool {
 }
 
 pub spec fn counts(db: State, report: Report) -> Bool {
-  report.withdrawn_by is none and is_farmed(db, report.field_id)
+  report.withdrawn_by is none and is_farmed(db, report.field_id) and not is_spoiled(db, report)
+}
+
+// It's a trip's check, and its field was rained on or found too wet while the crew was out.
+pub spec fn is_spoiled(db: State, report: Report) -> Bool {
+  opaque
+
+  was_rained_on(db, report) or was_found_wet(db, report)
+}
+
+pub spec fn was_rained_on(db: State, report: Report) -> Bool {
+  any _, rain in db.rains.contents() {
+    fell_on(rain, report.field_id) and was_out_at(db, report, rain.ended_at)
+  }
+}
+
+pub spec fn was_found_wet(db: State, report: Report) -> Bool {
+  any _, wet in db.reports.contents() {
+    wet.field_id == report.field_id
+      and wet.condition is :wet
+      and wet.withdrawn_by is none
+      and was_out_at(db, report, wet.checked_at)
+  }
+}
+
+// This is a trip's fit check, and `moment` is from the sending to the press, both included.
+pub spec fn was_out_at(db: State, report: Report, moment: Moment) -> Bool {
+  report.condition is :fit
+    and report.trip_id is some(id)
+    and db.trips.row(id) is some(trip)
+    and trip.sent_at <= moment <= report.checked_at
 }
 
 // ## The farm's clocks
@@ -277,7 +307,8 @@ pub spec fn opens_only(before: State, after: State, now: Moment, agreed: [FieldI
 
 // No crew can be sent to a field unless someone has found it, or one that dries after it, fit since
 // every rain that fell on it, and its latest didn't miss the field that was checked. Nor can one go
-// to a retired field, or to one that nobody has found fit since it was last found wet.
+// to a retired field, or to one that nobody has found fit since it was last found wet. A crew's
+// work is only since a rain or a wet check if the crew was sent after it.
 pub proof fn no_crew_in_the_mud(db: State, now: Moment, field: FieldId) {
   require may_send_crew(db, now, field)
 
@@ -286,7 +317,7 @@ pub proof fn no_crew_in_the_mud(db: State, now: Moment, field: FieldId) {
     fit.condition is :fit
       and fit.withdrawn_by is none
       and (every _, rain in db.rains.contents() {
-        rain.missed.has(field) or fit.checked_at > rain.ended_at
+        rain.missed.has(field) or is_wholly_after(db, fit, rain.ended_at)
       })
       and (every _, rain in db.rains.contents() {
         if is_latest_on(db, field, rain) { not rain.missed.has(fit.field_id) }
@@ -305,7 +336,7 @@ pub proof fn no_crew_in_the_mud(db: State, now: Moment, field: FieldId) {
         fit.field_id == field
           and fit.condition is :fit
           and fit.withdrawn_by is none
-          and fit.checked_at > wet.checked_at
+          and is_wholly_after(db, fit, wet.checked_at)
       }
     }
   }
@@ -321,6 +352,11 @@ pub proof fn no_crew_in_the_mud(db: State, now: Moment, field: FieldId) {
   } by {
     sign_is_since_the_rain(db, field, sign)
   }
+}
+
+spec fn is_wholly_after(db: State, report: Report, moment: Moment) -> Bool {
+  report.checked_at > moment
+    and (if report.trip_id is some(id) and db.trips.row(id) is some(trip) { trip.sent_at > moment })
 }
 
 // Checks from before a rain on their own field, however many are entered or withdrawn and however

@@ -35,8 +35,17 @@ fn moment_of(slot: Slot) -> Moment { utc("2027-02-24T00:00") + 6h * slot }
 // ## The model
 
 data ModelRain { id: Text, at: Moment, hours: Hours?, missed: List<FieldId> }
-data ModelReport { id: Text, field: FieldId, condition: Condition, at: Moment }
-data ModelTrip { id: Text, field: FieldId, is_out: Bool = true }
+
+// A finished trip's report has when its crew was sent.
+data ModelReport {
+  id: Text,
+  field: FieldId,
+  condition: Condition,
+  at: Moment,
+  sent_at: Moment? = none,
+}
+
+data ModelTrip { id: Text, field: FieldId, sent_at: Moment, is_out: Bool = true }
 
 // Neither zone changes its clocks before March 14, which no scene reaches.
 table ModelZone | id: Str           | offset: Int {
@@ -60,7 +69,12 @@ fn Model.reading(self, moment: Moment) -> LocalTime {
 fn Model.day(self, moment: Moment) -> time.Date { @reading(moment).date }
 
 fn Model.reports_of(self, field: FieldId) -> List<ModelReport> {
-  @reports.filter(it => it.field == field and not @retired.has(field))
+  own = @reports.filter(it => it.field == field and not @retired.has(field))
+  wet_times =
+    @rains_on(field).map(rain => rain.at) + own.filter(it => it.condition is :wet).map(it => it.at)
+  own.filter(
+    it => not (it.sent_at is some(sent_at) and wet_times.any(at => sent_at <= at <= it.at))
+  )
 }
 
 fn Model.rains_on(self, field: FieldId) -> List<ModelRain> {
@@ -301,7 +315,7 @@ fn Model.delete_rain(edit self, manager: TestClient, position: Int) {
 }
 
 fn Model.end_trip(edit self, manager: TestClient, outcome: Outcome) {
-  ModelTrip { id, field, is_out } = copy @trip else return
+  ModelTrip { id, field, sent_at, is_out } = copy @trip else return
   (call, at) = (Server.crews.end_trip(id, outcome, Clock.now()), Clock.now())
   if not is_out {
     expect manager.send(call) fails e and e.kind is :invalid
@@ -309,9 +323,15 @@ fn Model.end_trip(edit self, manager: TestClient, outcome: Outcome) {
   }
 
   manager.send(call)
-  @trip = ModelTrip { id, field, is_out: false }
+  @trip = ModelTrip { id, field, sent_at, is_out: false }
   if outcome is :finished {
-    @reports.push(ModelReport { id: newest_report(manager, field), field, condition: :fit, at })
+    @reports.push(ModelReport {
+      id: newest_report(manager, field),
+      field,
+      condition: :fit,
+      at,
+      sent_at,
+    })
   }
 }
 
@@ -325,7 +345,8 @@ fn Model.send_crew(edit self, manager: TestClient, field_id: FieldId) {
   }
 
   manager.send(call)
-  @trip = ModelTrip { id: manager.send(Server.crews.recent_trips())[0].id, field: field_id }
+  id = copy manager.send(Server.crews.recent_trips())[0].id
+  @trip = ModelTrip { id, field: field_id, sent_at: Clock.now() }
 }
 
 fn Model.act(edit self, manager: TestClient, action: Action) {
@@ -460,6 +481,36 @@ test "it agrees as a trip is finished or called back, and then ended again" (
       + outcomes.map(outcome => Action.end_trip(outcome))
       + afterward
   )
+}
+
+// Here the crew is out from just after slot 21 until well after slot 22. Rains and wet checks on
+// either side of its sending are entered before and after it finishes, and some are then undone.
+test "it agrees on which trips count, as rains and wet checks come and go around them" (
+  field: FewFields,
+  before: Setbacks,
+  after: Setbacks,
+) {
+  set_time_limit(5m)
+  expect_same_boards(
+    [Action.report(4, :fit, 17), :send_crew(field), :half_a_day]
+      + before.map(it => action_of(it, field))
+      + [Action.end_trip(:finished)]
+      + after.map(it => action_of(it, field))
+      + [Action.report(1, :wet, none), :withdraw(0), :withdraw(0), :delete_rain(0)]
+  )
+}
+
+type NearSlot = Slot where it >= 21
+type Setback = rain(NearSlot?, Missed) | wet(NearSlot?) | move_rain(NearSlot) | withdraw(FewFields)
+type Setbacks = List<Setback> where 1 <= it.size <= 3
+
+fn action_of(setback: Setback, field: FewFields) -> Action {
+  match setback {
+    :rain(slot, missed) => :shower(slot.map(it => Slot(it)), 1, missed)
+    :wet(slot) => :report(field, :wet, slot.map(it => Slot(it)))
+    :move_rain(slot) => :move_rain(0, slot)
+    :withdraw(nth) => :withdraw(nth - 1)
+  }
 }
 
 type FewActions = List<Action> where it.size <= 4
