@@ -1,9 +1,7 @@
 # Notes
 
 ## Open questions about the spec
-Each has the answer that the app goes by today. Questions 1 to 16 have been decided, and are at the end.
-
-17. **Should Finished count as a fit check if the field has been rained on, or found too wet, since the crew was sent?** It does, since the ticket dates the check by the press. So a manager who only presses it the morning after a rain marks that field fit, and others probably fit. Call back, or withdrawing the check, avoids that.
+None is open. Questions 1 to 17 have been decided, and are at the end.
 
 ## Rules that must always hold
 
@@ -21,6 +19,7 @@ Each has the answer that the app goes by today. Questions 1 to 16 have been deci
 - No field is fit or probably fit on the strength of a check made before that field's latest rain, or made in a field which that rain missed.
 - Checks that follow different rains never teach or undo the drying order.
 - A check made while a rain fell on its field, by its own hours or else by 12, never teaches or undoes the drying order.
+- A trip's check counts for nothing if its field was rained on, or found too wet, while the crew was out.
 - A field with signs both ways is never called probably fit.
 - Recording, correcting or deleting a rain never opens a field to crews unless the manager was shown that field's name and agreed.
 
@@ -64,7 +63,10 @@ Each has the answer that the app goes by today. Questions 1 to 16 have been deci
 - One scout at a time can be on the way to a field. That ends when the field is reported, when they cancel, or after two hours.
 - A crew stays out until a manager ends its trip. The board warns while its field isn't fit or probably fit.
 - Finished adds a fit check of the trip's field, in the name of the manager who pressed it. It's a report like any other, and also ends a scout's errand there. The field's card and history say which crew finished, and when, even once that crew is removed.
-- That check is dated when Finished was pressed, by the server's clock, however late that reaches the server. If it has to be pressed again on the same screen, the first press counts. It's never dated before the crew was sent.
+- That check is dated when Finished was pressed, by the server's clock, however late that reaches the server. If it has to be pressed again, the first press counts, unless the screen was left or reloaded. It's never dated before the crew was sent.
+- That check counts for nothing if, from the sending to the press, both included, a rain stopped on its field or a report that isn't withdrawn found the field too wet. It then gives no status or sign, neither teaches nor undoes the order, is in no rain's log and ends no errand. The trip still ends.
+- That goes by when things happened, however late they're entered or corrected, and covers every saved trip. So a late rain can bring back an errand whose two hours aren't up, and if the cause goes, the check counts again.
+- The manager who presses Finished is told if the check doesn't count, and why, and the field's history says so too. If there was both a rain and a wet report, they name the rain.
 - Withdrawing that check leaves the trip finished and the crew free. A trip that was finished before trips gave checks has none.
 - A field's name is refused if it matches another field's, and a crew's if it matches another crew's. Case and white space at the ends are ignored, and any run of white space counts as one space.
 - Names that already match stay as they are. Either field can be edited, but any change to its name has to leave it matching no other.
@@ -90,3 +92,4 @@ Each has the answer that the app goes by today. Questions 1 to 16 have been deci
 14. **Should the question name a field that the change would only open later?** No. If it leaves a field with mixed signs, that field becomes probably fit at midnight (10), unnamed.
 15. **Does correcting a rain to "Whole farm" reach a retired field that it had missed?** Yes, since that's the safer reading. Only a correction under "Some fields" leaves the fields that it didn't show as they were.
 16. **Can a rain be corrected once every field that it fell on is retired?** Its time, hours and inches can, though nothing is ticked. Any change to its ticks has to leave a farmed field ticked.
+17. **Should Finished count as a fit check if the field has been rained on, or found too wet, since the crew was sent?** No. The crew may have done its work before that.

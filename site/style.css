@@ -130,7 +130,7 @@ form:has(.field-ticks) footer {
 :is(.history, .comparisons) h3 { color: var(--muted-foreground); font: 600 .8125rem var(--font-sans) }
 .history .mark { min-width: 4.5rem }
 .before-rain .mark { border-color: transparent; background: var(--tint); color: var(--tone) }
-.withdrawn .mark { opacity: .6; text-decoration: line-through }
+:is(.withdrawn, .spoiled) .mark { opacity: .6; text-decoration: line-through }
 
 /* Signing in */
 .welcome {

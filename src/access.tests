@@ -77,7 +77,7 @@ fn work_as_ann(admin: TestClient, mailbox: Str) -> Reply {
   report(ann, field_id, :fit)
   ann.send(Server.crews.add("Planter"))
   send_planter(ann, field_id, :fit)
-  ann.send(
+  _ = ann.send(
     Server.crews.end_trip(ann.send(Server.crews.recent_trips())[0].id, :finished, Clock.now())
   )
   send_planter(ann, field_id, :fit)

@@ -4,6 +4,7 @@ import fields
 import server/backend { Now, Staff, Tx, User }
 import ./account
 import ./board_spec
+import ./crew_checks { Spoiler }
 import ./farm_clock { FarmClock }
 import ./farm_fields
 import ./readiness { Readiness, Status }
@@ -164,7 +165,7 @@ export mutation send(
 
 // This takes the trip and not the crew, so a late press can't end the crew's next one. It goes by
 // `pressed_at`, since a call that's held up would otherwise put the crew's check after a rain or a
-// wet report that came meanwhile.
+// wet report that came meanwhile. If that check doesn't count, this returns why.
 export mutation end_trip(
   _: Staff,
   edit db: State,
@@ -172,7 +173,7 @@ export mutation end_trip(
   id: Text,
   outcome: Outcome,
   pressed_at: Moment,
-) {
+) -> Spoiler? {
   spec was = (old db).trips.row(id)
   claim succeeds == (was is some(out) and out.ending is none)
   claim if succeeds { db.trips.row(id)?.ending?.outcome == outcome }
@@ -187,6 +188,8 @@ export mutation end_trip(
         and saved.scout_id == old tx.user_id
         and saved.withdrawn_by is none
         and (if out.sent_at <= pressed_at <= old tx.now { saved.checked_at == pressed_at })
+        and (result is not none) == board_spec.is_spoiled(db, saved)
+        and (result is some(:rain)) == board_spec.was_rained_on(db, saved)
     }
   }
 
@@ -201,17 +204,20 @@ export mutation end_trip(
   if trip.ending is not none { fail calls.invalid("Someone has already ended that trip.") }
   at = min(max(pressed_at, trip.sent_at), tx.now)  // A page's clock may be a little off.
   db.trips.put(id, Trip { ..trip, ending: Ending { at, outcome } })
-  if outcome is :called_back { return }
+  if outcome is :called_back { return none }
 
   // A crew that has worked a field has tested its ground.
-  _ = reports.file(edit db, edit tx, Report {
+  check = Report {
     field_id: trip.field_id,
     condition: :fit,
     checked_at: at,
     entered_at: tx.now,
     scout_id: tx.user_id,
     trip_id: id,
-  })
+  }
+
+  _ = reports.file(edit db, edit tx, check)
+  crew_checks.spoiler(db, check)
 }
 
 fn check_is_free(db: State, crew_id: Str) {

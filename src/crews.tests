@@ -74,7 +74,7 @@ test "ending a trip twice doesn't end the crew's next one" {
     send_planter(meg, home, :fit)
     ending =
       Server.crews.end_trip(meg.send(Server.crews.recent_trips())[0].id, :finished, Clock.now())
-    meg.send(ending)
+    _ = meg.send(ending)
     send_planter(meg, ridge, :probably_fit)
     expect meg.send(ending) fails e and e.message == "Someone has already ended that trip."
     expect crew(meg, 0).posting?.trip.field == "Ridge"

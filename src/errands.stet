@@ -3,8 +3,9 @@ import calls
 import server/backend { Tx, User }
 import ./access
 import ./account
+import ./crew_checks
 import ./farm_fields
-import ./state { Errand, FieldId, State }
+import ./state { Errand, FieldId, Report, State }
 
 pub data ShownErrand { scout: Text, is_own: Bool }
 
@@ -13,7 +14,20 @@ const lifetime = 2h
 
 fn under_way(db: State, now: Moment, field_id: FieldId) -> Errand? {
   errand = try db.errands.get(field_id)
-  if now - errand.began_at < lifetime { errand } else { none }
+  is_needed = errand.crew_checks.all(id => {
+    crew_checks.spoiler(db, db.reports.get(id) else panic("a report is kept")) is not none
+  })
+
+  if is_needed and now - errand.began_at < lifetime { errand } else { none }
+}
+
+// Nobody needs to be on the way to a field that has this new report.
+pub fn end(edit db: State, report_id: Text, report: Report) {
+  if report.trip_id is none {
+    db.errands.remove(report.field_id)
+  } else {
+    _ = db.errands.update(report.field_id, errand => errand.crew_checks.push(report_id))
+  }
 }
 
 pub fn shown(db: State, user: User, now: Moment, field_id: FieldId) -> ShownErrand? {

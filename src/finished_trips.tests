@@ -4,6 +4,7 @@ import tasks
 import test_tabs { BrowserTab, css }
 import server/scenarios { TestClient, kill, move_clock, start, wait }
 import ./board { card_text }
+import ./crew_checks { Spoiler }
 import ./crews { send_planter }
 import ./errands
 import ./farm_clock { Holdup, play_with_devices_ahead, save_late, utc }
@@ -38,7 +39,7 @@ fn play_with_crew_out(scene: fn(TestClient, TestClient)) {
 fn trip_id(person: TestClient) -> Text { copy person.send(Server.crews.recent_trips())[0].id }
 
 fn end_trip(manager: TestClient, outcome: Outcome) {
-  manager.send(Server.crews.end_trip(trip_id(manager), outcome, Clock.now()))
+  _ = manager.send(Server.crews.end_trip(trip_id(manager), outcome, Clock.now()))
 }
 
 // What Home's history has gained, besides the four reports that taught the order.
@@ -279,7 +280,7 @@ test "a press is dated by the server's clock, whatever the device's says" {
 test "a crew's check is never dated before it was sent, or in the future" {
   play_with_crew_out((meg, sam) => {
     (error, at) = each((-48h, "9:00"), (48h, "11:00"))
-    meg.send(Server.crews.end_trip(trip_id(meg), :finished, Clock.now() + error))
+    _ = meg.send(Server.crews.end_trip(trip_id(meg), :finished, Clock.now() + error))
     expect new_entries(sam) == ["fit today at {at} AM by meg"]
   })
 }
@@ -408,6 +409,29 @@ test "a press that's made again after a reload doesn't count past a rain" {
     tab.click("Planter 1 has finished")
     expect statuses(sam) == [:unknown, :unknown, :unknown]
     expect_trip_is_finished(sam)
+  })
+}
+
+test "the very moments of the sending and the press are both part of a trip" {
+  play_with_crew_out((meg, sam) => {
+    trip = copy meg.send(Server.crews.recent_trips())[0]
+    pressed_at = Clock.now() - 1m
+    (at, is_inside) = each(
+      (trip.sent_at - 1ms, false),
+      (trip.sent_at, true),
+      (pressed_at, true),
+      (pressed_at + 1ms, false),
+    )
+
+    cause = each(Spoiler.rain, Spoiler.wet_report)
+    match cause {
+      :rain => _ = meg.send(Server.rains.record(Clock.now(), :just_now(at), none, none))
+      :wet_report => _ = sam.send(Server.reports.add(home, Clock.now(), :wet, :just_now(at)))
+    }
+
+    told = meg.send(Server.crews.end_trip(trip.id, :finished, pressed_at))
+    expect told == (if is_inside { some(cause) } else { none })
+    expect (statuses(sam)[1] is :fit) == (at < trip.sent_at)
   })
 }
 

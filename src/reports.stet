@@ -5,6 +5,8 @@ import ./access
 import ./account
 import ./board_spec
 import ./checks { Condition }
+import ./crew_checks { Spoiler }
+import ./errands
 import ./farm_clock { FarmClock, When }
 import ./farm_fields
 import ./state { FieldId, Note, Report, State, unseen_rain }
@@ -15,6 +17,7 @@ pub data ShownReport {
   when: Text,
   scout: Text,
   crew: Text?,  // the one whose finished trip this is
+  spoiler: Spoiler?,
   note: Text,
   entered: Text?,  // This is only given if it was well after the check.
   is_before_rain: Bool,
@@ -48,6 +51,7 @@ export query history(user: User, db: State, now: Now, field_id: FieldId) -> List
     when: clock.describe(report.checked_at),
     scout: account.name_of(db, report.scout_id),
     crew: crew_of(db, report),
+    spoiler: crew_checks.spoiler(db, report),
     note: report.note,
     entered: late_entry(report, clock),
     is_before_rain: not checks.is_since(latest_rain, report.checked_at),
@@ -123,10 +127,10 @@ export mutation add(
 
 // Saves a new report. If it counts on the board, nobody needs to be on the way there any more.
 pub fn file(edit db: State, edit tx: Tx, report: Report) -> Filing {
-  latest_rain = db.latest_rain_on(report.field_id)
-  db.reports.insert(tx.new_id(), report)
+  (id, latest_rain) = (tx.new_id(), db.latest_rain_on(report.field_id))
+  db.reports.insert(id, report)
   if not checks.is_since(latest_rain, report.checked_at) { return :before_rain }
-  db.errands.remove(report.field_id)
+  errands.end(edit db, id, report)
   :since_rain
 }
 

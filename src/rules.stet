@@ -243,5 +243,8 @@ fn is_same_evidence(before: State, after: State) -> Bool {
   after.reports.all_changes(before.reports, (_, _, _) => false)
     and after.rains.all_changes(before.rains, (_, _, _) => false)
     and after.fields.all_changes(before.fields, (_, _, _) => false)
+    and after.trips.all_changes(before.trips, (_, old_trip, new_trip) => {
+      old_trip is none or new_trip?.sent_at == old_trip?.sent_at
+    })
     and after.zone == before.zone
 }

@@ -91,17 +91,23 @@ pub data Report {
   trip_id: Text? = none,
 }
 
-pub data ReportIndexes { field: store.Index<FieldId>, trip: store.Index<Text> }
+pub data ReportIndexes {
+  field: store.Index<FieldId>,
+  trip: store.Index<Text>,
+  wet_at: store.Index<Moment>,  // unless it's withdrawn
+}
 
 pub ReportIndexes is store.Indexes<Text, Report> {
   fn add_keys(edit self, _id: Text, report: Report) {
     @field.add(report.field_id)
     if report.trip_id is some(id) { @trip.add(id) }
+    if report.condition is :wet and report.withdrawn_by is none { @wet_at.add(report.checked_at) }
   }
 }
 
-// A scout's offer to go and check a field.
-pub data Errand { scout_id: Text, began_at: Moment }
+// A scout's offer to go and check a field. `crew_checks` has the ids of the reports of crews that
+// have finished there since. It's over unless they're all spoiled, which can change later.
+pub data Errand { scout_id: Text, began_at: Moment, crew_checks: List<Text> = [] }
 
 // ## Crews' trips
 

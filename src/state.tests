@@ -175,6 +175,18 @@ test "a change can't send a crew on the strength of checks that it sets aside" {
   })
 }
 
+test "nor on a crew's check that it spoils, by moving that trip's start to before the rain" {
+  sent_at = each(now - 47h, now - 48h)
+  var before = small_farm()
+  before.trips.put("checked", Trip { ..checked_trip, sent_at: now - 1h })
+  before.reports.put("planted", Report { ..planters_check, checked_at: now })
+  var after = copy before, tx = saved_state.fake_tx("meg", now, Role.manager.rank())
+  after.trips.put("checked", Trip { ..checked_trip, sent_at })
+  after.trips.put("new", trip_to(3))
+  saved_state.run_rules(before, after, edit tx)
+  expect (tx.broken_rule is none) == (sent_at > now - 48h)
+}
+
 test "a crew is never in two fields at once" {
   second = Trip { ..trip_to(1), crew_id: "sprayer" }
   expect not is_allowed("meg", :admin, farm => farm.trips.put("new", second))

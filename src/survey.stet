@@ -5,6 +5,7 @@ part survey_proofs
 import time
 import ./board_spec
 import ./checks { Check }
+import ./crew_checks
 import ./drying { DryingOrder }
 import ./drying_days { Day }
 import ./rain_history { RainHistory }
@@ -49,7 +50,7 @@ fn order_of(db: State, all: [Check]) -> DryingOrder {
   order
 }
 
-// Leaves out withdrawn reports, and those of retired fields.
+// Leaves out withdrawn reports, those of retired fields, and crews' checks that are spoiled.
 pub fn checks(db: State, now: Moment) -> List<Check> {
   claim are_checks_of(db, result)
 
@@ -68,6 +69,7 @@ pub fn checks(db: State, now: Moment) -> List<Check> {
 
     report = row.value()
     if report.withdrawn_by is not none or not farmed.has(report.field_id) { continue }
+    if crew_checks.spoiler(db, report) is not none { continue }
     all.push(Check {
       report_id: row.key(),
       field: report.field_id,

@@ -322,17 +322,12 @@ fn Model.end_trip(edit self, manager: TestClient, outcome: Outcome) {
     return
   }
 
-  manager.send(call)
+  spoiler = manager.send(call)
   @trip = ModelTrip { id, field, sent_at, is_out: false }
-  if outcome is :finished {
-    @reports.push(ModelReport {
-      id: newest_report(manager, field),
-      field,
-      condition: :fit,
-      at,
-      sent_at,
-    })
-  }
+  if outcome is :called_back { return }
+  check = ModelReport { id: newest_report(manager, field), field, condition: :fit, at, sent_at }
+  @reports.push(check)
+  expect (spoiler is none) == @reports_of(field).has(check)
 }
 
 fn Model.send_crew(edit self, manager: TestClient, field_id: FieldId) {

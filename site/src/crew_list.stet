@@ -1,5 +1,6 @@
 // Where each crew is.
 import icons { Icon }
+import widgets/toasts
 import ../../src/crews { Posting, ShownCrew, ShownTrip }
 import ./server_clock
 import ./status { StatusMark }
@@ -48,7 +49,13 @@ view FinishedButton(trip: ShownTrip) {
   fn finish() {
     pressed_at = @first_pressed_at else server_clock.now()
     @first_pressed_at = pressed_at
-    await Server.crews.end_trip(trip.id, :finished, pressed_at)
+    (crew, field) = (copy trip.crew, copy trip.field)
+    spoiler = await Server.crews.end_trip(trip.id, :finished, pressed_at) else return
+    toasts.show(
+      "{crew}'s work doesn't count as a check of {field}, since {words.spoiler_reason(spoiler)}.",
+      kind: :warning,
+      duration: 10s,
+    )
   }
 
   <button class="small" aria-label="{trip.crew} has finished" on.click={await finish()}>
@@ -59,7 +66,7 @@ view FinishedButton(trip: ShownTrip) {
 view CallBackButton(trip: ShownTrip, ...button) {
   <button
     aria-label="Call back {trip.crew}"
-    on.click={await Server.crews.end_trip(trip.id, :called_back, server_clock.now())}
+    on.click={_ = await Server.crews.end_trip(trip.id, :called_back, server_clock.now())}
     ...
   >
     "Call back"

@@ -38,10 +38,17 @@ view ReportRow(report: ShownReport) {
     if is_sure { await Server.reports.withdraw(report.id) }
   }
 
-  <li class.before-rain={report.is_before_rain} class.withdrawn={report.withdrawn_by is not none}>
+  <li
+    class.before-rain={report.is_before_rain}
+    class.spoiled={report.spoiler is not none}
+    class.withdrawn={report.withdrawn_by is not none}
+  >
     <span class="mark {report.condition.name}">{words.condition_label(report.condition)}</span>
     <div>
       {words.byline(report.when, report.scout, report.crew)}
+      if report.spoiler is some(spoiler) {
+        <small>"This doesn't count, since {words.spoiler_reason(spoiler)}."</small>
+      }
       if not report.note.is_blank() { <small>"“{report.note}”"</small> }
       if report.entered is some(entered) { <small>"Entered {entered}"</small> }
       if report.withdrawn_by is some(name) { <small>"Withdrawn by {name}"</small> }

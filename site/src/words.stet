@@ -1,6 +1,7 @@
 // How the screens word things.
 import locale
 import ../../src/checks { Condition }
+import ../../src/crew_checks { Spoiler }
 import ../../src/farm_fields { FieldDetails }
 import ../../src/rains { ShownRain }
 import ../../src/readiness { Status }
@@ -23,6 +24,12 @@ pub table condition_label(condition: Condition) -> Str {
 pub fn byline(when: Str, scout: Str, crew: Str?) -> Text {
   name = crew else return "{capitalized(when)}, by {scout}"
   "{name} finished here {when}, reported by {scout}"
+}
+
+// Says why a crew's check doesn't count.
+pub table spoiler_reason(spoiler: Spoiler) -> Str {
+  :rain       => "a rain stopped there while the crew was out"
+  :wet_report => "the field was found too wet while the crew was out"
 }
 
 pub fn size_and_crop(field: FieldDetails) -> Text {
