@@ -342,9 +342,19 @@ pub proof fn no_crew_in_the_mud(db: State, now: Moment, field: FieldId) {
   }
 
   prove is_found_fit(db, field) or has_fit_sign(db, field)
+  prove every _, fit in db.reports.contents() {
+    if is_current(db, fit) and fit.condition is :fit {
+      (every _, rain in db.rains.contents() {
+        if fell_on(rain, fit.field_id) { is_wholly_after(db, fit, rain.ended_at) }
+      })
+    }
+  }
+
   prove every _, sign in db.reports.contents() {
-    if is_current(db, sign) and shares_latest(db, field, sign.field_id) {
-      is_since_every_rain(db, field, sign.checked_at)
+    if is_current(db, sign) and sign.condition is :fit and shares_latest(db, field, sign.field_id) {
+      (every _, rain in db.rains.contents() {
+        if fell_on(rain, field) { is_wholly_after(db, sign, rain.ended_at) }
+      })
         and (every _, rain in db.rains.contents() {
           if is_latest_on(db, field, rain) { not rain.missed.has(sign.field_id) }
         })
@@ -363,6 +373,7 @@ spec fn is_wholly_after(db: State, report: Report, moment: Moment) -> Bool {
 // late, make no difference to which fields are fit.
 pub proof fn old_checks_mark_nothing_fit(before: State, after: State, now: Moment, field: FieldId) {
   require identical(after.fields, before.fields) and identical(after.rains, before.rains)
+  require were_sent_alike(before, after)
   require every id: Text {
     after.reports.row(id) == before.reports.row(id)
       or ((if before.reports.row(id) is some(was) { has_rained_since(before, was) })
@@ -370,6 +381,15 @@ pub proof fn old_checks_mark_nothing_fit(before: State, after: State, now: Momen
   }
 
   claim (status(after, now, field) is :fit) == (status(before, now, field) is :fit)
+
+  prove every report: Report {
+    if is_since_every_rain(before, report.field_id, report.checked_at) {
+      is_spoiled(after, report) == is_spoiled(before, report)
+    }
+  } by {
+    old_checks_spoil_nothing(before, after, report)
+    old_checks_spoil_nothing(after, before, report)
+  }
 
   prove every report: Report { is_current(after, report) == is_current(before, report) }
   prove every id, report in after.reports.contents() {
@@ -383,6 +403,10 @@ pub proof fn old_checks_mark_nothing_fit(before: State, after: State, now: Momen
   prove every report: Report { stands(after, report) == stands(before, report) }
   prove is_checked(after, field) == is_checked(before, field)
   prove is_found_fit(after, field) == is_found_fit(before, field)
+}
+
+spec fn were_sent_alike(one: State, other: State) -> Bool {
+  every id: Text { one.trips.row(id)?.sent_at == other.trips.row(id)?.sent_at }
 }
 
 spec fn has_rained_since(db: State, report: Report) -> Bool {
@@ -400,7 +424,7 @@ pub proof fn checks_in_the_rain_teach_nothing(
   second: FieldId,
 ) {
   require identical(after.fields, before.fields) and identical(after.rains, before.rains)
-  require after.zone == before.zone
+  require after.zone == before.zone and were_sent_alike(before, after)
   require every id: Text {
     after.reports.row(id) == before.reports.row(id)
       or ((if before.reports.row(id) is some(was) { was_raining(before, was) })
@@ -408,6 +432,15 @@ pub proof fn checks_in_the_rain_teach_nothing(
   }
 
   claim dries_before(after, first, second) == dries_before(before, first, second)
+
+  prove every report: Report, rain: Moment {
+    if follows(before, report.field_id, report.checked_at, rain) {
+      is_spoiled(after, report) == is_spoiled(before, report)
+    }
+  } by {
+    checks_in_the_rain_spoil_nothing(before, after, report, rain)
+    checks_in_the_rain_spoil_nothing(after, before, report, rain)
+  }
 
   prove compare_the_same(before, after) and compare_the_same(after, before)
   prove every one: FieldId, other: FieldId, rain: Moment {

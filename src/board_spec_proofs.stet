@@ -2,8 +2,12 @@
 part of board_spec
 
 proof fn sign_is_since_the_rain(db: State, field: FieldId, sign: Report) {
-  claim if is_current(db, sign) and shares_latest(db, field, sign.field_id) {
-    is_since_every_rain(db, field, sign.checked_at)
+  claim if is_current(db, sign)
+      and sign.condition is :fit
+      and shares_latest(db, field, sign.field_id) {
+    (every _, rain in db.rains.contents() {
+      if fell_on(rain, field) { is_wholly_after(db, sign, rain.ended_at) }
+    })
       and (every _, rain in db.rains.contents() {
         if is_latest_on(db, field, rain) { not rain.missed.has(sign.field_id) }
       })
@@ -35,6 +39,39 @@ proof fn one_is_latest(rows: [(Text, Rain)], field: FieldId) {
   }
 
   if rows.size > 0 { one_is_latest(rows[..rows.size - 1], field) }
+}
+
+// A wet check from before a rain only spoils a later check that the rain itself spoils.
+proof fn old_checks_spoil_nothing(from: State, to: State, report: Report) {
+  require identical(to.rains, from.rains) and were_sent_alike(from, to)
+  require every id, wet in from.reports.contents() {
+    to.reports.row(id) == wet or has_rained_since(from, wet)
+  }
+
+  claim if is_since_every_rain(from, report.field_id, report.checked_at)
+      and is_spoiled(from, report) {
+    is_spoiled(to, report)
+  }
+
+  prove every moment: Moment {
+    was_out_at(from, report, moment) == was_out_at(to, report, moment)
+  }
+}
+
+// Likewise one from during a rain, for a check that wasn't itself made in the rain.
+proof fn checks_in_the_rain_spoil_nothing(from: State, to: State, report: Report, rain: Moment) {
+  require identical(to.rains, from.rains) and were_sent_alike(from, to)
+  require every id, wet in from.reports.contents() {
+    to.reports.row(id) == wet or was_raining(from, wet)
+  }
+
+  claim if follows(from, report.field_id, report.checked_at, rain) and is_spoiled(from, report) {
+    is_spoiled(to, report)
+  }
+
+  prove every moment: Moment {
+    was_out_at(from, report, moment) == was_out_at(to, report, moment)
+  }
 }
 
 // Each report that's compared on one farm is compared on the other.
