@@ -3,41 +3,15 @@
 import collections
 import concurrent.futures
 import datetime
-import http.client
-import json
-import os
 import random
-import subprocess
 import time
+
+from built_server import call, signed_in_server
 
 FIELDS = range(1, 151)
 RAIN_COUNT = 100
 CHECKS_A_DAY = 40
-PORT = int(os.environ["PORT"])
-cookie = ""
 findings = {}  # By day and field. No field is reported both ways in a day.
-
-
-def call(export, **arguments):
-    global cookie
-    connection = http.client.HTTPConnection("127.0.0.1", PORT, timeout=60)
-    headers = {"content-type": "application/json", "origin": os.environ["URL"], "cookie": cookie}
-    connection.request("POST", f"/_calls/{export}", json.dumps(arguments), headers)
-    reply = connection.getresponse()
-    body = reply.read()
-    assert reply.status == 200, (export, reply.status, body)
-    cookie = reply.getheader("set-cookie", cookie).split(";")[0]
-    connection.close()
-    return json.loads(body)
-
-
-def sign_in():
-    for _ in range(300):
-        try:
-            return call("account/sign_in", email="admin@example.com", password="a-password")
-        except ConnectionRefusedError:
-            time.sleep(0.1)
-    raise SystemExit("the server didn't start")
 
 
 def enter_history():
@@ -222,11 +196,7 @@ def check_finished_trips():
     assert slowest < 1, "that works out no board"
 
 
-settings = {"ADMIN_EMAIL": "admin@example.com", "ADMIN_PASSWORD": "a-password"}
-with open("server.log", "w") as log:
-    server = subprocess.Popen([os.environ["PROGRAM"]], env=os.environ | settings, stderr=log)
-try:
-    sign_in()
+with signed_in_server():
     for number in FIELDS:
         call("farm_fields/add", details={"name": f"Field {number}", "acres": 80, "area": f"Area {number % 6}"})
     check_board(enter_history())
@@ -234,6 +204,3 @@ try:
     check_mistyped_rain()
     check_showers()
     check_finished_trips()
-finally:
-    server.terminate()
-    server.wait()
