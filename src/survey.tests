@@ -1,6 +1,8 @@
 // Runs generated actions on the server and on plain lists, and compares their boards after each.
 // This covers what the proofs stop at: the calls' JSON, real time zones and a restart.
 import calls { CallError, Edit, Seen }
+import random
+import tasks
 import zone { LocalTime }
 import server/scenarios { TestClient, kill, start, wait }
 import ./checks { Condition }
@@ -12,7 +14,7 @@ import ./main { play }
 import ./people { invited }
 import ./rains { Opening, RainDetails, Recency }
 import ./readiness { Status }
-import ./state { Hours, Outcome }
+import ./state { Field, Hours, Outcome }
 import ./reports
 import ./farm_zone
 import ./board
@@ -533,4 +535,51 @@ test "it agrees as a rain that misses some fields is recorded, corrected and del
         :delete_rain(0),
       ]
   )
+}
+
+// ## What the board costs
+
+type ManyFields = Int where 40 <= it <= 120
+type ManyRains = Int where 10 <= it <= 40
+type Percent = Int where 0 <= it <= 100
+
+// Every field is reported on the day after each weekly rain. `patchiness` is how many of every 100
+// are fit or wet by chance, and the rest go by their numbers.
+fn scouted_farm(field_count: Int, rain_count: Int, patchiness: Percent, seed: u8) -> State {
+  var farm = State {}, rng = random.new(seed)
+  for id in 1..=field_count {
+    farm.fields.insert(id, Field { name: "Field", acres: 80, crop: :corn, note: "" })
+  }
+
+  for week in 1..=rain_count {
+    (ended_at, fit_count) = (Clock.now() - 168h * week, rng.below(field_count))
+    farm.rains.insert("{week}", Rain { ended_at })
+    for field_id in 1..=field_count {
+      is_fit = if rng.below(100) < patchiness { rng.below(2) == 0 } else { field_id <= fit_count }
+      farm.reports.insert("{week} {field_id}", Report {
+        field_id,
+        condition: if is_fit { :fit } else { :wet },
+        checked_at: ended_at + 24h,
+        entered_at: ended_at + 24h,
+        scout_id: "sam",
+      })
+    }
+  }
+
+  farm
+}
+
+// At these rates the two boards that a change to the rains compares would take half of a request's
+// memory, on a farm of 600 fields and 72,000 reports.
+test "a board's memory is so much for each report and each pair of fields, however many rains" (
+  field_count: ManyFields,
+  rain_count: ManyRains,
+  patchiness: Percent,
+  seed: u8,
+) {
+  set_time_limit(2m)
+  (farm, now) = (scouted_farm(field_count, rain_count, patchiness, seed), Clock.now())
+  memory = (256 << 10) + 400 * field_count * rain_count + 100 * field_count * field_count
+  status = tasks.isolated(limits: tasks.Limits { memory }, () => readiness(farm, now).status(1))
+  expect status is :fit | :wet
 }
