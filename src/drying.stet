@@ -6,79 +6,102 @@ import ./drying_days { Day }
 import ./rain_history { RainHistory }
 import ./state { FieldId }
 
-type Pair = (FieldId, FieldId)
 type Times = Map<FieldId, Moment>
 
-// For each pair of fields, the rains after which the first was seen to dry before the second.
-type Leads = Map<Pair, Set<Moment>>
+// One day's checks, summed up by field so that the work doesn't grow with the square of the
+// reports.
+type Findings { rain: Moment, fit_from: Times, wet_until: Times }
 
-pub type DryingOrder { leads: Leads, pub readonly rains: RainHistory }
+// After how many earlier rains one field was seen to dry before another. A big farm has no room to
+// list those rains for every pair, and only needs to tell the second from the first.
+type Lead = only_since_latest | once(Moment) | twice
+
+// One field's leads, by the other field.
+type Leads = Map<FieldId, Lead>
+
+pub type DryingOrder {
+  days: List<Findings>,
+  leads: Map<FieldId, Leads>,
+  pub readonly rains: RainHistory,
+}
 
 pub fn learn(days: [Day], take rains: RainHistory) -> DryingOrder {
   claim identical(result.rains, rains)
-  claim every first: FieldId, second: FieldId, rain: Moment {
-    has_lead(result.leads, (first, second), rain) == led_after(days, first, second, rain)
+  claim every first: FieldId, second: FieldId {
+    is_lead(result.lead(first, second), result.days, rains, first, second)
   }
+
+  claim every first: FieldId, second: FieldId, rain: Moment {
+    was_ahead(result.days, first, second, rain) == led_after(days, first, second, rain)
+  }
+
+  findings = days.map(day => Findings(day))
+  ever_fit = Set.of(findings.flat_map(day => day.fit_from.keys())).keys()
+  leads = Map.of(ever_fit, first => (first, leads_of(findings, rains, first)))
+  DryingOrder { days: findings, leads, rains }
+}
+
+fn Findings.new(day: Day) -> Findings {
+  claim result.rain == day.rain
+  claim every first: FieldId, second: FieldId {
+    result.is_ahead(first, second) == led_on(day.checks, first, second)
+  }
+
+  wet_until = last_wet_times(day.checks)
+  Findings { rain: day.rain, fit_from: dried_times(day.checks, wet_until), wet_until }
+}
+
+// Whether `first` was fit on this day while `second` was too wet. A field that dried later that day
+// is only behind those that were fit while it was wet.
+fn Findings.is_ahead(self, first: FieldId, second: FieldId) -> Bool {
+  @fit_from.get(first) is some(fit_at)
+    and @wet_until.get(second) is some(wet_at)
+    and (fit_at <= wet_at or not @fit_from.has(second))
+}
+
+fn leads_of(days: [Findings], rains: RainHistory, first: FieldId) -> Leads {
+  claim every second: FieldId { is_lead(result.get(second), days, rains, first, second) }
 
   var leads: Leads = Map()
   for done, day in days {
-    // The leads are just those of the days so far.
-    invariant every first: FieldId, second: FieldId, rain: Moment {
-      has_lead(leads, (first, second), rain) == led_after(days[..done], first, second, rain)
+    invariant every second: FieldId {
+      is_lead(leads.get(second), days[..done], rains, first, second)
     }
 
-    add_leads(edit leads, leads_on(day.checks), day.rain)
+    if day.fit_from.has(first) { add_leads(edit leads, day, rains, first) }
   }
 
-  DryingOrder { leads, rains }
+  leads
 }
 
-fn add_leads(edit leads: Leads, pairs: [Pair], rain: Moment) {
-  claim every pair: Pair, other: Moment {
-    has_lead(leads, pair, other)
-      == (has_lead(old leads, pair, other) or (other == rain and pairs.has(pair)))
+fn add_leads(edit leads: Leads, day: Findings, rains: RainHistory, first: FieldId) {
+  claim every second: FieldId {
+    leads.get(second) == after_day((old leads).get(second), day, rains, first, second)
   }
 
-  for done, new_pair in pairs {
-    invariant every pair: Pair, other: Moment {
-      has_lead(leads, pair, other)
-        == (has_lead(old leads, pair, other) or (other == rain and pairs[..done].has(pair)))
+  for second, _ in day.wet_until {
+    invariant every other: FieldId {
+      leads.get(other)
+        == (if _rest.has(other) {
+          (old leads).get(other)
+        } else {
+          after_day((old leads).get(other), day, rains, first, other)
+        })
     }
 
-    leads.get_or_insert(new_pair, Set()).add(rain)
+    lead = leads.get(second)
+    if lead is some(:twice) or not day.is_ahead(first, second) { continue }
+    leads[second] = seen_again(lead, day.rain, rains.latest_on_either(first, second))
   }
 }
 
-// Returns each pair of which the first was fit on this day while the second was too wet.
-fn leads_on(day: [Check]) -> List<Pair> {
-  claim every first: FieldId, second: FieldId {
-    result.has((first, second)) == led_on(day, first, second)
+fn seen_again(lead: Lead?, rain: Moment, latest_rain: Moment?) -> Lead {
+  if rain == latest_rain { return lead else :only_since_latest }
+  match lead {
+    none | some(:only_since_latest) => :once(rain)
+    some(:once(other)) if other == rain => :once(rain)
+    else => :twice
   }
-
-  // Each field is summed up first, so that the work doesn't grow with the square of the reports.
-  wet_until = last_wet_times(day)
-  pairs_of(dried_times(day, wet_until), wet_until)
-}
-
-// A field that dried later that day is only behind those that were fit while it was wet.
-fn pairs_of(fit_from: Times, wet_until: Times) -> List<Pair> {
-  claim every first: FieldId, second: FieldId {
-    result.has((first, second)) == is_ahead(fit_from, wet_until, first, second)
-  }
-
-  var pairs = List<Pair>()
-  for wet_field, wet_at in wet_until {
-    invariant every first: FieldId, second: FieldId {
-      pairs.has((first, second))
-        == (not _rest.has(second) and is_ahead(fit_from, wet_until, first, second))
-    }
-
-    has_dried = fit_from.has(wet_field)
-    ahead = fit_from.keys().filter(field => not has_dried or fit_from[field] <= wet_at)
-    pairs.append(ahead.map(field => (field, wet_field)))
-  }
-
-  pairs
 }
 
 // Returns the fields that would lead one that's found too wet after all of this day's checks.
@@ -118,20 +141,11 @@ fn dried_times(day: [Check], wet_until: Times) -> Times {
 
 // The latest rain on either field can't be one of the two that it takes, but it can be the reverse.
 pub fn DryingOrder.dries_before(self, first: FieldId, second: FieldId) -> Bool {
-  spec twice = any one: Moment, other: Moment {
-    one != other
-      and one != @rains.latest_on_either(first, second)
-      and other != @rains.latest_on_either(first, second)
-      and has_lead(@leads, (first, second), one)
-      and has_lead(@leads, (first, second), other)
-  }
+  @lead(first, second) is some(:twice) and @lead(second, first) is none
+}
 
-  claim result == (twice and not (any rain: Moment { has_lead(@leads, (second, first), rain) }))
-
-  if @leads.get((second, first)) is some(reversals) and not reversals.is_empty() { return false }
-  led = @leads.get((first, second)) else return false
-  latest = @rains.latest_on_either(first, second)
-  led.any(one => one != latest and led.any(other => other != one and other != latest))
+fn DryingOrder.lead(self, first: FieldId, second: FieldId) -> Lead? {
+  (try @leads.get(first)).get(second)
 }
 
 // Whether a check of either field can be a sign of the other. Drying first says nothing if only the
@@ -142,6 +156,10 @@ pub fn DryingOrder.passes_signs(self, faster: FieldId, slower: FieldId) -> Bool 
 
 // Returns the rains after which `first` was seen to dry before `second`, with the oldest first.
 pub fn DryingOrder.rains_led(self, first: FieldId, second: FieldId) -> List<Moment> {
-  rains = @leads.get((first, second)) else return []
+  var rains = Set<Moment>()
+  for day in @days {
+    if day.is_ahead(first, second) { rains.add(day.rain) }
+  }
+
   rains.keys().sorted()
 }

@@ -145,11 +145,3 @@ test "it learns what a slow model does" (
     expect order.dries_before(first, second) == (lead_count >= 2 and not is_reversed)
   }
 }
-
-// Otherwise the board's work would grow with the square of a day's reports.
-test "a day gives each pair once, however often its fields are reported" (
-  drawn: List<(FewFields, Condition, QuarterDay)>,
-) {
-  pairs = leads_on(drawn.map(((field, condition, at)) => check(field, condition, at)))
-  expect pairs == Set.of(pairs).keys()
-}

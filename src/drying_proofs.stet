@@ -31,8 +31,46 @@ pub proof fn never_both_ways(order: DryingOrder, first: FieldId, second: FieldId
   claim not (order.dries_before(first, second) and order.dries_before(second, first))
 }
 
-spec fn has_lead(leads: Leads, pair: Pair, rain: Moment) -> Bool {
-  leads.get(pair) is some(rains) and rains.has(rain)
+spec fn is_lead(
+  lead: Lead?,
+  days: [Findings],
+  rains: RainHistory,
+  first: FieldId,
+  second: FieldId,
+) -> Bool {
+  latest = rains.latest_on_either(first, second)
+  match lead {
+    none => every rain: Moment { not was_ahead(days, first, second, rain) }
+    some(:only_since_latest) => latest is some(it)
+      and (every rain: Moment { was_ahead(days, first, second, rain) == (rain == it) })
+    some(:once(it)) => it != latest
+      and was_ahead(days, first, second, it)
+      and (every rain: Moment {
+        if was_ahead(days, first, second, rain) { rain == it or rain == latest }
+      })
+    some(:twice) => any one: Moment, other: Moment {
+      one != other
+        and one != latest
+        and other != latest
+        and was_ahead(days, first, second, one)
+        and was_ahead(days, first, second, other)
+    }
+  }
+}
+
+spec fn was_ahead(days: [Findings], first: FieldId, second: FieldId, rain: Moment) -> Bool {
+  any day in days { day.rain == rain and day.is_ahead(first, second) }
+}
+
+spec fn after_day(
+  lead: Lead?,
+  day: Findings,
+  rains: RainHistory,
+  first: FieldId,
+  second: FieldId,
+) -> Lead? {
+  if not day.is_ahead(first, second) { return lead }
+  seen_again(lead, day.rain, rains.latest_on_either(first, second))
 }
 
 pub spec fn led_after(days: [Day], first: FieldId, second: FieldId, rain: Moment) -> Bool {
@@ -83,10 +121,4 @@ spec fn are_dried_times(times: Times, seen: [Check], day: [Check]) -> Bool {
     and (every it in seen {
       if stays_fit(day, it) { times.get(it.field) is some(at) and at <= it.at }
     })
-}
-
-spec fn is_ahead(fit_from: Times, wet_until: Times, first: FieldId, second: FieldId) -> Bool {
-  fit_from.get(first) is some(fit_at)
-    and wet_until.get(second) is some(wet_at)
-    and (fit_at <= wet_at or not fit_from.has(second))
 }
