@@ -38,6 +38,16 @@ pub fn learn(days: [Day], take rains: RainHistory) -> DryingOrder {
   findings = days.map(day => Findings(day))
   ever_fit = Set.of(findings.flat_map(day => day.fit_from.keys())).keys()
   leads = Map.of(ever_fit, first => (first, leads_of(findings, rains, first)))
+  prove every day in findings {
+    every first: FieldId {
+      if day.fit_from.has(first) { leads.has(first) }
+    }
+  }
+
+  prove every first, own in leads {
+    every second: FieldId { is_lead(own.get(second), findings, rains, first, second) }
+  }
+
   DryingOrder { days: findings, leads, rains }
 }
 

@@ -21,6 +21,10 @@ pub proof fn twice_and_never_the_reverse(
   spec reversed = any day in days { led_on(day.checks, second, first) }
   claim learn(days, rains).dries_before(first, second) == (twice and not reversed)
 
+  order = learn(days, rains)
+  prove (order.lead(first, second) is some(:twice)) == twice
+  prove (order.lead(second, first) is none)
+    == (every rain: Moment { not led_after(days, second, first, rain) })
   prove every day in days {
     if led_on(day.checks, second, first) { led_after(days, second, first, day.rain) }
   }

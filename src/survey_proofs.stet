@@ -189,6 +189,15 @@ proof fn order_agrees(
     earlier_agrees(db, history, first, second, rain)
   }
 
+  prove (any day in days { drying.led_on(day.checks, second, first) })
+      == (any rain: Moment { board_spec.led_after(db, second, first, rain) }) by {
+    prove every day in days {
+      if drying.led_on(day.checks, second, first) {
+        drying.led_after(days, second, first, day.rain)
+      }
+    }
+  }
+
   drying.twice_and_never_the_reverse(days, history, first, second)
 }
 
