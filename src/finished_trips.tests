@@ -20,11 +20,11 @@ import ./state { Ending, Outcome, Trip }
 with scenarios, test_tabs
 
 // Moves on to this time of day in Chicago.
-fn move_to(time_of_day: Str) { move_clock(utc(may(26, time_of_day)) + 5h - Clock.now()) }
+pub fn move_to(time_of_day: Str) { move_clock(utc(may(26, time_of_day)) + 5h - Clock.now()) }
 
 // The scene is given a manager and a scout, at 11:00 AM. Slough is fit, so Ridge and Home are
 // probably fit, and Planter 1 is at Home.
-fn play_with_crew_out(scene: fn(TestClient, TestClient)) {
+pub fn play_with_crew_out(scene: fn(TestClient, TestClient)) {
   play(() => {
     move_to("09:00")
     (meg, sam) = taught_farm()
