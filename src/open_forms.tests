@@ -1,5 +1,5 @@
 // Scenes of forms that are opened, saved or cancelled on a bad connection, from 11:00 AM on May 26.
-import test_tabs { css }
+import test_tabs { BrowserTab, css }
 import server/scenarios { kill, start, wait }
 import ./finished_trips { play_with_crew_out }
 import ./rain_history { home, may, ridge }
@@ -33,5 +33,65 @@ test "a rain whose form was opened with no signal is dated by its first press, f
     wait(3m)
     report(sam, home, :fit)
     expect latest == "today at 11:00 AM" and statuses(sam) == [:wet, :fit, :probably_wet]
+  })
+}
+
+type DatedForm = check | rain
+type Snag = no_signal | server_down | mistyped | none_ticked
+type Minutes = Int where 1 <= it <= 7
+type Tries = List<(Snag, Minutes)> where 1 <= it.size <= 3
+
+fn set_outage(tab: BrowserTab, snag: Snag, is_on: Bool) {
+  if snag is :no_signal {
+    tab.set_network(if is_on { :offline } else { :ok })
+  }
+
+  if snag is :server_down {
+    if is_on { kill() } else { start([]) }
+  }
+}
+
+// A check has no ticks, so it's given the other mistake.
+fn set_mistake(tab: BrowserTab, form: DatedForm, snag: Snag, is_on: Bool) {
+  if snag is :no_signal | :server_down { return }
+  if form is :check {
+    tab.type("Note (optional)", if is_on { "x".repeat(301) } else { "" })
+  } else if snag is :mistyped {
+    tab.type("Inches (optional)", if is_on { "lots" } else { "" })
+  } else {
+    tab.click(if is_on { "Some fields" } else { "Whole farm" })
+  }
+}
+
+// The form is opened once the first try's snag has begun.
+test "whatever stops its first tries, \"Just now\" is the first press, or the form asks the time" (
+  form: DatedForm,
+  tries: Tries,
+) {
+  set_time_limit(5m)
+  play_with_crew_out((meg, sam) => {
+    (tab, save) = (meg.open_tab("/"), if form is :check { "Save report" } else { "Save rain" })
+    for i, (snag, minutes) in tries {
+      set_outage(tab, snag, true)
+      if i == 0 {
+        tab.click(if form is :check { "Report Ridge" } else { "Record a rain" })
+      }
+
+      if i == 0 and form is :check { tab.click("Too wet") }
+      set_mistake(tab, form, snag, true)
+      tab.click(save)
+      wait(1m * minutes)
+      set_outage(tab, snag, false)
+      set_mistake(tab, form, snag, false)
+      wait(10s)
+    }
+
+    tab.click(save)
+    times = sam.send(Server.reports.history(ridge)).map(it => it.when)
+      + sam.send(Server.rains.list()).map(it => it.when)
+    is_late = tries.sum(((_, minutes)) => Int(minutes)) >= 15
+    expect times.filter(it => it.starts_with("today")).join(", ")
+      == (if is_late { "" } else { "today at 11:00 AM" })
+    expect tab.has_text(css("body"), "Choose Earlier") == is_late
   })
 }
