@@ -56,7 +56,7 @@ None is open. Questions 1 to 17 have been decided, and are at the end.
 - A field's last check stands, whichever was entered last. Of two at the same moment, the wet one does.
 - If a field is reported both ways in a day, it leads others only if it ended the day fit. It then lags only behind those that were fit while it was still wet.
 - In the hour that the clocks change, a check is read as the earlier time and a rain as the later.
-- "Just now" is when the scout chose an answer, or when the manager first pressed Save, however late that reaches the server. It goes by the server's clock.
+- "Just now" is when the scout chose an answer, or when the manager first pressed Save with it chosen, even if that press was turned away, and however late it reaches the server. It goes by the server's clock.
 - "Just now" is refused for a check if its form has been open over 15 minutes, or its field's latest rain is later than when the form was opened. It's refused for a rain 15 minutes after the first try at saving it, even if that time was spent at the question. The form then asks for the time.
 - A manager's new rain is refused if someone recorded a later one than they knew of while their form was open, wherever either fell.
 - A visit settles a field that's unknown, or one that was too wet on an earlier day. It isn't said to settle a slower field if what it found would undo their order.

@@ -28,15 +28,19 @@ pub view RecordRainButton(latest_rain: Moment?, ...button) {
 view NewRainDialog(latest_rain: Moment?, on.close) {
   live areas = Server.farm_fields.by_area()
   var known_rain = latest_rain
+  var is_earlier = false
   var first_pressed_at: Moment? = none
   var missed = List<FieldId>()
 
+  // The form may be opened while it's still raining, so "Just now" is the first try at saving it.
+  // That's noted before the form is read, since a press can be turned away there.
+  fn note_press() {
+    if not @is_earlier and @first_pressed_at is none { @first_pressed_at = server_clock.now() }
+  }
+
   fn when(at: LocalTime?) -> When {
     if at is some(typed) { return :earlier(typed) }
-
-    // The form may be opened while it's still raining, so this goes by the first try at saving it.
-    said_at = @first_pressed_at else server_clock.now()
-    @first_pressed_at = said_at
+    said_at = @first_pressed_at else panic("the press was noted")
     when_input.check_is_fresh(said_at, "when it stopped")
     :just_now(said_at)
   }
@@ -60,8 +64,13 @@ view NewRainDialog(latest_rain: Moment?, on.close) {
     <p class="muted">
       "Where it fell, checks made before it stopped will no longer count on the board."
     </p>
-    <form on.submit={save(form)}>
-      <WhenInput question="When did it stop?"/>
+    <form
+      on.submit={
+        note_press()
+        save(form)
+      }
+    >
+      <WhenInput question="When did it stop?" is_earlier={edit @is_earlier}/>
       <div class="pair">
         <Input label="Inches (optional)" name="inches" inputmode="decimal"/>
         <HoursInput name="hours"/>

@@ -14,6 +14,7 @@ import ./when_input { WhenInput }
 pub view ReportDialog(field_id: FieldId, name: Str, latest_rain: Moment?, on.close) {
   var known_rain = latest_rain
   var opened_at = server_clock.now()
+  var is_earlier = false
 
   // The check had been made by the time that its answer was chosen, however late that's saved.
   var answered_at = server_clock.now()
@@ -44,7 +45,7 @@ pub view ReportDialog(field_id: FieldId, name: Str, latest_rain: Moment?, on.clo
           "Fit for machinery"
         </label>
       </fieldset>
-      <WhenInput question="When did you check?"/>
+      <WhenInput question="When did you check?" is_earlier={edit @is_earlier}/>
       <Input label="Note (optional)" name="note" placeholder="Water standing in the low corner"/>
       <FormButtons save="Save report" on.cancel={on.close()}/>
     </form>

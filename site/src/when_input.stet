@@ -12,9 +12,7 @@ pub fn check_is_fresh(since: Moment, question: Str) {
 }
 
 // The form's `at` is none for "Just now".
-pub view WhenInput(question: Str) {
-  var is_earlier = false
-
+pub view WhenInput(question: Str, edit is_earlier: Bool) {
   <fieldset>
     <legend>{question}</legend>
     <div class="segmented">
