@@ -95,3 +95,51 @@ test "whatever stops its first tries, \"Just now\" is the first press, or the fo
     expect tab.has_text(css("body"), "Choose Earlier") == is_late
   })
 }
+
+// ## A late answer
+
+// The save reaches the server, but the signal goes before its reply, and the person gives up.
+fn save_unanswered(tab: BrowserTab, button: Str) {
+  tab.set_network(:lost_reply(1))
+  tab.click(button)
+  tab.set_network(:offline)
+  wait(1m)
+  tab.click(css("dialog footer [type=button]"))  // Cancel, or Done
+  wait(5m)
+}
+
+fn regain_signal(tab: BrowserTab) {
+  tab.set_network(:ok)
+  wait(1m)
+}
+
+test "a late answer to one report leaves the next field's form open" {
+  set_time_limit(2m)
+  play_with_crew_out((_, sam) => {
+    tab = sam.open_tab("/")
+    tab.click("Report Ridge")
+    tab.click("Fit for machinery")
+    save_unanswered(tab, "Save report")
+    tab.click("Report Home")
+    tab.click(css("dialog label", text: "Too wet"))
+    regain_signal(tab)
+    expect tab.is_visible("How is Home?") and tab.is_checked(css("dialog [value=wet]"))
+    tab.click("Save report")
+    expect not tab.is_visible("How is Home?") and statuses(sam) == [:fit, :wet, :fit]
+    expect [ridge, home].map(id => sam.send(Server.reports.history(id)).size) == [3, 5]
+  })
+}
+
+test "a late answer to one rain leaves the next rain's form open" {
+  set_time_limit(2m)
+  play_with_crew_out((meg, _) => {
+    tab = meg.open_tab(each("/", "/rains"))
+    tab.click("Record a rain")
+    save_unanswered(tab, "Save rain")
+    tab.click("Record a rain")
+    tab.type("Inches (optional)", "0.4")
+    regain_signal(tab)
+    expect tab.is_visible("New rain") and tab.value("Inches (optional)") == "0.4"
+    expect meg.send(Server.rains.list()).size == 4
+  })
+}
