@@ -23,6 +23,9 @@ None is open. Questions 1 to 17 have been decided, and are at the end.
 - A field with signs both ways is never called probably fit.
 - Recording, correcting or deleting a rain never opens a field to crews unless the manager was shown that field's name and agreed.
 
+### Forms
+- A form never closes because of the answer to another.
+
 ### What's saved
 - Every farm that an earlier release saved still opens, with all of its fields, crews and reports. Its rains fell everywhere, unless they say otherwise.
 - A rain misses only the fields that a manager was shown and left unticked. It fell on all others, including those retired then or added later.

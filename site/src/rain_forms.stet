@@ -56,7 +56,7 @@ view NewRainDialog(latest_rain: Moment?, on.close) {
       () => await Server.rains.opened_by_recording(@known_rain, when(at), hours, @missed),
     )
 
-    if is_saved { await on.close() }
+    if is_saved { on.close() }
   }
 
   <dialog.Dialog aria-label="New rain" on.close={on.close()}>
@@ -117,7 +117,7 @@ pub view CorrectRainDialog(rain: ShownRain, on.close) {
       () => await Server.rains.opened_by(id, change),
     )
 
-    if is_saved { await on.close() }
+    if is_saved { on.close() }
   }
 
   <dialog.Dialog aria-label="Correct this rain" on.close={on.close()}>

@@ -25,7 +25,7 @@ pub view ReportDialog(field_id: FieldId, name: Str, latest_rain: Moment?, on.clo
     if at is none { when_input.check_is_fresh(@opened_at, "when you checked") }
     when: When = if at is some(typed) { :earlier(typed) } else { :just_now(@answered_at) }
     announce(name, await Server.reports.add(field_id, @known_rain, condition, when, note))
-    await on.close()
+    on.close()  // If this were awaited, a late answer would close whichever form is open by then.
   }
 
   <dialog.Dialog aria-label="Report a check" on.close={on.close()}>
