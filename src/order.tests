@@ -1,10 +1,13 @@
 import test_tabs { BrowserTab, css }
-import server/scenarios
+import server/scenarios { TestClient }
 import ./board { creek, home, orchard, ridge, taught_farm }
 import ./farm_fields { add_field }
 import ./main { play }
 import ./people { invited }
+import ./rain_history { may }
+import ./rains { record_rain }
 import ./reports { report }
+import ./state { Name }
 
 with scenarios, test_tabs
 
@@ -85,5 +88,39 @@ test "a mistaken reversal can be withdrawn, however many later reports its field
     tab.click("Withdraw the report from Feb 11 at 10:00 AM")
     tab.click("Withdraw report")
     expect sam.send(Server.order.field_today(home)).card.status is :probably_fit
+  })
+}
+
+// ## The order of the list
+
+// Adds these fields. Each day has a field that was fit and those that were too wet, and comes after
+// both of the first two rains.
+fn farm_with_days(names: [Name], days: [(FieldId, List<FieldId>)]) -> TestClient {
+  (meg, _) = invited("meg", :manager)
+  for name in names { _ = add_field(meg, name) }
+  for rain_day in [1, 10, 20] { record_rain(meg, may(rain_day, "18:00")) }
+  for first_day in [3, 12] {
+    for i, (fit, wet) in days {
+      report(meg, fit, :fit, may(first_day + i))
+      for field in wet { report(meg, field, :wet, may(first_day + i)) }
+    }
+  }
+
+  meg
+}
+
+test "a field is listed below one that dries before it, however many others it's ahead of" {
+  play(() => {
+    names: List<Name> = ["Ridge", "Home", "Creek", "Pothole", "Slough", "Knob"]
+    meg = farm_with_days(names, [(1, [2]), (2, [3, 4, 5])])
+    expect meg.open_tab("/order").texts(css("tbody a")) == names.map(it => Text(it))
+    expect meg.send(Server.order.field_today(1)).comparisons.map(it => it.name) == ["Home"]
+  })
+}
+
+test "fields on a circle are each listed once, and above one that dries after them" {
+  play(() => {
+    meg = farm_with_days(["D", "A", "B", "C"], [(2, [3]), (3, [4]), (4, [2, 1])])
+    expect meg.open_tab("/order").texts(css("tbody a")) == ["C", "A", "B", "D"]
   })
 }
