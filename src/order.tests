@@ -124,3 +124,56 @@ test "fields on a circle are each listed once, and above one that dries after th
     expect meg.open_tab("/order").texts(css("tbody a")) == ["C", "A", "B", "D"]
   })
 }
+
+type Pair = (FieldId, FieldId)
+type Finding = never_compared | quicker | slower | always_alike
+
+// Whether a chain of pairs goes from one field to another.
+fn leads_to(pairs: [Pair], from: FieldId, to: FieldId) -> Bool {
+  var reached = Set.of([from])
+  for _ in pairs {
+    for (first, second) in pairs {
+      if reached.has(first) { reached.add(second) }
+    }
+  }
+
+  reached.has(to)
+}
+
+fn is_in_order(ids: [FieldId], pairs: [Pair]) -> Bool {
+  pairs.all(((first, second)) => {
+    ids.first_where(id => id == first or id == second) == first or leads_to(pairs, second, first)
+  })
+}
+
+// There's a finding for each pair of seven fields. Only half of them make a pair, so that some
+// farms have no circle, some have several, and some have fields with nothing learned.
+test "whatever has been learned, only pairs on a circle are listed out of order" (
+  findings: [Finding; 21],
+) {
+  set_time_limit(5m)
+  (ids, names) = (
+    List.filled_by(7, i => i + 1),
+    List.filled_by(7, i => Name.of("Field {i}") else panic("that's short")),
+  )
+  every_two = ids.flat_map(one => ids.filter(other => other > one).map(other => (one, other)))
+  var pairs = List<Pair>()
+  for i, (one, other) in every_two {
+    if findings[i] is :quicker { pairs.push((one, other)) }
+    if findings[i] is :slower { pairs.push((other, one)) }
+  }
+
+  play(() => {
+    days = ids.map(id => (id, pairs.filter(it => it.0 == id).map(it => it.1)))
+    listed = farm_with_days(names, days).send(Server.order.standings()).map(it => it.id)
+    expect listed.sorted() == ids and is_in_order(listed, pairs)
+    unlearned = ids.filter(id => pairs.all(it => id != it.0 and id != it.1))
+    expect listed[ids.size - unlearned.size..] == unlearned
+
+    by_counts = ids.sorted_by(id => {
+      (unlearned.has(id), pairs.count(it => it.1 == id) - pairs.count(it => it.0 == id))
+    })
+
+    if is_in_order(by_counts, pairs) { expect listed == by_counts }
+  })
+}
