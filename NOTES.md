@@ -20,6 +20,7 @@ None is open. Questions 1 to 17 have been decided, and are at the end.
 - Checks that follow different rains never teach or undo the drying order.
 - A check made while a rain fell on its field, by its own hours or else by 12, never teaches or undoes the drying order.
 - A trip's check counts for nothing if its field was rained on, or found too wet, while the crew was out.
+- Order never lists a field above one that dries before it, unless they're on a circle.
 - A field with signs both ways is never called probably fit.
 - Recording, correcting or deleting a rain never opens a field to crews unless the manager was shown that field's name and agreed.
 
@@ -62,6 +63,7 @@ None is open. Questions 1 to 17 have been decided, and are at the end.
 - "Just now" is when the scout chose an answer, or when the manager first pressed Save with it chosen, even if that press was turned away, and however late it reaches the server. It goes by the server's clock.
 - "Just now" is refused for a check if its form has been open over 15 minutes, or its field's latest rain is later than when the form was opened. It's refused for a rain 15 minutes after the first try at saving it, even if that time was spent at the question. The form then asks for the time.
 - A manager's new rain is refused if someone recorded a later one than they knew of while their form was open, wherever either fell.
+- Order starts from how many fields each dries before, less how many it dries after, and moves a field down only to get below one that dries before it. A pair on a circle moves nothing. Fields with nothing learned are last.
 - A visit settles a field that's unknown, or one that was too wet on an earlier day. It isn't said to settle a slower field if what it found would undo their order.
 - One scout at a time can be on the way to a field. That ends when the field is reported, when they cancel, or after two hours.
 - A crew stays out until a manager ends its trip. The board warns while its field isn't fit or probably fit.

@@ -1,5 +1,6 @@
 // What has been learned about the order in which fields dry, and the evidence for it.
 import fields
+import graph { Graph }
 import server/backend { Now, User }
 import ./board_spec
 import ./cards { Card }
@@ -38,7 +39,39 @@ export query standings(_: User, db: State, now: Now) -> List<Standing> {
     later_count: ids.count(other => readiness.order.dries_before(id, other)),
   })
 
-  all.sorted_by(it => (it.sooner_count + it.later_count == 0, it.sooner_count - it.later_count))
+  by_counts =
+    all.sorted_by(it => (it.sooner_count + it.later_count == 0, it.sooner_count - it.later_count))
+  place = places(by_counts.map(it => it.id), readiness.order)
+  prove every field: FieldId {
+    board_spec.is_farmed(db, field) == (any it in by_counts { it.id == field })
+  }
+
+  by_counts.sorted_by(it => place[it.id])
+}
+
+// Numbers the fields so that each comes after all that dry before it. Each place goes to the first
+// in `ids` that can have it, so a list that's already right doesn't change. No list could keep all
+// the pairs on a circle, so those are left out.
+fn places(ids: [FieldId], order: DryingOrder) -> Map<FieldId, Int> {
+  pairs = Graph.of(ids, (edges, first) => {
+    for i, second in ids {
+      if order.dries_before(first, second) { edges.add(i) }
+    }
+  })
+
+  circles = pairs.strongly_connected_components().labels
+  kept = pairs.filter_edges((first, edge) => circles[first] != circles[edge.target])
+  var waiting_for = List.filled(ids.size, 0), left = List.filled_by(ids.size, i => i)
+  for later in kept.targets { waiting_for[later] += 1 }
+
+  var placed = Map<FieldId, Int>()
+  for place in 0..ids.size {
+    next = left.remove(left.find_where(i => waiting_for[i] == 0) else panic("no circle is left"))
+    placed[ids[next]] = place
+    for later in kept.successors(next) { waiting_for[later] -= 1 }
+  }
+
+  placed
 }
 
 // How another field dries, compared with the one that's being looked at.

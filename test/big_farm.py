@@ -59,7 +59,8 @@ def statuses():
 def check_screens(history):
     middle = FIELD_COUNT // 2
     sooner = [field for field in FIELDS if dries_before(history, field, middle)]
-    assert sooner and len(timed("order/standings")) == FIELD_COUNT
+    listed = [it["id"] for it in timed("order/standings")]
+    assert sooner and sorted(listed) == list(FIELDS) and set(sooner) <= set(listed[:listed.index(middle)])
     comparisons = timed("order/field_today", id=middle)["comparisons"]
     assert [it["id"] for it in comparisons if it["pace"] == "sooner"] == sooner
     assert len(timed("reports/history", field_id=middle)) == 2 * RAIN_COUNT
