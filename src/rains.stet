@@ -268,7 +268,9 @@ fn openings(before: State, after: State, now: Moment) -> List<Opening> {
       and it.status == board_spec.status(after, now, it.field_id)
   }
 
-  (was, would_be) = (survey.readiness(before, now), survey.readiness(after, now))
+  // One board at a time, so that a farm whose board fits in a request's memory can record a rain.
+  was_open = open_among(before, now, after.farmed_fields().keys())
+  would_be = survey.readiness(after, now)
   prove every field: FieldId {
     if board_spec.may_send_crew(after, now, field) { board_spec.is_farmed(after, field) }
   } by {
@@ -279,8 +281,17 @@ fn openings(before: State, after: State, now: Moment) -> List<Opening> {
 
   after.farmed_fields()
     .keys()
-    .filter(id => would_be.status(id).is_workable() and not was.status(id).is_workable())
+    .filter(id => would_be.status(id).is_workable() and not was_open.has(id))
     .map(id => Opening { field_id: id, name: after.field_name(id), status: would_be.status(id) })
+}
+
+fn open_among(db: State, now: Moment, ids: [FieldId]) -> Set<FieldId> {
+  claim every id: FieldId {
+    result.has(id) == (ids.has(id) and board_spec.may_send_crew(db, now, id))
+  }
+
+  board = survey.readiness(db, now)
+  Set.of(ids.filter(id => board.status(id).is_workable()))
 }
 
 fn check_time_is_free(db: State, id: Str?, ended_at: Moment) {

@@ -569,8 +569,8 @@ fn scouted_farm(field_count: Int, rain_count: Int, patchiness: Percent, seed: u8
   farm
 }
 
-// At these rates the two boards that a change to the rains compares would take half of a request's
-// memory, on a farm of 600 fields and 72,000 reports.
+// At these rates, a board of 600 fields and 72,000 reports would take a quarter of a request's
+// memory.
 test "a board's memory is so much for each report and each pair of fields, however many rains" (
   field_count: ManyFields,
   rain_count: ManyRains,
