@@ -78,7 +78,9 @@ def check_screens(history):
 def check_next_rain(history):
     before = ["fit" if history[-1][field] <= 2 else "wet" for field in FIELDS]
     assert statuses() == before
-    timed("rains/record", known_rain=KNOWN_RAIN, at={"earlier": "2025-01-01T18:00"})
+    new_rain = {"known_rain": KNOWN_RAIN, "at": {"earlier": "2025-01-01T18:00"}, "missed": []}
+    assert timed("rains/opened_by_recording", **new_rain) == []
+    timed("rains/record", **new_rain)
     assert statuses() == ["unknown"] * FIELD_COUNT
 
     rain = timed("rains/latest")
