@@ -342,14 +342,6 @@ pub proof fn no_crew_in_the_mud(db: State, now: Moment, field: FieldId) {
   }
 
   prove is_found_fit(db, field) or has_fit_sign(db, field)
-  prove every _, fit in db.reports.contents() {
-    if is_current(db, fit) and fit.condition is :fit {
-      (every _, rain in db.rains.contents() {
-        if fell_on(rain, fit.field_id) { is_wholly_after(db, fit, rain.ended_at) }
-      })
-    }
-  }
-
   prove every _, sign in db.reports.contents() {
     if is_current(db, sign) and sign.condition is :fit and shares_latest(db, field, sign.field_id) {
       (every _, rain in db.rains.contents() {

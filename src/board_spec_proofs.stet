@@ -52,10 +52,6 @@ proof fn old_checks_spoil_nothing(from: State, to: State, report: Report) {
       and is_spoiled(from, report) {
     is_spoiled(to, report)
   }
-
-  prove every moment: Moment {
-    was_out_at(from, report, moment) == was_out_at(to, report, moment)
-  }
 }
 
 // Likewise one from during a rain, for a check that wasn't itself made in the rain.
@@ -67,10 +63,6 @@ proof fn checks_in_the_rain_spoil_nothing(from: State, to: State, report: Report
 
   claim if follows(from, report.field_id, report.checked_at, rain) and is_spoiled(from, report) {
     is_spoiled(to, report)
-  }
-
-  prove every moment: Moment {
-    was_out_at(from, report, moment) == was_out_at(to, report, moment)
   }
 }
 

@@ -37,6 +37,21 @@ test "a rain whose form was opened with no signal is dated by its first press, f
   })
 }
 
+test "a press with Earlier chosen isn't the first press for \"Just now\"" {
+  play_with_crew_out((meg, _) => {
+    tab = meg.open_tab("/")
+    tab.click("Record a rain")
+    tab.click("Earlier")
+    tab.type("Date and time", each(Text(""), may(27)))
+    tab.click("Save rain")
+    expect tab.count(css("dialog .field-error")) == 1
+    wait(20m)
+    tab.click("Just now")
+    tab.click("Save rain")
+    expect meg.send(Server.rains.list())[0].when == "today at 11:20 AM"
+  })
+}
+
 type DatedForm = check | rain
 type Snag = no_signal | server_down | mistyped | none_ticked
 type Minutes = Int where 1 <= it <= 7

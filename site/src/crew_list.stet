@@ -49,10 +49,10 @@ view FinishedButton(trip: ShownTrip) {
   fn finish() {
     pressed_at = @first_pressed_at else server_clock.now()
     @first_pressed_at = pressed_at
-    (crew, field) = (copy trip.crew, copy trip.field)
     spoiler = await Server.crews.end_trip(trip.id, :finished, pressed_at) else return
+    reason = words.spoiler_reason(spoiler)
     toasts.show(
-      "{crew}'s work doesn't count as a check of {field}, since {words.spoiler_reason(spoiler)}.",
+      "{trip.crew}'s work doesn't count as a check of {trip.field}, since {reason}.",
       kind: :warning,
       duration: 10s,
     )
