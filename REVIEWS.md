@@ -31,7 +31,7 @@ I read the spec, the claims and the code. On the built server I tried strangers,
 
 Below, "the ticket's farm" is the one in the cases of "Count a finished trip as a fit check". Ridge dries before Home, and both before Slough. Slough is fit, so the others are probably fit, and Planter 1 has been at Home since 9:00 AM on May 26.
 
-### Bugs, worst first, none fixed yet
+### Bugs, worst first, of which only 4 is still open
 1. **A big farm that scouts a lot can no longer record a rain, so its fields stay open to crews.**
    - Input: 600 fields and 20 weekly rains. Every field is reported on each of the two days after each rain, with about a quarter fit on the first and three quarters on the second, in much the same order each time. That's 24,000 reports. A manager then records the next rain.
    - Right: it's saved and the board starts over. The spec is for a large farm, and nothing states a limit.
@@ -52,7 +52,7 @@ Below, "the ticket's farm" is the one in the cases of "Count a finished trip as 
    - Seen: "No results" for each. Also, a trip that's shown as sent on May 26 at 8:00 PM is found by "May 27", and not by "8:00 PM".
 
 ### For the owner to decide
-I saw each of these. The first four are gaps that README.md or NOTES.md already names.
+I saw each of these. The first four are gaps that README.md or NOTES.md already names. The owner has since decided the first.
 - **Finished opens a field after a rain or a wet report (NOTES.md 17).** Home was too wet at 10:00, a rain stopped at 10:30, and Finished at 11:00 made Home fit and Ridge probably fit. The board was warning about that very crew, and the press asked nothing. A press that failed on the board and is repeated on Crews does the same as bug 2. It could ask when the crew finished, if the field is no longer fit or probably fit.
 - **A failed press of Finished counts however old it is.** One that never got through dated the next day's press as "yesterday at 11:00 AM". "Just now" asks for the time after 15 minutes, and this could too.
 - **A second rain makes the board forget that one field is soaked.** A shower fell on Ridge alone, and Ridge was found too wet. After another rain on the whole farm that night, Slough was fit, and Ridge became probably fit. Inches play no part, so the second rain could be a sprinkle.
@@ -74,7 +74,7 @@ I read the spec and the code, and looked where the second review didn't. I didn'
 
 Below, "the taught farm" has Ridge, Home and Slough. Ridge dries before Home, and both before Slough.
 
-### Bugs, worst first, none fixed yet
+### Bugs, worst first, of which only 3 and 4 are still open
 1. **A rain whose form is opened with no signal is dated too late, so a field that's too wet can get a crew.**
    - Input: on the taught farm, Meg has the board open and loses her signal. At 11:00 she presses "Record a rain", leaves it at "Just now" and presses Save. She's told "This form hasn't finished loading. Please try again." Sam finds Ridge too wet at 11:08. At 11:12 she has a signal, and presses Save on the same form. Sam finds Home fit at 11:15.
    - Right: the rain stopped at 11:00, since NOTES.md says that "Just now" is when the manager first pressed Save. So Ridge is too wet, and no crew can go there. That's what happens if the signal is lost after the form has opened.
