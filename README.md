@@ -8,7 +8,7 @@ Order lists each field below all that dry before it. What's been learned can run
 
 Open http://127.0.0.1:8081 and sign in. **Try a sample farm** shows the board after a rain that missed two fields, with four more behind it. For your own farm, set the time zone in the account menu (it starts as Chicago's), add your fields and crews, and invite people. Nobody can join uninvited, and `stet run` prints the mail that it would send. It needs Node 22.15 or later.
 
-NOTES.md has the rules, and the questions that the spec left open, most of which the owner has decided. REVIEWS.md says what the reviews tried and found.
+NOTES.md has the rules. REVIEWS.md says what the reviews tried and found.
 
 ## What's proved
 `stet prove` shows all of this for any saved fields, rains and reports. It's all about the server, and the page is only tested. src/board_spec.stet has the exact terms.
