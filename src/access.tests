@@ -2,20 +2,22 @@ import calls { Edit, Seen }
 import server/access_test { Customer }
 import server/scenarios { Reply, TestClient, anonymous, checkpoint }
 import server/two_worlds
-import ./account { joined, mailed_code, signed_in }
+import ./account { joined }
 import ./board
-import ./crews { Destination, send_planter }
+import ./crews { Destination }
 import ./errands
-import ./farm_clock { When, local }
-import ./farm_fields { add_field }
+import ./farm_clock { When }
 import ./farm_zone
-import ./main { play }
-import ./people { invited }
-import ./rains { RainDetails, record_rain }
-import ./reports { report }
+import ./people
+import ./rains { RainDetails }
+import ./reports
 import ./reset
 import ./sample
 import ./state { Name }
+import ./testing/actions { add_field, record_rain, report, send_planter }
+import ./testing/scenes { play }
+import ./testing/times { local }
+import ./testing/users { invited, mailed_code, signed_in }
 
 // This fails if a user can see or change what's another's, or use what's only for staff. It finds
 // each export by itself. Everyone works on the same farm, so its routes are listed as shared.

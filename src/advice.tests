@@ -1,9 +1,9 @@
 import time
 import ./checks { Check, Condition }
-import ./drying
-import ./drying { check, order_after, rain_at }
-import ./readiness { readiness_from, taught, today, yesterday }
 import ./state { Rain }
+import ./testing/plain_checks {
+  check, hour, order_after, rain_at, readiness_from, taught, today, yesterday,
+}
 
 const six_fields = [1, 2, 3, 4, 5, 6]
 
@@ -45,7 +45,7 @@ test "a visit doesn't count a slower field if finding this one wet would undo th
   var all = taught([1, 2, 3, 4]) + [check(3, :fit, fit_at)]
   if was_wet_later { all.push(check(3, :wet, fit_at + 1)) }
   rains = [rain_at(0), rain_at(168), rain_at(504), Rain { ..rain_at(today, [1, 2]), hours: 1 }]
-  readiness = Readiness(all, time.date(drying.hour(today)), order_after(all, rains))
+  readiness = Readiness(all, time.date(hour(today)), order_after(all, rains))
   if_wet = ranked_visits(readiness, six_fields).first_where(it => it.field == 2)?.if_wet
   expect if_wet == (if fit_at == yesterday or was_wet_later { [2, 3, 4] } else { [2, 4] })
 }
@@ -57,7 +57,7 @@ type SomeField = Int where 1 <= it <= 6
 fn open_fields(all: [Check], missed: [FieldId]) -> List<FieldId> {
   readiness = readiness_from(all, missed)
   six_fields.filter(field => {
-    is_old = readiness.report(field) is some(report) and report.at < drying.hour(today)
+    is_old = readiness.report(field) is some(report) and report.at < hour(today)
     readiness.status(field) is :unknown or (readiness.status(field) is :wet and is_old)
   })
 }

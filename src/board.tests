@@ -1,11 +1,12 @@
 import test_tabs { BrowserTab, css }
 import server/scenarios { TestClient, becomes_true, wait }
 import ./checks
-import ./farm_fields { FieldDetails, add_field }
-import ./main { play }
-import ./people { invited }
-import ./rains { record_rain }
-import ./reports { report }
+import ./farm_fields { FieldDetails }
+import ./reports
+import ./testing/actions { add_field, record_rain, report }
+import ./testing/scenes { play }
+import ./testing/screens { card_text, lanes }
+import ./testing/users { invited }
 
 with scenarios, test_tabs
 
@@ -36,17 +37,6 @@ pub fn taught_farm() -> (TestClient, TestClient) {
 
   record_rain(meg, "2027-02-27T18:00")
   (meg, sam)
-}
-
-// Returns the names in each lane, from fit to too wet.
-pub fn lanes(tab: BrowserTab) -> List<Text> {
-  ["fit", "probably_fit", "unknown", "probably_wet", "wet"].map(lane => {
-    tab.texts(css(".lane.{lane} .field-card > a")).join(" ")
-  })
-}
-
-pub fn card_text(tab: BrowserTab, name: Str) -> Text {
-  tab.texts(css(".field-card", showing: name)).first_where(it => it.starts_with(name)) else ""
 }
 
 test "two checks mark two more fields, on everyone's board" {

@@ -1,10 +1,10 @@
 import tasks
 import test_tabs { BrowserTab, css }
 import server/scenarios { TestClient, becomes_true, wait }
-import ./board { card_text, creek, home, orchard, ridge, slough, taught_farm }
-import ./main { play }
-import ./rains { record_rain }
-import ./reports { report }
+import ./board { creek, home, orchard, ridge, slough, taught_farm }
+import ./testing/actions { record_rain, report, send_planter }
+import ./testing/scenes { play }
+import ./testing/screens { card_text }
 
 with scenarios
 
@@ -20,11 +20,6 @@ pub fn farm_with_crews() -> (TestClient, TestClient) {
 
 fn crew(person: TestClient, position: Int) -> ShownCrew {
   copy person.send(Server.crews.list())[position]
-}
-
-pub fn send_planter(manager: TestClient, field_id: FieldId, status: Status) {
-  seen = Seen.of(Destination { field_id, status })
-  manager.send(Server.crews.send(seen, crew(manager, 0).id, :plant))
 }
 
 test "a crew only goes to a field that's fit or probably fit, whatever the caller saw" {

@@ -1,25 +1,9 @@
-import time
 import ./checks { Condition }
-import ./drying_days
 import ./state { Hours, Rain }
+import ./testing/plain_checks { FewHours, check, hour, order_after, rain_at }
 
-// These tests count time in hours from a midnight, and keep the farm in UTC.
-pub fn hour(count: Int) -> Moment { Moment.epoch() + 1h * count }
-
-pub fn check(field: FieldId, condition: Condition, at: Int) -> Check {
-  Check { report_id: "", field, condition, at: hour(at), day: time.date(hour(at)) }
-}
-
-pub fn order_from(all: [Check], rain_hours: [Int], hours: Hours? = none) -> DryingOrder {
+fn order_from(all: [Check], rain_hours: [Int], hours: Hours? = none) -> DryingOrder {
   order_after(all, rain_hours.map(at => Rain { ended_at: hour(at), hours }))
-}
-
-pub fn order_after(all: [Check], rains: [Rain]) -> DryingOrder {
-  learn(drying_days.group(all, rains), RainHistory(rains))
-}
-
-pub fn rain_at(at: Int, missed: [FieldId] = []) -> Rain {
-  Rain { ended_at: hour(at), missed: Set.of(missed) }
 }
 
 const weekly_rains = [0, 168, 336, 504]
@@ -101,9 +85,8 @@ test "a rain is an earlier one for a pair once another has fallen on either" {
 // ## Against a slow model
 // Three fields over four days, with a rain on each, so that ties and reversals are common.
 
-pub type FewFields = Int where 1 <= it <= 3
-pub type FewHours = Int where 1 <= it <= 24
-pub type QuarterDay = Int where 0 <= it < 16
+type FewFields = Int where 1 <= it <= 3
+type QuarterDay = Int where 0 <= it < 16
 
 const daily_rains = [0, 24, 54, 84]
 

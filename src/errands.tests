@@ -1,11 +1,12 @@
 import tasks
 import test_tabs { css }
 import server/scenarios { becomes_true, wait }
-import ./board { card_text, creek, taught_farm }
-import ./main { play }
+import ./board { creek, taught_farm }
 import ./order
-import ./people { invited }
-import ./reports { report }
+import ./testing/actions { report }
+import ./testing/scenes { play }
+import ./testing/screens { card_text }
+import ./testing/users { invited }
 
 with scenarios
 

@@ -1,26 +1,12 @@
 import test_tabs { BrowserTab, css }
 import server/scenarios { kill, move_clock, start, wait }
-import ./board { lanes }
-import ./farm_fields { add_field }
-import ./main { play, play_on }
-import ./people { invited }
-import ./rains { record_rain }
+import ./rains
 import ./reports
-
-pub fn utc(text: Str) -> Moment { time.parse("{text}:00Z") else panic("not a time") }
-
-pub fn local(text: Str) -> LocalTime {
-  (day, some(clock)) = text.cut('T') else panic("not a time")
-  LocalTime {
-    date: time.Date.parse(day) else panic("not a date"),
-    time: time.TimeOfDay.parse(clock) else panic("not a time of day"),
-  }
-}
-
-// With no text, it's "Just now".
-pub fn when(text: Str? = none) -> When {
-  if text is some(typed) { :earlier(local(typed)) } else { :just_now(Clock.now()) }
-}
+import ./testing/actions { add_field, record_rain }
+import ./testing/scenes { play, play_with_devices_ahead }
+import ./testing/screens { lanes }
+import ./testing/times { utc, when }
+import ./testing/users { invited }
 
 fn chicago(now: Str) -> FarmClock { FarmClock("America/Chicago", utc(now)) }
 
@@ -101,28 +87,6 @@ test "however a form is held up, \"Just now\" is when it was said, or the form a
 }
 
 // ## "Just now", on a device whose clock is wrong
-
-shared type ShiftedClock { shift: Duration }
-
-ShiftedClock is Clock {
-  fn now(self) -> Moment { Clock.now() + @shift }
-  fn monotonic(self) -> MonotonicTime { Clock.monotonic() }
-  fn monotonic_micros(self) -> Int { Clock.monotonic_micros() }
-}
-
-// Plays a scene from 2:55 PM by the server, with every device's clock this far ahead of that. A tab
-// always has the scene's own clock, so it's the server that's given another.
-pub fn play_with_devices_ahead(error: Duration, scene: fn()) {
-  play_on(
-    () => {
-      with Clock = ShiftedClock { shift: -error } { main.main() }
-    },
-    () => {
-      move_clock(utc("2026-05-20T19:55") + error - Clock.now())
-      scene()
-    },
-  )
-}
 
 test "a check from a phone that's ten minutes fast stays before the rain that followed it"
     with scenarios, test_tabs {

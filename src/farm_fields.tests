@@ -3,18 +3,16 @@ import server/rules
 import server/saved_state
 import server/scenarios { TestClient, anonymous }
 import server/store
-import ./board { home, lanes }
-import ./crews { farm_with_crews, send_planter }
-import ./main { play, play_on }
-import ./people { invited }
-import ./reports { report }
+import ./board { home }
+import ./crews { farm_with_crews }
+import ./main
 import ./state
+import ./testing/actions { add_field, report, send_planter }
+import ./testing/scenes { play, play_on }
+import ./testing/screens { lanes }
+import ./testing/users { invited }
 
 with scenarios
-
-pub fn add_field(manager: TestClient, name: Name, acres: Acres = 80) -> FieldId {
-  manager.send(Server.farm_fields.add(FieldDetails { name, acres }))
-}
 
 test "a manager adds fields, is told of mistakes, and edits one" with test_tabs {
   play(() => {

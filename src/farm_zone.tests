@@ -1,7 +1,7 @@
 import test_tabs
 import server/scenarios
-import ./main { play }
-import ./people { invited }
+import ./testing/scenes { play }
+import ./testing/users { invited }
 
 test "a manager sets the farm's time zone, and only to a real one" with scenarios, test_tabs {
   play(() => {

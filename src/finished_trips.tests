@@ -3,30 +3,29 @@ import calls { Seen }
 import tasks
 import test_tabs { BrowserTab, css }
 import server/scenarios { TestClient, kill, move_clock, start, wait }
-import ./board { card_text }
 import ./crew_checks { Spoiler }
-import ./crews { send_planter }
+import ./crews
 import ./errands
-import ./farm_clock { Holdup, play_with_devices_ahead, save_late, utc }
-import ./main { play, play_on }
+import ./farm_clock { Holdup, save_late }
+import ./main
 import ./order
-import ./people { invited }
-import ./rain_history { all_pairs, home, may, pairs, ridge, save_earlier_farm, slough, taught_farm }
+import ./rain_history { all_pairs, home, pairs, ridge, save_earlier_farm, slough, taught_farm }
 import ./rain_log
-import ./rains { question, record_rain, statuses }
-import ./reports { ShownReport, report }
+import ./rains
+import ./reports { ShownReport }
 import ./state { Ending, Outcome, Trip }
+import ./testing/actions { end_trip, latest_trip_id, record_rain, report, send_planter, statuses }
+import ./testing/scenes { move_to, play_in_may, play_on, play_with_devices_ahead }
+import ./testing/screens { card_text, question }
+import ./testing/times { may, utc }
+import ./testing/users { invited }
 
 with scenarios, test_tabs
-
-// Moves on to this time of day in Chicago.
-pub fn move_to(time_of_day: Str) { move_clock(utc(may(26, time_of_day)) + 5h - Clock.now()) }
 
 // The scene is given a manager and a scout, at 11:00 AM. Slough is fit, so Ridge and Home are
 // probably fit, and Planter 1 is at Home.
 pub fn play_with_crew_out(scene: fn(TestClient, TestClient)) {
-  play(() => {
-    move_to("09:00")
+  play_in_may(from: "09:00", () => {
     (meg, sam) = taught_farm()
     report(sam, slough, :fit, may(24))
     meg.send(Server.crews.add("Planter 1"))
@@ -34,12 +33,6 @@ pub fn play_with_crew_out(scene: fn(TestClient, TestClient)) {
     move_to("11:00")
     scene(meg, sam)
   })
-}
-
-fn trip_id(person: TestClient) -> Text { copy person.send(Server.crews.recent_trips())[0].id }
-
-fn end_trip(manager: TestClient, outcome: Outcome) {
-  _ = manager.send(Server.crews.end_trip(trip_id(manager), outcome, Clock.now()))
 }
 
 // What Home's history has gained, besides the four reports that taught the order.
@@ -188,7 +181,7 @@ test "a trip gives one check, through a lost reply, another manager's press and 
 test "of several managers who end a trip at once, one does, and it has a check if they finished it" {
   play_with_crew_out((_, sam) => {
     names = ["max", "mia", "moe"]
-    (managers, id) = (names.map(name => invited(name, :manager).0), trip_id(sam))
+    (managers, id) = (names.map(name => invited(name, :manager).0), latest_trip_id(sam))
     recaller = each(0..=3)
     replies = tasks.map_index(names.size, i => {
       outcome: Outcome = if i == recaller { :called_back } else { :finished }
@@ -280,7 +273,7 @@ test "a press is dated by the server's clock, whatever the device's says" {
 test "a crew's check is never dated before it was sent, or in the future" {
   play_with_crew_out((meg, sam) => {
     (error, at) = each((-48h, "9:00"), (48h, "11:00"))
-    _ = meg.send(Server.crews.end_trip(trip_id(meg), :finished, Clock.now() + error))
+    _ = meg.send(Server.crews.end_trip(latest_trip_id(meg), :finished, Clock.now() + error))
     expect new_entries(sam) == ["fit today at {at} AM by meg"]
   })
 }

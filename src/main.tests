@@ -1,28 +1,11 @@
-// Scenes run the real main on a simulated network, disk and clock.
 import test_tabs { css }
 import server/scenarios
 import ./account { joined }  // so that stet eval has it
 import ./board { home }
-import ./crews { farm_with_crews, send_planter }
+import ./crews { farm_with_crews }
 import ./rains
-
-// Starts the server and runs a scene.
-pub fn play(scene: fn()) { play_on(main, scene) }
-
-// The same, for a server that does something around `main`. Put any settings that it needs here, as
-// in "LIMIT=5".
-pub fn play_on(server: concurrent fn() -> u8, scene: fn()) {
-  settings: [Str] = [
-    "ADMIN_NAME=Pat",
-    "ADMIN_EMAIL=admin@example.com",
-    "ADMIN_PASSWORD=a-password",
-    "SMTP={scenarios.mail_relay_address("smtp")}",
-    "MAIL_FROM=app@example.com",
-    "SITE_URL=https://app.example",
-  ]
-
-  scenarios.run(server, settings: settings, scene)
-}
+import ./testing/actions { send_planter }
+import ./testing/scenes { play }
 
 // A link whose address can't be built is drawn without one, and only fails when it's pressed.
 test "every link on every screen has an address, and each tab leads to its own screen"

@@ -3,9 +3,12 @@ import test_tabs { BrowserTab, css }
 import server/scenarios { kill, start, wait }
 import ./crews
 import ./finished_trips { play_with_crew_out }
-import ./rain_history { home, may, ridge, slough }
-import ./rains { question, statuses }
-import ./reports { report }
+import ./rain_history { home, ridge, slough }
+import ./rains
+import ./reports
+import ./testing/actions { report, statuses }
+import ./testing/screens { question }
+import ./testing/times { may }
 
 with scenarios, test_tabs
 

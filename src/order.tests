@@ -1,13 +1,11 @@
 import test_tabs { BrowserTab, css }
 import server/scenarios { TestClient }
 import ./board { creek, home, orchard, ridge, taught_farm }
-import ./farm_fields { add_field }
-import ./main { play }
-import ./people { invited }
-import ./rain_history { may }
-import ./rains { record_rain }
-import ./reports { report }
 import ./state { Name }
+import ./testing/actions { add_field, record_rain, report }
+import ./testing/scenes { play }
+import ./testing/times { may }
+import ./testing/users { invited }
 
 with scenarios, test_tabs
 

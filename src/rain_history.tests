@@ -5,18 +5,19 @@ import server/rules
 import server/saved_state
 import server/scenarios { TestClient, move_clock, wait }
 import server/store
-import ./board { card_text, lanes }
 import ./checks { Condition }
 import ./crews { Destination }
 import ./errands
-import ./farm_clock { utc }
 import ./farm_fields { FieldDetails }
-import ./main { play, play_on }
+import ./main
 import ./order
-import ./people { invited }
-import ./rains { RainDetails, question, record_rain, statuses }
-import ./reports { report }
+import ./rains { RainDetails }
 import ./state { Acres, Crop, Hours, Inches, Name, Note, Trip }
+import ./testing/actions { add_field, record_rain, report, statuses }
+import ./testing/scenes { play_in_may, play_on }
+import ./testing/screens { card_text, lanes, question }
+import ./testing/times { may, utc }
+import ./testing/users { invited }
 
 with scenarios, test_tabs
 
@@ -24,23 +25,14 @@ pub const ridge = 1
 pub const home = 2
 pub const slough = 3
 
-fn play_in_may(scene: fn()) {
-  play(() => {
-    move_clock(utc("2026-05-26T17:00") - Clock.now())
-    scene()
-  })
-}
-
-pub fn may(day: Int, at: Str = "09:00") -> Text { "2026-05-{day.zero_pad(2)}T{at}" }
-
-fn add_in(manager: TestClient, name: Name, area: Name?) -> FieldId {
-  manager.send(Server.farm_fields.add(FieldDetails { name, acres: 80, area }))
-}
-
 // Returns a manager and a scout. Ridge, Home and Slough dried in that order after two rains.
 pub fn taught_farm(rain_days: [Int] = [1, 10, 20]) -> (TestClient, TestClient) {
   ((meg, _), (sam, _)) = (invited("meg", :manager), invited("sam"))
-  _ = (add_in(meg, "Ridge", "Hills"), add_in(meg, "Home", "River"), add_in(meg, "Slough", "river"))
+  _ = (
+    add_field(meg, "Ridge", area: "Hills"),
+    add_field(meg, "Home", area: "River"),
+    add_field(meg, "Slough", area: "river"),
+  )
   for day in rain_days { record_rain(meg, may(day, "18:00")) }
   for day in [3, 12] {
     report(sam, ridge, :fit, may(day))
@@ -106,7 +98,7 @@ test "ticking an area ticks its fields, and a rain misses only those left untick
     })))
 
     report(sam, ridge, :fit, may(24))
-    report(sam, add_in(meg, "Knob", "Hills"), :fit, may(24))
+    report(sam, add_field(meg, "Knob", area: "Hills"), :fit, may(24))
     expect statuses(sam) == [:fit, :unknown, :unknown, :unknown]
 
     meg.send(Server.farm_fields.set_retired(ridge, true))
@@ -124,7 +116,7 @@ test "ticking an area ticks its fields, and a rain misses only those left untick
 test "the last box in both forms ticks the fields that have no area" {
   play_in_may(() => {
     (meg, _) = invited("meg", :manager)
-    _ = (add_in(meg, "Ridge", "Hills"), add_in(meg, "Home", none), add_in(meg, "Slough", none))
+    _ = (add_field(meg, "Ridge", area: "Hills"), add_field(meg, "Home"), add_field(meg, "Slough"))
     tab = open_new_rain(meg, may(25, "18:00"))
     expect area_boxes(tab) == ["Hills 0 of 1", "No area 0 of 2"]
     tab.click("No area")
@@ -133,7 +125,7 @@ test "the last box in both forms ticks the fields that have no area" {
     tab.click("Save rain")
     expect missed_by_latest(meg) == [ridge]
 
-    _ = add_in(meg, "Knob", "West")
+    _ = add_field(meg, "Knob", area: "West")
     correction = open_correction(meg)
     expect area_boxes(correction) == ["Hills 0 of 1", "West 1 of 1", "No area 2 of 2"]
     correction.click("No area")
@@ -148,7 +140,7 @@ test "the last box in both forms ticks the fields that have no area" {
 test "there's no box for \"No area\" if every farmed field has one, or none has" {
   play_in_may(() => {
     (meg, _) = invited("meg", :manager)
-    _ = (add_in(meg, "Ridge", "Hills"), add_in(meg, "Home", none))
+    _ = (add_field(meg, "Ridge", area: "Hills"), add_field(meg, "Home"))
     retired = each(ridge, home)
     meg.send(Server.farm_fields.set_retired(retired, true))
     boxes = area_boxes(open_new_rain(meg, may(25, "18:00")))
@@ -159,7 +151,7 @@ test "there's no box for \"No area\" if every farmed field has one, or none has"
 test "searching, or a slip onto the whole farm, loses no ticks" {
   play_in_may(() => {
     (meg, _) = taught_farm()
-    _ = add_in(meg, "Knob", none)
+    _ = add_field(meg, "Knob")
     tab = open_new_rain(meg, may(25, "18:00"))
     expect tab.texts(css(".field-ticks p")) == ["Hills", "River", "No area"]
     tab.click("Tick all")
@@ -185,7 +177,7 @@ test "a rain falls on a field that's added or brought back while its form is ope
     meg.send(Server.farm_fields.set_retired(home, true))
     tab = open_new_rain(meg, may(25, "18:00"))
     tab.click("Ridge")
-    _ = add_in(meg, "Knob", "River")
+    _ = add_field(meg, "Knob", area: "River")
     meg.send(Server.farm_fields.set_retired(home, false))
     if each(false, true) {
       wait(5s)
@@ -237,7 +229,7 @@ test "ticking none is refused, even if a field has been added that the form hasn
     tab = if each(true, false) { open_new_rain(meg, may(26)) } else { open_correction(meg) }
     tab.click("Some fields")
     tab.set_network(:offline)
-    _ = add_in(meg, "Knob", none)
+    _ = add_field(meg, "Knob")
     tab.click("Save rain")
     tab.set_network(:ok)
     wait(40s)

@@ -1,8 +1,8 @@
 import test_tabs { css }
 import server/scenarios
 import ./board { creek, orchard, taught_farm }
-import ./main { play }
-import ./reports { report }
+import ./testing/actions { report }
+import ./testing/scenes { play }
 
 test "a rain's page has each day's findings, and none from another rain" with scenarios, test_tabs {
   play(() => {

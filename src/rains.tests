@@ -1,27 +1,15 @@
 import tasks
 import test_tabs { BrowserTab, css }
 import server/scenarios { TestClient, wait }
-import ./board { card_text }
 import ./checks { Condition }
-import ./farm_clock { when }
-import ./farm_fields { add_field }
-import ./main { play }
-import ./people { invited }
-import ./reports { report }
 import ./state { Name }
+import ./testing/actions { add_field, record_rain, report, statuses }
+import ./testing/scenes { play }
+import ./testing/screens { card_text, question }
+import ./testing/times { when }
+import ./testing/users { invited }
 
 with scenarios
-
-// A scene starts on 2027-03-01, just after 3:00 AM at the farm.
-pub fn record_rain(
-  manager: TestClient,
-  at: Str? = none,
-  hours: Hours? = none,
-  missed: [FieldId] = [],
-) {
-  known_rain = manager.send(Server.rains.list()).first()?.ended_at
-  _ = manager.send(Server.rains.record(known_rain, when(at), hours, none, missed))
-}
 
 test "a manager records rains in any order, corrects one and deletes one" with test_tabs {
   play(() => {
@@ -126,11 +114,6 @@ fn rained_on_farm() -> (TestClient, TestClient) {
   (meg, sam)
 }
 
-// In the order of the fields' numbers.
-pub fn statuses(person: TestClient) -> List<Status> {
-  person.send(Server.board.today()).cards.map(card => card.status)
-}
-
 fn mistype_the_year(manager: TestClient) -> BrowserTab {
   tab = manager.open_tab("/rains")
   tab.click("Correct May 26, 2026 at 6:00 PM")
@@ -138,8 +121,6 @@ fn mistype_the_year(manager: TestClient) -> BrowserTab {
   tab.click("Save rain")
   tab
 }
-
-pub fn question(tab: BrowserTab) -> List<Text> { tab.texts(css("[role=alertdialog] p")) }
 
 test "a correction that would open fields names them, and waits to be confirmed" with test_tabs {
   play(() => {

@@ -1,17 +1,11 @@
 import test_tabs { css }
 import server/scenarios { TestClient, kill, start, wait }
-import ./farm_clock { when }
-import ./farm_fields { add_field }
-import ./main { play }
-import ./people { invited }
-import ./rains { record_rain }
+import ./testing/actions { add_field, record_rain, report }
+import ./testing/scenes { play }
+import ./testing/times { when }
+import ./testing/users { invited }
 
 with scenarios
-
-pub fn report(scout: TestClient, field_id: FieldId, condition: Condition, at: Str? = none) {
-  known_rain = scout.send(Server.rains.latest())?.ended_at
-  _ = scout.send(Server.reports.add(field_id, known_rain, condition, when(at)))
-}
 
 // Returns a manager and a scout, on a farm whose only field is Sandhill, number 1.
 fn one_field_farm() -> (TestClient, TestClient) {

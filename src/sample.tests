@@ -1,9 +1,10 @@
 import test_tabs { css }
 import server/scenarios { wait }
-import ./board { lanes }
-import ./farm_fields { add_field }
-import ./main { play }
-import ./people { invited }
+import ./farm_fields
+import ./testing/actions { add_field }
+import ./testing/scenes { play }
+import ./testing/screens { lanes }
+import ./testing/users { invited }
 
 with scenarios
 

@@ -5,20 +5,22 @@ import random
 import tasks
 import zone { LocalTime }
 import server/scenarios { TestClient, kill, start, wait }
+import ./board
 import ./checks { Condition }
 import ./crews { Destination }
-import ./drying { FewHours }
-import ./farm_clock { When, utc }
-import ./farm_fields { add_field }
-import ./main { play }
-import ./people { invited }
+import ./farm_clock { When }
+import ./farm_fields
+import ./farm_zone
+import ./order
 import ./rains { Opening, RainDetails, Recency }
 import ./readiness { Status }
-import ./state { Field, Hours, Outcome }
 import ./reports
-import ./farm_zone
-import ./board
-import ./order
+import ./state { Field, Hours, Outcome }
+import ./testing/actions { add_field, end_trip, report }
+import ./testing/plain_checks { FewHours }
+import ./testing/scenes { play }
+import ./testing/times { utc }
+import ./testing/users { invited }
 
 with scenarios
 
