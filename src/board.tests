@@ -1,47 +1,17 @@
 import test_tabs { BrowserTab, css }
 import server/scenarios { TestClient, becomes_true, wait }
-import ./checks
-import ./farm_fields { FieldDetails }
 import ./reports
-import ./testing/actions { add_field, record_rain, report }
+import ./testing/actions { record_rain, report }
+import ./testing/farms { creek, five_field_farm, home, orchard, ridge, slough }
 import ./testing/scenes { play }
 import ./testing/screens { card_text, lanes }
 import ./testing/users { invited }
 
 with scenarios, test_tabs
 
-pub const ridge = 1
-pub const home = 2
-pub const creek = 3
-pub const slough = 4
-pub const orchard = 5
-
-// Returns a manager and a scout. Ridge, Home, Creek and Slough dried in that order after two rains,
-// and Orchard has never been checked. A third rain stopped on Feb 27, and today is March 1.
-pub fn taught_farm() -> (TestClient, TestClient) {
-  ((meg, _), (sam, _)) = (invited("meg", :manager), invited("sam"))
-  for (name, acres) in [("Ridge", 100), ("Home", 200), ("Creek", 400), ("Slough", 800)] {
-    _ = add_field(meg, name, acres)
-  }
-
-  _ = meg.send(Server.farm_fields.add(FieldDetails { name: "Orchard", acres: 50, crop: :soybeans }))
-  for rain_day in [10, 20] {
-    record_rain(meg, "2027-02-{rain_day}T18:00")
-    for dry_count in 1..=3 {
-      for field in ridge..=slough {
-        condition = if field <= dry_count { checks.Condition.fit } else { :wet }
-        report(sam, field, condition, "2027-02-{rain_day + dry_count}T09:00")
-      }
-    }
-  }
-
-  record_rain(meg, "2027-02-27T18:00")
-  (meg, sam)
-}
-
 test "two checks mark two more fields, on everyone's board" {
   play(() => {
-    (meg, sam) = taught_farm()
+    (meg, sam) = five_field_farm()
     (office, truck) = (meg.open_tab("/"), sam.open_tab("/"))
     expect lanes(truck) == ["", "", "Creek Home Orchard Ridge Slough", "", ""]
     expect truck.is_visible("The latest rain stopped Feb 27 at 6:00 PM.")
@@ -72,7 +42,7 @@ test "two checks mark two more fields, on everyone's board" {
 
 test "a new rain clears the board, and a late report from before it marks nothing" {
   play(() => {
-    (meg, sam) = taught_farm()
+    (meg, sam) = five_field_farm()
     report(sam, slough, :fit)
     tab = meg.open_tab("/")
     expect lanes(tab) == ["Slough", "Creek Home Ridge", "Orchard", "", ""]
@@ -90,7 +60,7 @@ test "a new rain clears the board, and a late report from before it marks nothin
 
 test "old checks that are entered late teach the order, but it takes a new one to mark a field" {
   play(() => {
-    (_, sam) = taught_farm()
+    (_, sam) = five_field_farm()
     for day in [11, 21] { report(sam, orchard, :fit, "2027-02-{day}T09:00") }
     tab = sam.open_tab("/")
     expect lanes(tab) == ["", "", "Creek Home Orchard Ridge Slough", "", ""]
@@ -102,7 +72,7 @@ test "old checks that are entered late teach the order, but it takes a new one t
 
 test "a rain that's entered late sets aside only the checks that came before it" {
   play(() => {
-    (meg, sam) = taught_farm()
+    (meg, sam) = five_field_farm()
     report(sam, slough, :fit, "2027-02-28T08:00")
     report(sam, ridge, :fit, "2027-02-28T17:00")
     record_rain(meg, "2027-02-28T12:00")
@@ -114,7 +84,7 @@ test "a rain that's entered late sets aside only the checks that came before it"
 test "a check that's saved at a second try isn't dated after a shower that fell in between" {
   set_time_limit(2m)
   play(() => {
-    (meg, sam) = taught_farm()
+    (meg, sam) = five_field_farm()
     tab = sam.open_tab("/")
     tab.click("Report Slough")
     tab.click(css("dialog label", text: "Fit for machinery"))
@@ -131,7 +101,7 @@ test "a check that's saved at a second try isn't dated after a shower that fell 
 test "a rain that's saved at a second try doesn't set aside a wet check made in between" {
   set_time_limit(2m)
   play(() => {
-    (meg, sam) = taught_farm()
+    (meg, sam) = five_field_farm()
     tab = meg.open_tab("/")
     tab.click("Record a rain")
     tab.set_network(:offline)
@@ -149,7 +119,7 @@ test "a rain that's saved at a second try doesn't set aside a wet check made in 
 
 test "at the farm's midnight, a wet check stops marking other fields" {
   play(() => {
-    (_, sam) = taught_farm()
+    (_, sam) = five_field_farm()
     report(sam, home, :wet)
     wait(20h + 58m)
     tab = sam.open_tab("/")
@@ -164,7 +134,7 @@ test "at the farm's midnight, a wet check stops marking other fields" {
 
 test "mixed signs are explained, until the mistaken report is withdrawn" {
   play(() => {
-    (_, sam) = taught_farm()
+    (_, sam) = five_field_farm()
     report(sam, ridge, :wet)
     report(sam, creek, :fit)
     tab = sam.open_tab("/")
@@ -178,7 +148,7 @@ test "mixed signs are explained, until the mistaken report is withdrawn" {
 
 test "following the suggestions settles five fields in three visits" {
   play(() => {
-    tab = taught_farm().1.open_tab("/")
+    tab = five_field_farm().1.open_tab("/")
 
     // Home would settle as many as Creek, but is smaller.
     expect tab.texts(css(".next-visit :is(h2, hgroup p, dd, .runners-up)")) == [
@@ -205,7 +175,7 @@ test "following the suggestions settles five fields in three visits" {
 
 test "the board can be narrowed by name or crop" {
   play(() => {
-    tab = taught_farm().1.open_tab("/")
+    tab = five_field_farm().1.open_tab("/")
     tab.type("Find a field", "r")
     expect lanes(tab)[2] == "Creek Orchard Ridge"
     tab.click("Corn")

@@ -1,22 +1,12 @@
 import tasks
 import test_tabs { BrowserTab, css }
 import server/scenarios { TestClient, becomes_true, wait }
-import ./board { creek, home, orchard, ridge, slough, taught_farm }
 import ./testing/actions { record_rain, report, send_planter }
+import ./testing/farms { creek, five_field_farm_with_crews, home, orchard, ridge, slough }
 import ./testing/scenes { play }
 import ./testing/screens { card_text }
 
 with scenarios
-
-// Returns a manager and a scout on the taught farm, which has two crews. Home is fit, Ridge is
-// probably fit, Slough is probably wet, Creek is too wet and Orchard is unknown.
-pub fn farm_with_crews() -> (TestClient, TestClient) {
-  (meg, sam) = taught_farm()
-  for name in ["Planter", "Sprayer"] { meg.send(Server.crews.add(name)) }
-  report(sam, home, :fit)
-  report(sam, creek, :wet)
-  (meg, sam)
-}
 
 fn crew(person: TestClient, position: Int) -> ShownCrew {
   copy person.send(Server.crews.list())[position]
@@ -24,7 +14,7 @@ fn crew(person: TestClient, position: Int) -> ShownCrew {
 
 test "a crew only goes to a field that's fit or probably fit, whatever the caller saw" {
   play(() => {
-    (meg, sam) = farm_with_crews()
+    (meg, sam) = five_field_farm_with_crews()
     for field_id in [creek, slough, orchard] {
       expect send_planter(meg, field_id, :fit) fails e
         and e.message.starts_with("No crew can go to")
@@ -39,7 +29,7 @@ test "a crew only goes to a field that's fit or probably fit, whatever the calle
 
 test "a screen from before a rain can't send a crew" {
   play(() => {
-    (meg, _) = farm_with_crews()
+    (meg, _) = five_field_farm_with_crews()
     wait(1m)
     record_rain(meg)
     expect send_planter(meg, home, :fit) fails e
@@ -49,7 +39,7 @@ test "a screen from before a rain can't send a crew" {
 
 test "a crew that's sent to two fields at once goes to one" {
   play(() => {
-    (meg, _) = farm_with_crews()
+    (meg, _) = five_field_farm_with_crews()
     planter = crew(meg, 0).id
     places: List<Destination> = [
       Destination { field_id: home, status: :fit },
@@ -65,7 +55,7 @@ test "a crew that's sent to two fields at once goes to one" {
 
 test "ending a trip twice doesn't end the crew's next one" {
   play(() => {
-    (meg, _) = farm_with_crews()
+    (meg, _) = five_field_farm_with_crews()
     send_planter(meg, home, :fit)
     ending =
       Server.crews.end_trip(meg.send(Server.crews.recent_trips())[0].id, :finished, Clock.now())
@@ -78,7 +68,7 @@ test "ending a trip twice doesn't end the crew's next one" {
 
 test "a crew's name is its own, and it can't be removed while it's out" {
   play(() => {
-    (meg, _) = farm_with_crews()
+    (meg, _) = five_field_farm_with_crews()
     expect meg.send(Server.crews.add("planter ")) fails e
       and e.message == "There's already a crew called Planter."
     send_planter(meg, home, :fit)
@@ -97,7 +87,7 @@ fn choose_crew(tab: BrowserTab, field: Str, crew_name: Str) {
 
 test "a manager sends a crew from the board, and a scout sees where it is" with test_tabs {
   play(() => {
-    (meg, sam) = farm_with_crews()
+    (meg, sam) = five_field_farm_with_crews()
     office = meg.open_tab("/")
     expect office.count(css("button", text: "Send crew")) == 2
     choose_crew(office, "Ridge", "Sprayer")
@@ -125,7 +115,7 @@ test "a manager sends a crew from the board, and a scout sees where it is" with 
 
 test "a wet report stops a crew that's about to be sent" with test_tabs {
   play(() => {
-    (meg, sam) = farm_with_crews()
+    (meg, sam) = five_field_farm_with_crews()
     office = meg.open_tab("/")
     choose_crew(office, "Ridge", "Planter")
     office.set_network(:late_request(2s))
@@ -139,7 +129,7 @@ test "a wet report stops a crew that's about to be sent" with test_tabs {
 
 test "the board warns of a crew whose field is no longer fit" with test_tabs {
   play(() => {
-    (meg, sam) = farm_with_crews()
+    (meg, sam) = five_field_farm_with_crews()
     send_planter(meg, home, :fit)
     (office, has_rained) = (meg.open_tab("/"), each(true, false))
     wait(1m)

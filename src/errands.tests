@@ -1,9 +1,9 @@
 import tasks
 import test_tabs { css }
 import server/scenarios { becomes_true, wait }
-import ./board { creek, taught_farm }
 import ./order
 import ./testing/actions { report }
+import ./testing/farms { creek, five_field_farm }
 import ./testing/scenes { play }
 import ./testing/screens { card_text }
 import ./testing/users { invited }
@@ -12,7 +12,7 @@ with scenarios
 
 test "others see that a scout is on the way, until the scout reports or cancels" with test_tabs {
   play(() => {
-    (meg, sam) = taught_farm()
+    (meg, sam) = five_field_farm()
     (office, truck) = (meg.open_tab("/"), sam.open_tab("/"))
     truck.click("I'll go check")
     expect truck.has_text(css(".next-visit"), "You're on the way")
@@ -27,7 +27,7 @@ test "others see that a scout is on the way, until the scout reports or cancels"
 
 test "of several scouts who offer at once, one goes and the rest are told" {
   play(() => {
-    _ = taught_farm()
+    _ = five_field_farm()
     scouts = ["sue", "sid", "sal"].map(name => invited(name).0)
     replies = tasks.map_index(scouts.size, i => scouts[i].post_call(Server.errands.begin(creek)))
     expect replies.count(reply => reply.contains("is already on the way to Creek.")) == 2
@@ -36,7 +36,7 @@ test "of several scouts who offer at once, one goes and the rest are told" {
 
 test "a forgotten offer lapses after two hours" {
   play(() => {
-    (meg, sam) = taught_farm()
+    (meg, sam) = five_field_farm()
     sam.send(Server.errands.begin(creek))
     wait(119m)
     expect meg.send(Server.errands.begin(creek)) fails _

@@ -3,11 +3,12 @@ import server/rules
 import server/saved_state
 import server/scenarios { TestClient, anonymous }
 import server/store
-import ./board { home }
-import ./crews { farm_with_crews }
+import ./board
+import ./crews
 import ./main
 import ./state
 import ./testing/actions { add_field, report, send_planter }
+import ./testing/farms { five_field_farm_with_crews, home }
 import ./testing/scenes { play, play_on }
 import ./testing/screens { lanes }
 import ./testing/users { invited }
@@ -92,7 +93,7 @@ test "a scout sees the fields but can't change them, and a stranger sees none" w
 
 test "a retired field leaves the board and marks no other, until it's brought back" with test_tabs {
   play(() => {
-    (meg, sam) = farm_with_crews()
+    (meg, sam) = five_field_farm_with_crews()
     tab = meg.open_tab("/fields/{home}")
     tab.click("Retire")
     tab.click("Retire field")

@@ -9,31 +9,21 @@ import ./errands
 import ./farm_clock { Holdup, save_late }
 import ./main
 import ./order
-import ./rain_history { all_pairs, home, pairs, ridge, save_earlier_farm, slough, taught_farm }
+import ./rain_history { save_earlier_farm }
 import ./rain_log
 import ./rains
 import ./reports { ShownReport }
 import ./state { Ending, Outcome, Trip }
 import ./testing/actions { end_trip, latest_trip_id, record_rain, report, send_planter, statuses }
-import ./testing/scenes { move_to, play_in_may, play_on, play_with_devices_ahead }
+import ./testing/farms {
+  all_pairs, home, pairs, play_with_crew_out, ridge, slough, three_field_farm,
+}
+import ./testing/scenes { move_to, play_on, play_with_devices_ahead }
 import ./testing/screens { card_text, question }
 import ./testing/times { may, utc }
 import ./testing/users { invited }
 
 with scenarios, test_tabs
-
-// The scene is given a manager and a scout, at 11:00 AM. Slough is fit, so Ridge and Home are
-// probably fit, and Planter 1 is at Home.
-pub fn play_with_crew_out(scene: fn(TestClient, TestClient)) {
-  play_in_may(from: "09:00", () => {
-    (meg, sam) = taught_farm()
-    report(sam, slough, :fit, may(24))
-    meg.send(Server.crews.add("Planter 1"))
-    send_planter(meg, home, :probably_fit)
-    move_to("11:00")
-    scene(meg, sam)
-  })
-}
 
 // What Home's history has gained, besides the four reports that taught the order.
 fn new_reports(person: TestClient) -> List<ShownReport> {
@@ -260,7 +250,7 @@ test "a press that never got through doesn't date the crew's next trip" {
 test "a press is dated by the server's clock, whatever the device's says" {
   set_time_limit(2m)
   play_with_devices_ahead(each(3m, -3m, 30h, -30h), () => {
-    (meg, sam) = taught_farm(rain_days: [1, 10])
+    (meg, sam) = three_field_farm(rain_days: [1, 10])
     meg.send(Server.crews.add("Planter 1"))
     send_planter(meg, home, :fit)
     tab = meg.open_tab("/")

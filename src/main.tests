@@ -1,10 +1,9 @@
 import test_tabs { css }
 import server/scenarios
 import ./account { joined }  // so that stet eval has it
-import ./board { home }
-import ./crews { farm_with_crews }
 import ./rains
 import ./testing/actions { send_planter }
+import ./testing/farms { five_field_farm_with_crews, home }
 import ./testing/scenes { play }
 
 // A link whose address can't be built is drawn without one, and only fails when it's pressed.
@@ -12,7 +11,7 @@ test "every link on every screen has an address, and each tab leads to its own s
     with scenarios, test_tabs {
   set_time_limit(2m)
   play(() => {
-    (meg, _) = farm_with_crews()
+    (meg, _) = five_field_farm_with_crews()
     send_planter(meg, home, :fit)
     rain = copy meg.send(Server.rains.list())[1]
     tab = meg.open_tab("/")

@@ -2,11 +2,10 @@
 import test_tabs { BrowserTab, css }
 import server/scenarios { kill, start, wait }
 import ./crews
-import ./finished_trips { play_with_crew_out }
-import ./rain_history { home, ridge, slough }
 import ./rains
 import ./reports
 import ./testing/actions { report, statuses }
+import ./testing/farms { home, play_with_crew_out, ridge, slough }
 import ./testing/screens { question }
 import ./testing/times { may }
 

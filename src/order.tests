@@ -1,8 +1,8 @@
 import test_tabs { BrowserTab, css }
 import server/scenarios { TestClient }
-import ./board { creek, home, orchard, ridge, taught_farm }
 import ./state { Name }
 import ./testing/actions { add_field, record_rain, report }
+import ./testing/farms { creek, five_field_farm, home, orchard, ridge }
 import ./testing/scenes { play }
 import ./testing/times { may }
 import ./testing/users { invited }
@@ -13,7 +13,7 @@ fn group(tab: BrowserTab, label: Str) -> List<Text> { tab.texts(css("[aria-label
 
 test "the order has the quickest field first, with a bar for the places that each could have" {
   play(() => {
-    (_, sam) = taught_farm()
+    (_, sam) = five_field_farm()
     report(sam, home, :fit)
     tab = sam.open_tab("/order")
     expect tab.texts(css("tbody tr")) == [
@@ -32,7 +32,7 @@ test "the order has the quickest field first, with a bar for the places that eac
 
 test "a field's page gives the evidence, and a reversal today unsettles a pair" {
   play(() => {
-    (_, sam) = taught_farm()
+    (_, sam) = five_field_farm()
     report(sam, creek, :fit)
     report(sam, home, :wet)
     report(sam, orchard, :fit)
@@ -51,7 +51,7 @@ test "a field's page gives the evidence, and a reversal today unsettles a pair" 
 
 test "a reversal that's entered late takes an inference off the board" {
   play(() => {
-    (_, sam) = taught_farm()
+    (_, sam) = five_field_farm()
     report(sam, home, :fit)
     expect sam.send(Server.order.field_today(ridge)).card.status is :probably_fit
     report(sam, home, :fit, "2027-02-25T07:00")
@@ -78,7 +78,7 @@ test "before anything is learned, the screens say what it takes" {
 test "a mistaken reversal can be withdrawn, however many later reports its field has" {
   set_time_limit(2m)
   play(() => {
-    (_, sam) = taught_farm()
+    (_, sam) = five_field_farm()
     report(sam, creek, :fit, "2027-02-11T10:00")
     for _ in 0..100 { report(sam, creek, :fit) }
     expect sam.send(Server.order.field_today(home)).card.status is :unknown

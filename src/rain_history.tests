@@ -14,36 +14,13 @@ import ./order
 import ./rains { RainDetails }
 import ./state { Acres, Crop, Hours, Inches, Name, Note, Trip }
 import ./testing/actions { add_field, record_rain, report, statuses }
+import ./testing/farms { all_pairs, home, pairs, ridge, slough, three_field_farm }
 import ./testing/scenes { play_in_may, play_on }
 import ./testing/screens { card_text, lanes, question }
 import ./testing/times { may, utc }
 import ./testing/users { invited }
 
 with scenarios, test_tabs
-
-pub const ridge = 1
-pub const home = 2
-pub const slough = 3
-
-// Returns a manager and a scout. Ridge, Home and Slough dried in that order after two rains.
-pub fn taught_farm(rain_days: [Int] = [1, 10, 20]) -> (TestClient, TestClient) {
-  ((meg, _), (sam, _)) = (invited("meg", :manager), invited("sam"))
-  _ = (
-    add_field(meg, "Ridge", area: "Hills"),
-    add_field(meg, "Home", area: "River"),
-    add_field(meg, "Slough", area: "river"),
-  )
-  for day in rain_days { record_rain(meg, may(day, "18:00")) }
-  for day in [3, 12] {
-    report(sam, ridge, :fit, may(day))
-    report(sam, home, :wet, may(day))
-    report(sam, slough, :wet, may(day))
-    report(sam, home, :fit, may(day + 1))
-    report(sam, slough, :wet, may(day + 1))
-  }
-
-  (meg, sam)
-}
 
 fn rain_yesterday(manager: TestClient, missed: [FieldId] = []) {
   record_rain(manager, may(25, "18:00"), missed: missed)
@@ -81,7 +58,7 @@ fn ticked(tab: BrowserTab) -> List<Text> { listed(tab).filter(name => tab.is_che
 
 test "ticking an area ticks its fields, and a rain misses only those left unticked" {
   play_in_may(() => {
-    (meg, sam) = taught_farm()
+    (meg, sam) = three_field_farm()
     tab = open_new_rain(meg, may(25, "18:00"))
     tab.click("Save rain")
     expect tab.is_visible("Tick at least one field that it fell on.")
@@ -150,7 +127,7 @@ test "there's no box for \"No area\" if every farmed field has one, or none has"
 
 test "searching, or a slip onto the whole farm, loses no ticks" {
   play_in_may(() => {
-    (meg, _) = taught_farm()
+    (meg, _) = three_field_farm()
     _ = add_field(meg, "Knob")
     tab = open_new_rain(meg, may(25, "18:00"))
     expect tab.texts(css(".field-ticks p")) == ["Hills", "River", "No area"]
@@ -173,7 +150,7 @@ test "searching, or a slip onto the whole farm, loses no ticks" {
 
 test "a rain falls on a field that's added or brought back while its form is open" {
   play_in_may(() => {
-    (meg, _) = taught_farm()
+    (meg, _) = three_field_farm()
     meg.send(Server.farm_fields.set_retired(home, true))
     tab = open_new_rain(meg, may(25, "18:00"))
     tab.click("Ridge")
@@ -191,7 +168,7 @@ test "a rain falls on a field that's added or brought back while its form is ope
 
 test "a retired field stays missed through a correction, unless it's to the whole farm" {
   play_in_may(() => {
-    (meg, _) = taught_farm()
+    (meg, _) = three_field_farm()
     rain_yesterday(meg, missed: [ridge])
     meg.send(Server.farm_fields.set_retired(ridge, true))
     (tab, is_whole) = (open_correction(meg), each(false, true))
@@ -205,7 +182,7 @@ test "a retired field stays missed through a correction, unless it's to the whol
 
 test "a correction can't untick every field, but needs no tick if those it fell on are retired" {
   play_in_may(() => {
-    (meg, _) = taught_farm()
+    (meg, _) = three_field_farm()
     rain_yesterday(meg, missed: [home, slough])
     tab = open_correction(meg)
     tab.click("Ridge")
@@ -224,7 +201,7 @@ test "a correction can't untick every field, but needs no tick if those it fell 
 
 test "ticking none is refused, even if a field has been added that the form hasn't heard of" {
   play_in_may(() => {
-    (meg, _) = taught_farm()
+    (meg, _) = three_field_farm()
     rain_yesterday(meg)
     tab = if each(true, false) { open_new_rain(meg, may(26)) } else { open_correction(meg) }
     tab.click("Some fields")
@@ -243,7 +220,7 @@ test "ticking none is refused, even if a field has been added that the form hasn
 
 test "the server refuses a rain that misses every field, or one that isn't there yet" {
   play_in_may(() => {
-    (meg, _) = taught_farm()
+    (meg, _) = three_field_farm()
     expect rain_yesterday(meg, missed: [ridge, home, slough]) fails e
       and e.message.starts_with("Tick at least one")
     expect rain_yesterday(meg, missed: [4]) fails e and e.message == "There's no such field."
@@ -252,7 +229,7 @@ test "the server refuses a rain that misses every field, or one that isn't there
 
 test "one manager's ticks don't silently undo another's" {
   play_in_may(() => {
-    (meg, _) = taught_farm()
+    (meg, _) = three_field_farm()
     rain_yesterday(meg, missed: [home, slough])
     (tab, (max_client, _)) = (open_correction(meg), invited("max", :manager))
     tab.click("Home")
@@ -273,19 +250,9 @@ test "one manager's ticks don't silently undo another's" {
 
 // ## The board and the order
 
-pub const all_pairs = [(ridge, home), (ridge, slough), (home, slough)]
-
-pub fn pairs(person: TestClient) -> List<(FieldId, FieldId)> {
-  [ridge, home, slough].flat_map(first => {
-    person.send(Server.order.field_today(first)).comparisons
-      .filter(it => it.pace is :later)
-      .map(it => (first, it.id))
-  })
-}
-
 test "a rain on one field leaves the rest of the board as it was" {
   play_in_may(() => {
-    (meg, sam) = taught_farm()
+    (meg, sam) = three_field_farm()
     report(sam, slough, :fit, may(24))
     for name in ["Planter", "Sprayer"] { meg.send(Server.crews.add(name)) }
     for i, crew in meg.send(Server.crews.list()) {
@@ -321,7 +288,7 @@ test "a rain on one field leaves the rest of the board as it was" {
 
 test "signs still pass when only the slowest field had the rain" {
   play_in_may(() => {
-    (meg, sam) = taught_farm()
+    (meg, sam) = three_field_farm()
     rain_yesterday(meg, missed: [ridge, home])
     if each(true, false) {
       report(sam, slough, :fit, may(26))
@@ -335,7 +302,7 @@ test "signs still pass when only the slowest field had the rain" {
 
 test "a missed field doesn't seem to dry first, and its checks stay in its own rain's log" {
   play_in_may(() => {
-    (meg, sam) = taught_farm()
+    (meg, sam) = three_field_farm()
     rain_yesterday(meg, missed: [slough, home])
     report(sam, ridge, :wet, may(26))
     expect statuses(sam) == [:wet, :unknown, :unknown]
@@ -360,7 +327,7 @@ test "a missed field doesn't seem to dry first, and its checks stay in its own r
 
 test "a check made during a rain is only set aside if that fell on its field" {
   play_in_may(() => {
-    (meg, sam) = taught_farm()
+    (meg, sam) = three_field_farm()
     report(sam, slough, :fit, may(25, "14:00"))
     report(sam, home, :wet, may(25, "15:00"))
     if each(true, false) {
@@ -376,7 +343,7 @@ test "a check made during a rain is only set aside if that fell on its field" {
 
 test "a third rain settles only the pairs that it fell on either of" {
   play_in_may(() => {
-    (meg, sam) = taught_farm(rain_days: [1, 10])
+    (meg, sam) = three_field_farm(rain_days: [1, 10])
     expect pairs(sam) == []
     record_rain(meg, may(20, "18:00"), missed: [home, slough])
     expect pairs(sam) == [(ridge, home), (ridge, slough)]
@@ -386,7 +353,7 @@ test "a third rain settles only the pairs that it fell on either of" {
 
 test "a missed field's history, and an errand to it, go by its own rain" {
   play_in_may(() => {
-    (meg, sam) = taught_farm()
+    (meg, sam) = three_field_farm()
     rain_yesterday(meg, missed: [slough])
     sam.send(Server.errands.begin(slough))
     report(sam, slough, :fit, may(24))
@@ -400,7 +367,7 @@ test "a missed field's history, and an errand to it, go by its own rain" {
 
 test "a field that no rain has fallen on keeps its checks, which teach nothing" {
   play_in_may(() => {
-    (meg, sam) = taught_farm(rain_days: [])
+    (meg, sam) = three_field_farm(rain_days: [])
     for day in [1, 10, 20] { record_rain(meg, may(day, "18:00"), missed: [ridge]) }
     expect statuses(sam) == [:fit, :unknown, :unknown] and pairs(sam) == [(home, slough)]
     expect card_text(sam.open_tab("/"), "Ridge")
@@ -410,7 +377,7 @@ test "a field that no rain has fallen on keeps its checks, which teach nothing" 
 
 test "only farmed fields are counted, but a rain's page names a retired one that it missed" {
   play_in_may(() => {
-    (meg, sam) = taught_farm()
+    (meg, sam) = three_field_farm()
     rain_yesterday(meg, missed: [ridge])
     meg.send(Server.farm_fields.set_retired(ridge, true))
     tab = sam.open_tab("/")
@@ -426,7 +393,7 @@ test "only farmed fields are counted, but a rain's page names a retired one that
 
 test "correcting where a rain fell names the fields that it opens, as deleting it does" {
   play_in_may(() => {
-    (meg, sam) = taught_farm()
+    (meg, sam) = three_field_farm()
     report(sam, slough, :fit, may(24))
     rain_yesterday(meg)
     tab = open_correction(meg)
@@ -453,7 +420,7 @@ test "correcting where a rain fell names the fields that it opens, as deleting i
 
 test "a shower that opens a field asks first, and only stops a \"Just now\" where it fell" {
   play_in_may(() => {
-    (meg, sam) = taught_farm()
+    (meg, sam) = three_field_farm()
     report(sam, slough, :fit, may(24))
     report(sam, ridge, :wet, may(26, "08:00"))
     expect statuses(sam) == [:wet, :unknown, :fit]
@@ -483,7 +450,7 @@ test "a shower that opens a field asks first, and only stops a \"Just now\" wher
 test "a rain that stopped \"Just now\" keeps its time through the question, for 15 minutes" {
   set_time_limit(2m)
   play_in_may(() => {
-    (meg, sam) = taught_farm()
+    (meg, sam) = three_field_farm()
     report(sam, slough, :fit, may(24))
     report(sam, ridge, :wet, may(26, "08:00"))
     tab = meg.open_tab("/rains")
@@ -499,7 +466,7 @@ test "a rain that stopped \"Just now\" keeps its time through the question, for 
 
 test "\"Just now\" is refused for a field's new rain, even if it isn't the farm's latest" {
   play_in_may(() => {
-    (meg, sam) = taught_farm()
+    (meg, sam) = three_field_farm()
     record_rain(meg, may(26, "11:59"), missed: [home, slough])
     (address, button) = each(("/", "Report Slough"), ("/fields/3", "Report a check"))
     phone = sam.open_tab(address)

@@ -1,12 +1,12 @@
 import test_tabs { css }
 import server/scenarios
-import ./board { creek, orchard, taught_farm }
 import ./testing/actions { report }
+import ./testing/farms { creek, five_field_farm, orchard }
 import ./testing/scenes { play }
 
 test "a rain's page has each day's findings, and none from another rain" with scenarios, test_tabs {
   play(() => {
-    (_, sam) = taught_farm()
+    (_, sam) = five_field_farm()
     report(sam, creek, :fit, "2027-02-22T19:00")
     report(sam, creek, :wet, "2027-02-22T07:00")
     report(sam, orchard, :wet, "2027-02-27T05:59")

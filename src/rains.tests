@@ -3,7 +3,8 @@ import test_tabs { BrowserTab, css }
 import server/scenarios { TestClient, wait }
 import ./checks { Condition }
 import ./state { Name }
-import ./testing/actions { add_field, record_rain, report, statuses }
+import ./testing/actions { record_rain, report, statuses }
+import ./testing/farms { home, one_pair_farm, ridge, slough }
 import ./testing/scenes { play }
 import ./testing/screens { card_text, question }
 import ./testing/times { when }
@@ -86,28 +87,9 @@ test "a scout sees the rains, but can't record one" with test_tabs {
 
 // ## Corrections that would open fields to crews
 
-const ridge = 1
-const slough = 2
-const home = 3
-
-// Returns a manager and a scout. Ridge dried before Slough after two rains in May 2026, and Home
-// has never been checked.
-fn farm_in_may() -> (TestClient, TestClient) {
-  ((meg, _), (sam, _)) = (invited("meg", :manager), invited("sam"))
-  names: List<Name> = ["Ridge", "Slough", "Home"]
-  for name in names { _ = add_field(meg, name) }
-  for (rain_day, check_day) in [("01", "03"), ("10", "12")] {
-    record_rain(meg, "2026-05-{rain_day}T18:00")
-    report(sam, ridge, :fit, "2026-05-{check_day}T09:00")
-    report(sam, slough, :wet, "2026-05-{check_day}T09:30")
-  }
-
-  (meg, sam)
-}
-
 // Slough was fit after a third rain, but there has been a fourth since.
 fn rained_on_farm() -> (TestClient, TestClient) {
-  (meg, sam) = farm_in_may()
+  (meg, sam) = one_pair_farm()
   record_rain(meg, "2026-05-20T16:00")
   report(sam, slough, :fit, "2026-05-24T09:00")
   record_rain(meg, "2026-05-26T18:00")
@@ -138,7 +120,7 @@ test "a correction that would open fields names them, and waits to be confirmed"
 
     tab.click("Save rain")
     tab.click("Save anyway")
-    expect statuses(sam) == [:probably_fit, :fit, :unknown]
+    expect statuses(sam) == [:probably_fit, :unknown, :fit]
     expect tab.is_visible("May 26, 2025 at 6:00 PM") and not tab.is_visible("Correct this rain")
   })
 }
@@ -168,7 +150,7 @@ test "it asks again if a late report adds a field that the question didn't name"
     // A second click mustn't answer a question that nobody has read.
     if each(false, true) { tab.double_click("Save anyway") } else { tab.click("Save anyway") }
     expect statuses(sam) == [:unknown, :unknown, :unknown]
-    expect question(tab) == ["Slough and Home would become fit. Ridge would become probably fit."]
+    expect question(tab) == ["Home and Slough would become fit. Ridge would become probably fit."]
     wait(5s)
     tab.click("Save anyway")
     expect statuses(sam) == [:probably_fit, :fit, :fit]
@@ -182,7 +164,7 @@ test "it doesn't ask again if the named fields are fewer by then, or fitter" wit
     (condition, ridge_status) = each((Condition.wet, Status.wet), (Condition.fit, Status.fit))
     report(sam, ridge, condition, "2026-05-25T09:00")
     tab.click("Save anyway")
-    expect question(tab) == [] and statuses(sam) == [ridge_status, :fit, :unknown]
+    expect question(tab) == [] and statuses(sam) == [ridge_status, :unknown, :fit]
   })
 }
 
@@ -215,7 +197,7 @@ test "a correction is asked about once, and saved once, whatever the network doe
     tab.click("Save anyway")
     wait(45s)
     expect question(tab) == [] and not tab.is_visible("Correct this rain")
-    expect statuses(sam) == [:probably_fit, :fit, :unknown]
+    expect statuses(sam) == [:probably_fit, :unknown, :fit]
   })
 }
 
@@ -246,7 +228,7 @@ test "deleting a rain names the fields that it opens, and asks again if there ar
     tab.click("Delete rain")
     expect statuses(sam) == [:unknown, :unknown, :unknown]
     expect question(tab)[0]
-      .ends_with("Slough and Home would become fit. Ridge would become probably fit.")
+      .ends_with("Home and Slough would become fit. Ridge would become probably fit.")
     wait(5s)
     tab.click("Delete rain")
     expect question(tab) == [] and statuses(sam) == [:probably_fit, :fit, :fit]
@@ -284,14 +266,14 @@ test "recording a rain that would open a field asks first, and saves it once" wi
     expect question(tab) == ["Ridge would become probably fit."]
     tab.press("escape")
     expect tab.value("Date and time") == "2026-05-24T12:00"
-    expect statuses(sam) == [:unknown, :fit, :unknown] and sam.send(Server.rains.list()).size == 4
+    expect statuses(sam) == [:unknown, :unknown, :fit] and sam.send(Server.rains.list()).size == 4
 
     tab.click("Save rain")
     tab.set_network(each(:ok, :lost_request(1), :lost_reply(1), :repeat(5s)))
     tab.click("Save anyway")
     wait(45s)
     expect question(tab) == [] and not tab.is_visible("New rain")
-    expect statuses(sam) == [:probably_fit, :fit, :unknown]
+    expect statuses(sam) == [:probably_fit, :unknown, :fit]
       and sam.send(Server.rains.list()).size == 5
   })
 }
@@ -302,11 +284,11 @@ test "recording asks again if there are more fields by then" with test_tabs {
     report(sam, home, :wet, "2026-05-24T10:00")
     for day in ["03", "12"] { report(sam, home, :fit, "2026-05-{day}T09:00") }
     tab.click("Save anyway")
-    expect statuses(sam) == [:unknown, :fit, :unknown]
+    expect statuses(sam) == [:unknown, :unknown, :fit]
     expect question(tab) == ["Ridge and Home would become probably fit."]
     wait(5s)
     tab.click("Save anyway")
-    expect statuses(sam) == [:probably_fit, :fit, :probably_fit]
+    expect statuses(sam) == [:probably_fit, :probably_fit, :fit]
   })
 }
 
@@ -315,7 +297,7 @@ test "recording asks again if there are more fields by then" with test_tabs {
 // On May 20, Slough is fit and Ridge is later too wet, before a rain stops at 4:00 PM. Slough is
 // fit again four days after it.
 fn farm_with_wet_ridge(fit_at: Str, wet_at: Str, hours: Hours? = none) -> TestClient {
-  (meg, sam) = farm_in_may()
+  (meg, sam) = one_pair_farm()
   report(sam, slough, :fit, "2026-05-20T{fit_at}")
   report(sam, ridge, :wet, "2026-05-20T{wet_at}")
   record_rain(meg, "2026-05-20T16:00", hours)
@@ -326,7 +308,7 @@ fn farm_with_wet_ridge(fit_at: Str, wet_at: Str, hours: Hours? = none) -> TestCl
 test "a field that's wet during a rain with no hours keeps its place in the order" with test_tabs {
   play(() => {
     meg = farm_with_wet_ridge("08:00", "15:00")
-    expect statuses(meg) == [:probably_fit, :fit, :unknown]
+    expect statuses(meg) == [:probably_fit, :unknown, :fit]
     expect card_text(meg.open_tab("/"), "Ridge").contains("Dries before Slough, which is fit")
   })
 }
@@ -334,7 +316,7 @@ test "a field that's wet during a rain with no hours keeps its place in the orde
 test "a rain with no hours began exactly 12 hours before it stopped" {
   play(() => {
     (wet_at, ridge_status) = each(("03:59", Status.unknown), ("04:00", Status.probably_fit))
-    expect statuses(farm_with_wet_ridge("03:00", wet_at)) == [ridge_status, :fit, :unknown]
+    expect statuses(farm_with_wet_ridge("03:00", wet_at)) == [ridge_status, :unknown, :fit]
   })
 }
 
@@ -346,9 +328,9 @@ test "hours that are given stand, and correcting them asks if it opens a field" 
     tab.type("Hours it fell (optional)", "3")
     tab.click("Save rain")
     expect question(tab) == ["Ridge would become probably fit."]
-    expect statuses(meg) == [:unknown, :fit, :unknown]
+    expect statuses(meg) == [:unknown, :unknown, :fit]
     tab.click("Save anyway")
-    expect statuses(meg) == [:probably_fit, :fit, :unknown]
+    expect statuses(meg) == [:probably_fit, :unknown, :fit]
   })
 }
 

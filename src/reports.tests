@@ -1,19 +1,12 @@
 import test_tabs { css }
 import server/scenarios { TestClient, kill, start, wait }
 import ./testing/actions { add_field, record_rain, report }
+import ./testing/farms { one_field_farm }
 import ./testing/scenes { play }
 import ./testing/times { when }
 import ./testing/users { invited }
 
 with scenarios
-
-// Returns a manager and a scout, on a farm whose only field is Sandhill, number 1.
-fn one_field_farm() -> (TestClient, TestClient) {
-  (meg, _) = invited("meg", :manager)
-  _ = add_field(meg, "Sandhill")
-  record_rain(meg, "2027-02-27T18:00")
-  (meg, invited("sam").0)
-}
 
 test "reports are listed by when the check was made, on its side of the rain" with test_tabs {
   play(() => {
