@@ -1,7 +1,5 @@
 import test_tabs { BrowserTab, open_tab }
-import server/scenarios {
-  Checkpoint, Reply, TestClient, anonymous, as_user, becomes_true, checkpoint, last_as_reply,
-}
+import server/scenarios { Reply, TestClient, anonymous, as_user, checkpoint }
 import ./testing/scenes { play }
 import ./testing/users { invited, mailed_code, sign_in_by_form }
 

@@ -1,5 +1,5 @@
-import test_tabs { BrowserTab, css }
-import server/scenarios { TestClient, becomes_true, wait }
+import test_tabs { css }
+import server/scenarios { becomes_true, wait }
 import ./reports
 import ./testing/actions { record_rain, report }
 import ./testing/farms { creek, five_field_farm, home, orchard, ridge, slough }

@@ -1,5 +1,5 @@
 import test_tabs { BrowserTab, css }
-import server/scenarios { kill, move_clock, start, wait }
+import server/scenarios { kill, start, wait }
 import ./rains
 import ./reports
 import ./testing/actions { add_field, record_rain }

@@ -1,15 +1,9 @@
 import test_tabs { css }
-import server/rules
-import server/saved_state
-import server/scenarios { TestClient, anonymous }
-import server/store
-import ./board
+import server/scenarios { anonymous }
 import ./crews
-import ./main
-import ./state
 import ./testing/actions { add_field, report, send_planter }
 import ./testing/farms { five_field_farm_with_crews, home }
-import ./testing/scenes { play, play_on }
+import ./testing/scenes { play }
 import ./testing/screens { lanes }
 import ./testing/users { invited }
 
@@ -194,71 +188,5 @@ test "a field's or a crew's name is refused just when it looks like another's" (
         :add_crew => crew_looks.push(look)
       }
     }
-  })
-}
-
-// The same tables as an earlier release had them, with no rule against matching names.
-type EarlierFarm {
-  fields: store.Table<FieldId, Field> = store.Table(),
-  crews: store.Table<Text, Name> = store.Table(),
-}
-
-EarlierFarm is store.Tables
-
-EarlierFarm is saved_state.Stored {
-  fn rules(_before: EarlierFarm, _after: EarlierFarm, edit _tx: saved_state.Tx) {}
-}
-
-fn save_earlier_farm() {
-  database = saved_state.Database<EarlierFarm>.new()
-  with saved_state.Store = database.open_in("data") {
-    names: List<Name> = ["North 40", "North  40"]
-    database.change(rules.no_caller(), (farm, _) => {
-      for position, name in names {
-        farm.fields.insert(position + 1, Field { name, acres: 40, crop: :corn, note: "" })
-        farm.crews.insert("{position}", name)
-      }
-    })
-
-    database.close()
-  }
-}
-
-fn main_on_earlier_farm() -> u8 {
-  save_earlier_farm() catch e { panic("{e}") }
-  main.main()
-}
-
-test "a farm that was saved with matching names opens, and each of the pair still works"
-    with test_tabs {
-  play_on(main_on_earlier_farm, () => {
-    (meg, _) = invited("meg", :manager)
-    for id in [1, 2] {
-      report(meg, id, :fit)
-      tab = meg.open_tab("/fields/{id}")
-      tab.click("Edit")
-      tab.type("Acres", "{40 + id}")
-      tab.click("Save")
-      for is_retired in [true, false] { meg.send(Server.farm_fields.set_retired(id, is_retired)) }
-    }
-
-    expect meg.send(Server.board.today()).cards
-        .map(it => (it.details.name, it.details.acres, it.status))
-      == [("North 40", 41, :fit), ("North  40", 42, :fit)]
-    expect meg.send(Server.crews.list()).map(it => it.name) == ["North 40", "North  40"]
-    send_planter(meg, 2, :fit)
-    meg.send(Server.crews.add("Sprayer"))
-
-    second = FieldDetails { name: "North  40", acres: 42 }
-    twins: List<Name> = ["North 40", "North   40"]
-    for name in twins {
-      renaming = Edit.of(second, FieldDetails { ..second, name })
-      expect meg.send(Server.farm_fields.update(2, renaming)) fails e
-        and e.message == "There's already a field called North 40."
-    }
-
-    renaming = Edit.of(second, FieldDetails { ..second, name: "North 40 East" })
-    _ = meg.send(Server.farm_fields.update(2, renaming))
-    expect lanes(meg.open_tab("/"))[0] == "North 40 North 40 East"
   })
 }

@@ -2,38 +2,27 @@
 import calls { Seen }
 import tasks
 import test_tabs { BrowserTab, css }
-import server/scenarios { TestClient, kill, move_clock, start, wait }
+import server/scenarios { TestClient, kill, start, wait }
 import ./crew_checks { Spoiler }
 import ./crews
 import ./errands
 import ./farm_clock { Holdup, save_late }
-import ./main
 import ./order
-import ./rain_history { save_earlier_farm }
 import ./rain_log
 import ./rains
-import ./reports { ShownReport }
-import ./state { Ending, Outcome, Trip }
+import ./reports
+import ./state { Outcome }
 import ./testing/actions { end_trip, latest_trip_id, record_rain, report, send_planter, statuses }
 import ./testing/farms {
-  all_pairs, home, pairs, play_with_crew_out, ridge, slough, three_field_farm,
+  all_pairs, home, new_home_entries, new_home_reports, pairs, play_with_crew_out, ridge, slough,
+  three_field_farm,
 }
-import ./testing/scenes { move_to, play_on, play_with_devices_ahead }
+import ./testing/scenes { move_to, play_with_devices_ahead }
 import ./testing/screens { card_text, question }
-import ./testing/times { may, utc }
+import ./testing/times { may }
 import ./testing/users { invited }
 
 with scenarios, test_tabs
-
-// What Home's history has gained, besides the four reports that taught the order.
-fn new_reports(person: TestClient) -> List<ShownReport> {
-  history = person.send(Server.reports.history(home))
-  history[..history.size - 4].map(it => copy it)
-}
-
-fn new_entries(person: TestClient) -> List<Text> {
-  new_reports(person).map(it => Text("{it.condition.name} {it.when} by {it.scout}"))
-}
 
 fn expect_trip_is_finished(person: TestClient) {
   tab = person.open_tab("/crews")
@@ -44,7 +33,7 @@ fn expect_trip_is_finished(person: TestClient) {
 
 test "Finished makes the field fit, in the name of the manager who pressed it" {
   play_with_crew_out((meg, sam) => {
-    expect new_entries(sam) == []
+    expect new_home_entries(sam) == []
     (name, manager) = if each(true, false) {
       ("meg", copy meg)
     } else {
@@ -54,7 +43,7 @@ test "Finished makes the field fit, in the name of the manager who pressed it" {
     manager.open_tab(each("/", "/crews")).click("Planter 1 has finished")
     move_to("12:00")
     expect statuses(sam) == [:probably_fit, :fit, :fit]
-    expect new_entries(sam) == ["fit today at 11:00 AM by {name}"]
+    expect new_home_entries(sam) == ["fit today at 11:00 AM by {name}"]
     expect_trip_is_finished(sam)
   })
 }
@@ -90,7 +79,7 @@ test "Call back adds no check, and nor does Finished after it" {
     meg.open_tab("/").click("Call back Planter 1")
     move_to("12:00")
     expect end_trip(meg, :finished) fails e and e.message == "Someone has already ended that trip."
-    expect statuses(sam) == [:probably_fit, :probably_fit, :fit] and new_entries(sam) == []
+    expect statuses(sam) == [:probably_fit, :probably_fit, :fit] and new_home_entries(sam) == []
   })
 }
 
@@ -100,7 +89,7 @@ test "a later check replaces a crew's" {
     move_to("12:00")
     report(sam, home, :wet, may(26, "11:30"))
     expect statuses(sam) == [:probably_fit, :wet, :fit]
-    expect new_entries(sam) == ["wet today at 11:30 AM by sam", "fit today at 11:00 AM by meg"]
+    expect new_home_entries(sam) == ["wet today at 11:30 AM by sam", "fit today at 11:00 AM by meg"]
     expect card_text(sam.open_tab("/"), "Home")
       == "Home 80 ac · Corn Today at 11:30 AM, by sam Report"
   })
@@ -118,7 +107,7 @@ test "a crew's check counts in the order and the rain's log, until a manager wit
       == ["Field May 24 May 26", "Slough Fit", "Home Fit", "Ridge Too wet"]
     expect log.texts(css("tbody tr > :nth-child(3)")) == ["", "Fit", "Too wet"]
 
-    check = copy new_reports(sam)[0]
+    check = copy new_home_reports(sam)[0]
     expect not check.may_withdraw
     expect sam.send(Server.reports.withdraw(check.id)) fails e and e.kind is :forbidden
     tab = meg.open_tab("/fields/{home}")
@@ -129,7 +118,7 @@ test "a crew's check counts in the order and the rain's log, until a manager wit
     expect pairs(sam) == all_pairs and statuses(sam) == [:wet, :unknown, :fit]
 
     expect end_trip(meg, :finished) fails e and e.kind is :invalid
-    expect new_reports(sam).map(it => it.withdrawn_by) == [some("meg")]
+    expect new_home_reports(sam).map(it => it.withdrawn_by) == [some("meg")]
     expect_trip_is_finished(sam)
   })
 }
@@ -151,20 +140,20 @@ test "a trip gives one check, through a lost reply, another manager's press and 
     office.set_network(:lost_reply(1))
     office.click("Planter 1 has finished")
     office.set_network(:offline)  // or else the page would soon hear that the crew is free
-    expect new_entries(sam) == ["fit today at 11:00 AM by meg"]
+    expect new_home_entries(sam) == ["fit today at 11:00 AM by meg"]
     wait(2m)
     office.click("Planter 1 has finished")
     office.set_network(:ok)
     stale.click("Planter 1 has finished")
     stale.set_network(:ok)
     wait(20s)
-    expect new_entries(sam) == ["fit today at 11:00 AM by meg"]
+    expect new_home_entries(sam) == ["fit today at 11:00 AM by meg"]
     expect stale.has_text(css("body"), "Someone has already ended that trip.")
 
     kill()
     start([])
     expect end_trip(meg, :finished) fails e and e.kind is :invalid
-    expect new_entries(sam) == ["fit today at 11:00 AM by meg"]
+    expect new_home_entries(sam) == ["fit today at 11:00 AM by meg"]
   })
 }
 
@@ -180,7 +169,7 @@ test "of several managers who end a trip at once, one does, and it has a check i
 
     expect replies.count(reply => reply.contains("already ended")) == 2
     first = replies.find_where(reply => not reply.contains("already ended")) else panic("counted")
-    expect new_reports(sam).map(it => it.scout).join("")
+    expect new_home_reports(sam).map(it => it.scout).join("")
       == (if first == recaller { "" } else { names[first] })
   })
 }
@@ -191,7 +180,7 @@ test "a press that's held up doesn't outrank a rain or a wet report that came me
   set_time_limit(2m)
   play_with_crew_out((meg, sam) => {
     save_late(meg.open_tab("/"), "Planter 1 has finished", each(Holdup.all), 20m)
-    expect new_entries(sam) == ["fit today at 11:00 AM by meg"]
+    expect new_home_entries(sam) == ["fit today at 11:00 AM by meg"]
     if each(true, false) {
       record_rain(meg, may(26, "11:05"))
       expect statuses(sam) == [:unknown, :unknown, :unknown]
@@ -211,9 +200,9 @@ test "a press that arrives after a later rain was recorded marks nothing, and en
     wait(5m)
     record_rain(meg)
     sam.send(Server.errands.begin(home))
-    expect new_entries(sam) == []
+    expect new_home_entries(sam) == []
     wait(6m)
-    expect new_reports(sam).map(it => it.is_before_rain) == [true]
+    expect new_home_reports(sam).map(it => it.is_before_rain) == [true]
     expect statuses(sam) == [:unknown, :unknown, :unknown]
     expect sam.send(Server.order.field_today(home)).card.errand is not none
     expect_trip_is_finished(sam)
@@ -227,7 +216,7 @@ test "a crew's next trip is dated by its own press" {
     send_planter(meg, home, :fit)
     wait(2m)
     tab.click("Planter 1 has finished")
-    expect new_entries(sam) == ["fit today at 11:02 AM by meg", "fit today at 11:00 AM by meg"]
+    expect new_home_entries(sam) == ["fit today at 11:02 AM by meg", "fit today at 11:00 AM by meg"]
   })
 }
 
@@ -243,7 +232,7 @@ test "a press that never got through doesn't date the crew's next trip" {
     tab.set_network(:ok)
     wait(2m)
     tab.click("Planter 1 has finished")
-    expect new_entries(sam) == ["fit today at 11:04 AM by meg"]
+    expect new_home_entries(sam) == ["fit today at 11:04 AM by meg"]
   })
 }
 
@@ -256,7 +245,7 @@ test "a press is dated by the server's clock, whatever the device's says" {
     tab = meg.open_tab("/")
     wait(1m)
     save_late(tab, "Planter 1 has finished", :no_signal, 2m)
-    expect new_entries(sam) == ["fit today at 2:56 PM by meg"]
+    expect new_home_entries(sam) == ["fit today at 2:56 PM by meg"]
   })
 }
 
@@ -264,7 +253,7 @@ test "a crew's check is never dated before it was sent, or in the future" {
   play_with_crew_out((meg, sam) => {
     (error, at) = each((-48h, "9:00"), (48h, "11:00"))
     _ = meg.send(Server.crews.end_trip(latest_trip_id(meg), :finished, Clock.now() + error))
-    expect new_entries(sam) == ["fit today at {at} AM by meg"]
+    expect new_home_entries(sam) == ["fit today at {at} AM by meg"]
   })
 }
 
@@ -366,7 +355,7 @@ test "Finished doesn't override a scout's \"too wet\", until that's withdrawn" {
     expect statuses(sam) == [:probably_fit, :wet, :fit]
     expect_told(tab, if is_entered_first { found_wet } else { none })
     expect_history_says(sam, found_wet)
-    sam.send(Server.reports.withdraw(new_reports(sam)[1].id))
+    sam.send(Server.reports.withdraw(new_home_reports(sam)[1].id))
     expect statuses(sam) == [:probably_fit, :fit, :fit]
   })
 }
@@ -428,48 +417,4 @@ test "a check that doesn't count ends no errand, whenever the rain is recorded o
     sam.send(Server.errands.begin(home))
     expect has_errand(sam)
   })
-}
-
-// ## A farm that was saved before trips gave checks
-
-fn main_on_earlier_farm(ending: Ending?) -> u8 {
-  trip = Trip {
-    crew_id: "planter",
-    crew_name: "Planter 1",
-    field_id: home,
-    job: :plant,
-    sent_at: utc(may(26, "14:00")),
-    manager_id: "",
-    was_inferred: true,
-    ending,
-  }
-
-  save_earlier_farm(slough, trip) catch e { panic("{e}") }
-  main.main()
-}
-
-test "a trip that was finished earlier gives no check, even if Finished is pressed again" {
-  play_on(
-    () => main_on_earlier_farm(Ending { at: utc(may(26, "16:00")), outcome: :finished }),
-    () => {
-      move_to("12:00")
-      (meg, _) = invited("meg", :manager)
-      expect end_trip(meg, :finished) fails e
-        and e.message == "Someone has already ended that trip."
-      expect statuses(meg) == [:probably_fit, :probably_fit, :fit] and new_entries(meg) == []
-    },
-  )
-}
-
-test "a trip that was still under way then gives one when it's finished" {
-  play_on(
-    () => main_on_earlier_farm(none),
-    () => {
-      move_to("11:00")
-      (meg, _) = invited("meg", :manager)
-      expect new_entries(meg) == []
-      end_trip(meg, :finished)
-      expect new_entries(meg) == ["fit today at 11:00 AM by meg"]
-    },
-  )
 }

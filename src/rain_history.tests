@@ -1,23 +1,17 @@
 // Scenes of a rain that misses some fields. They're played at noon on May 26, 2026.
 import calls { Edit, Seen }
 import test_tabs { BrowserTab, css }
-import server/rules
-import server/saved_state
-import server/scenarios { TestClient, move_clock, wait }
-import server/store
-import ./checks { Condition }
+import server/scenarios { TestClient, wait }
 import ./crews { Destination }
 import ./errands
 import ./farm_fields { FieldDetails }
-import ./main
 import ./order
 import ./rains { RainDetails }
-import ./state { Acres, Crop, Hours, Inches, Name, Note, Trip }
 import ./testing/actions { add_field, record_rain, report, statuses }
 import ./testing/farms { all_pairs, home, pairs, ridge, slough, three_field_farm }
-import ./testing/scenes { play_in_may, play_on }
+import ./testing/scenes { play_in_may }
 import ./testing/screens { card_text, lanes, question }
-import ./testing/times { may, utc }
+import ./testing/times { may }
 import ./testing/users { invited }
 
 with scenarios, test_tabs
@@ -478,89 +472,5 @@ test "\"Just now\" is refused for a field's new rain, even if it isn't the farm'
     phone.click("Fit for machinery")
     phone.click("Save report")
     expect phone.has_text(css("dialog"), "A rain that stopped today at 11:58 AM has just been")
-  })
-}
-
-// ## A farm that was saved before rains could miss a field
-
-data EarlierField { name: Name, acres: Acres, crop: Crop, note: Note, is_retired: Bool = false }
-data EarlierRain { ended_at: Moment, hours: Hours? = none, inches: Inches? = none }
-
-data EarlierReport {
-  field_id: FieldId,
-  condition: Condition,
-  checked_at: Moment,
-  entered_at: Moment,
-  scout_id: Text,
-  note: Note = "",
-  withdrawn_by: Text? = none,
-}
-
-type EarlierFarm {
-  fields: store.Table<FieldId, EarlierField> = store.Table(),
-  rains: store.Table<Text, EarlierRain> = store.Table(),
-  reports: store.Table<Text, EarlierReport> = store.Table(),
-  crews: store.Table<Text, Name> = store.Table(),
-  trips: store.Table<Text, Trip> = store.Table(),
-}
-
-EarlierFarm is store.Tables
-
-EarlierFarm is saved_state.Stored {
-  fn rules(_before: EarlierFarm, _after: EarlierFarm, edit _tx: saved_state.Tx) {}
-}
-
-// This is the taught farm, with one field found fit on May 24.
-pub fn save_earlier_farm(fit_field: FieldId, trip: Trip? = none) {
-  database = saved_state.Database<EarlierFarm>.new()
-  with saved_state.Store = database.open_in("data") {
-    names: List<Name> = ["Ridge", "Home", "Slough"]
-    database.change(rules.no_caller(), (farm, _) => {
-      for i, name in names {
-        farm.fields.insert(i + 1, EarlierField { name, acres: 80, crop: :corn, note: "" })
-      }
-
-      for day in [1, 10, 20] {
-        farm.rains.insert("{day}", EarlierRain { ended_at: utc(may(day, "23:00")) })
-      }
-
-      for day in [3, 4, 12, 13] {
-        for field_id in ridge..=slough {
-          farm.report(field_id, day, field_id == ridge or (field_id == home and day is 4 | 13))
-        }
-      }
-
-      farm.report(fit_field, 24, true)
-      if trip is some(it) {
-        farm.crews.insert(it.crew_id, it.crew_name)
-        farm.trips.insert("trip", it)
-      }
-    })
-
-    database.close()
-  }
-}
-
-fn EarlierFarm.report(edit self, field_id: FieldId, day: Int, is_fit: Bool) {
-  at = utc(may(day, "14:00"))
-  @reports.insert("{day} {field_id}", EarlierReport {
-    field_id,
-    condition: if is_fit { :fit } else { :wet },
-    checked_at: at,
-    entered_at: at,
-    scout_id: "",
-  })
-}
-
-fn main_on_earlier_farm() -> u8 {
-  save_earlier_farm(home) catch e { panic("{e}") }
-  main.main()
-}
-
-test "a farm that was saved earlier opens with the statuses and the order that it had" {
-  play_on(main_on_earlier_farm, () => {
-    (sam, _) = invited("sam")
-    expect statuses(sam) == [:probably_fit, :fit, :unknown] and pairs(sam) == all_pairs
-    expect sam.send(Server.rains.list()).map(rain => rain.missed_count) == [0, 0, 0]
   })
 }

@@ -2,7 +2,6 @@ import tasks
 import test_tabs { BrowserTab, css }
 import server/scenarios { TestClient, wait }
 import ./checks { Condition }
-import ./state { Name }
 import ./testing/actions { record_rain, report, statuses }
 import ./testing/farms { home, one_pair_farm, ridge, slough }
 import ./testing/scenes { play }

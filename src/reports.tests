@@ -1,5 +1,5 @@
 import test_tabs { css }
-import server/scenarios { TestClient, kill, start, wait }
+import server/scenarios { kill, start, wait }
 import ./testing/actions { add_field, record_rain, report }
 import ./testing/farms { one_field_farm }
 import ./testing/scenes { play }

@@ -4,6 +4,7 @@ import ../checks { Condition }
 import ../crews
 import ../farm_fields { FieldDetails }
 import ../order
+import ../reports { ShownReport }
 import ../state { FieldId, Name }
 import ./actions { add_field, record_rain, report, send_planter }
 import ./scenes { move_to, play_in_may }
@@ -122,3 +123,14 @@ pub fn pairs(person: TestClient) -> List<(FieldId, FieldId)> {
 }
 
 pub const all_pairs = [(ridge, home), (ridge, slough), (home, slough)]
+
+// What Home's history has gained on the three-field farm, besides the four reports that taught the
+// order.
+pub fn new_home_reports(person: TestClient) -> List<ShownReport> {
+  history = person.send(Server.reports.history(home))
+  history[..history.size - 4].map(it => copy it)
+}
+
+pub fn new_home_entries(person: TestClient) -> List<Text> {
+  new_home_reports(person).map(it => Text("{it.condition.name} {it.when} by {it.scout}"))
+}
