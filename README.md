@@ -82,7 +82,7 @@ These are tested, and not proved: the time zone exists, so does each report's an
 - A farm that was saved with two matching names still opens, and each of the pair can be reported, edited and renamed.
 - A farm that was saved before rains could miss a field opens with the same statuses and order. Trips that had already finished on a saved farm give no check.
 - The page dates "Just now" when it was said, and Finished when it was pressed, by the server's clock, through lost signal, slow requests, a server that's down and a device whose clock is fast or slow. A page that has never heard the server's time goes by the device's.
-- A rain's "Just now" is its first press, whatever turned that away, and no dialog's late answer closes or alters one that was opened later (src/open_forms.tests).
+- A rain's "Just now" is its first press, whatever turned that away, and no dialog's late answer closes or alters one that was opened later (src/just_now.tests and src/late_answers.tests).
 - The page's screens and links, with stale screens, races, lost replies and a restart.
 - test/large_farm.py gives the built server 150 fields, 100 rains and 20,000 reports. The board took about 30 ms. It then adds 12,000 reports of two fields on one day, and the board still has to answer within two seconds. Next it corrects two rains, and checks which fields that opens. Last, it has 100 rains each miss some areas, records and deletes one more, sends crews and ends their trips, and compares the board with its own model.
 - test/big_farm.py gives it 600 fields, 60 rains and 72,000 reports. It then records, corrects and deletes a rain, and asks for the board, Order and a field's page. Each request has five seconds, and none took over 0.2. A test on generated farms limits a board's memory for each report and each pair of fields.

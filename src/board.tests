@@ -81,42 +81,6 @@ test "a rain that's entered late sets aside only the checks that came before it"
   })
 }
 
-test "a check that's saved at a second try isn't dated after a shower that fell in between" {
-  set_time_limit(2m)
-  play(() => {
-    (meg, sam) = five_field_farm()
-    tab = sam.open_tab("/")
-    tab.click("Report Slough")
-    tab.click(css("dialog label", text: "Fit for machinery"))
-    tab.set_network(:offline)
-    tab.click("Save report")
-    wait(12m)
-    tab.set_network(:ok)
-    tab.click("Save report")
-    record_rain(meg, "2027-03-01T03:10")
-    expect lanes(meg.open_tab("/")) == ["", "", "Creek Home Orchard Ridge Slough", "", ""]
-  })
-}
-
-test "a rain that's saved at a second try doesn't set aside a wet check made in between" {
-  set_time_limit(2m)
-  play(() => {
-    (meg, sam) = five_field_farm()
-    tab = meg.open_tab("/")
-    tab.click("Record a rain")
-    tab.set_network(:offline)
-    tab.click("Save rain")
-    wait(8m)
-    report(sam, ridge, :wet)
-    wait(4m)
-    tab.set_network(:ok)
-    tab.click("Save rain")
-    wait(1m)
-    report(sam, home, :fit)
-    expect lanes(sam.open_tab("/")) == ["Home", "", "Orchard", "Creek Slough", "Ridge"]
-  })
-}
-
 test "at the farm's midnight, a wet check stops marking other fields" {
   play(() => {
     (_, sam) = five_field_farm()

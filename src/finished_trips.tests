@@ -6,7 +6,6 @@ import server/scenarios { TestClient, kill, start, wait }
 import ./crew_checks { Spoiler }
 import ./crews
 import ./errands
-import ./farm_clock { Holdup, save_late }
 import ./order
 import ./rain_log
 import ./rains
@@ -19,6 +18,7 @@ import ./testing/farms {
 }
 import ./testing/scenes { move_to, play_with_devices_ahead }
 import ./testing/screens { card_text, question }
+import ./testing/snags { connection_snags, save_late }
 import ./testing/times { may }
 import ./testing/users { invited }
 
@@ -179,7 +179,7 @@ test "of several managers who end a trip at once, one does, and it has a check i
 test "a press that's held up doesn't outrank a rain or a wet report that came meanwhile" {
   set_time_limit(2m)
   play_with_crew_out((meg, sam) => {
-    save_late(meg.open_tab("/"), "Planter 1 has finished", each(Holdup.all), 20m)
+    save_late(meg.open_tab("/"), "Planter 1 has finished", each(connection_snags), 20m)
     expect new_home_entries(sam) == ["fit today at 11:00 AM by meg"]
     if each(true, false) {
       record_rain(meg, may(26, "11:05"))

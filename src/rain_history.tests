@@ -1,7 +1,7 @@
 // Scenes of a rain that misses some fields. They're played at noon on May 26, 2026.
 import calls { Edit, Seen }
 import test_tabs { BrowserTab, css }
-import server/scenarios { TestClient, wait }
+import server/scenarios { wait }
 import ./crews { Destination }
 import ./errands
 import ./farm_fields { FieldDetails }
@@ -11,42 +11,16 @@ import ./testing/actions { add_field, record_rain, report, statuses }
 import ./testing/farms { all_pairs, home, pairs, ridge, slough, three_field_farm }
 import ./testing/scenes { play_in_may }
 import ./testing/screens { card_text, lanes, question }
+import ./testing/showers {
+  chosen_extent, field_boxes, missed_by_latest, open_correction, open_new_rain, rain_yesterday,
+  ticked,
+}
 import ./testing/times { may }
 import ./testing/users { invited }
 
 with scenarios, test_tabs
 
-fn rain_yesterday(manager: TestClient, missed: [FieldId] = []) {
-  record_rain(manager, may(25, "18:00"), missed: missed)
-}
-
-fn missed_by_latest(person: TestClient) -> List<FieldId> {
-  copy person.send(Server.rains.list())[0].details.missed
-}
-
-fn open_new_rain(manager: TestClient, at: Str) -> BrowserTab {
-  tab = manager.open_tab("/rains")
-  tab.click("Record a rain")
-  tab.click("Earlier")
-  tab.type("Date and time", at)
-  expect chosen(tab) == ["Whole farm"]
-  tab.click("Some fields")
-  tab
-}
-
-fn open_correction(manager: TestClient) -> BrowserTab {
-  tab = manager.open_tab("/rains")
-  tab.click("Correct yesterday at 6:00 PM")
-  tab
-}
-
-fn chosen(tab: BrowserTab) -> List<Text> { tab.texts(css(".where [aria-pressed=true]")) }
-
 fn area_boxes(tab: BrowserTab) -> List<Text> { tab.texts(css(".area-ticks label")) }
-
-fn listed(tab: BrowserTab) -> List<Text> { tab.texts(css(".field-ticks label")) }
-
-fn ticked(tab: BrowserTab) -> List<Text> { listed(tab).filter(name => tab.is_checked(name)) }
 
 // ## Saying where it fell
 
@@ -74,8 +48,8 @@ test "ticking an area ticks its fields, and a rain misses only those left untick
 
     meg.send(Server.farm_fields.set_retired(ridge, true))
     correction = open_correction(meg)
-    expect listed(correction) == ["Knob", "Home", "Slough"]
-      and ticked(correction) == listed(correction)
+    expect field_boxes(correction) == ["Knob", "Home", "Slough"]
+      and ticked(correction) == field_boxes(correction)
     correction.click("Home")
     correction.click("Save rain")
     meg.send(Server.farm_fields.set_retired(ridge, false))
@@ -132,7 +106,7 @@ test "searching, or a slip onto the whole farm, loses no ticks" {
     tab.click("Knob")
     tab.type("Find a field to tick", "slo")
     tab.press_in("Find a field to tick", "enter")
-    expect listed(tab) == ["Slough"]
+    expect field_boxes(tab) == ["Slough"]
     tab.click(each("Slough", "Tick all"))
     expect tab.is_visible("2 of 4 fields ticked") and not tab.is_checked("River area")
     tab.click("Whole farm")
@@ -166,7 +140,7 @@ test "a retired field stays missed through a correction, unless it's to the whol
     rain_yesterday(meg, missed: [ridge])
     meg.send(Server.farm_fields.set_retired(ridge, true))
     (tab, is_whole) = (open_correction(meg), each(false, true))
-    expect chosen(tab) == ["Some fields"]
+    expect chosen_extent(tab) == ["Some fields"]
     tab.click("Whole farm")
     if not is_whole { tab.click("Some fields") }
     tab.click("Save rain")
@@ -438,39 +412,5 @@ test "a shower that opens a field asks first, and only stops a \"Just now\" wher
 
     expect at_ridge.has_text(css("dialog"), "A rain that stopped today at 11:00 AM has just been")
     expect at_slough.is_visible("Your report on Slough is saved.")
-  })
-}
-
-test "a rain that stopped \"Just now\" keeps its time through the question, for 15 minutes" {
-  set_time_limit(2m)
-  play_in_may(() => {
-    (meg, sam) = three_field_farm()
-    report(sam, slough, :fit, may(24))
-    report(sam, ridge, :wet, may(26, "08:00"))
-    tab = meg.open_tab("/rains")
-    for button in ["Record a rain", "Some fields", "Ridge", "Save rain"] { tab.click(button) }
-    is_late = each(false, true)
-    wait(if is_late { 16m } else { 2m })
-    tab.click("Save anyway")
-    expect tab.has_text(css("body"), "This form has been open a while.") == is_late
-    expect sam.send(Server.rains.list())[0].when
-      == (if is_late { "May 20 at 6:00 PM" } else { "today at 12:00 PM" })
-  })
-}
-
-test "\"Just now\" is refused for a field's new rain, even if it isn't the farm's latest" {
-  play_in_may(() => {
-    (meg, sam) = three_field_farm()
-    record_rain(meg, may(26, "11:59"), missed: [home, slough])
-    (address, button) = each(("/", "Report Slough"), ("/fields/3", "Report a check"))
-    phone = sam.open_tab(address)
-    phone.click(button)
-    office = open_new_rain(meg, may(26, "11:58"))
-    office.click("Slough")
-    office.click("Save rain")
-    expect office.count(css(".toast"), showing: "only fields that have had no rain since") == 1
-    phone.click("Fit for machinery")
-    phone.click("Save report")
-    expect phone.has_text(css("dialog"), "A rain that stopped today at 11:58 AM has just been")
   })
 }

@@ -36,48 +36,6 @@ test "reports are listed by when the check was made, on its side of the rain" wi
   })
 }
 
-test "a form that was open before a rain asks when the check was made" with test_tabs {
-  play(() => {
-    (meg, sam) = one_field_farm()
-    tab = sam.open_tab("/fields/1")
-    tab.click("Report a check")
-    tab.click("Fit for machinery")
-    wait(5m)
-    record_rain(meg)
-    wait(1m)
-    tab.click("Save report")
-    expect tab.has_text(
-      css("dialog"),
-      "A rain that stopped today at 3:05 AM has just been recorded.",
-    )
-    tab.click("Earlier")
-    tab.type("Date and time", "2027-03-01T03:00")
-    tab.click("Save report")
-    expect sam.send(Server.reports.history(1)).map(it => it.is_before_rain) == [true]
-  })
-}
-
-test "a report that was held up for lack of signal asks when the check was made" with test_tabs {
-  set_time_limit(120s)
-  play(() => {
-    (_, sam) = one_field_farm()
-    tab = sam.open_tab("/fields/1")
-    tab.click("Report a check")
-    tab.click("Fit for machinery")
-    tab.set_network(:offline)
-    tab.click("Save report")
-    wait(16m)
-    tab.set_network(:ok)
-    tab.click("Save report")
-    expect tab.has_text(css("dialog"), "This form has been open a while.")
-    expect sam.send(Server.reports.history(1)).is_empty()
-    tab.click("Earlier")
-    tab.type("Date and time", "2027-03-01T03:00")
-    tab.click("Save report")
-    expect sam.send(Server.reports.history(1)).map(it => it.when) == ["today at 3:00 AM"]
-  })
-}
-
 test "a report is saved once whatever the network does, and outlasts a restart" with test_tabs {
   play(() => {
     (_, sam) = one_field_farm()

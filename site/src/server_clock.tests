@@ -1,4 +1,4 @@
-// src/farm_clock.tests has scenes with a wrong clock, and this tests the arithmetic by itself.
+// src/just_now.tests has scenes with a wrong clock, and this tests the arithmetic by itself.
 test "a wrong clock is set to within the call's length, and a right one is left alone" (
   true_lead_ms: i32,
   there_ms: u16,

@@ -1,6 +1,6 @@
-// Scenes of forms that are opened, saved or cancelled on a bad connection, from 11:00 AM on May 26.
+// Scenes in which the answer to a form arrives after that form was cancelled.
 import test_tabs { BrowserTab, css }
-import server/scenarios { kill, start, wait }
+import server/scenarios { wait }
 import ./crews
 import ./rains
 import ./reports
@@ -10,111 +10,6 @@ import ./testing/screens { question }
 import ./testing/times { may }
 
 with scenarios, test_tabs
-
-// ## A rain's first press
-
-test "a rain whose form was opened with no signal is dated by its first press, for 15 minutes" {
-  set_time_limit(2m)
-  play_with_crew_out((meg, sam) => {
-    (tab, is_server_down, minutes) = (meg.open_tab("/"), each(false, true), each(12, 16))
-    if is_server_down { kill() } else { tab.set_network(:offline) }
-    tab.click("Record a rain")
-    tab.click("Save rain")
-    wait(1m * minutes)
-    if is_server_down { start([]) } else { tab.set_network(:ok) }
-    report(sam, ridge, :wet, may(26, "11:08"))
-    wait(10s)
-    tab.click("Save rain")
-
-    latest = copy sam.send(Server.rains.list())[0].when
-    if minutes == 16 {
-      expect latest == "May 20 at 6:00 PM"
-      expect tab.has_text(css("dialog"), "Choose Earlier, and say when it stopped.")
-      return
-    }
-
-    wait(3m)
-    report(sam, home, :fit)
-    expect latest == "today at 11:00 AM" and statuses(sam) == [:wet, :fit, :probably_wet]
-  })
-}
-
-test "a press with Earlier chosen isn't the first press for \"Just now\"" {
-  play_with_crew_out((meg, _) => {
-    tab = meg.open_tab("/")
-    tab.click("Record a rain")
-    tab.click("Earlier")
-    tab.type("Date and time", each(Text(""), may(27)))
-    tab.click("Save rain")
-    expect tab.count(css("dialog .field-error")) == 1
-    wait(20m)
-    tab.click("Just now")
-    tab.click("Save rain")
-    expect meg.send(Server.rains.list())[0].when == "today at 11:20 AM"
-  })
-}
-
-type DatedForm = check | rain
-type Snag = no_signal | server_down | mistyped | none_ticked
-type Minutes = Int where 1 <= it <= 7
-type Tries = List<(Snag, Minutes)> where 1 <= it.size <= 3
-
-fn set_outage(tab: BrowserTab, snag: Snag, is_on: Bool) {
-  if snag is :no_signal {
-    tab.set_network(if is_on { :offline } else { :ok })
-  }
-
-  if snag is :server_down {
-    if is_on { kill() } else { start([]) }
-  }
-}
-
-// A check has no ticks, so it's given the other mistake.
-fn set_mistake(tab: BrowserTab, form: DatedForm, snag: Snag, is_on: Bool) {
-  if snag is :no_signal | :server_down { return }
-  if form is :check {
-    tab.type("Note (optional)", if is_on { "x".repeat(301) } else { "" })
-  } else if snag is :mistyped {
-    tab.type("Inches (optional)", if is_on { "lots" } else { "" })
-  } else {
-    tab.click(if is_on { "Some fields" } else { "Whole farm" })
-  }
-}
-
-// The form is opened once the first try's snag has begun.
-test "whatever stops its first tries, \"Just now\" is the first press, or the form asks the time" (
-  form: DatedForm,
-  tries: Tries,
-) {
-  set_time_limit(5m)
-  play_with_crew_out((meg, sam) => {
-    (tab, save) = (meg.open_tab("/"), if form is :check { "Save report" } else { "Save rain" })
-    for i, (snag, minutes) in tries {
-      set_outage(tab, snag, true)
-      if i == 0 {
-        tab.click(if form is :check { "Report Ridge" } else { "Record a rain" })
-      }
-
-      if i == 0 and form is :check { tab.click("Too wet") }
-      set_mistake(tab, form, snag, true)
-      tab.click(save)
-      wait(1m * minutes)
-      set_outage(tab, snag, false)
-      set_mistake(tab, form, snag, false)
-      wait(10s)
-    }
-
-    tab.click(save)
-    times = sam.send(Server.reports.history(ridge)).map(it => it.when)
-      + sam.send(Server.rains.list()).map(it => it.when)
-    is_late = tries.sum(((_, minutes)) => Int(minutes)) >= 15
-    expect times.filter(it => it.starts_with("today")).join(", ")
-      == (if is_late { "" } else { "today at 11:00 AM" })
-    expect tab.has_text(css("body"), "Choose Earlier") == is_late
-  })
-}
-
-// ## A late answer
 
 // The save reaches the server, but the signal goes before its reply, and the person gives up.
 fn save_unanswered(tab: BrowserTab, button: Str) {
