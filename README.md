@@ -84,8 +84,8 @@ These are tested, and not proved: the time zone exists, so does each report's an
 - The page dates "Just now" when it was said, and Finished when it was pressed, by the server's clock, through lost signal, slow requests, a server that's down and a device whose clock is fast or slow. A page that has never heard the server's time goes by the device's.
 - A rain's "Just now" is its first press, whatever turned that away, and no dialog's late answer closes or alters one that was opened later (src/just_now.tests and src/late_answers.tests).
 - The page's screens and links, with stale screens, races, lost replies and a restart.
-- test/large_farm.py gives the built server 150 fields, 100 rains and 20,000 reports. The board took about 30 ms. It then adds 12,000 reports of two fields on one day, and the board still has to answer within two seconds. Next it corrects two rains, and checks which fields that opens. Last, it has 100 rains each miss some areas, records and deletes one more, sends crews and ends their trips, and compares the board with its own model.
-- test/big_farm.py gives it 600 fields, 60 rains and 72,000 reports. It then records, corrects and deletes a rain, and asks for the board, Order and a field's page. Each request has five seconds, and none took over 0.2. A test on generated farms limits a board's memory for each report and each pair of fields.
+- test/board_matches_model.py gives the built server 150 fields, 100 rains and 20,000 reports. The board took about 30 ms. It then adds 12,000 reports of two fields on one day, and the board still has to answer within two seconds. Next it corrects two rains, and checks which fields that opens. Last, it has 100 rains each miss some areas, records and deletes one more, sends crews and ends their trips, and compares the board with its own model.
+- test/time_and_memory.py gives it 600 fields, 60 rains and 72,000 reports. It then records, corrects and deletes a rain, and asks for the board, Order and a field's page. Each request has five seconds, and none took over 0.2. A test on generated farms limits a board's memory for each report and each pair of fields.
 - The largest farm that was tried, by hand with that script, had 1,500 fields, 100 rains and 300,000 reports. The longest history was 600 fields, 300 rains and 360,000 reports. No request on either took over 1.2 seconds.
 
 Run them all with `stet test --scripts`.

@@ -1,5 +1,8 @@
 #!/usr/bin/env python3
-"""Gives the built server five seasons of a 150-field farm, and checks its board and its speed."""
+"""Compares the built server's board with a plain model, over five seasons of a 150-field farm.
+
+The farm then gets a flood of reports, corrected rains, showers and trips, each of which is timed.
+"""
 import collections
 import concurrent.futures
 import datetime

@@ -1,6 +1,7 @@
 #!/usr/bin/env python3
-"""Has every field of a big farm reported twice after each weekly rain, and times the next rain.
+"""Checks that the built server answers on a very big farm within its limits of time and memory.
 
+Every field is reported twice after each weekly rain, and then the next rain is recorded.
 To try another size by hand, pass the numbers of fields and rains.
 """
 import concurrent.futures
