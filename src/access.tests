@@ -10,11 +10,10 @@ import ./farm_clock { When }
 import ./farm_zone
 import ./people
 import ./rains { RainDetails }
-import ./reports
 import ./reset
 import ./sample
 import ./state { Name }
-import ./testing/actions { add_field, record_rain, report, send_planter }
+import ./testing/actions { add_field, record_rain, report, send_planter, withdraw_latest_report }
 import ./testing/scenes { play }
 import ./testing/times { local }
 import ./testing/users { invited, mailed_code, signed_in }
@@ -75,7 +74,7 @@ fn work_as_ann(admin: TestClient, mailbox: Str) -> Reply {
   field_id = add_field(ann, "Ridge")
   record_rain(ann, "2027-02-10T18:00")
   report(ann, field_id, :wet)
-  ann.send(Server.reports.withdraw(ann.send(Server.reports.history(field_id))[0].id))
+  withdraw_latest_report(ann, field_id)
   report(ann, field_id, :fit)
   ann.send(Server.crews.add("Planter"))
   send_planter(ann, field_id, :fit)

@@ -1,7 +1,6 @@
 import test_tabs { css }
 import server/scenarios { becomes_true, wait }
-import ./reports
-import ./testing/actions { record_rain, report }
+import ./testing/actions { record_rain, report, withdraw_latest_report }
 import ./testing/farms { creek, five_field_farm, home, orchard, ridge, slough }
 import ./testing/scenes { play }
 import ./testing/screens { card_text, lanes }
@@ -104,7 +103,7 @@ test "mixed signs are explained, until the mistaken report is withdrawn" {
     tab = sam.open_tab("/")
     expect card_text(tab, "Home").contains("Mixed signs: Creek is fit, but Ridge is too wet")
     expect lanes(tab) == ["Creek", "", "Home Orchard", "Slough", "Ridge"]
-    sam.send(Server.reports.withdraw(sam.send(Server.reports.history(ridge))[0].id))
+    withdraw_latest_report(sam, ridge)
     tab.reload()
     expect lanes(tab) == ["Creek", "Home Ridge", "Orchard Slough", "", ""]
   })

@@ -1,10 +1,13 @@
 import tasks
 import test_tabs { BrowserTab, css }
 import server/scenarios { TestClient, becomes_true, wait }
-import ./testing/actions { record_rain, report, send_planter }
-import ./testing/farms { creek, five_field_farm_with_crews, home, orchard, ridge, slough }
+import ./testing/actions { record_rain, report, send_planter, statuses, withdraw_latest_report }
+import ./testing/farms {
+  creek, five_field_farm_with_crews, home, orchard, play_with_crew_out, ridge, slough,
+}
 import ./testing/scenes { play }
 import ./testing/screens { card_text }
+import ./testing/times { may }
 
 with scenarios
 
@@ -140,5 +143,16 @@ test "the board warns of a crew whose field is no longer fit" with test_tabs {
     office.click(css(".crew-warning button"))
     expect office.count(css(".crew-warning")) == 0
     expect meg.send(Server.crews.recent_trips())[0].outcome is some(:called_back)
+  })
+}
+
+test "it warns of one whose field has become probably wet, too" with test_tabs {
+  play_with_crew_out((meg, sam) => {
+    withdraw_latest_report(sam, slough)
+    report(sam, ridge, :wet, may(26, "10:00"))
+    expect statuses(sam) == [:wet, :probably_wet, :probably_wet]
+    tab = meg.open_tab("/")
+    expect tab.texts(css(".crew-warning p")) == ["Planter 1 is at Home, which is now probably wet."]
+    expect tab.texts(css(".next-visit h2")) == ["No trip needed"]
   })
 }

@@ -2,10 +2,11 @@ import tasks
 import test_tabs { css }
 import server/scenarios { becomes_true, wait }
 import ./order
-import ./testing/actions { report }
-import ./testing/farms { creek, five_field_farm }
+import ./testing/actions { report, statuses }
+import ./testing/farms { creek, five_field_farm, home, play_with_crew_out }
 import ./testing/scenes { play }
 import ./testing/screens { card_text }
+import ./testing/times { may }
 import ./testing/users { invited }
 
 with scenarios
@@ -43,5 +44,23 @@ test "a forgotten offer lapses after two hours" {
     wait(2m)
     expect meg.send(Server.order.field_today(creek)).card.errand is none
     meg.send(Server.errands.begin(creek))
+  })
+}
+
+test "a crew's check ends an errand once the wet report that spoiled it is withdrawn"
+    with test_tabs {
+  play_with_crew_out((meg, sam) => {
+    report(sam, home, :wet, may(26, "10:00"))
+    tab = sam.open_tab("/fields/{home}")
+    tab.click("I'll go check")
+    meg.open_tab("/").click("Planter 1 has finished")
+    wait(5s)
+    expect tab.has_text(css(".history"), "Planter 1 finished here")
+    expect tab.is_visible("You're on the way")
+
+    tab.click("Withdraw the report from today at 10:00 AM")
+    tab.click("Withdraw report")
+    expect not tab.is_visible("You're on the way") and tab.is_visible("I'll go check")
+    expect statuses(sam) == [:probably_fit, :fit, :fit]
   })
 }

@@ -2,7 +2,7 @@ import test_tabs { css }
 import server/scenarios { anonymous }
 import ./crews
 import ./testing/actions { add_field, report, send_planter }
-import ./testing/farms { five_field_farm_with_crews, home }
+import ./testing/farms { five_field_farm_with_crews, home, play_with_crew_out, ridge }
 import ./testing/scenes { play }
 import ./testing/screens { lanes }
 import ./testing/users { invited }
@@ -102,6 +102,16 @@ test "a retired field leaves the board and marks no other, until it's brought ba
     send_planter(meg, home, :fit)
     expect meg.send(Server.farm_fields.set_retired(home, true)) fails e
       and e.message == "Planter is at Home. End that trip first."
+  })
+}
+
+test "a retired field keeps its name, and leaves the order" with test_tabs {
+  play_with_crew_out((meg, _) => {
+    meg.send(Server.farm_fields.set_retired(ridge, true))
+    expect add_field(meg, "ridge") fails e
+      and e.message == "There's already a retired field called Ridge."
+    expect meg.open_tab("/order").texts(css("tbody tr"))
+      == ["Home 0 fields 1 field Probably fit", "Slough 1 field 0 fields Fit"]
   })
 }
 

@@ -11,7 +11,9 @@ import ./rain_log
 import ./rains
 import ./reports
 import ./state { Outcome }
-import ./testing/actions { end_trip, latest_trip_id, record_rain, report, send_planter, statuses }
+import ./testing/actions {
+  end_trip, latest_trip_id, record_rain, report, send_planter, statuses, withdraw_latest_report,
+}
 import ./testing/farms {
   all_pairs, home, new_home_entries, new_home_reports, pairs, play_with_crew_out, ridge, slough,
   three_field_farm,
@@ -68,7 +70,7 @@ test "a crew's check is a sign for other fields" {
   play_with_crew_out((meg, sam) => {
     end_trip(meg, :finished)
     move_to("12:00")
-    sam.send(Server.reports.withdraw(sam.send(Server.reports.history(slough))[0].id))
+    withdraw_latest_report(sam, slough)
     expect statuses(sam) == [:probably_fit, :fit, :unknown]
     expect card_text(sam.open_tab("/"), "Ridge").contains("Dries before Home, which is fit")
   })
@@ -357,6 +359,27 @@ test "Finished doesn't override a scout's \"too wet\", until that's withdrawn" {
     expect_history_says(sam, found_wet)
     sam.send(Server.reports.withdraw(new_home_reports(sam)[1].id))
     expect statuses(sam) == [:probably_fit, :fit, :fit]
+  })
+}
+
+test "after both a rain and a wet report, the rain is named, until it's deleted" {
+  play_with_crew_out((meg, sam) => {
+    tab = finish_around(meg, true, () => {
+      record_rain(meg, may(26, "10:00"))
+      report(sam, home, :wet, may(26, "10:30"))
+    })
+
+    expect_told(tab, rained_on)
+    expect statuses(sam) == [:unknown, :wet, :probably_wet]
+    tab.visit("/rains")
+    tab.click("Delete today at 10:00 AM")
+    expect question(tab) == [
+      "Do this only if it never fell. Slough would become fit. Ridge would become probably fit.",
+    ]
+
+    tab.click("Delete rain")
+    expect statuses(sam) == [:probably_fit, :wet, :fit]
+    expect_history_says(sam, found_wet)
   })
 }
 

@@ -1,8 +1,8 @@
 import test_tabs { BrowserTab, css }
 import server/scenarios { TestClient }
 import ./state { Name }
-import ./testing/actions { add_field, record_rain, report }
-import ./testing/farms { creek, five_field_farm, home, orchard, ridge }
+import ./testing/actions { add_field, record_rain, report, statuses }
+import ./testing/farms { creek, five_field_farm, home, orchard, play_with_crew_out, ridge }
 import ./testing/scenes { play }
 import ./testing/times { may }
 import ./testing/users { invited }
@@ -45,6 +45,18 @@ test "a field's page gives the evidence, and a reversal today unsettles a pair" 
     expect group(tab, "Not settled") == [
       "Creek Home dried first after the rains of Feb 10 and Feb 20 Creek dried first after the rain of Feb 27 Fit",
       "Orchard Orchard dried first after the rain of Feb 27 Fit",
+    ]
+  })
+}
+
+test "a pair's evidence has each rain after which it was seen, including the latest" {
+  play_with_crew_out((_, sam) => {
+    report(sam, ridge, :fit, may(22))
+    report(sam, home, :wet, may(22))
+    expect statuses(sam) == [:fit, :wet, :fit]
+    expect group(sam.open_tab("/fields/{ridge}"), "Dries before") == [
+      "Home Ridge dried first after the rains of May 1, May 10, and May 20 Too wet",
+      "Slough Ridge dried first after the rains of May 1 and May 10 Fit",
     ]
   })
 }

@@ -1,9 +1,11 @@
-import test_tabs
+import test_tabs { css }
 import server/scenarios { anonymous, checkpoint }
 import ./account
 import ./people
 import ./reset
+import ./testing/farms { play_with_crew_out }
 import ./testing/scenes { play }
+import ./testing/screens { lanes }
 import ./testing/users { id_of, invited, mailed_code, signed_in }
 
 test "an admin invites someone as a manager, demotes them, and disables them"
@@ -22,6 +24,23 @@ test "an admin invites someone as a manager, demotes them, and disables them"
     expect ann.send(Server.people.list()) fails e and e.kind is :forbidden
     office.click("Disable ann@example.com")
     expect ann.send(Server.people.list()) fails e and e.kind is :signed_out
+  })
+}
+
+test "deleting an invitation ends its link, and frees its address" with scenarios, test_tabs {
+  play_with_crew_out((meg, _) => {
+    (office, since) = (meg.open_tab("/people"), checkpoint())
+    office.type("Their name", "Sue")
+    office.type("Their email", "sue@example.com")
+    office.click("Invite")
+    code = mailed_code("sue", since)
+    expect office.has_text(css("main .list"), "Sue")
+    office.click("Delete sue@example.com")
+    expect not office.has_text(css("main .list"), "Sue")
+    expect anonymous().send(Server.reset.set_password(code, "a-password")) fails e
+      and e.message == "This link has been used or has expired."
+
+    expect lanes(invited("sue").0.open_tab("/")) == ["Slough", "Home Ridge", "", "", ""]
   })
 }
 

@@ -1,9 +1,9 @@
 import test_tabs { css }
 import server/scenarios { kill, start, wait }
 import ./testing/actions { add_field, record_rain, report }
-import ./testing/farms { one_field_farm }
+import ./testing/farms { one_field_farm, play_with_crew_out, ridge }
 import ./testing/scenes { play }
-import ./testing/times { when }
+import ./testing/times { may, when }
 import ./testing/users { invited }
 
 with scenarios
@@ -33,6 +33,17 @@ test "reports are listed by when the check was made, on its side of the rain" wi
 
     expect tab.texts(css("[aria-label='Before the latest rain'] li"))
       == ["Fit Feb 27 at 6:00 PM, by sam Entered today at 3:00 AM Withdraw"]
+  })
+}
+
+test "a report says when it was entered, if that's an hour or more after its check" with test_tabs {
+  play_with_crew_out((_, sam) => {
+    for at in ["10:00", "10:01"] { report(sam, ridge, :fit, may(26, at)) }
+    expect sam.open_tab("/fields/{ridge}").texts(css("[aria-label='Since the latest rain'] li"))
+      == [
+        "Fit Today at 10:01 AM, by sam Withdraw",
+        "Fit Today at 10:00 AM, by sam Entered today at 11:00 AM Withdraw",
+      ]
   })
 }
 

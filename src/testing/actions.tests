@@ -53,3 +53,7 @@ pub fn end_trip(manager: TestClient, outcome: Outcome) {
 pub fn statuses(person: TestClient) -> List<Status> {
   person.send(Server.board.today()).cards.map(card => card.status)
 }
+
+pub fn withdraw_latest_report(person: TestClient, field_id: FieldId) {
+  person.send(Server.reports.withdraw(person.send(Server.reports.history(field_id))[0].id))
+}
