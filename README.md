@@ -73,7 +73,7 @@ These are tested, and not proved: the time zone exists, so does each report's an
 - The suggested visit settles the most. Two tests compare it with trying every visit, on generated farms.
 - The reason on each card, the drying order's counts, which fields a field's page compares it with, the order and wording of a field's history, and the rain logs.
 - Order lists each field below all that dry before it, apart from circles, on generated farms of seven fields (src/order.tests).
-- Which crew a field's card and history name, and that withdrawing its check leaves the trip finished and the crew free. A check that doesn't count is marked so in the history, is in no rain's log and ends no errand (src/finished_trips.tests).
+- Which crew a field's card and history name, and that withdrawing its check leaves the trip finished and the crew free. A check that doesn't count is marked so in the history, is in no rain's log and ends no errand (src/finished_trips.tests and src/trip_checks.tests).
 - Areas, ticking them or "No area", and what the screens say of the fields that a rain missed (src/rain_history.tests).
 - Strangers and people who have left can't tell that there's a farm, and only admins give out roles.
 - Scouts can't tell anyone's email address from any reply. The compiler also checks that only the managers' screen of people lists the accounts.
@@ -98,7 +98,7 @@ A rain either fell on a field or missed it, and has one time for all of them. Th
 Names match if they differ only in case, in how an accent was typed, or in the kind and amount of their white space. Other look-alikes are left alone, such as the letter O for a zero, a letter from another alphabet or a zero-width space.
 
 ## The code
-- src/rain_history.stet finds each field's latest rain, src/drying.stet learns the order, src/readiness.stet gives each field its status, and src/advice.stet ranks the visits. They're plain functions, which src/survey.stet feeds from the store. src/crew_checks.stet says which trips' checks it leaves out.
+- src/rain_history.stet finds each field's latest rain, src/drying.stet learns the order, src/readiness.stet gives each field its status, and src/advice.stet ranks the visits. They're plain functions, which src/survey.stet feeds from the store. src/trip_checks.stet says which trips' checks it leaves out.
 - src/board_spec.stet says what the board has to show, and src/survey_proofs.stet proves that it does.
 - src/state.stet has what's saved, and src/rules.stet what every change has to keep. After changing a saved type, run `stet accept`. No table is private, since everyone on the farm may see every row.
 - The other files in src/ export what the screens in site/src/ call.

@@ -8,9 +8,9 @@ import ./farm_clock { FarmClock }
 import ./farm_fields { FieldDetails }
 import ./rain_history { RainHistory }
 import ./readiness { Readiness, Status }
-import ./reports
 import ./state { FieldId, State }
 import ./survey
+import ./trip_checks
 
 pub data LastReport { when: Text, scout: Text, crew: Text?, note: Text }
 
@@ -77,7 +77,7 @@ fn last_report(db: State, clock: FarmClock, check: Check) -> LastReport {
   LastReport {
     when: clock.describe(check.at),
     scout: account.name_of(db, report.scout_id),
-    crew: reports.crew_of(db, report),
+    crew: trip_checks.trip_of(db, report)?.crew_name,
     note: report.note,
   }
 }

@@ -4,13 +4,14 @@ import fields
 import server/backend { Now, Staff, Tx, User }
 import ./account
 import ./board_spec
-import ./crew_checks { Spoiler }
+import ./checks
+import ./errands
 import ./farm_clock { FarmClock }
 import ./farm_fields
 import ./readiness { Readiness, Status }
-import ./reports
 import ./state { Ending, FieldId, Job, Name, Outcome, Report, State, Trip, name_key }
 import ./survey
+import ./trip_checks { Spoiler }
 
 pub data ShownTrip {
   key id: Text,
@@ -216,8 +217,15 @@ export mutation end_trip(
     trip_id: id,
   }
 
-  _ = reports.file(edit db, edit tx, check)
-  crew_checks.spoiler(db, check)
+  add_check(edit db, tx.new_id(), check)
+  trip_checks.spoiler(db, check)
+}
+
+// As with a scout's report, one from before the field's latest rain doesn't affect an errand there.
+fn add_check(edit db: State, id: Text, check: Report) {
+  is_since_rain = checks.is_since(db.latest_rain_on(check.field_id), check.checked_at)
+  db.reports.insert(id, check)
+  if is_since_rain { errands.note_trip_check(edit db, check.field_id, id) }
 }
 
 fn check_is_free(db: State, crew_id: Str) {

@@ -3,9 +3,9 @@ import calls
 import server/backend { Tx, User }
 import ./access
 import ./account
-import ./crew_checks
 import ./farm_fields
-import ./state { Errand, FieldId, Report, State }
+import ./state { Errand, FieldId, State }
+import ./trip_checks
 
 pub data ShownErrand { scout: Text, is_own: Bool }
 
@@ -14,20 +14,22 @@ const lifetime = 2h
 
 fn under_way(db: State, now: Moment, field_id: FieldId) -> Errand? {
   errand = try db.errands.get(field_id)
-  is_needed = errand.crew_checks.all(id => {
-    crew_checks.spoiler(db, db.reports.get(id) else panic("a report is kept")) is not none
-  })
-
-  if is_needed and now - errand.began_at < lifetime { errand } else { none }
+  is_over = has_unspoiled_check(db, errand) or now - errand.began_at >= lifetime
+  if is_over { none } else { errand }
 }
 
-// Nobody needs to be on the way to a field that has this new report.
-pub fn end(edit db: State, report_id: Text, report: Report) {
-  if report.trip_id is none {
-    db.errands.remove(report.field_id)
-  } else {
-    _ = db.errands.update(report.field_id, errand => errand.crew_checks.push(report_id))
-  }
+fn has_unspoiled_check(db: State, errand: Errand) -> Bool {
+  errand.crew_checks.any(id => {
+    trip_checks.spoiler(db, db.reports.get(id) else panic("a report is kept")) is none
+  })
+}
+
+pub fn end(edit db: State, field_id: FieldId) { db.errands.remove(field_id) }
+
+// A trip's check ends an errand only for as long as it isn't spoiled, and a late rain or report can
+// change that either way. So the errand is kept, and `under_way` decides each time that it's asked.
+pub fn note_trip_check(edit db: State, field_id: FieldId, report_id: Text) {
+  _ = db.errands.update(field_id, errand => errand.crew_checks.push(report_id))
 }
 
 pub fn shown(db: State, user: User, now: Moment, field_id: FieldId) -> ShownErrand? {
@@ -50,5 +52,5 @@ export mutation cancel(user: User, edit db: State, edit tx: Tx, field_id: FieldI
     fail calls.forbidden("Only the scout who is on the way can cancel that.")
   }
 
-  db.errands.remove(field_id)
+  end(edit db, field_id)
 }

@@ -2,7 +2,8 @@ import tasks
 import test_tabs { css }
 import server/scenarios { becomes_true, wait }
 import ./order
-import ./testing/actions { report, statuses }
+import ./state { Outcome }
+import ./testing/actions { end_trip, report, statuses }
 import ./testing/farms { creek, five_field_farm, home, play_with_crew_out }
 import ./testing/scenes { play }
 import ./testing/screens { card_text }
@@ -44,6 +45,15 @@ test "a forgotten offer lapses after two hours" {
     wait(2m)
     expect meg.send(Server.order.field_today(creek)).card.errand is none
     meg.send(Server.errands.begin(creek))
+  })
+}
+
+test "a crew's check ends a scout's errand to its field, and calling it back doesn't" {
+  play_with_crew_out((meg, sam) => {
+    sam.send(Server.errands.begin(home))
+    outcome = each(Outcome.finished, Outcome.called_back)
+    end_trip(meg, outcome)
+    expect (sam.send(Server.order.field_today(home)).card.errand is none) == (outcome is :finished)
   })
 }
 

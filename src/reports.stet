@@ -5,11 +5,11 @@ import ./access
 import ./account
 import ./board_spec
 import ./checks { Condition }
-import ./crew_checks { Spoiler }
 import ./errands
 import ./farm_clock { FarmClock, When }
 import ./farm_fields
 import ./state { FieldId, Note, Report, State, unseen_rain }
+import ./trip_checks { Spoiler }
 
 pub data ShownReport {
   key id: Text,
@@ -50,19 +50,14 @@ export query history(user: User, db: State, now: Now, field_id: FieldId) -> List
     condition: report.condition,
     when: clock.describe(report.checked_at),
     scout: account.name_of(db, report.scout_id),
-    crew: crew_of(db, report),
-    spoiler: crew_checks.spoiler(db, report),
+    crew: trip_checks.trip_of(db, report)?.crew_name,
+    spoiler: trip_checks.spoiler(db, report),
     note: report.note,
     entered: late_entry(report, clock),
     is_before_rain: not checks.is_since(latest_rain, report.checked_at),
     withdrawn_by: report.withdrawn_by.map(user_id => account.name_of(db, user_id)),
     may_withdraw: report.withdrawn_by is none and access.may_withdraw(user, report),
   })
-}
-
-pub fn crew_of(db: State, report: Report) -> Text? {
-  trip = db.trips.get(try report.trip_id) else panic("a trip that has a check is kept")
-  trip.crew_name
 }
 
 fn late_entry(report: Report, clock: FarmClock) -> Text? {
@@ -104,8 +99,8 @@ export mutation add(
   }
 
   _ = farm_fields.find_farmed(db, field_id)
-  clock = db.clock(tx.now)
-  if at is :just_now(_) and unseen_rain(db.latest_rain_on(field_id), known_rain) is some(rain) {
+  (clock, latest_rain) = (db.clock(tx.now), db.latest_rain_on(field_id))
+  if at is :just_now(_) and unseen_rain(latest_rain, known_rain) is some(rain) {
     when = clock.describe(rain)
     fail calls.invalid(
       "A rain that stopped {when} has just been recorded. Choose Earlier, and say when you checked."
@@ -122,15 +117,9 @@ export mutation add(
     note,
   }
 
-  file(edit db, edit tx, report)
-}
-
-// Saves a new report. If it counts on the board, nobody needs to be on the way there any more.
-pub fn file(edit db: State, edit tx: Tx, report: Report) -> Filing {
-  (id, latest_rain) = (tx.new_id(), db.latest_rain_on(report.field_id))
-  db.reports.insert(id, report)
-  if not checks.is_since(latest_rain, report.checked_at) { return :before_rain }
-  errands.end(edit db, id, report)
+  db.reports.insert(tx.new_id(), report)
+  if not checks.is_since(latest_rain, checked_at) { return :before_rain }
+  errands.end(edit db, field_id)
   :since_rain
 }
 

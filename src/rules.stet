@@ -238,7 +238,9 @@ fn is_open(db: State, now: Moment, field: FieldId) -> Bool {
   survey.readiness(db, now).status(field) is :fit | :probably_fit
 }
 
-// Whether a change left alone all that the board goes by, which saves working it out twice.
+// Whether a change left alone all that the board goes by, which saves working it out twice. That
+// includes each saved trip's `sent_at`, which decides whether a rain or a wet report spoils its
+// check.
 fn is_same_evidence(before: State, after: State) -> Bool {
   after.reports.all_changes(before.reports, (_, _, _) => false)
     and after.rains.all_changes(before.rains, (_, _, _) => false)

@@ -105,8 +105,8 @@ pub ReportIndexes is store.Indexes<Text, Report> {
   }
 }
 
-// A scout's offer to go and check a field. `crew_checks` has the ids of the reports of crews that
-// have finished there since. It's over unless they're all spoiled, which can change later.
+// A scout's offer to go and check a field. `crew_checks` has the report ids of the checks that
+// trips have given there since. It's over while any of those isn't spoiled.
 pub data Errand { scout_id: Text, began_at: Moment, crew_checks: List<Text> = [] }
 
 // ## Crews' trips

@@ -5,12 +5,12 @@ part survey_proofs
 import time
 import ./board_spec
 import ./checks { Check }
-import ./crew_checks
 import ./drying { DryingOrder }
 import ./drying_days { Day }
 import ./rain_history { RainHistory }
 import ./readiness { Readiness }
 import ./state { FieldId, Rain, Report, State }
+import ./trip_checks
 
 pub fn readiness(db: State, now: Moment) -> Readiness {
   claim is_true_to(result, db, now)
@@ -50,7 +50,7 @@ fn order_of(db: State, all: [Check]) -> DryingOrder {
   order
 }
 
-// Leaves out withdrawn reports, those of retired fields, and crews' checks that are spoiled.
+// Leaves out withdrawn reports, those of retired fields, and trips' checks that are spoiled.
 pub fn checks(db: State, now: Moment) -> List<Check> {
   claim are_checks_of(db, result)
 
@@ -69,7 +69,7 @@ pub fn checks(db: State, now: Moment) -> List<Check> {
 
     report = row.value()
     if report.withdrawn_by is not none or not farmed.has(report.field_id) { continue }
-    if crew_checks.spoiler(db, report) is not none { continue }
+    if trip_checks.spoiler(db, report) is not none { continue }
     all.push(Check {
       report_id: row.key(),
       field: report.field_id,

@@ -1,11 +1,11 @@
 // How the screens word things.
 import locale
 import ../../src/checks { Condition }
-import ../../src/crew_checks { Spoiler }
 import ../../src/farm_fields { FieldDetails }
 import ../../src/rains { ShownRain }
 import ../../src/readiness { Status }
 import ../../src/state { Crop, Job, Outcome }
+import ../../src/trip_checks { Spoiler }
 
 pub table status_label(status: Status) -> Str {
   :fit          => "Fit"

@@ -1,4 +1,5 @@
 // The farms that scenes start from. Each returns Meg, a manager, and Sam, a scout.
+import test_tabs { css }
 import server/scenarios { TestClient }
 import ../checks { Condition }
 import ../crews
@@ -133,4 +134,12 @@ pub fn new_home_reports(person: TestClient) -> List<ShownReport> {
 
 pub fn new_home_entries(person: TestClient) -> List<Text> {
   new_home_reports(person).map(it => Text("{it.condition.name} {it.when} by {it.scout}"))
+}
+
+// The trip is the one in `play_with_crew_out`.
+pub fn expect_trip_is_finished(person: TestClient) {
+  tab = person.open_tab("/crews")
+  expect tab.texts(css(".crews li > div")) == ["Planter 1 Free"]
+  expect tab.texts(css("tbody tr"))
+    == ["Today at 9:00 AM Planter 1 Home Planting Probably fit meg Finished"]
 }

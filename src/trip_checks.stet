@@ -1,17 +1,25 @@
-// Finished doesn't say when a crew did its work. So if the field got wet while the crew was out,
-// that work may have come first, and the trip's check counts for nothing.
+// A finished trip gives a fit check of its field, which is saved as a report. Finished doesn't say
+// when the crew did its work. So if the field got wet while the crew was out, that work may have
+// come first, and the check is spoiled: it counts for nothing.
 import ./board_spec
-import ./state { FieldId, Report, State }
+import ./state { FieldId, Report, State, Trip }
 
 pub type Spoiler = rain | wet_report
+
+// The trip that gave this report. It's none for a scout's.
+pub fn trip_of(db: State, report: Report) -> Trip? {
+  db.trips.get(try report.trip_id) else panic("a trip that has a check is kept")
+}
 
 // Says why a trip's check doesn't count. It's none if it does, and for a scout's report.
 pub fn spoiler(db: State, report: Report) -> Spoiler? {
   claim (result is not none) == board_spec.is_spoiled(db, report)
   claim (result is some(:rain)) == board_spec.was_rained_on(db, report)
 
+  // Finished only gives fit checks, but no rule for saved rows says so. A wet one has to stand, and
+  // would otherwise be taken for the wet report that spoils it.
   if report.condition is :wet { return none }
-  trip = db.trips.get(try report.trip_id) else panic("a trip that has a check is kept")
+  trip = try trip_of(db, report)
   (field, from, to) = (report.field_id, trip.sent_at, report.checked_at)
   if has_rain(db, field, from, to) { return :rain }
   if has_wet_report(db, field, from, to) { :wet_report } else { none }
