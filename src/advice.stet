@@ -17,7 +17,7 @@ pub fn ranked_visits(readiness: Readiness, fields: [FieldId]) -> List<Visit> {
     fields.filter(field => readiness.report(field) is none and readiness.signs(field).is_empty())
   candidates =
     fields.filter(field => readiness.report(field) is none or readiness.is_due_a_recheck(field))
-  days = drying_days.group(readiness.todays_checks, readiness.order.rains.newest_first)
+  days = drying_days.group(readiness.todays_checks, readiness.rains.newest_first)
   fit_today = Map.of(days, day => (day.rain, drying.ended_fit(day.checks)))
   var visits = candidates.map(field => visit_to(readiness, field, blank, fit_today))
   visits.retain(visit => visit.settles_at_least() > 0)
@@ -39,12 +39,12 @@ fn visit_to(
 
   // A slower field may be blank because it had a shower since it was found fit today. Finding this
   // one wet would then undo their order, and say nothing of that field.
-  rain = readiness.order.rains.latest_on(field)
+  rain = readiness.rains.latest_on(field)
   ahead: List<FieldId> = if rain is some(ended_at) { fit_today.get(ended_at) else [] } else { [] }
   Visit {
     field,
-    if_fit: own + blank.filter(other => readiness.order.passes_signs(other, field)),
+    if_fit: own + blank.filter(other => readiness.passes_signs(other, field)),
     if_wet: own
-      + blank.filter(other => readiness.order.passes_signs(field, other) and not ahead.has(other)),
+      + blank.filter(other => readiness.passes_signs(field, other) and not ahead.has(other)),
   }
 }

@@ -57,8 +57,8 @@ pub fn Card.new(
     status,
     is_workable: status.is_workable(),
     is_due_a_recheck: readiness.is_due_a_recheck(id),
-    latest_rain: readiness.order.rains.latest_on(id),
-    missed: missed(readiness.order.rains, clock, id),
+    latest_rain: readiness.rains.latest_on(id),
+    missed: missed(readiness.rains, clock, id),
     report: readiness.report(id).map(check => last_report(db, clock, check)),
     fit_sign: latest_sign(db, signs, :fit),
     wet_sign: latest_sign(db, signs, :wet),

@@ -19,14 +19,9 @@ type Lead = only_since_latest | once(Moment) | twice
 // One field's leads, by the other field.
 type Leads = Map<FieldId, Lead>
 
-pub type DryingOrder {
-  days: List<Findings>,
-  leads: Map<FieldId, Leads>,
-  pub readonly rains: RainHistory,
-}
+pub type DryingOrder { days: List<Findings>, leads: Map<FieldId, Leads> }
 
-pub fn learn(days: [Day], take rains: RainHistory) -> DryingOrder {
-  claim identical(result.rains, rains)
+pub fn learn(days: [Day], rains: RainHistory) -> DryingOrder {
   claim every first: FieldId, second: FieldId {
     is_lead(result.lead(first, second), result.days, rains, first, second)
   }
@@ -48,7 +43,7 @@ pub fn learn(days: [Day], take rains: RainHistory) -> DryingOrder {
     every second: FieldId { is_lead(own.get(second), findings, rains, first, second) }
   }
 
-  DryingOrder { days: findings, leads, rains }
+  DryingOrder { days: findings, leads }
 }
 
 fn Findings.new(day: Day) -> Findings {
@@ -156,12 +151,6 @@ pub fn DryingOrder.dries_before(self, first: FieldId, second: FieldId) -> Bool {
 
 fn DryingOrder.lead(self, first: FieldId, second: FieldId) -> Lead? {
   (try @leads.get(first)).get(second)
-}
-
-// Whether a check of either field can be a sign of the other. Drying first says nothing if only the
-// faster one had the rain.
-pub fn DryingOrder.passes_signs(self, faster: FieldId, slower: FieldId) -> Bool {
-  @dries_before(faster, slower) and @rains.shares_latest(faster, slower)
 }
 
 // Returns the rains after which `first` was seen to dry before `second`, with the oldest first.

@@ -16,12 +16,18 @@ pub type Readiness {
   reports: Map<FieldId, Check>,
   pub readonly today: time.Date,
   pub readonly todays_checks: List<Check>,  // including those from before a rain
+  pub readonly rains: RainHistory,
   pub readonly order: DryingOrder,
 }
 
-pub fn Readiness.new(all: [Check], today: time.Date, take order: DryingOrder) -> Readiness {
+pub fn Readiness.new(
+  all: [Check],
+  today: time.Date,
+  take rains: RainHistory,
+  take order: DryingOrder,
+) -> Readiness {
   todays_checks = all.filter(check => check.day == today)
-  Readiness { reports: last_checks(all, order.rains), today, todays_checks, order }
+  Readiness { reports: last_checks(all, rains), today, todays_checks, rains, order }
 }
 
 fn last_checks(all: [Check], rains: RainHistory) -> Map<FieldId, Check> {
@@ -66,10 +72,16 @@ pub fn Readiness.signs(self, field: FieldId) -> List<Check> {
 
 // Ground only gets drier until it rains, so a fit check goes on counting.
 fn Readiness.suggests_fit(self, check: Check, field: FieldId) -> Bool {
-  check.condition is :fit and @order.passes_signs(field, check.field)
+  check.condition is :fit and @passes_signs(field, check.field)
 }
 
 // A field that was wet yesterday may have dried since.
 fn Readiness.suggests_wet(self, check: Check, field: FieldId) -> Bool {
-  check.condition is :wet and check.day == @today and @order.passes_signs(check.field, field)
+  check.condition is :wet and check.day == @today and @passes_signs(check.field, field)
+}
+
+// Whether a check of either field can be a sign of the other. Drying first says nothing if only the
+// faster one had the rain.
+pub fn Readiness.passes_signs(self, faster: FieldId, slower: FieldId) -> Bool {
+  @order.dries_before(faster, slower) and @rains.shares_latest(faster, slower)
 }

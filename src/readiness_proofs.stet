@@ -7,17 +7,18 @@ part of readiness
 pub proof fn report_outranks_inference(
   all: [Check],
   today: time.Date,
+  rains: RainHistory,
   order: DryingOrder,
   field: FieldId,
 ) {
-  spec status = Readiness(all, today, order).status(field)
-  claim (status is :fit | :wet) == is_checked(all, order.rains, field)
+  spec status = Readiness(all, today, rains, order).status(field)
+  claim (status is :fit | :wet) == is_checked(all, rains, field)
   claim if status is :fit | :wet {
-    any check in all { check.field == field and stands(all, order.rains, check) }
+    any check in all { check.field == field and stands(all, rains, check) }
   }
 
   claim every check in all {
-    if check.field == field and stands(all, order.rains, check) {
+    if check.field == field and stands(all, rains, check) {
       status == (if check.condition is :fit { Status.fit } else { Status.wet })
     }
   }
@@ -27,10 +28,11 @@ pub proof fn report_outranks_inference(
 pub proof fn inference_follows_the_order(
   all: [Check],
   today: time.Date,
+  rains: RainHistory,
   order: DryingOrder,
   field: FieldId,
 ) {
-  require not is_checked(all, order.rains, field)
+  require not is_checked(all, rains, field)
   require every one in all {
     every other in all {
       if one.at == other.at { one.day == other.day }
@@ -38,19 +40,19 @@ pub proof fn inference_follows_the_order(
   }
 
   spec slower_is_fit = any check in all {
-    stands(all, order.rains, check)
+    stands(all, rains, check)
       and check.condition is :fit
-      and order.passes_signs(field, check.field)
+      and do_signs_pass(rains, order, field, check.field)
   }
 
   spec faster_is_wet_today = any check in all {
-    stands(all, order.rains, check)
+    stands(all, rains, check)
       and check.condition is :wet
       and check.day == today
-      and order.passes_signs(check.field, field)
+      and do_signs_pass(rains, order, check.field, field)
   }
 
-  spec status = Readiness(all, today, order).status(field)
+  spec status = Readiness(all, today, rains, order).status(field)
   claim (status is :probably_fit) == (slower_is_fit and not faster_is_wet_today)
   claim (status is :probably_wet) == (faster_is_wet_today and not slower_is_fit)
 }
@@ -61,26 +63,35 @@ pub proof fn inference_follows_the_order(
 pub proof fn no_crew_without_a_fit_check_since_the_rain(
   all: [Check],
   today: time.Date,
+  rains: RainHistory,
   order: DryingOrder,
   field: FieldId,
 ) {
-  require Readiness(all, today, order).status(field).is_workable()
+  require Readiness(all, today, rains, order).status(field).is_workable()
 
   claim any check in all {
     check.condition is :fit
-      and (if order.rains.latest_on(field) is some(rain) { check.at > rain })
+      and (if rains.latest_on(field) is some(rain) { check.at > rain })
       and (check.field == field
-        or (order.dries_before(field, check.field)
-          and order.rains.shares_latest(field, check.field)))
+        or (order.dries_before(field, check.field) and rains.shares_latest(field, check.field)))
   }
 
   claim every wet in all {
-    if wet.field == field and wet.condition is :wet and is_after(order.rains, wet) {
+    if wet.field == field and wet.condition is :wet and is_after(rains, wet) {
       any fit in all {
         fit.field == field and fit.condition is :fit and fit.at > wet.at
       }
     }
   }
+}
+
+pub spec fn do_signs_pass(
+  rains: RainHistory,
+  order: DryingOrder,
+  faster: FieldId,
+  slower: FieldId,
+) -> Bool {
+  order.dries_before(faster, slower) and rains.shares_latest(faster, slower)
 }
 
 pub spec fn is_after(rains: RainHistory, check: Check) -> Bool {

@@ -18,10 +18,11 @@ pub fn readiness(db: State, now: Moment) -> Readiness {
     result.order.dries_before(first, second) == board_spec.dries_before(db, first, second)
   }
 
-  (all, today) = (checks(db, now), db.clock(now).today())
-  board = Readiness(all, today, order_of(db, all))
+  (all, today, rains) = (checks(db, now), db.clock(now).today(), db.rain_history())
+  order = order_of(db, all, rains)
+  board = Readiness(all, today, rains, order)
   prove every field: FieldId { board.status(field) == board_spec.status(db, now, field) } by {
-    status_agrees(db, now, all, today, board.order, field)
+    status_agrees(db, now, all, today, board.rains, board.order, field)
   }
 
   board
@@ -31,20 +32,18 @@ pub spec fn is_true_to(board: Readiness, db: State, now: Moment) -> Bool {
   every field: FieldId { board.status(field) == board_spec.status(db, now, field) }
 }
 
-fn order_of(db: State, all: [Check]) -> DryingOrder {
-  proved require are_checks_of(db, all)
-  claim is_history_of(db, result.rains)
+fn order_of(db: State, all: [Check], rains: RainHistory) -> DryingOrder {
+  proved require are_checks_of(db, all) and is_history_of(db, rains)
   claim every first: FieldId, second: FieldId {
     result.dries_before(first, second) == board_spec.dries_before(db, first, second)
   }
 
-  rains = db.rain_history()
   days = drying_days.group(all, rains.newest_first)
   order = drying.learn(days, rains)
   prove every first: FieldId, second: FieldId {
     order.dries_before(first, second) == board_spec.dries_before(db, first, second)
   } by {
-    order_agrees(db, all, order.rains, days, first, second)
+    order_agrees(db, all, rains, days, first, second)
   }
 
   order

@@ -220,19 +220,26 @@ proof fn stands_agrees(db: State, all: [Check], rains: RainHistory) {
   }
 }
 
-proof fn fit_sign_agrees(db: State, all: [Check], order: DryingOrder, field: FieldId) {
-  require are_checks_of(db, all) and is_history_of(db, order.rains) and is_order_of(db, order)
+proof fn fit_sign_agrees(
+  db: State,
+  all: [Check],
+  rains: RainHistory,
+  order: DryingOrder,
+  field: FieldId,
+) {
+  require are_checks_of(db, all) and is_history_of(db, rains) and is_order_of(db, order)
   claim board_spec.has_fit_sign(db, field) == (any check in all {
-    readiness.stands(all, order.rains, check)
+    readiness.stands(all, rains, check)
       and check.condition is :fit
-      and order.passes_signs(field, check.field)
+      and readiness.do_signs_pass(rains, order, field, check.field)
   })
 
-  stands_agrees(db, all, order.rains)
+  stands_agrees(db, all, rains)
   prove every check in all {
-    order.passes_signs(field, check.field) == board_spec.passes_signs(db, field, check.field)
+    readiness.do_signs_pass(rains, order, field, check.field)
+      == board_spec.passes_signs(db, field, check.field)
   } by {
-    sharing_agrees(db, order.rains, field, check.field)
+    sharing_agrees(db, rains, field, check.field)
   }
 }
 
@@ -241,27 +248,29 @@ proof fn wet_sign_agrees(
   now: Moment,
   all: [Check],
   today: time.Date,
+  rains: RainHistory,
   order: DryingOrder,
   field: FieldId,
 ) {
-  require are_checks_of(db, all) and is_history_of(db, order.rains)
+  require are_checks_of(db, all) and is_history_of(db, rains)
   require board_spec.is_on(db, now, today) and is_order_of(db, order)
   claim board_spec.has_wet_sign(db, now, field) == (any check in all {
-    readiness.stands(all, order.rains, check)
+    readiness.stands(all, rains, check)
       and check.condition is :wet
       and check.day == today
-      and order.passes_signs(check.field, field)
+      and readiness.do_signs_pass(rains, order, check.field, field)
   })
 
-  stands_agrees(db, all, order.rains)
+  stands_agrees(db, all, rains)
   prove every check in all {
     (check.day == today) == board_spec.is_same_day(db, check.at, now)
   }
 
   prove every check in all {
-    order.passes_signs(check.field, field) == board_spec.passes_signs(db, check.field, field)
+    readiness.do_signs_pass(rains, order, check.field, field)
+      == board_spec.passes_signs(db, check.field, field)
   } by {
-    sharing_agrees(db, order.rains, check.field, field)
+    sharing_agrees(db, rains, check.field, field)
   }
 }
 
@@ -270,23 +279,24 @@ proof fn status_agrees(
   now: Moment,
   all: [Check],
   today: time.Date,
+  rains: RainHistory,
   order: DryingOrder,
   field: FieldId,
 ) {
-  require are_checks_of(db, all) and is_history_of(db, order.rains)
+  require are_checks_of(db, all) and is_history_of(db, rains)
   require board_spec.is_on(db, now, today) and is_order_of(db, order)
-  claim Readiness(all, today, order).status(field) == board_spec.status(db, now, field)
+  claim Readiness(all, today, rains, order).status(field) == board_spec.status(db, now, field)
 
-  stands_agrees(db, all, order.rains)
-  prove board_spec.is_checked(db, field) == readiness.is_checked(all, order.rains, field)
+  stands_agrees(db, all, rains)
+  prove board_spec.is_checked(db, field) == readiness.is_checked(all, rains, field)
   prove board_spec.is_found_fit(db, field) == (any check in all {
-    check.field == field and check.condition is :fit and readiness.stands(all, order.rains, check)
+    check.field == field and check.condition is :fit and readiness.stands(all, rains, check)
   })
 
-  fit_sign_agrees(db, all, order, field)
-  wet_sign_agrees(db, now, all, today, order, field)
-  readiness.report_outranks_inference(all, today, order, field)
-  if not readiness.is_checked(all, order.rains, field) {
-    readiness.inference_follows_the_order(all, today, order, field)
+  fit_sign_agrees(db, all, rains, order, field)
+  wet_sign_agrees(db, now, all, today, rains, order, field)
+  readiness.report_outranks_inference(all, today, rains, order, field)
+  if not readiness.is_checked(all, rains, field) {
+    readiness.inference_follows_the_order(all, today, rains, order, field)
   }
 }
