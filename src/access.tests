@@ -9,6 +9,7 @@ import ./errands
 import ./farm_clock { When }
 import ./farm_zone
 import ./people
+import ./rain_history { LatestOnFarm }
 import ./rains { RainDetails }
 import ./reset
 import ./sample
@@ -145,9 +146,10 @@ fn set_up_users(name: Str) -> Customer {
   stopped = local("2027-02-{if name == access_test.names[0] { 10 } else { 20 }}T18:00")
   names: List<Name> = ["Ridge", "Home", "Slough"]
   ids = names.map(it => add_field(admin, Name.of("{name}'s {it}") else panic("too long")))
+  known_rain = LatestOnFarm(Clock.now() + 24h)
   for at in [When.earlier(stopped), :just_now(Clock.now() + 24h)] {
-    _ = admin.send(Server.rains.opened_by_recording(Clock.now() + 24h, at, 1, ids[1..]))
-    _ = admin.send(Server.rains.record(Clock.now() + 24h, at, 1, some(0.5), ids[1..], ids[1..]))
+    _ = admin.send(Server.rains.opened_by_recording(known_rain, at, 1, ids[1..]))
+    _ = admin.send(Server.rains.record(known_rain, at, 1, some(0.5), ids[1..], ids[1..]))
   }
 
   rain = copy admin.send(Server.rains.list())[0]

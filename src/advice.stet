@@ -39,8 +39,8 @@ fn visit_to(
 
   // A slower field may be blank because it had a shower since it was found fit today. Finding this
   // one wet would then undo their order, and say nothing of that field.
-  rain = readiness.rains.latest_on(field)
-  ahead: List<FieldId> = if rain is some(ended_at) { fit_today.get(ended_at) else [] } else { [] }
+  own_rain = readiness.rains.latest_on(field)
+  ahead: List<FieldId> = if own_rain is some(rain) { fit_today.get(rain.value) else [] } else { [] }
   Visit {
     field,
     if_fit: own + blank.filter(other => readiness.passes_signs(other, field)),

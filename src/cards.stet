@@ -1,4 +1,5 @@
 // A field as the screens show it today, with the reason for its status.
+import json { Json }
 import server/backend { User }
 import ./account
 import ./board_spec
@@ -6,7 +7,7 @@ import ./checks { Check, Condition }
 import ./errands { ShownErrand }
 import ./farm_clock { FarmClock }
 import ./farm_fields { FieldDetails }
-import ./rain_history { RainHistory }
+import ./rain_history { LatestOnField, RainHistory }
 import ./readiness { Readiness, Status }
 import ./state { FieldId, State }
 import ./survey
@@ -14,24 +15,30 @@ import ./trip_checks
 
 pub data LastReport { when: Text, scout: Text, crew: Text?, note: Text }
 
-// The farm's latest rain missed this field. `own_rain` says when its own stopped, if it has had
-// one.
-pub data Missed { own_rain: Text? }
+// Says that the farm's latest rain missed this field. `own_rain` says when its own stopped, if it
+// has had one.
+pub data MissedNote { own_rain: Text? }
 
 // `fit_sign` names a field that dries after this one and is fit, and `wet_sign` one that dries
-// before it and is too wet today. `latest_rain` is when the field's own latest ended.
+// before it and is too wet today.
 pub data Card {
   key id: FieldId,
   details: FieldDetails,
   status: Status,
   is_workable: Bool,
   is_due_a_recheck: Bool,
-  latest_rain: Moment?,
-  missed: Missed?,
+  own_rain: LatestOnField?,
+  missed_note: MissedNote?,
   report: LastReport?,
   fit_sign: Text?,
   wet_sign: Text?,
   errand: ShownErrand?,
+}
+
+// Pages that are already open, and other callers, know these two by their earlier names.
+pub Card is Json {
+  own_rain as "latest_rain"
+  missed_note as "missed"
 }
 
 pub spec fn Card.is_right(self, db: State, now: Moment) -> Bool {
@@ -57,8 +64,8 @@ pub fn Card.new(
     status,
     is_workable: status.is_workable(),
     is_due_a_recheck: readiness.is_due_a_recheck(id),
-    latest_rain: readiness.rains.latest_on(id),
-    missed: missed(readiness.rains, clock, id),
+    own_rain: readiness.rains.latest_on(id),
+    missed_note: missed_note(readiness.rains, clock, id),
     report: readiness.report(id).map(check => last_report(db, clock, check)),
     fit_sign: latest_sign(db, signs, :fit),
     wet_sign: latest_sign(db, signs, :wet),
@@ -66,10 +73,10 @@ pub fn Card.new(
   }
 }
 
-fn missed(rains: RainHistory, clock: FarmClock, id: FieldId) -> Missed? {
-  latest = try rains.newest_first.first()
-  if latest.fell_on(id) { return none }
-  Missed { own_rain: rains.latest_on(id).map(ended_at => clock.describe(ended_at)) }
+fn missed_note(rains: RainHistory, clock: FarmClock, id: FieldId) -> MissedNote? {
+  farm_rain = try rains.newest_first.first()
+  if farm_rain.fell_on(id) { return none }
+  MissedNote { own_rain: rains.latest_on(id).map(rain => clock.describe(rain.value)) }
 }
 
 fn last_report(db: State, clock: FarmClock, check: Check) -> LastReport {

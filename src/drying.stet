@@ -3,7 +3,7 @@ part drying_proofs
 
 import ./checks { Check }
 import ./drying_days { Day }
-import ./rain_history { RainHistory }
+import ./rain_history { LatestOnPair, RainHistory }
 import ./state { FieldId }
 
 type Times = Map<FieldId, Moment>
@@ -100,8 +100,8 @@ fn add_leads(edit leads: Leads, day: Findings, rains: RainHistory, first: FieldI
   }
 }
 
-fn seen_again(lead: Lead?, rain: Moment, latest_rain: Moment?) -> Lead {
-  if rain == latest_rain { return lead else :only_since_latest }
+fn seen_again(lead: Lead?, rain: Moment, pair_rain: LatestOnPair?) -> Lead {
+  if rain == pair_rain?.value { return lead else :only_since_latest }
   match lead {
     none | some(:only_since_latest) => :once(rain)
     some(:once(other)) if other == rain => :once(rain)

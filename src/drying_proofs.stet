@@ -9,11 +9,11 @@ pub proof fn twice_and_never_the_reverse(
   first: FieldId,
   second: FieldId,
 ) {
-  spec latest_rain = rains.latest_on_either(first, second)
+  spec pair_rain = rains.latest_on_either(first, second)?.value
   spec twice = any one: Moment, other: Moment {
     one != other
-      and one != latest_rain
-      and other != latest_rain
+      and one != pair_rain
+      and other != pair_rain
       and led_after(days, first, second, one)
       and led_after(days, first, second, other)
   }
@@ -42,7 +42,7 @@ spec fn is_lead(
   first: FieldId,
   second: FieldId,
 ) -> Bool {
-  latest = rains.latest_on_either(first, second)
+  latest = rains.latest_on_either(first, second)?.value
   match lead {
     none => every rain: Moment { not was_ahead(days, first, second, rain) }
     some(:only_since_latest) => latest is some(it)

@@ -9,8 +9,9 @@ import ../share/rainfall { none_ticked_message, opens_fields_code }
 import ./board_spec
 import ./farm_clock { FarmClock, When }
 import ./farm_fields
+import ./rain_history { LatestOnFarm }
 import ./readiness { Status }
-import ./state { FieldId, Hours, Inches, Rain, State, unseen_rain }
+import ./state { FieldId, Hours, Inches, Rain, State }
 import ./survey
 
 // `missed` has retired fields too, which a form carries along without showing.
@@ -65,20 +66,20 @@ export query list(_: User, db: State, now: Now) -> List<ShownRain> {
 export query latest(_: User, db: State, now: Now) -> ShownRain? {
   claim succeeds and board_spec.is_latest_rain(db, result?.ended_at)
 
-  (id, rain) = try db.rains.find(it => it.ended_at, try db.latest_rain())
+  (id, rain) = try db.rains.find(it => it.ended_at, try db.latest_rain_on_farm()?.value)
   ShownRain(id, rain, db.clock(now), db.farmed_fields().keys())
 }
 
 // Whether a new rain is the farm's latest, the latest only on some farmed fields, or neither.
 pub type Recency = latest | latest_on_some | earlier
 
-// `known_rain` is when the latest rain had ended as the form was opened, which keeps two managers
+// `known_rain` was the latest as the form was opened, which keeps two managers
 // from both recording the same one.
 export mutation record(
   _: Staff,
   edit db: State,
   edit tx: Tx,
-  known_rain: Moment?,
+  known_rain: LatestOnFarm?,
   at: When,
   hours: Hours?,
   inches: Inches?,
@@ -105,9 +106,9 @@ export mutation record(
 fn recency(db: State, ended_at: Moment) -> Recency {
   claim (result is :latest) == board_spec.is_latest_rain(db, ended_at)
 
-  if db.latest_rain() == ended_at { return :latest }
+  if db.latest_rain_on_farm()?.value == ended_at { return :latest }
   history = db.rain_history()
-  is_any_latest = db.farmed_fields().any((id, _) => history.latest_on(id) == ended_at)
+  is_any_latest = db.farmed_fields().any((id, _) => history.latest_on(id)?.value == ended_at)
   if is_any_latest { :latest_on_some } else { :earlier }
 }
 
@@ -120,7 +121,7 @@ export query opened_by_recording(
   _: Staff,
   db: State,
   now: Now,
-  known_rain: Moment?,
+  known_rain: LatestOnFarm?,
   at: When,
   hours: Hours?,
   missed: List<FieldId>,
@@ -135,7 +136,7 @@ export query opened_by_recording(
 fn recorded(
   db: State,
   now: Moment,
-  known_rain: Moment?,
+  known_rain: LatestOnFarm?,
   at: When,
   hours: Hours?,
   inches: Inches?,
@@ -149,8 +150,8 @@ fn recorded(
   }
 
   clock = db.clock(now)
-  if unseen_rain(db.latest_rain(), known_rain) is some(later) {
-    when = clock.describe(later)
+  if rain_history.unseen(db.latest_rain_on_farm(), known_rain) is some(later) {
+    when = clock.describe(later.value)
     fail calls.invalid(
       "Someone has just recorded a rain that stopped {when}. If yours is another, cancel and start again."
     )

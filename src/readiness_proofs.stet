@@ -71,7 +71,7 @@ pub proof fn no_crew_without_a_fit_check_since_the_rain(
 
   claim any check in all {
     check.condition is :fit
-      and (if rains.latest_on(field) is some(rain) { check.at > rain })
+      and (if rains.latest_on(field)?.value is some(rain) { check.at > rain })
       and (check.field == field
         or (order.dries_before(field, check.field) and rains.shares_latest(field, check.field)))
   }
@@ -95,7 +95,7 @@ pub spec fn do_signs_pass(
 }
 
 pub spec fn is_after(rains: RainHistory, check: Check) -> Bool {
-  if rains.latest_on(check.field) is some(ended_at) { check.at > ended_at }
+  if rains.latest_on(check.field)?.value is some(ended_at) { check.at > ended_at }
 }
 
 pub spec fn is_checked(all: [Check], rains: RainHistory, field: FieldId) -> Bool {

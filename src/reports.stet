@@ -8,7 +8,8 @@ import ./checks { Condition }
 import ./errands
 import ./farm_clock { FarmClock, When }
 import ./farm_fields
-import ./state { FieldId, Note, Report, State, unseen_rain }
+import ./rain_history { LatestOnField }
+import ./state { FieldId, Note, Report, State }
 import ./trip_checks { Spoiler }
 
 pub data ShownReport {
@@ -37,7 +38,7 @@ export query history(user: User, db: State, now: Now, field_id: FieldId) -> List
       }
     })
 
-  (clock, latest_rain) = (db.clock(now), db.latest_rain_on(field_id))
+  (clock, own_rain) = (db.clock(now), db.latest_rain_on(field_id))
   var rows = db.reports.all_with_key(it => it.field, field_id).to_list()
   prove every id, saved in db.reports.contents() {
     if saved.field_id == field_id { rows.has((id, saved)) }
@@ -54,7 +55,7 @@ export query history(user: User, db: State, now: Now, field_id: FieldId) -> List
     spoiler: trip_checks.spoiler(db, report),
     note: report.note,
     entered: late_entry(report, clock),
-    is_before_rain: not checks.is_since(latest_rain, report.checked_at),
+    is_before_rain: not checks.is_since(own_rain, report.checked_at),
     withdrawn_by: report.withdrawn_by.map(user_id => account.name_of(db, user_id)),
     may_withdraw: report.withdrawn_by is none and access.may_withdraw(user, report),
   })
@@ -73,7 +74,7 @@ export mutation add(
   edit db: State,
   edit tx: Tx,
   field_id: FieldId,
-  known_rain: Moment?,
+  known_rain: LatestOnField?,
   condition: Condition,
   at: When,
   note: Note = "",
@@ -99,9 +100,9 @@ export mutation add(
   }
 
   _ = farm_fields.find_farmed(db, field_id)
-  (clock, latest_rain) = (db.clock(tx.now), db.latest_rain_on(field_id))
-  if at is :just_now(_) and unseen_rain(latest_rain, known_rain) is some(rain) {
-    when = clock.describe(rain)
+  (clock, own_rain) = (db.clock(tx.now), db.latest_rain_on(field_id))
+  if at is :just_now(_) and rain_history.unseen(own_rain, known_rain) is some(rain) {
+    when = clock.describe(rain.value)
     fail calls.invalid(
       "A rain that stopped {when} has just been recorded. Choose Earlier, and say when you checked."
     )
@@ -118,17 +119,25 @@ export mutation add(
   }
 
   db.reports.insert(tx.new_id(), report)
-  if not checks.is_since(latest_rain, checked_at) { return :before_rain }
+  if not checks.is_since(own_rain, checked_at) { return :before_rain }
   errands.end(edit db, field_id)
   :since_rain
 }
 
 // A typed time has to have come, and "just now" needs a form that knew of every rain on its field.
-spec fn is_timely(db: State, now: Moment, field: FieldId, known_rain: Moment?, at: When) -> Bool {
+spec fn is_timely(
+  db: State,
+  now: Moment,
+  field: FieldId,
+  known_rain: LatestOnField?,
+  at: When,
+) -> Bool {
   match at {
     :earlier(typed) => any moment: Moment { board_spec.showed(db, moment, typed) and moment <= now }
     :just_now(_) => every _, rain in db.rains.contents() {
-      if board_spec.fell_on(rain, field) { known_rain is some(known) and rain.ended_at <= known }
+      if board_spec.fell_on(rain, field) {
+        known_rain is some(known) and rain.ended_at <= known.value
+      }
     }
   }
 }

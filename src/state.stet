@@ -11,7 +11,7 @@ import ../share/rainfall { assumed_hours }
 import ./board_spec
 import ./checks { Condition }
 import ./farm_clock { FarmClock }
-import ./rain_history { RainHistory }
+import ./rain_history { LatestOnFarm, LatestOnField, RainHistory }
 import ./roles { Role }
 import ./survey
 
@@ -187,31 +187,27 @@ pub fn State.rain_history(self) -> RainHistory {
   RainHistory(@rains.all().values())
 }
 
-// When the farm's latest rain ended, wherever it fell and whichever was entered last.
-pub fn State.latest_rain(self) -> Moment? {
-  claim board_spec.is_latest_rain(self, result)
+// This is the last to end, wherever it fell and whichever was entered last.
+pub fn State.latest_rain_on_farm(self) -> LatestOnFarm? {
+  claim board_spec.is_latest_rain(self, result?.value)
 
-  @rains.all().values().map(rain => rain.ended_at).max()
+  LatestOnFarm(try @rains.all().values().map(rain => rain.ended_at).max())
 }
 
-pub fn State.latest_rain_on(self, field: FieldId) -> Moment? {
-  claim if result is some(ended_at) {
+pub fn State.latest_rain_on(self, field: FieldId) -> LatestOnField? {
+  claim if result?.value is some(ended_at) {
     any _, rain in @rains.contents() {
       rain.ended_at == ended_at and board_spec.fell_on(rain, field)
     }
   }
 
   claim every _, rain in @rains.contents() {
-    if board_spec.fell_on(rain, field) { result is some(ended_at) and rain.ended_at <= ended_at }
+    if board_spec.fell_on(rain, field) {
+      result?.value is some(ended_at) and rain.ended_at <= ended_at
+    }
   }
 
   @rain_history().latest_on(field)
-}
-
-// Gives `latest` only if it's later than the rain that someone's screen knew of.
-pub fn unseen_rain(latest: Moment?, known_rain: Moment?) -> Moment? {
-  ended_at = try latest
-  if known_rain is some(known) and ended_at <= known { none } else { ended_at }
 }
 
 pub const database = saved_state.Database<State>.new()

@@ -12,11 +12,12 @@ import ./farm_clock { When }
 import ./farm_fields
 import ./farm_zone
 import ./order
+import ./rain_history { LatestOnFarm }
 import ./rains { Opening, RainDetails, Recency }
 import ./readiness { Status }
 import ./reports
 import ./state { Field, Hours, Outcome }
-import ./testing/actions { add_field, end_trip, report }
+import ./testing/actions { add_field, end_trip, knows_every_rain, report }
 import ./testing/plain_checks { FewHours }
 import ./testing/scenes { play }
 import ./testing/times { utc }
@@ -194,8 +195,7 @@ fn Model.when(self, slot: Slot?) -> When {
 
 fn Model.report(edit self, scout: TestClient, field: FieldId, condition: Condition, slot: Slot?) {
   at = slot.map(moment_of) else Clock.now()
-  known_rain = scout.send(Server.rains.latest())?.ended_at
-  call = Server.reports.add(field, known_rain, condition, @when(slot))
+  call = Server.reports.add(field, knows_every_rain(scout), condition, @when(slot))
   if at > Clock.now() or @retired.has(field) {
     expect scout.send(call) fails e and e.kind is :invalid
     return
@@ -251,9 +251,10 @@ fn Model.rain(
   missed: [FieldId] = [],
 ) {
   (at, when) = (slot.map(moment_of) else Clock.now(), @when(slot))
+  known_rain = LatestOnFarm(Clock.now())
   if not @is_fair_time(at) or @is_none_ticked(missed) {
     expect manager.send(
-      Server.rains.record(Clock.now(), when, hours, none, missed, four_fields)
+      Server.rains.record(known_rain, when, hours, none, missed, four_fields)
     ) fails e and e.kind is :invalid
     return
   }
@@ -270,9 +271,9 @@ fn Model.rain(
 
   closed = @closed_fields()
   @rains.push(ModelRain { id: "", at, hours, missed })
-  named = manager.send(Server.rains.opened_by_recording(Clock.now(), when, hours, missed))
+  named = manager.send(Server.rains.opened_by_recording(known_rain, when, hours, missed))
   @expect_asks_first(closed, named, agreed => {
-    answer = manager.send(Server.rains.record(Clock.now(), when, hours, none, missed, agreed))
+    answer = manager.send(Server.rains.record(known_rain, when, hours, none, missed, agreed))
     expect answer == recency
   })
 

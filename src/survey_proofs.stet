@@ -50,12 +50,12 @@ proof fn earlier_agrees(
   require is_history_of(db, rains)
   claim if board_spec.led_after(db, first, second, rain) {
     board_spec.is_earlier_rain(db, first, second, rain)
-      == (rain != rains.latest_on_either(first, second))
+      == (rain != rains.latest_on_either(first, second)?.value)
   }
 
   if board_spec.led_after(db, first, second, rain) {
     prove any _, it in db.rains.contents() { it.ended_at == rain and board_spec.fell_on(it, first) }
-    prove rains.latest_on_either(first, second) is some(latest) and rain <= latest
+    prove rains.latest_on_either(first, second)?.value is some(latest) and rain <= latest
   }
 }
 
@@ -65,7 +65,7 @@ proof fn sharing_agrees(db: State, rains: RainHistory, field: FieldId, other: Fi
 
   prove every _, rain in db.rains.contents() {
     board_spec.is_latest_on(db, field, rain)
-      == (rain.fell_on(field) and rain.ended_at == rains.latest_on(field))
+      == (rain.fell_on(field) and rain.ended_at == rains.latest_on(field)?.value)
   }
 }
 
@@ -183,7 +183,7 @@ proof fn order_agrees(
   prove every rain: Moment {
     if board_spec.led_after(db, first, second, rain) {
       board_spec.is_earlier_rain(db, first, second, rain)
-        == (rain != history.latest_on_either(first, second))
+        == (rain != history.latest_on_either(first, second)?.value)
     }
   } by {
     earlier_agrees(db, history, first, second, rain)

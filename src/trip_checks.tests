@@ -5,10 +5,11 @@ import server/scenarios { TestClient, wait }
 import ./crews
 import ./errands
 import ./order
+import ./rain_history { LatestOnFarm }
 import ./rain_log
 import ./rains
 import ./reports
-import ./testing/actions { record_rain, report, statuses }
+import ./testing/actions { knows_every_rain, record_rain, report, statuses }
 import ./testing/farms {
   all_pairs, expect_trip_is_finished, home, new_home_reports, pairs, play_with_crew_out, ridge,
   slough,
@@ -179,8 +180,10 @@ test "the very moments of the sending and the press are both part of a trip" {
 
     cause = each(Spoiler.rain, Spoiler.wet_report)
     match cause {
-      :rain => _ = meg.send(Server.rains.record(Clock.now(), :just_now(at), none, none))
-      :wet_report => _ = sam.send(Server.reports.add(home, Clock.now(), :wet, :just_now(at)))
+      :rain =>
+        _ = meg.send(Server.rains.record(LatestOnFarm(Clock.now()), :just_now(at), none, none))
+      :wet_report =>
+        _ = sam.send(Server.reports.add(home, knows_every_rain(sam), :wet, :just_now(at)))
     }
 
     told = meg.send(Server.crews.end_trip(trip.id, :finished, pressed_at))

@@ -4,6 +4,7 @@ import ../../src/account
 import ../../src/board
 import ../../src/cards { Card }
 import ../../src/crews { ShownCrew }
+import ../../src/rain_history { LatestOnFarm }
 import ../../src/rains { ShownRain }
 import ../../src/readiness { Status }
 import ../../src/state { FieldId }
@@ -31,7 +32,9 @@ view BoardScreen() at "/" in Shell {
       <h1>"Field board"</h1>
       <p>{rain_summary(@today.rain)}</p>
     </hgroup>
-    if @may_manage { <RecordRainButton latest_rain={@today.rain?.ended_at}/> }
+    if @may_manage {
+      <RecordRainButton farm_rain={@today.rain.map(rain => LatestOnFarm(rain.ended_at))}/>
+    }
   </header>
   if @today.cards.is_empty() {
     <EmptyFarm may_manage={@may_manage}/>
@@ -58,7 +61,7 @@ view BoardScreen() at "/" in Shell {
     <ReportDialog
       field_id={card.id}
       name={card.details.name}
-      latest_rain={card.latest_rain}
+      own_rain={card.own_rain}
       on.close={@reported_id = none}
     />
   }

@@ -63,13 +63,13 @@ view FieldScreen(id: Int) at "/fields/{id}" in Shell {
     if not @field.is_retired {
       <Comparisons name={@details.name} all={@today.comparisons}/>
     }
-    <ReportHistory history={@history} was_missed={@today.card.missed is not none}/>
+    <ReportHistory history={@history} was_missed={@today.card.missed_note is not none}/>
   </div>
   if @is_reporting {
     <ReportDialog
       field_id={id}
       name={@details.name}
-      latest_rain={@today.card.latest_rain}
+      own_rain={@today.card.own_rain}
       on.close={@is_reporting = false}
     />
   }

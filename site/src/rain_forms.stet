@@ -7,6 +7,7 @@ import widgets/dialog
 import widgets/toasts
 import ../../share/rainfall { assumed_hours }
 import ../../src/farm_clock { When }
+import ../../src/rain_history { LatestOnFarm }
 import ../../src/rains { RainDetails, Recency, ShownRain }
 import ../../src/state { FieldId, Hours, Inches }
 import ./layout { FormButtons, Input }
@@ -16,18 +17,18 @@ import ./when_input { TimeInput, WhenInput }
 import ./where_input { WhereInput }
 import ../../src/farm_fields
 
-pub view RecordRainButton(latest_rain: Moment?, ...button) {
+pub view RecordRainButton(farm_rain: LatestOnFarm?, ...button) {
   var is_open = false
 
   <button on.click={@is_open = true} ...><Icon name={icons.cloud_rain}/>"Record a rain"</button>
   if @is_open {
-    <NewRainDialog latest_rain={latest_rain} on.close={@is_open = false}/>
+    <NewRainDialog farm_rain={farm_rain} on.close={@is_open = false}/>
   }
 }
 
-view NewRainDialog(latest_rain: Moment?, on.close) {
+view NewRainDialog(farm_rain: LatestOnFarm?, on.close) {
   live areas = Server.farm_fields.by_area()
-  var known_rain = latest_rain
+  var known_rain = farm_rain
   var is_earlier = false
   var first_pressed_at: Moment? = none
   var missed = List<FieldId>()

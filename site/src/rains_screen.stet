@@ -3,6 +3,7 @@ import calls
 import extra/data_table
 import widgets/dialog
 import ../../src/account
+import ../../src/rain_history { LatestOnFarm }
 import ../../src/rains { ShownRain }
 import ./layout { Shell }
 import ./openings
@@ -31,7 +32,10 @@ view RainsScreen() at "/rains" in Shell {
       </p>
     </hgroup>
     if @may_manage {
-      <RecordRainButton class="primary" latest_rain={@rains.first()?.ended_at}/>
+      <RecordRainButton
+        class="primary"
+        farm_rain={@rains.first().map(rain => LatestOnFarm(rain.ended_at))}
+      />
     }
   </header>
   <data_table.Table table={@table} label="Rains" empty="No rain has been recorded yet.">

@@ -5,14 +5,15 @@ import widgets/dialog
 import widgets/toasts
 import ../../src/checks { Condition }
 import ../../src/farm_clock { When }
+import ../../src/rain_history { LatestOnField }
 import ../../src/reports { Filing }
 import ../../src/state { FieldId, Note }
 import ./layout { FormButtons, Input }
 import ./server_clock
 import ./when_input { WhenInput }
 
-pub view ReportDialog(field_id: FieldId, name: Str, latest_rain: Moment?, on.close) {
-  var known_rain = latest_rain
+pub view ReportDialog(field_id: FieldId, name: Str, own_rain: LatestOnField?, on.close) {
+  var known_rain = own_rain
   var opened_at = server_clock.now()
   var is_earlier = false
 

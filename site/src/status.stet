@@ -19,10 +19,10 @@ pub fn reason(card: Card) -> Text {
 }
 
 pub view MissedNote(card: Card) {
-  if card.missed is some(missed) {
+  if card.missed_note is some(note) {
     <p class="muted missed">
       "The latest rain missed it. "
-      if missed.own_rain is some(when) {
+      if note.own_rain is some(when) {
         "Its own latest stopped {when}."
       } else {
         "None has been recorded on it."

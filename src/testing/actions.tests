@@ -5,6 +5,7 @@ import ../board
 import ../checks { Condition }
 import ../crews { Destination }
 import ../farm_fields { FieldDetails }
+import ../rain_history { LatestOnFarm, LatestOnField }
 import ../rains
 import ../readiness { Status }
 import ../reports
@@ -26,13 +27,17 @@ pub fn record_rain(
   hours: Hours? = none,
   missed: [FieldId] = [],
 ) {
-  known_rain = manager.send(Server.rains.list()).first()?.ended_at
+  known_rain = manager.send(Server.rains.list()).first().map(rain => LatestOnFarm(rain.ended_at))
   _ = manager.send(Server.rains.record(known_rain, when(at), hours, none, missed))
 }
 
+// A `known_rain` that suits any field, since none has had a rain after the farm's latest.
+pub fn knows_every_rain(scout: TestClient) -> LatestOnField? {
+  scout.send(Server.rains.latest()).map(rain => LatestOnField(rain.ended_at))
+}
+
 pub fn report(scout: TestClient, field_id: FieldId, condition: Condition, at: Str? = none) {
-  known_rain = scout.send(Server.rains.latest())?.ended_at
-  _ = scout.send(Server.reports.add(field_id, known_rain, condition, when(at)))
+  _ = scout.send(Server.reports.add(field_id, knows_every_rain(scout), condition, when(at)))
 }
 
 // Sends the farm's first crew. `status` is the one that the manager saw.
