@@ -9,8 +9,9 @@ import ./errands
 import ./farm_clock { When }
 import ./farm_zone
 import ./people
+import ./rain_entry { RainDetails }
 import ./rain_history { LatestOnFarm }
-import ./rains { RainDetails }
+import ./rains
 import ./reset
 import ./sample
 import ./state { Name }

@@ -102,6 +102,10 @@ pub spec fn is_rain(db: State, ended_at: Moment) -> Bool {
 
 pub spec fn fell_on(rain: Rain, field: FieldId) -> Bool { not rain.missed.has(field) }
 
+pub spec fn misses_just(rain: Rain, missed: [FieldId]) -> Bool {
+  every field: FieldId { fell_on(rain, field) != missed.has(field) }
+}
+
 pub spec fn is_since_every_rain(db: State, field: FieldId, moment: Moment) -> Bool {
   every _, rain in db.rains.contents() {
     if fell_on(rain, field) { rain.ended_at < moment }

@@ -3,8 +3,8 @@ import calls { Edit }
 import test_tabs { BrowserTab, css }
 import server/scenarios { TestClient, wait }
 import ./checks { Condition }
-import ./rains { RainDetails }
-import ./readiness { Status }
+import ./rain_entry { RainDetails }
+import ./rains
 import ./testing/actions { record_rain, report, statuses }
 import ./testing/farms { home, one_pair_farm, ridge, slough, three_field_farm }
 import ./testing/scenes { play, play_in_may }

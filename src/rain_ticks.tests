@@ -3,7 +3,8 @@ import calls { Edit }
 import test_tabs { BrowserTab, css }
 import server/scenarios { wait }
 import ./farm_fields { FieldDetails }
-import ./rains { RainDetails }
+import ./rain_entry { RainDetails }
+import ./rains
 import ./testing/actions { add_field, report, statuses }
 import ./testing/farms { home, ridge, slough, three_field_farm }
 import ./testing/scenes { play_in_may }

@@ -1,6 +1,7 @@
 import tasks
 import test_tabs { css }
 import server/scenarios { TestClient, wait }
+import ./readiness { Status }
 import ./testing/actions { record_rain, report, statuses }
 import ./testing/farms { one_pair_farm, ridge, slough }
 import ./testing/scenes { play }

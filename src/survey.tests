@@ -11,9 +11,11 @@ import ./crews { Destination }
 import ./farm_clock { When }
 import ./farm_fields
 import ./farm_zone
+import ./openings { Opening }
 import ./order
+import ./rain_entry { RainDetails }
 import ./rain_history { LatestOnFarm }
-import ./rains { Opening, RainDetails, Recency }
+import ./rains { Recency }
 import ./readiness { Status }
 import ./reports
 import ./state { Field, Hours, Outcome }

@@ -7,11 +7,12 @@ import widgets/dialog
 import widgets/toasts
 import ../../share/rainfall { assumed_hours }
 import ../../src/farm_clock { When }
+import ../../src/rain_entry { RainDetails }
 import ../../src/rain_history { LatestOnFarm }
-import ../../src/rains { RainDetails, Recency, ShownRain }
+import ../../src/rains { Recency, ShownRain }
 import ../../src/state { FieldId, Hours, Inches }
+import ./ask_first
 import ./layout { FormButtons, Input }
-import ./openings
 import ./server_clock
 import ./when_input { TimeInput, WhenInput }
 import ./where_input { WhereInput }
@@ -50,7 +51,7 @@ view NewRainDialog(farm_rain: LatestOnFarm?, on.close) {
     skip if running
 
     where_input.check_is_any_ticked(@areas else [], @missed)
-    is_saved = await openings.save_once_agreed(
+    is_saved = await ask_first.save_once_agreed(
       agreed => announce(
         await Server.rains.record(@known_rain, when(at), hours, inches, @missed, agreed)
       ),
@@ -113,7 +114,7 @@ pub view CorrectRainDialog(rain: ShownRain, on.close) {
     skip if running
 
     if @missed != rain.details.missed { where_input.check_is_any_ticked(@areas else [], @missed) }
-    is_saved = await openings.save_once_agreed(
+    is_saved = await ask_first.save_once_agreed(
       agreed => await Server.rains.correct(id, change, agreed),
       () => await Server.rains.opened_by(id, change),
     )

@@ -5,8 +5,8 @@ import widgets/dialog
 import ../../src/account
 import ../../src/rain_history { LatestOnFarm }
 import ../../src/rains { ShownRain }
+import ./ask_first
 import ./layout { Shell }
-import ./openings
 import ./rain_forms { CorrectRainDialog, RecordRainButton }
 import ./words
 
@@ -71,13 +71,13 @@ view RainButtons(rain: ShownRain, on.correct) {
       opened = await Server.rains.opened_by_deleting(rain.id)
       is_sure = await dialog.confirm(
         "Delete the rain that stopped {rain.when}?",
-        detail: "Do this only if it never fell. {openings.describe(opened)}",
+        detail: "Do this only if it never fell. {ask_first.describe(opened)}",
         accept: "Delete rain",
         is_destructive: true,
       )
 
       if not is_sure { return }
-      is_deleted = await openings.try_saving(
+      is_deleted = await ask_first.try_saving(
         opened,
         agreed => await Server.rains.delete(rain.id, @decision.seen, agreed),
       )

@@ -3,7 +3,7 @@ import calls { CallError }
 import locale
 import widgets/dialog
 import ../../share/rainfall { opens_fields_code }
-import ../../src/rains { Opening }
+import ../../src/openings { Opening }
 import ../../src/readiness { Status }
 import ../../src/state { FieldId }
 import ./words
