@@ -8,23 +8,31 @@ import ../../src/readiness { Status }
 import ../../src/state { FieldId }
 import ./words
 
-// Returns false if the manager cancels. `save` is given the fields that they've agreed to. A report
-// can come in while the question is open, so it may have to be asked again.
+// Asks only if the change would open a field. Returns false if the manager cancels.
 pub fn save_once_agreed(
   save: fn(List<FieldId>) fails CallError,
   find_opened: fn() -> List<Opening> fails CallError,
 ) -> Bool {
-  var opened = List<Opening>()
-  while not await try_saving(opened, save) {
-    opened = await find_opened()
-    if not opened.is_empty() and not await ask_to_open(opened) { return false }
-  }
+  if await try_saving([], save) { return true }
+  await ask_and_save(save, find_opened, opened => opened.is_empty() or await ask_to_open(opened))
+}
 
-  true
+// `save` is given the fields that the manager has agreed to. A report can come in while the
+// question is open, so it may have to be asked again. Returns false if they cancel.
+pub fn ask_and_save(
+  save: fn(List<FieldId>) fails CallError,
+  find_opened: fn() -> List<Opening> fails CallError,
+  ask: fn([Opening]) -> Bool,
+) -> Bool {
+  loop {
+    opened = await find_opened()
+    if not await ask(opened) { return false }
+    if await try_saving(opened, save) { return true }
+  }
 }
 
 // Returns false, having saved nothing, if it would open a field that wasn't named.
-pub fn try_saving(named: [Opening], save: fn(List<FieldId>) fails CallError) -> Bool {
+fn try_saving(named: [Opening], save: fn(List<FieldId>) fails CallError) -> Bool {
   await save(named.map(it => it.field_id)) catch e {
     if e.code == opens_fields_code { return false }
     fail e

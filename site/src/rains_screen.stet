@@ -63,26 +63,19 @@ view RainsScreen() at "/rains" in Shell {
 view RainButtons(rain: ShownRain, on.correct) {
   live decision = calls.deciding_on(rain.details)
 
-  // A report can come in while the question is open, so it may have to be asked again.
   action delete() {
     skip if running
 
-    loop {
-      opened = await Server.rains.opened_by_deleting(rain.id)
-      is_sure = await dialog.confirm(
+    _ = await ask_first.ask_and_save(
+      agreed => await Server.rains.delete(rain.id, @decision.seen, agreed),
+      () => await Server.rains.opened_by_deleting(rain.id),
+      opened => await dialog.confirm(
         "Delete the rain that stopped {rain.when}?",
         detail: "Do this only if it never fell. {ask_first.describe(opened)}",
         accept: "Delete rain",
         is_destructive: true,
-      )
-
-      if not is_sure { return }
-      is_deleted = await ask_first.try_saving(
-        opened,
-        agreed => await Server.rains.delete(rain.id, @decision.seen, agreed),
-      )
-      if is_deleted { return }
-    }
+      ),
+    )
   }
 
   <div class="row tight">
