@@ -11,109 +11,22 @@ pub State is saved_state.Stored {
   fn rules(before: State, after: State, edit tx: saved_state.Tx) {
     // A new table won't compile until it's listed here, as a reminder to give it a rule.
     State {
-      names,
-      fields,
-      rains,
-      reports,
-      errands,
-      crews,
-      trips,
+      names: _,
+      fields: _,
+      rains: _,
+      reports: _,
+      errands: _,
+      crews: _,
+      trips: _,
       zone: _,
-      is_sample,
+      is_sample: _,
       erased_field_count: _,
     } = after
 
-    is_manager = tx.role >= Role.manager.rank()
-
-    // Who may change what.
-    kept_managers =
-      tx.keeps_rule("only a manager changes the farm", is_manager or is_same_farm(before, after))
-    proved require kept_managers
-
-    are_own = reports.all_new_values(before.reports, it => it.scout_id, id => id == tx.user_id)
-    kept_are_own = tx.keeps_rule("nobody reports in someone else's name", are_own)
-    proved require kept_are_own
-
-    were_own = reports.all_old_rows(before.reports, report => report.scout_id == tx.user_id)
-    kept_were_own =
-      tx.keeps_rule("only its scout or a manager withdraws a report", were_own or is_manager)
-    proved require kept_were_own
-
-    own_offers = errands.all_new_values(before.errands, it => it.scout_id, id => id == tx.user_id)
-    kept_own_offers = tx.keeps_rule("nobody offers to go in someone else's name", own_offers)
-    proved require kept_own_offers
-
-    only_own_name = names.all_changes(before.names, (user_id, _, _) => user_id == tx.user_id)
-    tx.guard_rule("only a manager sets someone else's name", only_own_name or is_manager)
-
-    // The history can be trusted.
-    has_rained = rains.all_new_values(before.rains, rain => rain.ended_at, at => at <= tx.now)
-    kept_has_rained = tx.keeps_rule("no rain is dated in the future", has_rained)
-    proved require kept_has_rained
-
-    are_made = reports.all_new_values(before.reports, it => it.checked_at, at => at <= tx.now)
-    kept_are_made = tx.keeps_rule("no check is dated in the future", are_made)
-    proved require kept_are_made
-
-    clears_sample = before.is_sample and not is_sample
-    reports_stay = clears_sample or are_reports_kept(before, after, tx.user_id)
-    kept_reports = tx.keeps_rule("a real report is never reworded or erased", reports_stay)
-    proved require kept_reports
-
-    is_fair_sample = before.is_sample or not is_sample or before.is_blank()
-    kept_real_farm = tx.keeps_rule("a real farm never becomes a sample", is_fair_sample)
-    proved require kept_real_farm
-
-    (first_free, next_free) = (before.next_field_id(), after.next_field_id())
-    are_fresh = fields.all_changes(before.fields, (id, old_field, _) => {
-      old_field is not none or first_free <= id < next_free
-    })
-
-    tx.guard_rule("a field's number is never used twice", first_free <= next_free and are_fresh)
-
-    // Only new names are tested, since a farm may already have a pair that match.
-    are_fields_distinct = fields.all_new_values(
-      before.fields,
-      it => it.name,
-      name => { fields.count_by(it => it.name, name_key(name)) == 1 },
-    )
-
-    tx.guard_rule("no field is given a name that matches another's", are_fields_distinct)
-
-    are_crews_distinct = crews.all_new_values(
-      before.crews,
-      name => name_key(name),
-      key => {
-        crews.all().values().count(other => name_key(other) == key) == 1
-      },
-    )
-
-    tx.guard_rule("no crew is given a name that matches another's", are_crews_distinct)
-
-    // Machinery stays out of the mud. The field has to be open after the change too, since that
-    // might also record a rain.
-    are_workable = trips.all_changes(before.trips, (_, old_trip, new_trip) => {
-      field = sent_to(old_trip, new_trip) else return true
-      is_open(before, tx.now, field)
-        and (is_same_evidence(before, after) or is_open(after, tx.now, field))
-    })
-
-    kept_workable =
-      tx.keeps_rule("a crew is only sent to a field that's fit or probably fit", are_workable)
-    proved require kept_workable
-
-    // The crews are where the board says.
-    in_one_field = trips.all_changes(before.trips, (_, _, new_trip) => {
-      trip = new_trip else return true
-      trips.count_by(it => it.crew_out, trip.crew_id) <= 1 or trip.ending is not none
-    })
-
-    kept_one_field = tx.keeps_rule("a crew is never in two fields at once", in_one_field)
-    proved require kept_one_field
-
-    stay_out = clears_sample or are_crews_tracked(before, after)
-    kept_stay_out = tx.keeps_rule("a crew that's out is shown until its trip ends", stay_out)
-    proved require kept_stay_out
+    enforce_roles(before, after, edit tx)
+    enforce_true_history(before, after, edit tx)
+    enforce_distinct_names(before, after, edit tx)
+    enforce_safe_trips(before, after, edit tx)
 
     // `invariants` would refuse a change that broke this, and no mutation even tries to.
     if not tx.skips_proof {
@@ -160,26 +73,31 @@ pub State is saved_state.Stored {
   }
 }
 
-fn is_finished(trip: Trip?) -> Bool { trip?.ending?.outcome is some(:finished) }
+// ## Who may change what
 
-// A trip has one check at most, even counting withdrawn ones, and none unless it has finished.
-spec fn State.are_trip_checks_sound(self) -> Bool {
-  every id, report in @reports.contents() {
-    if report.trip_id is some(trip_id) {
-      (@trips.row(trip_id) is some(trip)
-          and trip.ending is some(ending)
-          and ending.outcome is :finished)
-        and (every other_id, other in @reports.contents() {
-          other.trip_id != trip_id or other_id == id
-        })
-    }
-  }
-}
+fn enforce_roles(before: State, after: State, edit tx: saved_state.Tx) {
+  State { names, reports, errands, .. } = after
+  is_manager = tx.role >= Role.manager.rank()
+  only_managers_change_farm =
+    tx.keeps_rule("only a manager changes the farm", is_manager or is_same_farm(before, after))
+  proved require only_managers_change_farm
 
-// That's true to begin with, of a new farm and of one that was saved before trips gave checks.
-pub proof fn trip_checks_start_sound(db: State) {
-  require every _, report in db.reports.contents() { report.trip_id is none }
-  claim db.are_trip_checks_sound()
+  reports_as_self =
+    reports.all_new_values(before.reports, it => it.scout_id, id => id == tx.user_id)
+  no_forged_report = tx.keeps_rule("nobody reports in someone else's name", reports_as_self)
+  proved require no_forged_report
+
+  edits_own_reports = reports.all_old_rows(before.reports, it => it.scout_id == tx.user_id)
+  only_scout_or_manager_withdraws =
+    tx.keeps_rule("only its scout or a manager withdraws a report", edits_own_reports or is_manager)
+  proved require only_scout_or_manager_withdraws
+
+  offers_as_self = errands.all_new_values(before.errands, it => it.scout_id, id => id == tx.user_id)
+  no_forged_errand = tx.keeps_rule("nobody offers to go in someone else's name", offers_as_self)
+  proved require no_forged_errand
+
+  sets_own_name = names.all_changes(before.names, (user_id, _, _) => user_id == tx.user_id)
+  tx.guard_rule("only a manager sets someone else's name", sets_own_name or is_manager)
 }
 
 fn is_same_farm(before: State, after: State) -> Bool {
@@ -192,12 +110,96 @@ fn is_same_farm(before: State, after: State) -> Bool {
     and after.erased_field_count == before.erased_field_count
 }
 
+// ## The history can be trusted
+
+fn enforce_true_history(before: State, after: State, edit tx: saved_state.Tx) {
+  State { rains, reports, is_sample, .. } = after
+  rains_are_past = rains.all_new_values(before.rains, it => it.ended_at, at => at <= tx.now)
+  no_future_rain = tx.keeps_rule("no rain is dated in the future", rains_are_past)
+  proved require no_future_rain
+
+  checks_are_past = reports.all_new_values(before.reports, it => it.checked_at, at => at <= tx.now)
+  no_future_check = tx.keeps_rule("no check is dated in the future", checks_are_past)
+  proved require no_future_check
+
+  reports_stay = clears_sample(before, after) or are_reports_kept(before, after, tx.user_id)
+  no_report_altered = tx.keeps_rule("a real report is never reworded or erased", reports_stay)
+  proved require no_report_altered
+
+  becomes_sample = is_sample and not before.is_sample
+  no_real_farm_as_sample =
+    tx.keeps_rule("a real farm never becomes a sample", not becomes_sample or before.is_blank())
+  proved require no_real_farm_as_sample
+
+  tx.guard_rule("a field's number is never used twice", are_numbers_fresh(before, after))
+}
+
+fn clears_sample(before: State, after: State) -> Bool { before.is_sample and not after.is_sample }
+
 // All that can happen to a saved report is that it's withdrawn, once, in the user's own name.
 fn are_reports_kept(before: State, after: State, user_id: Str) -> Bool {
   after.reports.all_changes(before.reports, (_, old_report, new_report) => {
     saved = old_report else return new_report?.withdrawn_by is none
     saved.withdrawn_by is none and new_report == Report { ..saved, withdrawn_by: Text(user_id) }
   })
+}
+
+fn are_numbers_fresh(before: State, after: State) -> Bool {
+  (first_free, next_free) = (before.next_field_id(), after.next_field_id())
+  first_free <= next_free and after.fields.all_changes(before.fields, (id, old_field, _) => {
+    old_field is not none or first_free <= id < next_free
+  })
+}
+
+// ## Names can be told apart
+
+// Only new names are tested, since a farm may already have a pair that match.
+fn enforce_distinct_names(before: State, after: State, edit tx: saved_state.Tx) {
+  State { fields, crews, .. } = after
+  are_fields_distinct = fields.all_new_values(
+    before.fields,
+    it => it.name,
+    name => { fields.count_by(it => it.name, name_key(name)) == 1 },
+  )
+
+  tx.guard_rule("no field is given a name that matches another's", are_fields_distinct)
+
+  are_crews_distinct = crews.all_new_values(
+    before.crews,
+    name => name_key(name),
+    key => {
+      crews.all().values().count(other => name_key(other) == key) == 1
+    },
+  )
+
+  tx.guard_rule("no crew is given a name that matches another's", are_crews_distinct)
+}
+
+// ## Crews stay out of the mud, and are where the board says
+
+fn enforce_safe_trips(before: State, after: State, edit tx: saved_state.Tx) {
+  // The field has to be open after the change too, since that might also record a rain.
+  go_to_open_fields = after.trips.all_changes(before.trips, (_, old_trip, new_trip) => {
+    field = sent_to(old_trip, new_trip) else return true
+    is_open(before, tx.now, field)
+      and (is_same_evidence(before, after) or is_open(after, tx.now, field))
+  })
+
+  no_crew_to_closed_field =
+    tx.keeps_rule("a crew is only sent to a field that's fit or probably fit", go_to_open_fields)
+  proved require no_crew_to_closed_field
+
+  are_in_one_field = after.trips.all_changes(before.trips, (_, _, new_trip) => {
+    trip = new_trip else return true
+    after.trips.count_by(it => it.crew_out, trip.crew_id) <= 1 or trip.ending is not none
+  })
+
+  no_crew_in_two_fields = tx.keeps_rule("a crew is never in two fields at once", are_in_one_field)
+  proved require no_crew_in_two_fields
+
+  stay_shown = clears_sample(before, after) or are_crews_tracked(before, after)
+  no_crew_lost = tx.keeps_rule("a crew that's out is shown until its trip ends", stay_shown)
+  proved require no_crew_lost
 }
 
 // The board finds a trip that's under way by its crew, so neither may go missing.
@@ -249,4 +251,28 @@ fn is_same_evidence(before: State, after: State) -> Bool {
       old_trip is none or new_trip?.sent_at == old_trip?.sent_at
     })
     and after.zone == before.zone
+}
+
+// ## A trip's check
+
+fn is_finished(trip: Trip?) -> Bool { trip?.ending?.outcome is some(:finished) }
+
+// A trip has one check at most, even counting withdrawn ones, and none unless it has finished.
+spec fn State.are_trip_checks_sound(self) -> Bool {
+  every id, report in @reports.contents() {
+    if report.trip_id is some(trip_id) {
+      (@trips.row(trip_id) is some(trip)
+          and trip.ending is some(ending)
+          and ending.outcome is :finished)
+        and (every other_id, other in @reports.contents() {
+          other.trip_id != trip_id or other_id == id
+        })
+    }
+  }
+}
+
+// That's true to begin with, of a new farm and of one that was saved before trips gave checks.
+pub proof fn trip_checks_start_sound(db: State) {
+  require every _, report in db.reports.contents() { report.trip_id is none }
+  claim db.are_trip_checks_sound()
 }
