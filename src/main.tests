@@ -1,10 +1,10 @@
 import test_tabs { css }
 import server/scenarios
-import ./account { joined }  // so that stet eval has it
 import ./rains
 import ./testing/actions { send_planter }
 import ./testing/farms { five_field_farm_with_crews, home }
 import ./testing/scenes { play }
+import ./testing/users { invited }  // so that stet eval has it
 
 // A link whose address can't be built is drawn without one, and only fails when it's pressed.
 test "every link on every screen has an address, and each tab leads to its own screen"
