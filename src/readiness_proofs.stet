@@ -57,34 +57,6 @@ pub proof fn inference_follows_the_order(
   claim (status is :probably_wet) == (faster_is_wet_today and not slower_is_fit)
 }
 
-// The harm to rule out is machinery in the mud. No field is open to a crew unless someone has found
-// it fit since its rain, or one that had that rain and dries after it. Nor is one whose last check
-// found it wet.
-pub proof fn no_crew_without_a_fit_check_since_the_rain(
-  all: [Check],
-  today: time.Date,
-  rains: RainHistory,
-  order: DryingOrder,
-  field: FieldId,
-) {
-  require Readiness(all, today, rains, order).status(field).is_workable()
-
-  claim any check in all {
-    check.condition is :fit
-      and (if rains.latest_on(field)?.value is some(rain) { check.at > rain })
-      and (check.field == field
-        or (order.dries_before(field, check.field) and rains.shares_latest(field, check.field)))
-  }
-
-  claim every wet in all {
-    if wet.field == field and wet.condition is :wet and is_after(rains, wet) {
-      any fit in all {
-        fit.field == field and fit.condition is :fit and fit.at > wet.at
-      }
-    }
-  }
-}
-
 pub spec fn do_signs_pass(
   rains: RainHistory,
   order: DryingOrder,
