@@ -59,6 +59,12 @@ proof fn earlier_agrees(
   }
 }
 
+proof fn since_agrees(db: State, rains: RainHistory, check: Check) {
+  require is_history_of(db, rains)
+  claim readiness.is_after(rains, check)
+    == board_spec.is_since_every_rain(db, check.field, check.at)
+}
+
 proof fn sharing_agrees(db: State, rains: RainHistory, field: FieldId, other: FieldId) {
   require is_history_of(db, rains)
   claim rains.shares_latest(field, other) == board_spec.shares_latest(db, field, other)
@@ -288,6 +294,12 @@ proof fn status_agrees(
   claim Readiness(all, today, rains, order).status(field) == board_spec.status(db, now, field)
 
   stands_agrees(db, all, rains)
+  prove every check in all {
+    readiness.is_after(rains, check) == board_spec.is_since_every_rain(db, check.field, check.at)
+  } by {
+    since_agrees(db, rains, check)
+  }
+
   prove board_spec.is_checked(db, field) == readiness.is_checked(all, rains, field)
   prove board_spec.is_found_fit(db, field) == (any check in all {
     check.field == field and check.condition is :fit and readiness.stands(all, rains, check)
