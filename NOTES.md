@@ -50,7 +50,7 @@ None is open.
 
 ### Rains
 - A rain's time is when it stopped. A check at that very moment counts as before it, and one at the very moment that it began was made while it fell. A check that was made while it fell is in its field's history, but in no rain's log.
-- A rain with no hours counts as having fallen for 12. Both rain forms say so, and its hours show as blank.
+- Both rain forms say that blank hours count as 12, and such a rain's hours still show as blank.
 - A field's latest rain is the last to end of those that fell on it. That decides which of its checks count, and how its history is split. If the farm's latest rain missed it, its card and its page say so, with when its own stopped.
 - Recording, correcting or deleting a rain moves the checks around it, by their times.
 - Each of those asks first if it would make a field fit or probably fit that's neither at that moment, and not about one that would only open later, as at midnight. The question says what each would become, and cancelling leaves the form as it was typed. Deleting always asks, and anything else saves at once.
@@ -68,7 +68,6 @@ None is open.
 ### Checks and signs
 - A field's last check stands, whichever was entered last. Of two at the same moment, the wet one does.
 - A fit check is a sign until the next rain, and a wet one only on its own day. After that day, the board shows a wet report's age and asks for another look.
-- A sign, fit or wet, passes between two fields only if the faster field's latest rain also fell on the slower.
 - A field with signs both ways becomes probably fit once its wet sign goes, as at midnight or when the wet field is retired.
 - Checks from before a field's first rain teach nothing, though they count on the board until one falls on it.
 - If a field is reported both ways in a day, it leads others only if it ended the day fit. It then lags only behind those that were fit while it was still wet.
@@ -81,13 +80,12 @@ None is open.
 - One scout at a time can be on the way to a field. That errand ends when the field is reported, when they cancel, or after two hours.
 
 ### Crews
-- A crew stays out until a manager ends its trip. Meanwhile it can't be removed, its field can't be retired, and the board warns if that field isn't fit or probably fit.
-- Finished adds a fit check of the trip's field, which is a report in the name of the manager who pressed it. The field's card and history say which crew finished, and when, even once that crew is removed. Withdrawing the check leaves the trip finished and the crew free.
+- A crew stays out until a manager ends its trip. Meanwhile it can't be removed, and its field can't be retired.
+- A trip's check is a report in the name of the manager who pressed Finished. The field's card and history say which crew finished, and when, even once that crew is removed. Withdrawing the check leaves the trip finished and the crew free.
 - If that check doesn't count, the trip still ends. The manager is told why, and the field's history says so too. If there was both a rain and a wet report, they name the rain.
 - Crews lists the latest 200 trips.
 
 ### Fields
 - A new or changed name of a field is refused if it matches another field's, and a crew's if it matches another crew's.
-- A field is retired and not deleted, and its reports count for nothing until it's brought back.
-- A field's page lists all its reports, since the board learns from them all.
+- A field is retired and not deleted, and its reports count again if it's brought back.
 - The sample loads only into an empty farm. Clearing it erases everything but accounts and the time zone.
