@@ -1,7 +1,7 @@
 import ./checks { Check, Condition }
 import ./state { Rain }
 import ./testing/plain_checks {
-  check, hour, rain_at, readiness_after, readiness_from, taught, today, yesterday,
+  check, hour, rain_at, readiness_with_rains, readiness_from, taught, today, yesterday,
 }
 
 const six_fields = [1, 2, 3, 4, 5, 6]
@@ -44,7 +44,7 @@ test "a visit doesn't count a slower field if finding this one wet would undo th
   var all = taught([1, 2, 3, 4]) + [check(3, :fit, fit_at)]
   if was_wet_later { all.push(check(3, :wet, fit_at + 1)) }
   rains = [rain_at(0), rain_at(168), rain_at(504), Rain { ..rain_at(today, [1, 2]), hours: 1 }]
-  readiness = readiness_after(all, rains)
+  readiness = readiness_with_rains(all, rains)
   if_wet = ranked_visits(readiness, six_fields).first_where(it => it.field == 2)?.if_wet
   expect if_wet == (if fit_at == yesterday or was_wet_later { [2, 3, 4] } else { [2, 4] })
 }

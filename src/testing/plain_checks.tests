@@ -43,9 +43,9 @@ pub fn taught(fields: [FieldId]) -> List<Check> {
 }
 
 pub fn readiness_from(all: [Check], missed: [FieldId] = []) -> Readiness {
-  readiness_after(all, [rain_at(0), rain_at(168), rain_at(336), rain_at(504, missed)])
+  readiness_with_rains(all, [rain_at(0), rain_at(168), rain_at(336), rain_at(504, missed)])
 }
 
-pub fn readiness_after(all: [Check], rains: [Rain]) -> Readiness {
+pub fn readiness_with_rains(all: [Check], rains: [Rain]) -> Readiness {
   Readiness(all, time.date(hour(today)), RainHistory(rains), order_after(all, rains))
 }
