@@ -18,6 +18,12 @@ The board infers nothing until its third rain. To see it do so now, press **Try 
 
 `stet run --watch` is for editing the code. It serves the page on port 8081, so change 8080 to 8081 in any link that it prints.
 
+To try a screen without starting a server, give `stet eval` a line. It runs on an empty farm with the tests' settings, and this one saves a picture in tmp/screenshots.
+
+    stet eval src/main.stet 'tab = signed_in("admin").open_tab("/"); tab.click("Try a sample farm"); tab.screenshot("board")'
+
+`invited("bo").0` is a scout, and `invited("meg", :manager).0` is a manager. `stet doc WEB.trying` has more, but use those in place of its `joined`, since nobody joins without an invitation.
+
 ## What's proved
 `stet prove` shows that the server does the following, for any saved fields, rains and reports. src/board_spec.stet has the exact terms, and NOTES.md has the rules in full.
 
@@ -40,6 +46,7 @@ The proofs take the page's word for times, fields and agreement, and they trust 
 - Tests show that strangers can't tell that there's a farm, that scouts can't tell anyone's email address, and that farms from earlier releases still open.
 - The other rules in src/rules.stet, such as that no two fields are given matching names, are tested and checked on every save.
 - Two scripts run the built server. test/board_matches_model.py compares a 150-field farm with a model. test/time_and_memory.py has 600 fields and 72,000 reports, and no request there took over 0.2 seconds. Run by hand with 1,500 fields and 300,000 reports, none took over 1.2.
+- test/trying_the_app.py checks that `stet eval` can try the app as its admin, or as someone invited in any role.
 
 ## Limits
 **What it knows**

@@ -3,8 +3,12 @@ import server/scenarios
 import ./rains
 import ./testing/actions { send_planter }
 import ./testing/farms { five_field_farm_with_crews, home }
-import ./testing/scenes { play }
+import ./testing/scenes
 import ./testing/users { invited }  // so that stet eval has it
+
+// `stet eval src/main.stet` runs its lines in the scene that this file defines, and overlooks one
+// that's only imported. Without this, its server would have no admin, and nobody could sign in.
+fn play(scene: fn()) { scenes.play(scene) }
 
 // A link whose address can't be built is drawn without one, and only fails when it's pressed.
 test "every link on every screen has an address, and each tab leads to its own screen"
